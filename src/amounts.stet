@@ -7,6 +7,10 @@ pub type WeightChange = Decimal(3)
 pub type Weight = WeightChange where it >= 0, "can't be negative"
 pub type LoadWeight = WeightChange where it > 0, "has to be more than 0"
 
+// Money for each unit of weight.
+pub type Rate = Decimal(4)
+pub type Price = Rate where it >= 0, "can't be negative"
+
 // A total or a rate doesn't fit in its type.
 pub data TooLarge {}
 

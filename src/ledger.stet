@@ -1,5 +1,5 @@
 // Where the money is. This is the only module that moves cost, and it can't lose or invent a cent.
-import ./amounts { Amount, LoadWeight, Money, Weight, checked_total }
+import ./amounts { Amount, LoadWeight, Money, Price, TooLarge, Weight, WeightChange, checked_total }
 import ./grade { Grade }
 import ./pile { Pile }
 
@@ -24,12 +24,15 @@ pub type Ledger {
   pub readonly weight: Weight = 0,
 }
   // Every cent spent is in a pile, in a sale's cost or in a recorded loss.
-  claim @spent
-    == @piles.values().sum(pile => pile.cost)
-      + @sales.sum(sale => sale.cost)
-      + @losses.sum(loss => loss.cost)
+  claim @spent == cost_in(@piles) + @sales.sum(sale => sale.cost) + @losses.sum(loss => loss.cost)
   claim @received == @sales.sum(sale => sale.received)
-  claim @weight == @piles.values().sum(pile => pile.weight)
+  claim @weight == weight_in(@piles)
+
+spec fn cost_in(piles: Map<Grade, Pile>) -> Money { piles.values().sum(pile => pile.cost) }
+
+spec fn weight_in(piles: Map<Grade, Pile>) -> WeightChange {
+  piles.values().sum(pile => pile.weight)
+}
 
 pub fn Ledger.new() -> Ledger { Ledger {} }
 
@@ -94,4 +97,94 @@ pub fn Ledger.weigh(edit self, entry: Int, grade: Grade, found: Weight) {
     @losses.push(Loss { entry, load, cost })
     @weight -= load.weight
   }
+}
+
+// Moves the inputs, with their cost and the job's expense, onto one pile. Returns what it added.
+pub fn Ledger.mix(edit self, inputs: [Load], into: Grade, expense: Amount) -> Pile {
+  require not inputs.is_empty()
+  claim if succeeds { @spent == old @spent + expense }
+  claim if succeeds { result.weight == inputs.sum(input => input.weight) }
+  claim @weight == old @weight and @sales == old @sales and @losses == old @losses
+
+  // Working on a copy leaves the ledger as it was if a later input is refused.
+  var piles = copy @piles, batch = Pile()
+  for at, input in inputs {
+    invariant cost_in(piles) + batch.cost == cost_in(@piles)
+    invariant weight_in(piles) + batch.weight == @weight
+    invariant batch.weight == inputs[..at].sum(done => done.weight)
+
+    batch.add(input.weight, remove_load(edit piles, input))
+  }
+
+  @spent = checked_total(@spent, expense)
+  batch.add_expense(expense)
+  add_load(edit piles, Load { grade: into, weight: batch.weight }, batch.cost)
+  @piles = piles
+  batch
+}
+
+// What came out of a sorting job, and what each unit of it is worth.
+pub data Product { load: Load, price: Price }
+
+spec fn exact_value(product: Product) -> Int { product.load.weight.units * product.price.units }
+
+// Returns each product's share of the cost, or none if none of them has any value.
+fn divide_by_value(cost: Amount, products: [Product]) -> List<Money>? {
+  spec whole = products.sum(exact_value)
+  claim if succeeds { (result is none) == (whole == 0) }
+  claim if succeeds and result is some(shares) {
+    shares.size == products.size and shares.sum(share => share) == cost
+  }
+
+  // Each share is less than a cent from the product's exact part of the value.
+  claim if succeeds and result is some(shares) {
+    every at, product in products {
+      (shares[at].units * whole - cost.units * exact_value(product)).abs() < whole
+    }
+  }
+
+  values = products.map(product => {
+    product.load.weight.units.checked_mul(product.price.units) else fail TooLarge {}
+  })
+
+  cost.split_by_weights(values)
+}
+
+pub data ProductsTooHeavy { input: Load, total: Weight }
+
+// Turns the input into the products, and returns the cost that each took. Any other weight is
+// waste, which takes no cost. If nothing of value came out, the whole cost is a loss.
+pub fn Ledger.sort(
+  edit self,
+  entry: Int,
+  input: Load,
+  products: [Product],
+  expense: Amount,
+) -> List<Money> {
+  claim if succeeds { @spent == old @spent + expense }
+  claim @weight <= old @weight and @sales == old @sales
+  claim if products.sum(exact_value) > 0 { @losses == old @losses }
+
+  var total: Weight = 0
+  for product in products { total = checked_total(total, product.load.weight) }
+  if total > input.weight { fail ProductsTooHeavy { input, total } }
+  spent = checked_total(@spent, expense)
+
+  var piles = copy @piles
+  cost = remove_load(edit piles, input) + expense
+  divided = divide_by_value(cost, products)
+  if divided is none { @losses.push(Loss { entry, load: input, cost }) }
+  shares = divided else List.filled(products.size, Money(0))
+  spec rest = piles
+  for at, product in products {
+    invariant cost_in(piles) == cost_in(rest) + shares[..at].sum(share => share)
+    invariant weight_in(piles) == weight_in(rest) + products[..at].sum(done => done.load.weight)
+
+    add_load(edit piles, product.load, shares[at])
+  }
+
+  @piles = piles
+  @spent = spent
+  @weight -= input.weight - total
+  shares
 }

@@ -14,6 +14,12 @@ pub fn Pile.add(edit self, weight: LoadWeight, cost: Amount) {
   @cost += cost
 }
 
+pub fn Pile.add_expense(edit self, expense: Amount) {
+  require @weight > 0
+
+  @cost += expense
+}
+
 // Returns the cost that leaves with this weight.
 pub fn Pile.remove(edit self, weight: LoadWeight) -> Amount {
   // No pile has a negative weight.
