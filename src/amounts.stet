@@ -11,7 +11,30 @@ pub type LoadWeight = WeightChange where it > 0, "has to be more than 0"
 pub type Rate = Decimal(4)
 pub type Price = Rate where it >= 0, "can't be negative"
 
+// The percentage of a selling price that the owner wants to keep.
+pub type Percent = Decimal(2)
+pub type Margin = Percent where 0 <= it <= 100, "has to be from 0 to 100"
+
+// A rate's units times a weight's units are ten-millionths, so this many make a cent.
+pub const value_units_per_cent = 100_000
+
 // A total or a rate doesn't fit in its type.
 pub data TooLarge {}
 
 pub fn checked_total<D: Decimal>(a: D, b: D) -> D { a.checked_add(b) else fail TooLarge {} }
+
+// `value` is in the units of a rate times a weight.
+pub fn spread_value(value: i128, weight: LoadWeight, rounding: Round) -> Price {
+  require value >= 0
+
+  units = value.div_round(weight.units, rounding) else never
+  Rate.units(Int.of(units) else fail TooLarge {})
+}
+
+pub fn per_unit(amount: Amount, weight: LoadWeight, rounding: Round) -> Price {
+  spread_value(i128(amount.units) * value_units_per_cent, weight, rounding)
+}
+
+expect per_unit(10, 3, :floor) == 3.3333
+expect per_unit(10, 3, :ceiling) == 3.3334
+expect per_unit(1_000_000_000_000, 0.001, :floor) fails TooLarge {}

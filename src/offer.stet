@@ -1,0 +1,78 @@
+// The arithmetic of a buying price. Every rounding here is in the owner's favor.
+import ./amounts { Amount, LoadWeight, Margin, Price, Weight, spread_value, value_units_per_cent }
+
+// What one unit of weight brings in the end, and what has to be spent on it first.
+pub data Worth { revenue: Price, expense: Price }
+
+// Sorting `input` costs `expense` and gives these parts.
+pub data Outcome { input: LoadWeight, expense: Amount, parts: List<Part> }
+pub data Part { weight: Weight, worth: Worth }
+
+pub table Basis | label: Str {
+  sorted        | "sorted"
+  as_is         | "sold as is"
+}
+
+// There's no price if even a free load wouldn't leave the margin.
+pub data Offer { basis: Basis, worth: Worth, price: Price? }
+
+spec fn leaves_margin(revenue: Int, cost: Int, margin: Margin) -> Bool {
+  (revenue - cost) * 10_000 >= revenue * margin.units
+}
+
+// These two are exact totals, in the units of a rate times a weight.
+spec fn exact_revenue(outcome: Outcome) -> Int {
+  outcome.parts.sum(part => part.weight.units * part.worth.revenue.units)
+}
+
+spec fn exact_expense(outcome: Outcome) -> Int {
+  outcome.expense.units * 100_000
+    + outcome.parts.sum(part => part.weight.units * part.worth.expense.units)
+}
+
+pub fn Outcome.worth(self) -> Worth {
+  claim if succeeds {
+    0 <= exact_revenue(self) - result.revenue.units * @input.units < @input.units
+  }
+
+  claim if succeeds {
+    0 <= result.expense.units * @input.units - exact_expense(self) < @input.units
+  }
+
+  revenue = @parts.sum(part => i128(part.weight.units) * part.worth.revenue.units)
+  later_expense = @parts.sum(part => i128(part.weight.units) * part.worth.expense.units)
+  expense = i128(@expense.units) * value_units_per_cent + later_expense
+  Worth {
+    revenue: spread_value(revenue, @input, :floor),
+    expense: spread_value(expense, @input, :ceiling),
+  }
+}
+
+fn Worth.highest_price(self, margin: Margin) -> Price? {
+  // The prices that leave the margin are exactly those up to this one.
+  claim every price: Price {
+    leaves_margin(@revenue.units, price.units + @expense.units, margin)
+      == (result is some(highest) and price <= highest)
+  }
+
+  affordable = @revenue.mul_div_decimal(100 - margin, 100, :floor) else never
+  Price.of(affordable - @expense)
+}
+
+pub fn Worth.offer(self, margin: Margin) -> Offer {
+  Offer { basis: :as_is, worth: self, price: @highest_price(margin) }
+}
+
+// If the grade is usually sold unsorted, pass what it's worth that way, and the lower offer wins.
+pub fn Outcome.offer(self, margin: Margin, as_is: Worth? = none) -> Offer {
+  // Buying the input at this price, sorting it and selling the parts leaves the margin.
+  claim if succeeds and result.price is some(price) {
+    leaves_margin(exact_revenue(self), price.units * @input.units + exact_expense(self), margin)
+  }
+
+  worth = @worth()
+  sorted = Offer { basis: :sorted, worth, price: worth.highest_price(margin) }
+  unsorted = (as_is else return sorted).offer(margin)
+  sorted_price = sorted.price else return sorted
+  if unsorted.price is some(other) and other >= sorted_price { sorted } else { unsorted }
+}
