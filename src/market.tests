@@ -1,0 +1,86 @@
+fn load(grade: Grade, weight: LoadWeight) -> Load { Load { grade, weight } }
+
+fn Market.value(self, source: Grade, product: Grade) -> Price {
+  @value_products(source, [load(product, 1)])[0].price
+}
+
+// Cable is half wire, and wire is 60% copper.
+fn with_two_stages() -> Market {
+  var market = Market()
+  market.set_price("copper", 4)
+  market.set_price("wire", 1)
+  market.learn_job(load("cable", 1000), [load("wire", 500)], 0)
+  market.learn_job(load("wire", 100), [load("copper", 60)], 20)
+  market
+}
+
+test "a yield is the average of the jobs, by weight" {
+  var market = Market()
+  market.set_price("copper", 1)
+  market.learn_job(load("cable", 900), [load("copper", 100), load("copper", 170)], 0)
+  market.learn_job(load("cable", 100), [load("copper", 80)], 0)
+  expect market.yields["cable"].waste() == 650
+  expect market.offer("cable", 0).price == 0.35
+}
+
+test "an offer follows every stage to the latest price" {
+  var market = with_two_stages()
+  expect market.value("cable", "wire") == 2.2
+  expect market.offer("cable", 25).price == 0.8
+  market.learn_sale(load("copper", 10), 20, 0)
+  expect market.offer("cable", 25).price == 0.35
+}
+
+test "a product that's usually sold as it is counts at its own price" {
+  var market = with_two_stages()
+  market.learn_sale(load("wire", 100), 100, 0)
+  expect market.value("cable", "wire") == 2.2  // A tie goes to the yield.
+  market.learn_sale(load("wire", 1), 1, 0)
+  expect market.value("cable", "wire") == 1
+  expect market.offer("cable", 0).price == 0.5
+  expect market.offer("wire", 0).price == 1
+
+  // However well it sells, the offer still has to leave the margin at the learned yield.
+  market.set_price("wire", 9)
+  expect market.offer("wire", 0).price == 2.2
+}
+
+test "a fee for dumping trash lowers the offer, but gives the trash no negative value" {
+  var market = Market()
+  market.set_price("copper", 4)
+  market.learn_job(load("cable", 100), [load("copper", 25), load("trash", 75)], 0)
+  market.learn_sale(load("trash", 75), 0, 30)
+  expect market.offer("cable", 0).price == 0.7
+  expect market.offer("trash", 0).price is none
+  expect market.value("cable", "trash") == 0
+}
+
+test "a grade that yields itself counts at its own price" {
+  var market = Market()
+  market.set_price("copper", 4)
+  market.learn_job(load("steel", 1000), [load("steel", 990), load("copper", 10)], 0)
+  expect market.offer("steel", 0) fails NeedsPrice { grade: "steel" }
+  market.set_price("steel", 0.1)
+  expect market.offer("steel", 0).price == 0.139
+}
+
+test "grades that yield each other count at their own prices" {
+  var market = with_two_stages()
+  market.set_price("cable", 0.5)
+  market.learn_job(load("wire", 100), [load("copper", 60), load("cable", 20)], 20)
+  expect market.offer("wire", 0).price == 2.25
+  expect market.offer("cable", 0).price == 0.5
+}
+
+test "many routes to one product are followed once" {
+  var market = Market()
+  for side in ["a", "b"] {
+    market.set_price(Grade("{side}40"), 1)
+    for stage in 0..40 {
+      next = [load(Grade("a{stage + 1}"), 1), load(Grade("b{stage + 1}"), 1)]
+      market.learn_job(load(Grade("{side}{stage}"), 2), next, 0)
+    }
+  }
+
+  expect market.offer("a0", 0).price == 1
+}
