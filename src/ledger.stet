@@ -43,11 +43,15 @@ fn add_load(edit piles: Map<Grade, Pile>, load: Load, cost: Amount) {
   piles.get_or_insert(load.grade, Pile()).add(load.weight, cost)
 }
 
+pub fn check_holds(piles: Map<Grade, Pile>, load: Load) {
+  pile = piles.get(load.grade) else fail NoSuchPile { grade: load.grade }
+  if load.weight > pile.weight { fail NotEnough { wanted: load, held: pile.weight } }
+}
+
 // Returns the cost that leaves with the load.
 fn remove_load(edit piles: Map<Grade, Pile>, load: Load) -> Amount {
-  edit pile = piles.get(load.grade) else fail NoSuchPile { grade: load.grade }
-  if load.weight > pile.weight { fail NotEnough { wanted: load, held: pile.weight } }
-  pile.remove(load.weight)
+  check_holds(piles, load)
+  piles[load.grade].remove(load.weight)
 }
 
 pub fn Ledger.buy(edit self, load: Load, paid: Amount) {
@@ -99,11 +103,10 @@ pub fn Ledger.weigh(edit self, entry: Int, grade: Grade, found: Weight) {
   }
 }
 
-// Moves the inputs, with their cost and the job's expense, onto one pile. Returns what it added.
-pub fn Ledger.mix(edit self, inputs: [Load], into: Grade, expense: Amount) -> Pile {
+// Moves the inputs, with their cost and the job's expense, onto one pile.
+pub fn Ledger.mix(edit self, inputs: [Load], into: Grade, expense: Amount) {
   require not inputs.is_empty()
   claim if succeeds { @spent == old @spent + expense }
-  claim if succeeds { result.weight == inputs.sum(input => input.weight) }
   claim @weight == old @weight and @sales == old @sales and @losses == old @losses
 
   // Working on a copy leaves the ledger as it was if a later input is refused.
@@ -120,7 +123,6 @@ pub fn Ledger.mix(edit self, inputs: [Load], into: Grade, expense: Amount) -> Pi
   batch.add_expense(expense)
   add_load(edit piles, Load { grade: into, weight: batch.weight }, batch.cost)
   @piles = piles
-  batch
 }
 
 // What came out of a sorting job, and what each unit of it is worth.
@@ -152,15 +154,9 @@ fn divide_by_value(cost: Amount, products: [Product]) -> List<Money>? {
 
 pub data ProductsTooHeavy { input: Load, total: Weight }
 
-// Turns the input into the products, and returns the cost that each took. Any other weight is
-// waste, which takes no cost. If nothing of value came out, the whole cost is a loss.
-pub fn Ledger.sort(
-  edit self,
-  entry: Int,
-  input: Load,
-  products: [Product],
-  expense: Amount,
-) -> List<Money> {
+// Turns the input into the products. Any other weight is waste, which takes no cost. If nothing
+// of value came out, the whole cost is a loss.
+pub fn Ledger.sort(edit self, entry: Int, input: Load, products: [Product], expense: Amount) {
   claim if succeeds { @spent == old @spent + expense }
   claim @weight <= old @weight and @sales == old @sales
   claim if products.sum(exact_value) > 0 { @losses == old @losses }
@@ -186,5 +182,4 @@ pub fn Ledger.sort(
   @piles = piles
   @spent = spent
   @weight -= input.weight - total
-  shares
 }

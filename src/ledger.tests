@@ -54,7 +54,7 @@ fn product(grade: Grade, weight: LoadWeight, price: Price) -> Product {
 test "products share a job's cost by value, and waste takes none" {
   var ledger = with_cable()
   products = [product("copper", 300, 3), product("aluminum", 200, 0.5), product("trash", 100, 0)]
-  expect ledger.sort(3, load("cable", 1000), products, 100) == [540, 60, 0]
+  ledger.sort(3, load("cable", 1000), products, 100)
   expect ledger.holds("cable", 0, 0)
   expect ledger.holds("copper", 300, 540)
   expect ledger.holds("aluminum", 200, 60)
@@ -69,8 +69,8 @@ test "a cent that won't divide goes to the first of equal products" {
 
 test "a job that yields nothing of value is a loss" {
   var ledger = with_cable()
-  expect ledger.sort(3, load("cable", 100), [product("trash", 100, 0)], 7) == [0]
-  expect ledger.sort(4, load("cable", 100), [], 0).is_empty()
+  ledger.sort(3, load("cable", 100), [product("trash", 100, 0)], 7)
+  ledger.sort(4, load("cable", 100), [], 0)
   expect ledger.losses.map(loss => "{loss.entry}: {loss.cost}") == ["3: 57.00", "4: 50.00"]
 }
 
@@ -84,7 +84,7 @@ test "a job can't make weight" {
 test "mixing carries each input's cost" {
   var ledger = with_cable()
   ledger.buy(load("cords", 100), 10)
-  expect ledger.mix([load("cable", 200), load("cords", 100)], "cords", 4).cost == 114
+  ledger.mix([load("cable", 200), load("cords", 100)], "cords", 4)
   expect ledger.holds("cords", 300, 114)
   expect ledger.holds("cable", 800, 400)
 }
