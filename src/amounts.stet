@@ -38,3 +38,9 @@ pub fn per_unit(amount: Amount, weight: LoadWeight, rounding: Round) -> Price {
 expect per_unit(10, 3, :floor) == 3.3333
 expect per_unit(10, 3, :ceiling) == 3.3334
 expect per_unit(1_000_000_000_000, 0.001, :floor) fails TooLarge {}
+
+pub fn weight_text(weight: WeightChange) -> Text {
+  weight.text().without_trailing_zeros().with_commas()
+}
+
+expect weight_text(1200) == "1,200" and weight_text(0.25) == "0.25"

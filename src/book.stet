@@ -1,0 +1,91 @@
+// The owner's entries, which are all that's saved. The yard is worked out from them on each run, so
+// a late entry or a correction reaches every sale that came after it.
+import json { Json }
+import time { Date }
+import ./amounts { Money, TooLarge, weight_text }
+import ./ledger { NoSuchPile, NotEnough, ProductsTooHeavy }
+import ./market { NeedsPrice }
+import ./yard { Event, Yard, outlay }
+
+pub data Entry { number: Int, date: Date, event: Event, is_void: Bool = false }
+
+// Entries are numbered as they're made, and listed in the order that they took effect.
+pub type Book { pub readonly entries: List<Entry> }
+  where is_in_order(entries), "its entries aren't in order of date",
+    is_numbered(entries), "an entry's number is missing or repeated"
+
+pub Book is Json { is_saved = true }
+
+fn is_in_order(entries: [Entry]) -> Bool {
+  every at in 1..entries.size { entries[at - 1].date <= entries[at].date }
+}
+
+fn is_numbered(entries: [Entry]) -> Bool {
+  numbers = entries.map(entry => entry.number).sorted()
+  every at, number in numbers { number == at + 1 }
+}
+
+pub fn Book.new() -> Book { Book { entries: [] } }
+
+pub type BadNumber = missing(Int) | already_void(Int)
+
+fn Book.position(self, number: Int) -> Size {
+  @entries.find_where(entry => entry.number == number) else fail BadNumber.missing(number)
+}
+
+// An entry for a date goes after the others of that date.
+pub type Placement = on(Date) | before(Int)
+
+pub fn Book.add(edit self, event: Event, placement: Placement) -> Entry {
+  at = match placement {
+    :on(date) => @entries.partition_point(entry => entry.date <= date)
+    :before(number) => @position(number)
+  }
+
+  date = if placement is :on(chosen) { chosen } else { @entries[at].date }
+  entry = Entry { number: @entries.size + 1, date, event }
+  @entries.insert(at, entry)
+  entry
+}
+
+// A void entry stays in the book, but has no effect.
+pub fn Book.void(edit self, number: Int) -> Entry {
+  at = @position(number)
+  if @entries[at].is_void { fail BadNumber.already_void(number) }
+  @entries[at].is_void = true
+  @entries[at]
+}
+
+// This entry can't follow those before it.
+pub data Impossible { entry: Entry, reason: Text }
+
+spec fn paid_out(entries: [Entry]) -> Money {
+  entries.sum(entry => if entry.is_void { Money(0) } else { outlay(entry.event) })
+}
+
+pub fn Book.replay(self) -> Yard {
+  // The money that the ledger accounts for is what the entries say was paid.
+  claim if succeeds { result.ledger.spent == paid_out(@entries) }
+
+  var yard = Yard()
+  for at, entry in @entries {
+    invariant yard.ledger.spent == paid_out(@entries[..at])
+
+    if entry.is_void { continue }
+    yard.apply(entry.number, entry.event) catch e {
+      reason: Text = match e {
+        NoSuchPile(pile) => "there's no pile of {pile.grade}"
+        NotEnough(short) => "it takes {weight_text(short.wanted.weight)} of {short.wanted.grade}, "
+          + "and the pile has only {weight_text(short.held)}"
+        ProductsTooHeavy(job) => "the products weigh {weight_text(job.total)}, "
+          + "and only {weight_text(job.input.weight)} went in"
+        NeedsPrice(product) => "it needs a price for {product.grade}, to divide the cost by value"
+        TooLarge(_) => "a total or a price would be too large to keep"
+      }
+
+      fail Impossible { entry, reason }
+    }
+  }
+
+  yard
+}
