@@ -39,6 +39,8 @@ expect per_unit(10, 3, :floor) == 3.3333
 expect per_unit(10, 3, :ceiling) == 3.3334
 expect per_unit(1_000_000_000_000, 0.001, :floor) fails TooLarge {}
 
+pub fn money_text(money: Money) -> Text { money.text().with_commas() }
+
 pub fn weight_text(weight: WeightChange) -> Text {
   weight.text().without_trailing_zeros().with_commas()
 }

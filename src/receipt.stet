@@ -1,0 +1,80 @@
+// Puts an entry into words, and says what changing the book did to the yard.
+import ./amounts { Amount, Money, money_text, weight_text }
+import ./book { Entry }
+import ./ledger { Ledger, Load }
+import ./yard { Event }
+
+fn load_text(load: Load) -> Text { "{weight_text(load.weight)} {load.grade}" }
+
+fn loads_text(loads: [Load]) -> Text { loads.map(load_text).join(" + ") }
+
+fn expense_text(expense: Amount) -> Text {
+  if expense == 0 { "" } else { ", with {money_text(expense)} of expense" }
+}
+
+fn event_text(event: Event) -> Text {
+  match event {
+    :buy(purchase) => "bought {load_text(purchase.load)} for {money_text(purchase.paid)}"
+    :sort(job) => {
+      products: Text = if job.products.is_empty() { "waste" } else { loads_text(job.products) }
+      "sorted {load_text(job.input)} into {products}{expense_text(job.expense)}"
+    }
+    :mix(job) => "mixed {loads_text(job.inputs)} into {job.into}{expense_text(job.expense)}"
+    :sell(sale) =>
+      "sold {load_text(sale.load)} for {money_text(sale.received)}{expense_text(sale.expense)}"
+    :weigh(weighing) => "weighed {weighing.grade} at {weight_text(weighing.found)}"
+    :price(quote) => "priced {quote.grade} at {quote.price}"
+    :margin(margin) => "set the margin to {margin.text().without_trailing_zeros()}%"
+  }
+}
+
+pub fn entry_text(entry: Entry) -> Text {
+  mark = if entry.is_void { "(void) " } else { "" }
+  "#{entry.number} {entry.date} {mark}{event_text(entry.event)}"
+}
+
+// Lists each pile, sale and loss that differs. A correction may change those of later entries.
+pub fn changes(before: Ledger, after: Ledger) -> Text {
+  pile_changes(before, after) + sale_changes(before, after) + loss_changes(before, after)
+}
+
+fn pile_changes(before: Ledger, after: Ledger) -> Text {
+  var lines = ""
+  for grade in Set.of(before.piles.keys() + after.piles.keys()).keys().sorted() {
+    (was, now) = (before.pile(grade), after.pile(grade))
+    if now == was { continue }
+    lines += "  {grade}: weight {weight_text(was.weight)} -> {weight_text(now.weight)}, "
+    lines += "cost {money_text(was.cost)} -> {money_text(now.cost)}\n"
+  }
+
+  lines
+}
+
+fn sale_changes(before: Ledger, after: Ledger) -> Text {
+  profits = Map.of(before.sales, sale => (sale.entry, sale.profit()))
+  var lines = ""
+  for sale in after.sales {
+    earlier = profits.get(sale.entry)
+    if earlier == sale.profit() { continue }
+    lines += "  sale #{sale.entry}: cost {money_text(sale.cost)}, "
+    lines += "profit {money_text(sale.profit())}{earlier_text(earlier)}\n"
+  }
+
+  lines
+}
+
+fn loss_changes(before: Ledger, after: Ledger) -> Text {
+  was = Map.of(before.losses, loss => (loss.entry, loss.cost))
+  now = Map.of(after.losses, loss => (loss.entry, loss.cost))
+  var lines = ""
+  for entry in Set.of(was.keys() + now.keys()).keys().sorted() {
+    if now.get(entry) == was.get(entry) { continue }
+    lines += "  loss #{entry}: {money_text(now.get(entry) else 0)}{earlier_text(was.get(entry))}\n"
+  }
+
+  lines
+}
+
+fn earlier_text(earlier: Money?) -> Text {
+  if earlier is some(money) { " (was {money_text(money)})" } else { "" }
+}
