@@ -41,6 +41,8 @@ expect per_unit(1_000_000_000_000, 0.001, :floor) fails TooLarge {}
 
 pub fn money_text(money: Money) -> Text { money.text().with_commas() }
 
+pub fn percent_text(percent: Percent) -> Text { "{percent.text().without_trailing_zeros()}%" }
+
 pub fn weight_text(weight: WeightChange) -> Text {
   weight.text().without_trailing_zeros().with_commas()
 }

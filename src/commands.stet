@@ -28,13 +28,23 @@ pub type Command =
   | price(grade: Grade, price: Price)  // enter what one unit of a grade sells for
   | margin(percent: Margin)  // enter the share of a selling price to keep
   | piles  // show each pile, and where the money spent is
+  | sales(Period)  // show the profit on each sale
+  | losses(Period)  // show each recorded loss
+  | yields  // show what each grade usually yields
+  | offers  // show the most that each grade is worth paying
+  | log(Period)  // show the entries
 
 pub data Expense {
   expense: Amount = 0,  // labor, freight or fees paid for this
 }
 
+pub data Period {
+  since: Date?,  // leave out the days before this one
+}
+
 pub Options is cli.Cli { book as "--book FILE", command as "COMMAND" }
 pub Expense is cli.Cli { expense as "--expense TOTAL" }
+pub Period is cli.Cli
 
 pub type Payment = total(Amount) | per_unit(Price)
 
@@ -80,7 +90,7 @@ pub Portion is Shown, FromText {
   }
 }
 
-pub type Report = piles
+pub type Report = piles | sales(Period) | losses(Period) | yields | offers | log(Period)
 pub type Request = record(Event) | show(Report)
 
 pub fn Command.request(self) -> Request {
@@ -100,6 +110,11 @@ pub fn Command.request(self) -> Request {
     :price(grade, price) => :price(Quote { grade, price })
     :margin(margin) => :margin(margin)
     :piles => return :show(:piles)
+    :sales(period) => return :show(:sales(period))
+    :losses(period) => return :show(:losses(period))
+    :yields => return :show(:yields)
+    :offers => return :show(:offers)
+    :log(period) => return :show(:log(period))
   }
 
   :record(event)

@@ -32,8 +32,7 @@ fn change_book(path: Path, change: pure fn(edit Book) -> List<Entry> fails BadNu
       fail Refused { reason: "that would break {impossible_text(e)}" }
     }
 
-    touched.map(entry => "{receipt.entry_text(entry)}\n").join("")
-      + receipt.changes(before.ledger, after.ledger)
+    receipt.entry_lines(touched) + receipt.changes(before.ledger, after.ledger)
   })
 }
 
@@ -54,6 +53,15 @@ fn show(book: Book, report: Report) -> Text {
   yard = replay_saved(book)
   match report {
     :piles => reports.piles(yard.ledger)
+    :sales(period) => reports.sales(book, yard.ledger, period.since)
+    :losses(period) => reports.losses(book, yard.ledger, period.since)
+    :yields => reports.yields(yard.market)
+    :offers => {
+      margin = yard.margin
+        else fail Refused { reason: "set a margin first, as in: scrap margin 20" }
+      reports.offers(yard, margin)
+    }
+    :log(period) => reports.log(book, period.since)
   }
 }
 

@@ -67,6 +67,67 @@ test "cost follows a load from its purchase to its sale" with scenarios {
   })
 }
 
+test "the reports show each profit and loss, from a date if one is given" with scenarios {
+  with_cable(() => {
+    _ = enter("sell cable 100 80")
+    _ = enter("sort cable 10 --expense 2")
+    _ = scrap("sell cable 200 @0.45 --date 2020-03-03")
+    _ = scrap("weigh cable 650 --date 2020-03-03")
+    expect scrap("sales") == """
+      Sale   Date        Grade  Weight  Received    Cost  Profit
+      #4     2020-03-02  cable     100     80.00   50.00   30.00
+      #6     2020-03-03  cable     200     90.00  100.00  -10.00
+      Total                               170.00  150.00   20.00
+      """
+    expect scrap("losses") == """
+      Loss   Date        Grade  Weight   Cost  Cause
+      #5     2020-03-02  cable      10   7.00  yielded no value
+      #7     2020-03-03  cable      40  20.00  weighed short
+      Total                             27.00
+      """
+    expect scrap("sales --since 2020-03-03").ends_with("    90.00  100.00  -10.00")
+    expect scrap("losses --since 2020-03-03").ends_with("    20.00")
+    expect scrap("log --since 2020-03-03") == """
+      #6 2020-03-03 sold 200 cable for 90.00
+      #7 2020-03-03 weighed cable at 650
+      """
+  })
+}
+
+test "offers come from the learned yields and the latest prices" with scenarios {
+  with_cable(() => {
+    expect_refused("offers", "set a margin first, as in: scrap margin 20")
+    for command in [
+      "margin 20",
+      "price trash 0",
+      "buy motors 50 10",
+      "sort cable 600 copper=200 aluminum=100 trash=300 --expense 60",
+      "sort cable 400 copper=100 aluminum=100 --expense 40",
+      "sell copper 100 @4",
+      "sell trash 300 0 --expense 15",
+    ] {
+      _ = enter(command)
+    }
+
+    expect scrap("yields") == """
+      Grade  Jobs  Sorted  Product    Yield
+      cable     2   1,000  copper    30.00%
+                           aluminum  20.00%
+                           trash     30.00%
+                           (waste)   20.00%
+      """
+    expect scrap("offers") == """
+      Per unit of weight, leaving a margin of 20%:
+      Grade     Pay up to  Brings  Expense  Basis
+      aluminum     0.4000  0.5000   0.0000  sold as is
+      cable        0.9250  1.3000   0.1150  sorted
+      copper       3.2000  4.0000   0.0000  sold as is
+      motors            ?                   needs a price for motors
+      trash     don't buy  0.0000   0.0500  sold as is
+      """
+  })
+}
+
 test "a refused entry changes nothing" with scenarios {
   with_cable(() => {
     expect_refused("sell cable 1001 5", "it takes 1,001 of cable, and the pile has only 1,000")

@@ -1,5 +1,5 @@
 // Puts an entry into words, and says what changing the book did to the yard.
-import ./amounts { Amount, Money, money_text, weight_text }
+import ./amounts { Amount, Money, money_text, percent_text, weight_text }
 import ./book { Entry }
 import ./ledger { Ledger, Load }
 import ./yard { Event }
@@ -24,13 +24,17 @@ fn event_text(event: Event) -> Text {
       "sold {load_text(sale.load)} for {money_text(sale.received)}{expense_text(sale.expense)}"
     :weigh(weighing) => "weighed {weighing.grade} at {weight_text(weighing.found)}"
     :price(quote) => "priced {quote.grade} at {quote.price}"
-    :margin(margin) => "set the margin to {margin.text().without_trailing_zeros()}%"
+    :margin(margin) => "set the margin to {percent_text(margin)}"
   }
 }
 
 pub fn entry_text(entry: Entry) -> Text {
   mark = if entry.is_void { "(void) " } else { "" }
   "#{entry.number} {entry.date} {mark}{event_text(entry.event)}"
+}
+
+pub fn entry_lines(entries: [Entry]) -> Text {
+  entries.map(entry => "{entry_text(entry)}\n").join("")
 }
 
 // Lists each pile, sale and loss that differs. A correction may change those of later entries.

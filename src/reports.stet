@@ -1,14 +1,21 @@
-import unicode
-import ./amounts { money_text, weight_text }
-import ./ledger { Ledger }
+import time { Date }
+import unicode { format_table }
+import ./amounts {
+  Margin, TooLarge, Weight, LoadWeight, Percent, money_text, percent_text, weight_text,
+}
+import ./book { Book, Entry }
+import ./grade { Grade }
+import ./ledger { Ledger, Load }
+import ./market { Market, NeedsPrice }
+import ./receipt
+import ./yard { Yard }
 
 pub fn piles(ledger: Ledger) -> Text {
   var rows: List<List<Text>> = [["Pile", "Weight", "Cost"]]
   for grade in ledger.piles.keys().sorted() {
     pile = ledger.pile(grade)
-    if pile.weight > 0 {
-      rows.push(["{grade}", weight_text(pile.weight), money_text(pile.cost)])
-    }
+    if pile.weight == 0 { continue }
+    rows.push(["{grade}", weight_text(pile.weight), money_text(pile.cost)])
   }
 
   totals: List<List<Text>> = [
@@ -17,7 +24,91 @@ pub fn piles(ledger: Ledger) -> Text {
     ["In losses", money_text(ledger.losses.sum(loss => loss.cost))],
     ["Spent", money_text(ledger.spent)],
   ]
-  unicode.format_table(rows, [:left, :right, :right])
-    + "\n"
-    + unicode.format_table(totals, [:left, :right])
+  format_table(rows, [:left, :right, :right]) + "\n" + format_table(totals, [:left, :right])
+}
+
+// Returns the entries by number, in the order that they took effect.
+fn entries_since(book: Book, since: Date?) -> Map<Int, Entry> {
+  recent = book.entries.filter(entry => entry.date >= (since else entry.date))
+  Map.of(recent, entry => (entry.number, entry))
+}
+
+fn load_cells(entry: Entry, load: Load) -> List<Text> {
+  ["#{entry.number}", "{entry.date}", "{load.grade}", weight_text(load.weight)]
+}
+
+pub fn sales(book: Book, ledger: Ledger, since: Date?) -> Text {
+  entries = entries_since(book, since)
+  shown = ledger.sales.filter(sale => entries.has(sale.entry))
+  var rows: List<List<Text>> = [["Sale", "Date", "Grade", "Weight", "Received", "Cost", "Profit"]]
+  for sale in shown {
+    figures = [sale.received, sale.cost, sale.profit()].map(money_text)
+    rows.push(load_cells(entries[sale.entry], sale.load) + figures)
+  }
+
+  (received, cost) = (shown.sum(sale => sale.received), shown.sum(sale => sale.cost))
+  rows.push(["Total", "", "", ""] + [received, cost, received - cost].map(money_text))
+  format_table(rows, [:left, :left, :left, :right, :right, :right, :right])
+}
+
+pub fn losses(book: Book, ledger: Ledger, since: Date?) -> Text {
+  entries = entries_since(book, since)
+  shown = ledger.losses.filter(loss => entries.has(loss.entry))
+  var rows: List<List<Text>> = [["Loss", "Date", "Grade", "Weight", "Cost", "Cause"]]
+  for loss in shown {
+    entry = entries[loss.entry]
+    cause = if entry.event is :weigh(_) { "weighed short" } else { "yielded no value" }
+    rows.push(load_cells(entry, loss.load) + [money_text(loss.cost), cause])
+  }
+
+  rows.push(["Total", "", "", "", money_text(shown.sum(loss => loss.cost))])
+  format_table(rows, [:left, :left, :left, :right, :right])
+}
+
+pub fn log(book: Book, since: Date?) -> Text {
+  receipt.entry_lines(entries_since(book, since).values())
+}
+
+fn share_text(part: Weight, whole: LoadWeight) -> Text {
+  share = Percent(100).mul_div_decimal(part, whole, :half_up)
+  "{share else panic("a job can't make weight")}%"
+}
+
+pub fn yields(market: Market) -> Text {
+  var rows: List<List<Text>> = [["Grade", "Jobs", "Sorted", "Product", "Yield"]]
+  for grade in market.yields.keys().sorted() {
+    learned = market.yields[grade]
+    var parts: List<(Text, Weight)> =
+      learned.products.map((product, weight) => ("{product}", weight))
+    if learned.waste() > 0 { parts.push(("(waste)", learned.waste())) }
+    var heading: List<Text> = ["{grade}", "{learned.jobs}", weight_text(learned.input)]
+    for (name, weight) in parts {
+      rows.push(heading + [name, share_text(weight, learned.input)])
+      heading = ["", "", ""]
+    }
+  }
+
+  format_table(rows, [:left, :right, :right, :left, :right])
+}
+
+fn offer_row(market: Market, grade: Grade, margin: Margin) -> List<Text> {
+  offer = market.offer(grade, margin) catch e {
+    return match e {
+      NeedsPrice(missing) => ["{grade}", "?", "", "", "needs a price for {missing.grade}"]
+      TooLarge(_) => ["{grade}", "?", "", "", "its expense per unit is too large to work out"]
+    }
+  }
+
+  price = offer.price?.text() else "don't buy"
+  ["{grade}", price, "{offer.worth.revenue}", "{offer.worth.expense}", offer.basis.label]
+}
+
+pub fn offers(yard: Yard, margin: Margin) -> Text {
+  var rows: List<List<Text>> = [["Grade", "Pay up to", "Brings", "Expense", "Basis"]]
+  for grade in Set.of(yard.ledger.piles.keys() + yard.market.prices.keys()).keys().sorted() {
+    rows.push(offer_row(yard.market, grade, margin))
+  }
+
+  "Per unit of weight, leaving a margin of {percent_text(margin)}:\n"
+    + format_table(rows, [:left, :right, :right, :right])
 }

@@ -163,3 +163,41 @@ test "the piles, profits and losses match the model's" (steps: List<Step>) {
   expect yard.ledger.sales.map(sale => sale.profit().units) == model.profits
   expect yard.ledger.losses.sum(loss => loss.cost.units) == model.lost
 }
+
+// This takes the owner's side, and looks only at the money that came in and went out.
+test "a load bought at the offer, sorted twice and sold, leaves the margin" (
+  copper: Units,
+  insulation: Units,
+  trash: Units,
+  price: Cents,
+  expenses: [Units; 3],
+  margin: Margin,
+) {
+  wire = copper + insulation
+  cable = load(:cable, wire + trash)
+  work: List<Event> = [
+    :sort(SortingJob {
+      input: cable,
+      products: [load(:wire, wire), load(:trash, trash)],
+      expense: Money(expenses[0]),
+    }),
+    Step.sort(:wire, insulation, [(:copper, copper)], expenses[1]).event(),
+    Step.sell(:copper, copper, price, expenses[2]).event(),
+    Step.sell(:trash, trash, 0, expenses[2]).event(),
+  ]
+
+  // A free load teaches the yields and the prices.
+  var yard = Yard()
+  for kind in Kind.all { yard.apply(0, Step.price(kind, 5000).event()) }
+  yard.apply(0, :buy(Purchase { load: cable, paid: 0 }))
+  for event in work { yard.apply(0, event) }
+  before = yard.ledger
+
+  offered = yard.market.offer("cable", margin).price else return
+  paid = Money.units(offered.units * (wire + trash) / 100)
+  yard.apply(0, :buy(Purchase { load: cable, paid }))
+  for event in work { yard.apply(0, event) }
+  received = yard.ledger.received - before.received
+  profit = received - (yard.ledger.spent - before.spent)
+  expect profit * 10_000 >= received * margin.units
+}
