@@ -4,6 +4,9 @@ import ./book { Book }
 
 pub data Damaged { reason: Text }
 
+// The change probably wasn't saved, though a disk can fail after the new book is in place.
+pub data Unsaved { cause: io.Error }
+
 fn decode(saved: [u8]) -> Book {
   json.decode_saved<Book>(saved) catch e { fail Damaged { reason: "{e}" } }
 }
@@ -18,7 +21,9 @@ pub fn update<E>(path: Path, change: pure fn(edit Book) -> Text fails E) -> Text
     var book = if contents is some(saved) { decode(saved) } else { Book() }
     receipt = change(edit book)
     json.encode(book).into_bytes()
-  })
+  }) catch io.Error(cause) {
+    fail Unsaved { cause }
+  }
 
   receipt
 }

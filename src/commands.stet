@@ -14,8 +14,10 @@ import ./yard { Event, MixingJob, Purchase, Quote, Shipment, SortingJob, Weighin
 pub data Options {
   book: cli.File?,  // where the entries are kept (default: scrap.json)
   date: Date?,      // the day that this entry happened (default: today)
+  before: Int?,     // put this entry just before entry N, on its day
+  replace: Int?,    // void entry N, and put this one in its place
   command: Command,
-}
+} where date is none or before is none, "give --date or --before, but not both"
 
 pub type Command =
   | buy(grade: Grade, weight: LoadWeight, amount: Payment)  // enter a purchase
@@ -27,6 +29,7 @@ pub type Command =
   | weigh(grade: Grade, weight: Weight)  // enter what a whole pile weighs
   | price(grade: Grade, price: Price)  // enter what one unit of a grade sells for
   | margin(percent: Margin)  // enter the share of a selling price to keep
+  | void(number: Int)  // cancel an entry
   | piles  // show each pile, and where the money spent is
   | sales(Period)  // show the profit on each sale
   | losses(Period)  // show each recorded loss
@@ -42,9 +45,16 @@ pub data Period {
   since: Date?,  // leave out the days before this one
 }
 
-pub Options is cli.Cli { book as "--book FILE", command as "COMMAND" }
+pub Options is cli.Cli {
+  book as "--book FILE", before as "--before N", replace as "--replace N", command as "COMMAND"
+}
+
 pub Expense is cli.Cli { expense as "--expense TOTAL" }
 pub Period is cli.Cli
+
+pub fn Options.places_an_entry(self) -> Bool {
+  @date is not none or @before is not none or @replace is not none
+}
 
 pub type Payment = total(Amount) | per_unit(Price)
 
@@ -91,7 +101,7 @@ pub Portion is Shown, FromText {
 }
 
 pub type Report = piles | sales(Period) | losses(Period) | yields | offers | log(Period)
-pub type Request = record(Event) | show(Report)
+pub type Request = record(Event) | void(Int) | show(Report)
 
 pub fn Command.request(self) -> Request {
   event: Event = match self {
@@ -109,6 +119,7 @@ pub fn Command.request(self) -> Request {
     :weigh(grade, found) => :weigh(Weighing { grade, found })
     :price(grade, price) => :price(Quote { grade, price })
     :margin(margin) => :margin(margin)
+    :void(number) => return :void(number)
     :piles => return :show(:piles)
     :sales(period) => return :show(:sales(period))
     :losses(period) => return :show(:losses(period))

@@ -4,8 +4,8 @@ import system
 import time { Date }
 import zone
 import ./amounts { TooLarge }
-import ./book { BadNumber, Book, Entry, Impossible }
-import ./book_file { Damaged }
+import ./book { BadNumber, Book, Entry, Impossible, Placement }
+import ./book_file { Damaged, Unsaved }
 import ./commands { Options, Report }
 import ./receipt
 import ./reports
@@ -44,9 +44,22 @@ fn entry_date(chosen: Date?) -> Date {
   date
 }
 
+fn choose_placement(options: Options) -> Placement {
+  if options.date is none and (options.before else options.replace) is some(number) {
+    :before(number)
+  } else {
+    :on(entry_date(options.date))
+  }
+}
+
 fn record(path: Path, event: Event, options: Options) -> Text {
-  date = entry_date(options.date)
-  change_book(path, (edit book) => [book.add(event, :on(date))])
+  placement = choose_placement(options)
+  change_book(path, (edit book) => {
+    var touched = List<Entry>()
+    if options.replace is some(number) { touched.push(book.void(number)) }
+    touched.push(book.add(event, placement))
+    touched
+  })
 }
 
 fn show(book: Book, report: Report) -> Text {
@@ -67,8 +80,14 @@ fn show(book: Book, report: Report) -> Text {
 
 fn run(options: Options) -> Text {
   path: Path = options.book?.path() else "scrap.json"
-  match options.command.request() {
+  request = options.command.request()
+  if options.places_an_entry() and request is not :record(_) {
+    fail cli.invalid("scrap", "--date, --before and --replace are only for a new entry")
+  }
+
+  match request {
     :record(event) => record(path, event, options)
+    :void(number) => change_book(path, (edit book) => [book.void(number)])
     :show(report) => show(book_file.load(path), report)
   }
 }
@@ -86,6 +105,8 @@ fn main() -> u8 {
       BadNumber(:already_void(number)) => report_error(1, "refused: #{number} is already void")
       TooLarge(_) => report_error(1, "refused: the amount is too large to keep")
       Damaged(e) => report_error(2, "the book is damaged: {e.reason}")
+      Unsaved(e) => report_error(2, "{e.cause.unquoted()}. Check the log before you try again")
+      cli.Error(e) => cli.report(e)
       zone.UnknownZone(e) => report_error(2, "{e}")
       io.Error(e) => report_error(2, e.unquoted())
     }

@@ -128,6 +128,48 @@ test "offers come from the learned yields and the latest prices" with scenarios 
   })
 }
 
+test "a correction reaches the sales and losses that came after it" with scenarios {
+  with_cable(() => {
+    _ = enter("sort cable 1000 copper=300")
+    _ = enter("sell copper 270 900")
+    _ = enter("weigh copper 0")
+    expect scrap("buy cable 1000 400 --replace 3") == """
+      #3 2020-03-01 (void) bought 1,000 cable for 500.00
+      #7 2020-03-01 bought 1,000 cable for 400.00
+        sale #5: cost 360.00, profit 540.00 (was 450.00)
+        loss #6: 40.00 (was 50.00)
+      """
+    expect scrap("sell copper 30 100 --before 6") == """
+      #8 2020-03-02 sold 30 copper for 100.00
+        sale #8: cost 40.00, profit 60.00
+        loss #6: 0.00 (was 40.00)
+      """
+    expect scrap("void 8") == """
+      #8 2020-03-02 (void) sold 30 copper for 100.00
+        loss #6: 40.00
+      """
+  })
+}
+
+test "a correction can't leave a later entry impossible" with scenarios {
+  with_cable(() => {
+    _ = enter("sell cable 900 700")
+    broken = "that would break #4 2020-03-02 sold 900 cable for 700.00"
+    expect_refused("void 3", "{broken}: there's no pile of cable")
+    expect_refused(
+      "buy cable 1000 500 --replace 3 --date 2020-03-03",
+      "{broken}: there's no pile of cable",
+    )
+    expect_refused(
+      "weigh cable 800 --date 2020-03-01",
+      "{broken}: it takes 900 of cable, and the pile has only 800",
+    )
+    expect_refused("buy tin 1 1 --replace 5", "there's no entry #5")
+    _ = scrap("void 4")
+    expect_refused("sell cable 1 1 --replace 4", "#4 is already void")
+  })
+}
+
 test "a refused entry changes nothing" with scenarios {
   with_cable(() => {
     expect_refused("sell cable 1001 5", "it takes 1,001 of cable, and the pile has only 1,000")
@@ -151,6 +193,9 @@ test "a wrong command line exits with 2" with scenarios {
       "weigh cable -1",
       "mix wire",
       "margin 101",
+      "margin 5 --before 1 --date 2020-03-01",
+      "piles --date 2020-03-01",
+      "void 3 --replace 2",
       "price tin -1",
       "sell cable 1 1 --expense -1",
       "sell cable 1 1 --expense 1 --expense 2",
@@ -181,9 +226,14 @@ test "whatever fails, an entry is saved whole or not at all" with scenarios {
   with_cable(() => check_all_or_nothing("sort cable 100 copper=30", reads: ["piles"]))
 }
 
+test "whatever fails, an entry isn't voided without its replacement" with scenarios {
+  with_cable(() => check_all_or_nothing("buy cable 900 400 --replace 3", reads: ["log"]))
+}
+
 table Concurrent | arguments: Str {
   buy            | "buy cable 100 90"
   sell           | "sell cable 600 500"
+  void           | "void 3"
   read           | "piles"
 }
 
