@@ -41,3 +41,10 @@ if [ -c /dev/full ]; then
   expect_exit 0 "$PROGRAM" piles
   expect_text out lead
 fi
+
+# Of twenty sales at once from a pile of ten, exactly ten go through.
+expect_exit 0 "$PROGRAM" buy zinc 10 10
+for _ in $(seq 20); do "$PROGRAM" sell zinc 1 2 > /dev/null 2>&1 & done
+wait
+expect_exit 0 "$PROGRAM" sales
+[ "$(grep -c zinc out)" = 10 ]
