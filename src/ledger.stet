@@ -1,7 +1,7 @@
 // Where the money is. This is the only module that moves cost, and it can't lose or invent a cent.
 import ./amounts { Amount, LoadWeight, Money, Price, TooLarge, Weight, WeightChange, checked_total }
 import ./grade { Grade }
-import ./pile { Pile }
+import ./pile { Pile, is_fair_removal }
 
 pub data Load { grade: Grade, weight: LoadWeight }
 
@@ -70,12 +70,22 @@ pub fn Ledger.buy(edit self, load: Load, paid: Amount) {
 pub fn Ledger.sell(edit self, entry: Int, load: Load, received: Amount, expense: Amount) {
   claim if succeeds { @spent == old @spent + expense }
 
+  claim if succeeds {
+    is_fair_removal((old self).pile(load.grade), load.weight, @pile(load.grade))
+  }
+
   // The sale's cost is what left its pile, and its own expense.
   claim if succeeds {
     @sales.last() is some(sale)
       and sale.received == received
       and sale.cost == (old self).pile(load.grade).cost - @pile(load.grade).cost + expense
   }
+
+  // A sale is refused if the scrap isn't there, and otherwise only if a total would overflow.
+  claim succeeds
+    == (load.weight <= (old self).pile(load.grade).weight
+      and (old @spent).units + expense.units <= Int.max_value()
+      and (old @received).units + received.units <= Int.max_value())
 
   spent = checked_total(@spent, expense)
   all_received = checked_total(@received, received)

@@ -20,16 +20,19 @@ pub fn Pile.add_expense(edit self, expense: Amount) {
   @cost += expense
 }
 
+// A load takes its share of the cost by weight, to the nearest cent.
+pub spec fn is_fair_removal(before: Pile, weight: LoadWeight, after: Pile) -> Bool {
+  share = before.cost.units - after.cost.units
+  error = share * before.weight.units - before.cost.units * weight.units
+  after.weight == before.weight - weight and 2 * error.abs() <= before.weight.units
+}
+
 // Returns the cost that leaves with this weight.
 pub fn Pile.remove(edit self, weight: LoadWeight) -> Amount {
   // No pile has a negative weight.
   proved require weight <= @weight
   claim never panics
-  claim @weight == old @weight - weight and @cost == old @cost - result
-
-  // The load takes its share of the cost by weight, to the nearest cent.
-  claim 2 * (result.units * (old @weight).units - (old @cost).units * weight.units).abs()
-    <= (old @weight).units
+  claim is_fair_removal(old self, weight, self) and result == old @cost - @cost
 
   share = @cost.mul_div(weight.units, @weight.units, :half_even) else never
   @weight -= weight
