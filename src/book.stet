@@ -79,7 +79,8 @@ pub fn Book.replay(self) -> Yard {
           + "and the pile has only {weight_text(short.held)}"
         ProductsTooHeavy(job) => "the products weigh {weight_text(job.total)}, "
           + "and only {weight_text(job.input.weight)} went in"
-        NeedsPrice(product) => "it needs a price for {product.grade}, to divide the cost by value"
+        NeedsPrice(product) =>
+          "dividing its cost needs a price for {product.grade}, dated {entry.date} or earlier"
         TooLarge(_) => "a total or a price would be too large to keep"
       }
 

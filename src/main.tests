@@ -175,7 +175,10 @@ test "a refused entry changes nothing" with scenarios {
     expect_refused("sell cable 1001 5", "it takes 1,001 of cable, and the pile has only 1,000")
     expect_refused("sort cabel 5 tin=1", "there's no pile of cabel")
     expect_refused("sort cable 5 copper=6", "the products weigh 6, and only 5 went in")
-    expect_refused("sort cable 5 tin=1", "it needs a price for tin, to divide the cost by value")
+    expect_refused(
+      "sort cable 5 tin=1 --date 2020-03-02",
+      "dividing its cost needs a price for tin, dated 2020-03-02 or earlier",
+    )
     expect_refused("mix wire cable=5 tin=1", "there's no pile of tin")
     expect_refused("buy tin 1 1 --date 2999-01-01", "2999-01-01 is in the future")
     expect_refused("buy tin 1e15 @1e14", "the amount is too large to keep")
