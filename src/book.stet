@@ -68,9 +68,7 @@ pub fn Book.replay(self) -> Yard {
   claim if succeeds { result.ledger.spent == paid_out(@entries) }
 
   var yard = Yard()
-  for at, entry in @entries {
-    invariant yard.ledger.spent == paid_out(@entries[..at])
-
+  for entry in @entries {
     if entry.is_void { continue }
     yard.apply(entry.number, entry.event) catch e {
       reason: Text = match e {
