@@ -48,18 +48,24 @@ pub fn Outcome.worth(self) -> Worth {
   }
 }
 
-fn Worth.highest_price(self, margin: Margin) -> Price? {
-  // The prices that leave the margin are exactly those up to this one.
-  claim every price: Price {
-    leaves_margin(@revenue.units, price.units + @expense.units, margin)
-      == (result is some(highest) and price <= highest)
+// The prices that leave the margin are exactly those up to the one that's offered.
+spec fn is_highest(offered: Price?, worth: Worth, margin: Margin) -> Bool {
+  every price: Price {
+    leaves_margin(worth.revenue.units, price.units + worth.expense.units, margin)
+      == (offered is some(highest) and price <= highest)
   }
+}
+
+fn Worth.highest_price(self, margin: Margin) -> Price? {
+  claim is_highest(result, self, margin)
 
   affordable = @revenue.mul_div_decimal(100 - margin, 100, :floor) else never
   Price.of(affordable - @expense)
 }
 
 pub fn Worth.offer(self, margin: Margin) -> Offer {
+  claim result.worth == self and is_highest(result.price, self, margin)
+
   Offer { basis: :as_is, worth: self, price: @highest_price(margin) }
 }
 
@@ -69,6 +75,8 @@ pub fn Outcome.offer(self, margin: Margin, as_is: Worth? = none) -> Offer {
   claim if succeeds and result.price is some(price) {
     leaves_margin(exact_revenue(self), price.units * @input.units + exact_expense(self), margin)
   }
+
+  claim if succeeds { is_highest(result.price, result.worth, margin) }
 
   worth = @worth()
   sorted = Offer { basis: :sorted, worth, price: worth.highest_price(margin) }
