@@ -23,6 +23,8 @@ fn with_cable(scene: fn()) {
   })
 }
 
+fn saved_book() -> Text { read_file("scrap.json") else panic("there's no book yet") }
+
 fn expect_refused(command: Str, reason: Str) {
   before = read_file("scrap.json")
   expect run_command(command)
@@ -167,6 +169,114 @@ test "a correction can't leave a later entry impossible" with scenarios {
     expect_refused("buy tin 1 1 --replace 5", "there's no entry #5")
     _ = scrap("void 4")
     expect_refused("sell cable 1 1 --replace 4", "#4 is already void")
+  })
+}
+
+fn with_brass(scene: fn()) {
+  scenarios.run(main, autostart: false, () => {
+    _ = scrap("buy brass 100 100 --date 2020-03-02")
+    _ = scrap("buy brass 100 300 --date 2020-03-03")
+    _ = scrap("sell brass 100 400 --date 2020-03-03")
+    scene()
+  })
+}
+
+test "a correction that repeats its date stays ahead of that day's sale" with scenarios {
+  with_brass(() => {
+    expect scrap("buy brass 100 310 --date 2020-03-03 --replace 2") == """
+      #2 2020-03-03 (void) bought 100 brass for 300.00
+      #4 2020-03-03 bought 100 brass for 310.00
+        brass: weight 100 -> 100, cost 200.00 -> 205.00
+        sale #3: cost 205.00, profit 195.00 (was 200.00)
+      """
+    expect scrap("buy brass 100 320 --date 2020-03-03 --replace 4") == """
+      #4 2020-03-03 (void) bought 100 brass for 310.00
+      #5 2020-03-03 bought 100 brass for 320.00
+        brass: weight 100 -> 100, cost 205.00 -> 210.00
+        sale #3: cost 210.00, profit 190.00 (was 195.00)
+      """
+  })
+}
+
+test "a correction that repeats its date reaches all of that day's later work" with scenarios {
+  scenarios.run(main, autostart: false, () => {
+    for command in [
+      "price copper 3",
+      "buy cable 1000 500",
+      "sort cable 1000 copper=300",
+      "sell copper 150 450",
+      "weigh copper 120",
+    ] {
+      _ = scrap("{command} --date 2020-03-03")
+    }
+
+    expect scrap("buy cable 1000 400 --date 2020-03-03 --replace 2") == """
+      #2 2020-03-03 (void) bought 1,000 cable for 500.00
+      #6 2020-03-03 bought 1,000 cable for 400.00
+        copper: weight 120 -> 120, cost 200.00 -> 160.00
+        sale #4: cost 200.00, profit 250.00 (was 200.00)
+        loss #5: 40.00 (was 50.00)
+      """
+    expect scrap("sell copper 165 495 --date 2020-03-03 --replace 4") == """
+      #4 2020-03-03 (void) sold 150 copper for 450.00
+      #7 2020-03-03 sold 165 copper for 495.00
+        sale #7: cost 220.00, profit 275.00
+        loss #5: 20.00 (was 40.00)
+      """
+    expect_refused(
+      "sort cable 1000 copper=164 --date 2020-03-03 --replace 3",
+      "that would break #7 2020-03-03 sold 165 copper for 495.00: "
+        + "it takes 165 of copper, and the pile has only 164",
+    )
+  })
+}
+
+test "a correction that repeats its date doesn't depend on today's" with scenarios {
+  with_brass(() => {
+    // An entry is in the future once the clock or the time zone has been put back.
+    write_file("scrap.json", saved_book().replace("2020-03-03", "2999-01-01"))
+    correction = "TZ={each("UTC", "No/Where")} buy brass 100 310 --date 2999-01-01 --replace 2"
+    expect scrap(correction).ends_with("profit 195.00 (was 200.00)")
+    expect_refused(correction, "#2 is already void")
+  })
+}
+
+test "a correction with another date goes after the others of that day" with scenarios {
+  with_brass(() => {
+    expect scrap("buy brass 100 100 --date 2020-03-03 --replace 1") == """
+      #1 2020-03-02 (void) bought 100 brass for 100.00
+      #4 2020-03-03 bought 100 brass for 100.00
+        brass: weight 100 -> 100, cost 200.00 -> 100.00
+        sale #3: cost 300.00, profit 100.00 (was 200.00)
+      """
+  })
+}
+
+test "a correction can't move an entry into the future" with scenarios {
+  with_brass(
+    () => expect_refused(
+      "sell brass 100 400 --date 2999-01-01 --replace {each(3, 4)}",
+      "2999-01-01 is in the future",
+    )
+  )
+}
+
+const saved_correction: [u8] = embed "fixtures/correction_at_end_of_day.json"
+
+test "a correction that was saved at the end of its day stays there" with scenarios {
+  scenarios.run(main, autostart: false, files: [("scrap.json", saved_correction)], () => {
+    _ = scrap("margin 20 --date 2020-03-03")
+    expect scrap("log") == """
+      #1 2020-03-02 bought 100 brass for 100.00
+      #2 2020-03-03 (void) bought 100 brass for 300.00
+      #3 2020-03-03 sold 100 brass for 400.00
+      #4 2020-03-03 bought 100 brass for 310.00
+      #5 2020-03-03 set the margin to 20%
+      """
+    expect scrap("sales").ends_with("400.00  100.00  300.00")
+
+    // The owner can still move it.
+    expect scrap("buy brass 100 310 --replace 4 --before 2").ends_with("profit 195.00 (was 300.00)")
   })
 }
 
