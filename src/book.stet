@@ -56,6 +56,11 @@ pub fn Book.void(edit self, number: Int) -> Entry {
   @entries[at]
 }
 
+// What the entries say happened, in order. The yard's figures depend on nothing else.
+pub spec fn history(entries: [Entry]) -> [(Date, Event)] {
+  entries.filter(entry => not entry.is_void).map(entry => (entry.date, entry.event))
+}
+
 // This entry can't follow those before it.
 pub data Impossible { entry: Entry, reason: Text }
 

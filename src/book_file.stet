@@ -15,7 +15,7 @@ pub fn load(path: Path) -> Book { decode(io.read(path)) }
 
 // Starts a book if there's none, and returns what `change` does. Runs take turns, and nothing is
 // saved if `change` fails.
-pub fn update<E>(path: Path, change: pure fn(edit Book) -> Text fails E) -> Text {
+pub fn update<E>(path: Path, change: readonly fn(edit Book) -> Text fails E) -> Text {
   var receipt = ""
   io.update(path, contents => {
     var book = if contents is some(saved) { decode(saved) } else { Book() }

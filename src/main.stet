@@ -4,7 +4,7 @@ import system
 import time { Date }
 import zone
 import ./amounts { TooLarge }
-import ./book { BadNumber, Book, Entry, Impossible, Placement }
+import ./book { BadNumber, Book, Entry, Impossible, Placement, history }
 import ./book_file { Damaged, Unsaved }
 import ./commands { Options, Report }
 import ./receipt
@@ -23,7 +23,7 @@ fn replay_saved(book: Book) -> Yard {
 }
 
 // Every command that saves goes through here. `change` returns the entries that it touched.
-fn change_book(path: Path, change: pure fn(edit Book) -> List<Entry> fails BadNumber) -> Text {
+fn change_book<E>(path: Path, change: readonly fn(edit Book) -> List<Entry> fails E) -> Text {
   book_file.update(path, (edit book) => {
     before = replay_saved(book)
     touched = change(edit book)
@@ -44,22 +44,33 @@ fn entry_date(chosen: Date?) -> Date {
   date
 }
 
-fn choose_placement(options: Options) -> Placement {
-  if options.date is none and (options.before else options.replace) is some(number) {
-    :before(number)
-  } else {
-    :on(entry_date(options.date))
+fn choose_placement(date: Date?, before: Int?) -> Placement {
+  if date is none and before is some(number) { :before(number) } else { :on(entry_date(date)) }
+}
+
+// Returns the entry that it voided, and the new one.
+fn correct(edit book: Book, number: Int, event: Event, options: Options) -> List<Entry> {
+  // Unless the owner moves it, a correction is as if the entry had been right the first time.
+  spec was = (old book).entries
+  claim if succeeds {
+    was.find_where(entry => entry.number == number) is some(at)
+      and if options.before is none and (options.date is none or options.date == was[at].date) {
+        history(book.entries)
+          == history(was[..at]) + [(was[at].date, event)] + history(was[at + 1..])
+      }
   }
+
+  placement = choose_placement(options.date, options.before else number)
+  [book.void(number), book.add(event, placement)]
 }
 
 fn record(path: Path, event: Event, options: Options) -> Text {
-  placement = choose_placement(options)
-  change_book(path, (edit book) => {
-    var touched = List<Entry>()
-    if options.replace is some(number) { touched.push(book.void(number)) }
-    touched.push(book.add(event, placement))
-    touched
-  })
+  if options.replace is some(number) {
+    return change_book(path, (edit book) => correct(edit book, number, event, options))
+  }
+
+  placement = choose_placement(options.date, options.before)
+  change_book(path, (edit book) => [book.add(event, placement)])
 }
 
 fn show(book: Book, report: Report) -> Text {

@@ -280,6 +280,90 @@ test "a correction that was saved at the end of its day stays there" with scenar
   })
 }
 
+type Action = buy | sort | mix | sell | weigh | price | margin
+type Metal = brass | tin
+type Figure = Int where 1 <= it <= 30
+type Day = Int where 2 <= it <= 3
+
+// What the owner types in for one entry.
+data Slip { action: Action, metal: Metal, weight: Figure, money: Figure }
+
+fn Slip.command(self) -> Text {
+  other = if @metal is :brass { "tin" } else { "brass" }
+  match @action {
+    :buy | :sell => "{@action.name} {@metal.name} {@weight} {@money}"
+    :sort => "sort {@metal.name} {@weight + 2} {other}={@weight} {@metal.name}=1 --expense {@money}"
+    :mix => "mix {other} {@metal.name}={@weight} --expense {@money}"
+    :weigh => "weigh {@metal.name} {@weight}"
+    :price => "price {@metal.name} {@money}"
+    :margin => "margin {@money}"
+  }
+}
+
+data Typed { command: Text, day: Day }
+
+fn Typed.dated(self) -> Text { "{@command} --date 2020-03-0{@day}" }
+
+// The reports, without the entries' numbers, which a correction does change.
+fn figures() -> List<Text> {
+  lines = ["piles", "sales", "losses", "yields", "offers"].map(report => scrap(report)).join("\n")
+  lines.lines().map(line => line.words().filter(word => not word.starts_with("#")).join(" "))
+}
+
+// Starts a new book with these entries. Returns false if one is refused.
+fn start_book(entries: [Typed]) -> Bool {
+  write_file("scrap.json", `{"entries":[]}`)
+  for entry in entries {
+    outcome = run_command(entry.dated())
+    if outcome.exit_code == 1 { return false }
+    expect outcome.exit_code == 0
+  }
+
+  true
+}
+
+test "a correction is as if its entry had been right, with its own date or with none" (
+  work: [(Slip, Day); 5],
+  corrections: [(u8, Slip); 3],
+) with scenarios {
+  scenarios.run(main, autostart: false, () => {
+    var entries = [
+      "margin 20", "price brass 2", "price tin 5", "buy brass 60 70", "buy tin 60 190",
+    ].map(command => Typed { command, day: 2 })
+    expect start_book(entries)
+    for (slip, day) in work.sorted_by(pair => pair.1) {
+      entry = Typed { command: slip.command(), day }
+      if run_command(entry.dated()).exit_code == 0 { entries.push(entry) }
+    }
+
+    var numbers = List.filled_by(entries.size, at => at + 1), last_number = entries.size
+    for (choice, slip) in corrections {
+      at = Int(choice) % entries.size
+      var right = copy entries
+      right[at].command = slip.command()
+
+      before = saved_book()
+      expected: List<Text>? = if start_book(right) { figures() } else { none }
+
+      write_file("scrap.json", before)
+      undated = (run_command("{right[at].command} --replace {numbers[at]}"), saved_book())
+
+      write_file("scrap.json", before)
+      outcome = run_command("{right[at].dated()} --replace {numbers[at]}")
+      if expected is none {
+        expect outcome.exit_code == 1 and saved_book() == before
+      } else {
+        expect outcome.exit_code == 0 and figures() == expected
+        entries = right
+        last_number += 1
+        numbers[at] = last_number
+      }
+
+      expect (outcome, saved_book()) == undated
+    }
+  })
+}
+
 test "a refused entry changes nothing" with scenarios {
   with_cable(() => {
     expect_refused("sell cable 1001 5", "it takes 1,001 of cable, and the pile has only 1,000")
