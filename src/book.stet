@@ -33,6 +33,10 @@ fn Book.position(self, number: Int) -> Size {
   @entries.find_where(entry => entry.number == number) else fail BadNumber.missing(number)
 }
 
+pub fn Book.date_of(self, number: Int) -> Date? {
+  @entries.first_where(entry => entry.number == number)?.date
+}
+
 // An entry for a date goes after the others of that date.
 pub type Placement = on(Date) | before(Int)
 

@@ -60,7 +60,9 @@ fn correct(edit book: Book, number: Int, event: Event, options: Options) -> List
       }
   }
 
-  placement = choose_placement(options.date, options.before else number)
+  // Repeating the entry's own date doesn't move it.
+  new_date = if options.date == book.date_of(number) { none } else { options.date }
+  placement = choose_placement(new_date, options.before else number)
   [book.void(number), book.add(event, placement)]
 }
 

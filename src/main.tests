@@ -305,9 +305,16 @@ data Typed { command: Text, day: Day }
 fn Typed.dated(self) -> Text { "{@command} --date 2020-03-0{@day}" }
 
 // The reports, without the entries' numbers, which a correction does change.
-fn figures() -> List<Text> {
-  lines = ["piles", "sales", "losses", "yields", "offers"].map(report => scrap(report)).join("\n")
-  lines.lines().map(line => line.words().filter(word => not word.starts_with("#")).join(" "))
+fn figures(has_margin: Bool) -> List<Text> {
+  var shown = ["piles", "sales", "losses", "yields"].map(report => scrap(report))
+  if has_margin {
+    shown.push(scrap("offers"))
+  } else {
+    expect_refused("offers", "set a margin first, as in: scrap margin 20")
+  }
+
+  text = shown.join("\n")
+  text.lines().map(line => line.words().filter(word => not word.starts_with("#")).join(" "))
 }
 
 // Starts a new book with these entries. Returns false if one is refused.
@@ -341,9 +348,10 @@ test "a correction is as if its entry had been right, with its own date or with 
       at = Int(choice) % entries.size
       var right = copy entries
       right[at].command = slip.command()
+      has_margin = right.any(entry => entry.command.starts_with("margin"))
 
       before = saved_book()
-      expected: List<Text>? = if start_book(right) { figures() } else { none }
+      expected: List<Text>? = if start_book(right) { figures(has_margin) } else { none }
 
       write_file("scrap.json", before)
       undated = (run_command("{right[at].command} --replace {numbers[at]}"), saved_book())
@@ -353,7 +361,7 @@ test "a correction is as if its entry had been right, with its own date or with 
       if expected is none {
         expect outcome.exit_code == 1 and saved_book() == before
       } else {
-        expect outcome.exit_code == 0 and figures() == expected
+        expect outcome.exit_code == 0 and figures(has_margin) == expected
         entries = right
         last_number += 1
         numbers[at] = last_number
@@ -431,6 +439,7 @@ table Concurrent | arguments: Str {
   buy            | "buy cable 100 90"
   sell           | "sell cable 600 500"
   void           | "void 3"
+  correct        | "buy cable 900 400 --replace 3 --date 2020-03-01"
   read           | "piles"
 }
 

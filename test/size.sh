@@ -36,3 +36,9 @@ for command in "margin 20" "buy tin 10 5" "sort tin 4 wire1=2" "mix shred tin=4"
 done
 grep -q '^Spent  *688,805.00$' out
 echo "13 commands took $(( $(date +%s) - start )) s"
+
+# Without #81, the first day's sorting needs #41, so its correction has to keep its place.
+"$PROGRAM" void 81 > out
+"$PROGRAM" buy cable0 10 5.5 --date 2010-01-01 --replace 41 > out
+"$PROGRAM" piles > out
+grep -q '^Spent  *688,801.50$' out
