@@ -51,7 +51,7 @@ Build it with `stet build -o tmp/scrap`, and put that file on your PATH.
 
 Use one unit for all weights. An AMOUNT is a total, as in `450`, or a price per unit, as in `@0.45`. `sort`, `mix` and `sell` take `--expense TOTAL` for labor, freight or fees. To keep track of trash, price it at 0, list it as a product, and sell it for 0 with the dump's fee as the expense.
 
-An entry is for today, unless you give `--date 2027-01-04`. To correct entry 4, enter it again with `--replace 4`. `--before 4` slips in one that you forgot, and `void 4` cancels it. Later costs and profits are worked out again, and a change that would make a later entry impossible is refused.
+An entry is for today, unless you give `--date 2027-01-04`. To correct entry 4, enter it again with `--replace 4`. With no date, or with entry 4's own, the new entry takes its place. With a different date, it goes after the others of that day. `--before 4` slips in one that you forgot, and `void 4` cancels entry 4. Later costs and profits are worked out again, and a change that would make a later entry impossible is refused.
 
 The entries are kept in scrap.json in the current folder, or in `--book FILE`. The exit code is 1 for a refusal, 2 for a wrong command line or a book that can't be read or saved, and 3 if the command was carried out but its output was lost.
 
@@ -62,5 +62,6 @@ The entries are kept in scrap.json in the current folder, or in `--book FILE`. T
 - A sale's cost is its share of its pile's cost by weight, to the nearest cent, plus its own expense.
 - The shares of a job's cost add up to it, and each is less than a cent from its product's exact part of the value. Finding the products' values, and putting each share on the right pile, is only tested.
 - Given a yield and what its products are worth, the suggested price leaves the margin. It's also the highest that does, for the figures under Brings and Expense. Learning the yield, and following each product to its worth, is only tested.
+- When a correction is accepted with no new date and no `--before`, the entries that stand have the dates, contents and order that they'd have if it had been entered right the first time. That the reports then agree, when a correction is refused, and that a refusal changes nothing are only tested.
 
 That no cost is negative and that the book is in order of date are checked at run time. Mixing, weighing, corrections, the command line and the reports are otherwise only tested, by examples and, for the costs, against a plain model. Saving is tested with simulated crashes, power cuts and runs at the same time.
