@@ -1,0 +1,261 @@
+// A slow, plain yard that follows NOTES.md, and shares no arithmetic with the real one. It counts
+// money in cents, weights in thousandths and prices in ten-thousandths, and it learns nothing as it
+// goes: each price and yield is worked out from all the events so far.
+import ./amounts { Money, Percent, Rate, WeightChange }
+import ./grade { Grade }
+import ./ledger { Load }
+import ./yard { Event, MixingJob, Purchase, Quote, Shipment, SortingJob, Weighing }
+
+pub data Heap { weight: Int = 0, cost: Int = 0 }
+pub data Outgoing { entry: Int, load: Load, received: Int, cost: Int }
+pub data Bid { is_sorted: Bool, revenue: Int, expense: Int, price: Int? }
+
+pub data Model {
+  events: List<Event> = [],
+  heaps: Map<Grade, Heap> = Map(),
+  sales: List<Outgoing> = [],
+  losses: List<Outgoing> = [],
+  margin: Int = 0,
+}
+
+pub fn Model.heap(self, grade: Grade) -> Heap { @heaps.get(grade) else Heap {} }
+
+fn Model.add(edit self, grade: Grade, weight: Int, cost: Int) {
+  was = @heap(grade)
+  @heaps[grade] = Heap { weight: was.weight + weight, cost: was.cost + cost }
+}
+
+fn Model.remove(edit self, load: Load) -> Int? {
+  heap = @heap(load.grade)
+  if load.weight.units > heap.weight { return none }
+  exact = heap.cost * load.weight.units
+  (low, twice_rest) = (exact / heap.weight, 2 * (exact % heap.weight))
+  rounds_up = twice_rest > heap.weight or (twice_rest == heap.weight and low % 2 == 1)
+  cost = if rounds_up { low + 1 } else { low }
+  @add(load.grade, -load.weight.units, -cost)
+  cost
+}
+
+pub fn Model.jobs(self, grade: Grade) -> List<SortingJob> {
+  @events
+    .filter_map(event => if event is :sort(job) { job } else { none })
+    .filter(job => job.input.grade == grade)
+}
+
+fn Model.shipments(self, grade: Grade) -> List<Shipment> {
+  @events
+    .filter_map(event => if event is :sell(shipment) { shipment } else { none })
+    .filter(shipment => shipment.load.grade == grade)
+}
+
+pub fn Model.sorted(self, grade: Grade) -> Int { @jobs(grade).sum(job => job.input.weight.units) }
+
+fn Model.sold(self, grade: Grade) -> Int { @shipments(grade).sum(sale => sale.load.weight.units) }
+
+pub fn Model.products(self, grade: Grade) -> List<Load> {
+  @jobs(grade).flat_map(job => job.products)
+}
+
+fn Model.is_usually_sorted(self, grade: Grade) -> Bool {
+  @sorted(grade) > 0 and @sorted(grade) >= @sold(grade)
+}
+
+pub fn Model.price(self, grade: Grade) -> Int? {
+  for event in @events.reversed() {
+    if event is :price(quote) and quote.grade == grade { return quote.price.units }
+    if event is :sell(sale) and sale.load.grade == grade {
+      return sale.received.units * 100_000 / sale.load.weight.units
+    }
+  }
+
+  none
+}
+
+fn Model.leads_to(self, start: Grade, goal: Grade) -> Bool {
+  var reached = Set.of([start])
+  for _ in Kind.all {
+    for grade in reached.keys() {
+      if not @is_usually_sorted(grade) { continue }
+      reached.extend(@products(grade).map(product => product.grade))
+    }
+  }
+
+  reached.has(goal)
+}
+
+// These three return the revenue and the expense for each unit, or none if a price is missing.
+fn Model.worth_as_is(self, grade: Grade) -> (Int, Int)? {
+  freight = @shipments(grade).sum(sale => sale.expense.units * 100_000)
+  (try @price(grade), if freight == 0 { 0 } else { freight.ceil_div(@sold(grade)) })
+}
+
+fn Model.worth_sorted(self, grade: Grade) -> (Int, Int)? {
+  var revenue = 0, expense = @jobs(grade).sum(job => job.expense.units * 100_000)
+  for product in @products(grade) {
+    worth = try @worth_of_product(grade, product.grade)
+    revenue += product.weight.units * worth.0
+    expense += product.weight.units * worth.1
+  }
+
+  (revenue / @sorted(grade), expense.ceil_div(@sorted(grade)))
+}
+
+fn Model.worth_of_product(self, source: Grade, product: Grade) -> (Int, Int)? {
+  goes_on = @is_usually_sorted(product) and not @leads_to(product, source)
+  if goes_on { @worth_sorted(product) } else { @worth_as_is(product) }
+}
+
+fn Model.bid(self, is_sorted: Bool, worth: (Int, Int)) -> Bid {
+  price = worth.0 * (10_000 - @margin) / 10_000 - worth.1
+  Bid { is_sorted, revenue: worth.0, expense: worth.1, price: if price < 0 { none } else { price } }
+}
+
+// Returns none if a price is missing.
+pub fn Model.offer(self, grade: Grade) -> Bid? {
+  var bids = List<Bid>()
+  if @sorted(grade) > 0 { bids.push(@bid(true, try @worth_sorted(grade))) }
+  if not @is_usually_sorted(grade) { bids.push(@bid(false, try @worth_as_is(grade))) }
+  try bids.min_by(bid => bid.price else -1)
+}
+
+fn Model.after_job(take self, entry: Int, job: SortingJob) -> Model? {
+  if job.products.sum(product => product.weight) > job.input.weight { return none }
+  cost = (try @remove(job.input)) + job.expense.units
+  var values = List<i128>()
+  for product in job.products {
+    worth = try @worth_of_product(job.input.grade, product.grade)
+    values.push(product.weight.units * max(worth.0 - worth.1, 0))
+  }
+
+  whole = values.sum()
+  var shares = values.map(value => if whole == 0 { 0 } else { Int(value * cost / whole) })
+  if whole == 0 {
+    @losses.push(Outgoing { entry, load: job.input, received: 0, cost })
+  } else {
+    order = List.filled_by(values.size, at => at).sorted_by(at => -Int(values[at] * cost % whole))
+    for at in order[..cost - shares.sum()] { shares[at] += 1 }
+  }
+
+  for at, product in job.products { @add(product.grade, product.weight.units, shares[at]) }
+  self
+}
+
+// Returns none if the event should be refused. Events are numbered from 1.
+pub fn Model.after(take self, event: Event) -> Model? {
+  @events.push(event)
+  entry = @events.size
+  match event {
+    :buy(purchase) => @add(purchase.load.grade, purchase.load.weight.units, purchase.paid.units)
+    :sort(job) => return @after_job(entry, job)
+    :mix(job) => {
+      var cost = job.expense.units
+      for input in job.inputs { cost += try @remove(input) }
+      @add(job.into, job.inputs.sum(input => input.weight.units), cost)
+    }
+    :sell(sale) => {
+      cost = (try @remove(sale.load)) + sale.expense.units
+      @sales.push(Outgoing { entry, load: sale.load, received: sale.received.units, cost })
+    }
+    :weigh(Weighing { grade, found }) => {
+      missing = (try @heaps.get(grade)).weight - found.units
+      if missing > 0 {
+        load = Load { grade, weight: WeightChange.units(missing) }
+        cost = try @remove(load)
+        @losses.push(Outgoing { entry, load, received: 0, cost })
+      } else {
+        @add(grade, -missing, 0)
+      }
+    }
+    :price(_) => {}
+    :margin(margin) => @margin = margin.units
+  }
+
+  self
+}
+
+// What the tests draw. Any grade can be sorted into any other, and into itself.
+pub type Kind = cable | wire | copper | trash
+type Cents = Int where 0 <= it <= 5000
+type Hundredths = Int where 0 <= it <= 10_000
+type Units = Int where 0 <= it <= 12
+type Thousandths = Int where 1 <= it <= 1000
+type Mass = (Units, Thousandths)
+
+// How much of a pile to take, or to find on the scale.
+pub type Helping = some_of(Mass) | half | all | too_much
+
+pub type Step =
+  | buy(Kind, Mass, Cents)
+  | sort(Kind, List<(Kind, Mass)>, waste: Mass?, Cents)
+  | sort_into(Kind, Helping, Kind, Helping, Cents)
+  | mix((Kind, Helping), List<(Kind, Helping)>, into: Kind, Cents)
+  | sell(Kind, Helping, received: Cents, expense: Cents?)
+  | weigh(Kind, Helping?)
+  | price(Kind, Cents, Hundredths)
+  | margin(Hundredths)
+
+pub fn Kind.grade(self) -> Grade { Grade(@name) }
+
+fn thousandths(mass: Mass) -> Int { mass.0 * 1000 + mass.1 }
+
+fn Helping.of(self, whole: Int) -> Int {
+  match self {
+    :some_of(mass) => thousandths(mass)
+    :half => whole / 2
+    :all => whole
+    :too_much => whole + 1
+  }
+}
+
+fn Kind.load(self, weight: Int) -> Load {
+  Load { grade: @grade(), weight: WeightChange.units(max(weight, 1)) }
+}
+
+fn Model.helping(self, kind: Kind, helping: Helping) -> Load {
+  kind.load(helping.of(@heap(kind.grade()).weight))
+}
+
+pub fn Model.event(self, step: Step) -> Event {
+  match step {
+    :buy(kind, mass, paid) =>
+      :buy(Purchase { load: kind.load(thousandths(mass) * 9), paid: Money.units(paid) })
+    :sort(source, listed, waste, expense) => {
+      products = listed.first_items(4).map(((kind, mass)) => kind.load(thousandths(mass)))
+      weight = products.sum(product => product.weight.units) + (waste.map(thousandths) else 0)
+      :sort(SortingJob { input: source.load(weight), products, expense: Money.units(expense) })
+    }
+    :sort_into(source, taken, product, part, expense) => {
+      input = @helping(source, taken)
+      products = [product.load(part.of(input.weight.units))]
+      :sort(SortingJob { input, products, expense: Money.units(expense) })
+    }
+    :mix(first, others, into, expense) => :mix(MixingJob {
+      inputs: ([first] + others.first_items(2)).map(((kind, taken)) => @helping(kind, taken)),
+      into: into.grade(),
+      expense: Money.units(expense),
+    })
+    :sell(kind, taken, received, expense) => :sell(Shipment {
+      load: @helping(kind, taken),
+      received: Money.units(received),
+      expense: Money.units(expense else 0),
+    })
+    :weigh(kind, found) => :weigh(Weighing {
+      grade: kind.grade(),
+      found: WeightChange.units(found?.of(@heap(kind.grade()).weight) else 0),
+    })
+    :price(kind, cents, rest) =>
+      :price(Quote { grade: kind.grade(), price: Rate.units(cents * 100 + rest) })
+    :margin(hundredths) => :margin(Percent.units(hundredths))
+  }
+}
+
+// Stocks and prices every grade but `unknown`, so that most later steps are possible.
+pub fn opening(unknown: Kind?) -> List<Step> {
+  var steps: List<Step> = [:margin(1250)]
+  for kind in Kind.all {
+    if kind == unknown { continue }
+    steps += [:buy(kind, (12, 337), 4999), :price(kind, 70 * ((Int(kind) + 1) % 4), 0)]
+  }
+
+  steps
+}
