@@ -39,6 +39,16 @@ pub fn Ledger.new() -> Ledger { Ledger {} }
 // A grade that has never been in the yard has an empty pile.
 pub fn Ledger.pile(self, grade: Grade) -> Pile { @piles.get(grade) else Pile() }
 
+spec fn keeps_other_piles(before: Ledger, after: Ledger, grade: Grade) -> Bool {
+  every other: Grade { other == grade or after.pile(other) == before.pile(other) }
+}
+
+spec fn keeps_records(before: Ledger, after: Ledger) -> Bool {
+  after.sales == before.sales and after.losses == before.losses
+}
+
+spec fn fits(units: Int) -> Bool { units <= Int.max_value() }
+
 fn add_load(edit piles: Map<Grade, Pile>, load: Load, cost: Amount) {
   piles.get_or_insert(load.grade, Pile()).add(load.weight, cost)
 }
@@ -54,11 +64,20 @@ fn remove_load(edit piles: Map<Grade, Pile>, load: Load) -> Amount {
   piles[load.grade].remove(load.weight)
 }
 
+// The load and what was paid for it go onto its grade's pile, and nothing else changes.
+pub spec fn is_purchase(before: Ledger, after: Ledger, load: Load, paid: Amount) -> Bool {
+  (was, now) = (before.pile(load.grade), after.pile(load.grade))
+  now.weight == was.weight + load.weight
+    and now.cost == was.cost + paid
+    and keeps_other_piles(before, after, load.grade)
+    and keeps_records(before, after)
+}
+
 pub fn Ledger.buy(edit self, load: Load, paid: Amount) {
   claim if succeeds { @spent == old @spent + paid }
-  claim if succeeds {
-    @pile(load.grade).cost == (old self).pile(load.grade).cost + paid
-  }
+  claim if succeeds { is_purchase(old self, self, load, paid) }
+  claim succeeds
+    == (fits((old @spent).units + paid.units) and fits((old @weight).units + load.weight.units))
 
   spent = checked_total(@spent, paid)
   @weight = checked_total(@weight, load.weight)
@@ -66,26 +85,35 @@ pub fn Ledger.buy(edit self, load: Load, paid: Amount) {
   add_load(edit @piles, load, paid)
 }
 
+// One sale is recorded. Its cost is the load's fair share of its pile, and its own expense.
+pub spec fn is_sale(
+  before: Ledger,
+  after: Ledger,
+  entry: Int,
+  load: Load,
+  received: Amount,
+  expense: Amount,
+) -> Bool {
+  (was, now) = (before.pile(load.grade), after.pile(load.grade))
+  is_fair_removal(was, load.weight, now)
+    and keeps_other_piles(before, after, load.grade)
+    and after.losses == before.losses
+    and after.sales.last() is some(sale)
+    and after.sales == before.sales + [sale]
+    and (sale.entry, sale.load, sale.received) == (entry, load, received)
+    and sale.cost == was.cost - now.cost + expense
+}
+
 // `expense` is what it cost to make the sale, such as freight.
 pub fn Ledger.sell(edit self, entry: Int, load: Load, received: Amount, expense: Amount) {
   claim if succeeds { @spent == old @spent + expense }
-
-  claim if succeeds {
-    is_fair_removal((old self).pile(load.grade), load.weight, @pile(load.grade))
-  }
-
-  // The sale's cost is what left its pile, and its own expense.
-  claim if succeeds {
-    @sales.last() is some(sale)
-      and sale.received == received
-      and sale.cost == (old self).pile(load.grade).cost - @pile(load.grade).cost + expense
-  }
+  claim if succeeds { is_sale(old self, self, entry, load, received, expense) }
 
   // A sale is refused if the scrap isn't there, and otherwise only if a total would overflow.
   claim succeeds
     == (load.weight <= (old self).pile(load.grade).weight
-      and (old @spent).units + expense.units <= Int.max_value()
-      and (old @received).units + received.units <= Int.max_value())
+      and fits((old @spent).units + expense.units)
+      and fits((old @received).units + received.units))
 
   spent = checked_total(@spent, expense)
   all_received = checked_total(@received, received)
@@ -96,11 +124,37 @@ pub fn Ledger.sell(edit self, entry: Int, load: Load, received: Amount, expense:
   @weight -= load.weight
 }
 
-// The scale is right. Missing weight takes its cost into a loss, and extra weight is free.
+// The scale is right. Missing weight takes its fair share into one loss, and extra weight is free.
+pub spec fn is_weighing(
+  before: Ledger,
+  after: Ledger,
+  entry: Int,
+  grade: Grade,
+  found: Weight,
+) -> Bool {
+  (was, now) = (before.pile(grade), after.pile(grade))
+  now.weight == found
+    and keeps_other_piles(before, after, grade)
+    and after.sales == before.sales
+    and if found >= was.weight {
+      now.cost == was.cost and after.losses == before.losses
+    } else {
+      after.losses.last() is some(loss)
+        and after.losses == before.losses + [loss]
+        and (loss.entry, loss.load.grade) == (entry, grade)
+        and is_fair_removal(was, loss.load.weight, now)
+        and loss.cost == was.cost - now.cost
+    }
+}
+
 pub fn Ledger.weigh(edit self, entry: Int, grade: Grade, found: Weight) {
   claim @spent == old @spent
-  claim if succeeds { @pile(grade).weight == found }
-  claim if found >= (old self).pile(grade).weight { @losses == old @losses }
+  claim if succeeds { is_weighing(old self, self, entry, grade, found) }
+
+  // It's refused if the grade has never been in the yard, or the yard's weight would overflow.
+  claim succeeds
+    == ((old @piles).get(grade) is some(pile)
+      and fits((old @weight).units - pile.weight.units + found.units))
 
   expected = @piles.get(grade)?.weight else fail NoSuchPile { grade }
   if found > expected {
