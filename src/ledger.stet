@@ -1,7 +1,7 @@
 // Where the money is. This is the only module that moves cost, and it can't lose or invent a cent.
 import ./amounts { Amount, LoadWeight, Money, Price, TooLarge, Weight, WeightChange, checked_total }
 import ./grade { Grade }
-import ./pile { Pile, is_fair_removal }
+import ./pile { Pile, is_fair_removal, keeps_unit_cost, rounding_adds_up }
 
 pub data Load { grade: Grade, weight: LoadWeight }
 
@@ -38,6 +38,8 @@ pub fn Ledger.new() -> Ledger { Ledger {} }
 
 // A grade that has never been in the yard has an empty pile.
 pub fn Ledger.pile(self, grade: Grade) -> Pile { @piles.get(grade) else Pile() }
+
+spec fn pile_in(piles: Map<Grade, Pile>, grade: Grade) -> Pile { piles.get(grade) else Pile() }
 
 spec fn keeps_other_piles(before: Ledger, after: Ledger, grade: Grade) -> Bool {
   every other: Grade { other == grade or after.pile(other) == before.pile(other) }
@@ -167,11 +169,49 @@ pub fn Ledger.weigh(edit self, entry: Int, grade: Grade, found: Weight) {
   }
 }
 
-// Moves the inputs, with their cost and the job's expense, onto one pile.
+pub spec fn weight_of(loads: [Load], grade: Grade) -> WeightChange {
+  loads.sum(load => if load.grade == grade { load.weight } else { WeightChange(0) })
+}
+
+spec fn times_listed(loads: [Load], grade: Grade) -> Int {
+  loads.count(load => load.grade == grade)
+}
+
+// The pile gave up its grade's loads with their share of its cost, to half a cent for each load. So
+// if it has none among them, it's as it was.
+spec fn gave_fair_shares(was: Pile, loads: [Load], grade: Grade, now: Pile) -> Bool {
+  now.weight == was.weight - weight_of(loads, grade)
+    and keeps_unit_cost(was, now, times_listed(loads, grade))
+}
+
+// The mixed pile gains the expense, and all the weight and cost that the other piles gave up.
+pub spec fn is_mix(
+  before: Ledger,
+  after: Ledger,
+  inputs: [Load],
+  into: Grade,
+  expense: Amount,
+) -> Bool {
+  (was, now) = (before.pile(into), after.pile(into))
+  given_up = (cost_in(before.piles) - was.cost) - (cost_in(after.piles) - now.cost)
+  now.cost == was.cost + given_up + expense
+    and now.weight == was.weight + inputs.sum(input => input.weight) - weight_of(inputs, into)
+    and keeps_records(before, after)
+    and every other: Grade {
+      other == into or gave_fair_shares(before.pile(other), inputs, other, after.pile(other))
+    }
+}
+
 pub fn Ledger.mix(edit self, inputs: [Load], into: Grade, expense: Amount) {
   require not inputs.is_empty()
   claim if succeeds { @spent == old @spent + expense }
   claim @weight == old @weight and @sales == old @sales and @losses == old @losses
+  claim if succeeds { is_mix(old self, self, inputs, into, expense) }
+
+  // A mix is refused if the scrap isn't there, and otherwise only if the spending would overflow.
+  claim succeeds
+    == (fits((old @spent).units + expense.units)
+      and every grade: Grade { weight_of(inputs, grade) <= (old self).pile(grade).weight })
 
   // Working on a copy leaves the ledger as it was if a later input is refused.
   var piles = copy @piles, batch = Pile()
@@ -179,8 +219,20 @@ pub fn Ledger.mix(edit self, inputs: [Load], into: Grade, expense: Amount) {
     invariant cost_in(piles) + batch.cost == cost_in(@piles)
     invariant weight_in(piles) + batch.weight == @weight
     invariant batch.weight == inputs[..at].sum(done => done.weight)
+    invariant every grade: Grade {
+      gave_fair_shares(@pile(grade), inputs[..at], grade, pile_in(piles, grade))
+    }
 
+    spec was = pile_in(piles, input.grade)
+    prove weight_of(inputs[..=at], input.grade) <= weight_of(inputs, input.grade)
     batch.add(input.weight, remove_load(edit piles, input))
+    proof rounding_adds_up(
+      @pile(input.grade),
+      was,
+      pile_in(piles, input.grade),
+      input.weight,
+      times_listed(inputs[..at], input.grade),
+    )
   }
 
   @spent = checked_total(@spent, expense)

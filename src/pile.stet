@@ -40,6 +40,34 @@ pub fn Pile.remove(edit self, weight: LoadWeight) -> Amount {
   share
 }
 
+// How far what's left is from its exact cost, in cents times the weight that there was.
+spec fn drift(before: Pile, after: Pile) -> Int {
+  after.cost.units * before.weight.units - before.cost.units * after.weight.units
+}
+
+// What's left costs as much for each unit as before, give or take half a cent for each removal.
+pub spec fn keeps_unit_cost(before: Pile, after: Pile, removals: Int) -> Bool {
+  2 * drift(before, after).abs() <= removals * before.weight.units
+}
+
+pub proof fn rounding_adds_up(
+  first: Pile,
+  was: Pile,
+  now: Pile,
+  weight: LoadWeight,
+  removals: Int,
+) {
+  require removals >= 0, keeps_unit_cost(first, was, removals), is_fair_removal(was, weight, now)
+  claim keeps_unit_cost(first, now, removals + 1)
+
+  earlier = drift(first, was) * now.weight.units
+  latest = drift(was, now) * first.weight.units
+  prove drift(first, now) * was.weight.units == earlier + latest
+  prove 2 * drift(was, now).abs() <= was.weight.units
+  prove 2 * latest.abs() <= was.weight.units * first.weight.units
+  prove 2 * earlier.abs() <= removals * first.weight.units * was.weight.units
+}
+
 test "the last load takes the last cent" {
   var pile = Pile()
   pile.add(3, 1.00)
