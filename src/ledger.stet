@@ -1,4 +1,6 @@
 // Where the money is. This is the only module that moves cost, and it can't lose or invent a cent.
+part proofs/ledger
+
 import ./amounts { Amount, LoadWeight, Money, Price, TooLarge, Weight, WeightChange, checked_total }
 import ./grade { Grade }
 import ./pile { Pile, is_fair_removal, keeps_unit_cost, rounding_adds_up }
@@ -14,8 +16,10 @@ pub fn Sale.profit(self) -> Money { @received - @cost }
 pub data NoSuchPile { grade: Grade }
 pub data NotEnough { wanted: Load, held: Weight }
 
+pub type Piles = Map<Grade, Pile>
+
 pub type Ledger {
-  pub readonly piles: Map<Grade, Pile> = Map(),
+  pub readonly piles: Piles = Map(),
   pub readonly sales: List<Sale> = [],
   pub readonly losses: List<Loss> = [],
   // These totals are checked for overflow as they grow, so any sum of their parts fits too.
@@ -28,21 +32,21 @@ pub type Ledger {
   claim @received == @sales.sum(sale => sale.received)
   claim @weight == weight_in(@piles)
 
-spec fn cost_in(piles: Map<Grade, Pile>) -> Money { piles.values().sum(pile => pile.cost) }
+spec fn cost_in(piles: Piles) -> Money { piles.values().sum(pile => pile.cost) }
 
-spec fn weight_in(piles: Map<Grade, Pile>) -> WeightChange {
-  piles.values().sum(pile => pile.weight)
-}
+spec fn weight_in(piles: Piles) -> WeightChange { piles.values().sum(pile => pile.weight) }
 
 pub fn Ledger.new() -> Ledger { Ledger {} }
 
 // A grade that has never been in the yard has an empty pile.
 pub fn Ledger.pile(self, grade: Grade) -> Pile { @piles.get(grade) else Pile() }
 
-spec fn pile_in(piles: Map<Grade, Pile>, grade: Grade) -> Pile { piles.get(grade) else Pile() }
+spec fn pile_in(piles: Piles, grade: Grade) -> Pile { piles.get(grade) else Pile() }
 
-spec fn keeps_other_piles(before: Ledger, after: Ledger, grade: Grade) -> Bool {
-  every other: Grade { other == grade or after.pile(other) == before.pile(other) }
+spec fn keeps_other_piles(before: Piles, after: Piles, grade: Grade) -> Bool {
+  every other: Grade {
+    other == grade or pile_in(after, other) == pile_in(before, other)
+  }
 }
 
 spec fn keeps_records(before: Ledger, after: Ledger) -> Bool {
@@ -51,17 +55,17 @@ spec fn keeps_records(before: Ledger, after: Ledger) -> Bool {
 
 spec fn fits(units: Int) -> Bool { units <= Int.max_value() }
 
-fn add_load(edit piles: Map<Grade, Pile>, load: Load, cost: Amount) {
+fn add_load(edit piles: Piles, load: Load, cost: Amount) {
   piles.get_or_insert(load.grade, Pile()).add(load.weight, cost)
 }
 
-pub fn check_holds(piles: Map<Grade, Pile>, load: Load) {
+pub fn check_holds(piles: Piles, load: Load) {
   pile = piles.get(load.grade) else fail NoSuchPile { grade: load.grade }
   if load.weight > pile.weight { fail NotEnough { wanted: load, held: pile.weight } }
 }
 
 // Returns the cost that leaves with the load.
-fn remove_load(edit piles: Map<Grade, Pile>, load: Load) -> Amount {
+fn remove_load(edit piles: Piles, load: Load) -> Amount {
   check_holds(piles, load)
   piles[load.grade].remove(load.weight)
 }
@@ -71,7 +75,7 @@ pub spec fn is_purchase(before: Ledger, after: Ledger, load: Load, paid: Amount)
   (was, now) = (before.pile(load.grade), after.pile(load.grade))
   now.weight == was.weight + load.weight
     and now.cost == was.cost + paid
-    and keeps_other_piles(before, after, load.grade)
+    and keeps_other_piles(before.piles, after.piles, load.grade)
     and keeps_records(before, after)
 }
 
@@ -98,7 +102,7 @@ pub spec fn is_sale(
 ) -> Bool {
   (was, now) = (before.pile(load.grade), after.pile(load.grade))
   is_fair_removal(was, load.weight, now)
-    and keeps_other_piles(before, after, load.grade)
+    and keeps_other_piles(before.piles, after.piles, load.grade)
     and after.losses == before.losses
     and after.sales.last() is some(sale)
     and after.sales == before.sales + [sale]
@@ -136,7 +140,7 @@ pub spec fn is_weighing(
 ) -> Bool {
   (was, now) = (before.pile(grade), after.pile(grade))
   now.weight == found
-    and keeps_other_piles(before, after, grade)
+    and keeps_other_piles(before.piles, after.piles, grade)
     and after.sales == before.sales
     and if found >= was.weight {
       now.cost == was.cost and after.losses == before.losses
@@ -249,6 +253,7 @@ spec fn exact_value(product: Product) -> Int { product.load.weight.units * produ
 // Returns each product's share of the cost, or none if none of them has any value.
 fn divide_by_value(cost: Amount, products: [Product]) -> List<Money>? {
   spec whole = products.sum(exact_value)
+  claim succeeds == every product in products { fits(exact_value(product)) }
   claim if succeeds { (result is none) == (whole == 0) }
   claim if succeeds and result is some(shares) {
     shares.size == products.size and shares.sum(share => share) == cost
@@ -270,12 +275,73 @@ fn divide_by_value(cost: Amount, products: [Product]) -> List<Money>? {
 
 pub data ProductsTooHeavy { input: Load, total: Weight }
 
-// Turns the input into the products. Any other weight is waste, which takes no cost. If nothing
-// of value came out, the whole cost is a loss.
+// The share is less than `cents_off` from its exact part of the cost, and is 0 if it has no value.
+spec fn is_share(share: Money, cost: Money, value: Int, whole: Int, cents_off: Int) -> Bool {
+  if value == 0 { return share == 0 }
+  (share.units * whole - cost.units * value).abs() < cents_off * whole
+}
+
+// Each pile gained its own grade's products and their share of the cost, to less than a cent for
+// each. So if it has none among them, it's as it was. `whole` is the value of all that the job
+// made.
+spec fn took_shares(
+  before: Piles,
+  after: Piles,
+  products: [Product],
+  cost: Money,
+  whole: Int,
+) -> Bool {
+  every grade: Grade {
+    (was, now) = (pile_in(before, grade), pile_in(after, grade))
+    own = products.filter(product => product.load.grade == grade)
+    now.weight == was.weight + own.sum(product => product.load.weight)
+      and is_share(now.cost - was.cost, cost, own.sum(exact_value), whole, own.size)
+  }
+}
+
+// The job's cost is its input's fair share of its pile, and its own expense. The products share
+// that by value, and waste takes none. If they have no value, it's all one loss.
+pub spec fn is_sorting(
+  before: Ledger,
+  after: Ledger,
+  entry: Int,
+  input: Load,
+  products: [Product],
+  expense: Amount,
+) -> Bool {
+  // `rest` is the piles while the input is out of them.
+  any rest: Piles {
+    (was, left) = (before.pile(input.grade), pile_in(rest, input.grade))
+    (cost, whole) = (was.cost - left.cost + expense, products.sum(exact_value))
+    is_fair_removal(was, input.weight, left)
+      and keeps_other_piles(before.piles, rest, input.grade)
+      and took_shares(rest, after.piles, products, cost, whole)
+      and after.sales == before.sales
+      and if whole > 0 {
+        after.losses == before.losses
+      } else {
+        after.losses.last() is some(loss)
+          and after.losses == before.losses + [loss]
+          and (loss.entry, loss.load) == (entry, input)
+          and loss.cost == cost
+      }
+  }
+}
+
 pub fn Ledger.sort(edit self, entry: Int, input: Load, products: [Product], expense: Amount) {
   claim if succeeds { @spent == old @spent + expense }
   claim @weight <= old @weight and @sales == old @sales
   claim if products.sum(exact_value) > 0 { @losses == old @losses }
+  claim if succeeds { is_sorting(old self, self, entry, input, products, expense) }
+
+  // A job is refused if the scrap isn't there or the products outweigh it, and otherwise only if a
+  // figure would overflow.
+  claim succeeds
+    == (products.sum(product => product.load.weight)
+        <= input.weight
+        <= (old self).pile(input.grade).weight
+      and fits((old @spent).units + expense.units)
+      and every product in products { fits(exact_value(product)) })
 
   var total: Weight = 0
   for product in products { total = checked_total(total, product.load.weight) }
@@ -288,11 +354,16 @@ pub fn Ledger.sort(edit self, entry: Int, input: Load, products: [Product], expe
   if divided is none { @losses.push(Loss { entry, load: input, cost }) }
   shares = divided else List.filled(products.size, Money(0))
   spec rest = piles
+  spec whole = products.sum(exact_value)
+  prove every at, product in products { is_share(shares[at], cost, exact_value(product), whole, 1) }
   for at, product in products {
     invariant cost_in(piles) == cost_in(rest) + shares[..at].sum(share => share)
     invariant weight_in(piles) == weight_in(rest) + products[..at].sum(done => done.load.weight)
+    invariant took_shares(rest, piles, products[..at], cost, whole)
 
+    spec so_far = piles
     add_load(edit piles, product.load, shares[at])
+    proof next_share_is_taken(rest, so_far, piles, products, at, cost)
   }
 
   @piles = piles
