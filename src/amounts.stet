@@ -1,4 +1,5 @@
 // The yard's numbers. All are exact, and weights are in whichever one unit the owner uses.
+must only panic explicitly
 
 pub type Money = Decimal(2)
 pub type Amount = Money where it >= 0, "can't be negative"
@@ -20,6 +21,8 @@ pub const value_units_per_cent = 100_000
 
 // A total or a rate doesn't fit in its type.
 pub data TooLarge {}
+
+pub spec fn fits(units: Int) -> Bool { units <= Int.max_value() }
 
 pub fn checked_total<D: Decimal>(a: D, b: D) -> D { a.checked_add(b) else fail TooLarge {} }
 

@@ -1,7 +1,11 @@
 // Where the money is. This is the only module that moves cost, and it can't lose or invent a cent.
+must only panic explicitly
+
 part proofs/ledger
 
-import ./amounts { Amount, LoadWeight, Money, Price, TooLarge, Weight, WeightChange, checked_total }
+import ./amounts {
+  Amount, LoadWeight, Money, Price, TooLarge, Weight, WeightChange, checked_total, fits,
+}
 import ./grade { Grade }
 import ./pile { Pile, is_fair_removal, keeps_unit_cost, rounding_adds_up }
 
@@ -53,9 +57,10 @@ spec fn keeps_records(before: Ledger, after: Ledger) -> Bool {
   after.sales == before.sales and after.losses == before.losses
 }
 
-spec fn fits(units: Int) -> Bool { units <= Int.max_value() }
-
 fn add_load(edit piles: Piles, load: Load, cost: Amount) {
+  proved require fits(weight_in(piles).units + load.weight.units),
+    fits(cost_in(piles).units + cost.units)
+
   piles.get_or_insert(load.grade, Pile()).add(load.weight, cost)
 }
 
@@ -250,6 +255,12 @@ pub data Product { load: Load, price: Price }
 
 spec fn exact_value(product: Product) -> Int { product.load.weight.units * product.price.units }
 
+// The share is less than `cents_off` from its exact part of the cost, and is 0 if it has no value.
+spec fn is_share(share: Money, cost: Money, value: Int, whole: Int, cents_off: Int) -> Bool {
+  if value == 0 { return share == 0 }
+  (share.units * whole - cost.units * value).abs() < cents_off * whole
+}
+
 // Returns each product's share of the cost, or none if none of them has any value.
 fn divide_by_value(cost: Amount, products: [Product]) -> List<Money>? {
   spec whole = products.sum(exact_value)
@@ -262,7 +273,7 @@ fn divide_by_value(cost: Amount, products: [Product]) -> List<Money>? {
   // Each share is less than a cent from the product's exact part of the value.
   claim if succeeds and result is some(shares) {
     every at, product in products {
-      (shares[at].units * whole - cost.units * exact_value(product)).abs() < whole
+      shares[at] >= 0 and is_share(shares[at], cost, exact_value(product), whole, 1)
     }
   }
 
@@ -274,12 +285,6 @@ fn divide_by_value(cost: Amount, products: [Product]) -> List<Money>? {
 }
 
 pub data ProductsTooHeavy { input: Load, total: Weight }
-
-// The share is less than `cents_off` from its exact part of the cost, and is 0 if it has no value.
-spec fn is_share(share: Money, cost: Money, value: Int, whole: Int, cents_off: Int) -> Bool {
-  if value == 0 { return share == 0 }
-  (share.units * whole - cost.units * value).abs() < cents_off * whole
-}
 
 // Each pile gained its own grade's products and their share of the cost, to less than a cent for
 // each. So if it has none among them, it's as it was. `whole` is the value of all that the job
@@ -299,6 +304,34 @@ spec fn took_shares(
   }
 }
 
+fn add_products(edit piles: Piles, products: [Product], shares: [Money], cost: ProofOnly<Money>) {
+  spec whole = products.sum(exact_value)
+  spec weight = products.sum(product => product.load.weight)
+  proved require shares.size == products.size
+  proved require every at, product in products {
+    shares[at] >= 0 and is_share(shares[at], cost, exact_value(product), whole, 1)
+  }
+
+  proved require fits(cost_in(piles).units + shares.sum(share => share).units)
+  proved require fits(weight_in(piles).units + weight.units)
+  claim cost_in(piles) == cost_in(old piles) + shares.sum(share => share)
+  claim weight_in(piles) == weight_in(old piles) + weight
+  claim took_shares(old piles, piles, products, cost, whole)
+
+  for at, product in products {
+    invariant cost_in(piles) == cost_in(old piles) + shares[..at].sum(share => share)
+    invariant weight_in(piles)
+      == weight_in(old piles) + products[..at].sum(done => done.load.weight)
+    invariant took_shares(old piles, piles, products[..at], cost, whole)
+
+    spec so_far = piles
+    prove shares[..at + 1].sum(share => share) <= shares.sum(share => share)
+    prove products[..at + 1].sum(done => done.load.weight) <= weight
+    add_load(edit piles, product.load, shares[at])
+    proof next_share_is_taken(old piles, so_far, piles, products, at, cost)
+  }
+}
+
 // The job's cost is its input's fair share of its pile, and its own expense. The products share
 // that by value, and waste takes none. If they have no value, it's all one loss.
 pub spec fn is_sorting(
@@ -309,23 +342,35 @@ pub spec fn is_sorting(
   products: [Product],
   expense: Amount,
 ) -> Bool {
-  // `rest` is the piles while the input is out of them.
   any rest: Piles {
-    (was, left) = (before.pile(input.grade), pile_in(rest, input.grade))
-    (cost, whole) = (was.cost - left.cost + expense, products.sum(exact_value))
-    is_fair_removal(was, input.weight, left)
-      and keeps_other_piles(before.piles, rest, input.grade)
-      and took_shares(rest, after.piles, products, cost, whole)
-      and after.sales == before.sales
-      and if whole > 0 {
-        after.losses == before.losses
-      } else {
-        after.losses.last() is some(loss)
-          and after.losses == before.losses + [loss]
-          and (loss.entry, loss.load) == (entry, input)
-          and loss.cost == cost
-      }
+    is_sorting_from(rest, before, after, entry, input, products, expense)
   }
+}
+
+// `rest` is the piles while the input is out of them.
+spec fn is_sorting_from(
+  rest: Piles,
+  before: Ledger,
+  after: Ledger,
+  entry: Int,
+  input: Load,
+  products: [Product],
+  expense: Amount,
+) -> Bool {
+  (was, left) = (before.pile(input.grade), pile_in(rest, input.grade))
+  (cost, whole) = (was.cost - left.cost + expense, products.sum(exact_value))
+  is_fair_removal(was, input.weight, left)
+    and keeps_other_piles(before.piles, rest, input.grade)
+    and took_shares(rest, after.piles, products, cost, whole)
+    and after.sales == before.sales
+    and if whole > 0 {
+      after.losses == before.losses
+    } else {
+      after.losses.last() is some(loss)
+        and after.losses == before.losses + [loss]
+        and (loss.entry, loss.load) == (entry, input)
+        and loss.cost == cost
+    }
 }
 
 pub fn Ledger.sort(edit self, entry: Int, input: Load, products: [Product], expense: Amount) {
@@ -348,25 +393,18 @@ pub fn Ledger.sort(edit self, entry: Int, input: Load, products: [Product], expe
   if total > input.weight { fail ProductsTooHeavy { input, total } }
   spent = checked_total(@spent, expense)
 
+  prove @pile(input.grade).cost <= cost_in(@piles) <= @spent
   var piles = copy @piles
   cost = remove_load(edit piles, input) + expense
   divided = divide_by_value(cost, products)
   if divided is none { @losses.push(Loss { entry, load: input, cost }) }
   shares = divided else List.filled(products.size, Money(0))
   spec rest = piles
-  spec whole = products.sum(exact_value)
-  prove every at, product in products { is_share(shares[at], cost, exact_value(product), whole, 1) }
-  for at, product in products {
-    invariant cost_in(piles) == cost_in(rest) + shares[..at].sum(share => share)
-    invariant weight_in(piles) == weight_in(rest) + products[..at].sum(done => done.load.weight)
-    invariant took_shares(rest, piles, products[..at], cost, whole)
-
-    spec so_far = piles
-    add_load(edit piles, product.load, shares[at])
-    proof next_share_is_taken(rest, so_far, piles, products, at, cost)
-  }
-
+  prove is_fair_removal(pile_in(@piles, input.grade), input.weight, pile_in(rest, input.grade))
+  prove keeps_other_piles(@piles, rest, input.grade)
+  add_products(edit piles, products, shares, proof_only(cost))
   @piles = piles
   @spent = spent
   @weight -= input.weight - total
+  prove is_sorting_from(rest, old self, self, entry, input, products, expense)
 }

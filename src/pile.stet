@@ -1,4 +1,6 @@
-import ./amounts { Amount, LoadWeight, Money, Weight }
+must only panic explicitly
+
+import ./amounts { Amount, LoadWeight, Money, Weight, fits }
 
 // Scrap of one grade. It's all alike, so each unit of weight carries the same cost.
 pub type Pile { pub readonly weight: Weight = 0, pub readonly cost: Amount = 0 }
@@ -8,6 +10,7 @@ pub type Pile { pub readonly weight: Weight = 0, pub readonly cost: Amount = 0 }
 pub fn Pile.new() -> Pile { Pile {} }
 
 pub fn Pile.add(edit self, weight: LoadWeight, cost: Amount) {
+  proved require fits(@weight.units + weight.units), fits(@cost.units + cost.units)
   claim @weight == old @weight + weight and @cost == old @cost + cost
 
   @weight += weight
@@ -16,6 +19,7 @@ pub fn Pile.add(edit self, weight: LoadWeight, cost: Amount) {
 
 pub fn Pile.add_expense(edit self, expense: Amount) {
   require @weight > 0
+  proved require fits(@cost.units + expense.units)
 
   @cost += expense
 }
