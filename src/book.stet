@@ -2,10 +2,11 @@
 // a late entry or a correction reaches every sale that came after it.
 import json { Json }
 import time { Date }
-import ./amounts { Money, TooLarge, weight_text }
+import ./amounts { Margin, Money, TooLarge, weight_text }
+import ./grade { Grade }
 import ./ledger { NoSuchPile, NotEnough, ProductsTooHeavy }
-import ./market { NeedsPrice }
-import ./yard { Event, Yard, outlay }
+import ./market { NeedsPrice, Total }
+import ./yard { Event, Yard, added_by, outlay, price_set_by }
 
 pub data Entry { number: Int, date: Date, event: Event, is_void: Bool = false }
 
@@ -72,12 +73,41 @@ spec fn paid_out(entries: [Entry]) -> Money {
   entries.sum(entry => if entry.is_void { Money(0) } else { outlay(entry.event) })
 }
 
+spec fn entered_total(entries: [Entry], grade: Grade, total: Total) -> Int {
+  entries.sum(entry => if entry.is_void { 0 } else { added_by(entry.event, grade, total) })
+}
+
+spec fn latest_price(entries: [Entry], grade: Grade) -> Int? {
+  last = try entries.last()
+  if not last.is_void and price_set_by(last.event, grade) is some(price) { return price }
+  latest_price(entries[..entries.size - 1], grade)
+}
+
+spec fn latest_margin(entries: [Entry]) -> Margin? {
+  last = try entries.last()
+  if not last.is_void and last.event is :margin(margin) { return margin }
+  latest_margin(entries[..entries.size - 1])
+}
+
+// Each yield is the total of its grade's jobs, and the prices and the margin are the latest ones.
+spec fn has_learned(yard: Yard, entries: [Entry]) -> Bool {
+  yard.margin == latest_margin(entries) and every grade: Grade {
+    yard.market.prices.get(grade)?.units == latest_price(entries, grade) and every total: Total {
+      yard.market.total(grade, total) == entered_total(entries, grade, total)
+    }
+  }
+}
+
 pub fn Book.replay(self) -> Yard {
   // The money that the ledger accounts for is what the entries say was paid.
   claim if succeeds { result.ledger.spent == paid_out(@entries) }
+  claim if succeeds { has_learned(result, @entries) }
 
   var yard = Yard()
-  for entry in @entries {
+  for at, entry in @entries {
+    invariant yard.ledger.spent == paid_out(@entries[..at])
+    invariant has_learned(yard, @entries[..at])
+
     if entry.is_void { continue }
     yard.apply(entry.number, entry.event) catch e {
       reason: Text = match e {

@@ -1,17 +1,24 @@
 // What the yard has learned about each grade: what it sells for, and what sorting it yields.
 import graph
-import ./amounts { Amount, LoadWeight, Margin, Price, Weight, checked_total, per_unit }
+import ./amounts { Amount, LoadWeight, Margin, Price, Weight, checked_total, fits, per_unit }
 import ./grade { Grade }
-import ./ledger { Load, Product }
+import ./ledger { Load, Product, weight_of }
 import ./offer { Offer, Outcome, Part, Worth }
 
 // The totals of all of a grade's sorting jobs.
-pub data Yield { jobs: Int, input: LoadWeight, expense: Amount, products: Map<Grade, Weight> }
+pub type Yield {
+  pub readonly jobs: Int,
+  pub readonly input: LoadWeight,
+  pub readonly expense: Amount,
+  pub readonly products: Map<Grade, Weight>,
+}
+  // Sorting never seems to make weight.
+  claim @products.values().sum(weight => weight) <= @input
 
 pub fn Yield.waste(self) -> Weight { @input - @products.values().sum(weight => weight) }
 
 // The totals of all of a grade's sales.
-data Sold { weight: Weight = 0, expense: Amount = 0 }
+data Sold { weight: LoadWeight, expense: Amount }
 
 pub data NeedsPrice { grade: Grade }
 
@@ -21,18 +28,113 @@ pub type Market {
   sold: Map<Grade, Sold> = Map(),
 }
 
+// These are the totals that a market keeps for a grade, which are 0 until it has some.
+pub type Total = jobs | sorted | sorting_expense | yielded(Grade) | sold | selling_expense
+
+pub spec fn Market.total(self, grade: Grade, total: Total) -> Int {
+  match total {
+    :jobs => @yields.get(grade)?.jobs else 0
+    :sorted => @yields.get(grade)?.input.units else 0
+    :sorting_expense => @yields.get(grade)?.expense.units else 0
+    :yielded(product) => @yields.get(grade)?.products.get(product)?.units else 0
+    :sold => @sold.get(grade)?.weight.units else 0
+    :selling_expense => @sold.get(grade)?.expense.units else 0
+  }
+}
+
+pub spec fn added_by_job(
+  input: Load,
+  products: [Load],
+  expense: Amount,
+  grade: Grade,
+  total: Total,
+) -> Int {
+  if grade != input.grade { return 0 }
+  match total {
+    :jobs => 1
+    :sorted => input.weight.units
+    :sorting_expense => expense.units
+    :yielded(product) => weight_of(products, product).units
+    :sold | :selling_expense => 0
+  }
+}
+
+pub spec fn added_by_sale(load: Load, expense: Amount, grade: Grade, total: Total) -> Int {
+  if grade != load.grade { return 0 }
+  match total {
+    :sold => load.weight.units
+    :selling_expense => expense.units
+    :jobs | :sorted | :sorting_expense | :yielded(_) => 0
+  }
+}
+
+// A sale's price, in a rate's units, rounded down.
+pub spec fn price_of_sale(load: Load, received: Amount) -> Int {
+  received.units * 100_000 / load.weight.units
+}
+
 pub fn Market.new() -> Market { Market {} }
 
 pub fn Market.set_price(edit self, grade: Grade, price: Price) { @prices[grade] = price }
 
 pub fn Market.learn_sale(edit self, load: Load, received: Amount, expense: Amount) {
+  claim if succeeds {
+    every grade: Grade {
+      @prices.get(grade)?.units
+        == if grade == load.grade {
+          price_of_sale(load, received)
+        } else {
+          (old @prices).get(grade)?.units
+        }
+    }
+  }
+
+  claim if succeeds {
+    every grade: Grade, total: Total {
+      @total(grade, total)
+        == (old self).total(grade, total) + added_by_sale(load, expense, grade, total)
+    }
+  }
+
   @set_price(load.grade, per_unit(received, load.weight, :floor))
-  edit sold = @sold.get_or_insert(load.grade, Sold {})
-  sold.weight = checked_total(sold.weight, load.weight)
-  sold.expense = checked_total(sold.expense, expense)
+  if edit @sold.get(load.grade) is some(sold) {
+    sold.weight = checked_total(sold.weight, load.weight)
+    sold.expense = checked_total(sold.expense, expense)
+  } else {
+    @sold[load.grade] = Sold { weight: load.weight, expense }
+  }
+}
+
+fn add_weights(edit totals: Map<Grade, Weight>, loads: [Load]) {
+  spec added = loads.sum(load => load.weight)
+  proved require fits(totals.values().sum(weight => weight).units + added.units)
+  claim totals.values().sum(weight => weight) == (old totals).values().sum(weight => weight) + added
+  claim every grade: Grade {
+    (totals.get(grade) else 0) == ((old totals).get(grade) else 0) + weight_of(loads, grade)
+  }
+
+  for at, load in loads {
+    invariant totals.values().sum(weight => weight)
+      == (old totals).values().sum(weight => weight) + loads[..at].sum(done => done.weight)
+    invariant every grade: Grade {
+      (totals.get(grade) else 0) == ((old totals).get(grade) else 0) + weight_of(loads[..at], grade)
+    }
+
+    prove loads[..at + 1].sum(done => done.weight) <= added
+    totals.get_or_insert(load.grade, 0) += load.weight
+  }
 }
 
 pub fn Market.learn_job(edit self, input: Load, products: [Load], expense: Amount) {
+  proved require products.sum(product => product.weight) <= input.weight
+  claim identical(@prices, old @prices)
+  claim if succeeds {
+    every grade: Grade, total: Total {
+      @total(grade, total)
+        == (old self).total(grade, total) + added_by_job(input, products, expense, grade, total)
+    }
+  }
+
   if edit @yields.get(input.grade) is some(learned) {
     learned.jobs += 1
     learned.input = checked_total(learned.input, input.weight)
@@ -41,10 +143,7 @@ pub fn Market.learn_job(edit self, input: Load, products: [Load], expense: Amoun
     @yields[input.grade] = Yield { jobs: 1, input: input.weight, expense, products: Map() }
   }
 
-  for product in products {
-    edit total = @yields[input.grade].products.get_or_insert(product.grade, 0)
-    total = checked_total(total, product.weight)
-  }
+  add_weights(edit @yields[input.grade].products, products)
 }
 
 // Returns the grade's yield, unless more of it has been sold as it is than sorted.
@@ -92,6 +191,8 @@ fn Market.outcome(self, grade: Grade, learned: Yield, edit known: Map<Grade, Wor
 // A product's value is what it will bring, less what's still to be spent on it. One that costs more
 // than it brings has no value, and not a negative one, which would give its pile a negative cost.
 pub fn Market.value_products(self, source: Grade, loads: [Load]) -> List<Product> {
+  claim if succeeds { result.map(product => product.load) == loads }
+
   var known = Map<Grade, Worth>()
   loads.map(load => {
     worth = @product_worth(source, load.grade, edit known)

@@ -2,7 +2,7 @@
 import ./amounts { Amount, Margin, Money, Price, Weight }
 import ./grade { Grade }
 import ./ledger { Ledger, Load, check_holds }
-import ./market { Market }
+import ./market { Market, Total, added_by_job, added_by_sale, price_of_sale }
 
 pub type Event =
   | buy(Purchase)
@@ -32,6 +32,24 @@ pub spec fn outlay(event: Event) -> Money {
   }
 }
 
+pub spec fn added_by(event: Event, grade: Grade, total: Total) -> Int {
+  match event {
+    :sort(job) => added_by_job(job.input, job.products, job.expense, grade, total)
+    :sell(shipment) => added_by_sale(shipment.load, shipment.expense, grade, total)
+    :buy(_) | :mix(_) | :weigh(_) | :price(_) | :margin(_) => 0
+  }
+}
+
+// The price that the event gives this grade, in a rate's units.
+pub spec fn price_set_by(event: Event, grade: Grade) -> Int? {
+  match event {
+    :price(quote) if quote.grade == grade => quote.price.units
+    :sell(shipment) if shipment.load.grade == grade =>
+      price_of_sale(shipment.load, shipment.received)
+    else => none
+  }
+}
+
 pub type Yard {
   pub readonly ledger: Ledger,
   pub readonly market: Market,
@@ -43,15 +61,32 @@ pub fn Yard.new() -> Yard { Yard { ledger: Ledger(), market: Market() } }
 // A refusal may leave the event half applied, so don't use the yard after one.
 pub fn Yard.apply(edit self, entry: Int, event: Event) {
   claim if succeeds { @ledger.spent == old @ledger.spent + outlay(event) }
+  claim if succeeds {
+    every grade: Grade, total: Total {
+      @market.total(grade, total)
+        == (old @market).total(grade, total) + added_by(event, grade, total)
+    }
+  }
+
+  claim if succeeds {
+    every grade: Grade {
+      @market.prices.get(grade)?.units
+        == (price_set_by(event, grade) else (old @market).prices.get(grade)?.units)
+    }
+  }
+
+  claim if succeeds {
+    @margin == if event is :margin(margin) { margin } else { old @margin }
+  }
 
   match event {
     :buy(purchase) => @ledger.buy(purchase.load, purchase.paid)
     :sort(job) => {
       // A mistyped pile or weight is reported before any missing price.
       check_holds(@ledger.piles, job.input)
-      @market.learn_job(job.input, job.products, job.expense)
       products = @market.value_products(job.input.grade, job.products)
       @ledger.sort(entry, job.input, products, job.expense)
+      @market.learn_job(job.input, job.products, job.expense)
     }
     :mix(job) => @ledger.mix(job.inputs, job.into, job.expense)
     :sell(shipment) => {
