@@ -1,6 +1,10 @@
 // What the yard has learned about each grade: what it sells for, and what sorting it yields.
+part proofs/market
+
 import graph
-import ./amounts { Amount, LoadWeight, Margin, Price, Weight, checked_total, fits, per_unit }
+import ./amounts {
+  Amount, LoadWeight, Margin, Price, Weight, WeightChange, checked_total, fits, per_unit,
+}
 import ./grade { Grade }
 import ./ledger { Load, Product, weight_of }
 import ./offer { Offer, Outcome, Part, Worth }
@@ -10,7 +14,7 @@ pub type Yield {
   pub readonly jobs: Int,
   pub readonly input: LoadWeight,
   pub readonly expense: Amount,
-  pub readonly products: Map<Grade, Weight>,
+  pub readonly products: Map<Grade, LoadWeight>,
 }
   // Sorting never seems to make weight.
   claim @products.values().sum(weight => weight) <= @input
@@ -105,23 +109,25 @@ pub fn Market.learn_sale(edit self, load: Load, received: Amount, expense: Amoun
   }
 }
 
-fn add_weights(edit totals: Map<Grade, Weight>, loads: [Load]) {
+fn add_weights(edit totals: Map<Grade, LoadWeight>, loads: [Load]) {
   spec added = loads.sum(load => load.weight)
   proved require fits(totals.values().sum(weight => weight).units + added.units)
   claim totals.values().sum(weight => weight) == (old totals).values().sum(weight => weight) + added
   claim every grade: Grade {
-    (totals.get(grade) else 0) == ((old totals).get(grade) else 0) + weight_of(loads, grade)
+    (totals.get(grade) else WeightChange(0))
+      == ((old totals).get(grade) else WeightChange(0)) + weight_of(loads, grade)
   }
 
   for at, load in loads {
     invariant totals.values().sum(weight => weight)
       == (old totals).values().sum(weight => weight) + loads[..at].sum(done => done.weight)
     invariant every grade: Grade {
-      (totals.get(grade) else 0) == ((old totals).get(grade) else 0) + weight_of(loads[..at], grade)
+      (totals.get(grade) else WeightChange(0))
+        == ((old totals).get(grade) else WeightChange(0)) + weight_of(loads[..at], grade)
     }
 
     prove loads[..at + 1].sum(done => done.weight) <= added
-    totals.get_or_insert(load.grade, 0) += load.weight
+    totals[load.grade] = load.weight + (totals.get(load.grade) else WeightChange(0))
   }
 }
 
@@ -146,7 +152,11 @@ pub fn Market.learn_job(edit self, input: Load, products: [Load], expense: Amoun
   add_weights(edit @yields[input.grade].products, products)
 }
 
-// Returns the grade's yield, unless more of it has been sold as it is than sorted.
+// It has been sorted, and at least as much as it has been sold as it is.
+spec fn Market.is_usually_sorted(self, grade: Grade) -> Bool {
+  @total(grade, :sorted) >= max(@total(grade, :sold), 1)
+}
+
 fn Market.usual_yield(self, grade: Grade) -> read Yield? {
   learned = try @yields.get(grade)
   if @sold.get(grade) is some(sold) and sold.weight > learned.input { none } else { learned }
@@ -158,8 +168,41 @@ fn Market.worth_as_is(self, grade: Grade) -> Worth {
   Worth { revenue, expense: per_unit(sold.expense, sold.weight, :ceiling) }
 }
 
+spec fn Market.sorts_into(self, grade: Grade, product: Grade) -> Bool {
+  @is_usually_sorted(grade) and @total(grade, :yielded(product)) > 0
+}
+
+spec data Route { stops: List<Grade> }
+
+spec fn Market.is_route(self, route: Route, start: Grade, goal: Grade) -> Bool {
+  route.stops.first() == start
+    and route.stops.last() == goal
+    and every at in 1..route.stops.size { @sorts_into(route.stops[at - 1], route.stops[at]) }
+}
+
+// Some number of the usual sorting jobs, which may be none, turn the one grade into the other.
+spec fn Market.leads_to(self, start: Grade, goal: Grade) -> Bool {
+  opaque
+  any route: Route { @is_route(route, start, goal) }
+}
+
+fn Market.usual_products(self, grade: Grade) -> List<Grade> {
+  claim every product: Grade { result.has(product) == @sorts_into(grade, product) }
+
+  @usual_yield(grade)?.products.keys() else []
+}
+
 fn Market.turns_into(self, start: Grade, goal: Grade) -> Bool {
-  graph.reachable([start], grade => @usual_yield(grade)?.products.keys() else []).has(goal)
+  claim result == @leads_to(start, goal)
+
+  reached = graph.reachable([start], grade => @usual_products(grade))
+  prove every grade in reached.keys() {
+    every product in @usual_products(grade) { reached.has(product) }
+  }
+
+  prove every grade: Grade { reached.has(grade) == reached.keys().has(grade) }
+  proof search_finds_routes(self, reached.keys(), start, goal)
+  reached.has(goal)
 }
 
 // A product that's usually sorted again is worth what it yields in turn. But if that leads back to
