@@ -7,7 +7,9 @@ import ./amounts {
 }
 import ./grade { Grade }
 import ./ledger { Load, Product, weight_of }
-import ./offer { Offer, Outcome, Part, Worth }
+import ./offer {
+  Offer, Outcome, Part, Worth, exact_expense, exact_revenue, is_highest, leaves_margin,
+}
 
 // The totals of all of a grade's sorting jobs.
 pub type Yield {
@@ -162,12 +164,6 @@ fn Market.usual_yield(self, grade: Grade) -> read Yield? {
   if @sold.get(grade) is some(sold) and sold.weight > learned.input { none } else { learned }
 }
 
-fn Market.worth_as_is(self, grade: Grade) -> Worth {
-  revenue = @prices.get(grade) else fail NeedsPrice { grade }
-  sold = @sold.get(grade) else return Worth { revenue, expense: 0 }
-  Worth { revenue, expense: per_unit(sold.expense, sold.weight, :ceiling) }
-}
-
 spec fn Market.sorts_into(self, grade: Grade, product: Grade) -> Bool {
   @is_usually_sorted(grade) and @total(grade, :yielded(product)) > 0
 }
@@ -206,13 +202,103 @@ fn Market.turns_into(self, start: Grade, goal: Grade) -> Bool {
 }
 
 // A product that's usually sorted again is worth what it yields in turn. But if that leads back to
-// its source, only its own price can say. `known` saves following a product more than once.
+// its source, only its own price can say.
+spec fn Market.is_followed(self, source: Grade, product: Grade) -> Bool {
+  @is_usually_sorted(product) and not @leads_to(product, source)
+}
+
+// A worth has these two sides. The spec functions below give either one, in a rate's units.
+type Side = revenue | expense
+
+spec fn side_of(worth: Worth, side: Side) -> Int {
+  if side is :revenue { worth.revenue.units } else { worth.expense.units }
+}
+
+// Spreads a total over a weight, and rounds it in the owner's favor.
+spec fn spread(total: Int, weight: Int, side: Side) -> Int {
+  if weight <= 0 { return 0 }
+  if side is :revenue { total / weight } else { (total + weight - 1) / weight }
+}
+
+// One unit that's sold as it is brings the latest price, and takes the average expense of selling.
+spec fn Market.unit_as_is(self, grade: Grade, side: Side) -> Int {
+  if side is :revenue { return @prices.get(grade)?.units else 0 }
+  spread(@total(grade, :selling_expense) * 100_000, @total(grade, :sold), side)
+}
+
+spec fn Market.labor(self, grade: Grade, side: Side) -> Int {
+  if side is :revenue { 0 } else { @total(grade, :sorting_expense) * 100_000 }
+}
+
+spec fn Market.products_of(self, grade: Grade) -> [MapEntry<Grade, LoadWeight>] {
+  learned = @yields.get(grade) else return []
+  learned.products.entry_list()
+}
+
+// All that has been sorted of a grade, in the units of a rate times a weight.
+spec fn Market.all_sorted(self, grade: Grade, side: Side) -> Int {
+  decreases (@stages(grade), @products_of(grade).size + 1)
+
+  @labor(grade, side) + @first_products(grade, @products_of(grade).size, side)
+}
+
+spec fn Market.first_products(self, grade: Grade, count: Int, side: Side) -> Int {
+  decreases (@stages(grade), max(count, 0))
+
+  if not 0 < count <= @products_of(grade).size { return 0 }
+  last = @products_of(grade)[count - 1]
+  stages_shrink(self, grade, count - 1)
+  @first_products(grade, count - 1, side)
+    + last.value.units * @unit_of_product(grade, last.key, side)
+}
+
+// One unit of a product, through all the stages that it usually goes on to.
+spec fn Market.unit_of_product(self, source: Grade, product: Grade, side: Side) -> Int {
+  decreases (
+    if @is_followed(source, product) { @stages(product) } else { 0 },
+    @products_of(product).size + 2,
+  )
+
+  if not @is_followed(source, product) { return @unit_as_is(product, side) }
+  spread(@all_sorted(product, side), @total(product, :sorted), side)
+}
+
+spec fn Market.is_worth_as_is(self, grade: Grade, worth: Worth) -> Bool {
+  @prices.has(grade) and every side: Side { side_of(worth, side) == @unit_as_is(grade, side) }
+}
+
+spec fn Market.is_worth_sorted(self, grade: Grade, worth: Worth) -> Bool {
+  @yields.has(grade) and every side: Side {
+    side_of(worth, side) == spread(@all_sorted(grade, side), @total(grade, :sorted), side)
+  }
+}
+
+spec fn Market.is_right(self, known: Map<Grade, Worth>) -> Bool {
+  every grade, worth in known { @is_worth_sorted(grade, worth) }
+}
+
+fn Market.worth_as_is(self, grade: Grade) -> Worth {
+  claim if succeeds { @is_worth_as_is(grade, result) }
+
+  revenue = @prices.get(grade) else fail NeedsPrice { grade }
+  sold = @sold.get(grade) else return Worth { revenue, expense: 0 }
+  Worth { revenue, expense: per_unit(sold.expense, sold.weight, :ceiling) }
+}
+
+// `known` saves following a product more than once.
 fn Market.product_worth(
   self,
   source: Grade,
   product: Grade,
   edit known: Map<Grade, Worth>,
 ) -> Worth {
+  proved require @is_right(known)
+  claim if succeeds { @is_right(known) }
+  claim if succeeds {
+    result.revenue.units == @unit_of_product(source, product, :revenue)
+      and result.expense.units == @unit_of_product(source, product, :expense)
+  }
+
   learned = @usual_yield(product) else return @worth_as_is(product)
   if @turns_into(product, source) { return @worth_as_is(product) }
   if known.get(product) is some(worth) { return worth }
@@ -223,8 +309,24 @@ fn Market.product_worth(
 }
 
 fn Market.outcome(self, grade: Grade, learned: Yield, edit known: Map<Grade, Worth>) -> Outcome {
+  proved require @is_right(known), identical(@yields.get(grade), learned)
+  claim if succeeds { @is_right(known) }
+  claim if succeeds {
+    result.input == learned.input
+      and exact_revenue(result) == @all_sorted(grade, :revenue)
+      and exact_expense(result) == @all_sorted(grade, :expense)
+  }
+
   var parts = List<Part>()
+  spec entries = learned.products.entry_list()
   for product, weight in learned.products {
+    invariant @is_right(known)
+    invariant parts.size + _rest.size() == entries.size
+    invariant parts.sum(part => part.weight.units * part.worth.revenue.units)
+      == @first_products(grade, parts.size, :revenue)
+    invariant parts.sum(part => part.weight.units * part.worth.expense.units)
+      == @first_products(grade, parts.size, :expense)
+
     parts.push(Part { weight, worth: @product_worth(grade, product, edit known) })
   }
 
@@ -233,17 +335,47 @@ fn Market.outcome(self, grade: Grade, learned: Yield, edit known: Map<Grade, Wor
 
 // A product's value is what it will bring, less what's still to be spent on it. One that costs more
 // than it brings has no value, and not a negative one, which would give its pile a negative cost.
+pub spec fn Market.are_valued(self, source: Grade, loads: [Load], products: [Product]) -> Bool {
+  products.map(product => product.load) == loads and every product in products {
+    revenue = @unit_of_product(source, product.load.grade, :revenue)
+    expense = @unit_of_product(source, product.load.grade, :expense)
+    product.price.units == max(revenue - expense, 0)
+  }
+}
+
 pub fn Market.value_products(self, source: Grade, loads: [Load]) -> List<Product> {
-  claim if succeeds { result.map(product => product.load) == loads }
+  claim if succeeds { @are_valued(source, loads, result) }
 
   var known = Map<Grade, Worth>()
   loads.map(load => {
+    invariant @is_right(known)
+
     worth = @product_worth(source, load.grade, edit known)
     Product { load, price: max(worth.revenue - worth.expense, 0) }
   })
 }
 
 pub fn Market.offer(self, grade: Grade, margin: Margin) -> Offer {
+  // Buying all that has been sorted of the grade at this price would leave the margin.
+  claim if succeeds and result.price is some(price) {
+    cost = price.units * @total(grade, :sorted) + @all_sorted(grade, :expense)
+    leaves_margin(@all_sorted(grade, :revenue), cost, margin)
+  }
+
+  // So would selling it as it is, unless it's usually sorted.
+  claim if succeeds and result.price is some(price) and not @is_usually_sorted(grade) {
+    leaves_margin(@unit_as_is(grade, :revenue), price.units + @unit_as_is(grade, :expense), margin)
+  }
+
+  // It's no lower than it has to be, and the figures beside it are those of its basis.
+  claim if succeeds { is_highest(result.price, result.worth, margin) }
+  claim if succeeds {
+    match result.basis {
+      :sorted => @is_worth_sorted(grade, result.worth)
+      :as_is => @is_worth_as_is(grade, result.worth) and not @is_usually_sorted(grade)
+    }
+  }
+
   learned = @yields.get(grade) else return @worth_as_is(grade).offer(margin)
   as_is: Worth? = if @usual_yield(grade) is none { @worth_as_is(grade) } else { none }
   var known = Map<Grade, Worth>()

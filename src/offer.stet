@@ -16,16 +16,16 @@ pub table Basis | label: Str {
 // There's no price if even a free load wouldn't leave the margin.
 pub data Offer { basis: Basis, worth: Worth, price: Price? }
 
-spec fn leaves_margin(revenue: Int, cost: Int, margin: Margin) -> Bool {
+pub spec fn leaves_margin(revenue: Int, cost: Int, margin: Margin) -> Bool {
   (revenue - cost) * 10_000 >= revenue * margin.units
 }
 
 // These two are exact totals, in the units of a rate times a weight.
-spec fn exact_revenue(outcome: Outcome) -> Int {
+pub spec fn exact_revenue(outcome: Outcome) -> Int {
   outcome.parts.sum(part => part.weight.units * part.worth.revenue.units)
 }
 
-spec fn exact_expense(outcome: Outcome) -> Int {
+pub spec fn exact_expense(outcome: Outcome) -> Int {
   outcome.expense.units * 100_000
     + outcome.parts.sum(part => part.weight.units * part.worth.expense.units)
 }
@@ -49,7 +49,7 @@ pub fn Outcome.worth(self) -> Worth {
 }
 
 // The prices that leave the margin are exactly those up to the one that's offered.
-spec fn is_highest(offered: Price?, worth: Worth, margin: Margin) -> Bool {
+pub spec fn is_highest(offered: Price?, worth: Worth, margin: Margin) -> Bool {
   every price: Price {
     leaves_margin(worth.revenue.units, price.units + worth.expense.units, margin)
       == (offered is some(highest) and price <= highest)

@@ -79,3 +79,76 @@ proof fn search_finds_routes(market: Market, found: [Grade], start: Grade, goal:
     route_is_found(market, found, route, start, goal, route.stops.size - 1)
   }
 }
+
+proof fn leads_from(market: Market, start: Grade, middle: Grade, goal: Grade) {
+  require market.sorts_into(start, middle), market.leads_to(middle, goal)
+  claim market.leads_to(start, goal)
+
+  prove every route: Route {
+    if market.is_route(route, middle, goal) { market.leads_to(start, goal) }
+  } by {
+    route_leads(market, Route { stops: [start] + route.stops }, start, goal)
+  }
+}
+
+// How many grades that have a yield can be reached from this one.
+spec fn Market.reach(self, grade: Grade) -> Int {
+  opaque
+
+  claim 0 <= result <= @yields.size
+
+  @yields.entry_list().count(entry => @leads_to(grade, entry.key))
+}
+
+proof fn fewer_are_reached(
+  market: Market,
+  entries: [MapEntry<Grade, Yield>],
+  source: Grade,
+  product: Grade,
+) {
+  require market.sorts_into(source, product), not market.leads_to(product, source)
+  decreases entries.size
+  claim entries.count(entry => market.leads_to(product, entry.key))
+      + entries.count(entry => entry.key == source)
+    <= entries.count(entry => market.leads_to(source, entry.key))
+
+  if entries.last() is some(last) {
+    fewer_are_reached(market, entries[..entries.size - 1], source, product)
+    leads_to_itself(market, source)
+    if market.leads_to(product, last.key) { leads_from(market, source, product, last.key) }
+  }
+}
+
+proof fn product_reaches_fewer(market: Market, source: Grade, product: Grade) {
+  require market.sorts_into(source, product), not market.leads_to(product, source)
+  claim market.reach(product) < market.reach(source)
+
+  fewer_are_reached(market, market.yields.entry_list(), source, product)
+  prove market.yields.entry_list().count(entry => entry.key == source) > 0
+  unfold market.reach(source)
+  unfold market.reach(product)
+}
+
+// A grade goes through no more stages of sorting than this.
+spec fn Market.stages(self, grade: Grade) -> Int {
+  opaque
+
+  claim result > 0
+
+  if @is_usually_sorted(grade) { @reach(grade) + 1 } else { @yields.size + 2 }
+}
+
+// This is why following the products always comes to an end.
+proof fn stages_shrink(market: Market, source: Grade, at: Int) {
+  require 0 <= at < market.products_of(source).size
+
+  spec next = market.products_of(source)[at]
+  claim if market.is_followed(source, next.key) { market.stages(next.key) < market.stages(source) }
+
+  prove market.yields[source].products.get(next.key) == next.value
+  unfold market.stages(source)
+  unfold market.stages(next.key)
+  if market.is_usually_sorted(source) and market.is_followed(source, next.key) {
+    product_reaches_fewer(market, source, next.key)
+  }
+}
