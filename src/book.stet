@@ -73,6 +73,10 @@ spec fn paid_out(entries: [Entry]) -> Money {
   entries.sum(entry => if entry.is_void { Money(0) } else { outlay(entry.event) })
 }
 
+spec fn sale_numbers(entries: [Entry]) -> [Int] {
+  entries.filter(entry => not entry.is_void and entry.event is :sell(_)).map(entry => entry.number)
+}
+
 spec fn entered_total(entries: [Entry], grade: Grade, total: Total) -> Int {
   entries.sum(entry => if entry.is_void { 0 } else { added_by(entry.event, grade, total) })
 }
@@ -103,10 +107,16 @@ pub fn Book.replay(self) -> Yard {
   claim if succeeds { result.ledger.spent == paid_out(@entries) }
   claim if succeeds { has_learned(result, @entries) }
 
+  // Each sale that stands is recorded once, under its own entry's number.
+  claim if succeeds {
+    result.ledger.sales.map(sale => sale.entry) == sale_numbers(@entries)
+  }
+
   var yard = Yard()
   for at, entry in @entries {
     invariant yard.ledger.spent == paid_out(@entries[..at])
     invariant has_learned(yard, @entries[..at])
+    invariant yard.ledger.sales.map(sale => sale.entry) == sale_numbers(@entries[..at])
 
     if entry.is_void { continue }
     yard.apply(entry.number, entry.event) catch e {

@@ -1,7 +1,9 @@
 // The things that the owner enters, and what each does to the yard.
 import ./amounts { Amount, Margin, Money, Price, Weight }
 import ./grade { Grade }
-import ./ledger { Ledger, Load, check_holds }
+import ./ledger {
+  Ledger, Load, Product, check_holds, is_mix, is_purchase, is_sale, is_sorting, is_weighing,
+}
 import ./market { Market, Total, added_by_job, added_by_sale, price_of_sale }
 
 pub type Event =
@@ -58,9 +60,25 @@ pub type Yard {
 
 pub fn Yard.new() -> Yard { Yard { ledger: Ledger(), market: Market() } }
 
+// The event did just what it should to the piles, the sales and the losses.
+spec fn is_booked(before: Yard, after: Ledger, entry: Int, event: Event) -> Bool {
+  match event {
+    :buy(purchase) => is_purchase(before.ledger, after, purchase.load, purchase.paid)
+    :sort(job) => any products: List<Product> {
+      before.market.are_valued(job.input.grade, job.products, products)
+        and is_sorting(before.ledger, after, entry, job.input, products, job.expense)
+    }
+    :mix(job) => is_mix(before.ledger, after, job.inputs, job.into, job.expense)
+    :sell(sale) => is_sale(before.ledger, after, entry, sale.load, sale.received, sale.expense)
+    :weigh(weighing) => is_weighing(before.ledger, after, entry, weighing.grade, weighing.found)
+    :price(_) | :margin(_) => identical(after, before.ledger)
+  }
+}
+
 // A refusal may leave the event half applied, so don't use the yard after one.
 pub fn Yard.apply(edit self, entry: Int, event: Event) {
   claim if succeeds { @ledger.spent == old @ledger.spent + outlay(event) }
+  claim if succeeds { is_booked(old self, @ledger, entry, event) }
   claim if succeeds {
     every grade: Grade, total: Total {
       @market.total(grade, total)
