@@ -1,4 +1,6 @@
 // What the yard has learned about each grade: what it sells for, and what sorting it yields.
+must only panic explicitly
+
 part proofs/market
 
 import graph
@@ -9,6 +11,7 @@ import ./grade { Grade }
 import ./ledger { Load, Product, weight_of }
 import ./offer {
   Offer, Outcome, Part, Worth, exact_expense, exact_revenue, is_highest, leaves_margin,
+  makes_no_weight,
 }
 
 // The totals of all of a grade's sorting jobs.
@@ -313,6 +316,7 @@ fn Market.outcome(self, grade: Grade, learned: Yield, edit known: Map<Grade, Wor
   claim if succeeds { @is_right(known) }
   claim if succeeds {
     result.input == learned.input
+      and makes_no_weight(result)
       and exact_revenue(result) == @all_sorted(grade, :revenue)
       and exact_expense(result) == @all_sorted(grade, :expense)
   }
@@ -321,6 +325,7 @@ fn Market.outcome(self, grade: Grade, learned: Yield, edit known: Map<Grade, Wor
   spec entries = learned.products.entry_list()
   for product, weight in learned.products {
     invariant @is_right(known)
+    invariant parts.sum(part => part.weight) == entries[..parts.size].sum(entry => entry.value)
     invariant parts.size + _rest.size() == entries.size
     invariant parts.sum(part => part.weight.units * part.worth.revenue.units)
       == @first_products(grade, parts.size, :revenue)

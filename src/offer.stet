@@ -1,4 +1,6 @@
 // The arithmetic of a buying price. Every rounding here is in the owner's favor.
+must only panic explicitly
+
 import ./amounts { Amount, LoadWeight, Margin, Price, Weight, spread_value, value_units_per_cent }
 
 // What one unit of weight brings in the end, and what has to be spent on it first.
@@ -30,7 +32,19 @@ pub spec fn exact_expense(outcome: Outcome) -> Int {
     + outcome.parts.sum(part => part.weight.units * part.worth.expense.units)
 }
 
+pub spec fn makes_no_weight(outcome: Outcome) -> Bool {
+  outcome.parts.sum(part => part.weight) <= outcome.input
+}
+
+// This is why the totals of an outcome fit in an i128.
+proof fn totals_are_bounded(parts: [Part]) {
+  spec most = parts.sum(part => part.weight).units * Int.max_value()
+  claim 0 <= parts.sum(part => part.weight.units * part.worth.revenue.units) <= most
+  claim 0 <= parts.sum(part => part.weight.units * part.worth.expense.units) <= most
+}
+
 pub fn Outcome.worth(self) -> Worth {
+  proved require makes_no_weight(self)
   claim if succeeds {
     0 <= exact_revenue(self) - result.revenue.units * @input.units < @input.units
   }
@@ -39,6 +53,7 @@ pub fn Outcome.worth(self) -> Worth {
     0 <= result.expense.units * @input.units - exact_expense(self) < @input.units
   }
 
+  proof totals_are_bounded(@parts)
   revenue = @parts.sum(part => i128(part.weight.units) * part.worth.revenue.units)
   later_expense = @parts.sum(part => i128(part.weight.units) * part.worth.expense.units)
   expense = i128(@expense.units) * value_units_per_cent + later_expense
@@ -71,6 +86,8 @@ pub fn Worth.offer(self, margin: Margin) -> Offer {
 
 // If the grade is usually sold unsorted, pass what it's worth that way, and the lower offer wins.
 pub fn Outcome.offer(self, margin: Margin, as_is: Worth? = none) -> Offer {
+  proved require makes_no_weight(self)
+
   // Buying the input at this price, sorting it and selling the parts leaves the margin.
   claim if succeeds and result.price is some(price) {
     leaves_margin(exact_revenue(self), price.units * @input.units + exact_expense(self), margin)

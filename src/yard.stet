@@ -1,4 +1,6 @@
 // The things that the owner enters, and what each does to the yard.
+must only panic explicitly
+
 import ./amounts { Amount, Margin, Money, Price, Weight }
 import ./grade { Grade }
 import ./ledger {
