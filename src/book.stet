@@ -41,7 +41,30 @@ pub fn Book.date_of(self, number: Int) -> Date? {
 // An entry for a date goes after the others of that date.
 pub type Placement = on(Date) | before(Int)
 
+// The entry went in at `at`, which is where it belongs, and the others keep their order.
+spec fn is_placed(was: [Entry], now: [Entry], entry: Entry, placement: Placement, at: Int) -> Bool {
+  0 <= at <= was.size and now == was[..at] + [entry] + was[at..] and match placement {
+    :on(date) => entry.date == date
+      and every other_at, other in was { (other_at < at) == (other.date <= date) }
+    :before(number) =>
+      was.get(at) is some(next) and (next.number, next.date) == (number, entry.date)
+  }
+}
+
 pub fn Book.add(edit self, event: Event, placement: Placement) -> Entry {
+  claim succeeds
+    == if placement is :before(number) {
+      (old @entries).any(entry => entry.number == number)
+    } else {
+      true
+    }
+
+  claim if succeeds {
+    result.event == event
+      and not result.is_void
+      and any at in 0..@entries.size { is_placed(old @entries, @entries, result, placement, at) }
+  }
+
   at = match placement {
     :on(date) => @entries.partition_point(entry => entry.date <= date)
     :before(number) => @position(number)
@@ -50,11 +73,17 @@ pub fn Book.add(edit self, event: Event, placement: Placement) -> Entry {
   date = if placement is :on(chosen) { chosen } else { @entries[at].date }
   entry = Entry { number: @entries.size + 1, date, event }
   @entries.insert(at, entry)
+  prove is_placed(old @entries, @entries, entry, placement, at)
   entry
 }
 
 // A void entry stays in the book, but has no effect.
 pub fn Book.void(edit self, number: Int) -> Entry {
+  claim if succeeds {
+    (old @entries).find_where(entry => entry.number == number) is some(at)
+      and @entries == (old @entries).with_item_at(at, Entry { ..(old @entries)[at], is_void: true })
+  }
+
   at = @position(number)
   if @entries[at].is_void { fail BadNumber.already_void(number) }
   @entries[at].is_void = true

@@ -11,6 +11,9 @@ import ./receipt
 import ./reports
 import ./yard { Event, Yard }
 
+// No command can save a book without going through `change_book`, which replays it first.
+claim never uses book_file.update except [change_book]
+
 data Refused { reason: Text }
 
 fn impossible_text(impossible: Impossible) -> Text {
@@ -25,6 +28,9 @@ fn replay_saved(book: Book) -> Yard {
 // Every command that saves goes through here. `change` returns the entries that it touched.
 fn change_book<E>(path: Path, change: readonly fn(edit Book) -> List<Entry> fails E) -> Text {
   book_file.update(path, (edit book) => {
+    // A change is only accepted if every entry is still possible.
+    claim if succeeds { book.replay() succeeds }
+
     before = replay_saved(book)
     touched = change(edit book)
     after = book.replay() catch e {
