@@ -2,6 +2,10 @@
 import server/scenarios {
   CommandResult, check_all_or_nothing, check_concurrent, read_file, run_command, write_file,
 }
+import ./amounts { Money, Percent, Rate, WeightChange }
+import ./grade { Grade }
+import ./ledger { Load }
+import ./model { Kind, Model, Outgoing, Step, opening }
 
 // Runs a command that has to succeed, and returns its output without the last line break.
 fn scrap(command: Str) -> Text {
@@ -369,6 +373,122 @@ test "a correction is as if its entry had been right, with its own date or with 
 
       expect (outcome, saved_book()) == undated
     }
+  })
+}
+
+fn portions(loads: [Load]) -> Text { loads.map(load => "{load.grade}={load.weight}").join(" ") }
+
+fn command_for(event: Event) -> Text {
+  match event {
+    :buy(buy) => "buy {buy.load.grade} {buy.load.weight} {buy.paid}"
+    :sort(job) =>
+      "sort {job.input.grade} {job.input.weight} {portions(job.products)} --expense {job.expense}"
+    :mix(job) => "mix {job.into} {portions(job.inputs)} --expense {job.expense}"
+    :sell(sale) =>
+      "sell {sale.load.grade} {sale.load.weight} {sale.received} --expense {sale.expense}"
+    :weigh(weighing) => "weigh {weighing.grade} {weighing.found}"
+    :price(quote) => "price {quote.grade} {quote.price}"
+    :margin(margin) => "margin {margin}"
+  }
+}
+
+// A report's lines after its heading, with no commas and one space between words.
+fn rows_of(report: Str) -> List<Text> {
+  text = scrap(report).replace(",", "")
+  text.lines()[1..].map(line => line.words().list().join(" "))
+}
+
+fn cents(units: Int) -> Text { Money.units(units).text() }
+
+fn mass(units: Int) -> Text { WeightChange.units(units).text().without_trailing_zeros() }
+
+fn outgoing_cells(line: Outgoing) -> Text {
+  "#{line.entry} 2020-03-02 {line.load.grade} {mass(line.load.weight.units)}"
+}
+
+fn Model.grades(self) -> List<Grade> {
+  Kind.all
+    .map(kind => kind.grade())
+    .filter(grade => @heaps.has(grade) or @price(grade) is not none)
+    .sorted()
+}
+
+fn Model.pile_rows(self) -> List<Text> {
+  stocked = @grades().filter(grade => @heap(grade).weight > 0)
+  in_piles = stocked.sum(grade => @heap(grade).cost)
+  (in_sales, in_losses) = (@sales.sum(sale => sale.cost), @losses.sum(loss => loss.cost))
+  var rows = stocked.map(grade => "{grade} {mass(@heap(grade).weight)} {cents(@heap(grade).cost)}")
+  rows += ["", "In piles {cents(in_piles)}", "In sales' cost {cents(in_sales)}"]
+  rows + ["In losses {cents(in_losses)}", "Spent {cents(in_piles + in_sales + in_losses)}"]
+}
+
+fn profit_cells(received: Int, cost: Int) -> Text {
+  "{cents(received)} {cents(cost)} {cents(received - cost)}"
+}
+
+fn Model.sale_rows(self) -> List<Text> {
+  total = profit_cells(@sales.sum(sale => sale.received), @sales.sum(sale => sale.cost))
+  @sales.map(sale => "{outgoing_cells(sale)} {profit_cells(sale.received, sale.cost)}")
+    + ["Total {total}"]
+}
+
+fn Model.loss_rows(self) -> List<Text> {
+  rows = @losses.map(loss => {
+    cause = if @events[loss.entry - 1] is :sort(_) { "yielded no value" } else { "weighed short" }
+    "{outgoing_cells(loss)} {cents(loss.cost)} {cause}"
+  })
+
+  rows + ["Total {cents(@losses.sum(loss => loss.cost))}"]
+}
+
+fn Model.yield_rows(self, grade: Grade) -> List<Text> {
+  (input, products) = (@sorted(grade), @products(grade))
+  var weights = Map<Text, Int>()
+  for product in products {
+    weights.get_or_insert("{product.grade}", 0) += product.weight.units
+  }
+
+  waste = input - products.sum(product => product.weight.units)
+  if waste > 0 { weights["(waste)"] = waste }
+  var rows =
+    weights.map((name, weight) => "{name} {Percent.units((weight * 20_000 / input + 1) / 2)}%")
+  if input > 0 {
+    rows[0] = "{grade} {@jobs(grade).size} {mass(input)} {rows[0]}"
+  }
+
+  rows
+}
+
+fn Model.offer_row(self, grade: Grade, unknown: Kind?) -> Text {
+  bid = @offer(grade) else return "{grade} ? needs a price for {unknown?.name else "nothing"}"
+  price = bid.price.map(units => Rate.units(units).text()) else "don't buy"
+  basis = if bid.is_sorted { "sorted" } else { "sold as is" }
+  "{grade} {price} {Rate.units(bid.revenue)} {Rate.units(bid.expense)} {basis}"
+}
+
+test "what's typed in is refused or reported just as the model says" (
+  unknown: Kind?,
+  steps: [Step; 12],
+) with scenarios {
+  scenarios.run(main, autostart: false, () => {
+    var expected = Model {}
+    for step in opening(unknown) + steps {
+      event = expected.event(step)
+      if expected.after(event) is some(next) {
+        _ = enter(command_for(event))
+        expected = next
+      } else {
+        before = saved_book()
+        expect run_command(command_for(event)).exit_code == 1 and saved_book() == before
+      }
+    }
+
+    expect rows_of("piles") == expected.pile_rows()
+    expect rows_of("sales") == expected.sale_rows()
+    expect rows_of("losses") == expected.loss_rows()
+    expect rows_of("yields") == expected.grades().flat_map(grade => expected.yield_rows(grade))
+    expect rows_of("offers")[1..]
+      == expected.grades().map(grade => expected.offer_row(grade, unknown))
   })
 }
 
