@@ -508,6 +508,16 @@ test "a refused entry changes nothing" with scenarios {
   })
 }
 
+// The simulated clock starts just after 09:00 UTC on 2027-03-01.
+test "today is the local day, and tomorrow is refused" with scenarios {
+  with_cable(() => {
+    expect scrap("TZ=HST10 margin 5") == "#4 2027-02-28 set the margin to 5%"
+    expect_refused("TZ=HST10 margin 5 --date 2027-03-01", "2027-03-01 is in the future")
+    expect scrap("TZ=UTC margin 5 --date 2027-03-01") == "#5 2027-03-01 set the margin to 5%"
+    expect run_command("TZ=No/Where margin 5").exit_code == 2
+  })
+}
+
 test "a wrong command line exits with 2" with scenarios {
   with_cable(() => {
     for command in [
@@ -536,6 +546,21 @@ test "a damaged book is reported, and left as it is" with scenarios {
     outcome = run_command(each("piles", "buy tin 1 1"))
     expect outcome.exit_code == 2 and outcome.stderr.starts_with("scrap: the book is damaged: ")
     expect read_file("scrap.json") == `{"entries":[`
+  })
+}
+
+test "a book whose entries are impossible is reported, and left as it is" with scenarios {
+  with_cable(() => {
+    _ = enter("sell cable 900 700")
+    edited = saved_book().replace(`"weight":1000`, `"weight":100`)
+    write_file("scrap.json", edited)
+    expect run_command(each("piles", "buy tin 1 1", "void 4")) == CommandResult {
+      exit_code: 2,
+      stderr: "scrap: the book is damaged: #4 2020-03-02 sold 900 cable for 700.00: "
+        + "it takes 900 of cable, and the pile has only 100\n",
+    }
+
+    expect saved_book() == edited
   })
 }
 
