@@ -41,28 +41,22 @@ pub fn Book.date_of(self, number: Int) -> Date? {
 // An entry for a date goes after the others of that date.
 pub type Placement = on(Date) | before(Int)
 
-// The entry went in at `at`, which is where it belongs, and the others keep their order.
-spec fn is_placed(was: [Entry], now: [Entry], entry: Entry, placement: Placement, at: Int) -> Bool {
-  0 <= at <= was.size and now == was[..at] + [entry] + was[at..] and match placement {
-    :on(date) => entry.date == date
-      and every other_at, other in was { (other_at < at) == (other.date <= date) }
-    :before(number) =>
-      was.get(at) is some(next) and (next.number, next.date) == (number, entry.date)
+spec fn place_for(entries: [Entry], placement: Placement) -> Int? {
+  match placement {
+    :on(date) => entries.find_where(entry => entry.date > date) else entries.size
+    :before(number) => entries.find_where(entry => entry.number == number)
   }
 }
 
 pub fn Book.add(edit self, event: Event, placement: Placement) -> Entry {
-  claim succeeds
-    == if placement is :before(number) {
-      (old @entries).any(entry => entry.number == number)
-    } else {
-      true
-    }
+  spec was = old @entries
+  claim succeeds == (place_for(was, placement) is not none)
 
-  claim if succeeds {
-    result.event == event
-      and not result.is_void
-      and any at in 0..@entries.size { is_placed(old @entries, @entries, result, placement, at) }
+  // The entry goes where it belongs, and the others keep their order.
+  claim if succeeds and place_for(was, placement) is some(at) {
+    @entries == was[..at] + [result] + was[at..]
+      and (result.event, result.is_void) == (event, false)
+      and result.date == if placement is :on(date) { date } else { was[at].date }
   }
 
   at = match placement {
@@ -70,10 +64,14 @@ pub fn Book.add(edit self, event: Event, placement: Placement) -> Entry {
     :before(number) => @position(number)
   }
 
+  prove if placement is :on(day) {
+    every other_at, other in @entries { (other_at < at) == (other.date <= day) }
+  }
+
+  prove place_for(@entries, placement) == at
   date = if placement is :on(chosen) { chosen } else { @entries[at].date }
   entry = Entry { number: @entries.size + 1, date, event }
   @entries.insert(at, entry)
-  prove is_placed(old @entries, @entries, entry, placement, at)
   entry
 }
 
@@ -93,6 +91,18 @@ pub fn Book.void(edit self, number: Int) -> Entry {
 // What the entries say happened, in order. The yard's figures depend on nothing else.
 pub spec fn history(entries: [Entry]) -> [(Date, Event)] {
   entries.filter(entry => not entry.is_void).map(entry => (entry.date, entry.event))
+}
+
+pub proof fn history_of_replacement(was: [Entry], at: Int, added: Entry, now: [Entry]) {
+  require 0 <= at < was.size, not added.is_void
+
+  spec voided = Entry { ..was[at], is_void: true }
+
+  require now == was.with_item_at(at, voided)[..at] + [added] + was.with_item_at(at, voided)[at..]
+
+  claim history(now) == history(was[..at]) + [(added.date, added.event)] + history(was[at + 1..])
+
+  prove now == was[..at] + [added] + [voided] + was[at + 1..]
 }
 
 // This entry can't follow those before it.

@@ -4,7 +4,7 @@ import system
 import time { Date }
 import zone
 import ./amounts { TooLarge }
-import ./book { BadNumber, Book, Entry, Impossible, Placement, history }
+import ./book { BadNumber, Book, Entry, Impossible, Placement, history, history_of_replacement }
 import ./book_file { Damaged, Unsaved }
 import ./commands { Options, Report }
 import ./receipt
@@ -69,7 +69,16 @@ fn correct(edit book: Book, number: Int, event: Event, options: Options) -> List
   // Repeating the entry's own date doesn't move it.
   new_date = if options.date == book.date_of(number) { none } else { options.date }
   placement = choose_placement(new_date, options.before else number)
-  [book.void(number), book.add(event, placement)]
+  voided = book.void(number)
+  prove book.entries.find_where(entry => entry.number == number)
+    == was.find_where(entry => entry.number == number)
+  added = book.add(event, placement)
+  proof if placement == :before(number)
+      and was.find_where(entry => entry.number == number) is some(at) {
+    history_of_replacement(was, at, added, book.entries)
+  }
+
+  [voided, added]
 }
 
 fn record(path: Path, event: Event, options: Options) -> Text {
