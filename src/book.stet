@@ -101,8 +101,6 @@ pub proof fn history_of_replacement(was: [Entry], at: Int, added: Entry, now: [E
   require now == was.with_item_at(at, voided)[..at] + [added] + was.with_item_at(at, voided)[at..]
 
   claim history(now) == history(was[..at]) + [(added.date, added.event)] + history(was[at + 1..])
-
-  prove now == was[..at] + [added] + [voided] + was[at + 1..]
 }
 
 // This entry can't follow those before it.

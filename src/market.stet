@@ -126,12 +126,7 @@ fn add_weights(edit totals: Map<Grade, LoadWeight>, loads: [Load]) {
   for at, load in loads {
     invariant totals.values().sum(weight => weight)
       == (old totals).values().sum(weight => weight) + loads[..at].sum(done => done.weight)
-    invariant every grade: Grade {
-      (totals.get(grade) else WeightChange(0))
-        == ((old totals).get(grade) else WeightChange(0)) + weight_of(loads[..at], grade)
-    }
 
-    prove loads[..at + 1].sum(done => done.weight) <= added
     totals[load.grade] = load.weight + (totals.get(load.grade) else WeightChange(0))
   }
 }
@@ -195,10 +190,6 @@ fn Market.turns_into(self, start: Grade, goal: Grade) -> Bool {
   claim result == @leads_to(start, goal)
 
   reached = graph.reachable([start], grade => @usual_products(grade))
-  prove every grade in reached.keys() {
-    every product in @usual_products(grade) { reached.has(product) }
-  }
-
   prove every grade: Grade { reached.has(grade) == reached.keys().has(grade) }
   proof search_finds_routes(self, reached.keys(), start, goal)
   reached.has(goal)
@@ -353,6 +344,7 @@ pub fn Market.value_products(self, source: Grade, loads: [Load]) -> List<Product
 
   var known = Map<Grade, Worth>()
   loads.map(load => {
+    // What was worked out for one product is right for the next.
     invariant @is_right(known)
 
     worth = @product_worth(source, load.grade, edit known)

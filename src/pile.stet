@@ -67,8 +67,6 @@ pub proof fn rounding_adds_up(
   earlier = drift(first, was) * now.weight.units
   latest = drift(was, now) * first.weight.units
   prove drift(first, now) * was.weight.units == earlier + latest
-  prove 2 * drift(was, now).abs() <= was.weight.units
-  prove 2 * latest.abs() <= was.weight.units * first.weight.units
   prove 2 * earlier.abs() <= removals * first.weight.units * was.weight.units
 }
 

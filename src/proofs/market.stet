@@ -124,9 +124,6 @@ proof fn product_reaches_fewer(market: Market, source: Grade, product: Grade) {
   claim market.reach(product) < market.reach(source)
 
   fewer_are_reached(market, market.yields.entry_list(), source, product)
-  prove market.yields.entry_list().count(entry => entry.key == source) > 0
-  unfold market.reach(source)
-  unfold market.reach(product)
 }
 
 // A grade goes through no more stages of sorting than this.
@@ -145,9 +142,6 @@ proof fn stages_shrink(market: Market, source: Grade, at: Int) {
   spec next = market.products_of(source)[at]
   claim if market.is_followed(source, next.key) { market.stages(next.key) < market.stages(source) }
 
-  prove market.yields[source].products.get(next.key) == next.value
-  unfold market.stages(source)
-  unfold market.stages(next.key)
   if market.is_usually_sorted(source) and market.is_followed(source, next.key) {
     product_reaches_fewer(market, source, next.key)
   }
