@@ -144,6 +144,14 @@ pub fn Book.replay(self) -> Yard {
   claim if succeeds { result.ledger.spent == paid_out(@entries) }
   claim if succeeds { has_learned(result, @entries) }
 
+  // Each entry that stands is booked, and no more than those.
+  claim if succeeds {
+    Yard.apply.calls.size == @entries.count(entry => not entry.is_void)
+      and every entry in @entries {
+        entry.is_void or Yard.apply(_, entry.number, entry.event) called
+      }
+  }
+
   // Each sale that stands is recorded once, under its own entry's number.
   claim if succeeds {
     result.ledger.sales.map(sale => sale.entry) == sale_numbers(@entries)
@@ -153,6 +161,11 @@ pub fn Book.replay(self) -> Yard {
   for at, entry in @entries {
     invariant yard.ledger.spent == paid_out(@entries[..at])
     invariant has_learned(yard, @entries[..at])
+    invariant Yard.apply.calls.size == @entries[..at].count(done => not done.is_void)
+    invariant every done in @entries[..at] {
+      done.is_void or Yard.apply(_, done.number, done.event) called
+    }
+
     invariant yard.ledger.sales.map(sale => sale.entry) == sale_numbers(@entries[..at])
 
     if entry.is_void { continue }

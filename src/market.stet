@@ -157,6 +157,7 @@ spec fn Market.is_usually_sorted(self, grade: Grade) -> Bool {
   @total(grade, :sorted) >= max(@total(grade, :sold), 1)
 }
 
+// Returns the grade's yield, unless more of it has been sold as it is than sorted.
 fn Market.usual_yield(self, grade: Grade) -> read Yield? {
   learned = try @yields.get(grade)
   if @sold.get(grade) is some(sold) and sold.weight > learned.input { none } else { learned }
