@@ -57,11 +57,35 @@ The entries are kept in scrap.json in the current folder, or in `--book FILE`. T
 
 ## What's proved
 
-- Every cent that the entries say was paid is in a pile, in a sale's cost or in a recorded loss.
-- An empty pile carries no cost, and no more weight is taken from a pile than it has.
-- A sale's cost is its share of its pile's cost by weight, to the nearest cent, plus its own expense.
-- The shares of a job's cost add up to it, and each is less than a cent from its product's exact part of the value. Finding the products' values, and putting each share on the right pile, is only tested.
-- Given a yield and what its products are worth, the suggested price leaves the margin. It's also the highest that does, for the figures under Brings and Expense. Learning the yield, and following each product to its worth, is only tested.
-- When a correction is accepted with no new date and no `--before`, the entries that stand have the dates, contents and order that they'd have if it had been entered right the first time. That the reports then agree, when a correction is refused, and that a refusal changes nothing are only tested.
+The proofs begin with the book's entries and end with the figures. Reading the command line and printing the reports are only tested.
 
-That no cost is negative and that the book is in order of date are checked at run time. Mixing, weighing, corrections, the command line and the reports are otherwise only tested, by examples and, for the costs, against a plain model. Saving is tested with simulated crashes, power cuts and runs at the same time.
+**Costs**
+- Every cent that the entries say was paid is in a pile, in a sale's cost or in a recorded loss.
+- An empty pile carries no cost. No pile has a negative weight or cost, no sale or loss has a negative cost, and no total of money or weight in the books can overflow.
+- A purchase puts its weight and cost on its grade's pile.
+- A sale's cost is its share of its pile's cost by weight, to the nearest cent, plus its own expense. Each sale that stands is recorded once.
+- A short weighing moves the missing weight's share, to the nearest cent, into one loss. A heavy one changes no cost.
+- A mix takes each input's share from its own pile, to half a cent for each time that it's listed. All of that goes on the mixed pile, with the expense.
+- A sorting job's cost is its input's share and its expense. Each product's pile gets its part of that by value, to less than a cent for each time that it's listed, and a worthless product gets none. If nothing has value, the whole cost is one loss.
+- Each of those leaves every other pile, sale and loss alone. Which way a tied cent goes is only tested.
+
+**Yields and offers**
+- A grade's yield and expenses are the totals of its jobs and sales that stand. Its price comes from its latest sale or `price` entry, and the margin is the latest one.
+- A product's worth follows it through every stage that it usually goes on to, and stops at its own price if it leads back to its source. Each stage is rounded in your favor. A job's cost is divided by these same worths.
+- A suggested price leaves the margin at that yield and those worths. Unless the grade is usually sorted, it also leaves the margin if it's sold as it is. That's per unit of weight, before a load's total is rounded to the cent.
+- It's the highest price that does, for the figures under Brings and Expense, and "don't buy" means that none does. That a grade gets an offer at all, and not a `?`, is only tested.
+
+**Entries**
+- An entry goes after the others of its date, or just before the one that you name. Voiding an entry changes no other.
+- When a correction is accepted with no new date and no `--before`, the entries that stand have the dates, contents and order that they'd have if it had been entered right the first time. That the reports then agree is only tested.
+- Every entry that stands is booked. That they're booked in the book's order is only tested.
+- Moving scrap is refused if it isn't there or a job's products outweigh its input, and otherwise only if a figure is too large. An entry can also be refused for its date, its number or a missing price. Those refusals, and that a refusal changes nothing, are only tested.
+
+## What's checked at run time
+
+- A book's entries are in order of date, with no number missing or repeated, and no negative figure.
+- Each change replays the whole book, and is only saved if every entry is still possible. It's proved that no change gets past that check.
+
+## What's tested
+
+A plain model in src/model.tests is compared with the piles, sales, losses, offers and refusals, on drawn entries. Those have fractional weights, missing prices and grades that lead back to each other, and every way for three grades to yield each other is tried too. The model is also compared with what the commands print. Saving is tested with simulated crashes, power cuts and runs at the same time, and the built tool is run on ten years of entries.
