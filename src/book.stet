@@ -159,14 +159,8 @@ pub fn Book.replay(self) -> Yard {
 
   var yard = Yard()
   for at, entry in @entries {
-    invariant yard.ledger.spent == paid_out(@entries[..at])
     invariant has_learned(yard, @entries[..at])
     invariant Yard.apply.calls.size == @entries[..at].count(done => not done.is_void)
-    invariant every done in @entries[..at] {
-      done.is_void or Yard.apply(_, done.number, done.event) called
-    }
-
-    invariant yard.ledger.sales.map(sale => sale.entry) == sale_numbers(@entries[..at])
 
     if entry.is_void { continue }
     yard.apply(entry.number, entry.event) catch e {

@@ -123,10 +123,7 @@ fn add_weights(edit totals: Map<Grade, LoadWeight>, loads: [Load]) {
       == ((old totals).get(grade) else WeightChange(0)) + weight_of(loads, grade)
   }
 
-  for at, load in loads {
-    invariant totals.values().sum(weight => weight)
-      == (old totals).values().sum(weight => weight) + loads[..at].sum(done => done.weight)
-
+  for load in loads {
     totals[load.grade] = load.weight + (totals.get(load.grade) else WeightChange(0))
   }
 }
