@@ -76,7 +76,7 @@ The proofs begin with the book's entries and end with the figures. Reading the c
 - It's the highest price that does, for the figures under Brings and Expense, and "don't buy" means that none does. That a grade gets an offer at all, and not a `?`, is only tested.
 
 **Entries**
-- An entry goes after the others of its date, or just before the one that you name. Voiding an entry changes no other.
+- An entry goes after the others of its date, or just before the one that you name. Voiding an entry changes no other entry.
 - When a correction is accepted with no new date and no `--before`, the entries that stand have the dates, contents and order that they'd have if it had been entered right the first time. That the reports then agree is only tested.
 - Every entry that stands is booked. That they're booked in the book's order is only tested.
 - Moving scrap is refused if it isn't there or a job's products outweigh its input, and otherwise only if a figure is too large. An entry can also be refused for its date, its number or a missing price. Those refusals, and that a refusal changes nothing, are only tested.
@@ -84,7 +84,7 @@ The proofs begin with the book's entries and end with the figures. Reading the c
 ## What's checked at run time
 
 - A book's entries are in order of date, with no number missing or repeated, and no negative figure.
-- Each change replays the whole book, and is only saved if every entry is still possible. It's proved that no change gets past that check.
+- Each change replays the whole book, and is only saved if every entry is still possible. It's proved that every command that writes a file goes through that check.
 
 ## What's tested
 

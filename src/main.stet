@@ -12,7 +12,7 @@ import ./reports
 import ./yard { Event, Yard }
 
 // No command can save a book without going through `change_book`, which replays it first.
-claim never uses book_file.update except [change_book]
+claim never uses files except [files.read, change_book]
 
 data Refused { reason: Text }
 
