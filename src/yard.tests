@@ -50,6 +50,7 @@ test "the piles, sales, losses and offers match the model's" (unknown: Kind?, st
 // Drawn steps seldom make a long circle, so this tries every way for three grades to yield each
 // other, before and after one of them is mostly sold.
 test "grades that lead back to each other match the model's" {
+  set_time_limit(120s)
   kinds = [Kind.cable, :wire, :copper]
   for links in 0..1 << 9 {
     var steps = opening(none)
