@@ -161,6 +161,7 @@ pub spec fn is_weighing(
 pub fn Ledger.weigh(edit self, entry: Int, grade: Grade, found: Weight) {
   claim @spent == old @spent
   claim if succeeds { is_weighing(old self, self, entry, grade, found) }
+  claim if fails { identical(self, old self) }
 
   // It's refused if the grade has never been in the yard, or the yard's weight would overflow.
   claim succeeds
