@@ -265,6 +265,16 @@ test "a correction can't move an entry into the future" with scenarios {
   )
 }
 
+test "a forgotten purchase goes before the sale that it names, even a corrected one"
+    with scenarios {
+  with_brass(() => {
+    _ = scrap("sell brass 100 410 --replace 3 --date {each("2020-03-03", "2020-03-02")}")
+    _ = scrap("void 2")
+    _ = scrap("buy brass 100 300 --before 3")
+    expect scrap("sales").ends_with("410.00  200.00  210.00")
+  })
+}
+
 const saved_correction: [u8] = embed "fixtures/correction_at_end_of_day.json"
 
 test "a correction that was saved at the end of its day stays there" with scenarios {
