@@ -386,6 +386,57 @@ test "a correction is as if its entry had been right, with its own date or with 
   })
 }
 
+type Revision = correct | redate(Day) | move_before(u8) | slip_in
+
+// One of the owner's entries, with each number that it has had, and its latest contents.
+data Tracked { numbers: List<Int>, percent: Int, has_moved: Bool = false }
+
+fn standing_percents() -> List<Int> {
+  log = scrap("log")
+  log.lines()
+    .filter(line => not line.contains("(void)"))
+    .filter_map(line => line.words().last()?.trim_suffix("%").to_int())
+}
+
+// Margins are never refused, and each entry's is the number that it was given.
+test "--before gets ahead of an entry, by any number that the entry has had" (
+  revisions: [(Revision, u8, u8); 8],
+) with scenarios {
+  scenarios.run(main, autostart: false, () => {
+    expect start_book([
+      Typed { command: "margin 1", day: 2 },
+      Typed { command: "margin 2", day: 3 },
+    ])
+    var tracked = [1, 2].map(number => Tracked { numbers: [number], percent: number })
+    for step, (revision, which, alias) in revisions {
+      (number, at) = (step + 3, Int(which) % tracked.size)
+      target = tracked[at]
+      if revision is :slip_in {
+        _ = scrap("margin {number} --before {target.numbers[Int(alias) % target.numbers.size]}")
+        order = standing_percents()
+        expect order.find(number) is some(slipped)
+          and order.find(target.percent) is some(named)
+          and if target.has_moved { slipped < named } else { slipped + 1 == named }
+        tracked.push(Tracked { numbers: [number], percent: number })
+        continue
+      }
+
+      option: Text = match revision {
+        :redate(day) => "--date 2020-03-0{day}"
+        :move_before(other) => "--before {1 + Int(other) % (number - 1)}"
+        else => ""
+      }
+
+      _ = scrap("margin {number} --replace {target.percent} {option}")
+      tracked[at] = Tracked {
+        numbers: target.numbers + [number],
+        percent: number,
+        has_moved: target.has_moved or revision is not :correct,
+      }
+    }
+  })
+}
+
 fn portions(loads: [Load]) -> Text { loads.map(load => "{load.grade}={load.weight}").join(" ") }
 
 fn command_for(event: Event) -> Text {
