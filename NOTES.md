@@ -1,7 +1,7 @@
 # Notes
 
 ## Open questions for the owner
-- **Should `--before N` follow an entry that has been replaced?** It goes just before the void line N, which is after N's replacement. To get ahead of the replacement, give its new number. The book doesn't record which entry replaced which.
+None.
 
 ## Rules that must always hold
 1. Every cent I've spent is in a pile, in a sale's cost or in a recorded loss.
@@ -15,6 +15,7 @@
 - A grade has one pile, at one average cost. Its name ignores case and extra spaces, starts with a letter or a digit, and has no `=`.
 - Money and margins have two decimal places, weights three and prices four. An `@` price's total is rounded to the nearest cent, with a half going up.
 - Entries take effect by date, and within a day in the order they were entered. A date after today, in local time, is refused, unless a correction only repeats its entry's date.
+- `--before N` goes just before line N, or before N's correction if that comes earlier. A correction that was saved with no `corrects` field is only known by its own number.
 - `--replace N --before M` moves the correction to just before M, on M's day. `--before` never goes with `--date`, even N's own.
 - Taking more than a pile has is refused, and so is a job whose products outweigh its input. If the pile really has more, weigh it first.
 - A short weighing moves the missing weight's cost to a loss, and doesn't lower an offer. A heavy one adds weight at no cost, and undoes no loss. A grade that has never been in the yard can't be weighed.

@@ -51,7 +51,7 @@ Build it with `stet build -o tmp/scrap`, and put that file on your PATH.
 
 Use one unit for all weights. An AMOUNT is a total, as in `450`, or a price per unit, as in `@0.45`. `sort`, `mix` and `sell` take `--expense TOTAL` for labor, freight or fees. To keep track of trash, price it at 0, list it as a product, and sell it for 0 with the dump's fee as the expense.
 
-An entry is for today, unless you give `--date 2027-01-04`. To correct entry 4, enter it again with `--replace 4`. With no date, or with entry 4's own, the new entry takes its place. With a different date, it goes after the others of that day. `--before 4` slips in one that you forgot, and `void 4` cancels entry 4. Later costs and profits are worked out again, and a change that would make a later entry impossible is refused.
+An entry is for today, unless you give `--date 2027-01-04`. To correct entry 4, enter it again with `--replace 4`. With no date, or with entry 4's own, the new entry takes its place. With a different date, it goes after the others of that day. `--before 4` slips in one that you forgot, even if entry 4 has since been corrected, and `void 4` cancels entry 4. Later costs and profits are worked out again, and a change that would make a later entry impossible is refused.
 
 The entries are kept in scrap.json in the current folder, or in `--book FILE`. The exit code is 1 for a refusal, 2 for a wrong command line or a book that can't be read or saved, and 3 if the command was carried out but its output was lost.
 
@@ -76,7 +76,7 @@ The proofs begin with the book's entries and end with the figures. Reading the c
 - It's the highest price that does, for the figures under Brings and Expense, and "don't buy" means that none does. That a grade gets an offer at all, and not a `?`, is only tested.
 
 **Entries**
-- An entry goes after the others of its date, or just before the one that you name. Voiding an entry changes no other entry.
+- An entry goes after the others of its date, or just before the one that you name, or before that one's correction if it comes earlier. That a correction is saved with the right entry's number is only tested. Voiding an entry changes no other entry.
 - When a correction is accepted with no new date and no `--before`, the entries that stand have the dates, contents and order that they'd have if it had been entered right the first time. That the reports then agree is only tested.
 - Every entry that stands is booked. That they're booked in the book's order is only tested.
 - Moving scrap is refused if it isn't there or a job's products outweigh its input, and otherwise only if a figure is too large. An entry can also be refused for its date, its number or a missing price. Those refusals, and that a refusal changes nothing, are only tested.

@@ -8,7 +8,20 @@ import ./ledger { NoSuchPile, NotEnough, ProductsTooHeavy }
 import ./market { NeedsPrice, Total }
 import ./yard { Event, Yard, added_by, outlay, price_set_by }
 
-pub data Entry { number: Int, date: Date, event: Event, is_void: Bool = false }
+pub data Entry {
+  number: Int,
+  date: Date,
+  event: Event,
+  is_void: Bool = false,
+  corrects: Int? = none,  // The entry's first number, however often it has been corrected.
+}
+
+pub fn Entry.first_number(self) -> Int { @corrects else @number }
+
+// This is the entry that was named, or the version of it that stands now.
+fn Entry.answers_to(self, named: Entry) -> Bool {
+  @number == named.number or (not @is_void and @first_number() == named.first_number())
+}
 
 // Entries are numbered as they're made, and listed in the order that they took effect.
 pub type Book { pub readonly entries: List<Entry> }
@@ -38,30 +51,43 @@ pub fn Book.date_of(self, number: Int) -> Date? {
   @entries.first_where(entry => entry.number == number)?.date
 }
 
-// An entry for a date goes after the others of that date.
-pub type Placement = on(Date) | before(Int)
+// An entry for a date goes after the others of that date. One that goes before an entry also goes
+// before its correction.
+pub type Placement = on(Date) | before(Int) | in_place_of(Int)
 
 spec fn place_for(entries: [Entry], placement: Placement) -> Int? {
   match placement {
     :on(date) => entries.find_where(entry => entry.date > date) else entries.size
-    :before(number) => entries.find_where(entry => entry.number == number)
+    :before(number) => {
+      named = entries[try entries.find_where(entry => entry.number == number)]
+      first = named.corrects else number
+      entries.find_where(entry => {
+        entry.number == number
+          or (not entry.is_void and (entry.corrects else entry.number) == first)
+      })
+    }
+    :in_place_of(number) => entries.find_where(entry => entry.number == number)
   }
 }
 
-pub fn Book.add(edit self, event: Event, placement: Placement) -> Entry {
+pub fn Book.add(edit self, event: Event, placement: Placement, corrects: Int? = none) -> Entry {
   spec was = old @entries
   claim succeeds == (place_for(was, placement) is not none)
 
   // The entry goes where it belongs, and the others keep their order.
   claim if succeeds and place_for(was, placement) is some(at) {
     @entries == was[..at] + [result] + was[at..]
-      and (result.event, result.is_void) == (event, false)
+      and (result.event, result.is_void, result.corrects) == (event, false, corrects)
       and result.date == if placement is :on(date) { date } else { was[at].date }
   }
 
   at = match placement {
     :on(date) => @entries.partition_point(entry => entry.date <= date)
-    :before(number) => @position(number)
+    :before(number) => {
+      named = @entries[@position(number)]
+      @entries.find_where(entry => entry.answers_to(named)) else never
+    }
+    :in_place_of(number) => @position(number)
   }
 
   prove if placement is :on(day) {
@@ -70,7 +96,7 @@ pub fn Book.add(edit self, event: Event, placement: Placement) -> Entry {
 
   prove place_for(@entries, placement) == at
   date = if placement is :on(chosen) { chosen } else { @entries[at].date }
-  entry = Entry { number: @entries.size + 1, date, event }
+  entry = Entry { number: @entries.size + 1, date, event, corrects }
   @entries.insert(at, entry)
   entry
 }

@@ -33,7 +33,7 @@ test "a purchase can be corrected after its scrap was sold" {
   var book = with_a_sale()
   _ = book.void(1)
   expect book.replay() fails Impossible { entry: Entry { number: 2, .. }, .. }
-  expect book.add(buy(100, 10), :before(1)).date.day == 4
+  expect book.add(buy(100, 10), :in_place_of(1)).date.day == 4
   expect book.profit() == 290
 }
 

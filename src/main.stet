@@ -68,13 +68,18 @@ fn correct(edit book: Book, number: Int, event: Event, options: Options) -> List
 
   // Repeating the entry's own date doesn't move it.
   new_date = if options.date == book.date_of(number) { none } else { options.date }
-  placement = choose_placement(new_date, options.before else number)
+  stays = new_date is none and options.before is none
+  placement: Placement = if stays {
+    :in_place_of(number)
+  } else {
+    choose_placement(new_date, options.before)
+  }
+
   voided = book.void(number)
   prove book.entries.find_where(entry => entry.number == number)
     == was.find_where(entry => entry.number == number)
-  added = book.add(event, placement)
-  proof if placement == :before(number)
-      and was.find_where(entry => entry.number == number) is some(at) {
+  added = book.add(event, placement, corrects: voided.first_number())
+  proof if stays and was.find_where(entry => entry.number == number) is some(at) {
     history_of_replacement(was, at, added, book.entries)
   }
 
