@@ -569,6 +569,16 @@ test "a refused entry changes nothing" with scenarios {
   })
 }
 
+test "a correction that lacks a price says how to get one ahead of it" with scenarios {
+  with_cable(() => {
+    _ = enter("sort cable 1000 copper=300")
+    correction = "sort cable 1000 copper=300 tin=5 --replace 4"
+    expect_refused(correction, "dividing its cost needs a price for tin, entered with --before 4")
+    _ = scrap("price tin 2 --before 4")
+    expect scrap(correction).contains("tin: weight 0 -> 5")
+  })
+}
+
 // The simulated clock starts just after 09:00 UTC on 2027-03-01.
 test "today is the local day, and tomorrow is refused" with scenarios {
   with_cable(() => {
