@@ -579,6 +579,47 @@ test "a correction that lacks a price says how to get one ahead of it" with scen
   })
 }
 
+// Runs a command that's refused for want of a price, and enters one just as the refusal says.
+fn expect_advice_to_work(command: Str) {
+  outcome = run_command(command)
+  (_, wanted) = outcome.stderr.trim().cut_text("needs a price for ")
+  expect outcome.exit_code == 1
+  advice = wanted else panic("it wasn't refused for a price")
+  _ = match advice.replace(",", "").words().list() {
+    [grade, "dated", date, "or", "earlier"] => scrap("price {grade} 2 --date {date}")
+    [grade, "entered", "with", "--before", number] => scrap("price {grade} 2 --before {number}")
+    else => panic("the refusal gives no advice")
+  }
+
+  _ = scrap(command)
+}
+
+test "doing what a refusal for a missing price says is enough, wherever the job is" with scenarios {
+  with_cable(() => {
+    _ = enter("sort cable 100 copper=30")
+    _ = enter("sell cable 100 80")
+    _ = scrap("sell cable 100 90 --replace 5")
+    job = "sort cable 100 tin=5"
+    expect_advice_to_work(
+      each(
+        job,
+        "{job} --date 2020-03-01",
+        "{job} --date 2020-03-02",
+        "{job} --before 4",
+        "{job} --before 5",
+        "{job} --replace 4",
+        "{job} --replace 6",
+        "{job} --replace 4 --date 2020-03-01",
+        "{job} --replace 6 --before 4",
+        "{job} --replace 6 --before 5",
+        "void 1",
+        "price lead 3 --replace 1",
+        "price copper 3 --replace 1 --date 2020-03-02",
+      )
+    )
+  })
+}
+
 // The simulated clock starts just after 09:00 UTC on 2027-03-01.
 test "today is the local day, and tomorrow is refused" with scenarios {
   with_cable(() => {
