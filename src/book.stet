@@ -51,6 +51,12 @@ pub fn Book.date_of(self, number: Int) -> Date? {
   @entries.first_where(entry => entry.number == number)?.date
 }
 
+// The number of the entry that follows this one, unless it's the last of its day.
+pub fn Book.next_that_day(self, entry: Entry) -> Int? {
+  next = try @entries.get((try @entries.find(entry)) + 1)
+  if next.date == entry.date { next.number } else { none }
+}
+
 // An entry for a date goes after the others of that date. One that goes before an entry also goes
 // before its correction.
 pub type Placement = on(Date) | before(Int) | in_place_of(Int)
@@ -130,7 +136,7 @@ pub proof fn history_of_replacement(was: [Entry], at: Int, added: Entry, now: [E
 }
 
 // This entry can't follow those before it.
-pub data Impossible { entry: Entry, reason: Text }
+pub data Impossible { entry: Entry, reason: Text, lacks_price: Bool }
 
 spec fn paid_out(entries: [Entry]) -> Money {
   entries.sum(entry => if entry.is_void { Money(0) } else { outlay(entry.event) })
@@ -196,12 +202,11 @@ pub fn Book.replay(self) -> Yard {
           + "and the pile has only {weight_text(short.held)}"
         ProductsTooHeavy(job) => "the products weigh {weight_text(job.total)}, "
           + "and only {weight_text(job.input.weight)} went in"
-        NeedsPrice(product) =>
-          "dividing its cost needs a price for {product.grade}, dated {entry.date} or earlier"
+        NeedsPrice(product) => "dividing its cost needs a price for {product.grade}"
         TooLarge(_) => "a total or a price would be too large to keep"
       }
 
-      fail Impossible { entry, reason }
+      fail Impossible { entry, reason, lacks_price: e is NeedsPrice(_) }
     }
   }
 

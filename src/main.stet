@@ -25,6 +25,28 @@ fn replay_saved(book: Book) -> Yard {
   book.replay() catch e { fail Damaged { reason: impossible_text(e) } }
 }
 
+fn refusal(changed: Book, touched: [Entry], impossible: Impossible) -> Refused {
+  entry = impossible.entry
+  is_new = touched.has(entry)
+  var reason = if is_new {
+    impossible.reason
+  } else {
+    "that would break {impossible_text(impossible)}"
+  }
+
+  if impossible.lacks_price {
+    // A price that's only dated goes last on its day, which may be too late for the job. A new job
+    // hasn't been saved, so the price has to name the entry after it.
+    ahead_of: Int? = if is_new { changed.next_that_day(entry) } else { entry.number }
+    reason += match ahead_of {
+      some(number) => ", entered with --before {number}"
+      none => ", dated {entry.date} or earlier"
+    }
+  }
+
+  Refused { reason }
+}
+
 // Every command that saves goes through here. `change` returns the entries that it touched.
 fn change_book<E>(path: Path, change: readonly fn(edit Book) -> List<Entry> fails E) -> Text {
   book_file.update(path, (edit book) => {
@@ -33,10 +55,7 @@ fn change_book<E>(path: Path, change: readonly fn(edit Book) -> List<Entry> fail
 
     before = replay_saved(book)
     touched = change(edit book)
-    after = book.replay() catch e {
-      if touched.has(e.entry) { fail Refused { reason: e.reason } }
-      fail Refused { reason: "that would break {impossible_text(e)}" }
-    }
+    after = book.replay() catch e { fail refusal(book, touched, e) }
 
     receipt.entry_lines(touched) + receipt.changes(before.ledger, after.ledger)
   })
