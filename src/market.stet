@@ -340,6 +340,9 @@ pub spec fn Market.are_valued(self, source: Grade, loads: [Load], products: [Pro
 pub fn Market.value_products(self, source: Grade, loads: [Load]) -> List<Product> {
   claim if succeeds { @are_valued(source, loads, result) }
 
+  // Every command values every job in the book, so a job may only search once from each grade.
+  claim if succeeds { graph.reachable.calls.size <= @yields.size }
+
   var known = Map<Grade, Worth>()
   loads.map(load => {
     // What was worked out for one product is right for the next.
