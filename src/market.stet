@@ -184,13 +184,16 @@ fn Market.usual_products(self, grade: Grade) -> List<Grade> {
   @usual_yield(grade)?.products.keys() else []
 }
 
-fn Market.turns_into(self, start: Grade, goal: Grade) -> Bool {
-  claim result == @leads_to(start, goal)
+fn Market.reached_from(self, start: Grade) -> Set<Grade> {
+  claim every goal: Grade { result.has(goal) == @leads_to(start, goal) }
 
   reached = graph.reachable([start], grade => @usual_products(grade))
   prove every grade: Grade { reached.has(grade) == reached.keys().has(grade) }
-  proof search_finds_routes(self, reached.keys(), start, goal)
-  reached.has(goal)
+  prove every goal: Grade { reached.keys().has(goal) == @leads_to(start, goal) } by {
+    search_finds_routes(self, reached.keys(), start, goal)
+  }
+
+  reached
 }
 
 // A product that's usually sorted again is worth what it yields in turn. But if that leads back to
@@ -265,8 +268,14 @@ spec fn Market.is_worth_sorted(self, grade: Grade, worth: Worth) -> Bool {
   }
 }
 
-spec fn Market.is_right(self, known: Map<Grade, Worth>) -> Bool {
-  every grade, worth in known { @is_worth_sorted(grade, worth) }
+// What has been worked out so far, which saves searching from a product or following it twice.
+data Known { reached: Map<Grade, Set<Grade>> = Map(), worths: Map<Grade, Worth> = Map() }
+
+spec fn Market.is_right(self, known: Known) -> Bool {
+  (every grade, worth in known.worths { @is_worth_sorted(grade, worth) })
+    and every start, reached in known.reached {
+      @yields.has(start) and every goal: Grade { reached.has(goal) == @leads_to(start, goal) }
+    }
 }
 
 fn Market.worth_as_is(self, grade: Grade) -> Worth {
@@ -277,32 +286,35 @@ fn Market.worth_as_is(self, grade: Grade) -> Worth {
   Worth { revenue, expense: per_unit(sold.expense, sold.weight, :ceiling) }
 }
 
-// `known` saves following a product more than once.
-fn Market.product_worth(
-  self,
-  source: Grade,
-  product: Grade,
-  edit known: Map<Grade, Worth>,
-) -> Worth {
+fn Market.product_worth(self, source: Grade, product: Grade, edit known: Known) -> Worth {
   proved require @is_right(known)
   claim if succeeds { @is_right(known) }
+  claim if succeeds {
+    graph.reachable.calls.size == known.reached.size - (old known).reached.size
+  }
+
   claim if succeeds {
     result.revenue.units == @unit_of_product(source, product, :revenue)
       and result.expense.units == @unit_of_product(source, product, :expense)
   }
 
   learned = @usual_yield(product) else return @worth_as_is(product)
-  if @turns_into(product, source) { return @worth_as_is(product) }
-  if known.get(product) is some(worth) { return worth }
+  if not known.reached.has(product) { known.reached[product] = @reached_from(product) }
+  if known.reached[product].has(source) { return @worth_as_is(product) }
+  if known.worths.get(product) is some(worth) { return worth }
 
   worth = @outcome(product, learned, edit known).worth()
-  known[product] = worth
+  known.worths[product] = worth
   worth
 }
 
-fn Market.outcome(self, grade: Grade, learned: Yield, edit known: Map<Grade, Worth>) -> Outcome {
+fn Market.outcome(self, grade: Grade, learned: Yield, edit known: Known) -> Outcome {
   proved require @is_right(known), identical(@yields.get(grade), learned)
   claim if succeeds { @is_right(known) }
+  claim if succeeds {
+    graph.reachable.calls.size == known.reached.size - (old known).reached.size
+  }
+
   claim if succeeds {
     result.input == learned.input
       and makes_no_weight(result)
@@ -314,6 +326,7 @@ fn Market.outcome(self, grade: Grade, learned: Yield, edit known: Map<Grade, Wor
   spec entries = learned.products.entry_list()
   for product, weight in learned.products {
     invariant @is_right(known)
+    invariant graph.reachable.calls.size == known.reached.size - (old known).reached.size
     invariant parts.sum(part => part.weight) == entries[..parts.size].sum(entry => entry.value)
     invariant parts.size + _rest.size() == entries.size
     invariant parts.sum(part => part.weight.units * part.worth.revenue.units)
@@ -343,14 +356,19 @@ pub fn Market.value_products(self, source: Grade, loads: [Load]) -> List<Product
   // Every command values every job in the book, so a job may only search once from each grade.
   claim if succeeds { graph.reachable.calls.size <= @yields.size }
 
-  var known = Map<Grade, Worth>()
-  loads.map(load => {
+  var known = Known {}, products = List<Product>()
+  for at, load in loads {
     // What was worked out for one product is right for the next.
     invariant @is_right(known)
+    invariant graph.reachable.calls.size == known.reached.size
+    invariant @are_valued(source, loads[..at], products)
 
     worth = @product_worth(source, load.grade, edit known)
-    Product { load, price: max(worth.revenue - worth.expense, 0) }
-  })
+    products.push(Product { load, price: max(worth.revenue - worth.expense, 0) })
+  }
+
+  proof pigeonhole(known.reached.keys(), grade => grade, @yields.keys())
+  products
 }
 
 pub fn Market.offer(self, grade: Grade, margin: Margin) -> Offer {
@@ -376,6 +394,6 @@ pub fn Market.offer(self, grade: Grade, margin: Margin) -> Offer {
 
   learned = @yields.get(grade) else return @worth_as_is(grade).offer(margin)
   as_is: Worth? = if @usual_yield(grade) is none { @worth_as_is(grade) } else { none }
-  var known = Map<Grade, Worth>()
+  var known = Known {}
   @outcome(grade, learned, edit known).offer(margin, as_is)
 }
