@@ -620,6 +620,17 @@ test "doing what a refusal for a missing price says is enough, wherever the job 
   })
 }
 
+test "a pasted no-break space doesn't start a second pile of a grade" with scenarios {
+  with_cable(() => {
+    _ = enter("buy 'mixed cable' 100 100")
+    expect_refused(
+      "buy 'mixed\u{a0}cable' 100 300",
+      "mixed\u{a0}cable looks just like another grade, but for an unusual space or an invisible "
+        + "character. Copy that one's name from the log",
+    )
+  })
+}
+
 // The simulated clock starts just after 09:00 UTC on 2027-03-01.
 test "today is the local day, and tomorrow is refused" with scenarios {
   with_cable(() => {
