@@ -631,6 +631,31 @@ test "a pasted no-break space doesn't start a second pile of a grade" with scena
   })
 }
 
+// These all print as "bare wire".
+table Spelling | typed: Str {
+  plain        | "bare wire"
+  no_break     | "bare\u{a0}wire"
+  narrow       | "bare\u{202f}wire"
+  padded       | "bare \u{3000}wire"
+  zero_width   | "bare wire\u{200b}"
+  soft_hyphen  | "ba\u{ad}re wire"
+}
+
+test "however a grade comes into the book, no second one can look just like it" (
+  spellings: [(Spelling, u8); 2],
+) with scenarios {
+  with_cable(() => {
+    _ = enter("margin 20")
+    commands = ["buy 'G' 1 1", "price 'G' 1", "mix 'G' cable=1", "price 'G' 1 --before 1"]
+    for (spelling, way) in spellings {
+      outcome = run_command(commands[Int(way) % commands.size].replace("G", spelling.typed))
+      expect outcome.exit_code == if spelling == spellings[0].0 { 0 } else { 1 }
+    }
+
+    expect rows_of("offers").count(row => row.starts_with("ba")) == 1
+  })
+}
+
 // The simulated clock starts just after 09:00 UTC on 2027-03-01.
 test "today is the local day, and tomorrow is refused" with scenarios {
   with_cable(() => {
