@@ -12,7 +12,7 @@ None.
 6. Unless I change its date, a correction leaves my piles, profits, losses and offers as if I had entered it right the first time.
 
 ## Other rules
-- A grade has one pile, at one average cost. Its name ignores case and extra spaces, starts with a letter or a digit, and has no `=`.
+- A grade has one pile, at one average cost. Its name ignores case and extra spaces, starts with a letter or a digit, and has no `=`. A new name is refused if it only differs from another by an unusual space or an invisible character.
 - Money and margins have two decimal places, weights three and prices four. An `@` price's total is rounded to the nearest cent, with a half going up.
 - Entries take effect by date, and within a day in the order they were entered. A date after today, in local time, is refused, unless a correction only repeats its entry's date.
 - `--before N` goes just before line N, or before N's correction if that comes earlier. A correction that was saved with no `corrects` field is only known by its own number.

@@ -18,6 +18,12 @@ pub Grade is Shown, FromText {
   }
 }
 
+// The name as a reader sees it, with plain spaces and no invisible characters.
+pub fn Grade.appearance(self) -> Text {
+  visible = unicode.split_where(Text(self), unicode.is_default_ignorable).join("")
+  unicode.words(visible).join(" ")
+}
+
 test "a name is the same however it's typed" {
   expect Grade.read(each("mixed cable", " Mixed  CABLE ")) == Grade("mixed cable")
   expect Grade.read("LATO\u{301}N #2") == Grade("latón #2")

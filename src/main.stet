@@ -47,6 +47,19 @@ fn refusal(changed: Book, touched: [Entry], impossible: Impossible) -> Refused {
   Refused { reason }
 }
 
+// Names that look alike aren't joined, since that would change the figures of a book that has both.
+fn check_new_grades(before: Yard, after: Yard) {
+  grades = after.grades()
+  for grade in grades.difference(before.grades()) {
+    if grades.any(other => other != grade and other.appearance() == grade.appearance()) {
+      fail Refused {
+        reason: "{grade} looks just like another grade, but for an unusual space or an invisible "
+          + "character. Copy that one's name from the log",
+      }
+    }
+  }
+}
+
 // Every command that saves goes through here. `change` returns the entries that it touched.
 fn change_book<E>(path: Path, change: readonly fn(edit Book) -> List<Entry> fails E) -> Text {
   book_file.update(path, (edit book) => {
@@ -56,6 +69,7 @@ fn change_book<E>(path: Path, change: readonly fn(edit Book) -> List<Entry> fail
     before = replay_saved(book)
     touched = change(edit book)
     after = book.replay() catch e { fail refusal(book, touched, e) }
+    check_new_grades(before, after)
 
     receipt.entry_lines(touched) + receipt.changes(before.ledger, after.ledger)
   })

@@ -631,6 +631,15 @@ test "a pasted no-break space doesn't start a second pile of a grade" with scena
   })
 }
 
+test "a saved book that has both spellings keeps both piles" with scenarios {
+  with_cable(() => {
+    _ = enter("buy 'mixed cable' 100 100")
+    _ = enter("buy other 100 300")
+    write_file("scrap.json", saved_book().replace("other", "mixed\u{a0}cable"))
+    expect enter("mix 'mixed cable' 'mixed\u{a0}cable=100'").contains("cost 100.00 -> 400.00")
+  })
+}
+
 // These all print as "bare wire".
 table Spelling | typed: Str {
   plain        | "bare wire"

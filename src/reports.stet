@@ -105,9 +105,7 @@ fn offer_row(market: Market, grade: Grade, margin: Margin) -> List<Text> {
 
 pub fn offers(yard: Yard, margin: Margin) -> Text {
   var rows: List<List<Text>> = [["Grade", "Pay up to", "Brings", "Expense", "Basis"]]
-  for grade in Set.of(yard.ledger.piles.keys() + yard.market.prices.keys()).keys().sorted() {
-    rows.push(offer_row(yard.market, grade, margin))
-  }
+  for grade in yard.grades().keys().sorted() { rows.push(offer_row(yard.market, grade, margin)) }
 
   "Per unit of weight, leaving a margin of {percent_text(margin)}:\n"
     + format_table(rows, [:left, :right, :right, :right])

@@ -62,6 +62,9 @@ pub type Yard {
 
 pub fn Yard.new() -> Yard { Yard { ledger: Ledger(), market: Market() } }
 
+// Each grade that has been in the yard or has a price.
+pub fn Yard.grades(self) -> Set<Grade> { Set.of(@ledger.piles.keys() + @market.prices.keys()) }
+
 // The event did just what it should to the piles, the sales and the losses.
 spec fn is_booked(before: Yard, after: Ledger, entry: Int, event: Event) -> Bool {
   match event {
