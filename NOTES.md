@@ -1,7 +1,12 @@
 # Notes
 
 ## Open questions for the owner
-None.
+The first two can make an offer too high.
+- **Should a product that leads back to its source count at its own price?** It does, even if that's a guess and it has never been sold. Say that 1,000 cable yields 500 wire, guessed at 2.50, and that yields 250 copper at 3.00. Cable's offer is 0.60 at a 20% margin. If 1 of cable also turns up in the wire, the offer is 1.00, though the load only brings 0.75. The other way is to follow the circle. But then steel that gives up 1% of copper, and is sold, would count as all copper.
+- **Should a mix's expense lower an offer?** It doesn't. If 1,000 cable yields 300 copper at 3.00, and baling that is entered as a mix with 150.00 of expense, the 20% offer of 0.72 leaves 3%. An expense on the sale or the sorting job does count. The other way is to charge a mix's expense to its inputs, by weight.
+- **Should one small entry be able to make a grade worthless?** Selling 1 copper for nothing does, and so does sorting 2 into waste before copper's first sale. The next job that yields only copper is then all a loss, and cable's offer is 0. The other way is to ignore an entry that's a tiny part of its pile.
+- **Should a first sale correct a guessed price?** It doesn't, so a bad guess moves profit between that job's products until the `price` entry is replaced. The other way changes profits that have already been reported.
+- **Should a purchase at an `@` price be rounded down?** It's rounded to the nearest cent, so a load at the offered price can miss the margin by half a cent.
 
 ## Rules that must always hold
 1. Every cent I've spent is in a pile, in a sale's cost or in a recorded loss.

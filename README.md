@@ -44,7 +44,7 @@ Build it with `stet build -o tmp/scrap`, and put that file on your PATH.
 | `mix INTO GRADE=WEIGHT...` | Moving scrap, with its cost, onto one pile |
 | `sell GRADE WEIGHT AMOUNT` | A sale, which also sets the grade's price |
 | `weigh GRADE WEIGHT` | What a whole pile really weighs |
-| `price GRADE PRICE` | What one unit sells for. A new product needs a price before its first job, and a guess will do |
+| `price GRADE PRICE` | What one unit sells for. A new product needs a price before its first job. A guess is used as if it were true, so `--replace` a bad one |
 | `margin PERCENT` | The share of the selling price that you want to keep |
 | `piles`, `yields`, `offers` | What's in the yard, what each grade yields, and what to pay |
 | `sales`, `losses`, `log` | The history, from `--since DATE` if you like |
@@ -71,15 +71,15 @@ The proofs begin with the book's entries and end with the figures. Reading the c
 
 **Yields and offers**
 - A grade's yield and expenses are the totals of its jobs and sales that stand. Its price comes from its latest sale or `price` entry, and the margin is the latest one.
-- A product's worth follows it through every stage that it usually goes on to, and stops at its own price if it leads back to its source. Each stage is rounded in your favor. A job's cost is divided by these same worths.
-- A suggested price leaves the margin at that yield and those worths. Unless the grade is usually sorted, it also leaves the margin if it's sold as it is. That's per unit of weight, before a load's total is rounded to the cent.
+- A product's worth follows it through every stage that it usually goes on to, and stops at its own price if it leads back to its source, even if that price is an old guess. Each stage is rounded in your favor. A job's cost is divided by these same worths.
+- A suggested price leaves the margin at that yield and those worths. Unless the grade is usually sorted, it also leaves the margin if it's sold as it is. That's per unit of weight, before a load's total is rounded to the cent. It counts the expenses of sorting and selling, but not of mixing.
 - It's the highest price that does, for the figures under Brings and Expense, and "don't buy" means that none does. That a grade gets an offer at all, and not a `?`, is only tested.
 
 **Entries**
 - An entry goes after the others of its date, or just before the one that you name, or before that one's correction if it comes earlier. That a correction is saved with the right entry's number is only tested. Voiding an entry changes no other entry.
 - When a correction is accepted with no new date and no `--before`, the entries that stand have the dates, contents and order that they'd have if it had been entered right the first time. That the reports then agree is only tested.
 - Every entry that stands is booked. That they're booked in the book's order is only tested.
-- Moving scrap is refused if it isn't there or a job's products outweigh its input, and otherwise only if a figure is too large. An entry can also be refused for its date, its number or a missing price. Those refusals, and that a refusal changes nothing, are only tested.
+- Moving scrap is refused if it isn't there or a job's products outweigh its input. An entry can also be refused for its date, its number, a missing price, a name that looks like another or a figure that's too large. That those are the only refusals, and that a refusal changes nothing, are only tested.
 
 ## What's checked at run time
 
@@ -88,4 +88,4 @@ The proofs begin with the book's entries and end with the figures. Reading the c
 
 ## What's tested
 
-A plain model in src/model.tests is compared with the piles, sales, losses, offers and refusals, on drawn entries. Those have fractional weights, missing prices and grades that lead back to each other, and every way for three grades to yield each other is tried too. The model is also compared with what the commands print. Saving is tested with simulated crashes, power cuts and runs at the same time, and the built tool is run on ten years of entries.
+A plain model in src/model.tests is compared with the piles, sales, losses, offers and refusals, on drawn entries. Those have fractional weights, missing prices and grades that lead back to each other, and every way for three grades to yield each other is tried too. The model is also compared with what the commands print. Saving is tested with simulated crashes, power cuts and runs at the same time, and the built tool is run on ten years of entries, with few stages of sorting and with many.
