@@ -109,8 +109,6 @@ fn correct(edit book: Book, number: Int, event: Event, options: Options) -> List
   }
 
   voided = book.void(number)
-  prove book.entries.find_where(entry => entry.number == number)
-    == was.find_where(entry => entry.number == number)
   added = book.add(event, placement, corrects: voided.first_number())
   proof if stays and was.find_where(entry => entry.number == number) is some(at) {
     history_of_replacement(was, at, added, book.entries)

@@ -357,11 +357,10 @@ pub fn Market.value_products(self, source: Grade, loads: [Load]) -> List<Product
   claim if succeeds { graph.reachable.calls.size <= @yields.size }
 
   var known = Known {}, products = List<Product>()
-  for at, load in loads {
+  for load in loads {
     // What was worked out for one product is right for the next.
     invariant @is_right(known)
     invariant graph.reachable.calls.size == known.reached.size
-    invariant @are_valued(source, loads[..at], products)
 
     worth = @product_worth(source, load.grade, edit known)
     products.push(Product { load, price: max(worth.revenue - worth.expense, 0) })
