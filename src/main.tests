@@ -134,6 +134,98 @@ test "offers come from the learned yields and the latest prices" with scenarios 
   })
 }
 
+// Starts a new book with a margin of 20%, as entry 1, and then these.
+fn with_entries(commands: [Str], scene: fn()) {
+  scenarios.run(main, autostart: false, () => {
+    _ = enter("margin 20")
+    for command in commands { _ = enter(command) }
+    scene()
+  })
+}
+
+fn offer_table() -> Text {
+  scrap("offers").trim_prefix("Per unit of weight, leaving a margin of 20%:\n")
+}
+
+fn with_baled_copper(scene: fn()) {
+  commands = [
+    "price copper 3",
+    "buy cable 1000 720",
+    "sort cable 1000 copper=300",
+    "mix copper copper=300 --expense 150",
+    "sell copper 300 900",
+  ]
+  with_entries(commands, scene)
+}
+
+test "baling lowers the offers for a grade and for what yields it, until it's void" with scenarios {
+  with_baled_copper(() => {
+    expect offer_table() == """
+      Grade   Pay up to  Brings  Expense  Basis
+      cable      0.5700  0.9000   0.1500  sorted
+      copper     1.9000  3.0000   0.5000  sold as is
+      """
+    _ = scrap("void 5")
+    expect offer_table() == """
+      Grade   Pay up to  Brings  Expense  Basis
+      cable      0.7200  0.9000   0.0000  sorted
+      copper     2.4000  3.0000   0.0000  sold as is
+      """
+  })
+}
+
+test "baling doesn't change how a job's cost is divided" with scenarios {
+  with_baled_copper(() => {
+    _ = enter("price aluminum 0.5")
+    _ = enter("buy cable 1000 500")
+    expect enter("sort cable 1000 copper=300 aluminum=200 --expense 100") == """
+      #9 2020-03-02 sorted 1,000 cable into 300 copper + 200 aluminum, with 100.00 of expense
+        aluminum: weight 0 -> 200, cost 0.00 -> 60.00
+        cable: weight 1,000 -> 0, cost 500.00 -> 0.00
+        copper: weight 0 -> 300, cost 0.00 -> 540.00
+      """
+  })
+}
+
+test "a mix's inputs share its expense by weight, and the blend has no share" with scenarios {
+  commands = [
+    "price brass 2",
+    "price turnings 1",
+    "price mixed 1.5",
+    "buy brass 1300 1300",
+    "buy turnings 400 200",
+    "mix mixed brass=300 turnings=400 --expense 100",
+    "sell brass 1000 2000 --expense 20",
+  ]
+  with_entries(commands, () => {
+    expect offer_table() == """
+      Grade     Pay up to  Brings  Expense  Basis
+      brass        1.5371  2.0000   0.0629  sold as is
+      mixed        1.2000  1.5000   0.0000  sold as is
+      turnings     0.6571  1.0000   0.1429  sold as is
+      """
+  })
+}
+
+test "a grade that's mixed and then sorted has both expenses" with scenarios {
+  commands = [
+    "price copper 3",
+    "price cords 0.1",
+    "buy cable 1000 500",
+    "buy cords 100 5",
+    "mix cable cable=400 cords=100 --expense 50",
+    "sort cable 1000 copper=300 --expense 100",
+  ]
+  with_entries(commands, () => {
+    expect offer_table() == """
+      Grade   Pay up to  Brings  Expense  Basis
+      cable      0.5800  0.9000   0.1400  sorted
+      copper     2.4000  3.0000   0.0000  sold as is
+      cords   don't buy  0.1000   0.1000  sold as is
+      """
+  })
+}
+
 test "a correction reaches the sales and losses that came after it" with scenarios {
   with_cable(() => {
     _ = enter("sort cable 1000 copper=300")
