@@ -83,26 +83,43 @@ fn Model.leads_to(self, start: Grade, goal: Grade) -> Bool {
   reached.has(goal)
 }
 
-// These three return the revenue and the expense for each unit, or none if a price is missing.
-fn Model.worth_as_is(self, grade: Grade) -> (Int, Int)? {
-  freight = @shipments(grade).sum(sale => sale.expense.units * 100_000)
-  (try @price(grade), if freight == 0 { 0 } else { freight.ceil_div(@sold(grade)) })
+fn Model.mixing_expense(self, grade: Grade) -> Int {
+  var shares = 0, mixed = 0
+  for event in @events {
+    :mix(job) = event else continue
+    whole = job.inputs.sum(input => input.weight.units)
+    for input in job.inputs.filter(input => input.grade == grade) {
+      shares += (job.expense.units * input.weight.units).ceil_div(whole)
+      mixed += input.weight.units
+    }
+  }
+
+  if mixed == 0 { return 0 }
+  (shares * 100_000).ceil_div(max(mixed, @sorted(grade) + @sold(grade)))
 }
 
-fn Model.worth_sorted(self, grade: Grade) -> (Int, Int)? {
+// These three return the revenue and the expense for each unit, or none if a price is missing.
+fn Model.worth_as_is(self, grade: Grade, for_offer: Bool) -> (Int, Int)? {
+  freight = @shipments(grade).sum(sale => sale.expense.units * 100_000)
+  selling = if freight == 0 { 0 } else { freight.ceil_div(@sold(grade)) }
+  (try @price(grade), selling + if for_offer { @mixing_expense(grade) } else { 0 })
+}
+
+fn Model.worth_sorted(self, grade: Grade, for_offer: Bool) -> (Int, Int)? {
   var revenue = 0, expense = @jobs(grade).sum(job => job.expense.units * 100_000)
   for product in @products(grade) {
-    worth = try @worth_of_product(grade, product.grade)
+    worth = try @worth_of_product(grade, product.grade, for_offer)
     revenue += product.weight.units * worth.0
     expense += product.weight.units * worth.1
   }
 
-  (revenue / @sorted(grade), expense.ceil_div(@sorted(grade)))
+  mixing = if for_offer { @mixing_expense(grade) } else { 0 }
+  (revenue / @sorted(grade), expense.ceil_div(@sorted(grade)) + mixing)
 }
 
-fn Model.worth_of_product(self, source: Grade, product: Grade) -> (Int, Int)? {
+fn Model.worth_of_product(self, source: Grade, product: Grade, for_offer: Bool) -> (Int, Int)? {
   goes_on = @is_usually_sorted(product) and not @leads_to(product, source)
-  if goes_on { @worth_sorted(product) } else { @worth_as_is(product) }
+  if goes_on { @worth_sorted(product, for_offer) } else { @worth_as_is(product, for_offer) }
 }
 
 fn Model.bid(self, is_sorted: Bool, worth: (Int, Int)) -> Bid {
@@ -113,8 +130,14 @@ fn Model.bid(self, is_sorted: Bool, worth: (Int, Int)) -> Bid {
 // Returns none if a price is missing.
 pub fn Model.offer(self, grade: Grade) -> Bid? {
   var bids = List<Bid>()
-  if @sorted(grade) > 0 { bids.push(@bid(true, try @worth_sorted(grade))) }
-  if not @is_usually_sorted(grade) { bids.push(@bid(false, try @worth_as_is(grade))) }
+  if @sorted(grade) > 0 {
+    bids.push(@bid(true, try @worth_sorted(grade, for_offer: true)))
+  }
+
+  if not @is_usually_sorted(grade) {
+    bids.push(@bid(false, try @worth_as_is(grade, for_offer: true)))
+  }
+
   try bids.min_by(bid => bid.price else -1)
 }
 
@@ -123,7 +146,7 @@ fn Model.after_job(take self, entry: Int, job: SortingJob) -> Model? {
   cost = (try @remove(job.input)) + job.expense.units
   var values = List<i128>()
   for product in job.products {
-    worth = try @worth_of_product(job.input.grade, product.grade)
+    worth = try @worth_of_product(job.input.grade, product.grade, for_offer: false)
     values.push(product.weight.units * max(worth.0 - worth.1, 0))
   }
 

@@ -71,7 +71,28 @@ fn load(kind: Kind, weight: Int) -> Load {
   Load { grade: kind.grade(), weight: WeightChange(weight) }
 }
 
-// This takes the owner's side, and looks only at the money that came in and went out.
+// This takes the owner's side, and looks only at the money that came in and went out. `work` turns
+// the load into sales, and every grade starts with a guessed price.
+fn expect_offer_to_leave_margin(bought: Load, guess: Price, work: [Event], margin: Margin) {
+  // A free load teaches the yields and the prices.
+  var yard = Yard()
+  for kind in Kind.all {
+    yard.apply(0, :price(Quote { grade: kind.grade(), price: guess }))
+  }
+
+  yard.apply(0, :buy(Purchase { load: bought, paid: 0 }))
+  for event in work { yard.apply(0, event) }
+  before = yard.ledger
+
+  offered = yard.market.offer(bought.grade, margin).price else return
+  paid = Money.units(offered.units * bought.weight.units / 100_000)
+  yard.apply(0, :buy(Purchase { load: bought, paid }))
+  for event in work { yard.apply(0, event) }
+  received = yard.ledger.received - before.received
+  profit = received - (yard.ledger.spent - before.spent)
+  expect profit * 10_000 >= received * margin.units
+}
+
 test "a load bought at the offer, sorted twice and sold, leaves the margin" (
   copper: Units,
   insulation: Units,
@@ -98,21 +119,46 @@ test "a load bought at the offer, sorted twice and sold, leaves the margin" (
     :sell(Shipment { load: load(:trash, trash), received: 0, expense: freight }),
   ]
 
-  // A free load teaches the yields and the prices.
-  var yard = Yard()
-  for kind in Kind.all {
-    yard.apply(0, :price(Quote { grade: kind.grade(), price: 50 }))
-  }
+  expect_offer_to_leave_margin(cable, 50, work, margin)
+}
 
-  yard.apply(0, :buy(Purchase { load: cable, paid: 0 }))
-  for event in work { yard.apply(0, event) }
-  before = yard.ledger
+fn job(input: Load, products: List<Load>, expense: Int) -> Event {
+  :sort(SortingJob { input, products, expense: Money.units(expense) })
+}
 
-  offered = yard.market.offer("cable", margin).price else return
-  paid = Money.units(offered.units * (wire + trash) / 100)
-  yard.apply(0, :buy(Purchase { load: cable, paid }))
-  for event in work { yard.apply(0, event) }
-  received = yard.ledger.received - before.received
-  profit = received - (yard.ledger.spent - before.spent)
-  expect profit * 10_000 >= received * margin.units
+fn sale(sold: Load, price: Int) -> Event {
+  :sell(Shipment {
+    load: sold,
+    received: Money.units(price * sold.weight.units / 1000),
+    expense: 0,
+  })
+}
+
+// How much of a load is baled, if any, and for what.
+type Baling = (Units, Cents)?
+
+fn bale(whole: Load, baling: Baling) -> List<Event> {
+  (units, expense) = baling else return []
+  part = Load { ..whole, weight: min(whole.weight, WeightChange(units)) }
+  [:mix(MixingJob { inputs: [part], into: whole.grade, expense: Money.units(expense) })]
+}
+
+// Some of the cable comes out of its own job, so cable may be baled going in, coming out or both.
+test "a load bought at the offer leaves the margin, at whichever stages it's baled" (
+  weights: [Units; 3],
+  prices: [Cents; 2],
+  labor: Units,
+  balings: [Baling; 4],
+  margin: Margin,
+) {
+  (copper, wire) = (load(:copper, weights[0]), load(:wire, weights[0] + weights[1]))
+  (rest, cable) = (load(:cable, weights[2]), load(:cable, weights.sum()))
+  work = bale(cable, balings[0])
+    + [job(cable, [wire, rest], labor)]
+    + bale(wire, balings[1])
+    + [job(wire, [copper], labor)]
+    + bale(copper, balings[2])
+    + bale(rest, balings[3])
+    + [sale(copper, prices[0]), sale(rest, prices[1])]
+  expect_offer_to_leave_margin(cable, 50, work, margin)
 }
