@@ -1,9 +1,8 @@
 # Notes
 
 ## Open questions for the owner
-The first two can make an offer too high.
+The first can make an offer too high.
 - **Should a product that leads back to its source count at its own price?** It does, even if that's a guess and it has never been sold. Say that 1,000 cable yields 500 wire, guessed at 2.50, and that yields 250 copper at 3.00. Cable's offer is 0.60 at a 20% margin. If 1 of cable also turns up in the wire, the offer is 1.00, though the load only brings 0.75. The other way is to follow the circle. But then steel that gives up 1% of copper, and is sold, would count as all copper.
-- **Should a mix's expense lower an offer?** It doesn't. If 1,000 cable yields 300 copper at 3.00, and baling that is entered as a mix with 150.00 of expense, the 20% offer of 0.72 leaves 3%. An expense on the sale or the sorting job does count. The other way is to charge a mix's expense to its inputs, by weight.
 - **Should one small entry be able to make a grade worthless?** Selling 1 copper for nothing does, and so does sorting 2 into waste before copper's first sale. The next job that yields only copper is then all a loss, and cable's offer is 0. The other way is to ignore an entry that's a tiny part of its pile.
 - **Should a first sale correct a guessed price?** It doesn't, so a bad guess moves profit between that job's products until the `price` entry is replaced. The other way changes profits that have already been reported.
 - **Should a purchase at an `@` price be rounded down?** It's rounded to the nearest cent, so a load at the offered price can miss the margin by half a cent.
@@ -12,9 +11,10 @@ The first two can make an offer too high.
 1. Every cent I've spent is in a pile, in a sale's cost or in a recorded loss.
 2. An empty pile carries no cost, and no pile has a negative weight or cost.
 3. A load takes its fair share of its pile's cost, and sorted products share a job's cost by their value.
-4. A suggested buying price always leaves my margin at the learned yield.
+4. A suggested buying price leaves my margin at the learned yield, after what I usually spend on sorting, mixing and selling.
 5. An entry or a correction is saved whole or not at all, and one that's refused changes nothing.
 6. Unless I change its date, a correction leaves my piles, profits, losses and offers as if I had entered it right the first time.
+7. Every book that I have still opens, with the same piles, profits and losses.
 
 ## Other rules
 - A grade has one pile, at one average cost. Its name ignores case and extra spaces, starts with a letter or a digit, and has no `=`. A new name is refused if it only differs from another by an unusual space or an invisible character.
@@ -26,9 +26,12 @@ The first two can make an offer too high.
 - A short weighing moves the missing weight's cost to a loss, and doesn't lower an offer. A heavy one adds weight at no cost, and undoes no loss. A grade that has never been in the yard can't be weighed.
 - Waste and worthless products take no cost. If a job yields nothing of value, its whole cost is a loss.
 - A grade's price comes from its latest sale or `price` entry, even a sale for nothing. A new price doesn't divide earlier jobs again.
-- A product's value is what it will bring, less the average expense of sorting and selling it, and never below 0.
+- When a job's cost is divided, a product's value is what it will bring, less the average expense of sorting and selling it, and never below 0. Mixing isn't counted.
 - A product that has been sorted at least as much as sold, by weight, counts at what it yields in turn. Any other counts at its own price, as does one that leads back to the grade that it came from.
 - A yield averages all of a grade's sorting jobs by weight.
 - A grade that has been sorted is offered at its yield, after average expenses. If more of it is sold than sorted, it gets the lower of that and the offer at its own price.
 - Mixing teaches no yield, since a blend's price would flatter its cheapest input. A grade that's only mixed needs its own price to get an offer.
+- For offers, a mix's expense is shared among its inputs by weight, and each listed input's share is rounded up to the cent. The grade that they go into has no share, unless it's an input too.
+- A grade's mixing expense per unit is the total of its shares, divided by its weight that has gone into any mix, or by its weight sorted plus its weight sold if that's more. It's rounded up to four places.
+- That's added to the grade's Expense, on either basis, and wherever it counts as a product in an offer. A grade that yields itself has it going in and coming out, since it's spread over both weights.
 - An offer's figures are rounded in the owner's favor. It says "don't buy" if even a free load would miss the margin. The margin is a share of the selling price, and has no default.

@@ -55,6 +55,12 @@ An entry is for today, unless you give `--date 2027-01-04`. To correct entry 4, 
 
 The entries are kept in scrap.json in the current folder, or in `--book FILE`. The exit code is 1 for a refusal, 2 for a wrong command line or a book that can't be read or saved, and 3 if the command was carried out but its output was lost.
 
+## What an offer counts
+
+An offer leaves your margin after what you usually spend on sorting, mixing and selling. Enter baling as a mix, as in `mix copper copper=300 --expense 150`. A mix's inputs share its expense by weight, which lowers their offers and those of the grades that yield them. It doesn't change how a sorting job's cost is divided.
+
+Scrap that's mixed twice counts as twice the weight, so the offer can be too high. If you blend a load and then bale it, enter one mix with both expenses.
+
 ## What's proved
 
 The proofs begin with the book's entries and end with the figures. Reading the command line and printing the reports are only tested.

@@ -26,16 +26,16 @@ pub spec fn fits(units: Int) -> Bool { units <= Int.max_value() }
 
 pub fn checked_total<D: Decimal>(a: D, b: D) -> D { a.checked_add(b) else fail TooLarge {} }
 
-// `value` is in the units of a rate times a weight.
-pub fn spread_value(value: i128, weight: LoadWeight, rounding: Round) -> Price {
-  require value >= 0
+// `weight` is in a weight's units, and `value` in those of a rate times a weight.
+pub fn spread_value(value: i128, weight: i128, rounding: Round) -> Price {
+  require value >= 0, weight > 0
 
-  units = value.div_round(weight.units, rounding) else never
+  units = value.div_round(weight, rounding) else never
   Rate.units(Int.of(units) else fail TooLarge {})
 }
 
 pub fn per_unit(amount: Amount, weight: LoadWeight, rounding: Round) -> Price {
-  spread_value(i128(amount.units) * value_units_per_cent, weight, rounding)
+  spread_value(i128(amount.units) * value_units_per_cent, weight.units, rounding)
 }
 
 expect per_unit(10, 3, :floor) == 3.3333

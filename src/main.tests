@@ -226,6 +226,25 @@ test "a grade that's mixed and then sorted has both expenses" with scenarios {
   })
 }
 
+test "a book opens however much it has mixed, and whatever that cost" with scenarios {
+  commands = [
+    "price tin 1",
+    "price lead 1",
+    "buy tin 9e15 0",
+    "mix tin tin=9e15 --expense 9e15",
+    "mix tin tin=9e15",
+    "buy lead 0.001 0",
+    "mix lead lead=0.001 --expense 9e15",
+    "sort tin 1 lead=1",
+  ]
+  with_entries(commands, () => {
+    expect rows_of("offers")[1..]
+      == ["lead", "tin"].map(grade => "{grade} ? its expense per unit is too large to work out")
+    _ = scrap("void 9")
+    expect rows_of("offers").last() == "tin 0.3000 1.0000 0.5000 sold as is"
+  })
+}
+
 test "a correction reaches the sales and losses that came after it" with scenarios {
   with_cable(() => {
     _ = enter("sort cable 1000 copper=300")

@@ -1,4 +1,5 @@
-// What the yard has learned about each grade: what it sells for, and what sorting it yields.
+// What the yard has learned about each grade: what it sells for, what sorting it yields, and what
+// is spent on it.
 must only panic explicitly
 
 part proofs/market
@@ -9,6 +10,7 @@ import ./amounts {
 }
 import ./grade { Grade }
 import ./ledger { Load, Product, weight_of }
+import ./mixing { Mixes, shares_of }
 import ./offer {
   Offer, Outcome, Part, Worth, exact_expense, exact_revenue, is_highest, leaves_margin,
   makes_no_weight,
@@ -35,10 +37,19 @@ pub type Market {
   pub readonly prices: Map<Grade, Price> = Map(),
   pub readonly yields: Map<Grade, Yield> = Map(),
   sold: Map<Grade, Sold> = Map(),
+  mixes: Mixes = Mixes(),
 }
 
 // These are the totals that a market keeps for a grade, which are 0 until it has some.
-pub type Total = jobs | sorted | sorting_expense | yielded(Grade) | sold | selling_expense
+pub type Total =
+  | jobs
+  | sorted
+  | sorting_expense
+  | yielded(Grade)
+  | sold
+  | selling_expense
+  | mixed
+  | mixing_expense
 
 pub spec fn Market.total(self, grade: Grade, total: Total) -> Int {
   match total {
@@ -48,6 +59,8 @@ pub spec fn Market.total(self, grade: Grade, total: Total) -> Int {
     :yielded(product) => @yields.get(grade)?.products.get(product)?.units else 0
     :sold => @sold.get(grade)?.weight.units else 0
     :selling_expense => @sold.get(grade)?.expense.units else 0
+    :mixed => @mixes.of(grade).weight
+    :mixing_expense => @mixes.of(grade).shares
   }
 }
 
@@ -64,7 +77,7 @@ pub spec fn added_by_job(
     :sorted => input.weight.units
     :sorting_expense => expense.units
     :yielded(product) => weight_of(products, product).units
-    :sold | :selling_expense => 0
+    :sold | :selling_expense | :mixed | :mixing_expense => 0
   }
 }
 
@@ -73,7 +86,15 @@ pub spec fn added_by_sale(load: Load, expense: Amount, grade: Grade, total: Tota
   match total {
     :sold => load.weight.units
     :selling_expense => expense.units
-    :jobs | :sorted | :sorting_expense | :yielded(_) => 0
+    :jobs | :sorted | :sorting_expense | :yielded(_) | :mixed | :mixing_expense => 0
+  }
+}
+
+pub spec fn added_by_mix(inputs: [Load], expense: Amount, grade: Grade, total: Total) -> Int {
+  match total {
+    :mixed => weight_of(inputs, grade).units
+    :mixing_expense => shares_of(inputs, grade, expense, inputs.sum(input => input.weight.units))
+    :jobs | :sorted | :sorting_expense | :yielded(_) | :sold | :selling_expense => 0
   }
 }
 
@@ -149,6 +170,18 @@ pub fn Market.learn_job(edit self, input: Load, products: [Load], expense: Amoun
   add_weights(edit @yields[input.grade].products, products)
 }
 
+pub fn Market.learn_mix(edit self, inputs: [Load], expense: Amount) {
+  // This can't be a reason to refuse a book.
+  claim succeeds
+  claim identical(self, Market { ..old self, mixes: @mixes })
+  claim every grade: Grade, total: Total {
+    @total(grade, total)
+      == (old self).total(grade, total) + added_by_mix(inputs, expense, grade, total)
+  }
+
+  @mixes.add(inputs, expense)
+}
+
 // It has been sorted, and at least as much as it has been sold as it is.
 spec fn Market.is_usually_sorted(self, grade: Grade) -> Bool {
   @total(grade, :sorted) >= max(@total(grade, :sold), 1)
@@ -202,6 +235,9 @@ spec fn Market.is_followed(self, source: Grade, product: Grade) -> Bool {
   @is_usually_sorted(product) and not @leads_to(product, source)
 }
 
+// What a worth is wanted for. Saved books' profits depend on the rules for dividing a job's cost.
+type Purpose = dividing_cost | offer
+
 // A worth has these two sides. The spec functions below give either one, in a rate's units.
 type Side = revenue | expense
 
@@ -215,14 +251,24 @@ spec fn spread(total: Int, weight: Int, side: Side) -> Int {
   if side is :revenue { total / weight } else { (total + weight - 1) / weight }
 }
 
-// One unit that's sold as it is brings the latest price, and takes the average expense of selling.
-spec fn Market.unit_as_is(self, grade: Grade, side: Side) -> Int {
-  if side is :revenue { return @prices.get(grade)?.units else 0 }
-  spread(@total(grade, :selling_expense) * 100_000, @total(grade, :sold), side)
+// A grade's shares are spread over all of it that's mixed, or all that's sorted and sold.
+spec fn Market.unit_mixing(self, grade: Grade, purpose: Purpose) -> Int {
+  if purpose is :dividing_cost { return 0 }
+  weight = max(@total(grade, :mixed), @total(grade, :sorted) + @total(grade, :sold))
+  spread(@total(grade, :mixing_expense) * 100_000, weight, :expense)
 }
 
-spec fn Market.labor(self, grade: Grade, side: Side) -> Int {
-  if side is :revenue { 0 } else { @total(grade, :sorting_expense) * 100_000 }
+// One unit that's sold as it is brings the latest price, and takes the average expenses of mixing
+// and selling.
+spec fn Market.unit_as_is(self, grade: Grade, purpose: Purpose, side: Side) -> Int {
+  if side is :revenue { return @prices.get(grade)?.units else 0 }
+  @unit_mixing(grade, purpose)
+    + spread(@total(grade, :selling_expense) * 100_000, @total(grade, :sold), side)
+}
+
+spec fn Market.labor(self, grade: Grade, purpose: Purpose, side: Side) -> Int {
+  if side is :revenue { return 0 }
+  @total(grade, :sorting_expense) * 100_000 + @unit_mixing(grade, purpose) * @total(grade, :sorted)
 }
 
 spec fn Market.products_of(self, grade: Grade) -> [MapEntry<Grade, LoadWeight>] {
@@ -231,86 +277,116 @@ spec fn Market.products_of(self, grade: Grade) -> [MapEntry<Grade, LoadWeight>] 
 }
 
 // All that has been sorted of a grade, in the units of a rate times a weight.
-spec fn Market.all_sorted(self, grade: Grade, side: Side) -> Int {
+spec fn Market.all_sorted(self, grade: Grade, purpose: Purpose, side: Side) -> Int {
   decreases (@stages(grade), @products_of(grade).size + 1)
 
-  @labor(grade, side) + @first_products(grade, @products_of(grade).size, side)
+  @labor(grade, purpose, side) + @first_products(grade, @products_of(grade).size, purpose, side)
 }
 
-spec fn Market.first_products(self, grade: Grade, count: Int, side: Side) -> Int {
+spec fn Market.first_products(self, grade: Grade, count: Int, purpose: Purpose, side: Side) -> Int {
   decreases (@stages(grade), max(count, 0))
 
   if not 0 < count <= @products_of(grade).size { return 0 }
   last = @products_of(grade)[count - 1]
   stages_shrink(self, grade, count - 1)
-  @first_products(grade, count - 1, side)
-    + last.value.units * @unit_of_product(grade, last.key, side)
+  @first_products(grade, count - 1, purpose, side)
+    + last.value.units * @unit_of_product(grade, last.key, purpose, side)
 }
 
 // One unit of a product, through all the stages that it usually goes on to.
-spec fn Market.unit_of_product(self, source: Grade, product: Grade, side: Side) -> Int {
+spec fn Market.unit_of_product(
+  self,
+  source: Grade,
+  product: Grade,
+  purpose: Purpose,
+  side: Side,
+) -> Int {
   decreases (
     if @is_followed(source, product) { @stages(product) } else { 0 },
     @products_of(product).size + 2,
   )
 
-  if not @is_followed(source, product) { return @unit_as_is(product, side) }
-  spread(@all_sorted(product, side), @total(product, :sorted), side)
+  if not @is_followed(source, product) { return @unit_as_is(product, purpose, side) }
+  spread(@all_sorted(product, purpose, side), @total(product, :sorted), side)
 }
 
-spec fn Market.is_worth_as_is(self, grade: Grade, worth: Worth) -> Bool {
-  @prices.has(grade) and every side: Side { side_of(worth, side) == @unit_as_is(grade, side) }
+spec fn Market.is_worth_as_is(self, grade: Grade, purpose: Purpose, worth: Worth) -> Bool {
+  @prices.has(grade)
+    and every side: Side { side_of(worth, side) == @unit_as_is(grade, purpose, side) }
 }
 
-spec fn Market.is_worth_sorted(self, grade: Grade, worth: Worth) -> Bool {
+spec fn Market.is_worth_sorted(self, grade: Grade, purpose: Purpose, worth: Worth) -> Bool {
   @yields.has(grade) and every side: Side {
-    side_of(worth, side) == spread(@all_sorted(grade, side), @total(grade, :sorted), side)
+    side_of(worth, side) == spread(@all_sorted(grade, purpose, side), @total(grade, :sorted), side)
   }
 }
 
 // What has been worked out so far, which saves searching from a product or following it twice.
 data Known { reached: Map<Grade, Set<Grade>> = Map(), worths: Map<Grade, Worth> = Map() }
 
-spec fn Market.is_right(self, known: Known) -> Bool {
-  (every grade, worth in known.worths { @is_worth_sorted(grade, worth) })
+spec fn Market.is_right(self, known: Known, purpose: Purpose) -> Bool {
+  (every grade, worth in known.worths { @is_worth_sorted(grade, purpose, worth) })
     and every start, reached in known.reached {
       @yields.has(start) and every goal: Grade { reached.has(goal) == @leads_to(start, goal) }
     }
 }
 
-fn Market.worth_as_is(self, grade: Grade) -> Worth {
-  claim if succeeds { @is_worth_as_is(grade, result) }
+fn Market.mixing_expense(self, grade: Grade, purpose: Purpose) -> Price {
+  claim if succeeds { result.units == @unit_mixing(grade, purpose) }
+  claim if purpose is :dividing_cost { succeeds }
 
-  revenue = @prices.get(grade) else fail NeedsPrice { grade }
-  sold = @sold.get(grade) else return Worth { revenue, expense: 0 }
-  Worth { revenue, expense: per_unit(sold.expense, sold.weight, :ceiling) }
+  if purpose is :dividing_cost { return 0 }
+  sorted = @yields.get(grade)?.input.units else 0
+  sold = @sold.get(grade)?.weight.units else 0
+  @mixes.of(grade).expense_per_unit(i128(sorted) + sold)
 }
 
-fn Market.product_worth(self, source: Grade, product: Grade, edit known: Known) -> Worth {
-  proved require @is_right(known)
-  claim if succeeds { @is_right(known) }
+fn Market.worth_as_is(self, grade: Grade, purpose: Purpose) -> Worth {
+  claim if succeeds { @is_worth_as_is(grade, purpose, result) }
+
+  revenue = @prices.get(grade) else fail NeedsPrice { grade }
+  mixing = @mixing_expense(grade, purpose)
+  sold = @sold.get(grade) else return Worth { revenue, expense: mixing }
+  Worth { revenue, expense: checked_total(per_unit(sold.expense, sold.weight, :ceiling), mixing) }
+}
+
+fn Market.product_worth(
+  self,
+  source: Grade,
+  product: Grade,
+  purpose: Purpose,
+  edit known: Known,
+) -> Worth {
+  proved require @is_right(known, purpose)
+  claim if succeeds { @is_right(known, purpose) }
   claim if succeeds {
     graph.reachable.calls.size == known.reached.size - (old known).reached.size
   }
 
   claim if succeeds {
-    result.revenue.units == @unit_of_product(source, product, :revenue)
-      and result.expense.units == @unit_of_product(source, product, :expense)
+    result.revenue.units == @unit_of_product(source, product, purpose, :revenue)
+      and result.expense.units == @unit_of_product(source, product, purpose, :expense)
   }
 
-  learned = @usual_yield(product) else return @worth_as_is(product)
+  learned = @usual_yield(product) else return @worth_as_is(product, purpose)
   if not known.reached.has(product) { known.reached[product] = @reached_from(product) }
-  if known.reached[product].has(source) { return @worth_as_is(product) }
+  if known.reached[product].has(source) { return @worth_as_is(product, purpose) }
   if known.worths.get(product) is some(worth) { return worth }
 
-  worth = @outcome(product, learned, edit known).worth()
+  worth = @outcome(product, learned, purpose, edit known).worth()
   known.worths[product] = worth
   worth
 }
 
-fn Market.outcome(self, grade: Grade, learned: Yield, edit known: Known) -> Outcome {
-  proved require @is_right(known), identical(@yields.get(grade), learned)
-  claim if succeeds { @is_right(known) }
+fn Market.outcome(
+  self,
+  grade: Grade,
+  learned: Yield,
+  purpose: Purpose,
+  edit known: Known,
+) -> Outcome {
+  proved require @is_right(known, purpose), identical(@yields.get(grade), learned)
+  claim if succeeds { @is_right(known, purpose) }
   claim if succeeds {
     graph.reachable.calls.size == known.reached.size - (old known).reached.size
   }
@@ -318,34 +394,35 @@ fn Market.outcome(self, grade: Grade, learned: Yield, edit known: Known) -> Outc
   claim if succeeds {
     result.input == learned.input
       and makes_no_weight(result)
-      and exact_revenue(result) == @all_sorted(grade, :revenue)
-      and exact_expense(result) == @all_sorted(grade, :expense)
+      and exact_revenue(result) == @all_sorted(grade, purpose, :revenue)
+      and exact_expense(result) == @all_sorted(grade, purpose, :expense)
   }
 
   var parts = List<Part>()
   spec entries = learned.products.entry_list()
   for product, weight in learned.products {
-    invariant @is_right(known)
+    invariant @is_right(known, purpose)
     invariant graph.reachable.calls.size == known.reached.size - (old known).reached.size
     invariant parts.sum(part => part.weight) == entries[..parts.size].sum(entry => entry.value)
     invariant parts.size + _rest.size() == entries.size
     invariant parts.sum(part => part.weight.units * part.worth.revenue.units)
-      == @first_products(grade, parts.size, :revenue)
+      == @first_products(grade, parts.size, purpose, :revenue)
     invariant parts.sum(part => part.weight.units * part.worth.expense.units)
-      == @first_products(grade, parts.size, :expense)
+      == @first_products(grade, parts.size, purpose, :expense)
 
-    parts.push(Part { weight, worth: @product_worth(grade, product, edit known) })
+    parts.push(Part { weight, worth: @product_worth(grade, product, purpose, edit known) })
   }
 
-  Outcome { input: learned.input, expense: learned.expense, parts }
+  mixing = @mixing_expense(grade, purpose)
+  Outcome { input: learned.input, expense: learned.expense, mixing, parts }
 }
 
 // A product's value is what it will bring, less what's still to be spent on it. One that costs more
 // than it brings has no value, and not a negative one, which would give its pile a negative cost.
 pub spec fn Market.are_valued(self, source: Grade, loads: [Load], products: [Product]) -> Bool {
   products.map(product => product.load) == loads and every product in products {
-    revenue = @unit_of_product(source, product.load.grade, :revenue)
-    expense = @unit_of_product(source, product.load.grade, :expense)
+    revenue = @unit_of_product(source, product.load.grade, :dividing_cost, :revenue)
+    expense = @unit_of_product(source, product.load.grade, :dividing_cost, :expense)
     product.price.units == max(revenue - expense, 0)
   }
 }
@@ -359,10 +436,10 @@ pub fn Market.value_products(self, source: Grade, loads: [Load]) -> List<Product
   var known = Known {}, products = List<Product>()
   for load in loads {
     // What was worked out for one product is right for the next.
-    invariant @is_right(known)
+    invariant @is_right(known, :dividing_cost)
     invariant graph.reachable.calls.size == known.reached.size
 
-    worth = @product_worth(source, load.grade, edit known)
+    worth = @product_worth(source, load.grade, :dividing_cost, edit known)
     products.push(Product { load, price: max(worth.revenue - worth.expense, 0) })
   }
 
@@ -373,26 +450,27 @@ pub fn Market.value_products(self, source: Grade, loads: [Load]) -> List<Product
 pub fn Market.offer(self, grade: Grade, margin: Margin) -> Offer {
   // Buying all that has been sorted of the grade at this price would leave the margin.
   claim if succeeds and result.price is some(price) {
-    cost = price.units * @total(grade, :sorted) + @all_sorted(grade, :expense)
-    leaves_margin(@all_sorted(grade, :revenue), cost, margin)
+    cost = price.units * @total(grade, :sorted) + @all_sorted(grade, :offer, :expense)
+    leaves_margin(@all_sorted(grade, :offer, :revenue), cost, margin)
   }
 
   // So would selling it as it is, unless it's usually sorted.
   claim if succeeds and result.price is some(price) and not @is_usually_sorted(grade) {
-    leaves_margin(@unit_as_is(grade, :revenue), price.units + @unit_as_is(grade, :expense), margin)
+    cost = price.units + @unit_as_is(grade, :offer, :expense)
+    leaves_margin(@unit_as_is(grade, :offer, :revenue), cost, margin)
   }
 
   // It's no lower than it has to be, and the figures beside it are those of its basis.
   claim if succeeds { is_highest(result.price, result.worth, margin) }
   claim if succeeds {
     match result.basis {
-      :sorted => @is_worth_sorted(grade, result.worth)
-      :as_is => @is_worth_as_is(grade, result.worth) and not @is_usually_sorted(grade)
+      :sorted => @is_worth_sorted(grade, :offer, result.worth)
+      :as_is => @is_worth_as_is(grade, :offer, result.worth) and not @is_usually_sorted(grade)
     }
   }
 
-  learned = @yields.get(grade) else return @worth_as_is(grade).offer(margin)
-  as_is: Worth? = if @usual_yield(grade) is none { @worth_as_is(grade) } else { none }
+  learned = @yields.get(grade) else return @worth_as_is(grade, :offer).offer(margin)
+  as_is: Worth? = if @usual_yield(grade) is none { @worth_as_is(grade, :offer) } else { none }
   var known = Known {}
-  @outcome(grade, learned, edit known).offer(margin, as_is)
+  @outcome(grade, learned, :offer, edit known).offer(margin, as_is)
 }

@@ -84,3 +84,22 @@ test "many routes to one product are followed once" {
 
   expect market.offer("a0", 0).price == 1
 }
+
+test "each listed input's share of a mix is rounded up to the cent" {
+  var market = Market()
+  for grade in [Grade("tin"), Grade("lead")] { market.set_price(grade, 1) }
+  market.learn_mix([load("tin", 1), load("lead", 1), load("tin", 1)], 0.01)
+  expect market.offer(each("tin", "lead"), 0).worth.expense == 0.01
+}
+
+test "a grade's shares are spread over what's mixed, or what's sorted and sold if that's more" {
+  var market = with_two_stages()
+  market.learn_mix([load("wire", 100)], 30)
+  market.learn_mix([load("wire", 50)], 0)
+  expect market.offer("wire", 0).worth.expense == 0.4
+  expect market.offer("cable", 0).worth.expense == 0.2
+  expect market.value("cable", "wire") == 2.2
+
+  market.learn_sale(load("wire", 200), 200, 0)
+  expect market.offer("wire", 0).worth == Worth { revenue: 1, expense: 0.1 }
+}

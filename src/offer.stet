@@ -1,13 +1,15 @@
 // The arithmetic of a buying price. Every rounding here is in the owner's favor.
 must only panic explicitly
 
-import ./amounts { Amount, LoadWeight, Margin, Price, Weight, spread_value, value_units_per_cent }
+import ./amounts {
+  Amount, LoadWeight, Margin, Price, Weight, checked_total, spread_value, value_units_per_cent,
+}
 
 // What one unit of weight brings in the end, and what has to be spent on it first.
 pub data Worth { revenue: Price, expense: Price }
 
-// Sorting `input` costs `expense` and gives these parts.
-pub data Outcome { input: LoadWeight, expense: Amount, parts: List<Part> }
+// Sorting `input` costs `expense` and gives these parts. Each unit of it also costs `mixing`.
+pub data Outcome { input: LoadWeight, expense: Amount, mixing: Price = 0, parts: List<Part> }
 pub data Part { weight: Weight, worth: Worth }
 
 pub table Basis | label: Str {
@@ -29,6 +31,7 @@ pub spec fn exact_revenue(outcome: Outcome) -> Int {
 
 pub spec fn exact_expense(outcome: Outcome) -> Int {
   outcome.expense.units * 100_000
+    + outcome.mixing.units * outcome.input.units
     + outcome.parts.sum(part => part.weight.units * part.worth.expense.units)
 }
 
@@ -58,8 +61,8 @@ pub fn Outcome.worth(self) -> Worth {
   later_expense = @parts.sum(part => i128(part.weight.units) * part.worth.expense.units)
   expense = i128(@expense.units) * value_units_per_cent + later_expense
   Worth {
-    revenue: spread_value(revenue, @input, :floor),
-    expense: spread_value(expense, @input, :ceiling),
+    revenue: spread_value(revenue, @input.units, :floor),
+    expense: checked_total(spread_value(expense, @input.units, :ceiling), @mixing),
   }
 }
 

@@ -6,7 +6,7 @@ import ./grade { Grade }
 import ./ledger {
   Ledger, Load, Product, check_holds, is_mix, is_purchase, is_sale, is_sorting, is_weighing,
 }
-import ./market { Market, Total, added_by_job, added_by_sale, price_of_sale }
+import ./market { Market, Total, added_by_job, added_by_mix, added_by_sale, price_of_sale }
 
 pub type Event =
   | buy(Purchase)
@@ -39,8 +39,9 @@ pub spec fn outlay(event: Event) -> Money {
 pub spec fn added_by(event: Event, grade: Grade, total: Total) -> Int {
   match event {
     :sort(job) => added_by_job(job.input, job.products, job.expense, grade, total)
+    :mix(job) => added_by_mix(job.inputs, job.expense, grade, total)
     :sell(shipment) => added_by_sale(shipment.load, shipment.expense, grade, total)
-    :buy(_) | :mix(_) | :weigh(_) | :price(_) | :margin(_) => 0
+    :buy(_) | :weigh(_) | :price(_) | :margin(_) => 0
   }
 }
 
@@ -111,7 +112,10 @@ pub fn Yard.apply(edit self, entry: Int, event: Event) {
       @ledger.sort(entry, job.input, products, job.expense)
       @market.learn_job(job.input, job.products, job.expense)
     }
-    :mix(job) => @ledger.mix(job.inputs, job.into, job.expense)
+    :mix(job) => {
+      @ledger.mix(job.inputs, job.into, job.expense)
+      @market.learn_mix(job.inputs, job.expense)
+    }
     :sell(shipment) => {
       @ledger.sell(entry, shipment.load, shipment.received, shipment.expense)
       @market.learn_sale(shipment.load, shipment.received, shipment.expense)

@@ -1,0 +1,57 @@
+// Each grade's part of what mixing has cost. Only an offer counts it.
+must only panic explicitly
+
+import ./amounts { Amount, Price, TooLarge, spread_value, value_units_per_cent }
+import ./grade { Grade }
+import ./ledger { Load, weight_of }
+
+// The same scrap can be mixed again and again, so a valid book's totals may not fit in an Int.
+type Units = i128 where it >= 0
+
+// The weight of a grade that has gone into any mix, and its shares of their expenses in cents.
+pub data Mixed { weight: Units = 0, shares: Units = 0 }
+
+pub type Mixes { by_grade: Map<Grade, Mixed> = Map() }
+
+pub fn Mixes.new() -> Mixes { Mixes {} }
+
+pub fn Mixes.of(self, grade: Grade) -> Mixed { @by_grade.get(grade) else Mixed {} }
+
+// Each listed input's share goes by its part of the whole weight, and is rounded up to the cent.
+pub spec fn shares_of(inputs: [Load], grade: Grade, expense: Amount, whole: Int) -> Int {
+  if whole <= 0 { return 0 }
+  inputs.sum(input => {
+    if input.grade == grade { (expense.units * input.weight.units + whole - 1) / whole } else { 0 }
+  })
+}
+
+fn grow(total: Units, added: Units) -> Units {
+  total.checked_add(added) else panic("no book has room for that many mixes")
+}
+
+pub fn Mixes.add(edit self, inputs: [Load], expense: Amount) {
+  claim every grade: Grade {
+    (was, now) = ((old self).of(grade), @of(grade))
+    now.weight == was.weight + weight_of(inputs, grade).units
+      and now.shares
+        == was.shares + shares_of(inputs, grade, expense, inputs.sum(input => input.weight.units))
+  }
+
+  whole = inputs.sum(input => i128(input.weight.units))
+  for input in inputs {
+    share = (i128(expense.units) * input.weight.units).div_round(whole, :ceiling) else never
+    was = @of(input.grade)
+    @by_grade[input.grade] = Mixed {
+      weight: grow(was.weight, input.weight.units),
+      shares: grow(was.shares, share),
+    }
+  }
+}
+
+// `handled` is the weight of the grade that has been sorted or sold.
+pub fn Mixed.expense_per_unit(self, handled: i128) -> Price {
+  weight = max(@weight, handled)
+  if weight == 0 { return 0 }
+  value = @shares.checked_mul(value_units_per_cent) else fail TooLarge {}
+  spread_value(value, weight, :ceiling)
+}
