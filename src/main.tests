@@ -245,6 +245,73 @@ test "a book opens however much it has mixed, and whatever that cost" with scena
   })
 }
 
+// Cable yields wire, which has been guessed at this price. The scene sorts the wire.
+fn with_guessed_wire(guess: Str, scene: fn()) {
+  commands = [
+    "price wire {guess}",
+    "price copper 3",
+    "price cable 0.75",
+    "buy cable 1000 600",
+    "sort cable 1000 wire=500",
+  ]
+  with_entries(commands, scene)
+}
+
+test "one stray piece doesn't bring back a guess that's too high" with scenarios {
+  with_guessed_wire("2.50", () => {
+    _ = enter("sort wire 500 copper=250 cable=1")
+    expect offer_table() == """
+      Grade   Pay up to  Brings  Expense  Basis
+      cable      0.6005  0.7507   0.0000  sorted
+      copper     2.4000  3.0000   0.0000  sold as is
+      wire       1.2012  1.5015   0.0000  sorted
+      """
+  })
+}
+
+test "a product that leads back keeps its own price if that's the lower" with scenarios {
+  with_guessed_wire("1", () => {
+    _ = enter("sort wire 500 copper=250 cable=1")
+    expect offer_table() == """
+      Grade   Pay up to  Brings  Expense  Basis
+      cable      0.4000  0.5000   0.0000  sorted
+      copper     2.4000  3.0000   0.0000  sold as is
+      wire       1.2008  1.5010   0.0000  sorted
+      """
+  })
+}
+
+test "a product that leads back keeps its own price once it has been sold" with scenarios {
+  with_guessed_wire("2.50", () => {
+    _ = enter("sell wire 100 240")
+    _ = enter("sort wire 400 copper=200 cable=1")
+    expect offer_table() == """
+      Grade   Pay up to  Brings  Expense  Basis
+      cable      0.9600  1.2000   0.0000  sorted
+      copper     2.4000  3.0000   0.0000  sold as is
+      wire       1.2014  1.5018   0.0000  sorted
+      """
+  })
+}
+
+test "a product that's the source itself keeps its own price" with scenarios {
+  commands = ["price steel 0.1", "buy steel 1000 50", "sort steel 1000 steel=990 --expense 10"]
+  with_entries(commands, () => {
+    expect offer_table() == """
+      Grade  Pay up to  Brings  Expense  Basis
+      steel     0.0692  0.0990   0.0100  sorted
+      """
+  })
+}
+
+test "a job's cost is divided by the own price of a product that leads back" with scenarios {
+  with_guessed_wire("2.50", () => {
+    _ = enter("sort wire 500 copper=250 cable=1")
+    _ = enter("buy cable 100 100")
+    expect enter("sort cable 101 wire=60 copper=10").ends_with("0 -> 60, cost 0.00 -> 83.83")
+  })
+}
+
 test "a correction reaches the sales and losses that came after it" with scenarios {
   with_cable(() => {
     _ = enter("sort cable 1000 copper=300")
