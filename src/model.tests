@@ -105,10 +105,10 @@ fn Model.worth_as_is(self, grade: Grade, for_offer: Bool) -> (Int, Int)? {
   (try @price(grade), selling + if for_offer { @mixing_expense(grade) } else { 0 })
 }
 
-fn Model.worth_sorted(self, grade: Grade, for_offer: Bool) -> (Int, Int)? {
+fn Model.worth_sorted(self, grade: Grade, for_offer: Bool, in_circle: Bool = false) -> (Int, Int)? {
   var revenue = 0, expense = @jobs(grade).sum(job => job.expense.units * 100_000)
   for product in @products(grade) {
-    worth = try @worth_of_product(grade, product.grade, for_offer)
+    worth = try @worth_of_product(grade, product.grade, for_offer, in_circle)
     revenue += product.weight.units * worth.0
     expense += product.weight.units * worth.1
   }
@@ -117,9 +117,22 @@ fn Model.worth_sorted(self, grade: Grade, for_offer: Bool) -> (Int, Int)? {
   (revenue / @sorted(grade), expense.ceil_div(@sorted(grade)) + mixing)
 }
 
-fn Model.worth_of_product(self, source: Grade, product: Grade, for_offer: Bool) -> (Int, Int)? {
-  goes_on = @is_usually_sorted(product) and not @leads_to(product, source)
-  if goes_on { @worth_sorted(product, for_offer) } else { @worth_as_is(product, for_offer) }
+fn Model.worth_of_product(
+  self,
+  source: Grade,
+  product: Grade,
+  for_offer: Bool,
+  in_circle: Bool = false,
+) -> (Int, Int)? {
+  if not @is_usually_sorted(product) { return @worth_as_is(product, for_offer) }
+  if not @leads_to(product, source) { return @worth_sorted(product, for_offer) }
+
+  var worths: List<(Int, Int)> = [try @worth_as_is(product, for_offer)]
+  if for_offer and not in_circle and product != source and @shipments(product).is_empty() {
+    worths.push(try @worth_sorted(product, for_offer, in_circle: true))
+  }
+
+  try worths.min_by(((revenue, expense)) => revenue * (10_000 - @margin) - expense * 10_000)
 }
 
 fn Model.bid(self, is_sorted: Bool, worth: (Int, Int)) -> Bid {

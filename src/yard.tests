@@ -1,4 +1,4 @@
-import ./amounts { WeightChange }
+import ./amounts { Rate, WeightChange }
 import ./model { Bid, Heap, Kind, Model, Outgoing, Step, opening }
 
 fn Yard.bid(self, grade: Grade) -> Bid? {
@@ -161,4 +161,27 @@ test "a load bought at the offer leaves the margin, at whichever stages it's bal
     + bale(rest, balings[3])
     + [sale(copper, prices[0]), sale(rest, prices[1])]
   expect_offer_to_leave_margin(cable, 50, work, margin)
+}
+
+// The wire is never sold, and gives back some cable. The load is cable, or motors that yield it.
+test "a load bought at the offer leaves the margin, whatever was guessed for a grade in a circle" (
+  weights: [Units; 3],
+  prices: [Cents; 3],
+  labor: [Cents; 2],
+  baling: Baling,
+  starts_earlier: Bool,
+  margin: Margin,
+) {
+  (copper, stray) = (load(:copper, weights[0]), load(:cable, weights[1]))
+  (wire, cable) = (load(:wire, weights.sum()), load(:cable, 2 * weights.sum()))
+  work = [job(cable, [wire], labor[0])]
+    + bale(wire, baling)
+    + [job(wire, [copper, stray], labor[1]), sale(copper, prices[0]), sale(stray, prices[1])]
+  guess = Rate.units(100 * prices[2])
+  if starts_earlier {
+    motors = Load { ..cable, grade: "motors" }
+    expect_offer_to_leave_margin(motors, guess, [job(motors, [cable], 0)] + work, margin)
+  } else {
+    expect_offer_to_leave_margin(cable, guess, work, margin)
+  }
 }
