@@ -1,8 +1,6 @@
 # Notes
 
 ## Open questions for the owner
-The first can make an offer too high.
-- **Should a product that leads back to its source count at its own price?** It does, even if that's a guess and it has never been sold. Say that 1,000 cable yields 500 wire, guessed at 2.50, and that yields 250 copper at 3.00. Cable's offer is 0.60 at a 20% margin. If 1 of cable also turns up in the wire, the offer is 1.00, though the load only brings 0.75. The other way is to follow the circle. But then steel that gives up 1% of copper, and is sold, would count as all copper.
 - **Should one small entry be able to make a grade worthless?** Selling 1 copper for nothing does, and so does sorting 2 into waste before copper's first sale. The next job that yields only copper is then all a loss, and cable's offer is 0. The other way is to ignore an entry that's a tiny part of its pile.
 - **Should a first sale correct a guessed price?** It doesn't, so a bad guess moves profit between that job's products until the `price` entry is replaced. The other way changes profits that have already been reported.
 - **Should a purchase at an `@` price be rounded down?** It's rounded to the nearest cent, so a load at the offered price can miss the margin by half a cent.
@@ -28,6 +26,8 @@ The first can make an offer too high.
 - A grade's price comes from its latest sale or `price` entry, even a sale for nothing. A new price doesn't divide earlier jobs again.
 - When a job's cost is divided, a product's value is what it will bring, less the average expense of sorting and selling it, and never below 0. Mixing isn't counted.
 - A product that has been sorted at least as much as sold, by weight, counts at what it yields in turn. Any other counts at its own price, as does one that leads back to the grade that it came from.
+- In an offer, a product that's usually sorted and leads back, has never been sold and isn't the source itself counts at its own price or at what its own jobs yield, whichever I could pay less for at my margin, after expenses. The two prices aren't rounded first, and may be below 0. A tie goes to its own price.
+- In working out what those jobs yield, a product that leads back to it counts at its own price. Any other counts as usual, so a separate circle further on gets its own stage. If either figure lacks a price, the offer is `?` and names the grade.
 - A yield averages all of a grade's sorting jobs by weight.
 - A grade that has been sorted is offered at its yield, after average expenses. If more of it is sold than sorted, it gets the lower of that and the offer at its own price.
 - Mixing teaches no yield, since a blend's price would flatter its cheapest input. A grade that's only mixed needs its own price to get an offer.

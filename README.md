@@ -61,6 +61,8 @@ An offer leaves your margin after what you usually spend on sorting, mixing and 
 
 Scrap that's mixed twice counts as twice the weight, so the offer can be too high. If you blend a load and then bale it, enter one mix with both expenses.
 
+A product that you usually sort counts at what it yields in turn, unless it leads back to its source, as wire does if some cable turns up in it. Then it counts at its own price, or, if you've never sold it, at what its own jobs yield if you could pay less for that. This goes one stage into the circle and no further: in those jobs, a product that leads back counts at its own price, even an old guess. So does a grade that comes out of its own job. Keep those prices up to date.
+
 ## What's proved
 
 The proofs begin with the book's entries and end with the figures. Reading the command line and printing the reports are only tested.

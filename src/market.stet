@@ -12,7 +12,7 @@ import ./grade { Grade }
 import ./ledger { Load, Product, weight_of }
 import ./mixing { Mixes, shares_of }
 import ./offer {
-  Offer, Outcome, Part, Worth, exact_expense, exact_revenue, is_highest, leaves_margin,
+  Offer, Outcome, Part, Worth, exact_expense, exact_offer, exact_revenue, is_highest, leaves_margin,
   makes_no_weight,
 }
 
@@ -230,13 +230,21 @@ fn Market.reached_from(self, start: Grade) -> Set<Grade> {
 }
 
 // A product that's usually sorted again is worth what it yields in turn. But if that leads back to
-// its source, only its own price can say.
+// its source, following it would never end.
 spec fn Market.is_followed(self, source: Grade, product: Grade) -> Bool {
   @is_usually_sorted(product) and not @leads_to(product, source)
 }
 
+// No sale has tested this product's price, and it's only not followed because it leads back.
+spec fn Market.is_guess_in_circle(self, source: Grade, product: Grade) -> Bool {
+  @is_usually_sorted(product)
+    and @leads_to(product, source)
+    and product != source
+    and @total(product, :sold) == 0
+}
+
 // What a worth is wanted for. Saved books' profits depend on the rules for dividing a job's cost.
-type Purpose = dividing_cost | offer
+type Purpose = dividing_cost | offer(Margin)
 
 // A worth has these two sides. The spec functions below give either one, in a rate's units.
 type Side = revenue | expense
@@ -276,38 +284,80 @@ spec fn Market.products_of(self, grade: Grade) -> [MapEntry<Grade, LoadWeight>] 
   learned.products.entry_list()
 }
 
-// All that has been sorted of a grade, in the units of a rate times a weight.
-spec fn Market.all_sorted(self, grade: Grade, purpose: Purpose, side: Side) -> Int {
-  decreases (@stages(grade), @products_of(grade).size + 1)
+// All that has been sorted of a grade, in the units of a rate times a weight. `in_circle` says that
+// the grade is itself a product that leads back to its source.
+spec fn Market.all_sorted(
+  self,
+  grade: Grade,
+  purpose: Purpose,
+  in_circle: Bool,
+  side: Side,
+) -> Int {
+  decreases (@depth(grade, in_circle), @products_of(grade).size + 1)
 
-  @labor(grade, purpose, side) + @first_products(grade, @products_of(grade).size, purpose, side)
+  @labor(grade, purpose, side)
+    + @first_products(grade, @products_of(grade).size, purpose, in_circle, side)
 }
 
-spec fn Market.first_products(self, grade: Grade, count: Int, purpose: Purpose, side: Side) -> Int {
-  decreases (@stages(grade), max(count, 0))
+spec fn Market.unit_sorted(
+  self,
+  grade: Grade,
+  purpose: Purpose,
+  in_circle: Bool,
+  side: Side,
+) -> Int {
+  decreases (@depth(grade, in_circle), @products_of(grade).size + 2)
+
+  spread(@all_sorted(grade, purpose, in_circle, side), @total(grade, :sorted), side)
+}
+
+spec fn Market.first_products(
+  self,
+  grade: Grade,
+  count: Int,
+  purpose: Purpose,
+  in_circle: Bool,
+  side: Side,
+) -> Int {
+  decreases (@depth(grade, in_circle), max(count, 0))
 
   if not 0 < count <= @products_of(grade).size { return 0 }
   last = @products_of(grade)[count - 1]
   stages_shrink(self, grade, count - 1)
-  @first_products(grade, count - 1, purpose, side)
-    + last.value.units * @unit_of_product(grade, last.key, purpose, side)
+  @first_products(grade, count - 1, purpose, in_circle, side)
+    + last.value.units * @unit_of_product(grade, last.key, purpose, in_circle, side)
 }
 
-// One unit of a product, through all the stages that it usually goes on to.
+// One unit of a product, through all the stages that it usually goes on to. An offer also goes one
+// stage into a circle, and takes what it finds there if that's worth less than a guess.
 spec fn Market.unit_of_product(
   self,
   source: Grade,
   product: Grade,
   purpose: Purpose,
+  in_circle: Bool,
   side: Side,
 ) -> Int {
-  decreases (
-    if @is_followed(source, product) { @stages(product) } else { 0 },
-    @products_of(product).size + 2,
-  )
+  decreases (@depth_after(source, product, in_circle), @products_of(product).size + 3)
 
-  if not @is_followed(source, product) { return @unit_as_is(product, purpose, side) }
-  spread(@all_sorted(product, purpose, side), @total(product, :sorted), side)
+  if @is_followed(source, product) { return @unit_sorted(product, purpose, false, side) }
+  if purpose is :offer(margin) and not in_circle and @is_guess_in_circle(source, product) {
+    by_jobs = exact_offer(
+      @unit_sorted(product, purpose, true, :revenue),
+      @unit_sorted(product, purpose, true, :expense),
+      margin,
+    )
+
+    by_price = exact_offer(
+      @unit_as_is(product, purpose, :revenue),
+      @unit_as_is(product, purpose, :expense),
+      margin,
+    )
+
+    if by_jobs < by_price { return @unit_sorted(product, purpose, true, side) }
+  }
+
+  @unit_as_is(product, purpose, side)
 }
 
 spec fn Market.is_worth_as_is(self, grade: Grade, purpose: Purpose, worth: Worth) -> Bool {
@@ -317,7 +367,7 @@ spec fn Market.is_worth_as_is(self, grade: Grade, purpose: Purpose, worth: Worth
 
 spec fn Market.is_worth_sorted(self, grade: Grade, purpose: Purpose, worth: Worth) -> Bool {
   @yields.has(grade) and every side: Side {
-    side_of(worth, side) == spread(@all_sorted(grade, purpose, side), @total(grade, :sorted), side)
+    side_of(worth, side) == @unit_sorted(grade, purpose, false, side)
   }
 }
 
@@ -355,6 +405,7 @@ fn Market.product_worth(
   source: Grade,
   product: Grade,
   purpose: Purpose,
+  in_circle: Bool,
   edit known: Known,
 ) -> Worth {
   proved require @is_right(known, purpose)
@@ -364,16 +415,23 @@ fn Market.product_worth(
   }
 
   claim if succeeds {
-    result.revenue.units == @unit_of_product(source, product, purpose, :revenue)
-      and result.expense.units == @unit_of_product(source, product, purpose, :expense)
+    result.revenue.units == @unit_of_product(source, product, purpose, in_circle, :revenue)
+      and result.expense.units == @unit_of_product(source, product, purpose, in_circle, :expense)
   }
 
   learned = @usual_yield(product) else return @worth_as_is(product, purpose)
   if not known.reached.has(product) { known.reached[product] = @reached_from(product) }
-  if known.reached[product].has(source) { return @worth_as_is(product, purpose) }
+  if known.reached[product].has(source) {
+    own = @worth_as_is(product, purpose)
+    :offer(margin) = purpose else return own
+    if in_circle or product == source or @sold.has(product) { return own }
+    by_jobs = @outcome(product, learned, purpose, in_circle: true, edit known).worth()
+    return if by_jobs.affords_less(own, margin) { by_jobs } else { own }
+  }
+
   if known.worths.get(product) is some(worth) { return worth }
 
-  worth = @outcome(product, learned, purpose, edit known).worth()
+  worth = @outcome(product, learned, purpose, in_circle: false, edit known).worth()
   known.worths[product] = worth
   worth
 }
@@ -383,6 +441,7 @@ fn Market.outcome(
   grade: Grade,
   learned: Yield,
   purpose: Purpose,
+  in_circle: Bool,
   edit known: Known,
 ) -> Outcome {
   proved require @is_right(known, purpose), identical(@yields.get(grade), learned)
@@ -394,8 +453,8 @@ fn Market.outcome(
   claim if succeeds {
     result.input == learned.input
       and makes_no_weight(result)
-      and exact_revenue(result) == @all_sorted(grade, purpose, :revenue)
-      and exact_expense(result) == @all_sorted(grade, purpose, :expense)
+      and exact_revenue(result) == @all_sorted(grade, purpose, in_circle, :revenue)
+      and exact_expense(result) == @all_sorted(grade, purpose, in_circle, :expense)
   }
 
   var parts = List<Part>()
@@ -406,11 +465,14 @@ fn Market.outcome(
     invariant parts.sum(part => part.weight) == entries[..parts.size].sum(entry => entry.value)
     invariant parts.size + _rest.size() == entries.size
     invariant parts.sum(part => part.weight.units * part.worth.revenue.units)
-      == @first_products(grade, parts.size, purpose, :revenue)
+      == @first_products(grade, parts.size, purpose, in_circle, :revenue)
     invariant parts.sum(part => part.weight.units * part.worth.expense.units)
-      == @first_products(grade, parts.size, purpose, :expense)
+      == @first_products(grade, parts.size, purpose, in_circle, :expense)
 
-    parts.push(Part { weight, worth: @product_worth(grade, product, purpose, edit known) })
+    parts.push(Part {
+      weight,
+      worth: @product_worth(grade, product, purpose, in_circle, edit known),
+    })
   }
 
   mixing = @mixing_expense(grade, purpose)
@@ -421,8 +483,8 @@ fn Market.outcome(
 // than it brings has no value, and not a negative one, which would give its pile a negative cost.
 pub spec fn Market.are_valued(self, source: Grade, loads: [Load], products: [Product]) -> Bool {
   products.map(product => product.load) == loads and every product in products {
-    revenue = @unit_of_product(source, product.load.grade, :dividing_cost, :revenue)
-    expense = @unit_of_product(source, product.load.grade, :dividing_cost, :expense)
+    revenue = @unit_of_product(source, product.load.grade, :dividing_cost, false, :revenue)
+    expense = @unit_of_product(source, product.load.grade, :dividing_cost, false, :expense)
     product.price.units == max(revenue - expense, 0)
   }
 }
@@ -439,7 +501,7 @@ pub fn Market.value_products(self, source: Grade, loads: [Load]) -> List<Product
     invariant @is_right(known, :dividing_cost)
     invariant graph.reachable.calls.size == known.reached.size
 
-    worth = @product_worth(source, load.grade, :dividing_cost, edit known)
+    worth = @product_worth(source, load.grade, :dividing_cost, in_circle: false, edit known)
     products.push(Product { load, price: max(worth.revenue - worth.expense, 0) })
   }
 
@@ -450,27 +512,34 @@ pub fn Market.value_products(self, source: Grade, loads: [Load]) -> List<Product
 pub fn Market.offer(self, grade: Grade, margin: Margin) -> Offer {
   // Buying all that has been sorted of the grade at this price would leave the margin.
   claim if succeeds and result.price is some(price) {
-    cost = price.units * @total(grade, :sorted) + @all_sorted(grade, :offer, :expense)
-    leaves_margin(@all_sorted(grade, :offer, :revenue), cost, margin)
+    cost =
+      price.units * @total(grade, :sorted) + @all_sorted(grade, :offer(margin), false, :expense)
+    leaves_margin(@all_sorted(grade, :offer(margin), false, :revenue), cost, margin)
   }
 
   // So would selling it as it is, unless it's usually sorted.
   claim if succeeds and result.price is some(price) and not @is_usually_sorted(grade) {
-    cost = price.units + @unit_as_is(grade, :offer, :expense)
-    leaves_margin(@unit_as_is(grade, :offer, :revenue), cost, margin)
+    cost = price.units + @unit_as_is(grade, :offer(margin), :expense)
+    leaves_margin(@unit_as_is(grade, :offer(margin), :revenue), cost, margin)
   }
 
   // It's no lower than it has to be, and the figures beside it are those of its basis.
   claim if succeeds { is_highest(result.price, result.worth, margin) }
   claim if succeeds {
     match result.basis {
-      :sorted => @is_worth_sorted(grade, :offer, result.worth)
-      :as_is => @is_worth_as_is(grade, :offer, result.worth) and not @is_usually_sorted(grade)
+      :sorted => @is_worth_sorted(grade, :offer(margin), result.worth)
+      :as_is =>
+        @is_worth_as_is(grade, :offer(margin), result.worth) and not @is_usually_sorted(grade)
     }
   }
 
-  learned = @yields.get(grade) else return @worth_as_is(grade, :offer).offer(margin)
-  as_is: Worth? = if @usual_yield(grade) is none { @worth_as_is(grade, :offer) } else { none }
+  learned = @yields.get(grade) else return @worth_as_is(grade, :offer(margin)).offer(margin)
+  as_is: Worth? = if @usual_yield(grade) is none {
+    @worth_as_is(grade, :offer(margin))
+  } else {
+    none
+  }
+
   var known = Known {}
-  @outcome(grade, learned, :offer, edit known).offer(margin, as_is)
+  @outcome(grade, learned, :offer(margin), in_circle: false, edit known).offer(margin, as_is)
 }

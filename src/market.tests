@@ -64,12 +64,55 @@ test "a grade that yields itself counts at its own price" {
   expect market.offer("steel", 0).price == 0.139
 }
 
-test "grades that yield each other count at their own prices" {
+test "grades that yield each other count at their own prices, unless their jobs yield less" {
   var market = with_two_stages()
   market.set_price("cable", 0.5)
   market.learn_job(load("wire", 100), [load("copper", 60), load("cable", 20)], 20)
   expect market.offer("wire", 0).price == 2.25
   expect market.offer("cable", 0).price == 0.5
+}
+
+// Cable is all wire. Wire is half copper, with 1% of cable that's worth nothing.
+fn with_circle(wire_price: Price, wire_expense: Amount) -> Market {
+  var market = Market()
+  market.set_price("copper", 4)
+  market.set_price("cable", 0)
+  market.set_price("wire", wire_price)
+  market.learn_job(load("cable", 100), [load("wire", 100)], 0)
+  market.learn_job(load("wire", 100), [load("copper", 50), load("cable", 1)], wire_expense)
+  market
+}
+
+test "a guess is compared with its jobs at the margin, and wins a tie" {
+  market = with_circle(1.5, 40)
+  expect market.offer("cable", each(0, 20)).worth == Worth { revenue: 1.5, expense: 0 }
+  expect market.offer("cable", 20.01).worth == Worth { revenue: 2, expense: 0.4 }
+}
+
+test "a guess loses to jobs that cost more than they bring, even a guess of 0" {
+  expect with_circle(0, 300).offer("cable", 0).worth == Worth { revenue: 2, expense: 3 }
+}
+
+test "an offer goes one stage into a circle, and no further" {
+  var market = Market()
+  for (grade, next) in [("a", "b"), ("b", "c"), ("c", "a")] {
+    market.learn_job(load(Grade(grade), 2), [load(Grade(next), 1)], 0)
+  }
+
+  // Either figure for b may lack its price, and a's is never needed.
+  expect market.offer("a", 0) fails NeedsPrice { grade: "b" }
+  market.set_price("b", 9)
+  expect market.offer("a", 0) fails NeedsPrice { grade: "c" }
+  market.set_price("c", 8)
+  expect market.offer("a", 0).price == 2
+}
+
+test "a second circle, further on, gets its own stage" {
+  var market = with_circle(9, 0)
+  market.set_price("tinned", 9)
+  market.learn_job(load("copper", 2), [load("tinned", 2)], 0)
+  market.learn_job(load("tinned", 2), [load("copper", 1)], 0)
+  expect market.offer("cable", 0).price == 1
 }
 
 test "many routes to one product are followed once" {

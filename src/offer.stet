@@ -74,6 +74,22 @@ pub spec fn is_highest(offered: Price?, worth: Worth, margin: Margin) -> Bool {
   }
 }
 
+// What could be paid for a unit at the margin, in ten-thousandths of a rate's units.
+pub spec fn exact_offer(revenue: Int, expense: Int, margin: Margin) -> Int {
+  revenue * (10_000 - margin.units) - expense * 10_000
+}
+
+// This isn't rounded or stopped at 0, since the rest of a load has to make up any difference.
+pub fn Worth.affords_less(self, other: Worth, margin: Margin) -> Bool {
+  claim result
+    == (exact_offer(@revenue.units, @expense.units, margin)
+      < exact_offer(other.revenue.units, other.expense.units, margin))
+
+  extra_revenue = i128(@revenue.units) - other.revenue.units
+  extra_expense = i128(@expense.units) - other.expense.units
+  extra_revenue * (10_000 - margin.units) < extra_expense * 10_000
+}
+
 fn Worth.highest_price(self, margin: Margin) -> Price? {
   claim is_highest(result, self, margin)
 

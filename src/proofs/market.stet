@@ -106,10 +106,10 @@ proof fn fewer_are_reached(
   source: Grade,
   product: Grade,
 ) {
-  require market.sorts_into(source, product), not market.leads_to(product, source)
+  require market.sorts_into(source, product)
   decreases entries.size
   claim entries.count(entry => market.leads_to(product, entry.key))
-      + entries.count(entry => entry.key == source)
+      + entries.count(entry => entry.key == source and not market.leads_to(product, source))
     <= entries.count(entry => market.leads_to(source, entry.key))
 
   if entries.last() is some(last) {
@@ -120,8 +120,9 @@ proof fn fewer_are_reached(
 }
 
 proof fn product_reaches_fewer(market: Market, source: Grade, product: Grade) {
-  require market.sorts_into(source, product), not market.leads_to(product, source)
-  claim market.reach(product) < market.reach(source)
+  require market.sorts_into(source, product)
+  claim market.reach(product) <= market.reach(source)
+  claim if not market.leads_to(product, source) { market.reach(product) < market.reach(source) }
 
   fewer_are_reached(market, market.yields.entry_list(), source, product)
 }
@@ -135,14 +136,23 @@ spec fn Market.stages(self, grade: Grade) -> Int {
   if @is_usually_sorted(grade) { @reach(grade) + 1 } else { @yields.size + 2 }
 }
 
+// Going into a circle leaves as many stages, but can't be done twice running.
+spec fn Market.depth(self, grade: Grade, in_circle: Bool) -> Int {
+  2 * @stages(grade) + if in_circle { 0 } else { 1 }
+}
+
+spec fn Market.depth_after(self, source: Grade, product: Grade, in_circle: Bool) -> Int {
+  if @is_followed(source, product) { return @depth(product, false) }
+  if @is_usually_sorted(product) and not in_circle { @depth(product, true) } else { 0 }
+}
+
 // This is why following the products always comes to an end.
 proof fn stages_shrink(market: Market, source: Grade, at: Int) {
   require 0 <= at < market.products_of(source).size
 
   spec next = market.products_of(source)[at]
   claim if market.is_followed(source, next.key) { market.stages(next.key) < market.stages(source) }
+  claim if market.is_usually_sorted(next.key) { market.stages(next.key) <= market.stages(source) }
 
-  if market.is_usually_sorted(source) and market.is_followed(source, next.key) {
-    product_reaches_fewer(market, source, next.key)
-  }
+  if market.is_usually_sorted(source) { product_reaches_fewer(market, source, next.key) }
 }
