@@ -425,15 +425,37 @@ fn Market.product_worth(
     own = @worth_as_is(product, purpose)
     :offer(margin) = purpose else return own
     if in_circle or product == source or @sold.has(product) { return own }
-    by_jobs = @outcome(product, learned, purpose, in_circle: true, edit known).worth()
+    by_jobs = @worth_sorted(product, learned, purpose, in_circle: true, edit known)
     return if by_jobs.affords_less(own, margin) { by_jobs } else { own }
   }
 
   if known.worths.get(product) is some(worth) { return worth }
 
-  worth = @outcome(product, learned, purpose, in_circle: false, edit known).worth()
+  worth = @worth_sorted(product, learned, purpose, in_circle: false, edit known)
   known.worths[product] = worth
   worth
+}
+
+fn Market.worth_sorted(
+  self,
+  grade: Grade,
+  learned: Yield,
+  purpose: Purpose,
+  in_circle: Bool,
+  edit known: Known,
+) -> Worth {
+  proved require @is_right(known, purpose), identical(@yields.get(grade), learned)
+  claim if succeeds { @is_right(known, purpose) }
+  claim if succeeds {
+    graph.reachable.calls.size == known.reached.size - (old known).reached.size
+  }
+
+  claim if succeeds {
+    result.revenue.units == @unit_sorted(grade, purpose, in_circle, :revenue)
+      and result.expense.units == @unit_sorted(grade, purpose, in_circle, :expense)
+  }
+
+  @outcome(grade, learned, purpose, in_circle, edit known).worth()
 }
 
 fn Market.outcome(

@@ -38,7 +38,13 @@ pub fn Mixes.add(edit self, inputs: [Load], expense: Amount) {
   }
 
   whole = inputs.sum(input => i128(input.weight.units))
-  for input in inputs {
+  for at, input in inputs {
+    invariant every grade: Grade {
+      (first, now) = ((old self).of(grade), @of(grade))
+      now.weight == first.weight + weight_of(inputs[..at], grade).units
+        and now.shares == first.shares + shares_of(inputs[..at], grade, expense, whole)
+    }
+
     share = (i128(expense.units) * input.weight.units).div_round(whole, :ceiling) else never
     was = @of(input.grade)
     @by_grade[input.grade] = Mixed {
@@ -50,6 +56,11 @@ pub fn Mixes.add(edit self, inputs: [Load], expense: Amount) {
 
 // `handled` is the weight of the grade that has been sorted or sold.
 pub fn Mixed.expense_per_unit(self, handled: i128) -> Price {
+  spec most = max(@weight, handled)
+  claim if succeeds {
+    result.units == if most == 0 { 0 } else { (@shares * 100_000 + most - 1) / most }
+  }
+
   weight = max(@weight, handled)
   if weight == 0 { return 0 }
   value = @shares.checked_mul(value_units_per_cent) else fail TooLarge {}
