@@ -29,7 +29,11 @@ fn grow(total: Units, added: Units) -> Units {
   total.checked_add(added) else panic("no book has room for that many mixes")
 }
 
+spec fn Mixes.all_shares(self) -> Int { @by_grade.values().sum(mixed => mixed.shares) }
+
 pub fn Mixes.add(edit self, inputs: [Load], expense: Amount) {
+  // No cent of the expense is left out of the shares.
+  claim inputs.is_empty() or @all_shares() >= (old self).all_shares() + expense.units
   claim every grade: Grade {
     (was, now) = ((old self).of(grade), @of(grade))
     now.weight == was.weight + weight_of(inputs, grade).units
@@ -39,6 +43,8 @@ pub fn Mixes.add(edit self, inputs: [Load], expense: Amount) {
 
   whole = inputs.sum(input => i128(input.weight.units))
   for at, input in inputs {
+    invariant (@all_shares() - (old self).all_shares()) * whole
+      >= expense.units * inputs[..at].sum(done => done.weight.units)
     invariant every grade: Grade {
       (first, now) = ((old self).of(grade), @of(grade))
       now.weight == first.weight + weight_of(inputs[..at], grade).units
@@ -47,10 +53,16 @@ pub fn Mixes.add(edit self, inputs: [Load], expense: Amount) {
 
     share = (i128(expense.units) * input.weight.units).div_round(whole, :ceiling) else never
     was = @of(input.grade)
+    spec earlier = @all_shares()
     @by_grade[input.grade] = Mixed {
       weight: grow(was.weight, input.weight.units),
       shares: grow(was.shares, share),
     }
+
+    prove @all_shares() == earlier + share
+    prove share * whole >= expense.units * input.weight.units
+    prove inputs[..=at].sum(done => done.weight.units)
+      == inputs[..at].sum(done => done.weight.units) + input.weight.units
   }
 }
 
