@@ -1,9 +1,7 @@
 # Notes
 
 ## Open questions for the owner
-- **Should one small entry be able to make a grade worthless?** Selling 1 copper for nothing does, and so does sorting 2 into waste before copper's first sale. The next job that yields only copper is then all a loss, and cable's offer is 0. The other way is to ignore an entry that's a tiny part of its pile.
-- **Should a first sale correct a guessed price?** It doesn't, so a bad guess moves profit between that job's products until the `price` entry is replaced. The other way changes profits that have already been reported.
-- **Should a purchase at an `@` price be rounded down?** It's rounded to the nearest cent, so a load at the offered price can miss the margin by half a cent.
+- **Should a grade that yields itself be charged for mixing going in and coming out?** It is, though the ticket only names products "in another grade's offer". Say that 1,000 steel yields 990 steel, which is baled for 99.00 and sold. The 99.00 is spread over all 1,990, so one charge would cover half of it and miss the margin. Until that steel is sold, two charges make its offer too low.
 
 ## Rules that must always hold
 1. Every cent I've spent is in a pile, in a sale's cost or in a recorded loss.
@@ -16,14 +14,15 @@
 
 ## Other rules
 - A grade has one pile, at one average cost. Its name ignores case and extra spaces, starts with a letter or a digit, and has no `=`. A new name is refused if it only differs from another by an unusual space or an invisible character.
-- Money and margins have two decimal places, weights three and prices four. An `@` price's total is rounded to the nearest cent, with a half going up.
+- Money and margins have two decimal places, weights three and prices four. An `@` price's total is rounded to the nearest cent, with a half going up, so a load at the offered price can miss the margin by half a cent.
 - Entries take effect by date, and within a day in the order they were entered. A date after today, in local time, is refused, unless a correction only repeats its entry's date.
 - `--before N` goes just before line N, or before N's correction if that comes earlier. A correction that was saved with no `corrects` field is only known by its own number.
 - `--replace N --before M` moves the correction to just before M, on M's day. `--before` never goes with `--date`, even N's own.
 - Taking more than a pile has is refused, and so is a job whose products outweigh its input. If the pile really has more, weigh it first.
 - A short weighing moves the missing weight's cost to a loss, and doesn't lower an offer. A heavy one adds weight at no cost, and undoes no loss. A grade that has never been in the yard can't be weighed.
 - Waste and worthless products take no cost. If a job yields nothing of value, its whole cost is a loss.
-- A grade's price comes from its latest sale or `price` entry, even a sale for nothing. A new price doesn't divide earlier jobs again.
+- A grade's price comes from its latest sale or `price` entry, even a sale for nothing. A new price doesn't divide earlier jobs again, even if it comes from a first sale.
+- A small sale for nothing, or a small job of only waste, counts like any other.
 - When a job's cost is divided, a product's value is what it will bring, less the average expense of sorting and selling it, and never below 0. Mixing isn't counted.
 - A product that has been sorted at least as much as sold, by weight, counts at what it yields in turn. Any other counts at its own price, as does one that leads back to the grade that it came from.
 - In an offer, a product that's usually sorted and leads back, has never been sold and isn't the source itself counts at its own price or at what its own jobs yield, whichever I could pay less for at my margin, after expenses. The two prices aren't rounded first, and may be below 0. A tie goes to its own price.
@@ -33,5 +32,5 @@
 - Mixing teaches no yield, since a blend's price would flatter its cheapest input. A grade that's only mixed needs its own price to get an offer.
 - For offers, a mix's expense is shared among its inputs by weight, and each listed input's share is rounded up to the cent. The grade that they go into has no share, unless it's an input too.
 - A grade's mixing expense per unit is the total of its shares, divided by its weight that has gone into any mix, or by its weight sorted plus its weight sold if that's more. It's rounded up to four places.
-- That's added to the grade's Expense, on either basis, and wherever it counts as a product in an offer. A grade that yields itself has it going in and coming out, since it's spread over both weights.
+- That's added to the grade's Expense, on either basis, and wherever it counts as a product in an offer. A grade that yields itself has it going in and coming out.
 - An offer's figures are rounded in the owner's favor. It says "don't buy" if even a free load would miss the margin. The margin is a share of the selling price, and has no default.

@@ -51,6 +51,8 @@ Build it with `stet build -o tmp/scrap`, and put that file on your PATH.
 
 Use one unit for all weights. An AMOUNT is a total, as in `450`, or a price per unit, as in `@0.45`. `sort`, `mix` and `sell` take `--expense TOTAL` for labor, freight or fees. To keep track of trash, price it at 0, list it as a product, and sell it for 0 with the dump's fee as the expense.
 
+Enter a free sample or a throwaway as a weighing. A sale for nothing, or a job of only waste, counts however small it is. It can make its grade worthless, and the next job that yields only that grade is then all a loss. If that was job 5, a `price` entry with `--before 5` puts the wrong loss right. After a job of only waste a price isn't enough, since the grade counts at what it yields, so `--replace` that job with a weighing.
+
 An entry is for today, unless you give `--date 2027-01-04`. To correct entry 4, enter it again with `--replace 4`. With no date, or with entry 4's own, the new entry takes its place. With a different date, it goes after the others of that day. `--before 4` slips in one that you forgot, even if entry 4 has since been corrected, and `void 4` cancels entry 4. Later costs and profits are worked out again, and a change that would make a later entry impossible is refused.
 
 The entries are kept in scrap.json in the current folder, or in `--book FILE`. The exit code is 1 for a refusal, 2 for a wrong command line or a book that can't be read or saved, and 3 if the command was carried out but its output was lost.

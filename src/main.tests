@@ -312,6 +312,24 @@ test "a job's cost is divided by the own price of a product that leads back" wit
   })
 }
 
+test "a price with --before puts right the loss that a free sample caused" with scenarios {
+  with_cable(() => {
+    for command in ["buy copper 10 20", "sell copper 1 0"] { _ = enter(command) }
+    expect enter("sort cable 1000 copper=300").ends_with("loss #6: 500.00")
+    expect scrap("price copper 3 --before 6").ends_with("loss #6: 0.00 (was 500.00)")
+  })
+}
+
+test "a weighing in place of a job of only waste puts right the loss that it caused"
+    with scenarios {
+  with_cable(() => {
+    for command in ["buy copper 10 20", "sort copper 2"] { _ = enter(command) }
+    expect enter("sort cable 1000 copper=300").ends_with("loss #6: 500.00")
+    expect scrap("price copper 3 --before 6") == "#7 2020-03-02 priced copper at 3.0000"
+    expect scrap("weigh copper 8 --replace 5").contains("loss #6: 0.00 (was 500.00)")
+  })
+}
+
 test "a correction reaches the sales and losses that came after it" with scenarios {
   with_cable(() => {
     _ = enter("sort cable 1000 copper=300")
