@@ -80,10 +80,12 @@ The proofs begin with the book's entries and end with the figures. Reading the c
 - Each of those leaves every other pile, sale and loss alone. Which way a tied cent goes is only tested.
 
 **Yields and offers**
-- A grade's yield and expenses are the totals of its jobs and sales that stand. Its price comes from its latest sale or `price` entry, and the margin is the latest one.
-- A product's worth follows it through every stage that it usually goes on to, and stops at its own price if it leads back to its source, even if that price is an old guess. Each stage is rounded in your favor. A job's cost is divided by these same worths.
-- A suggested price leaves the margin at that yield and those worths. Unless the grade is usually sorted, it also leaves the margin if it's sold as it is. That's per unit of weight, before a load's total is rounded to the cent. It counts the expenses of sorting and selling, but not of mixing.
-- It's the highest price that does, for the figures under Brings and Expense, and "don't buy" means that none does. That a grade gets an offer at all, and not a `?`, is only tested.
+- A grade's yield and expenses are the totals of its jobs, mixes and sales that stand. Its price comes from its latest sale or `price` entry, and the margin is the latest one.
+- Each input of a mix takes its share of the expense by weight, rounded up to the cent, and no cent is left out.
+- A product's worth follows it through every stage that it usually goes on to, and stops at its own price if it leads back to its source, even if that price is an old guess. Each stage is rounded in your favor. A job's cost is divided by these worths, which leave out mixing. That a saved book keeps the figures that it had is only tested.
+- In an offer, a worth also has each grade's mixing expense per unit. A product that leads back, has never been sold and isn't the source itself counts at the lower of its own price and one stage of its own jobs, at your margin.
+- A suggested price leaves the margin at that yield and those worths. Unless the grade is usually sorted, it also leaves the margin if it's sold as it is. That's per unit of weight, before a load's total is rounded to the cent. It counts the expenses of sorting, mixing and selling, within the limits under "What an offer counts".
+- It's the highest price that does, for the figures under Brings and Expense, and "don't buy" means that none does. That a grade gets an offer at all, and not a `?`, is only tested, as is which missing price a `?` names.
 
 **Entries**
 - An entry goes after the others of its date, or just before the one that you name, or before that one's correction if it comes earlier. That a correction is saved with the right entry's number is only tested. Voiding an entry changes no other entry.
@@ -98,4 +100,4 @@ The proofs begin with the book's entries and end with the figures. Reading the c
 
 ## What's tested
 
-A plain model in src/model.tests is compared with the piles, sales, losses, offers and refusals, on drawn entries. Those have fractional weights, missing prices and grades that lead back to each other, and every way for three grades to yield each other is tried too. The model is also compared with what the commands print. Saving is tested with simulated crashes, power cuts and runs at the same time, and the built tool is run on ten years of entries, with few stages of sorting and with many.
+A plain model in src/model.tests is compared with the piles, sales, losses, offers and refusals, on drawn entries. Those have fractional weights, missing prices and grades that lead back to each other, and every way for three grades to yield each other is tried too. The model is also compared with what the commands print. Drawn loads are bought at the offer, baled, sorted and sold, with drawn guesses and stray pieces, and the money has to leave the margin. Saving is tested with simulated crashes, power cuts and runs at the same time, and the built tool is run on ten years of entries, with few stages of sorting and with many.
