@@ -113,6 +113,10 @@ pub fn Outcome.offer(self, margin: Margin, as_is: Worth? = none) -> Offer {
   }
 
   claim if succeeds { is_highest(result.price, result.worth, margin) }
+  claim if succeeds and result.basis is :sorted {
+    result.worth.revenue.units == exact_revenue(self) / @input.units
+      and result.worth.expense.units == (exact_expense(self) + @input.units - 1) / @input.units
+  }
 
   worth = @worth()
   sorted = Offer { basis: :sorted, worth, price: worth.highest_price(margin) }
