@@ -1,7 +1,7 @@
 # Notes
 
 ## Open questions for the owner
-- **Should a grade that yields itself be charged for mixing going in and coming out?** It is, though the ticket only names products "in another grade's offer". Say that 1,000 steel yields 990 steel, which is baled for 99.00 and sold. The 99.00 is spread over all 1,990, so one charge would cover half of it and miss the margin. Until that steel is sold, two charges make its offer too low.
+None.
 
 ## Rules that must always hold
 1. Every cent I've spent is in a pile, in a sale's cost or in a recorded loss.
@@ -11,6 +11,9 @@
 5. An entry or a correction is saved whole or not at all, and one that's refused changes nothing.
 6. Unless I change its date, a correction leaves my piles, profits, losses and offers as if I had entered it right the first time.
 7. Every book that I have still opens, with the same piles, profits and losses.
+8. A supplier's offer leaves my margin on the weight that I pay for, at their own yield, after their short weight and my usual expenses.
+9. Naming a supplier changes no pile, profit or loss, and nothing in plain `offers` or `yields`.
+10. A supplier's weight sorted plus their weight short, in a grade, never exceeds the weight that I've bought from them by then.
 
 ## Other rules
 - A grade has one pile, at one average cost. Its name ignores case and extra spaces, starts with a letter or a digit, and has no `=`. A new name is refused if it only differs from another by an unusual space or an invisible character.
@@ -19,7 +22,7 @@
 - `--before N` goes just before line N, or before N's correction if that comes earlier. A correction that was saved with no `corrects` field is only known by its own number.
 - `--replace N --before M` moves the correction to just before M, on M's day. `--before` never goes with `--date`, even N's own.
 - Taking more than a pile has is refused, and so is a job whose products outweigh its input. If the pile really has more, weigh it first.
-- A short weighing moves the missing weight's cost to a loss, and doesn't lower an offer. A heavy one adds weight at no cost, and undoes no loss. A grade that has never been in the yard can't be weighed.
+- A short weighing moves the missing weight's cost to a loss, and doesn't lower the yard's offer. A heavy one adds weight at no cost, and undoes no loss. A grade that has never been in the yard can't be weighed.
 - Waste and worthless products take no cost. If a job yields nothing of value, its whole cost is a loss.
 - A grade's price comes from its latest sale or `price` entry, even a sale for nothing. A new price doesn't divide earlier jobs again, even if it comes from a first sale.
 - A small sale for nothing, or a small job of only waste, counts like any other.
@@ -32,5 +35,13 @@
 - Mixing teaches no yield, since a blend's price would flatter its cheapest input. A grade that's only mixed needs its own price to get an offer.
 - For offers, a mix's expense is shared among its inputs by weight, and each listed input's share is rounded up to the cent. The grade that they go into has no share, unless it's an input too.
 - A grade's mixing expense per unit is the total of its shares, divided by its weight that has gone into any mix, or by its weight sorted plus its weight sold if that's more. It's rounded up to four places.
-- That's added to the grade's Expense, on either basis, and wherever it counts as a product in an offer. A grade that yields itself has it going in and coming out.
+- That's added to the grade's Expense, on either basis, and wherever it counts as a product in an offer. A grade that yields itself has it going in and coming out, since one charge could miss the margin.
 - An offer's figures are rounded in the owner's favor. It says "don't buy" if even a free load would miss the margin. The margin is a share of the selling price, and has no default.
+- A supplier's name follows the rules for a grade's. It's only compared with other suppliers' names, so it may be a grade's too.
+- A named job or weighing is refused unless I've bought that grade from them by then, even a weighing that isn't short. Unnamed entries don't count toward a supplier's weights. If the pile is also too small, or a price is missing, the refusal is the one that names the supplier.
+- A named weighing blames all the weight that's missing from the pile at that point, so a change to an earlier entry can change it. A heavy weighing takes back no blame, and doesn't add to the weight bought.
+- A correction has only the name that I give it, so one without `--from` drops the name.
+- Where a supplier has jobs for a grade, its yield and sorting expense on their price list come from those jobs alone. All else is the whole yard's: what each product counts at, mixing, selling, and whether the lower offer as is can win. Where they have none, it starts from the yard's offer.
+- If any of their grade was short, that price is multiplied by (bought - short) / bought, and rounded down. Brings and Expense stay, and Basis adds the short share, rounded as a yield is. A `?` or "don't buy" row skips this.
+- In `suppliers`, Last paid is the price per unit of the purchase that takes effect last, to four places, with a half going up. It's `?` if it's too large to be a price. Pay up to is `?` until I set a margin.
+- A report is refused for a name that has no purchase standing.
