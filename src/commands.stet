@@ -7,6 +7,7 @@ import ./amounts {
 }
 import ./grade { Grade }
 import ./ledger { Load }
+import ./supplier { Supplier }
 import ./yard { Event, MixingJob, Purchase, Quote, Shipment, SortingJob, Weighing }
 
 // Carries the cost of scrap through sorting and mixing, to show each sale's profit and what to pay.
@@ -20,13 +21,13 @@ pub data Options {
 } where date is none or before is none, "give --date or --before, but not both"
 
 pub type Command =
-  | buy(grade: Grade, weight: LoadWeight, amount: Payment)  // enter a purchase
+  | buy(grade: Grade, weight: LoadWeight, amount: Payment, Source)  // enter a purchase
   // enter a sorting or stripping job, with each product as GRADE=WEIGHT
-  | sort(grade: Grade, weight: LoadWeight, products: List<Portion>, Expense)
+  | sort(grade: Grade, weight: LoadWeight, products: List<Portion>, Expense, Source)
   // enter a mixing job, with each input as GRADE=WEIGHT
   | mix(into: Grade, inputs: SomePortions, Expense)
   | sell(grade: Grade, weight: LoadWeight, amount: Payment, Expense)  // enter a sale
-  | weigh(grade: Grade, weight: Weight)  // enter what a whole pile weighs
+  | weigh(grade: Grade, weight: Weight, Source)  // enter what a whole pile weighs
   | price(grade: Grade, price: Price)  // enter what one unit of a grade sells for
   | margin(percent: Margin)  // enter the share of a selling price to keep
   | void(number: Int)  // cancel an entry
@@ -41,6 +42,10 @@ pub data Expense {
   expense: Amount = 0,  // labor, freight or fees paid for this
 }
 
+pub data Source {
+  supplier: Supplier?,  // the supplier whose scrap this is
+}
+
 pub data Period {
   since: Date?,  // leave out the days before this one
 }
@@ -50,6 +55,7 @@ pub Options is cli.Cli {
 }
 
 pub Expense is cli.Cli { expense as "--expense TOTAL" }
+pub Source is cli.Cli { supplier as "--from NAME" }
 pub Period is cli.Cli
 
 pub fn Options.places_an_entry(self) -> Bool {
@@ -105,18 +111,19 @@ pub type Request = record(Event) | void(Int) | show(Report)
 
 pub fn Command.request(self) -> Request {
   event: Event = match self {
-    :buy(grade, weight, payment) =>
-      :buy(Purchase { load: Load { grade, weight }, paid: payment.amount(weight) })
-    :sort(grade, weight, products, Expense { expense }) => :sort(SortingJob {
+    :buy(grade, weight, payment, Source { supplier }) =>
+      :buy(Purchase { load: Load { grade, weight }, paid: payment.amount(weight), supplier })
+    :sort(grade, weight, products, Expense { expense }, Source { supplier }) => :sort(SortingJob {
       input: Load { grade, weight },
       products: products.map(product => product.load),
       expense,
+      supplier,
     })
     :mix(into, inputs, Expense { expense }) =>
       :mix(MixingJob { inputs: inputs.map(input => input.load), into, expense })
     :sell(grade, weight, payment, Expense { expense }) =>
       :sell(Shipment { load: Load { grade, weight }, received: payment.amount(weight), expense })
-    :weigh(grade, found) => :weigh(Weighing { grade, found })
+    :weigh(grade, found, Source { supplier }) => :weigh(Weighing { grade, found, supplier })
     :price(grade, price) => :price(Quote { grade, price })
     :margin(margin) => :margin(margin)
     :void(number) => return :void(number)

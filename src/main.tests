@@ -490,6 +490,47 @@ test "a correction that was saved at the end of its day stays there" with scenar
   })
 }
 
+const saved_without_suppliers: [u8] = embed "fixtures/before_suppliers.json"
+
+// Adds Ridge's load, as entries 8 to 10, to a book that was saved before there were suppliers.
+fn with_ridge(scene: fn()) {
+  scenarios.run(main, autostart: false, files: [("scrap.json", saved_without_suppliers)], () => {
+    expect scrap("buy cable 1000 @0.75 --date 2020-03-04 --from Ridge") == """
+      #8 2020-03-04 bought 1,000 cable for 750.00, from ridge
+        cable: weight 500 -> 1,500, cost 300.00 -> 1,050.00
+      """
+    expect scrap("weigh cable 1400 --date 2020-03-04 --from ridge") == """
+      #9 2020-03-04 weighed cable at 1,400, from ridge
+        cable: weight 1,500 -> 1,400, cost 1,050.00 -> 980.00
+        loss #9: 70.00
+      """
+    expect scrap("sort cable 900 copper=225 --expense 135 --date 2020-03-04 --from ridge") == """
+      #10 2020-03-04 sorted 900 cable into 225 copper, with 135.00 of expense, from ridge
+        cable: weight 1,400 -> 500, cost 980.00 -> 350.00
+        copper: weight 450 -> 675, cost 675.00 -> 1,440.00
+      """
+    scene()
+  })
+}
+
+test "a correction can add, change or drop a supplier's name" with scenarios {
+  with_ridge(() => {
+    expect scrap("buy cable 1500 900 --replace 4 --from 'Acme Wire'") == """
+      #4 2020-03-03 (void) bought 1,500 cable for 900.00
+      #11 2020-03-03 bought 1,500 cable for 900.00, from acme wire
+      """
+    _ = scrap("buy cable 1500 900 --replace 11 --from cable")
+    _ = scrap("buy cable 1500 900 --replace 12")
+    log = scrap("log")
+    expect log.lines()[3..7].join("\n") == """
+      #13 2020-03-03 bought 1,500 cable for 900.00
+      #12 2020-03-03 (void) bought 1,500 cable for 900.00, from cable
+      #11 2020-03-03 (void) bought 1,500 cable for 900.00, from acme wire
+      #4 2020-03-03 (void) bought 1,500 cable for 900.00
+      """
+  })
+}
+
 type Action = buy | sort | mix | sell | weigh | price | margin
 type Metal = brass | tin
 type Figure = Int where 1 <= it <= 30
@@ -887,6 +928,18 @@ test "a wrong command line exits with 2" with scenarios {
       "price tin -1",
       "sell cable 1 1 --expense -1",
       "sell cable 1 1 --expense 1 --expense 2",
+      "buy tin 1 1 --from ''",
+      "buy tin 1 1 --from a=b",
+      "buy tin 1 1 --from a --from b",
+      "mix wire cable=1 --from ridge",
+      "sell cable 1 1 --from ridge",
+      "price tin 1 --from ridge",
+      "margin 5 --from ridge",
+      "void 3 --from ridge",
+      "piles --from ridge",
+      "sales --from ridge",
+      "losses --from ridge",
+      "log --from ridge",
     ] {
       expect run_command(command).exit_code == 2
     }

@@ -192,7 +192,7 @@ pub fn Model.after(take self, event: Event) -> Model? {
       cost = (try @remove(sale.load)) + sale.expense.units
       @sales.push(Outgoing { entry, load: sale.load, received: sale.received.units, cost })
     }
-    :weigh(Weighing { grade, found }) => {
+    :weigh(Weighing { grade, found, .. }) => {
       missing = (try @heaps.get(grade)).weight - found.units
       if missing > 0 {
         load = Load { grade, weight: WeightChange.units(missing) }

@@ -30,7 +30,8 @@ fn event_text(event: Event) -> Text {
 
 pub fn entry_text(entry: Entry) -> Text {
   mark = if entry.is_void { "(void) " } else { "" }
-  "#{entry.number} {entry.date} {mark}{event_text(entry.event)}"
+  source: Text = if entry.event.supplier() is some(supplier) { ", from {supplier}" } else { "" }
+  "#{entry.number} {entry.date} {mark}{event_text(entry.event)}{source}"
 }
 
 pub fn entry_lines(entries: [Entry]) -> Text {

@@ -7,6 +7,7 @@ import ./ledger {
   Ledger, Load, Product, check_holds, is_mix, is_purchase, is_sale, is_sorting, is_weighing,
 }
 import ./market { Market, Total, added_by_job, added_by_mix, added_by_sale, price_of_sale }
+import ./supplier { Supplier }
 
 pub type Event =
   | buy(Purchase)
@@ -17,13 +18,30 @@ pub type Event =
   | price(Quote)
   | margin(Margin)
 
-pub data Purchase { load: Load, paid: Amount }
-pub data SortingJob { input: Load, products: List<Load>, expense: Amount }
+pub data Purchase { load: Load, paid: Amount, supplier: Supplier? = none }
+
+pub data SortingJob {
+  input: Load,
+  products: List<Load>,
+  expense: Amount,
+  supplier: Supplier? = none,
+}
+
 pub data MixingJob { inputs: SomeLoads, into: Grade, expense: Amount }
 pub data Shipment { load: Load, received: Amount, expense: Amount }
-pub data Weighing { grade: Grade, found: Weight }
+pub data Weighing { grade: Grade, found: Weight, supplier: Supplier? = none }
 pub data Quote { grade: Grade, price: Price }
 pub type SomeLoads = List<Load> where it.size > 0
+
+// Who sold the load, whose scrap the job sorted, or who's to blame for any missing weight.
+pub fn Event.supplier(self) -> Supplier? {
+  match self {
+    :buy(purchase) => purchase.supplier
+    :sort(job) => job.supplier
+    :weigh(weighing) => weighing.supplier
+    :mix(_) | :sell(_) | :price(_) | :margin(_) => none
+  }
+}
 
 // The money that leaves the owner's pocket.
 pub spec fn outlay(event: Event) -> Money {
