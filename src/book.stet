@@ -2,6 +2,7 @@
 // a late entry or a correction reaches every sale that came after it.
 import json { Json }
 import time { Date }
+import ./accounts { MoreThanBought, NeverBought }
 import ./amounts { Margin, Money, TooLarge, weight_text }
 import ./grade { Grade }
 import ./ledger { NoSuchPile, NotEnough, ProductsTooHeavy }
@@ -203,6 +204,9 @@ pub fn Book.replay(self) -> Yard {
           + "and the pile has only {weight_text(short.held)}"
         ProductsTooHeavy(job) => "the products weigh {weight_text(job.total)}, "
           + "and only {weight_text(job.input.weight)} went in"
+        NeverBought(named) => "no {named.grade} has been bought from {named.supplier} by then"
+        MoreThanBought(over) => "it counts {weight_text(over.wanted.weight)} of {over.wanted.grade} as {over.supplier}'s, "
+          + "and only {weight_text(over.left)} of theirs isn't already sorted or short"
         NeedsPrice(product) => "dividing its cost needs a price for {product.grade}"
         TooLarge(_) => "a total or a price would be too large to keep"
       }

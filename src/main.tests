@@ -513,6 +513,72 @@ fn with_ridge(scene: fn()) {
   })
 }
 
+fn more_than_ridge_has(weight: Str, left: Str) -> Text {
+  "it counts {weight} of cable as ridge's, and only {left} of theirs isn't already sorted or short"
+}
+
+test "a supplier's weight sorted and short can't exceed what was bought from them" with scenarios {
+  with_ridge(() => {
+    expect_refused(
+      "{each("sort cable 100 copper=25", "weigh cable 400")} --date 2020-03-04 --from ridge",
+      more_than_ridge_has("100", "0"),
+    )
+
+    // That comes before a pile that's too small, or a missing price.
+    expect_refused("sort cable 501 tin=1 --from ridge", more_than_ridge_has("501", "0"))
+
+    // A weighing that isn't short blames nothing, and unnamed entries don't count.
+    for command in [
+      "weigh cable 500 --from ridge",
+      "weigh cable 600 --from ridge",
+      "buy cable 10 5 --from ridge",
+      "buy cable 50 5",
+      "sort cable 100 copper=25",
+      "weigh cable 400",
+    ] {
+      _ = scrap(command)
+    }
+
+    expect_refused("sort cable 10.001 --from ridge", more_than_ridge_has("10.001", "10"))
+    _ = scrap("sort cable 10 --from ridge")
+  })
+}
+
+test "a named job or weighing needs a purchase of that grade from them by then" with scenarios {
+  with_ridge(() => {
+    command = each("sort G 1", "weigh G 9000")
+    for (grade, options, supplier) in [
+      ("cable", "", "acme"),
+      ("brass", "", "ridge"),
+      ("tin", "", "ridge"),
+      ("cable", "--before 8", "ridge"),
+      ("cable", "--date 2020-03-03", "ridge"),
+    ] {
+      expect_refused(
+        "{command.replace("G", grade)} {options} --from {supplier}",
+        "no {grade} has been bought from {supplier} by then",
+      )
+    }
+  })
+}
+
+test "a change can't leave a later named entry without its purchase" with scenarios {
+  with_ridge(() => {
+    expect_refused(
+      each("void 8", "buy cable 1000 750 --replace 8", "buy cable 1000 750 --replace 8 --from b"),
+      "that would break #9 2020-03-04 weighed cable at 1,400, from ridge: "
+        + "no cable has been bought from ridge by then",
+    )
+
+    // This makes the weighing short by one more.
+    expect_refused(
+      "buy cable 1 1 --before 9",
+      "that would break #10 2020-03-04 sorted 900 cable into 225 copper, with 135.00 of expense, "
+        + "from ridge: {more_than_ridge_has("900", "899")}",
+    )
+  })
+}
+
 test "a correction can add, change or drop a supplier's name" with scenarios {
   with_ridge(() => {
     expect scrap("buy cable 1500 900 --replace 4 --from 'Acme Wire'") == """
@@ -999,4 +1065,12 @@ test "two commands at once act as if one ran after the other" (
   second: Concurrent,
 ) with scenarios {
   with_cable(() => check_concurrent(first.arguments, second.arguments, reads: ["piles"]))
+}
+
+test "two commands at once can't both use the last of a supplier's weight" with scenarios {
+  with_cable(() => {
+    _ = enter("buy cable 100 50 --from ridge")
+    second = each("sort cable 70 --from ridge", "weigh cable 1030 --from ridge", "void 4")
+    check_concurrent("sort cable 60 copper=20 --from ridge", second, reads: ["log"])
+  })
 }

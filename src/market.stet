@@ -16,7 +16,7 @@ import ./offer {
   makes_no_weight,
 }
 
-// The totals of all of a grade's sorting jobs.
+// The totals of a grade's sorting jobs, for the whole yard or for one supplier.
 pub type Yield {
   pub readonly jobs: Int,
   pub readonly input: LoadWeight,
@@ -25,6 +25,23 @@ pub type Yield {
 }
   // Sorting never seems to make weight.
   claim @products.values().sum(weight => weight) <= @input
+
+pub fn Yield.new(input: LoadWeight, products: [Load], expense: Amount) -> Yield {
+  proved require products.sum(product => product.weight) <= input
+
+  var weights = Map<Grade, LoadWeight>()
+  add_weights(edit weights, products)
+  Yield { jobs: 1, input, expense, products: weights }
+}
+
+pub fn Yield.add_job(edit self, input: LoadWeight, products: [Load], expense: Amount) {
+  proved require products.sum(product => product.weight) <= input
+
+  @jobs += 1
+  @input = checked_total(@input, input)
+  @expense = checked_total(@expense, expense)
+  add_weights(edit @products, products)
+}
 
 pub fn Yield.waste(self) -> Weight { @input - @products.values().sum(weight => weight) }
 
@@ -160,14 +177,10 @@ pub fn Market.learn_job(edit self, input: Load, products: [Load], expense: Amoun
   }
 
   if edit @yields.get(input.grade) is some(learned) {
-    learned.jobs += 1
-    learned.input = checked_total(learned.input, input.weight)
-    learned.expense = checked_total(learned.expense, expense)
+    learned.add_job(input.weight, products, expense)
   } else {
-    @yields[input.grade] = Yield { jobs: 1, input: input.weight, expense, products: Map() }
+    @yields[input.grade] = Yield(input.weight, products, expense)
   }
-
-  add_weights(edit @yields[input.grade].products, products)
 }
 
 pub fn Market.learn_mix(edit self, inputs: [Load], expense: Amount) {

@@ -1,6 +1,7 @@
 // The things that the owner enters, and what each does to the yard.
 must only panic explicitly
 
+import ./accounts { Accounts }
 import ./amounts { Amount, Margin, Money, Price, Weight }
 import ./grade { Grade }
 import ./ledger {
@@ -76,10 +77,13 @@ pub spec fn price_set_by(event: Event, grade: Grade) -> Int? {
 pub type Yard {
   pub readonly ledger: Ledger,
   pub readonly market: Market,
+  pub readonly accounts: Accounts,
   pub readonly margin: Margin? = none,
 }
 
-pub fn Yard.new() -> Yard { Yard { ledger: Ledger(), market: Market() } }
+pub fn Yard.new() -> Yard {
+  Yard { ledger: Ledger(), market: Market(), accounts: Accounts() }
+}
 
 // Each grade that has been in the yard or has a price.
 pub fn Yard.grades(self) -> Set<Grade> { Set.of(@ledger.piles.keys() + @market.prices.keys()) }
@@ -122,13 +126,23 @@ pub fn Yard.apply(edit self, entry: Int, event: Event) {
   }
 
   match event {
-    :buy(purchase) => @ledger.buy(purchase.load, purchase.paid)
+    :buy(purchase) => {
+      @ledger.buy(purchase.load, purchase.paid)
+      if purchase.supplier is some(supplier) { @accounts.learn_purchase(supplier, purchase.load) }
+    }
     :sort(job) => {
-      // A mistyped pile or weight is reported before any missing price.
+      // A mistyped supplier, pile or weight is reported before any missing price.
+      if job.supplier is some(supplier) {
+        @accounts.check_covers(supplier, job.input.grade, job.input.weight)
+      }
+
       check_holds(@ledger.piles, job.input)
       products = @market.value_products(job.input.grade, job.products)
       @ledger.sort(entry, job.input, products, job.expense)
       @market.learn_job(job.input, job.products, job.expense)
+      if job.supplier is some(supplier) {
+        @accounts.learn_job(supplier, job.input, job.products, job.expense)
+      }
     }
     :mix(job) => {
       @ledger.mix(job.inputs, job.into, job.expense)
@@ -138,7 +152,14 @@ pub fn Yard.apply(edit self, entry: Int, event: Event) {
       @ledger.sell(entry, shipment.load, shipment.received, shipment.expense)
       @market.learn_sale(shipment.load, shipment.received, shipment.expense)
     }
-    :weigh(weighing) => @ledger.weigh(entry, weighing.grade, weighing.found)
+    :weigh(weighing) => {
+      if weighing.supplier is some(supplier) {
+        missing = max(@ledger.pile(weighing.grade).weight - weighing.found, 0)
+        @accounts.blame(supplier, weighing.grade, missing)
+      }
+
+      @ledger.weigh(entry, weighing.grade, weighing.found)
+    }
     :price(quote) => @market.set_price(quote.grade, quote.price)
     :margin(margin) => @margin = margin
   }

@@ -1,0 +1,69 @@
+// What the yard has learned about each supplier's scrap. No pile's cost depends on it.
+must only panic explicitly
+
+import ./amounts { Amount, LoadWeight, Weight, WeightChange, checked_total }
+import ./grade { Grade }
+import ./ledger { Load }
+import ./market { Yield }
+import ./supplier { Supplier }
+
+// The totals of the entries that name one supplier, for one grade.
+pub type Account {
+  pub readonly bought: LoadWeight,
+  pub readonly short: Weight = 0,
+  pub readonly jobs: Yield? = none,
+}
+  // No more of their scrap is sorted or missing than was bought from them.
+  claim (@jobs?.input.units else 0) + @short.units <= @bought.units
+
+pub fn Account.sorted(self) -> Weight { @jobs?.input else WeightChange(0) }
+
+pub data NeverBought { supplier: Supplier, grade: Grade }
+pub data MoreThanBought { supplier: Supplier, wanted: Load, left: Weight }
+
+pub type Accounts { pub readonly all: Map<(Supplier, Grade), Account> = Map() }
+
+pub fn Accounts.new() -> Accounts { Accounts {} }
+
+// Each supplier that has a purchase.
+pub fn Accounts.suppliers(self) -> Set<Supplier> { Set.of(@all.map((key, _) => key.0)) }
+
+pub fn Accounts.learn_purchase(edit self, supplier: Supplier, load: Load) {
+  if edit @all.get((supplier, load.grade)) is some(account) {
+    account.bought = checked_total(account.bought, load.weight)
+  } else {
+    @all[(supplier, load.grade)] = Account { bought: load.weight }
+  }
+}
+
+// Fails unless this much of what was bought from them is neither sorted nor short yet.
+pub fn Accounts.check_covers(self, supplier: Supplier, grade: Grade, weight: Weight) {
+  account = @all.get((supplier, grade)) else fail NeverBought { supplier, grade }
+  left = account.bought - account.sorted() - account.short
+  if weight > left {
+    fail MoreThanBought { supplier, wanted: Load { grade, weight }, left }
+  }
+}
+
+pub fn Accounts.learn_job(
+  edit self,
+  supplier: Supplier,
+  input: Load,
+  products: [Load],
+  expense: Amount,
+) {
+  proved require products.sum(product => product.weight) <= input.weight
+
+  @check_covers(supplier, input.grade, input.weight)
+  edit account = @all[(supplier, input.grade)]
+  if edit account.jobs is some(jobs) {
+    jobs.add_job(input.weight, products, expense)
+  } else {
+    account.jobs = Yield(input.weight, products, expense)
+  }
+}
+
+pub fn Accounts.blame(edit self, supplier: Supplier, grade: Grade, missing: Weight) {
+  @check_covers(supplier, grade, missing)
+  @all[(supplier, grade)].short += missing
+}
