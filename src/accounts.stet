@@ -25,9 +25,6 @@ pub type Accounts { pub readonly all: Map<(Supplier, Grade), Account> = Map() }
 
 pub fn Accounts.new() -> Accounts { Accounts {} }
 
-// Each supplier that has a purchase.
-pub fn Accounts.suppliers(self) -> Set<Supplier> { Set.of(@all.map((key, _) => key.0)) }
-
 pub fn Accounts.learn_purchase(edit self, supplier: Supplier, load: Load) {
   if edit @all.get((supplier, load.grade)) is some(account) {
     account.bought = checked_total(account.bought, load.weight)

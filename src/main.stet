@@ -7,8 +7,10 @@ import ./amounts { TooLarge }
 import ./book { BadNumber, Book, Entry, Impossible, Placement, history, history_of_replacement }
 import ./book_file { Damaged, Unsaved }
 import ./commands { Options, Report }
+import ./grade { Grade }
 import ./receipt
 import ./reports
+import ./supplier { Supplier }
 import ./yard { Event, Yard }
 
 // No command can save a book without going through `change_book`, which replays it first.
@@ -48,12 +50,16 @@ fn refusal(changed: Book, touched: [Entry], impossible: Impossible) -> Refused {
 }
 
 // Names that look alike aren't joined, since that would change the figures of a book that has both.
-fn check_new_grades(before: Yard, after: Yard) {
-  grades = after.grades()
-  for grade in grades.difference(before.grades()) {
-    if grades.any(other => other != grade and other.appearance() == grade.appearance()) {
+fn check_new_names<T: Key + Shown + Copy>(
+  kind: Str,
+  before: Set<T>,
+  after: Set<T>,
+  appearance: fn(T) -> Text,
+) {
+  for name in after.difference(before) {
+    if after.any(other => other != name and appearance(other) == appearance(name)) {
       fail Refused {
-        reason: "{grade} looks just like another grade, but for an unusual space or an invisible "
+        reason: "{name} looks just like another {kind}, but for an unusual space or an invisible "
           + "character. Copy that one's name from the log",
       }
     }
@@ -69,7 +75,8 @@ fn change_book<E>(path: Path, change: readonly fn(edit Book) -> List<Entry> fail
     before = replay_saved(book)
     touched = change(edit book)
     after = book.replay() catch e { fail refusal(book, touched, e) }
-    check_new_grades(before, after)
+    check_new_names("grade", before.grades(), after.grades(), Grade.appearance)
+    check_new_names("supplier", before.suppliers(), after.suppliers(), Supplier.appearance)
 
     receipt.entry_lines(touched) + receipt.changes(before.ledger, after.ledger)
   })

@@ -968,6 +968,19 @@ test "however a grade comes into the book, no second one can look just like it" 
   })
 }
 
+test "no supplier can look just like another, though one can look like a grade" (
+  first: Spelling,
+  second: Spelling,
+) with scenarios {
+  with_cable(() => {
+    _ = enter("buy 'bare wire' 1 1 --from '{first.typed}'")
+    command = "buy tin 1 1 --from '{second.typed}' {each("", "--before 1")}"
+    outcome = run_command(command)
+    expect outcome.exit_code == if first == second { 0 } else { 1 }
+    expect outcome.stderr.contains("looks just like another supplier") == (first != second)
+  })
+}
+
 // The simulated clock starts just after 09:00 UTC on 2027-03-01.
 test "today is the local day, and tomorrow is refused" with scenarios {
   with_cable(() => {

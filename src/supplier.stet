@@ -10,3 +10,5 @@ pub Supplier is Shown, FromText {
 
   fn read(text: Str) -> Supplier? { Supplier(Text(try Grade.read(text))) }
 }
+
+pub fn Supplier.appearance(self) -> Text { Grade(Text(self)).appearance() }

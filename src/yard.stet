@@ -88,6 +88,9 @@ pub fn Yard.new() -> Yard {
 // Each grade that has been in the yard or has a price.
 pub fn Yard.grades(self) -> Set<Grade> { Set.of(@ledger.piles.keys() + @market.prices.keys()) }
 
+// Each supplier that has a purchase standing.
+pub fn Yard.suppliers(self) -> Set<Supplier> { Set.of(@accounts.all.map((key, _) => key.0)) }
+
 // The event did just what it should to the piles, the sales and the losses.
 spec fn is_booked(before: Yard, after: Ledger, entry: Int, event: Event) -> Bool {
   match event {
