@@ -25,6 +25,15 @@ pub type Accounts { pub readonly all: Map<(Supplier, Grade), Account> = Map() }
 
 pub fn Accounts.new() -> Accounts { Accounts {} }
 
+pub fn Accounts.yields(self, supplier: Supplier) -> Map<Grade, Yield> {
+  var yields = Map<Grade, Yield>()
+  for (name, grade), account in @all {
+    if name == supplier and account.jobs is some(jobs) { yields[grade] = jobs }
+  }
+
+  yields
+}
+
 pub fn Accounts.learn_purchase(edit self, supplier: Supplier, load: Load) {
   if edit @all.get((supplier, load.grade)) is some(account) {
     account.bought = checked_total(account.bought, load.weight)

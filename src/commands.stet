@@ -34,7 +34,7 @@ pub type Command =
   | piles  // show each pile, and where the money spent is
   | sales(Period)  // show the profit on each sale
   | losses(Period)  // show each recorded loss
-  | yields  // show what each grade usually yields
+  | yields(Source)  // show what each grade usually yields
   | offers  // show the most that each grade is worth paying
   | log(Period)  // show the entries
 
@@ -106,7 +106,7 @@ pub Portion is Shown, FromText {
   }
 }
 
-pub type Report = piles | sales(Period) | losses(Period) | yields | offers | log(Period)
+pub type Report = piles | sales(Period) | losses(Period) | yields(Source) | offers | log(Period)
 pub type Request = record(Event) | void(Int) | show(Report)
 
 pub fn Command.request(self) -> Request {
@@ -130,7 +130,7 @@ pub fn Command.request(self) -> Request {
     :piles => return :show(:piles)
     :sales(period) => return :show(:sales(period))
     :losses(period) => return :show(:losses(period))
-    :yields => return :show(:yields)
+    :yields(source) => return :show(:yields(source))
     :offers => return :show(:offers)
     :log(period) => return :show(:log(period))
   }

@@ -133,13 +133,22 @@ fn record(path: Path, event: Event, options: Options) -> Text {
   change_book(path, (edit book) => [book.add(event, placement)])
 }
 
+fn check_supplier(yard: Yard, supplier: Supplier?) {
+  if supplier is some(name) and not yard.suppliers().has(name) {
+    fail Refused { reason: "there's no purchase from {name}" }
+  }
+}
+
 fn show(book: Book, report: Report) -> Text {
   yard = replay_saved(book)
   match report {
     :piles => reports.piles(yard.ledger)
     :sales(period) => reports.sales(book, yard.ledger, period.since)
     :losses(period) => reports.losses(book, yard.ledger, period.since)
-    :yields => reports.yields(yard.market)
+    :yields(source) => {
+      check_supplier(yard, source.supplier)
+      reports.yields(yard, source.supplier)
+    }
     :offers => {
       margin = yard.margin
         else fail Refused { reason: "set a margin first, as in: scrap margin 20" }

@@ -579,6 +579,28 @@ test "a change can't leave a later named entry without its purchase" with scenar
   })
 }
 
+test "a supplier's yields are their own jobs', which also count in the yard's" with scenarios {
+  with_ridge(() => {
+    expect scrap("yields --from ridge") == """
+      Grade  Jobs  Sorted  Product   Yield
+      cable     1     900  copper   25.00%
+                           (waste)  75.00%
+      """
+    expect rows_of("yields")[0] == "cable 2 1900 copper 35.53%"
+    _ = scrap("buy cable 1 1 --from acme")
+    expect rows_of("yields --from acme").is_empty()
+  })
+}
+
+test "a report is refused for a name that has no purchase standing" with scenarios {
+  with_ridge(() => {
+    _ = scrap("buy cable 1 1 --from acme")
+    _ = scrap("void 11")
+    name = each("acme", "cable", "nobody")
+    expect_refused("yields --from {name}", "there's no purchase from {name}")
+  })
+}
+
 test "a correction can add, change or drop a supplier's name" with scenarios {
   with_ridge(() => {
     expect scrap("buy cable 1500 900 --replace 4 --from 'Acme Wire'") == """

@@ -8,6 +8,7 @@ import ./grade { Grade }
 import ./ledger { Ledger, Load }
 import ./market { Market, NeedsPrice }
 import ./receipt
+import ./supplier { Supplier }
 import ./yard { Yard }
 
 pub fn piles(ledger: Ledger) -> Text {
@@ -74,10 +75,11 @@ fn share_text(part: Weight, whole: LoadWeight) -> Text {
   "{share else panic("a job can't make weight")}%"
 }
 
-pub fn yields(market: Market) -> Text {
+pub fn yields(yard: Yard, supplier: Supplier? = none) -> Text {
+  by_grade = if supplier is some(name) { yard.accounts.yields(name) } else { yard.market.yields }
   var rows: List<List<Text>> = [["Grade", "Jobs", "Sorted", "Product", "Yield"]]
-  for grade in market.yields.keys().sorted() {
-    learned = market.yields[grade]
+  for grade in by_grade.keys().sorted() {
+    learned = by_grade[grade]
     var parts: List<(Text, Weight)> =
       learned.products.map((product, weight) => ("{product}", weight))
     if learned.waste() > 0 { parts.push(("(waste)", learned.waste())) }

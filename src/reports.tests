@@ -56,6 +56,6 @@ test "extreme figures are refused or reported, and never crash a report" (steps:
   expect piles(yard.ledger).ends_with(" {money_text(yard.ledger.spent)}\n")
   expect sales(book, yard.ledger, none).lines().size == yard.ledger.sales.size + 2
   expect losses(book, yard.ledger, none).lines().size == yard.ledger.losses.size + 2
-  expect yields(yard.market).lines().size > yard.market.yields.size
+  expect yields(yard).lines().size > yard.market.yields.size
   expect offers(yard, 20).lines().size == 4
 }
