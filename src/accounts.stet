@@ -1,10 +1,11 @@
 // What the yard has learned about each supplier's scrap. No pile's cost depends on it.
 must only panic explicitly
 
-import ./amounts { Amount, LoadWeight, Weight, WeightChange, checked_total }
+import ./amounts { Amount, LoadWeight, Margin, Price, Weight, WeightChange, checked_total }
 import ./grade { Grade }
 import ./ledger { Load }
-import ./market { Yield }
+import ./market { Market, Yield }
+import ./offer { Offer }
 import ./supplier { Supplier }
 
 // The totals of the entries that name one supplier, for one grade.
@@ -17,6 +18,21 @@ pub type Account {
   claim (@jobs?.input.units else 0) + @short.units <= @bought.units
 
 pub fn Account.sorted(self) -> Weight { @jobs?.input else WeightChange(0) }
+
+// The weight that's paid for and missing brings nothing, so the rest has to make up for it.
+fn Account.less_short(self, price: Price) -> Price {
+  price.mul_div_decimal(@bought - @short, @bought, :floor) else never
+}
+
+pub fn Account.offer(self, market: Market, grade: Grade, margin: Margin) -> Offer {
+  in_full = if @jobs is some(jobs) {
+    market.offer_at(grade, jobs, margin)
+  } else {
+    market.offer(grade, margin)
+  }
+
+  Offer { ..in_full, price: in_full.price.map(price => @less_short(price)) }
+}
 
 pub data NeverBought { supplier: Supplier, grade: Grade }
 pub data MoreThanBought { supplier: Supplier, wanted: Load, left: Weight }

@@ -35,7 +35,7 @@ pub type Command =
   | sales(Period)  // show the profit on each sale
   | losses(Period)  // show each recorded loss
   | yields(Source)  // show what each grade usually yields
-  | offers  // show the most that each grade is worth paying
+  | offers(Source)  // show the most that each grade is worth paying
   | log(Period)  // show the entries
 
 pub data Expense {
@@ -106,7 +106,14 @@ pub Portion is Shown, FromText {
   }
 }
 
-pub type Report = piles | sales(Period) | losses(Period) | yields(Source) | offers | log(Period)
+pub type Report =
+  | piles
+  | sales(Period)
+  | losses(Period)
+  | yields(Source)
+  | offers(Source)
+  | log(Period)
+
 pub type Request = record(Event) | void(Int) | show(Report)
 
 pub fn Command.request(self) -> Request {
@@ -131,7 +138,7 @@ pub fn Command.request(self) -> Request {
     :sales(period) => return :show(:sales(period))
     :losses(period) => return :show(:losses(period))
     :yields(source) => return :show(:yields(source))
-    :offers => return :show(:offers)
+    :offers(source) => return :show(:offers(source))
     :log(period) => return :show(:log(period))
   }
 

@@ -149,10 +149,11 @@ fn show(book: Book, report: Report) -> Text {
       check_supplier(yard, source.supplier)
       reports.yields(yard, source.supplier)
     }
-    :offers => {
+    :offers(source) => {
+      check_supplier(yard, source.supplier)
       margin = yard.margin
         else fail Refused { reason: "set a margin first, as in: scrap margin 20" }
-      reports.offers(yard, margin)
+      reports.offers(yard, margin, source.supplier)
     }
     :log(period) => reports.log(book, period.since)
   }

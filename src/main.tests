@@ -592,12 +592,109 @@ test "a supplier's yields are their own jobs', which also count in the yard's" w
   })
 }
 
+test "a supplier's price list counts their own jobs and their short weight" with scenarios {
+  with_ridge(() => {
+    expect scrap("offers --from ridge") == """
+      Per unit of weight from ridge, leaving a margin of 20%:
+      Grade     Pay up to  Brings  Expense  Basis
+      aluminum     0.4000  0.5000   0.0000  sold as is
+      brass        1.6000  2.0000   0.0000  sold as is
+      cable        0.4050  0.7500   0.1500  their jobs, 10.00% short
+      copper       2.4000  3.0000   0.0000  sold as is
+      """
+  })
+}
+
+// Acme's cable yields 45% copper, and Ridge's 25%.
+fn with_two_suppliers(scene: fn()) {
+  commands = [
+    "price copper 3",
+    "buy cable 1000 700 --from acme",
+    "buy cable 1000 700 --from ridge",
+    "sort cable 1000 copper=450 --expense 100 --from acme",
+    "sort cable 1000 copper=250 --expense 100 --from ridge",
+  ]
+  with_entries(commands, scene)
+}
+
+// The supplier's row for a grade, after the grade's name.
+fn offer_from(supplier: Str, grade: Str) -> Text {
+  row = rows_of("offers --from {supplier}").first_where(row => row.starts_with("{grade} "))
+  (row else panic("there's no such row")).trim_prefix("{grade} ")
+}
+
+test "each supplier is offered what their own loads are worth" with scenarios {
+  with_two_suppliers(() => {
+    expect rows_of("offers")[1] == "cable 0.7400 1.0500 0.1000 sorted"
+    expect offer_from("acme", "cable") == "0.9800 1.3500 0.1000 their jobs"
+    expect offer_from("ridge", "cable") == "0.5000 0.7500 0.1000 their jobs"
+  })
+}
+
+test "a supplier with no jobs gets the yard's offer, less their short weight" with scenarios {
+  with_two_suppliers(() => {
+    _ = enter("buy cable 300 100 --from vale")
+    expect offer_from("vale", "cable") == "0.7400 1.0500 0.1000 sorted"
+    _ = enter("weigh cable 100 --from vale")
+    _ = enter("weigh cable 300 --from vale")
+    expect offer_from("vale", "cable") == "0.2466 1.0500 0.1000 sorted 66.67% short"
+    _ = enter("weigh cable 200 --from vale")
+    expect offer_from("vale", "cable") == "0.0000 1.0500 0.1000 sorted 100.00% short"
+  })
+}
+
+test "a supplier's jobs count at the yard's products, mixing and selling" with scenarios {
+  with_two_suppliers(() => {
+    for command in [
+      "buy cable 1000 700",
+      "mix cable cable=1000 --expense 40",
+      "buy copper 100 100 --from ridge",
+      "price tin 4",
+      "sort copper 100 tin=10 --from ridge",
+      "sort copper 100 tin=90",
+      "sell tin 100 400 --expense 20",
+    ] {
+      _ = enter(command)
+    }
+
+    // The yard's copper yields half its weight in tin, though the copper that Ridge sells doesn't.
+    expect offer_from("ridge", "cable") == "0.2550 0.5000 0.1450 their jobs"
+    expect offer_from("ridge", "copper") == "0.3000 0.4000 0.0200 their jobs"
+  })
+}
+
+test "the offer as is can win on a price list if the yard mostly sells the grade" with scenarios {
+  with_two_suppliers(() => {
+    _ = enter("buy cable 3000 2000")
+    _ = enter("sell cable 2000 @1")
+    expect offer_from("acme", "cable") == "0.9800 1.3500 0.1000 their jobs"
+    _ = enter("sell cable 1 @1")
+    expect offer_from("acme", "cable") == "0.8000 1.0000 0.0000 sold as is"
+    expect offer_from("ridge", "cable") == "0.5000 0.7500 0.1000 their jobs"
+  })
+}
+
+test "a row that has no price leaves out the short weight" with scenarios {
+  commands = [
+    "price copper 3",
+    "buy motors 10 1 --from ridge",
+    "weigh motors 9 --from ridge",
+    "buy cable 10 1 --from ridge",
+    "weigh cable 9 --from ridge",
+    "sort cable 9 copper=1 --expense 9 --from ridge",
+  ]
+  with_entries(commands, () => {
+    expect offer_from("ridge", "motors") == "? needs a price for motors"
+    expect offer_from("ridge", "cable") == "don't buy 0.3333 1.0000 their jobs"
+  })
+}
+
 test "a report is refused for a name that has no purchase standing" with scenarios {
   with_ridge(() => {
     _ = scrap("buy cable 1 1 --from acme")
     _ = scrap("void 11")
     name = each("acme", "cable", "nobody")
-    expect_refused("yields --from {name}", "there's no purchase from {name}")
+    expect_refused("{each("yields", "offers")} --from {name}", "there's no purchase from {name}")
   })
 }
 

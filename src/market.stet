@@ -373,6 +373,33 @@ spec fn Market.unit_of_product(
   @unit_as_is(product, purpose, side)
 }
 
+spec fn Market.of_products(
+  self,
+  source: Grade,
+  products: [MapEntry<Grade, LoadWeight>],
+  purpose: Purpose,
+  in_circle: Bool,
+  side: Side,
+) -> Int {
+  products.sum(product => {
+    product.value.units * @unit_of_product(source, product.key, purpose, in_circle, side)
+  })
+}
+
+// As `all_sorted`, but for just these jobs of the grade. Mixing and the products are the yard's.
+spec fn Market.all_of(
+  self,
+  grade: Grade,
+  jobs: Yield,
+  purpose: Purpose,
+  in_circle: Bool,
+  side: Side,
+) -> Int {
+  labor = jobs.expense.units * 100_000 + @unit_mixing(grade, purpose) * jobs.input.units
+  @of_products(grade, jobs.products.entry_list(), purpose, in_circle, side)
+    + if side is :expense { labor } else { 0 }
+}
+
 spec fn Market.is_worth_as_is(self, grade: Grade, purpose: Purpose, worth: Worth) -> Bool {
   @prices.has(grade)
     and every side: Side { side_of(worth, side) == @unit_as_is(grade, purpose, side) }
@@ -479,7 +506,7 @@ fn Market.outcome(
   in_circle: Bool,
   edit known: Known,
 ) -> Outcome {
-  proved require @is_right(known, purpose), identical(@yields.get(grade), learned)
+  proved require @is_right(known, purpose)
   claim if succeeds { @is_right(known, purpose) }
   claim if succeeds {
     graph.reachable.calls.size == known.reached.size - (old known).reached.size
@@ -488,8 +515,8 @@ fn Market.outcome(
   claim if succeeds {
     result.input == learned.input
       and makes_no_weight(result)
-      and exact_revenue(result) == @all_sorted(grade, purpose, in_circle, :revenue)
-      and exact_expense(result) == @all_sorted(grade, purpose, in_circle, :expense)
+      and exact_revenue(result) == @all_of(grade, learned, purpose, in_circle, :revenue)
+      and exact_expense(result) == @all_of(grade, learned, purpose, in_circle, :expense)
   }
 
   var parts = List<Part>()
@@ -500,9 +527,9 @@ fn Market.outcome(
     invariant parts.sum(part => part.weight) == entries[..parts.size].sum(entry => entry.value)
     invariant parts.size + _rest.size() == entries.size
     invariant parts.sum(part => part.weight.units * part.worth.revenue.units)
-      == @first_products(grade, parts.size, purpose, in_circle, :revenue)
+      == @of_products(grade, entries[..parts.size], purpose, in_circle, :revenue)
     invariant parts.sum(part => part.weight.units * part.worth.expense.units)
-      == @first_products(grade, parts.size, purpose, in_circle, :expense)
+      == @of_products(grade, entries[..parts.size], purpose, in_circle, :expense)
 
     parts.push(Part {
       weight,
@@ -569,6 +596,12 @@ pub fn Market.offer(self, grade: Grade, margin: Margin) -> Offer {
   }
 
   learned = @yields.get(grade) else return @worth_as_is(grade, :offer(margin)).offer(margin)
+  @offer_at(grade, learned, margin)
+}
+
+// The yield and the sorting expense come from `learned`, which may be just some of the grade's
+// jobs. All else is the whole yard's.
+pub fn Market.offer_at(self, grade: Grade, learned: Yield, margin: Margin) -> Offer {
   as_is: Worth? = if @usual_yield(grade) is none {
     @worth_as_is(grade, :offer(margin))
   } else {

@@ -1,5 +1,6 @@
 import time { Date }
 import unicode { format_table }
+import ./accounts { Account }
 import ./amounts {
   Margin, TooLarge, Weight, LoadWeight, Percent, money_text, percent_text, weight_text,
 }
@@ -7,6 +8,7 @@ import ./book { Book, Entry }
 import ./grade { Grade }
 import ./ledger { Ledger, Load }
 import ./market { Market, NeedsPrice }
+import ./offer { Offer }
 import ./receipt
 import ./supplier { Supplier }
 import ./yard { Yard }
@@ -72,7 +74,7 @@ pub fn log(book: Book, since: Date?) -> Text {
 
 fn share_text(part: Weight, whole: LoadWeight) -> Text {
   share = Percent(100).mul_div_decimal(part, whole, :half_up)
-  "{share else panic("a job can't make weight")}%"
+  "{share else panic("a part can't outweigh its whole")}%"
 }
 
 pub fn yields(yard: Yard, supplier: Supplier? = none) -> Text {
@@ -93,8 +95,26 @@ pub fn yields(yard: Yard, supplier: Supplier? = none) -> Text {
   format_table(rows, [:left, :right, :right, :left, :right])
 }
 
-fn offer_row(market: Market, grade: Grade, margin: Margin) -> List<Text> {
-  offer = market.offer(grade, margin) catch e {
+fn basis_text(offer: Offer, account: Account?) -> Text {
+  theirs = account else return offer.basis.label
+  basis = if offer.basis is :sorted and theirs.jobs is not none {
+    "their jobs"
+  } else {
+    offer.basis.label
+  }
+
+  if theirs.short == 0 or offer.price is none { return basis }
+  "{basis}, {share_text(theirs.short, theirs.bought)} short"
+}
+
+fn offer_row(market: Market, grade: Grade, account: Account?, margin: Margin) -> List<Text> {
+  offer = {
+    if account is some(theirs) {
+      theirs.offer(market, grade, margin)
+    } else {
+      market.offer(grade, margin)
+    }
+  } catch e {
     return match e {
       NeedsPrice(missing) => ["{grade}", "?", "", "", "needs a price for {missing.grade}"]
       TooLarge(_) => ["{grade}", "?", "", "", "its expense per unit is too large to work out"]
@@ -102,13 +122,17 @@ fn offer_row(market: Market, grade: Grade, margin: Margin) -> List<Text> {
   }
 
   price = offer.price?.text() else "don't buy"
-  ["{grade}", price, "{offer.worth.revenue}", "{offer.worth.expense}", offer.basis.label]
+  ["{grade}", price, "{offer.worth.revenue}", "{offer.worth.expense}", basis_text(offer, account)]
 }
 
-pub fn offers(yard: Yard, margin: Margin) -> Text {
+pub fn offers(yard: Yard, margin: Margin, supplier: Supplier? = none) -> Text {
   var rows: List<List<Text>> = [["Grade", "Pay up to", "Brings", "Expense", "Basis"]]
-  for grade in yard.grades().keys().sorted() { rows.push(offer_row(yard.market, grade, margin)) }
+  for grade in yard.grades().keys().sorted() {
+    account = if supplier is some(name) { yard.accounts.all.get((name, grade)) } else { none }
+    rows.push(offer_row(yard.market, grade, account, margin))
+  }
 
-  "Per unit of weight, leaving a margin of {percent_text(margin)}:\n"
+  source: Text = if supplier is some(name) { " from {name}" } else { "" }
+  "Per unit of weight{source}, leaving a margin of {percent_text(margin)}:\n"
     + format_table(rows, [:left, :right, :right, :right])
 }
