@@ -8,9 +8,13 @@ import ./market { Market, Yield }
 import ./offer { Offer }
 import ./supplier { Supplier }
 
+pub data Delivery { weight: LoadWeight, paid: Amount }
+
 // The totals of the entries that name one supplier, for one grade.
 pub type Account {
   pub readonly bought: LoadWeight,
+  pub readonly paid: Amount,
+  pub readonly latest: Delivery,
   pub readonly short: Weight = 0,
   pub readonly jobs: Yield? = none,
 }
@@ -50,11 +54,14 @@ pub fn Accounts.yields(self, supplier: Supplier) -> Map<Grade, Yield> {
   yields
 }
 
-pub fn Accounts.learn_purchase(edit self, supplier: Supplier, load: Load) {
+pub fn Accounts.learn_purchase(edit self, supplier: Supplier, load: Load, paid: Amount) {
+  latest = Delivery { weight: load.weight, paid }
   if edit @all.get((supplier, load.grade)) is some(account) {
     account.bought = checked_total(account.bought, load.weight)
+    account.paid = checked_total(account.paid, paid)
+    account.latest = latest
   } else {
-    @all[(supplier, load.grade)] = Account { bought: load.weight }
+    @all[(supplier, load.grade)] = Account { bought: load.weight, paid, latest }
   }
 }
 

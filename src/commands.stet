@@ -36,6 +36,7 @@ pub type Command =
   | losses(Period)  // show each recorded loss
   | yields(Source)  // show what each grade usually yields
   | offers(Source)  // show the most that each grade is worth paying
+  | suppliers  // show what each supplier has sold you, and what to pay them
   | log(Period)  // show the entries
 
 pub data Expense {
@@ -112,6 +113,7 @@ pub type Report =
   | losses(Period)
   | yields(Source)
   | offers(Source)
+  | suppliers
   | log(Period)
 
 pub type Request = record(Event) | void(Int) | show(Report)
@@ -139,6 +141,7 @@ pub fn Command.request(self) -> Request {
     :losses(period) => return :show(:losses(period))
     :yields(source) => return :show(:yields(source))
     :offers(source) => return :show(:offers(source))
+    :suppliers => return :show(:suppliers)
     :log(period) => return :show(:log(period))
   }
 

@@ -155,6 +155,7 @@ fn show(book: Book, report: Report) -> Text {
         else fail Refused { reason: "set a margin first, as in: scrap margin 20" }
       reports.offers(yard, margin, source.supplier)
     }
+    :suppliers => reports.suppliers(yard)
     :log(period) => reports.log(book, period.since)
   }
 }

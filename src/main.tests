@@ -686,6 +686,34 @@ test "a row that has no price leaves out the short weight" with scenarios {
   with_entries(commands, () => {
     expect offer_from("ridge", "motors") == "? needs a price for motors"
     expect offer_from("ridge", "cable") == "don't buy 0.3333 1.0000 their jobs"
+    expect rows_of("suppliers")
+      == ["ridge cable 10 9 1 1.00 0.1000 don't buy", "ridge motors 10 0 1 1.00 0.1000 ?"]
+  })
+}
+
+test "each supplier's totals are shown beside what to pay them" with scenarios {
+  with_ridge(() => {
+    _ = scrap("buy cable 1500 900 --replace 4 --from 'Acme Wire'")
+    expect scrap("suppliers") == """
+      Supplier   Grade  Bought  Sorted  Short    Paid  Last paid  Pay up to
+      acme wire  cable   1,500       0      0  900.00     0.6000     0.7499
+      ridge      cable   1,000     900    100  750.00     0.7500     0.4050
+      """
+  })
+}
+
+test "the last price paid is that of the purchase that takes effect last" with scenarios {
+  with_cable(() => {
+    expect rows_of("suppliers").is_empty()
+    _ = enter("buy tin 200 0.05 --from vale")
+    _ = scrap("buy tin 100 300 --from vale {each("--before 4", "--date 2020-03-01")}")
+    _ = enter("buy lead 3 1 --from vale")
+    _ = enter("buy zinc 0.001 9e15 --from acme")
+    expect rows_of("suppliers") == [
+      "acme zinc 0.001 0 0 9000000000000000.00 ? ?",
+      "vale lead 3 0 0 1.00 0.3333 ?",
+      "vale tin 300 0 0 300.05 0.0003 ?",
+    ]
   })
 }
 
@@ -1138,6 +1166,7 @@ test "a wrong command line exits with 2" with scenarios {
       "sales --from ridge",
       "losses --from ridge",
       "log --from ridge",
+      "suppliers --from ridge",
     ] {
       expect run_command(command).exit_code == 2
     }

@@ -2,7 +2,7 @@ import time { Date }
 import unicode { format_table }
 import ./accounts { Account }
 import ./amounts {
-  Margin, TooLarge, Weight, LoadWeight, Percent, money_text, percent_text, weight_text,
+  Margin, TooLarge, Weight, LoadWeight, Percent, money_text, per_unit, percent_text, weight_text,
 }
 import ./book { Book, Entry }
 import ./grade { Grade }
@@ -135,4 +135,23 @@ pub fn offers(yard: Yard, margin: Margin, supplier: Supplier? = none) -> Text {
   source: Text = if supplier is some(name) { " from {name}" } else { "" }
   "Per unit of weight{source}, leaving a margin of {percent_text(margin)}:\n"
     + format_table(rows, [:left, :right, :right, :right])
+}
+
+pub fn suppliers(yard: Yard) -> Text {
+  var rows: List<List<Text>> = [
+    ["Supplier", "Grade", "Bought", "Sorted", "Short", "Paid", "Last paid", "Pay up to"],
+  ]
+  for (supplier, grade) in yard.accounts.all.keys().sorted() {
+    account = yard.accounts.all[(supplier, grade)]
+    weights = [account.bought, account.sorted(), account.short].map(weight_text)
+    last_paid = per_unit(account.latest.paid, account.latest.weight, :half_up)
+        .text() catch TooLarge(_) {
+      "?"
+    }
+
+    offered = yard.margin.map(margin => offer_row(yard.market, grade, account, margin)[1]) else "?"
+    rows.push(["{supplier}", "{grade}"] + weights + [money_text(account.paid), last_paid, offered])
+  }
+
+  format_table(rows, [:left, :left, :right, :right, :right, :right, :right, :right])
 }

@@ -131,7 +131,9 @@ pub fn Yard.apply(edit self, entry: Int, event: Event) {
   match event {
     :buy(purchase) => {
       @ledger.buy(purchase.load, purchase.paid)
-      if purchase.supplier is some(supplier) { @accounts.learn_purchase(supplier, purchase.load) }
+      if purchase.supplier is some(supplier) {
+        @accounts.learn_purchase(supplier, purchase.load, purchase.paid)
+      }
     }
     :sort(job) => {
       // A mistyped supplier, pile or weight is reported before any missing price.
