@@ -5,7 +5,9 @@ import server/scenarios {
 import ./amounts { Money, Percent, Rate, WeightChange }
 import ./grade { Grade }
 import ./ledger { Load }
-import ./model { Kind, Model, Outgoing, Step, opening }
+import ./model {
+  Bid, Kind, Model, NamedStep, Outgoing, Seller, Step, named_opening, opening, unnamed,
+}
 
 // Runs a command that has to succeed, and returns its output without the last line break.
 fn scrap(command: Str) -> Text {
@@ -952,8 +954,10 @@ fn Model.loss_rows(self) -> List<Text> {
   rows + ["Total {cents(@losses.sum(loss => loss.cost))}"]
 }
 
-fn Model.yield_rows(self, grade: Grade) -> List<Text> {
-  (input, products) = (@sorted(grade), @products(grade))
+fn percent(part: Int, whole: Int) -> Text { "{Percent.units((part * 20_000 / whole + 1) / 2)}%" }
+
+fn Model.yield_rows(self, grade: Grade, supplier: Supplier? = none) -> List<Text> {
+  (input, products) = (@sorted(grade, supplier), @products(grade, supplier))
   var weights = Map<Text, Int>()
   for product in products {
     weights.get_or_insert("{product.grade}", 0) += product.weight.units
@@ -961,20 +965,64 @@ fn Model.yield_rows(self, grade: Grade) -> List<Text> {
 
   waste = input - products.sum(product => product.weight.units)
   if waste > 0 { weights["(waste)"] = waste }
-  var rows =
-    weights.map((name, weight) => "{name} {Percent.units((weight * 20_000 / input + 1) / 2)}%")
+  var rows = weights.map((name, weight) => "{name} {percent(weight, input)}")
   if input > 0 {
-    rows[0] = "{grade} {@jobs(grade).size} {mass(input)} {rows[0]}"
+    rows[0] = "{grade} {@jobs(grade, supplier).size} {mass(input)} {rows[0]}"
   }
 
   rows
 }
 
-fn Model.offer_row(self, grade: Grade, unknown: Kind?) -> Text {
-  bid = @offer(grade) else return "{grade} ? needs a price for {unknown?.name else "nothing"}"
-  price = bid.price.map(units => Rate.units(units).text()) else "don't buy"
-  basis = if bid.is_sorted { "sorted" } else { "sold as is" }
-  "{grade} {price} {Rate.units(bid.revenue)} {Rate.units(bid.expense)} {basis}"
+fn price_cell(bid: Bid) -> Text {
+  bid.price.map(units => Rate.units(units).text()) else "don't buy"
+}
+
+fn Model.offer_row(self, grade: Grade, unknown: Kind?, supplier: Supplier? = none) -> Text {
+  bid = @offer(grade, supplier)
+    else return "{grade} ? needs a price for {unknown?.name else "nothing"}"
+  var basis: Text = if bid.is_sorted { "sorted" } else { "sold as is" }
+  if supplier is some(name) {
+    if bid.is_sorted and @sorted(grade, name) > 0 { basis = "their jobs" }
+    if bid.price is not none and @short(grade, name) > 0 {
+      basis += " {percent(@short(grade, name), @bought(grade, name))} short"
+    }
+  }
+
+  "{grade} {price_cell(bid)} {Rate.units(bid.revenue)} {Rate.units(bid.expense)} {basis}"
+}
+
+fn Model.supplier_row(self, supplier: Supplier, grade: Grade) -> Text? {
+  purchases = @purchases(grade, supplier)
+  last = try purchases.last()
+  weights = [@bought(grade, supplier), @sorted(grade, supplier), @short(grade, supplier)].map(mass)
+  paid = cents(purchases.sum(purchase => purchase.paid.units))
+  last_paid = Rate.units((last.paid.units * 200_000 / last.load.weight.units + 1) / 2)
+  offered = @offer(grade, supplier).map(price_cell) else "?"
+  "{supplier} {grade} {weights.join(" ")} {paid} {last_paid} {offered}"
+}
+
+// Returns the model, once the steps have been typed in and the whole yard's reports compared.
+fn expect_commands_to_match_model(unknown: Kind?, steps: [NamedStep]) -> Model {
+  var expected = Model {}
+  for (step, seller) in steps {
+    event = expected.event(step, seller)
+    command = command_for(event) + (event.supplier().map(name => " --from {name}") else "")
+    if expected.after(event) is some(next) {
+      _ = enter(command)
+      expected = next
+    } else {
+      before = saved_book()
+      expect run_command(command).exit_code == 1 and saved_book() == before
+    }
+  }
+
+  expect rows_of("piles") == expected.pile_rows()
+  expect rows_of("sales") == expected.sale_rows()
+  expect rows_of("losses") == expected.loss_rows()
+  expect rows_of("yields") == expected.grades().flat_map(grade => expected.yield_rows(grade))
+  expect rows_of("offers")[1..]
+    == expected.grades().map(grade => expected.offer_row(grade, unknown))
+  expected
 }
 
 test "what's typed in is refused or reported just as the model says" (
@@ -982,24 +1030,33 @@ test "what's typed in is refused or reported just as the model says" (
   steps: [Step; 12],
 ) with scenarios {
   scenarios.run(main, autostart: false, () => {
-    var expected = Model {}
-    for step in opening(unknown) + steps {
-      event = expected.event(step)
-      if expected.after(event) is some(next) {
-        _ = enter(command_for(event))
-        expected = next
-      } else {
-        before = saved_book()
-        expect run_command(command_for(event)).exit_code == 1 and saved_book() == before
+    _ = expect_commands_to_match_model(unknown, unnamed(opening(unknown) + steps))
+  })
+}
+
+test "what's typed in with suppliers is refused or reported just as the model says" (
+  unknown: Kind?,
+  steps: [NamedStep; 12],
+) with scenarios {
+  scenarios.run(main, autostart: false, () => {
+    expected = expect_commands_to_match_model(unknown, named_opening(unknown) + steps)
+    grades = expected.grades()
+    var all_rows = List<Text>()
+    for name in Seller.all.map(seller => seller.supplier()) {
+      rows = grades.filter_map(grade => expected.supplier_row(name, grade))
+      if rows.is_empty() {
+        expect_refused("offers --from {name}", "there's no purchase from {name}")
+        continue
       }
+
+      all_rows += rows
+      expect rows_of("yields --from {name}")
+        == grades.flat_map(grade => expected.yield_rows(grade, name))
+      expect rows_of("offers --from {name}")[1..]
+        == grades.map(grade => expected.offer_row(grade, unknown, name))
     }
 
-    expect rows_of("piles") == expected.pile_rows()
-    expect rows_of("sales") == expected.sale_rows()
-    expect rows_of("losses") == expected.loss_rows()
-    expect rows_of("yields") == expected.grades().flat_map(grade => expected.yield_rows(grade))
-    expect rows_of("offers")[1..]
-      == expected.grades().map(grade => expected.offer_row(grade, unknown))
+    expect rows_of("suppliers") == all_rows
   })
 }
 

@@ -4,6 +4,7 @@
 import ./amounts { Money, Percent, Rate, WeightChange }
 import ./grade { Grade }
 import ./ledger { Load }
+import ./supplier { Supplier }
 import ./yard { Event, MixingJob, Purchase, Quote, Shipment, SortingJob, Weighing }
 
 pub data Heap { weight: Int = 0, cost: Int = 0 }
@@ -36,10 +37,32 @@ fn Model.remove(edit self, load: Load) -> Int? {
   cost
 }
 
-pub fn Model.jobs(self, grade: Grade) -> List<SortingJob> {
+// The whole yard's jobs, or one supplier's.
+pub fn Model.jobs(self, grade: Grade, supplier: Supplier? = none) -> List<SortingJob> {
   @events
     .filter_map(event => if event is :sort(job) { job } else { none })
-    .filter(job => job.input.grade == grade)
+    .filter(job => job.input.grade == grade and (supplier is none or job.supplier == supplier))
+}
+
+pub fn Model.purchases(self, grade: Grade, supplier: Supplier) -> List<Purchase> {
+  @events
+    .filter_map(event => if event is :buy(purchase) { purchase } else { none })
+    .filter(purchase => purchase.load.grade == grade and purchase.supplier == supplier)
+}
+
+pub fn Model.bought(self, grade: Grade, supplier: Supplier) -> Int {
+  @purchases(grade, supplier).sum(purchase => purchase.load.weight.units)
+}
+
+pub fn Model.short(self, grade: Grade, supplier: Supplier) -> Int {
+  @losses
+    .filter(loss => @events[loss.entry - 1] is :weigh(weighing) and weighing.supplier == supplier)
+    .sum(loss => if loss.load.grade == grade { loss.load.weight.units } else { 0 })
+}
+
+fn Model.can_name(self, grade: Grade, supplier: Supplier?) -> Bool {
+  name = supplier else return true
+  0 < @bought(grade, name) and @sorted(grade, name) + @short(grade, name) <= @bought(grade, name)
 }
 
 fn Model.shipments(self, grade: Grade) -> List<Shipment> {
@@ -48,12 +71,14 @@ fn Model.shipments(self, grade: Grade) -> List<Shipment> {
     .filter(shipment => shipment.load.grade == grade)
 }
 
-pub fn Model.sorted(self, grade: Grade) -> Int { @jobs(grade).sum(job => job.input.weight.units) }
+pub fn Model.sorted(self, grade: Grade, supplier: Supplier? = none) -> Int {
+  @jobs(grade, supplier).sum(job => job.input.weight.units)
+}
 
 fn Model.sold(self, grade: Grade) -> Int { @shipments(grade).sum(sale => sale.load.weight.units) }
 
-pub fn Model.products(self, grade: Grade) -> List<Load> {
-  @jobs(grade).flat_map(job => job.products)
+pub fn Model.products(self, grade: Grade, supplier: Supplier? = none) -> List<Load> {
+  @jobs(grade, supplier).flat_map(job => job.products)
 }
 
 fn Model.is_usually_sorted(self, grade: Grade) -> Bool {
@@ -105,16 +130,22 @@ fn Model.worth_as_is(self, grade: Grade, for_offer: Bool) -> (Int, Int)? {
   (try @price(grade), selling + if for_offer { @mixing_expense(grade) } else { 0 })
 }
 
-fn Model.worth_sorted(self, grade: Grade, for_offer: Bool, in_circle: Bool = false) -> (Int, Int)? {
-  var revenue = 0, expense = @jobs(grade).sum(job => job.expense.units * 100_000)
-  for product in @products(grade) {
+fn Model.worth_sorted(
+  self,
+  grade: Grade,
+  for_offer: Bool,
+  in_circle: Bool = false,
+  supplier: Supplier? = none,
+) -> (Int, Int)? {
+  var revenue = 0, expense = @jobs(grade, supplier).sum(job => job.expense.units * 100_000)
+  for product in @products(grade, supplier) {
     worth = try @worth_of_product(grade, product.grade, for_offer, in_circle)
     revenue += product.weight.units * worth.0
     expense += product.weight.units * worth.1
   }
 
   mixing = if for_offer { @mixing_expense(grade) } else { 0 }
-  (revenue / @sorted(grade), expense.ceil_div(@sorted(grade)) + mixing)
+  (revenue / @sorted(grade, supplier), expense.ceil_div(@sorted(grade, supplier)) + mixing)
 }
 
 fn Model.worth_of_product(
@@ -141,21 +172,27 @@ fn Model.bid(self, is_sorted: Bool, worth: (Int, Int)) -> Bid {
 }
 
 // Returns none if a price is missing.
-pub fn Model.offer(self, grade: Grade) -> Bid? {
+pub fn Model.offer(self, grade: Grade, supplier: Supplier? = none) -> Bid? {
   var bids = List<Bid>()
   if @sorted(grade) > 0 {
-    bids.push(@bid(true, try @worth_sorted(grade, for_offer: true)))
+    whose = if @sorted(grade, supplier) > 0 { supplier } else { none }
+    bids.push(@bid(true, try @worth_sorted(grade, for_offer: true, supplier: whose)))
   }
 
   if not @is_usually_sorted(grade) {
     bids.push(@bid(false, try @worth_as_is(grade, for_offer: true)))
   }
 
-  try bids.min_by(bid => bid.price else -1)
+  lowest = try bids.min_by(bid => bid.price else -1)
+  name = supplier else return lowest
+  (bought, short) = (@bought(grade, name), @short(grade, name))
+  if short == 0 { return lowest }
+  Bid { ..lowest, price: lowest.price.map(price => price * (bought - short) / bought) }
 }
 
 fn Model.after_job(take self, entry: Int, job: SortingJob) -> Model? {
   if job.products.sum(product => product.weight) > job.input.weight { return none }
+  if not @can_name(job.input.grade, job.supplier) { return none }
   cost = (try @remove(job.input)) + job.expense.units
   var values = List<i128>()
   for product in job.products {
@@ -192,7 +229,7 @@ pub fn Model.after(take self, event: Event) -> Model? {
       cost = (try @remove(sale.load)) + sale.expense.units
       @sales.push(Outgoing { entry, load: sale.load, received: sale.received.units, cost })
     }
-    :weigh(Weighing { grade, found, .. }) => {
+    :weigh(Weighing { grade, found, supplier }) => {
       missing = (try @heaps.get(grade)).weight - found.units
       if missing > 0 {
         load = Load { grade, weight: WeightChange.units(missing) }
@@ -201,6 +238,8 @@ pub fn Model.after(take self, event: Event) -> Model? {
       } else {
         @add(grade, -missing, 0)
       }
+
+      if not @can_name(grade, supplier) { return none }
     }
     :price(_) => {}
     :margin(margin) => @margin = margin.units
@@ -211,6 +250,7 @@ pub fn Model.after(take self, event: Event) -> Model? {
 
 // What the tests draw. Any grade can be sorted into any other, and into itself.
 pub type Kind = cable | wire | copper | trash
+pub type Seller = acme | ridge
 type Cents = Int where 0 <= it <= 5000
 type Hundredths = Int where 0 <= it <= 10_000
 type Units = Int where 0 <= it <= 12
@@ -232,6 +272,8 @@ pub type Step =
 
 pub fn Kind.grade(self) -> Grade { Grade(@name) }
 
+pub fn Seller.supplier(self) -> Supplier { Supplier(@name) }
+
 fn thousandths(mass: Mass) -> Int { mass.0 * 1000 + mass.1 }
 
 fn Helping.of(self, whole: Int) -> Int {
@@ -251,19 +293,26 @@ fn Model.helping(self, kind: Kind, helping: Helping) -> Load {
   kind.load(helping.of(@heap(kind.grade()).weight))
 }
 
-pub fn Model.event(self, step: Step) -> Event {
+// A step that can't name a supplier ignores the seller.
+pub fn Model.event(self, step: Step, seller: Seller? = none) -> Event {
+  supplier = seller?.supplier()
   match step {
     :buy(kind, mass, paid) =>
-      :buy(Purchase { load: kind.load(thousandths(mass) * 9), paid: Money.units(paid) })
+      :buy(Purchase { load: kind.load(thousandths(mass) * 9), paid: Money.units(paid), supplier })
     :sort(source, listed, waste, expense) => {
       products = listed.first_items(4).map(((kind, mass)) => kind.load(thousandths(mass)))
       weight = products.sum(product => product.weight.units) + (waste.map(thousandths) else 0)
-      :sort(SortingJob { input: source.load(weight), products, expense: Money.units(expense) })
+      :sort(SortingJob {
+        input: source.load(weight),
+        products,
+        expense: Money.units(expense),
+        supplier,
+      })
     }
     :sort_into(source, taken, product, part, expense) => {
       input = @helping(source, taken)
       products = [product.load(part.of(input.weight.units))]
-      :sort(SortingJob { input, products, expense: Money.units(expense) })
+      :sort(SortingJob { input, products, expense: Money.units(expense), supplier })
     }
     :mix(first, others, into, expense) => :mix(MixingJob {
       inputs: ([first] + others.first_items(2)).map(((kind, taken)) => @helping(kind, taken)),
@@ -278,6 +327,7 @@ pub fn Model.event(self, step: Step) -> Event {
     :weigh(kind, found) => :weigh(Weighing {
       grade: kind.grade(),
       found: WeightChange.units(found?.of(@heap(kind.grade()).weight) else 0),
+      supplier,
     })
     :price(kind, cents, rest) =>
       :price(Quote { grade: kind.grade(), price: Rate.units(cents * 100 + rest) })
@@ -291,6 +341,22 @@ pub fn opening(unknown: Kind?) -> List<Step> {
   for kind in Kind.all {
     if kind == unknown { continue }
     steps += [:buy(kind, (12, 337), 4999), :price(kind, 70 * ((Int(kind) + 1) % 4), 0)]
+  }
+
+  steps
+}
+
+pub type NamedStep = (Step, Seller?)
+
+pub fn unnamed(steps: [Step]) -> List<NamedStep> { steps.map(step => (step, none)) }
+
+// Acme has also sold most of each pile, and Ridge some cable, so that most named steps are
+// possible.
+pub fn named_opening(unknown: Kind?) -> List<NamedStep> {
+  var steps = unnamed(opening(unknown))
+  for kind in Kind.all.filter(kind => kind != unknown) {
+    steps.push((:buy(kind, (12, 999), 3001), :acme))
+    if kind is :cable { steps.push((:buy(kind, (9, 1), 777), :ridge)) }
   }
 
   steps

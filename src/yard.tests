@@ -1,8 +1,20 @@
 import ./amounts { Rate, WeightChange }
-import ./model { Bid, Heap, Kind, Model, Outgoing, Step, opening }
+import ./model {
+  Bid, Heap, Kind, Model, NamedStep, Outgoing, Step, named_opening, opening, unnamed,
+}
 
-fn Yard.bid(self, grade: Grade) -> Bid? {
-  offer = @market.offer(grade, @margin else 0) catch market.NeedsPrice(_) { return none }
+fn Yard.bid(self, grade: Grade, account: accounts.Account? = none) -> Bid? {
+  margin = @margin else 0
+  offer = {
+    if account is some(theirs) {
+      theirs.offer(@market, grade, margin)
+    } else {
+      @market.offer(grade, margin)
+    }
+  } catch market.NeedsPrice(_) {
+    return none
+  }
+
   Bid {
     is_sorted: offer.basis is :sorted,
     revenue: offer.worth.revenue.units,
@@ -11,10 +23,10 @@ fn Yard.bid(self, grade: Grade) -> Bid? {
   }
 }
 
-fn expect_to_match_model(steps: [Step]) {
+fn expect_to_match_model(steps: [NamedStep]) {
   var yard = Yard(), expected = Model {}
-  for step in steps {
-    (entry, event) = (expected.events.size + 1, expected.event(step))
+  for (step, seller) in steps {
+    (entry, event) = (expected.events.size + 1, expected.event(step, seller))
     expected = expected.after(event) else {
       var scratch = copy yard
       expect scratch.apply(entry, event) fails _
@@ -26,6 +38,10 @@ fn expect_to_match_model(steps: [Step]) {
       pile = yard.ledger.pile(grade)
       expect Heap { weight: pile.weight.units, cost: pile.cost.units } == expected.heap(grade)
       expect yard.bid(grade) == expected.offer(grade)
+    }
+
+    for (supplier, grade), account in yard.accounts.all {
+      expect yard.bid(grade, account) == expected.offer(grade, supplier)
     }
   }
 
@@ -44,7 +60,11 @@ fn expect_to_match_model(steps: [Step]) {
 }
 
 test "the piles, sales, losses and offers match the model's" (unknown: Kind?, steps: List<Step>) {
-  expect_to_match_model(opening(unknown) + steps)
+  expect_to_match_model(unnamed(opening(unknown) + steps))
+}
+
+test "suppliers' offers and refusals match the model's" (unknown: Kind?, steps: List<NamedStep>) {
+  expect_to_match_model(named_opening(unknown) + steps)
 }
 
 // Drawn steps seldom make a long circle, so this tries every way for three grades to yield each
@@ -60,7 +80,7 @@ test "grades that lead back to each other match the model's" {
     }
 
     last_job = Step.sort(:cable, [(:wire, (1, 1)), (:copper, (2, 1))], none, 0)
-    expect_to_match_model(steps + [last_job, :sell(:wire, :half, 4321, 17), last_job])
+    expect_to_match_model(unnamed(steps + [last_job, :sell(:wire, :half, 4321, 17), last_job]))
   }
 }
 
