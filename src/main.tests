@@ -752,11 +752,11 @@ type Figure = Int where 1 <= it <= 30
 type Day = Int where 2 <= it <= 3
 
 // What the owner types in for one entry.
-data Slip { action: Action, metal: Metal, weight: Figure, money: Figure }
+data Slip { action: Action, metal: Metal, weight: Figure, money: Figure, is_named: Bool }
 
 fn Slip.command(self) -> Text {
   other = if @metal is :brass { "tin" } else { "brass" }
-  match @action {
+  command: Text = match @action {
     :buy | :sell => "{@action.name} {@metal.name} {@weight} {@money}"
     :sort => "sort {@metal.name} {@weight + 2} {other}={@weight} {@metal.name}=1 --expense {@money}"
     :mix => "mix {other} {@metal.name}={@weight} --expense {@money}"
@@ -764,6 +764,8 @@ fn Slip.command(self) -> Text {
     :price => "price {@metal.name} {@money}"
     :margin => "margin {@money}"
   }
+
+  if @is_named and @action is :buy | :sort | :weigh { "{command} --from ridge" } else { command }
 }
 
 data Typed { command: Text, day: Day }
@@ -772,7 +774,7 @@ fn Typed.dated(self) -> Text { "{@command} --date 2020-03-0{@day}" }
 
 // The reports, without the entries' numbers, which a correction does change.
 fn figures(has_margin: Bool) -> List<Text> {
-  var shown = ["piles", "sales", "losses", "yields"].map(report => scrap(report))
+  var shown = ["piles", "sales", "losses", "yields", "suppliers"].map(report => scrap(report))
   if has_margin {
     shown.push(scrap("offers"))
   } else {
@@ -801,7 +803,11 @@ test "a correction is as if its entry had been right, with its own date or with 
 ) with scenarios {
   scenarios.run(main, autostart: false, () => {
     var entries = [
-      "margin 20", "price brass 2", "price tin 5", "buy brass 60 70", "buy tin 60 190",
+      "margin 20",
+      "price brass 2",
+      "price tin 5",
+      "buy brass 60 70 --from ridge",
+      "buy tin 60 190",
     ].map(command => Typed { command, day: 2 })
     expect start_book(entries)
     for (slip, day) in work.sorted_by(pair => pair.1) {
@@ -905,6 +911,8 @@ fn command_for(event: Event) -> Text {
   }
 }
 
+fn name_option(event: Event) -> Text { event.supplier().map(name => " --from {name}") else "" }
+
 // A report's lines after its heading, with no commas and one space between words.
 fn rows_of(report: Str) -> List<Text> {
   text = scrap(report).replace(",", "")
@@ -1006,7 +1014,7 @@ fn expect_commands_to_match_model(unknown: Kind?, steps: [NamedStep]) -> Model {
   var expected = Model {}
   for (step, seller) in steps {
     event = expected.event(step, seller)
-    command = command_for(event) + (event.supplier().map(name => " --from {name}") else "")
+    command = command_for(event) + name_option(event)
     if expected.after(event) is some(next) {
       _ = enter(command)
       expected = next
@@ -1057,6 +1065,24 @@ test "what's typed in with suppliers is refused or reported just as the model sa
     }
 
     expect rows_of("suppliers") == all_rows
+  })
+}
+
+test "naming a supplier changes no pile, profit or loss, and nothing in plain offers or yields" (
+  steps: [NamedStep; 12],
+) with scenarios {
+  scenarios.run(main, autostart: false, () => {
+    var model = Model {}
+    for (step, seller) in named_opening(none) + steps {
+      event = model.event(step, seller)
+      model = model.after(event) else continue
+      _ = enter("{command_for(event)}{name_option(event)} --book named")
+      _ = enter(command_for(event))
+    }
+
+    for report in ["piles", "sales", "losses", "yields", "offers"] {
+      expect scrap("{report} --book named") == scrap(report)
+    }
   })
 }
 

@@ -1,6 +1,6 @@
 import ./amounts { Rate, WeightChange }
 import ./model {
-  Bid, Heap, Kind, Model, NamedStep, Outgoing, Step, named_opening, opening, unnamed,
+  Bid, Heap, Kind, Model, NamedStep, Outgoing, Seller, Step, named_opening, opening, unnamed,
 }
 
 fn Yard.bid(self, grade: Grade, account: accounts.Account? = none) -> Bid? {
@@ -204,4 +204,53 @@ test "a load bought at the offer leaves the margin, whatever was guessed for a g
   } else {
     expect_offer_to_leave_margin(cable, guess, work, margin)
   }
+}
+
+// What one load of cable turns out to be, and what stripping it costs.
+data Quality { copper: Units, waste: Units, short: Units?, labor: Cents }
+
+fn Quality.paid_for(self) -> Load { load(:cable, @copper + @waste + (@short else 0)) }
+
+// Buys the load, weighs it, sorts it, and bales and sells its copper. `rates` are the price, the
+// baling and the freight for each unit.
+fn Yard.work_through(edit self, seller: Seller, quality: Quality, price: Price, rates: [Cents; 3]) {
+  (supplier, bought) = (seller.supplier(), quality.paid_for())
+  (cable, copper) = (load(:cable, quality.copper + quality.waste), load(:copper, quality.copper))
+  paid = Money.units(price.units * bought.weight.units / 100_000)
+  totals = rates.map(rate => Money.units(rate * quality.copper))
+  events: List<Event> = [
+    :buy(Purchase { load: bought, paid, supplier }),
+    :weigh(Weighing { grade: cable.grade, found: cable.weight, supplier }),
+    :sort(SortingJob {
+      input: cable,
+      products: [copper],
+      expense: Money.units(quality.labor),
+      supplier,
+    }),
+    :mix(MixingJob { inputs: [copper], into: copper.grade, expense: totals[1] }),
+    :sell(Shipment { load: copper, received: totals[0], expense: totals[2] }),
+  ]
+  for event in events { @apply(0, event) }
+}
+
+test "a supplier's load, bought at their offer, leaves the margin whatever others' loads yield" (
+  theirs: Quality,
+  others: List<Quality>,
+  copper_price: Cents,
+  expenses: [Units; 2],
+  margin: Margin,
+) {
+  rates: [Cents; 3] = [copper_price, expenses[0], expenses[1]]
+  var yard = Yard()
+  yard.apply(0, :price(Quote { grade: "copper", price: 50 }))
+  yard.work_through(:ridge, theirs, 0, rates)
+  for other in others { yard.work_through(:acme, other, 0, rates) }
+  before = yard.ledger
+
+  account = yard.accounts.all[("ridge", "cable")]
+  offered = account.offer(yard.market, "cable", margin).price else return
+  yard.work_through(:ridge, theirs, offered, rates)
+  received = yard.ledger.received - before.received
+  profit = received - (yard.ledger.spent - before.spent)
+  expect profit * 10_000 >= received * margin.units
 }
