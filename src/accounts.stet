@@ -1,7 +1,7 @@
 // What the yard has learned about each supplier's scrap. No pile's cost depends on it.
 must only panic explicitly
 
-import ./amounts { Amount, LoadWeight, Margin, Price, Weight, WeightChange, checked_total }
+import ./amounts { Amount, LoadWeight, Margin, Weight, WeightChange, checked_total }
 import ./grade { Grade }
 import ./ledger { Load }
 import ./market { Market, Yield }
@@ -24,18 +24,14 @@ pub type Account {
 pub fn Account.sorted(self) -> Weight { @jobs?.input else WeightChange(0) }
 
 // The weight that's paid for and missing brings nothing, so the rest has to make up for it.
-fn Account.less_short(self, price: Price) -> Price {
-  price.mul_div_decimal(@bought - @short, @bought, :floor) else never
+pub fn Account.less_short(self, offer: Offer) -> Offer {
+  in_full = offer.price else return offer
+  Offer { ..offer, price: in_full.mul_div_decimal(@bought - @short, @bought, :floor) else never }
 }
 
 pub fn Account.offer(self, market: Market, grade: Grade, margin: Margin) -> Offer {
-  in_full = if @jobs is some(jobs) {
-    market.offer_at(grade, jobs, margin)
-  } else {
-    market.offer(grade, margin)
-  }
-
-  Offer { ..in_full, price: in_full.price.map(price => @less_short(price)) }
+  jobs = @jobs else return @less_short(market.offer(grade, margin))
+  @less_short(market.offer_at(grade, jobs, margin))
 }
 
 pub data NeverBought { supplier: Supplier, grade: Grade }

@@ -95,6 +95,8 @@ pub fn yields(yard: Yard, supplier: Supplier? = none) -> Text {
   format_table(rows, [:left, :right, :right, :left, :right])
 }
 
+fn price_text(offer: Offer) -> Text { offer.price?.text() else "don't buy" }
+
 fn basis_text(offer: Offer, account: Account?) -> Text {
   theirs = account else return offer.basis.label
   basis = if offer.basis is :sorted and theirs.jobs is not none {
@@ -121,8 +123,13 @@ fn offer_row(market: Market, grade: Grade, account: Account?, margin: Margin) ->
     }
   }
 
-  price = offer.price?.text() else "don't buy"
-  ["{grade}", price, "{offer.worth.revenue}", "{offer.worth.expense}", basis_text(offer, account)]
+  [
+    "{grade}",
+    price_text(offer),
+    "{offer.worth.revenue}",
+    "{offer.worth.expense}",
+    basis_text(offer, account),
+  ]
 }
 
 pub fn offers(yard: Yard, margin: Margin, supplier: Supplier? = none) -> Text {
@@ -137,7 +144,16 @@ pub fn offers(yard: Yard, margin: Margin, supplier: Supplier? = none) -> Text {
     + format_table(rows, [:left, :right, :right, :right])
 }
 
+// Thousands of suppliers may start from the yard's offer for a grade, so `usual` keeps each one.
+fn pay_up_to(yard: Yard, grade: Grade, account: Account, edit usual: Map<Grade, Offer>) -> Text {
+  margin = yard.margin else return "?"
+  if account.jobs is not none { return price_text(account.offer(yard.market, grade, margin)) }
+  if not usual.has(grade) { usual[grade] = yard.market.offer(grade, margin) }
+  price_text(account.less_short(usual[grade]))
+}
+
 pub fn suppliers(yard: Yard) -> Text {
+  var usual = Map<Grade, Offer>()
   var rows: List<List<Text>> = [
     ["Supplier", "Grade", "Bought", "Sorted", "Short", "Paid", "Last paid", "Pay up to"],
   ]
@@ -149,7 +165,7 @@ pub fn suppliers(yard: Yard) -> Text {
       "?"
     }
 
-    offered = yard.margin.map(margin => offer_row(yard.market, grade, account, margin)[1]) else "?"
+    offered = pay_up_to(yard, grade, account, edit usual) catch _ { "?" }
     rows.push(["{supplier}", "{grade}"] + weights + [money_text(account.paid), last_paid, offered])
   }
 

@@ -42,3 +42,8 @@ echo "13 commands took $(( $(date +%s) - start )) s"
 "$PROGRAM" buy cable0 10 5.5 --date 2010-01-01 --replace 41 > out
 "$PROGRAM" piles > out
 grep -q '^Spent  *688,801.50$' out
+
+for command in "buy cable0 100 50" "sort cable0 10 wire0=5" "weigh cable0 1000000" yields offers; do
+  "$PROGRAM" $command --from ridge > out
+done
+grep -q '^cable0 .*their jobs$' out
