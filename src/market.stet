@@ -495,6 +495,7 @@ fn Market.worth_sorted(
       and result.expense.units == @unit_sorted(grade, purpose, in_circle, :expense)
   }
 
+  proof all_jobs_are_all_sorted(self, grade, learned, purpose, in_circle)
   @outcome(grade, learned, purpose, in_circle, edit known).worth()
 }
 
@@ -596,12 +597,34 @@ pub fn Market.offer(self, grade: Grade, margin: Margin) -> Offer {
   }
 
   learned = @yields.get(grade) else return @worth_as_is(grade, :offer(margin)).offer(margin)
+  proof all_jobs_are_all_sorted(self, grade, learned, :offer(margin), false)
   @offer_at(grade, learned, margin)
 }
 
 // The yield and the sorting expense come from `learned`, which may be just some of the grade's
 // jobs. All else is the whole yard's.
 pub fn Market.offer_at(self, grade: Grade, learned: Yield, margin: Margin) -> Offer {
+  spec revenue = @all_of(grade, learned, :offer(margin), false, :revenue)
+  spec expense = @all_of(grade, learned, :offer(margin), false, :expense)
+  claim if succeeds and result.price is some(price) {
+    leaves_margin(revenue, price.units * learned.input.units + expense, margin)
+  }
+
+  claim if succeeds and result.price is some(price) and not @is_usually_sorted(grade) {
+    cost = price.units + @unit_as_is(grade, :offer(margin), :expense)
+    leaves_margin(@unit_as_is(grade, :offer(margin), :revenue), cost, margin)
+  }
+
+  claim if succeeds { is_highest(result.price, result.worth, margin) }
+  claim if succeeds {
+    match result.basis {
+      :sorted => result.worth.revenue.units == spread(revenue, learned.input.units, :revenue)
+        and result.worth.expense.units == spread(expense, learned.input.units, :expense)
+      :as_is =>
+        @is_worth_as_is(grade, :offer(margin), result.worth) and not @is_usually_sorted(grade)
+    }
+  }
+
   as_is: Worth? = if @usual_yield(grade) is none {
     @worth_as_is(grade, :offer(margin))
   } else {

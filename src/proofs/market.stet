@@ -156,3 +156,39 @@ proof fn stages_shrink(market: Market, source: Grade, at: Int) {
 
   if market.is_usually_sorted(source) { product_reaches_fewer(market, source, next.key) }
 }
+
+proof fn first_products_add_up(
+  market: Market,
+  grade: Grade,
+  count: Int,
+  purpose: Purpose,
+  in_circle: Bool,
+  side: Side,
+) {
+  require 0 <= count <= market.products_of(grade).size
+  decreases count
+  claim market.first_products(grade, count, purpose, in_circle, side)
+    == market.of_products(grade, market.products_of(grade)[..count], purpose, in_circle, side)
+
+  if count > 0 {
+    first_products_add_up(market, grade, count - 1, purpose, in_circle, side)
+  }
+}
+
+// The yard's own yield is the case where the jobs are all of the grade's.
+proof fn all_jobs_are_all_sorted(
+  market: Market,
+  grade: Grade,
+  jobs: Yield,
+  purpose: Purpose,
+  in_circle: Bool,
+) {
+  require identical(market.yields.get(grade), jobs)
+  claim market.all_of(grade, jobs, purpose, in_circle, :revenue)
+    == market.all_sorted(grade, purpose, in_circle, :revenue)
+  claim market.all_of(grade, jobs, purpose, in_circle, :expense)
+    == market.all_sorted(grade, purpose, in_circle, :expense)
+
+  first_products_add_up(market, grade, jobs.products.size, purpose, in_circle, :revenue)
+  first_products_add_up(market, grade, jobs.products.size, purpose, in_circle, :expense)
+}
