@@ -4,8 +4,8 @@ must only panic explicitly
 import ./amounts { Amount, LoadWeight, Margin, Weight, WeightChange, checked_total }
 import ./grade { Grade }
 import ./ledger { Load }
-import ./market { Market, Yield }
-import ./offer { Offer }
+import ./market { Market, Yield, pays_off_by_weight }
+import ./offer { Offer, exact_offer }
 import ./supplier { Supplier }
 
 pub data Delivery { weight: LoadWeight, paid: Amount }
@@ -25,13 +25,44 @@ pub fn Account.sorted(self) -> Weight { @jobs?.input else WeightChange(0) }
 
 // The weight that's paid for and missing brings nothing, so the rest has to make up for it.
 pub fn Account.less_short(self, offer: Offer) -> Offer {
+  claim (result.basis, result.worth) == (offer.basis, offer.worth)
+  claim result.price?.units
+    == offer.price.map(price => price.units * (@bought - @short).units / @bought.units)
+
   in_full = offer.price else return offer
   Offer { ..offer, price: in_full.mul_div_decimal(@bought - @short, @bought, :floor) else never }
 }
 
 pub fn Account.offer(self, market: Market, grade: Grade, margin: Margin) -> Offer {
-  jobs = @jobs else return @less_short(market.offer(grade, margin))
-  @less_short(market.offer_at(grade, jobs, margin))
+  spec learned = @jobs else market.yields.get(grade)
+  spec kept = @bought.units - @short.units
+
+  // Paying this for all that was bought leaves the margin, though only what's kept brings anything.
+  claim if succeeds and result.price is some(price) {
+    market.pays_off(grade, learned, margin, price.units * @bought.units, kept)
+  }
+
+  // It's the highest price for the figures beside it, less just the short share.
+  claim if succeeds {
+    most = exact_offer(result.worth.revenue.units, result.worth.expense.units, margin)
+    match result.price {
+      some(price) => most >= 0 and price.units == most / 10_000 * kept / @bought.units
+      none => most < 0
+    }
+  }
+
+  in_full = if @jobs is some(jobs) {
+    market.offer_at(grade, jobs, margin)
+  } else {
+    market.offer(grade, margin)
+  }
+
+  offer = @less_short(in_full)
+  proof if in_full.price is some(high) and offer.price is some(low) {
+    pays_off_by_weight(market, grade, learned, margin, high.units, low.units * @bought.units, kept)
+  }
+
+  offer
 }
 
 pub data NeverBought { supplier: Supplier, grade: Grade }

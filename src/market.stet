@@ -572,6 +572,36 @@ pub fn Market.value_products(self, source: Grade, loads: [Load]) -> List<Product
   products
 }
 
+// Paying `cost` for `weight` units that are really there leaves the margin if they're sorted as in
+// `jobs`. Unless the grade is usually sorted, it also does if they're sold as they are.
+pub spec fn Market.pays_off(
+  self,
+  grade: Grade,
+  jobs: Yield?,
+  margin: Margin,
+  cost: Int,
+  weight: Int,
+) -> Bool {
+  purpose = Purpose.offer(margin)
+  when_sorted = if jobs is some(learned) {
+    leaves_margin(
+      weight * @all_of(grade, learned, purpose, false, :revenue),
+      cost * learned.input.units + weight * @all_of(grade, learned, purpose, false, :expense),
+      margin,
+    )
+  } else {
+    true
+  }
+
+  as_is = leaves_margin(
+    weight * @unit_as_is(grade, purpose, :revenue),
+    cost + weight * @unit_as_is(grade, purpose, :expense),
+    margin,
+  )
+
+  when_sorted and (@is_usually_sorted(grade) or as_is)
+}
+
 pub fn Market.offer(self, grade: Grade, margin: Margin) -> Offer {
   // Buying all that has been sorted of the grade at this price would leave the margin.
   claim if succeeds and result.price is some(price) {
@@ -584,6 +614,10 @@ pub fn Market.offer(self, grade: Grade, margin: Margin) -> Offer {
   claim if succeeds and result.price is some(price) and not @is_usually_sorted(grade) {
     cost = price.units + @unit_as_is(grade, :offer(margin), :expense)
     leaves_margin(@unit_as_is(grade, :offer(margin), :revenue), cost, margin)
+  }
+
+  claim if succeeds and result.price is some(price) {
+    @pays_off(grade, @yields.get(grade), margin, price.units, 1)
   }
 
   // It's no lower than it has to be, and the figures beside it are those of its basis.
@@ -607,12 +641,7 @@ pub fn Market.offer_at(self, grade: Grade, learned: Yield, margin: Margin) -> Of
   spec revenue = @all_of(grade, learned, :offer(margin), false, :revenue)
   spec expense = @all_of(grade, learned, :offer(margin), false, :expense)
   claim if succeeds and result.price is some(price) {
-    leaves_margin(revenue, price.units * learned.input.units + expense, margin)
-  }
-
-  claim if succeeds and result.price is some(price) and not @is_usually_sorted(grade) {
-    cost = price.units + @unit_as_is(grade, :offer(margin), :expense)
-    leaves_margin(@unit_as_is(grade, :offer(margin), :revenue), cost, margin)
+    @pays_off(grade, learned, margin, price.units, 1)
   }
 
   claim if succeeds { is_highest(result.price, result.worth, margin) }

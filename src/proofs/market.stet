@@ -192,3 +192,17 @@ proof fn all_jobs_are_all_sorted(
   first_products_add_up(market, grade, jobs.products.size, purpose, in_circle, :revenue)
   first_products_add_up(market, grade, jobs.products.size, purpose, in_circle, :expense)
 }
+
+// What pays off for one unit does for any weight, at no more than that price for each.
+pub proof fn pays_off_by_weight(
+  market: Market,
+  grade: Grade,
+  jobs: Yield?,
+  margin: Margin,
+  price: Int,
+  cost: Int,
+  weight: Int,
+) {
+  require market.pays_off(grade, jobs, margin, price, 1), weight >= 0, cost <= price * weight
+  claim market.pays_off(grade, jobs, margin, cost, weight)
+}
