@@ -3,7 +3,7 @@ must only panic explicitly
 
 import ./amounts { Amount, LoadWeight, Margin, Weight, WeightChange, checked_total }
 import ./grade { Grade }
-import ./ledger { Load }
+import ./ledger { Load, weight_of }
 import ./market { Market, Yield, pays_off_by_weight }
 import ./offer { Offer, exact_offer }
 import ./supplier { Supplier }
@@ -70,6 +70,40 @@ pub data MoreThanBought { supplier: Supplier, wanted: Load, left: Weight }
 
 pub type Accounts { pub readonly all: Map<(Supplier, Grade), Account> = Map() }
 
+// These are the totals that are kept for a supplier and a grade, which are 0 until they have some.
+pub type Tally = bought | paid | short | jobs | sorted | sorting_expense | yielded(Grade)
+
+pub spec fn Accounts.tally(self, supplier: Supplier, grade: Grade, tally: Tally) -> Int {
+  account = @all.get((supplier, grade)) else return 0
+  match tally {
+    :bought => account.bought.units
+    :paid => account.paid.units
+    :short => account.short.units
+    :jobs => account.jobs?.jobs else 0
+    :sorted => account.jobs?.input.units else 0
+    :sorting_expense => account.jobs?.expense.units else 0
+    :yielded(product) => account.jobs?.products.get(product)?.units else 0
+  }
+}
+
+pub spec fn tallied_by_purchase(load: Load, paid: Amount, tally: Tally) -> Int {
+  match tally {
+    :bought => load.weight.units
+    :paid => paid.units
+    :short | :jobs | :sorted | :sorting_expense | :yielded(_) => 0
+  }
+}
+
+pub spec fn tallied_by_job(input: Load, products: [Load], expense: Amount, tally: Tally) -> Int {
+  match tally {
+    :jobs => 1
+    :sorted => input.weight.units
+    :sorting_expense => expense.units
+    :yielded(product) => weight_of(products, product).units
+    :bought | :paid | :short => 0
+  }
+}
+
 pub fn Accounts.new() -> Accounts { Accounts {} }
 
 pub fn Accounts.yields(self, supplier: Supplier) -> Map<Grade, Yield> {
@@ -82,6 +116,18 @@ pub fn Accounts.yields(self, supplier: Supplier) -> Map<Grade, Yield> {
 }
 
 pub fn Accounts.learn_purchase(edit self, supplier: Supplier, load: Load, paid: Amount) {
+  claim if succeeds {
+    every name: Supplier, grade: Grade, tally: Tally {
+      @tally(name, grade, tally)
+        == (old self).tally(name, grade, tally)
+          + if name == supplier and grade == load.grade {
+            tallied_by_purchase(load, paid, tally)
+          } else {
+            0
+          }
+    }
+  }
+
   latest = Delivery { weight: load.weight, paid }
   if edit @all.get((supplier, load.grade)) is some(account) {
     account.bought = checked_total(account.bought, load.weight)
@@ -94,6 +140,10 @@ pub fn Accounts.learn_purchase(edit self, supplier: Supplier, load: Load, paid: 
 
 // Fails unless this much of what was bought from them is neither sorted nor short yet.
 pub fn Accounts.check_covers(self, supplier: Supplier, grade: Grade, weight: Weight) {
+  spec bought = @tally(supplier, grade, :bought)
+  spec used = @tally(supplier, grade, :sorted) + @tally(supplier, grade, :short)
+  claim succeeds == (bought > 0 and used + weight.units <= bought)
+
   account = @all.get((supplier, grade)) else fail NeverBought { supplier, grade }
   left = account.bought - account.sorted() - account.short
   if weight > left {
@@ -109,6 +159,17 @@ pub fn Accounts.learn_job(
   expense: Amount,
 ) {
   proved require products.sum(product => product.weight) <= input.weight
+  claim if succeeds {
+    every name: Supplier, grade: Grade, tally: Tally {
+      @tally(name, grade, tally)
+        == (old self).tally(name, grade, tally)
+          + if name == supplier and grade == input.grade {
+            tallied_by_job(input, products, expense, tally)
+          } else {
+            0
+          }
+    }
+  }
 
   @check_covers(supplier, input.grade, input.weight)
   edit account = @all[(supplier, input.grade)]
@@ -120,6 +181,14 @@ pub fn Accounts.learn_job(
 }
 
 pub fn Accounts.blame(edit self, supplier: Supplier, grade: Grade, missing: Weight) {
+  claim if succeeds {
+    every name: Supplier, other: Grade, tally: Tally {
+      @tally(name, other, tally)
+        == (old self).tally(name, other, tally)
+          + if name == supplier and other == grade and tally is :short { missing.units } else { 0 }
+    }
+  }
+
   @check_covers(supplier, grade, missing)
   @all[(supplier, grade)].short += missing
 }

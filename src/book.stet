@@ -2,12 +2,13 @@
 // a late entry or a correction reaches every sale that came after it.
 import json { Json }
 import time { Date }
-import ./accounts { MoreThanBought, NeverBought }
+import ./accounts { MoreThanBought, NeverBought, Tally }
 import ./amounts { Margin, Money, TooLarge, weight_text }
 import ./grade { Grade }
 import ./ledger { NoSuchPile, NotEnough, ProductsTooHeavy }
 import ./market { NeedsPrice, Total }
-import ./yard { Event, Yard, added_by, outlay, price_set_by }
+import ./supplier { Supplier }
+import ./yard { Event, Yard, added_by, outlay, price_set_by, tallied_by }
 
 pub data Entry {
   number: Int,
@@ -172,10 +173,21 @@ spec fn has_learned(yard: Yard, entries: [Entry]) -> Bool {
   }
 }
 
+// A supplier's purchases and jobs are the totals of the entries that name them.
+spec fn has_tallied(yard: Yard, entries: [Entry]) -> Bool {
+  every supplier: Supplier, grade: Grade, tally: Tally {
+    tally is :short
+      or yard.accounts.tally(supplier, grade, tally) == entries.sum(entry => {
+        if entry.is_void { 0 } else { tallied_by(entry.event, supplier, grade, tally) }
+      })
+  }
+}
+
 pub fn Book.replay(self) -> Yard {
   // The money that the ledger accounts for is what the entries say was paid.
   claim if succeeds { result.ledger.spent == paid_out(@entries) }
   claim if succeeds { has_learned(result, @entries) }
+  claim if succeeds { has_tallied(result, @entries) }
 
   // Each entry that stands is booked, and no more than those.
   claim if succeeds {
@@ -194,6 +206,7 @@ pub fn Book.replay(self) -> Yard {
   for at, entry in @entries {
     // The yard has learned just what the entries so far show.
     invariant has_learned(yard, @entries[..at])
+    invariant has_tallied(yard, @entries[..at])
     invariant Yard.apply.calls.size == @entries[..at].count(done => not done.is_void)
 
     if entry.is_void { continue }

@@ -1,7 +1,7 @@
 // The things that the owner enters, and what each does to the yard.
 must only panic explicitly
 
-import ./accounts { Accounts }
+import ./accounts { Accounts, Tally, tallied_by_job, tallied_by_purchase }
 import ./amounts { Amount, Margin, Money, Price, Weight }
 import ./grade { Grade }
 import ./ledger {
@@ -64,6 +64,23 @@ pub spec fn added_by(event: Event, grade: Grade, total: Total) -> Int {
   }
 }
 
+// This leaves out the weight short, which depends on the pile too.
+pub spec fn tallied_by(event: Event, supplier: Supplier, grade: Grade, tally: Tally) -> Int {
+  match event {
+    :buy(purchase) if purchase.supplier == supplier and purchase.load.grade == grade =>
+      tallied_by_purchase(purchase.load, purchase.paid, tally)
+    :sort(job) if job.supplier == supplier and job.input.grade == grade =>
+      tallied_by_job(job.input, job.products, job.expense, tally)
+    else => 0
+  }
+}
+
+spec fn blamed_by(event: Event, supplier: Supplier, grade: Grade, ledger: Ledger) -> Int {
+  :weigh(weighing) = event else return 0
+  if weighing.supplier != supplier or weighing.grade != grade { return 0 }
+  max(ledger.pile(grade).weight.units - weighing.found.units, 0)
+}
+
 // The price that the event gives this grade, in a rate's units.
 pub spec fn price_set_by(event: Event, grade: Grade) -> Int? {
   match event {
@@ -122,6 +139,20 @@ pub fn Yard.apply(edit self, entry: Int, event: Event) {
       @market.prices.get(grade)?.units
         == (price_set_by(event, grade) else (old @market).prices.get(grade)?.units)
     }
+  }
+
+  claim if succeeds {
+    every supplier: Supplier, grade: Grade, tally: Tally {
+      @accounts.tally(supplier, grade, tally)
+        == (old @accounts).tally(supplier, grade, tally)
+          + tallied_by(event, supplier, grade, tally)
+          + if tally is :short { blamed_by(event, supplier, grade, old @ledger) } else { 0 }
+    }
+  }
+
+  // Even a weighing that blames nothing needs a purchase.
+  claim if succeeds and event is :weigh(weighing) and weighing.supplier is some(supplier) {
+    @accounts.tally(supplier, weighing.grade, :bought) > 0
   }
 
   claim if succeeds {
