@@ -1,6 +1,8 @@
 // The things that the owner enters, and what each does to the yard.
 must only panic explicitly
 
+part proofs/yard
+
 import ./accounts { Accounts, Tally, tallied_by_job, tallied_by_purchase }
 import ./amounts { Amount, Margin, Money, Price, Weight }
 import ./grade { Grade }
