@@ -47,6 +47,7 @@ Build it with `stet build -o tmp/scrap`, and put that file on your PATH.
 | `price GRADE PRICE` | What one unit sells for. A new product needs a price before its first job. A guess is used as if it were true, so `--replace` a bad one |
 | `margin PERCENT` | The share of the selling price that you want to keep |
 | `piles`, `yields`, `offers` | What's in the yard, what each grade yields, and what to pay |
+| `suppliers` | What you've bought from each supplier, and what to pay them |
 | `sales`, `losses`, `log` | The history, from `--since DATE` if you like |
 
 Use one unit for all weights. An AMOUNT is a total, as in `450`, or a price per unit, as in `@0.45`. `sort`, `mix` and `sell` take `--expense TOTAL` for labor, freight or fees. To keep track of trash, price it at 0, list it as a product, and sell it for 0 with the dump's fee as the expense.
@@ -64,6 +65,46 @@ An offer leaves your margin after what you usually spend on sorting, mixing and 
 Scrap that's mixed twice counts as twice the weight, so the offer can be too high. If you blend a load and then bale it, enter one mix with both expenses.
 
 A product that you usually sort counts at what it yields in turn, unless it leads back to its source, as wire does if some cable turns up in it. Then it counts at its own price, or, if you've never sold it, at what its own jobs yield if you could pay less for that. This goes one stage into the circle and no further: in those jobs, a product that leads back counts at its own price, even an old guess. So does a grade that comes out of its own job. Keep those prices up to date.
+
+## Paying each supplier
+
+`buy`, `sort` and `weigh` take `--from NAME`: who sold you the load, whose scrap the job sorted, or who's to blame for the missing weight. In a new book, with a margin of 20% and copper at 3.00:
+
+    $ scrap buy cable 1000 @0.74 --from acme
+    #3 2027-01-08 bought 1,000 cable for 740.00, from acme
+      cable: weight 0 -> 1,000, cost 0.00 -> 740.00
+    $ scrap sort cable 1000 copper=450 --expense 100 --from acme
+    #4 2027-01-08 sorted 1,000 cable into 450 copper, with 100.00 of expense, from acme
+      cable: weight 1,000 -> 0, cost 740.00 -> 0.00
+      copper: weight 0 -> 450, cost 0.00 -> 840.00
+    $ scrap buy cable 1000 @0.74 --from ridge
+    #5 2027-01-08 bought 1,000 cable for 740.00, from ridge
+      cable: weight 0 -> 1,000, cost 0.00 -> 740.00
+    $ scrap weigh cable 900 --from ridge
+    #6 2027-01-08 weighed cable at 900, from ridge
+      cable: weight 1,000 -> 900, cost 740.00 -> 666.00
+      loss #6: 74.00
+    $ scrap sort cable 900 copper=225 --expense 90 --from ridge
+    #7 2027-01-08 sorted 900 cable into 225 copper, with 90.00 of expense, from ridge
+      cable: weight 900 -> 0, cost 666.00 -> 0.00
+      copper: weight 450 -> 675, cost 840.00 -> 1,596.00
+    $ scrap offers --from ridge
+    Per unit of weight from ridge, leaving a margin of 20%:
+    Grade   Pay up to  Brings  Expense  Basis
+    cable      0.4500  0.7500   0.1000  their jobs, 10.00% short
+    copper     2.4000  3.0000   0.0000  sold as is
+    $ scrap suppliers
+    Supplier  Grade  Bought  Sorted  Short    Paid  Last paid  Pay up to
+    acme      cable   1,000   1,000      0  740.00     0.7400     0.9800
+    ridge     cable   1,000     900    100  740.00     0.7400     0.4500
+
+`offers --from NAME` is their price list, and `yields --from NAME` shows only their jobs. Where they have jobs for a grade, its yield and sorting expense come from those alone, and all else is the whole yard's. Where they have none, they get the yard's offer. Either way, the price is then cut by the share of their weight that was short.
+
+A named job or weighing is refused unless you've bought that grade from them by then, and enough of it to cover their weight sorted plus their weight short. A correction has only the name that you give it, so `--replace` can add, change or drop one. A grade still has one pile at one average cost, and a named job still counts in the whole yard's yield.
+
+There are two limits:
+- Even one small job sets a supplier's yield.
+- A job of several suppliers' scrap is entered without a name, so it only teaches the yard's yield.
 
 ## What's proved
 
@@ -87,11 +128,19 @@ The proofs begin with the book's entries and end with the figures. Reading the c
 - A suggested price leaves the margin at that yield and those worths. Unless the grade is usually sorted, it also leaves the margin if it's sold as it is. That's per unit of weight, before a load's total is rounded to the cent. It counts the expenses of sorting, mixing and selling, within the limits under "What an offer counts".
 - It's the highest price that does, for the figures under Brings and Expense, and "don't buy" means that none does. That a grade gets an offer at all, and not a `?`, is only tested, as is which missing price a `?` names.
 
+**Suppliers**
+- A supplier's weight bought, money paid, yield and sorting expense for a grade are the totals of the entries that stand and name them. A named weighing adds just what's missing from the pile to their weight short, and no other entry adds any.
+- Their weight sorted plus their weight short never exceeds their weight bought, and a named job or weighing is refused unless that grade has been bought from them.
+- Paying their offer for all the weight bought leaves the margin on what isn't short, at their own yield, or at the yard's if they have no jobs. Unless the yard usually sorts the grade, it also does if that's sold as it is. The worths, expenses and limits are those of the yard's offers.
+- Their offer is the highest price for the figures under Brings and Expense, times (bought - short) / bought, rounded down. That those figures are no worse than they should be is only tested.
+- An entry that's accepted with a name does just the same to the piles, sales, losses, prices and the yard's yields and expenses as it does without one.
+- Last paid, and that each report's row takes the right supplier's totals and offer, are only tested.
+
 **Entries**
 - An entry goes after the others of its date, or just before the one that you name, or before that one's correction if it comes earlier. That a correction is saved with the right entry's number is only tested. Voiding an entry changes no other entry.
 - When a correction is accepted with no new date and no `--before`, the entries that stand have the dates, contents and order that they'd have if it had been entered right the first time. That the reports then agree is only tested.
 - Every entry that stands is booked. That they're booked in the book's order is only tested.
-- Moving scrap is refused if it isn't there or a job's products outweigh its input. An entry can also be refused for its date, its number, a missing price, a name that looks like another or a figure that's too large. That those are the only refusals, and that a refusal changes nothing, are only tested.
+- Moving scrap is refused if it isn't there or a job's products outweigh its input. An entry can also be refused for its date, its number, a missing price, a supplier whose purchases don't cover it, a name that looks like another or a figure that's too large. That those are the only refusals, and that a refusal changes nothing, are only tested.
 
 ## What's checked at run time
 
@@ -100,4 +149,4 @@ The proofs begin with the book's entries and end with the figures. Reading the c
 
 ## What's tested
 
-A plain model in src/model.tests is compared with the piles, sales, losses, offers and refusals, on drawn entries. Those have fractional weights, missing prices and grades that lead back to each other, and every way for three grades to yield each other is tried too. The model is also compared with what the commands print. Drawn loads are bought at the offer, baled, sorted and sold, with drawn guesses and stray pieces, and the money has to leave the margin. Saving is tested with simulated crashes, power cuts and runs at the same time, and the built tool is run on ten years of entries, with few stages of sorting and with many.
+A plain model in src/model.tests is compared with the piles, sales, losses, offers and refusals, on drawn entries, with and without suppliers. Those have fractional weights, missing prices and grades that lead back to each other, and every way for three grades to yield each other is tried too. The model is also compared with what the commands print. Drawn loads are bought at the offer, baled, sorted and sold, with drawn guesses and stray pieces, and the money has to leave the margin. So does the money for a supplier's drawn loads, which may be short, among others of any yield. Saving is tested with simulated crashes, power cuts and runs at the same time, and the built tool is run on ten years of entries, with few stages of sorting and with many, and with thousands of suppliers.
