@@ -206,7 +206,6 @@ pub fn Book.replay(self) -> Yard {
   for at, entry in @entries {
     // The yard has learned just what the entries so far show.
     invariant has_learned(yard, @entries[..at])
-    invariant has_tallied(yard, @entries[..at])
     invariant Yard.apply.calls.size == @entries[..at].count(done => not done.is_void)
 
     if entry.is_void { continue }

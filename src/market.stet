@@ -523,6 +523,8 @@ fn Market.outcome(
   var parts = List<Part>()
   spec entries = learned.products.entry_list()
   for product, weight in learned.products {
+    // The parts so far are the first products, at the yard's worths. The proof is slow without
+    // this.
     invariant @is_right(known, purpose)
     invariant graph.reachable.calls.size == known.reached.size - (old known).reached.size
     invariant parts.sum(part => part.weight) == entries[..parts.size].sum(entry => entry.value)
