@@ -100,7 +100,7 @@ A product that you usually sort counts at what it yields in turn, unless it lead
 
 `offers --from NAME` is their price list, and `yields --from NAME` shows only their jobs. Where they have jobs for a grade, its yield and sorting expense come from those alone, and all else is the whole yard's. Where they have none, they get the yard's offer. Either way, the price is then cut by the share of their weight that was short.
 
-A named job or weighing is refused unless you've bought that grade from them by then, and enough of it to cover their weight sorted plus their weight short. A correction has only the name that you give it, so `--replace` can add, change or drop one. A grade still has one pile at one average cost, and a named job still counts in the whole yard's yield.
+A named job or weighing is refused unless you've bought that grade from them by then, and enough of it to cover their weight sorted plus their weight short. A weighing that isn't short blames nothing. A correction has only the name that you give it, so `--replace` can add, change or drop one. A grade still has one pile at one average cost, and a named job still counts in the whole yard's yield.
 
 There are two limits:
 - Even one small job sets a supplier's yield.
