@@ -1,7 +1,7 @@
 # Notes
 
 ## Open questions for the owner
-None.
+- Should an offer allow for the freight on a load that you collect? The ticket doesn't mention offers, so they don't: "my usual expenses" in rule 8 are still those of rule 4. Pay up to is therefore the most that a load may cost delivered, and paying all of it plus a truck misses your margin. Last paid, beside it, now leaves the truck out. If offers should allow for it, is that at the supplier's own average freight or the grade's, and do delivered loads count in the average?
 
 ## Rules that must always hold
 1. Every cent I've spent is in a pile, in a sale's cost or in a recorded loss.
@@ -14,10 +14,13 @@ None.
 8. A supplier's offer leaves my margin on the weight that I pay for, at their own yield, after their short weight and my usual expenses.
 9. Naming a supplier changes no pile, profit or loss, and nothing in plain `offers` or `yields`.
 10. A supplier's weight sorted plus their weight short, in a grade, never exceeds the weight that I've bought from them by then.
+11. A purchase with an expense leaves the same piles, profits and losses as one for the two amounts together.
+12. Paid, in `suppliers`, is only the money that went to the supplier.
 
 ## Other rules
 - A grade has one pile, at one average cost. Its name ignores case and extra spaces, starts with a letter or a digit, and has no `=`. A new name is refused if it only differs from another by an unusual space or an invisible character.
 - Money and margins have two decimal places, weights three and prices four. An `@` price's total is rounded to the nearest cent, with a half going up, so a load at the offered price can miss the margin by half a cent.
+- A purchase's expense goes on its grade's pile with its amount, and counts as money spent, even for a free load. It's a total, never an `@` price. The entry's line gives it before any supplier, unless it's 0. It's left out of Last paid and of every offer.
 - Entries take effect by date, and within a day in the order they were entered. A date after today, in local time, is refused, unless a correction only repeats its entry's date.
 - `--before N` goes just before line N, or before N's correction if that comes earlier. A correction that was saved with no `corrects` field is only known by its own number.
 - `--replace N --before M` moves the correction to just before M, on M's day. `--before` never goes with `--date`, even N's own.
@@ -40,7 +43,7 @@ None.
 - A supplier's name follows the rules for a grade's. It's only compared with other suppliers' names, so it may be a grade's too.
 - A named job or weighing is refused unless I've bought that grade from them by then, even a weighing that isn't short. Unnamed entries don't count toward a supplier's weights. If the pile is also too small, or a price is missing, the refusal is the one that names the supplier.
 - A named weighing blames all the weight that's missing from the pile at that point, so a change to an earlier entry can change it. A heavy weighing takes back no blame, and doesn't add to the weight bought.
-- A correction has only the name that I give it, so one without `--from` drops the name.
+- A correction has only the name and the expense that I give it, so one without `--from` drops the name, and one without `--expense` drops the expense.
 - Where a supplier has jobs for a grade, its yield and sorting expense on their price list come from those jobs alone. All else is the whole yard's: what each product counts at, mixing, selling, and whether the lower offer as is can win. Where they have none, it starts from the yard's offer.
 - If any of their grade was short, that price is multiplied by (bought - short) / bought, and rounded down. Brings and Expense stay, and Basis adds the short share, rounded as a yield is. A `?` or "don't buy" row skips this.
 - In `suppliers`, Last paid is the price per unit of the purchase that takes effect last, to four places, with a half going up. It's `?` if it's too large to be a price. Pay up to is `?` until I set a margin.
