@@ -4,8 +4,8 @@ import ./yard { Purchase, Shipment }
 
 fn on(day: time.Day) -> Placement { :on(Date { year: 2027, month: 1, day }) }
 
-fn buy(weight: LoadWeight, paid: Amount) -> Event {
-  :buy(Purchase { load: Load { grade: "brass", weight }, paid })
+fn buy(weight: LoadWeight, paid: Amount, expense: Amount = 0) -> Event {
+  :buy(Purchase { load: Load { grade: "brass", weight }, paid, expense })
 }
 
 fn sell(weight: LoadWeight, received: Amount) -> Event {
@@ -35,6 +35,16 @@ test "a purchase can be corrected after its scrap was sold" {
   expect book.replay() fails Impossible { entry: Entry { number: 2, .. }, .. }
   expect book.add(buy(100, 10), :in_place_of(1)).date.day == 4
   expect book.profit() == 290
+}
+
+test "a purchase's expense is saved, and reaches the cost of a sale" {
+  var book = with_a_sale()
+  _ = book.add(buy(100, 100, expense: 60), on(5))
+  saved = json.encode(book)
+  expect json.decode_saved<Book>(saved).profit() == 170
+  expect json.decode_saved<Book>(saved.replace(`"expense":60`, `"expense":-60`)) fails json.Error {
+    ..,
+  }
 }
 
 test "only an entry that stands can be voided" {

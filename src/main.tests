@@ -746,6 +746,27 @@ test "a correction can add, change or drop a supplier's name" with scenarios {
   })
 }
 
+const saved_without_freight: [u8] = embed "fixtures/before_freight.json"
+
+// These are the figures that were printed by the build that saved the book.
+test "a book that was saved before purchases had expenses keeps its figures" with scenarios {
+  scenarios.run(main, autostart: false, files: [("scrap.json", saved_without_freight)], () => {
+    if each(false, true) { _ = scrap("margin 20") }  // This saves the book again.
+    expect rows_of("piles") == [
+      "cable 400 224.00",
+      "copper 50 72.00",
+      "",
+      "In piles 296.00",
+      "In sales' cost 298.00",
+      "In losses 56.00",
+      "Spent 650.00",
+    ]
+    expect rows_of("sales")[0] == "#6 2020-03-03 copper 200 600.00 298.00 302.00"
+    expect rows_of("losses")[0] == "#4 2020-03-03 cable 100 56.00 weighed short"
+    expect rows_of("suppliers") == ["ridge cable 1000 500 100 560.00 0.5600 0.9135"]
+  })
+}
+
 type Action = buy | sort | mix | sell | weigh | price | margin
 type Metal = brass | tin
 type Figure = Int where 1 <= it <= 30

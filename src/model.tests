@@ -218,7 +218,8 @@ pub fn Model.after(take self, event: Event) -> Model? {
   @events.push(event)
   entry = @events.size
   match event {
-    :buy(purchase) => @add(purchase.load.grade, purchase.load.weight.units, purchase.paid.units)
+    :buy(Purchase { load, paid, expense, .. }) =>
+      @add(load.grade, load.weight.units, paid.units + expense.units)
     :sort(job) => return @after_job(entry, job)
     :mix(job) => {
       var cost = job.expense.units

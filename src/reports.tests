@@ -18,6 +18,7 @@ data Step {
   weight: Extreme,
   part: Extreme,
   money: Extreme?,
+  freight: Extreme? = none,
   is_named: Bool = false,
 }
 
@@ -30,7 +31,8 @@ fn Step.event(self) -> Event {
   money: Amount = Money.units(@money?.units else 0)
   supplier: Supplier? = if @is_named { Supplier("ridge") } else { none }
   match @action {
-    :buy => :buy(Purchase { load, paid: money, supplier })
+    :buy =>
+      :buy(Purchase { load, paid: money, expense: Money.units(@freight?.units else 0), supplier })
     :sort => :sort(SortingJob { input: load, products: [part, part], expense: money, supplier })
     :mix => :mix(MixingJob { inputs: [load, part], into: part.grade, expense: money })
     :sell => :sell(Shipment { load, received: Money.units(@part.units), expense: money })

@@ -4,7 +4,7 @@ must only panic explicitly
 part proofs/yard
 
 import ./accounts { Accounts, Tally, tallied_by_job, tallied_by_purchase }
-import ./amounts { Amount, Margin, Money, Price, Weight }
+import ./amounts { Amount, Margin, Money, Price, Weight, checked_total }
 import ./grade { Grade }
 import ./ledger {
   Ledger, Load, Product, check_holds, is_mix, is_purchase, is_sale, is_sorting, is_weighing,
@@ -21,7 +21,12 @@ pub type Event =
   | price(Quote)
   | margin(Margin)
 
-pub data Purchase { load: Load, paid: Amount, supplier: Supplier? = none }
+pub data Purchase {
+  load: Load,
+  paid: Amount,
+  expense: Amount = 0,  // What it cost to get the load to the yard. The supplier gets none of it.
+  supplier: Supplier? = none,
+}
 
 pub data SortingJob {
   input: Load,
@@ -49,7 +54,7 @@ pub fn Event.supplier(self) -> Supplier? {
 // The money that leaves the owner's pocket.
 pub spec fn outlay(event: Event) -> Money {
   match event {
-    :buy(purchase) => purchase.paid
+    :buy(purchase) => purchase.paid + purchase.expense
     :sort(job) => job.expense
     :mix(job) => job.expense
     :sell(shipment) => shipment.expense
@@ -113,7 +118,8 @@ pub fn Yard.suppliers(self) -> Set<Supplier> { Set.of(@accounts.all.map((key, _)
 // The event did just what it should to the piles, the sales and the losses.
 spec fn is_booked(before: Yard, after: Ledger, entry: Int, event: Event) -> Bool {
   match event {
-    :buy(purchase) => is_purchase(before.ledger, after, purchase.load, purchase.paid)
+    :buy(purchase) =>
+      is_purchase(before.ledger, after, purchase.load, purchase.paid + purchase.expense)
     :sort(job) => any products: List<Product> {
       before.market.are_valued(job.input.grade, job.products, products)
         and is_sorting(before.ledger, after, entry, job.input, products, job.expense)
@@ -163,7 +169,7 @@ pub fn Yard.apply(edit self, entry: Int, event: Event) {
 
   match event {
     :buy(purchase) => {
-      @ledger.buy(purchase.load, purchase.paid)
+      @ledger.buy(purchase.load, checked_total(purchase.paid, purchase.expense))
       if purchase.supplier is some(supplier) {
         @accounts.learn_purchase(supplier, purchase.load, purchase.paid)
       }
