@@ -21,7 +21,7 @@ pub data Options {
 } where date is none or before is none, "give --date or --before, but not both"
 
 pub type Command =
-  | buy(grade: Grade, weight: LoadWeight, amount: Payment, Source)  // enter a purchase
+  | buy(grade: Grade, weight: LoadWeight, amount: Payment, Expense, Source)  // enter a purchase
   // enter a sorting or stripping job, with each product as GRADE=WEIGHT
   | sort(grade: Grade, weight: LoadWeight, products: List<Portion>, Expense, Source)
   // enter a mixing job, with each input as GRADE=WEIGHT
@@ -120,8 +120,12 @@ pub type Request = record(Event) | void(Int) | show(Report)
 
 pub fn Command.request(self) -> Request {
   event: Event = match self {
-    :buy(grade, weight, payment, Source { supplier }) =>
-      :buy(Purchase { load: Load { grade, weight }, paid: payment.amount(weight), supplier })
+    :buy(grade, weight, payment, Expense { expense }, Source { supplier }) => :buy(Purchase {
+      load: Load { grade, weight },
+      paid: payment.amount(weight),
+      expense,
+      supplier,
+    })
     :sort(grade, weight, products, Expense { expense }, Source { supplier }) => :sort(SortingJob {
       input: Load { grade, weight },
       products: products.map(product => product.load),

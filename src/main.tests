@@ -746,6 +746,85 @@ test "a correction can add, change or drop a supplier's name" with scenarios {
   })
 }
 
+fn with_collected_loads(scene: fn()) {
+  scenarios.run(main, autostart: false, () => {
+    expect scrap("buy cable 1000 500 --expense 60 --date 2020-03-03") == """
+      #1 2020-03-03 bought 1,000 cable for 500.00, with 60.00 of expense
+        cable: weight 0 -> 1,000, cost 0.00 -> 560.00
+      """
+    expect scrap("buy cable 500 @0.75 --expense 40.50 --from ridge --date 2020-03-03") == """
+      #2 2020-03-03 bought 500 cable for 375.00, with 40.50 of expense, from ridge
+        cable: weight 1,000 -> 1,500, cost 560.00 -> 975.50
+      """
+    expect scrap("buy steel 2000 0 --expense 80 --from ridge --date 2020-03-03") == """
+      #3 2020-03-03 bought 2,000 steel for 0.00, with 80.00 of expense, from ridge
+        steel: weight 0 -> 2,000, cost 0.00 -> 80.00
+      """
+    expect scrap("sell cable 600 540 --expense 10 --date 2020-03-03") == """
+      #4 2020-03-03 sold 600 cable for 540.00, with 10.00 of expense
+        cable: weight 1,500 -> 900, cost 975.50 -> 585.30
+        sale #4: cost 400.20, profit 139.80
+      """
+    scene()
+  })
+}
+
+test "a truck's late bill reaches the piles and profits, but isn't the supplier's" with scenarios {
+  with_collected_loads(() => {
+    expect scrap("buy cable 1000 500 --expense 90 --replace 1") == """
+      #1 2020-03-03 (void) bought 1,000 cable for 500.00, with 60.00 of expense
+      #5 2020-03-03 bought 1,000 cable for 500.00, with 90.00 of expense
+        cable: weight 900 -> 900, cost 585.30 -> 603.30
+        sale #4: cost 412.20, profit 127.80 (was 139.80)
+      """
+    expect scrap("suppliers") == """
+      Supplier  Grade  Bought  Sorted  Short    Paid  Last paid  Pay up to
+      ridge     cable     500       0      0  375.00     0.7500          ?
+      ridge     steel   2,000       0      0    0.00     0.0000          ?
+      """
+    expect scrap("piles") == """
+      Pile   Weight    Cost
+      cable     900  603.30
+      steel   2,000   80.00
+
+      In piles          683.30
+      In sales' cost    412.20
+      In losses           0.00
+      Spent           1,095.50
+      """
+  })
+}
+
+test "a correction can drop a purchase's expense, or add one" with scenarios {
+  with_collected_loads(() => {
+    expect scrap("buy cable 1000 500 --replace 1{each("", " --expense 0")}") == """
+      #1 2020-03-03 (void) bought 1,000 cable for 500.00, with 60.00 of expense
+      #5 2020-03-03 bought 1,000 cable for 500.00
+        cable: weight 900 -> 900, cost 585.30 -> 549.30
+        sale #4: cost 376.20, profit 163.80 (was 139.80)
+      """
+    expect scrap("buy cable 1000 500 --expense 60 --replace 5").ends_with("139.80 (was 163.80)")
+    expect scrap("log") == """
+      #6 2020-03-03 bought 1,000 cable for 500.00, with 60.00 of expense
+      #5 2020-03-03 (void) bought 1,000 cable for 500.00
+      #1 2020-03-03 (void) bought 1,000 cable for 500.00, with 60.00 of expense
+      #2 2020-03-03 bought 500 cable for 375.00, with 40.50 of expense, from ridge
+      #3 2020-03-03 bought 2,000 steel for 0.00, with 80.00 of expense, from ridge
+      #4 2020-03-03 sold 600 cable for 540.00, with 10.00 of expense
+      """
+  })
+}
+
+test "a purchase's expense is a total in cents, and is in the help" with scenarios {
+  with_cable(() => {
+    expect scrap("buy --help").contains("--expense TOTAL")
+    before = saved_book()
+    outcome = run_command("buy cable 100 50 --expense {each("@0.05", "0.005")} --date 2020-03-03")
+    expect outcome.exit_code == 2 and outcome.stdout == "" and outcome.stderr.contains("decimal")
+    expect saved_book() == before
+  })
+}
+
 const saved_without_freight: [u8] = embed "fixtures/before_freight.json"
 
 // These are the figures that were printed by the build that saved the book.
@@ -1120,6 +1199,7 @@ test "a refused entry changes nothing" with scenarios {
     expect_refused("buy tin 1 1 --date 2999-01-01", "2999-01-01 is in the future")
     expect_refused("buy tin 1e15 @1e14", "the amount is too large to keep")
     expect_refused("buy tin 1 92233720368547758", "a total or a price would be too large to keep")
+    expect_refused("buy tin 1 5e16 --expense 5e16", "a total or a price would be too large to keep")
   })
 }
 
@@ -1258,6 +1338,8 @@ test "a wrong command line exits with 2" with scenarios {
       "price tin -1",
       "sell cable 1 1 --expense -1",
       "sell cable 1 1 --expense 1 --expense 2",
+      "buy tin 1 1 --expense -1",
+      "buy tin 1 1 --expense 1 --expense 2",
       "buy tin 1 1 --from ''",
       "buy tin 1 1 --from a=b",
       "buy tin 1 1 --from a --from b",

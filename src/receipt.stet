@@ -15,6 +15,7 @@ fn expense_text(expense: Amount) -> Text {
 fn event_text(event: Event) -> Text {
   match event {
     :buy(purchase) => "bought {load_text(purchase.load)} for {money_text(purchase.paid)}"
+      + expense_text(purchase.expense)
     :sort(job) => {
       products: Text = if job.products.is_empty() { "waste" } else { loads_text(job.products) }
       "sorted {load_text(job.input)} into {products}{expense_text(job.expense)}"
