@@ -852,12 +852,20 @@ type Figure = Int where 1 <= it <= 30
 type Day = Int where 2 <= it <= 3
 
 // What the owner types in for one entry.
-data Slip { action: Action, metal: Metal, weight: Figure, money: Figure, is_named: Bool }
+data Slip {
+  action: Action,
+  metal: Metal,
+  weight: Figure,
+  money: Figure,
+  freight: Figure?,
+  is_named: Bool,
+}
 
 fn Slip.command(self) -> Text {
   other = if @metal is :brass { "tin" } else { "brass" }
   command: Text = match @action {
     :buy | :sell => "{@action.name} {@metal.name} {@weight} {@money}"
+      + (@freight.map(freight => " --expense {freight}") else "")
     :sort => "sort {@metal.name} {@weight + 2} {other}={@weight} {@metal.name}=1 --expense {@money}"
     :mix => "mix {other} {@metal.name}={@weight} --expense {@money}"
     :weigh => "weigh {@metal.name} {@weight}"
@@ -999,7 +1007,7 @@ fn portions(loads: [Load]) -> Text { loads.map(load => "{load.grade}={load.weigh
 
 fn command_for(event: Event) -> Text {
   match event {
-    :buy(buy) => "buy {buy.load.grade} {buy.load.weight} {buy.paid}"
+    :buy(buy) => "buy {buy.load.grade} {buy.load.weight} {buy.paid} --expense {buy.expense}"
     :sort(job) =>
       "sort {job.input.grade} {job.input.weight} {portions(job.products)} --expense {job.expense}"
     :mix(job) => "mix {job.into} {portions(job.inputs)} --expense {job.expense}"
@@ -1182,6 +1190,37 @@ test "naming a supplier changes no pile, profit or loss, and nothing in plain of
 
     for report in ["piles", "sales", "losses", "yields", "offers"] {
       expect scrap("{report} --book named") == scrap(report)
+    }
+  })
+}
+
+test "a purchase with an expense leaves the same figures as one for both amounts together" (
+  steps: [NamedStep; 12],
+) with scenarios {
+  scenarios.run(main, autostart: false, () => {
+    var model = Model {}
+    for (step, seller) in named_opening(none) + steps {
+      event = model.event(step, seller)
+      model = model.after(event) else continue
+      together: Text = match event {
+        :buy(buy) => "buy {buy.load.grade} {buy.load.weight} {buy.paid + buy.expense}"
+        else => command_for(event)
+      }
+
+      _ = enter("{together}{name_option(event)} --book together")
+      _ = enter(command_for(event) + name_option(event))
+    }
+
+    for report in [
+      "piles",
+      "sales",
+      "losses",
+      "yields",
+      "offers",
+      "offers --from acme",
+      "offers --from ridge",
+    ] {
+      expect scrap("{report} --book together") == scrap(report)
     }
   })
 }

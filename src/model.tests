@@ -262,7 +262,7 @@ type Mass = (Units, Thousandths)
 pub type Helping = some_of(Mass) | half | all | too_much
 
 pub type Step =
-  | buy(Kind, Mass, Cents)
+  | buy(Kind, Mass, paid: Cents, expense: Cents?)
   | sort(Kind, List<(Kind, Mass)>, waste: Mass?, Cents)
   | sort_into(Kind, Helping, Kind, Helping, Cents)
   | mix((Kind, Helping), List<(Kind, Helping)>, into: Kind, Cents)
@@ -298,8 +298,12 @@ fn Model.helping(self, kind: Kind, helping: Helping) -> Load {
 pub fn Model.event(self, step: Step, seller: Seller? = none) -> Event {
   supplier = seller?.supplier()
   match step {
-    :buy(kind, mass, paid) =>
-      :buy(Purchase { load: kind.load(thousandths(mass) * 9), paid: Money.units(paid), supplier })
+    :buy(kind, mass, paid, expense) => :buy(Purchase {
+      load: kind.load(thousandths(mass) * 9),
+      paid: Money.units(paid),
+      expense: Money.units(expense else 0),
+      supplier,
+    })
     :sort(source, listed, waste, expense) => {
       products = listed.first_items(4).map(((kind, mass)) => kind.load(thousandths(mass)))
       weight = products.sum(product => product.weight.units) + (waste.map(thousandths) else 0)
@@ -341,7 +345,7 @@ pub fn opening(unknown: Kind?) -> List<Step> {
   var steps: List<Step> = [:margin(1250)]
   for kind in Kind.all {
     if kind == unknown { continue }
-    steps += [:buy(kind, (12, 337), 4999), :price(kind, 70 * ((Int(kind) + 1) % 4), 0)]
+    steps += [:buy(kind, (12, 337), 4999, none), :price(kind, 70 * ((Int(kind) + 1) % 4), 0)]
   }
 
   steps
@@ -356,8 +360,8 @@ pub fn unnamed(steps: [Step]) -> List<NamedStep> { steps.map(step => (step, none
 pub fn named_opening(unknown: Kind?) -> List<NamedStep> {
   var steps = unnamed(opening(unknown))
   for kind in Kind.all.filter(kind => kind != unknown) {
-    steps.push((:buy(kind, (12, 999), 3001), :acme))
-    if kind is :cable { steps.push((:buy(kind, (9, 1), 777), :ridge)) }
+    steps.push((:buy(kind, (12, 999), 3001, none), :acme))
+    if kind is :cable { steps.push((:buy(kind, (9, 1), 777, 250), :ridge)) }
   }
 
   steps

@@ -47,3 +47,10 @@ for command in "buy cable0 100 50" "sort cable0 10 wire0=5" "weigh cable0 100000
   "$PROGRAM" $command --from ridge > out
 done
 grep -q '^cable0 .*their jobs$' out
+
+# The truck's bill for that first load comes ten years late.
+"$PROGRAM" buy cable0 10 5.5 --expense 60 --from ridge --replace 168047 > out
+"$PROGRAM" piles > out
+grep -q '^Spent  *688,911.50$' out
+"$PROGRAM" suppliers > out
+grep -q '^ridge  *cable0 .* 55.50  *0.5000 ' out
