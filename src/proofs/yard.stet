@@ -24,3 +24,19 @@ pub fn apply_with_and_without_name(edit named: Yard, edit plain: Yard, entry: In
   named.apply(entry, event)
   plain.apply(entry, event.unnamed())
 }
+
+// A purchase with an expense leaves the same figures as one for the two amounts together. This is
+// only here to be proved.
+pub fn buy_with_and_without_expense(
+  edit itemized: Yard,
+  edit lumped: Yard,
+  entry: Int,
+  purchase: Purchase,
+) {
+  proved require has_same_figures(itemized, lumped)
+  claim if succeeds { has_same_figures(itemized, lumped) }
+
+  total = checked_total(purchase.paid, purchase.expense)
+  itemized.apply(entry, :buy(purchase))
+  lumped.apply(entry, :buy(Purchase { ..purchase, paid: total, expense: 0 }))
+}
