@@ -50,13 +50,25 @@ Build it with `stet build -o tmp/scrap`, and put that file on your PATH.
 | `suppliers` | What you've bought from each supplier, and what to pay them |
 | `sales`, `losses`, `log` | The history, from `--since DATE` if you like |
 
-Use one unit for all weights. An AMOUNT is a total, as in `450`, or a price per unit, as in `@0.45`. `sort`, `mix` and `sell` take `--expense TOTAL` for labor, freight or fees. To keep track of trash, price it at 0, list it as a product, and sell it for 0 with the dump's fee as the expense.
+Use one unit for all weights. An AMOUNT is a total, as in `450`, or a price per unit, as in `@0.45`. `buy`, `sort`, `mix` and `sell` take `--expense TOTAL` for labor, freight or fees. To keep track of trash, price it at 0, list it as a product, and sell it for 0 with the dump's fee as the expense.
 
 Enter a free sample or a throwaway as a weighing. A sale for nothing, or a job of only waste, counts however small it is. It can make its grade worthless, and the next job that yields only that grade is then all a loss. If that was job 5, a `price` entry with `--before 5` puts the wrong loss right. After a job of only waste a price isn't enough, since the grade counts at what it yields, so `--replace` that job with a weighing.
 
 An entry is for today, unless you give `--date 2027-01-04`. To correct entry 4, enter it again with `--replace 4`. With no date, or with entry 4's own, the new entry takes its place. With a different date, it goes after the others of that day. `--before 4` slips in one that you forgot, even if entry 4 has since been corrected, and `void 4` cancels entry 4. Later costs and profits are worked out again, and a change that would make a later entry impossible is refused.
 
 The entries are kept in scrap.json in the current folder, or in `--book FILE`. The exit code is 1 for a refusal, 2 for a wrong command line or a book that can't be read or saved, and 3 if the command was carried out but its output was lost.
+
+## A load that you collect
+
+Enter what the supplier gets as the AMOUNT, and the truck, or any other cost of getting the load to the yard, as its expense. In a new book:
+
+    $ scrap buy cable 1000 500 --expense 60 --from ridge
+    #1 2027-01-08 bought 1,000 cable for 500.00, with 60.00 of expense, from ridge
+      cable: weight 0 -> 1,000, cost 0.00 -> 560.00
+
+Both go on the pile, but Paid and Last paid in `suppliers` leave the expense out. If the truck's bill comes later, enter the purchase again with `--replace`. A correction has only the expense and the name that you give it, so repeat the `--from` too.
+
+Offers don't allow for this expense. Pay up to is the most that a load may cost once it's in the yard, so take the freight per unit off it for a load that you collect.
 
 ## What an offer counts
 
@@ -113,7 +125,7 @@ The proofs begin with the book's entries and end with the figures. Reading the c
 **Costs**
 - Every cent that the entries say was paid is in a pile, in a sale's cost or in a recorded loss.
 - An empty pile carries no cost. No pile has a negative weight or cost, no sale or loss has a negative cost, and no total of money or weight in the books can overflow.
-- A purchase puts its weight and cost on its grade's pile.
+- A purchase puts its weight, its amount and its expense on its grade's pile. That leaves the same piles, sales and losses as a purchase for the two amounts together.
 - A sale's cost is its share of its pile's cost by weight, to the nearest cent, plus its own expense. Each sale that stands is recorded once.
 - A short weighing moves the missing weight's share, to the nearest cent, into one loss. A heavy one changes no cost.
 - A mix takes each input's share from its own pile, to half a cent for each time that it's listed. All of that goes on the mixed pile, with the expense.
@@ -125,11 +137,11 @@ The proofs begin with the book's entries and end with the figures. Reading the c
 - Each input of a mix takes its share of the expense by weight, rounded up to the cent, and no cent is left out.
 - A product's worth follows it through every stage that it usually goes on to, and stops at its own price if it leads back to its source, even if that price is an old guess. Each stage is rounded in your favor. A job's cost is divided by these worths, which leave out mixing. That a saved book keeps the figures that it had is only tested.
 - In an offer, a worth also has each grade's mixing expense per unit. A product that leads back, has never been sold and isn't the source itself counts at the lower of its own price and one stage of its own jobs, at your margin.
-- A suggested price leaves the margin at that yield and those worths. Unless the grade is usually sorted, it also leaves the margin if it's sold as it is. That's per unit of weight, before a load's total is rounded to the cent. It counts the expenses of sorting, mixing and selling, within the limits under "What an offer counts".
+- A suggested price leaves the margin at that yield and those worths. Unless the grade is usually sorted, it also leaves the margin if it's sold as it is. That's per unit of weight, before a load's total is rounded to the cent. It counts the expenses of sorting, mixing and selling, within the limits under "What an offer counts", and not a purchase's.
 - It's the highest price that does, for the figures under Brings and Expense, and "don't buy" means that none does. That a grade gets an offer at all, and not a `?`, is only tested, as is which missing price a `?` names.
 
 **Suppliers**
-- A supplier's weight bought, money paid, yield and sorting expense for a grade are the totals of the entries that stand and name them. A named weighing adds just what's missing from the pile to their weight short, and no other entry adds any.
+- A supplier's weight bought, money paid, yield and sorting expense for a grade are the totals of the entries that stand and name them. The money paid leaves out the purchases' expenses. A named weighing adds just what's missing from the pile to their weight short, and no other entry adds any.
 - Their weight sorted plus their weight short never exceeds their weight bought, and a named job or weighing is refused unless that grade has been bought from them.
 - Paying their offer for all the weight bought leaves the margin on what isn't short, at their own yield, or at the yard's if they have no jobs. Unless the yard usually sorts the grade, it also does if that's sold as it is. The worths, expenses and limits are those of the yard's offers.
 - Their offer is the highest price for the figures under Brings and Expense, times (bought - short) / bought, rounded down. That those figures are no worse than they should be is only tested.
@@ -149,4 +161,4 @@ The proofs begin with the book's entries and end with the figures. Reading the c
 
 ## What's tested
 
-A plain model in src/model.tests is compared with the piles, sales, losses, offers and refusals, on drawn entries, with and without suppliers. Those have fractional weights, missing prices and grades that lead back to each other, and every way for three grades to yield each other is tried too. The model is also compared with what the commands print. Drawn loads are bought at the offer, baled, sorted and sold, with drawn guesses and stray pieces, and the money has to leave the margin. So does the money for a supplier's drawn loads, which may be short, among others of any yield. Saving is tested with simulated crashes, power cuts and runs at the same time, and the built tool is run on ten years of entries, with few stages of sorting and with many, and with thousands of suppliers.
+A plain model in src/model.tests is compared with the piles, sales, losses, offers and refusals, on drawn entries, with and without suppliers and freight. Those have fractional weights, missing prices and grades that lead back to each other, and every way for three grades to yield each other is tried too. The model is also compared with what the commands print. Drawn loads are bought at the offer, baled, sorted and sold, with drawn guesses and stray pieces, and the money has to leave the margin. So does the money for a supplier's drawn loads, which may be short, among others of any yield. Saving is tested with simulated crashes, power cuts and runs at the same time, and the built tool is run on ten years of entries, with few stages of sorting and with many, and with thousands of suppliers.
