@@ -74,7 +74,11 @@ Offers don't allow for this expense. Pay up to is the most that a load may cost 
 
 An offer leaves your margin after what you usually spend on sorting, mixing and selling. Enter baling as a mix, as in `mix copper copper=300 --expense 150`. A mix's inputs share its expense by weight, which lowers their offers and those of the grades that yield them. It doesn't change how a sorting job's cost is divided.
 
-Scrap that's mixed twice counts as twice the weight, so the offer can be too high. If you blend a load and then bale it, enter one mix with both expenses.
+An offer can be too high in these cases:
+- It leaves out a purchase's expense, such as the freight on a load that you collect.
+- It leaves out weight that goes missing. Only a supplier's own offer allows for what they were short.
+- It doesn't follow a grade into a mix with another name. If you mix copper into `bales`, copper still counts at its own price, whatever the bales bring or cost to sort or sell.
+- Scrap that's mixed twice counts as twice the weight. If you blend a load and then bale it, enter one mix with both expenses.
 
 A product that you usually sort counts at what it yields in turn, unless it leads back to its source, as wire does if some cable turns up in it. Then it counts at its own price, or, if you've never sold it, at what its own jobs yield if you could pay less for that. This goes one stage into the circle and no further: in those jobs, a product that leads back counts at its own price, even an old guess. So does a grade that comes out of its own job. Keep those prices up to date.
 
@@ -120,12 +124,12 @@ There are two limits:
 
 ## What's proved
 
-The proofs begin with the book's entries and end with the figures. Reading the command line and printing the reports are only tested.
+The proofs begin with the book's entries and end with the figures. Reading the command line, turning an `@` price into a total, saving and opening the book, and printing the reports are only tested. So is that a missing price gives a refusal or a `?`, and never counts as 0.
 
 **Costs**
 - Every cent that the entries say was paid is in a pile, in a sale's cost or in a recorded loss.
 - An empty pile carries no cost. No pile has a negative weight or cost, no sale or loss has a negative cost, and no total of money or weight in the books can overflow.
-- A purchase puts its weight, its amount and its expense on its grade's pile. That leaves the same piles, sales and losses as a purchase for the two amounts together.
+- A purchase puts its weight, its amount and its expense on its grade's pile. That leaves the same piles, sales and losses as a purchase for the two amounts together. That the later profits then agree too is only tested.
 - A sale's cost is its share of its pile's cost by weight, to the nearest cent, plus its own expense. Each sale that stands is recorded once.
 - A short weighing moves the missing weight's share, to the nearest cent, into one loss. A heavy one changes no cost.
 - A mix takes each input's share from its own pile, to half a cent for each time that it's listed. All of that goes on the mixed pile, with the expense.
@@ -134,16 +138,16 @@ The proofs begin with the book's entries and end with the figures. Reading the c
 
 **Yields and offers**
 - A grade's yield and expenses are the totals of its jobs, mixes and sales that stand. Its price comes from its latest sale or `price` entry, and the margin is the latest one.
-- Each input of a mix takes its share of the expense by weight, rounded up to the cent, and no cent is left out.
-- A product's worth follows it through every stage that it usually goes on to, and stops at its own price if it leads back to its source, even if that price is an old guess. Each stage is rounded in your favor. A job's cost is divided by these worths, which leave out mixing. That a saved book keeps the figures that it had is only tested.
-- In an offer, a worth also has each grade's mixing expense per unit. A product that leads back, has never been sold and isn't the source itself counts at the lower of its own price and one stage of its own jobs, at your margin.
-- A suggested price leaves the margin at that yield and those worths. Unless the grade is usually sorted, it also leaves the margin if it's sold as it is. That's per unit of weight, before a load's total is rounded to the cent. It counts the expenses of sorting, mixing and selling, within the limits under "What an offer counts", and not a purchase's.
-- It's the highest price that does, for the figures under Brings and Expense, and "don't buy" means that none does. That a grade gets an offer at all, and not a `?`, is only tested, as is which missing price a `?` names.
+- For offers, each input of a mix takes its share of the expense by weight, rounded up to the cent, and no cent is left out.
+- A product's worth is what it brings after every stage of sorting that it usually goes on to, less the expenses of sorting and selling. If it leads back to its source, it counts at its own price, even an old guess. Each stage is rounded in your favor. A job's cost is divided by these worths.
+- In an offer, a worth also allows for each grade's mixing expense per unit. A product that leads back, has never been sold and isn't the source itself counts at the lower of its own price and one stage of its own jobs, at your margin.
+- A suggested price leaves the margin at that yield and those worths. Unless the grade is usually sorted, it also leaves the margin if it's sold as it is. That's per unit of weight, before a load's total is rounded to the cent. It counts the expenses of sorting, mixing and selling, but a real load can still miss the margin in the cases under "What an offer counts".
+- It's the highest price that leaves the margin, for the figures under Brings and Expense, and "don't buy" means that even a free load wouldn't. That a grade gets an offer at all, and not a `?`, is only tested, as is which missing price a `?` names.
 
 **Suppliers**
 - A supplier's weight bought, money paid, yield and sorting expense for a grade are the totals of the entries that stand and name them. The money paid leaves out the purchases' expenses. A named weighing adds just what's missing from the pile to their weight short, and no other entry adds any.
 - Their weight sorted plus their weight short never exceeds their weight bought, and a named job or weighing is refused unless that grade has been bought from them.
-- Paying their offer for all the weight bought leaves the margin on what isn't short, at their own yield, or at the yard's if they have no jobs. Unless the yard usually sorts the grade, it also does if that's sold as it is. The worths, expenses and limits are those of the yard's offers.
+- Paying their offer for all the weight bought leaves the margin on what isn't short, at their own yield, or at the yard's if they have no jobs. Unless the yard usually sorts the grade, it also leaves the margin if the grade is sold as it is. The worths, expenses and limits are those of the yard's offers.
 - Their offer is the highest price for the figures under Brings and Expense, times (bought - short) / bought, rounded down. That those figures are no worse than they should be is only tested.
 - An entry that's accepted with a name does just the same to the piles, sales, losses, prices and the yard's yields and expenses as it does without one.
 - Last paid, and that each report's row takes the right supplier's totals and offer, are only tested.
@@ -151,7 +155,7 @@ The proofs begin with the book's entries and end with the figures. Reading the c
 **Entries**
 - An entry goes after the others of its date, or just before the one that you name, or before that one's correction if it comes earlier. That a correction is saved with the right entry's number is only tested. Voiding an entry changes no other entry.
 - When a correction is accepted with no new date and no `--before`, the entries that stand have the dates, contents and order that they'd have if it had been entered right the first time. That the reports then agree is only tested.
-- Every entry that stands is booked. That they're booked in the book's order is only tested.
+- Every entry that stands is booked. That they're booked in the book's order is only tested, as is that an older book keeps the figures that it had.
 - Moving scrap is refused if it isn't there or a job's products outweigh its input. An entry can also be refused for its date, its number, a missing price, a supplier whose purchases don't cover it, a name that looks like another or a figure that's too large. That those are the only refusals, and that a refusal changes nothing, are only tested.
 
 ## What's checked at run time
