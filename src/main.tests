@@ -825,6 +825,57 @@ test "a purchase's expense is a total in cents, and is in the help" with scenari
   })
 }
 
+test "an offer leaves the margin after the truck" with scenarios {
+  commands = [
+    "price copper 3",
+    "price steel 0.1",
+    "buy cable 1000 @0.74 --expense 60",
+    "sort cable 1000 copper=350 --expense 100",
+    "buy copper 200 400 --expense 10",
+    "buy copper 100 200",
+    "buy copper 100 200 --expense 90",
+    "buy steel 2000 0 --expense 200",
+    "buy motors 100 20 --expense 10",
+  ]
+  with_entries(commands, () => {
+    _ = scrap("void 8")
+    expect offer_table() == """
+      Grade   Pay up to  Brings  Expense  Basis
+      cable      0.6800  1.0500   0.1000  sorted, 0.0600 freight
+      copper     2.3666  3.0000   0.0000  sold as is, 0.0334 freight
+      motors          ?                   needs a price for motors
+      steel   don't buy  0.1000   0.0000  sold as is, 0.1000 freight
+      """
+  })
+}
+
+test "a supplier's offer leaves the margin after their own truck, or the grade's" with scenarios {
+  commands = [
+    "price copper 3",
+    "buy cable 1000 740 --from near",
+    "sort cable 1000 copper=350 --expense 100 --from near",
+    "buy cable 1000 700 --expense 200 --from far",
+    "weigh cable 900 --from far",
+    "sort cable 900 copper=315 --expense 90 --from far",
+    "buy copper 100 200 --expense 30 --from near",
+    "buy copper 200 400",
+  ]
+  with_entries(commands, () => {
+    expect scrap("suppliers") == """
+      Supplier  Grade   Bought  Sorted  Short    Paid  Last paid  Pay up to
+      far       cable    1,000     900    100  700.00     0.7000     0.4660
+      near      cable    1,000   1,000      0  740.00     0.7400     0.7400
+      near      copper     100       0      0  200.00     2.0000     2.1000
+      """
+    expect scrap("offers --from far") == """
+      Per unit of weight from far, leaving a margin of 20%:
+      Grade   Pay up to  Brings  Expense  Basis
+      cable      0.4660  1.0500   0.1000  their jobs, 10.00% short, 0.2000 freight
+      copper     2.3000  3.0000   0.0000  sold as is, 0.1000 freight
+      """
+  })
+}
+
 const saved_without_freight: [u8] = embed "fixtures/before_freight.json"
 
 // These are the figures that were printed by the build that saved the book.
