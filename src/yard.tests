@@ -91,22 +91,38 @@ fn load(kind: Kind, weight: Int) -> Load {
   Load { grade: kind.grade(), weight: WeightChange(weight) }
 }
 
+// A load comes in two halves. Each is delivered, or costs this much to collect.
+type Trucks = [Cents?; 2]
+
+fn Yard.collect(edit self, whole: Load, price: Price, trucks: Trucks, supplier: Supplier? = none) {
+  half = Load { ..whole, weight: WeightChange.units(whole.weight.units / 2) }
+  paid = Money.units(price.units * half.weight.units / 100_000)
+  for truck in trucks {
+    @apply(0, :buy(Purchase { load: half, paid, expense: Money.units(truck else 0), supplier }))
+  }
+}
+
 // This takes the owner's side, and looks only at the money that came in and went out. `work` turns
 // the load into sales, and every grade starts with a guessed price.
-fn expect_offer_to_leave_margin(bought: Load, guess: Price, work: [Event], margin: Margin) {
+fn expect_offer_to_leave_margin(
+  bought: Load,
+  trucks: Trucks,
+  guess: Price,
+  work: [Event],
+  margin: Margin,
+) {
   // A free load teaches the yields and the prices.
   var yard = Yard()
   for kind in Kind.all {
     yard.apply(0, :price(Quote { grade: kind.grade(), price: guess }))
   }
 
-  yard.apply(0, :buy(Purchase { load: bought, paid: 0 }))
+  yard.collect(bought, 0, trucks)
   for event in work { yard.apply(0, event) }
   before = yard.ledger
 
   offered = yard.market.offer(bought.grade, margin).price else return
-  paid = Money.units(offered.units * bought.weight.units / 100_000)
-  yard.apply(0, :buy(Purchase { load: bought, paid }))
+  yard.collect(bought, offered, trucks)
   for event in work { yard.apply(0, event) }
   received = yard.ledger.received - before.received
   profit = received - (yard.ledger.spent - before.spent)
@@ -119,6 +135,7 @@ test "a load bought at the offer, sorted twice and sold, leaves the margin" (
   trash: Units,
   price: Cents,
   expenses: [Units; 3],
+  trucks: Trucks,
   margin: Margin,
 ) {
   wire = copper + insulation
@@ -139,7 +156,7 @@ test "a load bought at the offer, sorted twice and sold, leaves the margin" (
     :sell(Shipment { load: load(:trash, trash), received: 0, expense: freight }),
   ]
 
-  expect_offer_to_leave_margin(cable, 50, work, margin)
+  expect_offer_to_leave_margin(cable, trucks, 50, work, margin)
 }
 
 fn job(input: Load, products: List<Load>, expense: Int) -> Event {
@@ -169,6 +186,7 @@ test "a load bought at the offer leaves the margin, at whichever stages it's bal
   prices: [Cents; 2],
   labor: Units,
   balings: [Baling; 4],
+  trucks: Trucks,
   margin: Margin,
 ) {
   (copper, wire) = (load(:copper, weights[0]), load(:wire, weights[0] + weights[1]))
@@ -180,7 +198,7 @@ test "a load bought at the offer leaves the margin, at whichever stages it's bal
     + bale(copper, balings[2])
     + bale(rest, balings[3])
     + [sale(copper, prices[0]), sale(rest, prices[1])]
-  expect_offer_to_leave_margin(cable, 50, work, margin)
+  expect_offer_to_leave_margin(cable, trucks, 50, work, margin)
 }
 
 // The wire is never sold, and gives back some cable. The load is cable, or motors that yield it.
@@ -190,6 +208,7 @@ test "a load bought at the offer leaves the margin, whatever was guessed for a g
   labor: [Cents; 2],
   baling: Baling,
   starts_earlier: Bool,
+  trucks: Trucks,
   margin: Margin,
 ) {
   (copper, stray) = (load(:copper, weights[0]), load(:cable, weights[1]))
@@ -200,26 +219,25 @@ test "a load bought at the offer leaves the margin, whatever was guessed for a g
   guess = Rate.units(100 * prices[2])
   if starts_earlier {
     motors = Load { ..cable, grade: "motors" }
-    expect_offer_to_leave_margin(motors, guess, [job(motors, [cable], 0)] + work, margin)
+    expect_offer_to_leave_margin(motors, trucks, guess, [job(motors, [cable], 0)] + work, margin)
   } else {
-    expect_offer_to_leave_margin(cable, guess, work, margin)
+    expect_offer_to_leave_margin(cable, trucks, guess, work, margin)
   }
 }
 
-// What one load of cable turns out to be, and what stripping it costs.
-data Quality { copper: Units, waste: Units, short: Units?, labor: Cents }
+// What one load of cable turns out to be, and what collecting and stripping it cost.
+data Quality { copper: Units, waste: Units, short: Units?, labor: Cents, trucks: Trucks }
 
 fn Quality.paid_for(self) -> Load { load(:cable, @copper + @waste + (@short else 0)) }
 
 // Buys the load, weighs it, sorts it, and bales and sells its copper. `rates` are the price, the
 // baling and the freight for each unit.
 fn Yard.work_through(edit self, seller: Seller, quality: Quality, price: Price, rates: [Cents; 3]) {
-  (supplier, bought) = (seller.supplier(), quality.paid_for())
+  supplier = seller.supplier()
+  @collect(quality.paid_for(), price, quality.trucks, supplier)
   (cable, copper) = (load(:cable, quality.copper + quality.waste), load(:copper, quality.copper))
-  paid = Money.units(price.units * bought.weight.units / 100_000)
   totals = rates.map(rate => Money.units(rate * quality.copper))
   events: List<Event> = [
-    :buy(Purchase { load: bought, paid, supplier }),
     :weigh(Weighing { grade: cable.grade, found: cable.weight, supplier }),
     :sort(SortingJob {
       input: cable,
