@@ -1,13 +1,13 @@
 # Notes
 
 ## Open questions for the owner
-- Should an offer allow for the freight on a load that you collect? The ticket doesn't mention offers, so they don't: "my usual expenses" in rule 8 are still those of rule 4. Pay up to is therefore the most that a load may cost delivered, and paying all of it plus a truck misses your margin. Last paid, beside it, now leaves the truck out. If offers should allow for it, is that at the supplier's own average freight or the grade's, and do delivered loads count in the average?
+None.
 
 ## Rules that must always hold
 1. Every cent I've spent is in a pile, in a sale's cost or in a recorded loss.
 2. An empty pile carries no cost, and no pile has a negative weight or cost.
 3. A load takes its fair share of its pile's cost, and sorted products share a job's cost by their value.
-4. A suggested buying price leaves my margin at the learned yield, after what I usually spend on sorting, mixing and selling.
+4. A suggested buying price leaves my margin at the learned yield, after what I usually spend on freight, sorting, mixing and selling.
 5. An entry or a correction is saved whole or not at all, and one that's refused changes nothing.
 6. Unless I change its date, a correction leaves my piles, profits, losses and offers as if I had entered it right the first time.
 7. Every book that I have still opens, with the same piles, profits and losses.
@@ -20,7 +20,7 @@
 ## Other rules
 - A grade has one pile, at one average cost. Its name ignores case and extra spaces, starts with a letter or a digit, and has no `=`. A new name is refused if it only differs from another by an unusual space or an invisible character.
 - Money and margins have two decimal places, weights three and prices four. An `@` price's total is rounded to the nearest cent, with a half going up, so a load at the offered price can miss the margin by half a cent.
-- A purchase's expense goes on its grade's pile with its amount, and counts as money spent, even for a free load. It's a total, never an `@` price. The entry's line gives it before any supplier, unless it's 0. It's left out of Last paid and of every offer.
+- A purchase's expense goes on its grade's pile with its amount, and counts as money spent, even for a free load. It's a total, never an `@` price. The entry's line gives it before any supplier, unless it's 0. It's left out of Last paid.
 - Entries take effect by date, and within a day in the order they were entered. A date after today, in local time, is refused, unless a correction only repeats its entry's date.
 - `--before N` goes just before line N, or before N's correction if that comes earlier. A correction that was saved with no `corrects` field is only known by its own number.
 - `--replace N --before M` moves the correction to just before M, on M's day. `--before` never goes with `--date`, even N's own.
@@ -46,5 +46,7 @@
 - A correction has only the name and the expense that I give it, so one without `--from` drops the name, and one without `--expense` drops the expense.
 - Where a supplier has jobs for a grade, its yield and sorting expense on their price list come from those jobs alone. All else is the whole yard's: what each product counts at, mixing, selling, and whether the lower offer as is can win. Where they have none, it starts from the yard's offer.
 - If any of their grade was short, that price is multiplied by (bought - short) / bought, and rounded down. Brings and Expense stay, and Basis adds the short share, rounded as a yield is. A `?` or "don't buy" row skips this.
+- A grade's freight is its purchases' expenses divided by all the weight bought, delivered loads included, rounded up to four places. For a supplier only their purchases count, unless I've never bought that grade from them. It isn't charged where the grade counts as a product.
+- Freight comes off Pay up to last, and below 0 is "don't buy". Brings and Expense stay, and Basis ends with the freight, unless it's 0. A row that freight turns into "don't buy" still shows its short share. One that's already `?` or "don't buy" skips this, and a freight that's too large to be a price gives a `?`.
 - In `suppliers`, Last paid is the price per unit of the purchase that takes effect last, to four places, with a half going up. It's `?` if it's too large to be a price. Pay up to is `?` until I set a margin.
 - A report is refused for a name that has no purchase standing.

@@ -68,14 +68,14 @@ Enter what the supplier gets as the AMOUNT, and the truck, or any other cost of 
 
 Both go on the pile, but Paid and Last paid in `suppliers` leave the expense out. If the truck's bill comes later, enter the purchase again with `--replace`. A correction has only the expense and the name that you give it, so repeat the `--from` too.
 
-Offers don't allow for this expense. Pay up to is the most that a load may cost once it's in the yard, so take the freight per unit off it for a load that you collect.
+Offers allow for your usual freight, so Pay up to is what the supplier can get. A grade's freight is its purchases' expenses divided by all the weight bought, delivered loads included. It comes off the price last, and Basis shows it, as in `sorted, 0.0600 freight`. It isn't charged where the grade comes out of a job.
 
 ## What an offer counts
 
-An offer leaves your margin after what you usually spend on sorting, mixing and selling. Enter baling as a mix, as in `mix copper copper=300 --expense 150`. A mix's inputs share its expense by weight, which lowers their offers and those of the grades that yield them. It doesn't change how a sorting job's cost is divided.
+An offer leaves your margin after what you usually spend on freight, sorting, mixing and selling. Enter baling as a mix, as in `mix copper copper=300 --expense 150`. A mix's inputs share its expense by weight, which lowers their offers and those of the grades that yield them. It doesn't change how a sorting job's cost is divided.
 
 An offer can be too high in these cases:
-- It leaves out a purchase's expense, such as the freight on a load that you collect.
+- Its freight is an average. If most loads are delivered, one that you collect costs more than it allows.
 - It leaves out weight that goes missing. Only a supplier's own offer allows for what they were short.
 - It doesn't follow a grade into a mix with another name. If you mix copper into `bales`, copper still counts at its own price, whatever the bales bring or cost to sort or sell.
 - Scrap that's mixed twice counts as twice the weight. If you blend a load and then bale it, enter one mix with both expenses.
@@ -114,7 +114,7 @@ A product that you usually sort counts at what it yields in turn, unless it lead
     acme      cable   1,000   1,000      0  740.00     0.7400     0.9800
     ridge     cable   1,000     900    100  740.00     0.7400     0.4500
 
-`offers --from NAME` is their price list, and `yields --from NAME` shows only their jobs. Where they have jobs for a grade, its yield and sorting expense come from those alone, and all else is the whole yard's. Where they have none, they get the yard's offer. Either way, the price is then cut by the share of their weight that was short.
+`offers --from NAME` is their price list, and `yields --from NAME` shows only their jobs. Where they have jobs for a grade, its yield and sorting expense come from those alone, and all else is the whole yard's. Where they have none, they get the yard's offer. Either way, the price is then cut by the share of their weight that was short, and then by their own freight. For a grade that you've never bought from them, the freight is the grade's.
 
 A named job or weighing is refused unless you've bought that grade from them by then, and enough of it to cover their weight sorted plus their weight short. A weighing that isn't short blames nothing. A correction has only the name that you give it, so `--replace` can add, change or drop one. A grade still has one pile at one average cost, and a named job still counts in the whole yard's yield.
 
@@ -137,18 +137,18 @@ The proofs begin with the book's entries and end with the figures. Reading the c
 - Each of those leaves every other pile, sale and loss alone. Which way a tied cent goes is only tested.
 
 **Yields and offers**
-- A grade's yield and expenses are the totals of its jobs, mixes and sales that stand. Its price comes from its latest sale or `price` entry, and the margin is the latest one.
+- A grade's yield and expenses are the totals of its purchases, jobs, mixes and sales that stand. Its price comes from its latest sale or `price` entry, and the margin is the latest one.
 - For offers, each input of a mix takes its share of the expense by weight, rounded up to the cent, and no cent is left out.
 - A product's worth is what it brings after every stage of sorting that it usually goes on to, less the expenses of sorting and selling. If it leads back to its source, it counts at its own price, even an old guess. Each stage is rounded in your favor. A job's cost is divided by these worths.
 - In an offer, a worth also allows for each grade's mixing expense per unit. A product that leads back, has never been sold and isn't the source itself counts at the lower of its own price and one stage of its own jobs, at your margin.
-- A suggested price leaves the margin at that yield and those worths. Unless the grade is usually sorted, it also leaves the margin if it's sold as it is. That's per unit of weight, before a load's total is rounded to the cent. It counts the expenses of sorting, mixing and selling, but a real load can still miss the margin in the cases under "What an offer counts".
-- It's the highest price that leaves the margin, for the figures under Brings and Expense, and "don't buy" means that even a free load wouldn't. That a grade gets an offer at all, and not a `?`, is only tested, as is which missing price a `?` names.
+- A suggested price leaves the margin at that yield and those worths. Unless the grade is usually sorted, it also leaves the margin if it's sold as it is. That's per unit of weight, before a load's total is rounded to the cent. It counts the grade's freight and the expenses of sorting, mixing and selling, but a real load can still miss the margin in the cases under "What an offer counts".
+- It's the highest price that leaves the margin, for the figures under Brings and Expense and the freight, and "don't buy" means that even a free load wouldn't. That a grade gets an offer at all, and not a `?`, is only tested, as is which missing price a `?` names.
 
 **Suppliers**
-- A supplier's weight bought, money paid, yield and sorting expense for a grade are the totals of the entries that stand and name them. The money paid leaves out the purchases' expenses. A named weighing adds just what's missing from the pile to their weight short, and no other entry adds any.
+- A supplier's weight bought, money paid, freight, yield and sorting expense for a grade are the totals of the entries that stand and name them. The money paid leaves out the purchases' expenses. A named weighing adds just what's missing from the pile to their weight short, and no other entry adds any.
 - Their weight sorted plus their weight short never exceeds their weight bought, and a named job or weighing is refused unless that grade has been bought from them.
-- Paying their offer for all the weight bought leaves the margin on what isn't short, at their own yield, or at the yard's if they have no jobs. Unless the yard usually sorts the grade, it also leaves the margin if the grade is sold as it is. The worths, expenses and limits are those of the yard's offers.
-- Their offer is the highest price for the figures under Brings and Expense, times (bought - short) / bought, rounded down. That those figures are no worse than they should be is only tested.
+- Paying their offer for all the weight bought, and paying its freight, leaves the margin on what isn't short, at their own yield, or at the yard's if they have no jobs. Unless the yard usually sorts the grade, it also leaves the margin if the grade is sold as it is. The worths, expenses and limits are those of the yard's offers.
+- Their offer is the highest price for the figures under Brings and Expense, times (bought - short) / bought, rounded down, less their freight. That those figures are no worse than they should be is only tested.
 - An entry that's accepted with a name does just the same to the piles, sales, losses, prices and the yard's yields and expenses as it does without one.
 - Last paid, and that each report's row takes the right supplier's totals and offer, are only tested.
 
@@ -165,4 +165,4 @@ The proofs begin with the book's entries and end with the figures. Reading the c
 
 ## What's tested
 
-A plain model in src/model.tests is compared with the piles, sales, losses, offers and refusals, on drawn entries, with and without suppliers and freight. Those have fractional weights, missing prices and grades that lead back to each other, and every way for three grades to yield each other is tried too. The model is also compared with what the commands print. Drawn loads are bought at the offer, baled, sorted and sold, with drawn guesses and stray pieces, and the money has to leave the margin. So does the money for a supplier's drawn loads, which may be short, among others of any yield. Saving is tested with simulated crashes, power cuts and runs at the same time, and the built tool is run on ten years of entries, with few stages of sorting and with many, and with thousands of suppliers.
+A plain model in src/model.tests is compared with the piles, sales, losses, offers and refusals, on drawn entries, with and without suppliers and freight. Those have fractional weights, missing prices and grades that lead back to each other, and every way for three grades to yield each other is tried too. The model is also compared with what the commands print. Drawn loads are bought at the offer, collected, baled, sorted and sold, with drawn guesses and stray pieces, and the money has to leave the margin. So does the money for a supplier's drawn loads, which may be short, among others of any yield. Saving is tested with simulated crashes, power cuts and runs at the same time, and the built tool is run on ten years of entries, with few stages of sorting and with many, and with thousands of suppliers.

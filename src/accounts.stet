@@ -5,7 +5,7 @@ import ./amounts { Amount, LoadWeight, Margin, Weight, WeightChange, checked_tot
 import ./grade { Grade }
 import ./ledger { Load, weight_of }
 import ./market { Market, Yield, pays_off_by_weight }
-import ./offer { Offer, exact_offer }
+import ./offer { Offer, exact_offer, unit_freight }
 import ./supplier { Supplier }
 
 pub data Delivery { weight: LoadWeight, paid: Amount }
@@ -14,6 +14,7 @@ pub data Delivery { weight: LoadWeight, paid: Amount }
 pub type Account {
   pub readonly bought: LoadWeight,
   pub readonly paid: Amount,
+  pub readonly freight: Amount,
   pub readonly latest: Delivery,
   pub readonly short: Weight = 0,
   pub readonly jobs: Yield? = none,
@@ -24,7 +25,7 @@ pub type Account {
 pub fn Account.sorted(self) -> Weight { @jobs?.input else WeightChange(0) }
 
 // The weight that's paid for and missing brings nothing, so the rest has to make up for it.
-pub fn Account.less_short(self, offer: Offer) -> Offer {
+fn Account.less_short(self, offer: Offer) -> Offer {
   claim (result.basis, result.worth) == (offer.basis, offer.worth)
   claim result.price?.units
     == offer.price.map(price => price.units * (@bought - @short).units / @bought.units)
@@ -33,33 +34,42 @@ pub fn Account.less_short(self, offer: Offer) -> Offer {
   Offer { ..offer, price: in_full.mul_div_decimal(@bought - @short, @bought, :floor) else never }
 }
 
+// Turns the most that a whole, delivered load may cost into the most that they can be paid.
+pub fn Account.net_of(self, delivered: Offer) -> Offer {
+  @less_short(delivered).less_freight(@freight.units, @bought.units)
+}
+
 pub fn Account.offer(self, market: Market, grade: Grade, margin: Margin) -> Offer {
   spec learned = @jobs else market.yields.get(grade)
   spec kept = @bought.units - @short.units
+  spec trucks = @freight.units * 100_000
 
-  // Paying this for all that was bought leaves the margin, though only what's kept brings anything.
+  // Paying this for all that was bought, and paying for its trucks, leaves the margin, though only
+  // what's kept brings anything.
   claim if succeeds and result.price is some(price) {
-    market.pays_off(grade, learned, margin, price.units * @bought.units, kept)
+    market.pays_off(grade, learned, margin, price.units * @bought.units + trucks, kept)
   }
 
-  // It's the highest price for the figures beside it, less just the short share.
+  // It's the highest price for the figures beside it, less just the short share and the freight.
   claim if succeeds {
     most = exact_offer(result.worth.revenue.units, result.worth.expense.units, margin)
+    net = most / 10_000 * kept / @bought.units - unit_freight(@freight.units, @bought.units)
     match result.price {
-      some(price) => most >= 0 and price.units == most / 10_000 * kept / @bought.units
-      none => most < 0
+      some(price) => most >= 0 and price.units == net
+      none => most < 0 or net < 0
     }
   }
 
   in_full = if @jobs is some(jobs) {
     market.offer_at(grade, jobs, margin)
   } else {
-    market.offer(grade, margin)
+    market.delivered_offer(grade, margin)
   }
 
-  offer = @less_short(in_full)
+  offer = @net_of(in_full)
   proof if in_full.price is some(high) and offer.price is some(low) {
-    pays_off_by_weight(market, grade, learned, margin, high.units, low.units * @bought.units, kept)
+    cost = low.units * @bought.units + trucks
+    pays_off_by_weight(market, grade, learned, margin, high.units, cost, kept)
   }
 
   offer
@@ -71,13 +81,14 @@ pub data MoreThanBought { supplier: Supplier, wanted: Load, left: Weight }
 pub type Accounts { pub readonly all: Map<(Supplier, Grade), Account> = Map() }
 
 // These are the totals that are kept for a supplier and a grade, which are 0 until they have some.
-pub type Tally = bought | paid | short | jobs | sorted | sorting_expense | yielded(Grade)
+pub type Tally = bought | paid | freight | short | jobs | sorted | sorting_expense | yielded(Grade)
 
 pub spec fn Accounts.tally(self, supplier: Supplier, grade: Grade, tally: Tally) -> Int {
   account = @all.get((supplier, grade)) else return 0
   match tally {
     :bought => account.bought.units
     :paid => account.paid.units
+    :freight => account.freight.units
     :short => account.short.units
     :jobs => account.jobs?.jobs else 0
     :sorted => account.jobs?.input.units else 0
@@ -86,10 +97,11 @@ pub spec fn Accounts.tally(self, supplier: Supplier, grade: Grade, tally: Tally)
   }
 }
 
-pub spec fn tallied_by_purchase(load: Load, paid: Amount, tally: Tally) -> Int {
+pub spec fn tallied_by_purchase(load: Load, paid: Amount, expense: Amount, tally: Tally) -> Int {
   match tally {
     :bought => load.weight.units
     :paid => paid.units
+    :freight => expense.units
     :short | :jobs | :sorted | :sorting_expense | :yielded(_) => 0
   }
 }
@@ -100,7 +112,7 @@ pub spec fn tallied_by_job(input: Load, products: [Load], expense: Amount, tally
     :sorted => input.weight.units
     :sorting_expense => expense.units
     :yielded(product) => weight_of(products, product).units
-    :bought | :paid | :short => 0
+    :bought | :paid | :freight | :short => 0
   }
 }
 
@@ -115,13 +127,19 @@ pub fn Accounts.yields(self, supplier: Supplier) -> Map<Grade, Yield> {
   yields
 }
 
-pub fn Accounts.learn_purchase(edit self, supplier: Supplier, load: Load, paid: Amount) {
+pub fn Accounts.learn_purchase(
+  edit self,
+  supplier: Supplier,
+  load: Load,
+  paid: Amount,
+  expense: Amount,
+) {
   claim if succeeds {
     every name: Supplier, grade: Grade, tally: Tally {
       @tally(name, grade, tally)
         == (old self).tally(name, grade, tally)
           + if name == supplier and grade == load.grade {
-            tallied_by_purchase(load, paid, tally)
+            tallied_by_purchase(load, paid, expense, tally)
           } else {
             0
           }
@@ -132,9 +150,10 @@ pub fn Accounts.learn_purchase(edit self, supplier: Supplier, load: Load, paid: 
   if edit @all.get((supplier, load.grade)) is some(account) {
     account.bought = checked_total(account.bought, load.weight)
     account.paid = checked_total(account.paid, paid)
+    account.freight = checked_total(account.freight, expense)
     account.latest = latest
   } else {
-    @all[(supplier, load.grade)] = Account { bought: load.weight, paid, latest }
+    @all[(supplier, load.grade)] = Account { bought: load.weight, paid, freight: expense, latest }
   }
 }
 

@@ -26,6 +26,14 @@ pub spec fn fits(units: Int) -> Bool { units <= Int.max_value() }
 
 pub fn checked_total<D: Decimal>(a: D, b: D) -> D { a.checked_add(b) else fail TooLarge {} }
 
+// A total of cents or of a weight's units. Scrap can be bought and lost, or mixed, again and again,
+// so some of a valid book's totals may not fit in an Int.
+pub type Units = i128 where it >= 0
+
+pub fn grow(total: Units, added: Units) -> Units {
+  total.checked_add(added) else panic("no book has room for that many entries")
+}
+
 // `weight` is in a weight's units, and `value` in those of a rate times a weight.
 pub fn spread_value(value: i128, weight: i128, rounding: Round) -> Price {
   require value >= 0, weight > 0
@@ -36,6 +44,16 @@ pub fn spread_value(value: i128, weight: i128, rounding: Round) -> Price {
 
 pub fn per_unit(amount: Amount, weight: LoadWeight, rounding: Round) -> Price {
   spread_value(i128(amount.units) * value_units_per_cent, weight.units, rounding)
+}
+
+// This is rounded up, and is 0 if there's no weight.
+pub fn expense_per_unit(cents: Units, weight: Units) -> Price {
+  claim if succeeds {
+    result.units == if weight == 0 { 0 } else { (cents * 100_000 + weight - 1) / weight }
+  }
+
+  if weight == 0 { return 0 }
+  spread_value(cents.checked_mul(value_units_per_cent) else fail TooLarge {}, weight, :ceiling)
 }
 
 expect per_unit(10, 3, :floor) == 3.3333

@@ -876,6 +876,40 @@ test "a supplier's offer leaves the margin after their own truck, or the grade's
   })
 }
 
+test "a row shows what was taken off it, unless it was already don't buy" with scenarios {
+  commands = [
+    "price cable 1",
+    "buy cable 10 1 --expense 7.21 --from ridge",
+    "weigh cable 9 --from ridge",
+  ]
+  with_entries(commands, () => {
+    expect offer_from("ridge", "cable")
+      == "don't buy 1.0000 0.0000 sold as is 10.00% short 0.7210 freight"
+    _ = scrap("buy cable 10 1 --expense 7.20 --from ridge --replace 3")
+    expect offer_from("ridge", "cable")
+      == "0.0000 1.0000 0.0000 sold as is 10.00% short 0.7200 freight"
+    _ = enter("sell cable 1 1 --expense 1")
+    expect offer_from("ridge", "cable") == "don't buy 1.0000 1.0000 sold as is"
+  })
+}
+
+test "a book opens however much it has bought, and whatever that cost to collect" with scenarios {
+  commands = [
+    "price tin 1",
+    "price lead 1",
+    "buy tin 9e15 0 --expense 9e15",
+    "weigh tin 0",
+    "buy tin 9e15 0",
+    "buy lead 0.001 0 --expense 9e15",
+  ]
+  with_entries(commands, () => {
+    expect rows_of("offers")[1..] == [
+      "lead ? its expense per unit is too large to work out",
+      "tin 0.3000 1.0000 0.0000 sold as is 0.5000 freight",
+    ]
+  })
+}
+
 const saved_without_freight: [u8] = embed "fixtures/before_freight.json"
 
 // These are the figures that were printed by the build that saved the book.
@@ -1150,11 +1184,12 @@ fn Model.offer_row(self, grade: Grade, unknown: Kind?, supplier: Supplier? = non
   var basis: Text = if bid.is_sorted { "sorted" } else { "sold as is" }
   if supplier is some(name) {
     if bid.is_sorted and @sorted(grade, name) > 0 { basis = "their jobs" }
-    if bid.price is not none and @short(grade, name) > 0 {
+    if @delivered_offer(grade, name)?.price is not none and @short(grade, name) > 0 {
       basis += " {percent(@short(grade, name), @bought(grade, name))} short"
     }
   }
 
+  if bid.freight > 0 { basis += " {Rate.units(bid.freight)} freight" }
   "{grade} {price_cell(bid)} {Rate.units(bid.revenue)} {Rate.units(bid.expense)} {basis}"
 }
 
@@ -1245,6 +1280,14 @@ test "naming a supplier changes no pile, profit or loss, and nothing in plain of
   })
 }
 
+// Each offer's grade, Brings and Expense, and the first word of its Basis.
+fn worths_in(report: Str) -> List<Text> {
+  rows_of(report)[1..].map(row => {
+    cells = row.replace("don't buy", "-").words().map(word => Text(word))
+    (cells[..1] + cells[2..5]).join(" ")
+  })
+}
+
 test "a purchase with an expense leaves the same figures as one for both amounts together" (
   steps: [NamedStep; 12],
 ) with scenarios {
@@ -1262,16 +1305,13 @@ test "a purchase with an expense leaves the same figures as one for both amounts
       _ = enter(command_for(event) + name_option(event))
     }
 
-    for report in [
-      "piles",
-      "sales",
-      "losses",
-      "yields",
-      "offers",
-      "offers --from acme",
-      "offers --from ridge",
-    ] {
+    for report in ["piles", "sales", "losses", "yields"] {
       expect scrap("{report} --book together") == scrap(report)
+    }
+
+    // The freight comes off an offer's price, but doesn't change what it's worked out from.
+    for report in ["offers", "offers --from acme", "offers --from ridge"] {
+      expect worths_in("{report} --book together") == worths_in(report)
     }
   })
 }

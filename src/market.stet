@@ -6,14 +6,15 @@ part proofs/market
 
 import graph
 import ./amounts {
-  Amount, LoadWeight, Margin, Price, Weight, WeightChange, checked_total, fits, per_unit,
+  Amount, LoadWeight, Margin, Price, Units, Weight, WeightChange, checked_total, expense_per_unit,
+  fits, grow, per_unit,
 }
 import ./grade { Grade }
 import ./ledger { Load, Product, weight_of }
 import ./mixing { Mixes, shares_of }
 import ./offer {
   Offer, Outcome, Part, Worth, exact_expense, exact_offer, exact_revenue, is_highest, leaves_margin,
-  makes_no_weight,
+  makes_no_weight, unit_freight,
 }
 
 // The totals of a grade's sorting jobs, for the whole yard or for one supplier.
@@ -45,6 +46,9 @@ pub fn Yield.add_job(edit self, input: LoadWeight, products: [Load], expense: Am
 
 pub fn Yield.waste(self) -> Weight { @input - @products.values().sum(weight => weight) }
 
+// The weight of all of a grade's purchases, and their expenses in cents.
+data Bought { weight: Units = 0, freight: Units = 0 }
+
 // The totals of all of a grade's sales.
 data Sold { weight: LoadWeight, expense: Amount }
 
@@ -53,12 +57,15 @@ pub data NeedsPrice { grade: Grade }
 pub type Market {
   pub readonly prices: Map<Grade, Price> = Map(),
   pub readonly yields: Map<Grade, Yield> = Map(),
+  bought: Map<Grade, Bought> = Map(),
   sold: Map<Grade, Sold> = Map(),
   mixes: Mixes = Mixes(),
 }
 
 // These are the totals that a market keeps for a grade, which are 0 until it has some.
 pub type Total =
+  | bought
+  | freight
   | jobs
   | sorted
   | sorting_expense
@@ -70,6 +77,8 @@ pub type Total =
 
 pub spec fn Market.total(self, grade: Grade, total: Total) -> Int {
   match total {
+    :bought => @bought.get(grade)?.weight else 0
+    :freight => @bought.get(grade)?.freight else 0
     :jobs => @yields.get(grade)?.jobs else 0
     :sorted => @yields.get(grade)?.input.units else 0
     :sorting_expense => @yields.get(grade)?.expense.units else 0
@@ -78,6 +87,15 @@ pub spec fn Market.total(self, grade: Grade, total: Total) -> Int {
     :selling_expense => @sold.get(grade)?.expense.units else 0
     :mixed => @mixes.of(grade).weight
     :mixing_expense => @mixes.of(grade).shares
+  }
+}
+
+pub spec fn added_by_purchase(load: Load, expense: Amount, grade: Grade, total: Total) -> Int {
+  if grade != load.grade { return 0 }
+  match total {
+    :bought => load.weight.units
+    :freight => expense.units
+    else => 0
   }
 }
 
@@ -94,7 +112,7 @@ pub spec fn added_by_job(
     :sorted => input.weight.units
     :sorting_expense => expense.units
     :yielded(product) => weight_of(products, product).units
-    :sold | :selling_expense | :mixed | :mixing_expense => 0
+    else => 0
   }
 }
 
@@ -103,7 +121,7 @@ pub spec fn added_by_sale(load: Load, expense: Amount, grade: Grade, total: Tota
   match total {
     :sold => load.weight.units
     :selling_expense => expense.units
-    :jobs | :sorted | :sorting_expense | :yielded(_) | :mixed | :mixing_expense => 0
+    else => 0
   }
 }
 
@@ -111,7 +129,7 @@ pub spec fn added_by_mix(inputs: [Load], expense: Amount, grade: Grade, total: T
   match total {
     :mixed => weight_of(inputs, grade).units
     :mixing_expense => shares_of(inputs, grade, expense, inputs.sum(input => input.weight.units))
-    :jobs | :sorted | :sorting_expense | :yielded(_) | :sold | :selling_expense => 0
+    else => 0
   }
 }
 
@@ -123,6 +141,25 @@ pub spec fn price_of_sale(load: Load, received: Amount) -> Int {
 pub fn Market.new() -> Market { Market {} }
 
 pub fn Market.set_price(edit self, grade: Grade, price: Price) { @prices[grade] = price }
+
+// Only offers count what's learned from purchases, so two markets like these value every job alike.
+pub spec fn Market.differs_only_in_purchases(self, other: Market) -> Bool {
+  identical(self, Market { ..other, bought: @bought })
+}
+
+pub fn Market.learn_purchase(edit self, load: Load, expense: Amount) {
+  // This can't be a reason to refuse a book.
+  claim succeeds
+  claim @differs_only_in_purchases(old self)
+  claim every grade: Grade, total: Total {
+    @total(grade, total)
+      == (old self).total(grade, total) + added_by_purchase(load, expense, grade, total)
+  }
+
+  edit bought = @bought.get_or_insert(load.grade, Bought {})
+  bought.weight = grow(bought.weight, load.weight.units)
+  bought.freight = grow(bought.freight, expense.units)
+}
 
 pub fn Market.learn_sale(edit self, load: Load, received: Amount, expense: Amount) {
   claim if succeeds {
@@ -428,7 +465,8 @@ fn Market.mixing_expense(self, grade: Grade, purpose: Purpose) -> Price {
   if purpose is :dividing_cost { return 0 }
   sorted = @yields.get(grade)?.input.units else 0
   sold = @sold.get(grade)?.weight.units else 0
-  @mixes.of(grade).expense_per_unit(i128(sorted) + sold)
+  mixed = @mixes.of(grade)
+  expense_per_unit(mixed.shares, max(mixed.weight, i128(sorted) + sold))
 }
 
 fn Market.worth_as_is(self, grade: Grade, purpose: Purpose) -> Worth {
@@ -605,6 +643,44 @@ pub spec fn Market.pays_off(
 }
 
 pub fn Market.offer(self, grade: Grade, margin: Margin) -> Offer {
+  spec bought = @total(grade, :bought)
+  spec freight = unit_freight(@total(grade, :freight), bought)
+
+  // Paying this for all that has been bought, and paying for its trucks, would leave the margin.
+  claim if succeeds and result.price is some(price) and bought > 0 {
+    cost = price.units * bought + @total(grade, :freight) * 100_000
+    @pays_off(grade, @yields.get(grade), margin, cost, bought)
+  }
+
+  claim if succeeds and result.price is some(price) {
+    @pays_off(grade, @yields.get(grade), margin, price.units + freight, 1)
+  }
+
+  // It's the highest price for the figures beside it.
+  claim if succeeds { is_highest(result.price, result.worth, margin, freight) }
+  claim if succeeds { @has_worth_of_basis(grade, margin, result) }
+  claim if succeeds and result.price is not none { result.freight.units == freight }
+
+  delivered = @delivered_offer(grade, margin)
+  purchases = @bought.get(grade) else Bought {}
+  offer = delivered.less_freight(purchases.freight, purchases.weight)
+  proof if delivered.price is some(high) and offer.price is some(low) and bought > 0 {
+    cost = low.units * bought + @total(grade, :freight) * 100_000
+    pays_off_by_weight(self, grade, @yields.get(grade), margin, high.units, cost, bought)
+  }
+
+  offer
+}
+
+spec fn Market.has_worth_of_basis(self, grade: Grade, margin: Margin, offer: Offer) -> Bool {
+  match offer.basis {
+    :sorted => @is_worth_sorted(grade, :offer(margin), offer.worth)
+    :as_is => @is_worth_as_is(grade, :offer(margin), offer.worth) and not @is_usually_sorted(grade)
+  }
+}
+
+// The most that a load may cost once it's in the yard.
+pub fn Market.delivered_offer(self, grade: Grade, margin: Margin) -> Offer {
   // Buying all that has been sorted of the grade at this price would leave the margin.
   claim if succeeds and result.price is some(price) {
     cost =
@@ -623,22 +699,16 @@ pub fn Market.offer(self, grade: Grade, margin: Margin) -> Offer {
   }
 
   // It's no lower than it has to be, and the figures beside it are those of its basis.
-  claim if succeeds { is_highest(result.price, result.worth, margin) }
-  claim if succeeds {
-    match result.basis {
-      :sorted => @is_worth_sorted(grade, :offer(margin), result.worth)
-      :as_is =>
-        @is_worth_as_is(grade, :offer(margin), result.worth) and not @is_usually_sorted(grade)
-    }
-  }
+  claim if succeeds { is_highest(result.price, result.worth, margin, 0) }
+  claim if succeeds { @has_worth_of_basis(grade, margin, result) }
 
   learned = @yields.get(grade) else return @worth_as_is(grade, :offer(margin)).offer(margin)
   proof all_jobs_are_all_sorted(self, grade, learned, :offer(margin), false)
   @offer_at(grade, learned, margin)
 }
 
-// The yield and the sorting expense come from `learned`, which may be just some of the grade's
-// jobs. All else is the whole yard's.
+// A delivered offer whose yield and sorting expense come from `learned`, which may be just some of
+// the grade's jobs. All else is the whole yard's.
 pub fn Market.offer_at(self, grade: Grade, learned: Yield, margin: Margin) -> Offer {
   spec revenue = @all_of(grade, learned, :offer(margin), false, :revenue)
   spec expense = @all_of(grade, learned, :offer(margin), false, :expense)
@@ -646,7 +716,7 @@ pub fn Market.offer_at(self, grade: Grade, learned: Yield, margin: Margin) -> Of
     @pays_off(grade, learned, margin, price.units, 1)
   }
 
-  claim if succeeds { is_highest(result.price, result.worth, margin) }
+  claim if succeeds { is_highest(result.price, result.worth, margin, 0) }
   claim if succeeds {
     match result.basis {
       :sorted => result.worth.revenue.units == spread(revenue, learned.input.units, :revenue)

@@ -1,12 +1,9 @@
 // Each grade's part of what mixing has cost. Only an offer counts it.
 must only panic explicitly
 
-import ./amounts { Amount, Price, TooLarge, spread_value, value_units_per_cent }
+import ./amounts { Amount, Units, grow }
 import ./grade { Grade }
 import ./ledger { Load, weight_of }
-
-// The same scrap can be mixed again and again, so a valid book's totals may not fit in an Int.
-type Units = i128 where it >= 0
 
 // The weight of a grade that has gone into any mix, and its shares of their expenses in cents.
 pub data Mixed { weight: Units = 0, shares: Units = 0 }
@@ -23,10 +20,6 @@ pub spec fn shares_of(inputs: [Load], grade: Grade, expense: Amount, whole: Int)
   inputs.sum(input => {
     if input.grade == grade { (expense.units * input.weight.units + whole - 1) / whole } else { 0 }
   })
-}
-
-fn grow(total: Units, added: Units) -> Units {
-  total.checked_add(added) else panic("no book has room for that many mixes")
 }
 
 spec fn Mixes.all_shares(self) -> Int { @by_grade.values().sum(mixed => mixed.shares) }
@@ -64,17 +57,4 @@ pub fn Mixes.add(edit self, inputs: [Load], expense: Amount) {
     prove inputs[..=at].sum(done => done.weight.units)
       == inputs[..at].sum(done => done.weight.units) + input.weight.units
   }
-}
-
-// `handled` is the weight of the grade that has been sorted or sold.
-pub fn Mixed.expense_per_unit(self, handled: i128) -> Price {
-  spec most = max(@weight, handled)
-  claim if succeeds {
-    result.units == if most == 0 { 0 } else { (@shares * 100_000 + most - 1) / most }
-  }
-
-  weight = max(@weight, handled)
-  if weight == 0 { return 0 }
-  value = @shares.checked_mul(value_units_per_cent) else fail TooLarge {}
-  spread_value(value, weight, :ceiling)
 }

@@ -9,7 +9,7 @@ import ./yard { Event, MixingJob, Purchase, Quote, Shipment, SortingJob, Weighin
 
 pub data Heap { weight: Int = 0, cost: Int = 0 }
 pub data Outgoing { entry: Int, load: Load, received: Int, cost: Int }
-pub data Bid { is_sorted: Bool, revenue: Int, expense: Int, price: Int? }
+pub data Bid { is_sorted: Bool, revenue: Int, expense: Int, price: Int?, freight: Int = 0 }
 
 pub data Model {
   events: List<Event> = [],
@@ -44,13 +44,14 @@ pub fn Model.jobs(self, grade: Grade, supplier: Supplier? = none) -> List<Sortin
     .filter(job => job.input.grade == grade and (supplier is none or job.supplier == supplier))
 }
 
-pub fn Model.purchases(self, grade: Grade, supplier: Supplier) -> List<Purchase> {
+// The whole yard's purchases, or one supplier's.
+pub fn Model.purchases(self, grade: Grade, supplier: Supplier?) -> List<Purchase> {
   @events
     .filter_map(event => if event is :buy(purchase) { purchase } else { none })
-    .filter(purchase => purchase.load.grade == grade and purchase.supplier == supplier)
+    .filter(buy => buy.load.grade == grade and (supplier is none or buy.supplier == supplier))
 }
 
-pub fn Model.bought(self, grade: Grade, supplier: Supplier) -> Int {
+pub fn Model.bought(self, grade: Grade, supplier: Supplier?) -> Int {
   @purchases(grade, supplier).sum(purchase => purchase.load.weight.units)
 }
 
@@ -171,8 +172,8 @@ fn Model.bid(self, is_sorted: Bool, worth: (Int, Int)) -> Bid {
   Bid { is_sorted, revenue: worth.0, expense: worth.1, price: if price < 0 { none } else { price } }
 }
 
-// Returns none if a price is missing.
-pub fn Model.offer(self, grade: Grade, supplier: Supplier? = none) -> Bid? {
+// The offer before its freight. Returns none if a price is missing.
+pub fn Model.delivered_offer(self, grade: Grade, supplier: Supplier?) -> Bid? {
   var bids = List<Bid>()
   if @sorted(grade) > 0 {
     whose = if @sorted(grade, supplier) > 0 { supplier } else { none }
@@ -188,6 +189,15 @@ pub fn Model.offer(self, grade: Grade, supplier: Supplier? = none) -> Bid? {
   (bought, short) = (@bought(grade, name), @short(grade, name))
   if short == 0 { return lowest }
   Bid { ..lowest, price: lowest.price.map(price => price * (bought - short) / bought) }
+}
+
+pub fn Model.offer(self, grade: Grade, supplier: Supplier? = none) -> Bid? {
+  bid = try @delivered_offer(grade, supplier)
+  price = bid.price else return bid
+  whose = if @bought(grade, supplier) > 0 { supplier } else { none }
+  trucks = @purchases(grade, whose).sum(purchase => purchase.expense.units * 100_000)
+  freight = if trucks == 0 { 0 } else { trucks.ceil_div(@bought(grade, whose)) }
+  Bid { ..bid, price: if freight > price { none } else { price - freight }, freight }
 }
 
 fn Model.after_job(take self, entry: Int, job: SortingJob) -> Model? {

@@ -2,7 +2,8 @@
 must only panic explicitly
 
 import ./amounts {
-  Amount, LoadWeight, Margin, Price, Weight, checked_total, spread_value, value_units_per_cent,
+  Amount, LoadWeight, Margin, Price, Units, Weight, checked_total, expense_per_unit, spread_value,
+  value_units_per_cent,
 }
 
 // What one unit of weight brings in the end, and what has to be spent on it first.
@@ -17,8 +18,9 @@ pub table Basis | label: Str {
   as_is         | "sold as is"
 }
 
-// There's no price if even a free load wouldn't leave the margin.
-pub data Offer { basis: Basis, worth: Worth, price: Price? }
+// There's no price if even a free load wouldn't leave the margin. `freight` is what has been taken
+// off each unit for getting it to the yard.
+pub data Offer { basis: Basis, worth: Worth, price: Price?, freight: Price = 0 }
 
 pub spec fn leaves_margin(revenue: Int, cost: Int, margin: Margin) -> Bool {
   (revenue - cost) * 10_000 >= revenue * margin.units
@@ -66,10 +68,11 @@ pub fn Outcome.worth(self) -> Worth {
   }
 }
 
-// The prices that leave the margin are exactly those up to the one that's offered.
-pub spec fn is_highest(offered: Price?, worth: Worth, margin: Margin) -> Bool {
+// The prices that leave the margin, after this freight, are exactly those up to the one that's
+// offered.
+pub spec fn is_highest(offered: Price?, worth: Worth, margin: Margin, freight: Int) -> Bool {
   every price: Price {
-    leaves_margin(worth.revenue.units, price.units + worth.expense.units, margin)
+    leaves_margin(worth.revenue.units, price.units + freight + worth.expense.units, margin)
       == (offered is some(highest) and price <= highest)
   }
 }
@@ -91,14 +94,14 @@ pub fn Worth.affords_less(self, other: Worth, margin: Margin) -> Bool {
 }
 
 fn Worth.highest_price(self, margin: Margin) -> Price? {
-  claim is_highest(result, self, margin)
+  claim is_highest(result, self, margin, 0)
 
   affordable = @revenue.mul_div_decimal(100 - margin, 100, :floor) else never
   Price.of(affordable - @expense)
 }
 
 pub fn Worth.offer(self, margin: Margin) -> Offer {
-  claim result.worth == self and is_highest(result.price, self, margin)
+  claim result.worth == self and is_highest(result.price, self, margin, 0)
 
   Offer { basis: :as_is, worth: self, price: @highest_price(margin) }
 }
@@ -112,7 +115,7 @@ pub fn Outcome.offer(self, margin: Margin, as_is: Worth? = none) -> Offer {
     leaves_margin(exact_revenue(self), price.units * @input.units + exact_expense(self), margin)
   }
 
-  claim if succeeds { is_highest(result.price, result.worth, margin) }
+  claim if succeeds { is_highest(result.price, result.worth, margin, 0) }
   claim if succeeds and result.basis is :sorted {
     result.worth.revenue.units == exact_revenue(self) / @input.units
       and result.worth.expense.units == (exact_expense(self) + @input.units - 1) / @input.units
@@ -123,4 +126,26 @@ pub fn Outcome.offer(self, margin: Margin, as_is: Worth? = none) -> Offer {
   unsorted = (as_is else return sorted).offer(margin)
   sorted_price = sorted.price else return sorted
   if unsorted.price is some(other) and other >= sorted_price { sorted } else { unsorted }
+}
+
+// What it cost to collect some purchases, for each unit of their weight, in a rate's units.
+pub spec fn unit_freight(cents: Int, weight: Int) -> Int {
+  if weight <= 0 { 0 } else { (cents * 100_000 + weight - 1) / weight }
+}
+
+// `net` is what's left of `gross` once the freight is paid. An offer with no price skips this.
+pub spec fn is_less_freight(net: Offer, gross: Offer, freight: Int) -> Bool {
+  most = gross.price else return net == gross
+  (net.basis, net.worth) == (gross.basis, gross.worth)
+    and net.freight.units == freight
+    and net.price?.units == if most.units >= freight { most.units - freight } else { none }
+}
+
+// Getting `weight` to the yard has cost `cents`.
+pub fn Offer.less_freight(self, cents: Units, weight: Units) -> Offer {
+  claim if succeeds { is_less_freight(result, self, unit_freight(cents, weight)) }
+
+  delivered = @price else return self
+  freight = expense_per_unit(cents, weight)
+  Offer { ..self, price: Price.of(delivered - freight), freight }
 }

@@ -98,15 +98,17 @@ pub fn yields(yard: Yard, supplier: Supplier? = none) -> Text {
 fn price_text(offer: Offer) -> Text { offer.price?.text() else "don't buy" }
 
 fn basis_text(offer: Offer, account: Account?) -> Text {
-  theirs = account else return offer.basis.label
-  basis = if offer.basis is :sorted and theirs.jobs is not none {
-    "their jobs"
-  } else {
-    offer.basis.label
+  is_theirs = offer.basis is :sorted and account?.jobs is not none
+  var text: Text = if is_theirs { "their jobs" } else { offer.basis.label }
+
+  // Nothing was taken off an offer that had no price to begin with.
+  if offer.price is none and offer.freight == 0 { return text }
+  if account is some(theirs) and theirs.short > 0 {
+    text += ", {share_text(theirs.short, theirs.bought)} short"
   }
 
-  if theirs.short == 0 or offer.price is none { return basis }
-  "{basis}, {share_text(theirs.short, theirs.bought)} short"
+  if offer.freight > 0 { text += ", {offer.freight} freight" }
+  text
 }
 
 fn offer_row(market: Market, grade: Grade, account: Account?, margin: Margin) -> List<Text> {
@@ -148,8 +150,8 @@ pub fn offers(yard: Yard, margin: Margin, supplier: Supplier? = none) -> Text {
 fn pay_up_to(yard: Yard, grade: Grade, account: Account, edit usual: Map<Grade, Offer>) -> Text {
   margin = yard.margin else return "?"
   if account.jobs is not none { return price_text(account.offer(yard.market, grade, margin)) }
-  if not usual.has(grade) { usual[grade] = yard.market.offer(grade, margin) }
-  price_text(account.less_short(usual[grade]))
+  if not usual.has(grade) { usual[grade] = yard.market.delivered_offer(grade, margin) }
+  price_text(account.net_of(usual[grade]))
 }
 
 pub fn suppliers(yard: Yard) -> Text {

@@ -9,7 +9,9 @@ import ./grade { Grade }
 import ./ledger {
   Ledger, Load, Product, check_holds, is_mix, is_purchase, is_sale, is_sorting, is_weighing,
 }
-import ./market { Market, Total, added_by_job, added_by_mix, added_by_sale, price_of_sale }
+import ./market {
+  Market, Total, added_by_job, added_by_mix, added_by_purchase, added_by_sale, price_of_sale,
+}
 import ./supplier { Supplier }
 
 pub type Event =
@@ -64,10 +66,11 @@ pub spec fn outlay(event: Event) -> Money {
 
 pub spec fn added_by(event: Event, grade: Grade, total: Total) -> Int {
   match event {
+    :buy(purchase) => added_by_purchase(purchase.load, purchase.expense, grade, total)
     :sort(job) => added_by_job(job.input, job.products, job.expense, grade, total)
     :mix(job) => added_by_mix(job.inputs, job.expense, grade, total)
     :sell(shipment) => added_by_sale(shipment.load, shipment.expense, grade, total)
-    :buy(_) | :weigh(_) | :price(_) | :margin(_) => 0
+    :weigh(_) | :price(_) | :margin(_) => 0
   }
 }
 
@@ -75,7 +78,7 @@ pub spec fn added_by(event: Event, grade: Grade, total: Total) -> Int {
 pub spec fn tallied_by(event: Event, supplier: Supplier, grade: Grade, tally: Tally) -> Int {
   match event {
     :buy(purchase) if purchase.supplier == supplier and purchase.load.grade == grade =>
-      tallied_by_purchase(purchase.load, purchase.paid, tally)
+      tallied_by_purchase(purchase.load, purchase.paid, purchase.expense, tally)
     :sort(job) if job.supplier == supplier and job.input.grade == grade =>
       tallied_by_job(job.input, job.products, job.expense, tally)
     else => 0
@@ -170,8 +173,9 @@ pub fn Yard.apply(edit self, entry: Int, event: Event) {
   match event {
     :buy(purchase) => {
       @ledger.buy(purchase.load, checked_total(purchase.paid, purchase.expense))
+      @market.learn_purchase(purchase.load, purchase.expense)
       if purchase.supplier is some(supplier) {
-        @accounts.learn_purchase(supplier, purchase.load, purchase.paid)
+        @accounts.learn_purchase(supplier, purchase.load, purchase.paid, purchase.expense)
       }
     }
     :sort(job) => {

@@ -20,6 +20,7 @@ fn Yard.bid(self, grade: Grade, account: accounts.Account? = none) -> Bid? {
     revenue: offer.worth.revenue.units,
     expense: offer.worth.expense.units,
     price: offer.price?.units,
+    freight: offer.freight.units,
   }
 }
 

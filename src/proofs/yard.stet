@@ -25,7 +25,12 @@ pub fn apply_with_and_without_name(edit named: Yard, edit plain: Yard, entry: In
   plain.apply(entry, event.unnamed())
 }
 
-// A purchase with an expense leaves the same figures as one for the two amounts together. This is
+// The piles, sales and losses, and all that a job's cost is divided by.
+spec fn has_same_costs(a: Yard, b: Yard) -> Bool {
+  identical(a.ledger, b.ledger) and a.market.differs_only_in_purchases(b.market)
+}
+
+// A purchase with an expense leaves the same costs as one for the two amounts together. This is
 // only here to be proved.
 pub fn buy_with_and_without_expense(
   edit itemized: Yard,
@@ -33,8 +38,8 @@ pub fn buy_with_and_without_expense(
   entry: Int,
   purchase: Purchase,
 ) {
-  proved require has_same_figures(itemized, lumped)
-  claim if succeeds { has_same_figures(itemized, lumped) }
+  proved require has_same_costs(itemized, lumped)
+  claim if succeeds { has_same_costs(itemized, lumped) }
 
   total = checked_total(purchase.paid, purchase.expense)
   itemized.apply(entry, :buy(purchase))
