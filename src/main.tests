@@ -228,6 +228,49 @@ test "a grade that's mixed and then sorted has both expenses" with scenarios {
   })
 }
 
+test "an offer leaves the margin after shipping under another name" with scenarios {
+  commands = ["price copper 3", "buy copper 1000 @2.4", "mix bales copper=1000"]
+  with_entries(commands, () => {
+    _ = enter("sell bales 1000 @3 --expense 300")
+    expect rows_of("offers").last() == "copper 2.1000 3.0000 0.3000 sold as is"
+    _ = scrap("void 5")
+    expect rows_of("offers").last() == "copper 2.4000 3.0000 0.0000 sold as is"
+  })
+}
+
+test "a grade's selling expense averages its own sales and its sold blends', in offers alone"
+    with scenarios {
+  commands = [
+    "price copper 3",
+    "price brass 2",
+    "buy cable 1000 500",
+    "sort cable 1000 copper=300",
+    "buy copper 700 1680",
+    "buy brass 300 450",
+    "mix bales copper=600",
+    "sell bales 300 870 --expense 100",
+    "sell copper 100 300 --expense 5",
+    "mix blend copper=200 brass=300",
+    "buy cable 1000 500",
+  ]
+  with_entries(commands, () => {
+    expect offer_table() == """
+      Grade   Pay up to  Brings  Expense  Basis
+      bales      1.9866  2.9000   0.3334  sold as is
+      blend           ?                   needs a price for blend
+      brass      1.6000  2.0000   0.0000  sold as is
+      cable      0.6321  0.9000   0.0879  sorted
+      copper     2.1070  3.0000   0.2930  sold as is
+      """
+    expect enter("sort cable 1000 copper=200 brass=205") == """
+      #13 2020-03-02 sorted 1,000 cable into 200 copper + 205 brass
+        brass: weight 0 -> 205, cost 0.00 -> 205.00
+        cable: weight 1,000 -> 0, cost 500.00 -> 0.00
+        copper: weight 100 -> 300, cost 218.00 -> 513.00
+      """
+  })
+}
+
 test "a book opens however much it has mixed, and whatever that cost" with scenarios {
   commands = [
     "price tin 1",
