@@ -164,11 +164,11 @@ fn job(input: Load, products: List<Load>, expense: Int) -> Event {
   :sort(SortingJob { input, products, expense: Money.units(expense) })
 }
 
-fn sale(sold: Load, price: Int) -> Event {
+fn sale(sold: Load, price: Int, expense: Int = 0) -> Event {
   :sell(Shipment {
     load: sold,
     received: Money.units(price * sold.weight.units / 1000),
-    expense: 0,
+    expense: Money.units(expense),
   })
 }
 
@@ -200,6 +200,31 @@ test "a load bought at the offer leaves the margin, at whichever stages it's bal
     + bale(rest, balings[3])
     + [sale(copper, prices[0]), sale(rest, prices[1])]
   expect_offer_to_leave_margin(cable, trucks, 50, work, margin)
+}
+
+// One lot of copper, the name that it's shipped under and what shipping it costs.
+type Label = copper | bales | blend
+data Lot { weight: Units, label: Label, shipping: Cents }
+
+// The load is copper, or cable that yields it. Each name sells at copper's price.
+test "a load bought at the offer leaves the margin, whatever names it's shipped under" (
+  lots: [Lot; 3],
+  price: Cents,
+  is_sorted: Bool,
+  trucks: Trucks,
+  margin: Margin,
+) {
+  copper = load(:copper, lots.sum(lot => lot.weight))
+  bought = if is_sorted { load(:cable, 2 * lots.sum(lot => lot.weight)) } else { copper }
+  var work: List<Event> = if is_sorted { [job(bought, [copper], 0)] } else { [] }
+  for lot in lots {
+    part = load(:copper, lot.weight)
+    shipped = Load { ..part, grade: Grade(lot.label.name) }
+    work.push(:mix(MixingJob { inputs: [part], into: shipped.grade, expense: 0 }))
+    work.push(sale(shipped, price, lot.shipping))
+  }
+
+  expect_offer_to_leave_margin(bought, trucks, Rate.units(100 * price), work, margin)
 }
 
 // The wire is never sold, and gives back some cable. The load is cable, or motors that yield it.
