@@ -29,7 +29,7 @@ None.
 - Waste and worthless products take no cost. If a job yields nothing of value, its whole cost is a loss.
 - A grade's price comes from its latest sale or `price` entry, even a sale for nothing. A new price doesn't divide earlier jobs again, even if it comes from a first sale.
 - A small sale for nothing, or a small job of only waste, counts like any other.
-- When a job's cost is divided, a product's value is what it will bring, less the average expense of sorting and selling it, and never below 0. Mixing isn't counted.
+- When a job's cost is divided, a product's value is what it will bring, less the average expense of sorting and selling it, and never below 0. Mixing isn't counted, nor is the selling of a blend that it goes into.
 - A product that has been sorted at least as much as sold, by weight, counts at what it yields in turn. Any other counts at its own price, as does one that leads back to the grade that it came from.
 - In an offer, a product that's usually sorted and leads back, has never been sold and isn't the source itself counts at its own price or at what its own jobs yield, whichever I could pay less for at my margin, after expenses. The two prices aren't rounded first, and may be below 0. A tie goes to its own price.
 - In working out what those jobs yield, a product that leads back to it counts at its own price. Any other counts as usual, so a separate circle further on gets its own stage. If either figure lacks a price, the offer is `?` and names the grade.
@@ -39,6 +39,8 @@ None.
 - For offers, a mix's expense is shared among its inputs by weight, and each listed input's share is rounded up to the cent. The grade that they go into has no share, unless it's an input too.
 - A grade's mixing expense per unit is the total of its shares, divided by its weight that has gone into any mix, or by its weight sorted plus its weight sold if that's more. It's rounded up to four places.
 - That's added to the grade's Expense, on either basis, and wherever it counts as a product in an offer. A grade that yields itself has it going in and coming out, since one charge could miss the margin.
+- In offers, a grade's selling expense per unit averages, by weight, its own sales and what it has put into mixes under other names, rounded up to four places. That's used wherever it counts at its own price, as a product too.
+- The mixed weight counts at the expense per unit of all the blend's own sales, itself rounded up to four places. It's left out if the blend has never been sold. For every other rule, the grade hasn't been sold just because its blend has.
 - An offer's figures are rounded in the owner's favor. It says "don't buy" if even a free load would miss the margin. The margin is a share of the selling price, and has no default.
 - A supplier's name follows the rules for a grade's. It's only compared with other suppliers' names, so it may be a grade's too.
 - A named job or weighing is refused unless I've bought that grade from them by then, even a weighing that isn't short. Unnamed entries don't count toward a supplier's weights. If the pile is also too small, or a price is missing, the refusal is the one that names the supplier.

@@ -74,10 +74,12 @@ Offers allow for your usual freight, so Pay up to is what the supplier can get. 
 
 An offer leaves your margin after what you usually spend on freight, sorting, mixing and selling. Enter baling as a mix, as in `mix copper copper=300 --expense 150`. A mix's inputs share its expense by weight, which lowers their offers and those of the grades that yield them. It doesn't change how a sorting job's cost is divided.
 
+If you ship a grade under another name, as with `mix bales copper=1000`, that weight counts at what selling bales costs per unit, once any have been sold. It's averaged by weight with the grade's own sales. This too is only for offers.
+
 An offer can be too high in these cases:
 - Its freight is an average. If most loads are delivered, one that you collect costs more than it allows.
 - It leaves out weight that goes missing. Only a supplier's own offer allows for what they were short.
-- It doesn't follow a grade into a mix with another name. If you mix copper into `bales`, copper still counts at its own price, whatever the bales bring or cost to sort or sell.
+- It follows a grade through one mix only, and never to the blend's price. If you mix copper into `bales`, copper still counts at its own price, whatever the bales bring. What it costs to sort the bales, to mix them again or to sell that second blend is left out.
 - Scrap that's mixed twice counts as twice the weight. If you blend a load and then bale it, enter one mix with both expenses.
 
 A product that you usually sort counts at what it yields in turn, unless it leads back to its source, as wire does if some cable turns up in it. Then it counts at its own price, or, if you've never sold it, at what its own jobs yield if you could pay less for that. This goes one stage into the circle and no further: in those jobs, a product that leads back counts at its own price, even an old guess. So does a grade that comes out of its own job. Keep those prices up to date.
@@ -139,8 +141,9 @@ The proofs begin with the book's entries and end with the figures. Reading the c
 **Yields and offers**
 - A grade's yield and expenses are the totals of its purchases, jobs, mixes and sales that stand. Its price comes from its latest sale or `price` entry, and the margin is the latest one.
 - For offers, each input of a mix takes its share of the expense by weight, rounded up to the cent, and no cent is left out.
+- For offers, a grade's selling expense averages its own sales and the weight that it has put into each other blend that has been sold, at the expense of that blend's own sales. Both are rounded up.
 - A product's worth is what it brings after every stage of sorting that it usually goes on to, less the expenses of sorting and selling. If it leads back to its source, it counts at its own price, even an old guess. Each stage is rounded in your favor. A job's cost is divided by these worths.
-- In an offer, a worth also allows for each grade's mixing expense per unit. A product that leads back, has never been sold and isn't the source itself counts at the lower of its own price and one stage of its own jobs, at your margin.
+- In an offer, a worth also allows for each grade's mixing expense per unit, and uses that selling expense. A product that leads back, has never been sold and isn't the source itself counts at the lower of its own price and one stage of its own jobs, at your margin.
 - A suggested price leaves the margin at that yield and those worths. Unless the grade is usually sorted, it also leaves the margin if it's sold as it is. That's per unit of weight, before a load's total is rounded to the cent. It counts the grade's freight and the expenses of sorting, mixing and selling, but a real load can still miss the margin in the cases under "What an offer counts".
 - It's the highest price that leaves the margin, for the figures under Brings and Expense and the freight, and "don't buy" means that even a free load wouldn't. That a grade gets an offer at all, and not a `?`, is only tested, as is which missing price a `?` names.
 
@@ -165,4 +168,4 @@ The proofs begin with the book's entries and end with the figures. Reading the c
 
 ## What's tested
 
-A plain model in src/model.tests is compared with the piles, sales, losses, offers and refusals, on drawn entries, with and without suppliers and freight. Those have fractional weights, missing prices and grades that lead back to each other, and every way for three grades to yield each other is tried too. The model is also compared with what the commands print. Drawn loads are bought at the offer, collected, baled, sorted and sold, with drawn guesses and stray pieces, and the money has to leave the margin. So does the money for a supplier's drawn loads, which may be short, among others of any yield. Saving is tested with simulated crashes, power cuts and runs at the same time, and the built tool is run on ten years of entries, with few stages of sorting and with many, and with thousands of suppliers.
+A plain model in src/model.tests is compared with the piles, sales, losses, offers and refusals, on drawn entries, with and without suppliers and freight. Those have fractional weights, missing prices and grades that lead back to each other, and every way for three grades to yield each other is tried too. The model is also compared with what the commands print. Drawn loads are bought at the offer, collected, baled, sorted and sold, under their own names or others, with drawn guesses and stray pieces, and the money has to leave the margin. So does the money for a supplier's drawn loads, which may be short, among others of any yield. Saving is tested with simulated crashes, power cuts and runs at the same time, and the built tool is run on ten years of entries, with few stages of sorting and with many, and with thousands of suppliers.

@@ -6,12 +6,12 @@ part proofs/market
 
 import graph
 import ./amounts {
-  Amount, LoadWeight, Margin, Price, Units, Weight, WeightChange, checked_total, expense_per_unit,
-  fits, grow, per_unit,
+  Amount, LoadWeight, Margin, Price, TooLarge, Units, Weight, WeightChange, checked_total,
+  expense_per_unit, fits, grow, per_unit, spread_value, value_units_per_cent,
 }
 import ./grade { Grade }
 import ./ledger { Load, Product, weight_of }
-import ./mixing { Mixes, shares_of }
+import ./mixing { Blends, Mixes, blended, shares_of }
 import ./offer {
   Offer, Outcome, Part, Worth, exact_expense, exact_offer, exact_revenue, is_highest, leaves_margin,
   makes_no_weight, unit_freight,
@@ -60,6 +60,7 @@ pub type Market {
   bought: Map<Grade, Bought> = Map(),
   sold: Map<Grade, Sold> = Map(),
   mixes: Mixes = Mixes(),
+  blends: Blends = Blends(),
 }
 
 // These are the totals that a market keeps for a grade, which are 0 until it has some.
@@ -74,6 +75,7 @@ pub type Total =
   | selling_expense
   | mixed
   | mixing_expense
+  | blended_into(Grade)
 
 pub spec fn Market.total(self, grade: Grade, total: Total) -> Int {
   match total {
@@ -87,6 +89,7 @@ pub spec fn Market.total(self, grade: Grade, total: Total) -> Int {
     :selling_expense => @sold.get(grade)?.expense.units else 0
     :mixed => @mixes.of(grade).weight
     :mixing_expense => @mixes.of(grade).shares
+    :blended_into(blend) => @blends.weight(grade, blend)
   }
 }
 
@@ -125,10 +128,17 @@ pub spec fn added_by_sale(load: Load, expense: Amount, grade: Grade, total: Tota
   }
 }
 
-pub spec fn added_by_mix(inputs: [Load], expense: Amount, grade: Grade, total: Total) -> Int {
+pub spec fn added_by_mix(
+  inputs: [Load],
+  into: Grade,
+  expense: Amount,
+  grade: Grade,
+  total: Total,
+) -> Int {
   match total {
     :mixed => weight_of(inputs, grade).units
     :mixing_expense => shares_of(inputs, grade, expense, inputs.sum(input => input.weight.units))
+    :blended_into(blend) => blended(inputs, into, grade, blend)
     else => 0
   }
 }
@@ -220,16 +230,17 @@ pub fn Market.learn_job(edit self, input: Load, products: [Load], expense: Amoun
   }
 }
 
-pub fn Market.learn_mix(edit self, inputs: [Load], expense: Amount) {
+pub fn Market.learn_mix(edit self, inputs: [Load], into: Grade, expense: Amount) {
   // This can't be a reason to refuse a book.
   claim succeeds
-  claim identical(self, Market { ..old self, mixes: @mixes })
+  claim identical(self, Market { ..old self, mixes: @mixes, blends: @blends })
   claim every grade: Grade, total: Total {
     @total(grade, total)
-      == (old self).total(grade, total) + added_by_mix(inputs, expense, grade, total)
+      == (old self).total(grade, total) + added_by_mix(inputs, into, expense, grade, total)
   }
 
   @mixes.add(inputs, expense)
+  @blends.add(inputs, into)
 }
 
 // It has been sorted, and at least as much as it has been sold as it is.
@@ -316,12 +327,35 @@ spec fn Market.unit_mixing(self, grade: Grade, purpose: Purpose) -> Int {
   spread(@total(grade, :mixing_expense) * 100_000, weight, :expense)
 }
 
+spec fn Market.unit_own_selling(self, grade: Grade) -> Int {
+  spread(@total(grade, :selling_expense) * 100_000, @total(grade, :sold), :expense)
+}
+
+spec fn Market.blends_of(self, grade: Grade) -> [MapEntry<Grade, Units>] {
+  blends = @blends.by_grade.get(grade) else return []
+  blends.entry_list()
+}
+
+// The weight that's in a blend counts at the expense of the blend's own sales, if it has any.
+spec fn Market.blends_expense(self, blends: [MapEntry<Grade, Units>]) -> Int {
+  blends.sum(blend => blend.value * @unit_own_selling(blend.key))
+}
+
+spec fn Market.blends_weight(self, blends: [MapEntry<Grade, Units>]) -> Int {
+  blends.sum(blend => if @total(blend.key, :sold) > 0 { blend.value } else { 0 })
+}
+
+spec fn Market.unit_selling(self, grade: Grade, purpose: Purpose) -> Int {
+  if purpose is :dividing_cost { return @unit_own_selling(grade) }
+  expense = @total(grade, :selling_expense) * 100_000 + @blends_expense(@blends_of(grade))
+  spread(expense, @total(grade, :sold) + @blends_weight(@blends_of(grade)), :expense)
+}
+
 // One unit that's sold as it is brings the latest price, and takes the average expenses of mixing
 // and selling.
 spec fn Market.unit_as_is(self, grade: Grade, purpose: Purpose, side: Side) -> Int {
   if side is :revenue { return @prices.get(grade)?.units else 0 }
-  @unit_mixing(grade, purpose)
-    + spread(@total(grade, :selling_expense) * 100_000, @total(grade, :sold), side)
+  @unit_mixing(grade, purpose) + @unit_selling(grade, purpose)
 }
 
 spec fn Market.labor(self, grade: Grade, purpose: Purpose, side: Side) -> Int {
@@ -469,13 +503,41 @@ fn Market.mixing_expense(self, grade: Grade, purpose: Purpose) -> Price {
   expense_per_unit(mixed.shares, max(mixed.weight, i128(sorted) + sold))
 }
 
+fn Market.selling_expense(self, grade: Grade, purpose: Purpose) -> Price {
+  claim if succeeds { result.units == @unit_selling(grade, purpose) }
+
+  own = @sold.get(grade)
+  var weight: Units = own?.weight.units else 0
+  var value: Units = i128(own?.expense.units else 0) * value_units_per_cent
+  if purpose is :offer(_) and @blends.by_grade.get(grade) is some(blends) {
+    spec entries = blends.entry_list()
+    for blend, mixed in blends {
+      invariant value
+        == @total(grade, :selling_expense) * 100_000
+          + @blends_expense(entries[..entries.size - _rest.size()])
+      invariant weight
+        == @total(grade, :sold) + @blends_weight(entries[..entries.size - _rest.size()])
+
+      sold = @sold.get(blend) else continue
+      rate = per_unit(sold.expense, sold.weight, :ceiling)
+      weight = grow(weight, mixed)
+      value = mixed.checked_mul(rate.units)?.checked_add(value) else fail TooLarge {}
+    }
+
+    prove value == @total(grade, :selling_expense) * 100_000 + @blends_expense(@blends_of(grade))
+    prove weight == @total(grade, :sold) + @blends_weight(@blends_of(grade))
+  }
+
+  prove @unit_selling(grade, purpose) == spread(value, weight, :expense)
+  if weight == 0 { 0 } else { spread_value(value, weight, :ceiling) }
+}
+
 fn Market.worth_as_is(self, grade: Grade, purpose: Purpose) -> Worth {
   claim if succeeds { @is_worth_as_is(grade, purpose, result) }
 
   revenue = @prices.get(grade) else fail NeedsPrice { grade }
-  mixing = @mixing_expense(grade, purpose)
-  sold = @sold.get(grade) else return Worth { revenue, expense: mixing }
-  Worth { revenue, expense: checked_total(per_unit(sold.expense, sold.weight, :ceiling), mixing) }
+  expense = checked_total(@mixing_expense(grade, purpose), @selling_expense(grade, purpose))
+  Worth { revenue, expense }
 }
 
 fn Market.product_worth(

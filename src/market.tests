@@ -131,18 +131,31 @@ test "many routes to one product are followed once" {
 test "each listed input's share of a mix is rounded up to the cent" {
   var market = Market()
   for grade in [Grade("tin"), Grade("lead")] { market.set_price(grade, 1) }
-  market.learn_mix([load("tin", 1), load("lead", 1), load("tin", 1)], 0.01)
+  market.learn_mix([load("tin", 1), load("lead", 1), load("tin", 1)], "solder", 0.01)
   expect market.offer(each("tin", "lead"), 0).worth.expense == 0.01
 }
 
 test "a grade's shares are spread over what's mixed, or what's sorted and sold if that's more" {
   var market = with_two_stages()
-  market.learn_mix([load("wire", 100)], 30)
-  market.learn_mix([load("wire", 50)], 0)
+  market.learn_mix([load("wire", 100)], "wire", 30)
+  market.learn_mix([load("wire", 50)], "wire", 0)
   expect market.offer("wire", 0).worth.expense == 0.4
   expect market.offer("cable", 0).worth.expense == 0.2
   expect market.value("cable", "wire") == 2.2
 
   market.learn_sale(load("wire", 200), 200, 0)
   expect market.offer("wire", 0).worth == Worth { revenue: 1, expense: 0.1 }
+}
+
+test "an offer follows a grade through one mix, and never to the blend's price" {
+  var market = Market()
+  market.set_price("copper", 3)
+  market.learn_mix([load("copper", 100)], "bales", 0)
+  market.learn_mix([load("bales", 90)], "export", 0)
+  market.learn_sale(load("export", 90), 900, 45)
+  expect market.offer("copper", 0).worth == Worth { revenue: 3, expense: 0 }
+
+  market.learn_sale(load("bales", 10), 10, 1)
+  expect market.offer("bales", 0).worth == Worth { revenue: 1, expense: 0.46 }
+  expect market.offer("copper", 0).worth == Worth { revenue: 3, expense: 0.1 }
 }

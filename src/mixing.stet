@@ -1,4 +1,5 @@
-// Each grade's part of what mixing has cost. Only an offer counts it.
+// Each grade's part of what mixing has cost, and the blends that it has gone into. Only an offer
+// counts these.
 must only panic explicitly
 
 import ./amounts { Amount, Units, grow }
@@ -56,5 +57,35 @@ pub fn Mixes.add(edit self, inputs: [Load], expense: Amount) {
     prove share * whole >= expense.units * input.weight.units
     prove inputs[..=at].sum(done => done.weight.units)
       == inputs[..at].sum(done => done.weight.units) + input.weight.units
+  }
+}
+
+// The weight that each grade has put into mixes under each other name.
+pub type Blends { pub readonly by_grade: Map<Grade, Map<Grade, Units>> = Map() }
+
+pub fn Blends.new() -> Blends { Blends {} }
+
+pub spec fn Blends.weight(self, grade: Grade, blend: Grade) -> Int {
+  @by_grade.get(grade)?.get(blend) else 0
+}
+
+pub spec fn blended(inputs: [Load], into: Grade, grade: Grade, blend: Grade) -> Int {
+  if blend == into and grade != into { weight_of(inputs, grade).units } else { 0 }
+}
+
+pub fn Blends.add(edit self, inputs: [Load], into: Grade) {
+  claim every grade: Grade, blend: Grade {
+    @weight(grade, blend) == (old self).weight(grade, blend) + blended(inputs, into, grade, blend)
+  }
+
+  for at, input in inputs {
+    invariant every grade: Grade, blend: Grade {
+      @weight(grade, blend)
+        == (old self).weight(grade, blend) + blended(inputs[..at], into, grade, blend)
+    }
+
+    if input.grade == into { continue }
+    edit weight = @by_grade.get_or_insert(input.grade, Map()).get_or_insert(into, 0)
+    weight = grow(weight, input.weight.units)
   }
 }

@@ -124,10 +124,23 @@ fn Model.mixing_expense(self, grade: Grade) -> Int {
   (shares * 100_000).ceil_div(max(mixed, @sorted(grade) + @sold(grade)))
 }
 
+fn Model.selling_expense(self, grade: Grade, with_blends: Bool) -> Int {
+  var expense = @shipments(grade).sum(sale => sale.expense.units * 100_000), weight = @sold(grade)
+  for event in @events {
+    :mix(job) = event else continue
+    if not with_blends or job.into == grade or @sold(job.into) == 0 { continue }
+    for input in job.inputs.filter(input => input.grade == grade) {
+      expense += input.weight.units * @selling_expense(job.into, with_blends: false)
+      weight += input.weight.units
+    }
+  }
+
+  if weight == 0 { 0 } else { expense.ceil_div(weight) }
+}
+
 // These three return the revenue and the expense for each unit, or none if a price is missing.
 fn Model.worth_as_is(self, grade: Grade, for_offer: Bool) -> (Int, Int)? {
-  freight = @shipments(grade).sum(sale => sale.expense.units * 100_000)
-  selling = if freight == 0 { 0 } else { freight.ceil_div(@sold(grade)) }
+  selling = @selling_expense(grade, with_blends: for_offer)
   (try @price(grade), selling + if for_offer { @mixing_expense(grade) } else { 0 })
 }
 

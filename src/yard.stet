@@ -68,7 +68,7 @@ pub spec fn added_by(event: Event, grade: Grade, total: Total) -> Int {
   match event {
     :buy(purchase) => added_by_purchase(purchase.load, purchase.expense, grade, total)
     :sort(job) => added_by_job(job.input, job.products, job.expense, grade, total)
-    :mix(job) => added_by_mix(job.inputs, job.expense, grade, total)
+    :mix(job) => added_by_mix(job.inputs, job.into, job.expense, grade, total)
     :sell(shipment) => added_by_sale(shipment.load, shipment.expense, grade, total)
     :weigh(_) | :price(_) | :margin(_) => 0
   }
@@ -194,7 +194,7 @@ pub fn Yard.apply(edit self, entry: Int, event: Event) {
     }
     :mix(job) => {
       @ledger.mix(job.inputs, job.into, job.expense)
-      @market.learn_mix(job.inputs, job.expense)
+      @market.learn_mix(job.inputs, job.into, job.expense)
     }
     :sell(shipment) => {
       @ledger.sell(entry, shipment.load, shipment.received, shipment.expense)
