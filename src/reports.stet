@@ -1,3 +1,4 @@
+import graph
 import time { Date }
 import unicode { format_table }
 import ./accounts { Account }
@@ -135,6 +136,9 @@ fn offer_row(market: Market, grade: Grade, account: Account?, margin: Margin) ->
 }
 
 pub fn offers(yard: Yard, margin: Margin, supplier: Supplier? = none) -> Text {
+  // However many rows there are, it only searches once from each grade.
+  claim graph.reachable.calls.size <= yard.market.yields.size
+
   var rows: List<List<Text>> = [["Grade", "Pay up to", "Brings", "Expense", "Basis"]]
   for grade in yard.grades().keys().sorted() {
     account = if supplier is some(name) { yard.accounts.all.get((name, grade)) } else { none }
@@ -155,6 +159,9 @@ fn pay_up_to(yard: Yard, grade: Grade, account: Account, edit usual: Map<Grade, 
 }
 
 pub fn suppliers(yard: Yard) -> Text {
+  // However many rows there are, it only searches once from each grade.
+  claim graph.reachable.calls.size <= yard.market.yields.size
+
   var usual = Map<Grade, Offer>()
   var rows: List<List<Text>> = [
     ["Supplier", "Grade", "Bought", "Sorted", "Short", "Paid", "Last paid", "Pay up to"],

@@ -30,6 +30,13 @@ write_book() {
     price("lot" (n + 1), 0.5)
     job(load("lot" n, 1050), load("copper", 300) "," load("lot" (n + 1), 50), from())
   }
+  # The copper of each lot is shipped under a name of its own.
+  function bales() {
+    buy(load("lot" n, 1000))
+    job(load("lot" n, 1000), load("copper", 300), from())
+    entry("mix", "{\"inputs\":[" load("copper", 300) "],\"into\":\"bales" n "\",\"expense\":0}")
+    entry("sell", "{\"load\":" load("bales" n, 300) ",\"received\":900,\"expense\":30}")
+  }
   BEGIN {
     printf "{\"entries\":["
     entry("margin", 20)
@@ -38,6 +45,7 @@ write_book() {
     for (n = 1; n <= batches; n++) {
       if (shape == "circle") circle()
       if (shape == "chain") chain()
+      if (shape == "bales") bales()
     }
     print "]}"
   }' > scrap.json
@@ -58,3 +66,25 @@ expect_rows 1250 '^wire[0-9]* 1.2012 1.5015 0.0000 sorted$' offers
 
 write_book chain 2000
 expect_rows 1998 '^lot[0-9]* 0.7199 0.8999 0.0000 sorted$' offers
+
+for suppliers in 1 1250; do
+  write_book circle 1250 $suppliers
+  expect_rows 1250 '^wire[0-9]* 1.2012 1.5015 0.0000 sorted$' offers --from seller0
+  expect_rows $suppliers '^seller[0-9]* cable .* 0.6000$' suppliers
+
+  write_book chain 2000 $suppliers
+  expect_rows 1998 '^lot[0-9]* 0.7199 0.8999 ' offers --from seller0
+  expect_rows 1998 '^seller[0-9]* lot[0-9]* .* 0.7199$' suppliers
+done
+
+# Every lot leads to a grade that has no price, so no row can be worked out.
+write_book chain 2000 2000
+for command in "buy wire 9 9" "sort wire 9 cable=9" "sort lot2001 50 wire=9" "sort cable 9 lot2001=9"; do
+  "$PROGRAM" $command > out
+done
+expect_rows 2001 '^lot[0-9]* ? needs a price for wire$' offers
+expect_rows 2000 '^seller[0-9]* lot[0-9]* .* ?$' suppliers
+
+write_book bales 2000 2000
+expect_rows 2000 '^lot[0-9]* 0.6900 0.9000 0.0300 sorted$' offers
+expect_rows 2000 '^seller[0-9]* lot[0-9]* .* 0.6900$' suppliers
