@@ -84,6 +84,8 @@ An offer can be too high in these cases:
 
 A product that you usually sort counts at what it yields in turn, unless it leads back to its source, as wire does if some cable turns up in it. Then it counts at its own price, or, if you've never sold it, at what its own jobs yield if you could pay less for that. This goes one stage into the circle and no further: in those jobs, a product that leads back counts at its own price, even an old guess. So does a grade that comes out of its own job. Keep those prices up to date.
 
+You can give each batch a name of its own. If thousands of them lead into each other, twice as many take the offers four times the time and memory: 2,000 lots in one chain take 0.2 s and 160 MB, and 8,000 take 3 s and 2.5 GB.
+
 ## Paying each supplier
 
 `buy`, `sort` and `weigh` take `--from NAME`: who sold you the load, whose scrap the job sorted, or who's to blame for the missing weight. In a new book, with a margin of 20% and copper at 3.00:
@@ -146,6 +148,7 @@ The proofs begin with the book's entries and end with the figures. Reading the c
 - In an offer, a worth also allows for each grade's mixing expense per unit, and uses that selling expense. A product that leads back, has never been sold and isn't the source itself counts at the lower of its own price and one stage of its own jobs, at your margin.
 - A suggested price leaves the margin at that yield and those worths. Unless the grade is usually sorted, it also leaves the margin if it's sold as it is. That's per unit of weight, before a load's total is rounded to the cent. It counts the grade's freight and the expenses of sorting, mixing and selling, but a real load can still miss the margin in the cases under "What an offer counts".
 - It's the highest price that leaves the margin, for the figures under Brings and Expense and the freight, and "don't buy" means that even a free load wouldn't. That a grade gets an offer at all, and not a `?`, is only tested, as is which missing price a `?` names.
+- However many rows `offers` or `suppliers` has, it only searches the yields once from each grade, and what one row keeps for the next changes no figure. How long that takes is only tested.
 
 **Suppliers**
 - A supplier's weight bought, money paid, freight, yield and sorting expense for a grade are the totals of the entries that stand and name them. The money paid leaves out the purchases' expenses. A named weighing adds just what's missing from the pile to their weight short, and no other entry adds any.
@@ -168,4 +171,4 @@ The proofs begin with the book's entries and end with the figures. Reading the c
 
 ## What's tested
 
-A plain model in src/model.tests is compared with the piles, sales, losses, offers and refusals, on drawn entries, with and without suppliers and freight. Those have fractional weights, missing prices and grades that lead back to each other, and every way for three grades to yield each other is tried too. The model is also compared with what the commands print. Drawn loads are bought at the offer, collected, baled, sorted and sold, under their own names or others, with drawn guesses and stray pieces, and the money has to leave the margin. So does the money for a supplier's drawn loads, which may be short, among others of any yield. Saving is tested with simulated crashes, power cuts and runs at the same time, and the built tool is run on ten years of entries, with few stages of sorting and with many, and with thousands of suppliers.
+A plain model in src/model.tests is compared with the piles, sales, losses, offers and refusals, on drawn entries, with and without suppliers and freight. Those have fractional weights, missing prices and grades that lead back to each other, and every way for three grades to yield each other is tried too. The model is also compared with what the commands print. Drawn loads are bought at the offer, collected, baled, sorted and sold, under their own names or others, with drawn guesses and stray pieces, and the money has to leave the margin. So does the money for a supplier's drawn loads, which may be short, among others of any yield. Saving is tested with simulated crashes, power cuts and runs at the same time, and the built tool is run on ten years of entries, with few stages of sorting and with many, and with thousands of suppliers. The offers are also timed on thousands of batches that have their own names.

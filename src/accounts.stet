@@ -1,10 +1,11 @@
 // What the yard has learned about each supplier's scrap. No pile's cost depends on it.
 must only panic explicitly
 
+import graph
 import ./amounts { Amount, LoadWeight, Margin, Weight, WeightChange, checked_total }
 import ./grade { Grade }
 import ./ledger { Load, weight_of }
-import ./market { Market, Yield, pays_off_by_weight }
+import ./market { Known, Market, Yield, pays_off_by_weight }
 import ./offer { Offer, exact_offer, unit_freight }
 import ./supplier { Supplier }
 
@@ -39,7 +40,17 @@ pub fn Account.net_of(self, delivered: Offer) -> Offer {
   @less_short(delivered).less_freight(@freight.units, @bought.units)
 }
 
-pub fn Account.offer(self, market: Market, grade: Grade, margin: Margin) -> Offer {
+pub fn Account.offer(
+  self,
+  market: Market,
+  grade: Grade,
+  margin: Margin,
+  edit known: Known,
+) -> Offer {
+  proved require market.is_right(known, :offer(margin))
+  claim market.is_right(known, :offer(margin))
+  claim graph.reachable.calls.size == known.searches() - (old known).searches()
+
   spec learned = @jobs else market.yields.get(grade)
   spec kept = @bought.units - @short.units
   spec trucks = @freight.units * 100_000
@@ -61,9 +72,9 @@ pub fn Account.offer(self, market: Market, grade: Grade, margin: Margin) -> Offe
   }
 
   in_full = if @jobs is some(jobs) {
-    market.offer_at(grade, jobs, margin)
+    market.offer_at(grade, jobs, margin, edit known)
   } else {
-    market.delivered_offer(grade, margin)
+    market.delivered_offer(grade, margin, edit known)
   }
 
   offer = @net_of(in_full)

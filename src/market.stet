@@ -305,7 +305,7 @@ spec fn Market.is_guess_in_circle(self, source: Grade, product: Grade) -> Bool {
 }
 
 // What a worth is wanted for. Saved books' profits depend on the rules for dividing a job's cost.
-type Purpose = dividing_cost | offer(Margin)
+pub type Purpose = dividing_cost | offer(Margin)
 
 // A worth has these two sides. The spec functions below give either one, in a rate's units.
 type Side = revenue | expense
@@ -476,17 +476,33 @@ spec fn Market.is_worth_as_is(self, grade: Grade, purpose: Purpose, worth: Worth
     and every side: Side { side_of(worth, side) == @unit_as_is(grade, purpose, side) }
 }
 
-spec fn Market.is_worth_sorted(self, grade: Grade, purpose: Purpose, worth: Worth) -> Bool {
-  @yields.has(grade) and every side: Side {
-    side_of(worth, side) == @unit_sorted(grade, purpose, false, side)
-  }
+spec fn Market.is_worth_sorted(
+  self,
+  grade: Grade,
+  purpose: Purpose,
+  in_circle: Bool,
+  worth: Worth,
+) -> Bool {
+  @yields.has(grade)
+    and worth.revenue.units == @unit_sorted(grade, purpose, in_circle, :revenue)
+    and worth.expense.units == @unit_sorted(grade, purpose, in_circle, :expense)
 }
 
-// What has been worked out so far, which saves searching from a product or following it twice.
-data Known { reached: Map<Grade, Set<Grade>> = Map(), worths: Map<Grade, Worth> = Map() }
+// What has been worked out so far, which saves searching from a grade or valuing it twice. It holds
+// for one market and one purpose, so all of a report's offers share one.
+pub type Known {
+  reached: Map<Grade, Set<Grade>> = Map(),
+  as_is: Map<Grade, Worth> = Map(),
+  sorted: Map<(Grade, Bool), Worth> = Map(),  // By the grade, and whether it's in a circle.
+}
 
-spec fn Market.is_right(self, known: Known, purpose: Purpose) -> Bool {
-  (every grade, worth in known.worths { @is_worth_sorted(grade, purpose, worth) })
+pub fn Known.new() -> Known { Known {} }
+
+pub spec fn Known.searches(self) -> Int { @reached.size }
+
+pub spec fn Market.is_right(self, known: Known, purpose: Purpose) -> Bool {
+  (every grade, worth in known.as_is { @is_worth_as_is(grade, purpose, worth) })
+    and (every key, worth in known.sorted { @is_worth_sorted(key.0, purpose, key.1, worth) })
     and every start, reached in known.reached {
       @yields.has(start) and every goal: Grade { reached.has(goal) == @leads_to(start, goal) }
     }
@@ -532,12 +548,18 @@ fn Market.selling_expense(self, grade: Grade, purpose: Purpose) -> Price {
   if weight == 0 { 0 } else { spread_value(value, weight, :ceiling) }
 }
 
-fn Market.worth_as_is(self, grade: Grade, purpose: Purpose) -> Worth {
+fn Market.worth_as_is(self, grade: Grade, purpose: Purpose, edit known: Known) -> Worth {
+  proved require @is_right(known, purpose)
+  claim @is_right(known, purpose) and known.searches() == (old known).searches()
   claim if succeeds { @is_worth_as_is(grade, purpose, result) }
+
+  if known.as_is.get(grade) is some(worth) { return worth }
 
   revenue = @prices.get(grade) else fail NeedsPrice { grade }
   expense = checked_total(@mixing_expense(grade, purpose), @selling_expense(grade, purpose))
-  Worth { revenue, expense }
+  worth = Worth { revenue, expense }
+  known.as_is[grade] = worth
+  worth
 }
 
 fn Market.product_worth(
@@ -549,31 +571,24 @@ fn Market.product_worth(
   edit known: Known,
 ) -> Worth {
   proved require @is_right(known, purpose)
-  claim if succeeds { @is_right(known, purpose) }
-  claim if succeeds {
-    graph.reachable.calls.size == known.reached.size - (old known).reached.size
-  }
-
+  claim @is_right(known, purpose)
+  claim graph.reachable.calls.size == known.searches() - (old known).searches()
   claim if succeeds {
     result.revenue.units == @unit_of_product(source, product, purpose, in_circle, :revenue)
       and result.expense.units == @unit_of_product(source, product, purpose, in_circle, :expense)
   }
 
-  learned = @usual_yield(product) else return @worth_as_is(product, purpose)
+  learned = @usual_yield(product) else return @worth_as_is(product, purpose, edit known)
   if not known.reached.has(product) { known.reached[product] = @reached_from(product) }
   if known.reached[product].has(source) {
-    own = @worth_as_is(product, purpose)
+    own = @worth_as_is(product, purpose, edit known)
     :offer(margin) = purpose else return own
     if in_circle or product == source or @sold.has(product) { return own }
     by_jobs = @worth_sorted(product, learned, purpose, in_circle: true, edit known)
     return if by_jobs.affords_less(own, margin) { by_jobs } else { own }
   }
 
-  if known.worths.get(product) is some(worth) { return worth }
-
-  worth = @worth_sorted(product, learned, purpose, in_circle: false, edit known)
-  known.worths[product] = worth
-  worth
+  @worth_sorted(product, learned, purpose, in_circle: false, edit known)
 }
 
 fn Market.worth_sorted(
@@ -585,18 +600,17 @@ fn Market.worth_sorted(
   edit known: Known,
 ) -> Worth {
   proved require @is_right(known, purpose), identical(@yields.get(grade), learned)
-  claim if succeeds { @is_right(known, purpose) }
-  claim if succeeds {
-    graph.reachable.calls.size == known.reached.size - (old known).reached.size
-  }
+  claim @is_right(known, purpose)
+  claim graph.reachable.calls.size == known.searches() - (old known).searches()
+  claim if succeeds { @is_worth_sorted(grade, purpose, in_circle, result) }
 
-  claim if succeeds {
-    result.revenue.units == @unit_sorted(grade, purpose, in_circle, :revenue)
-      and result.expense.units == @unit_sorted(grade, purpose, in_circle, :expense)
-  }
+  if known.sorted.get((grade, in_circle)) is some(worth) { return worth }
 
   proof all_jobs_are_all_sorted(self, grade, learned, purpose, in_circle)
-  @outcome(grade, learned, purpose, in_circle, edit known).worth()
+  worth = @outcome(grade, learned, purpose, in_circle, edit known).worth()
+  prove @is_worth_sorted(grade, purpose, in_circle, worth)
+  known.sorted[(grade, in_circle)] = worth
+  worth
 }
 
 fn Market.outcome(
@@ -608,11 +622,8 @@ fn Market.outcome(
   edit known: Known,
 ) -> Outcome {
   proved require @is_right(known, purpose)
-  claim if succeeds { @is_right(known, purpose) }
-  claim if succeeds {
-    graph.reachable.calls.size == known.reached.size - (old known).reached.size
-  }
-
+  claim @is_right(known, purpose)
+  claim graph.reachable.calls.size == known.searches() - (old known).searches()
   claim if succeeds {
     result.input == learned.input
       and makes_no_weight(result)
@@ -626,7 +637,7 @@ fn Market.outcome(
     // The parts so far are the first products, at the yard's worths. The proof is slow without
     // this.
     invariant @is_right(known, purpose)
-    invariant graph.reachable.calls.size == known.reached.size - (old known).reached.size
+    invariant graph.reachable.calls.size == known.searches() - (old known).searches()
     invariant parts.sum(part => part.weight) == entries[..parts.size].sum(entry => entry.value)
     invariant parts.size + _rest.size() == entries.size
     invariant parts.sum(part => part.weight.units * part.worth.revenue.units)
@@ -660,17 +671,17 @@ pub fn Market.value_products(self, source: Grade, loads: [Load]) -> List<Product
   // Every command values every job in the book, so a job may only search once from each grade.
   claim if succeeds { graph.reachable.calls.size <= @yields.size }
 
-  var known = Known {}, products = List<Product>()
+  var known = Known(), products = List<Product>()
   for load in loads {
     // What was worked out for one product is right for the next.
     invariant @is_right(known, :dividing_cost)
-    invariant graph.reachable.calls.size == known.reached.size
+    invariant graph.reachable.calls.size == known.searches()
 
     worth = @product_worth(source, load.grade, :dividing_cost, in_circle: false, edit known)
     products.push(Product { load, price: max(worth.revenue - worth.expense, 0) })
   }
 
-  proof pigeonhole(known.reached.keys(), grade => grade, @yields.keys())
+  proof searches_are_few(self, known, :dividing_cost)
   products
 }
 
@@ -704,7 +715,11 @@ pub spec fn Market.pays_off(
   when_sorted and (@is_usually_sorted(grade) or as_is)
 }
 
-pub fn Market.offer(self, grade: Grade, margin: Margin) -> Offer {
+pub fn Market.offer(self, grade: Grade, margin: Margin, edit known: Known) -> Offer {
+  proved require @is_right(known, :offer(margin))
+  claim @is_right(known, :offer(margin))
+  claim graph.reachable.calls.size == known.searches() - (old known).searches()
+
   spec bought = @total(grade, :bought)
   spec freight = unit_freight(@total(grade, :freight), bought)
 
@@ -723,7 +738,7 @@ pub fn Market.offer(self, grade: Grade, margin: Margin) -> Offer {
   claim if succeeds { @has_worth_of_basis(grade, margin, result) }
   claim if succeeds and result.price is not none { result.freight.units == freight }
 
-  delivered = @delivered_offer(grade, margin)
+  delivered = @delivered_offer(grade, margin, edit known)
   purchases = @bought.get(grade) else Bought {}
   offer = delivered.less_freight(purchases.freight, purchases.weight)
   proof if delivered.price is some(high) and offer.price is some(low) and bought > 0 {
@@ -736,13 +751,17 @@ pub fn Market.offer(self, grade: Grade, margin: Margin) -> Offer {
 
 spec fn Market.has_worth_of_basis(self, grade: Grade, margin: Margin, offer: Offer) -> Bool {
   match offer.basis {
-    :sorted => @is_worth_sorted(grade, :offer(margin), offer.worth)
+    :sorted => @is_worth_sorted(grade, :offer(margin), false, offer.worth)
     :as_is => @is_worth_as_is(grade, :offer(margin), offer.worth) and not @is_usually_sorted(grade)
   }
 }
 
 // The most that a load may cost once it's in the yard.
-pub fn Market.delivered_offer(self, grade: Grade, margin: Margin) -> Offer {
+pub fn Market.delivered_offer(self, grade: Grade, margin: Margin, edit known: Known) -> Offer {
+  proved require @is_right(known, :offer(margin))
+  claim @is_right(known, :offer(margin))
+  claim graph.reachable.calls.size == known.searches() - (old known).searches()
+
   // Buying all that has been sorted of the grade at this price would leave the margin.
   claim if succeeds and result.price is some(price) {
     cost =
@@ -764,14 +783,25 @@ pub fn Market.delivered_offer(self, grade: Grade, margin: Margin) -> Offer {
   claim if succeeds { is_highest(result.price, result.worth, margin, 0) }
   claim if succeeds { @has_worth_of_basis(grade, margin, result) }
 
-  learned = @yields.get(grade) else return @worth_as_is(grade, :offer(margin)).offer(margin)
+  learned =
+    @yields.get(grade) else return @worth_as_is(grade, :offer(margin), edit known).offer(margin)
   proof all_jobs_are_all_sorted(self, grade, learned, :offer(margin), false)
-  @offer_at(grade, learned, margin)
+  @offer_at(grade, learned, margin, edit known)
 }
 
 // A delivered offer whose yield and sorting expense come from `learned`, which may be just some of
 // the grade's jobs. All else is the whole yard's.
-pub fn Market.offer_at(self, grade: Grade, learned: Yield, margin: Margin) -> Offer {
+pub fn Market.offer_at(
+  self,
+  grade: Grade,
+  learned: Yield,
+  margin: Margin,
+  edit known: Known,
+) -> Offer {
+  proved require @is_right(known, :offer(margin))
+  claim @is_right(known, :offer(margin))
+  claim graph.reachable.calls.size == known.searches() - (old known).searches()
+
   spec revenue = @all_of(grade, learned, :offer(margin), false, :revenue)
   spec expense = @all_of(grade, learned, :offer(margin), false, :expense)
   claim if succeeds and result.price is some(price) {
@@ -789,11 +819,10 @@ pub fn Market.offer_at(self, grade: Grade, learned: Yield, margin: Margin) -> Of
   }
 
   as_is: Worth? = if @usual_yield(grade) is none {
-    @worth_as_is(grade, :offer(margin))
+    @worth_as_is(grade, :offer(margin), edit known)
   } else {
     none
   }
 
-  var known = Known {}
   @outcome(grade, learned, :offer(margin), in_circle: false, edit known).offer(margin, as_is)
 }

@@ -8,7 +8,7 @@ import ./amounts {
 import ./book { Book, Entry }
 import ./grade { Grade }
 import ./ledger { Ledger, Load }
-import ./market { Market, NeedsPrice }
+import ./market { Known, Market, NeedsPrice, Purpose, searches_are_few }
 import ./offer { Offer }
 import ./receipt
 import ./supplier { Supplier }
@@ -112,12 +112,22 @@ fn basis_text(offer: Offer, account: Account?) -> Text {
   text
 }
 
-fn offer_row(market: Market, grade: Grade, account: Account?, margin: Margin) -> List<Text> {
+fn offer_row(
+  market: Market,
+  grade: Grade,
+  account: Account?,
+  margin: Margin,
+  edit known: Known,
+) -> List<Text> {
+  proved require market.is_right(known, :offer(margin))
+  claim market.is_right(known, :offer(margin))
+  claim graph.reachable.calls.size == known.searches() - (old known).searches()
+
   offer = {
     if account is some(theirs) {
-      theirs.offer(market, grade, margin)
+      theirs.offer(market, grade, margin, edit known)
     } else {
-      market.offer(grade, margin)
+      market.offer(grade, margin, edit known)
     }
   } catch e {
     return match e {
@@ -137,36 +147,61 @@ fn offer_row(market: Market, grade: Grade, account: Account?, margin: Margin) ->
 
 pub fn offers(yard: Yard, margin: Margin, supplier: Supplier? = none) -> Text {
   // However many rows there are, it only searches once from each grade.
-  claim graph.reachable.calls.size <= yard.market.yields.size
+  claim if succeeds { graph.reachable.calls.size <= yard.market.yields.size }
 
+  var known = Known()
   var rows: List<List<Text>> = [["Grade", "Pay up to", "Brings", "Expense", "Basis"]]
   for grade in yard.grades().keys().sorted() {
+    invariant yard.market.is_right(known, :offer(margin))
+    invariant graph.reachable.calls.size == known.searches()
+
     account = if supplier is some(name) { yard.accounts.all.get((name, grade)) } else { none }
-    rows.push(offer_row(yard.market, grade, account, margin))
+    rows.push(offer_row(yard.market, grade, account, margin, edit known))
   }
 
+  proof searches_are_few(yard.market, known, :offer(margin))
   source: Text = if supplier is some(name) { " from {name}" } else { "" }
   "Per unit of weight{source}, leaving a margin of {percent_text(margin)}:\n"
     + format_table(rows, [:left, :right, :right, :right])
 }
 
 // Thousands of suppliers may start from the yard's offer for a grade, so `usual` keeps each one.
-fn pay_up_to(yard: Yard, grade: Grade, account: Account, edit usual: Map<Grade, Offer>) -> Text {
+fn pay_up_to(
+  yard: Yard,
+  grade: Grade,
+  account: Account,
+  edit usual: Map<Grade, Offer>,
+  edit known: Known,
+) -> Text {
+  spec purpose = Purpose.offer(yard.margin else 0)
+  proved require yard.market.is_right(known, purpose)
+  claim yard.market.is_right(known, purpose)
+  claim graph.reachable.calls.size == known.searches() - (old known).searches()
+
   margin = yard.margin else return "?"
-  if account.jobs is not none { return price_text(account.offer(yard.market, grade, margin)) }
-  if not usual.has(grade) { usual[grade] = yard.market.delivered_offer(grade, margin) }
+  if account.jobs is not none {
+    return price_text(account.offer(yard.market, grade, margin, edit known))
+  }
+
+  if not usual.has(grade) {
+    usual[grade] = yard.market.delivered_offer(grade, margin, edit known)
+  }
+
   price_text(account.net_of(usual[grade]))
 }
 
 pub fn suppliers(yard: Yard) -> Text {
   // However many rows there are, it only searches once from each grade.
-  claim graph.reachable.calls.size <= yard.market.yields.size
+  claim if succeeds { graph.reachable.calls.size <= yard.market.yields.size }
 
-  var usual = Map<Grade, Offer>()
+  var usual = Map<Grade, Offer>(), known = Known()
   var rows: List<List<Text>> = [
     ["Supplier", "Grade", "Bought", "Sorted", "Short", "Paid", "Last paid", "Pay up to"],
   ]
   for (supplier, grade) in yard.accounts.all.keys().sorted() {
+    invariant yard.market.is_right(known, :offer(yard.margin else 0))
+    invariant graph.reachable.calls.size == known.searches()
+
     account = yard.accounts.all[(supplier, grade)]
     weights = [account.bought, account.sorted(), account.short].map(weight_text)
     last_paid = per_unit(account.latest.paid, account.latest.weight, :half_up)
@@ -174,9 +209,10 @@ pub fn suppliers(yard: Yard) -> Text {
       "?"
     }
 
-    offered = pay_up_to(yard, grade, account, edit usual) catch _ { "?" }
+    offered = pay_up_to(yard, grade, account, edit usual, edit known) catch _ { "?" }
     rows.push(["{supplier}", "{grade}"] + weights + [money_text(account.paid), last_paid, offered])
   }
 
+  proof searches_are_few(yard.market, known, :offer(yard.margin else 0))
   format_table(rows, [:left, :left, :right, :right, :right, :right, :right, :right])
 }

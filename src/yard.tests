@@ -1,17 +1,18 @@
 import ./amounts { Rate, WeightChange }
+import ./market { Known, NeedsPrice }
 import ./model {
   Bid, Heap, Kind, Model, NamedStep, Outgoing, Seller, Step, named_opening, opening, unnamed,
 }
 
-fn Yard.bid(self, grade: Grade, account: accounts.Account? = none) -> Bid? {
+fn Yard.bid(self, grade: Grade, account: accounts.Account?, edit known: Known) -> Bid? {
   margin = @margin else 0
   offer = {
     if account is some(theirs) {
-      theirs.offer(@market, grade, margin)
+      theirs.offer(@market, grade, margin, edit known)
     } else {
-      @market.offer(grade, margin)
+      @market.offer(grade, margin, edit known)
     }
-  } catch market.NeedsPrice(_) {
+  } catch NeedsPrice(_) {
     return none
   }
 
@@ -35,14 +36,15 @@ fn expect_to_match_model(steps: [NamedStep]) {
     }
 
     yard.apply(entry, event)
+    var known = Known()  // The offers share this, as a report's do.
     for grade in Kind.all.map(kind => kind.grade()) {
       pile = yard.ledger.pile(grade)
       expect Heap { weight: pile.weight.units, cost: pile.cost.units } == expected.heap(grade)
-      expect yard.bid(grade) == expected.offer(grade)
+      expect yard.bid(grade, none, edit known) == expected.offer(grade)
     }
 
     for (supplier, grade), account in yard.accounts.all {
-      expect yard.bid(grade, account) == expected.offer(grade, supplier)
+      expect yard.bid(grade, account, edit known) == expected.offer(grade, supplier)
     }
   }
 
@@ -122,7 +124,8 @@ fn expect_offer_to_leave_margin(
   for event in work { yard.apply(0, event) }
   before = yard.ledger
 
-  offered = yard.market.offer(bought.grade, margin).price else return
+  var known = Known()
+  offered = yard.market.offer(bought.grade, margin, edit known).price else return
   yard.collect(bought, offered, trucks)
   for event in work { yard.apply(0, event) }
   received = yard.ledger.received - before.received
@@ -292,7 +295,8 @@ test "a supplier's load, bought at their offer, leaves the margin whatever other
   before = yard.ledger
 
   account = yard.accounts.all[("ridge", "cable")]
-  offered = account.offer(yard.market, "cable", margin).price else return
+  var known = Known()
+  offered = account.offer(yard.market, "cable", margin, edit known).price else return
   yard.work_through(:ridge, theirs, offered, rates)
   received = yard.ledger.received - before.received
   profit = received - (yard.ledger.spent - before.spent)

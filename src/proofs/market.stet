@@ -206,3 +206,11 @@ pub proof fn pays_off_by_weight(
   require market.pays_off(grade, jobs, margin, price, 1), weight >= 0, cost <= price * weight
   claim market.pays_off(grade, jobs, margin, cost, weight)
 }
+
+// Only a grade that has a yield is ever searched from.
+pub proof fn searches_are_few(market: Market, known: Known, purpose: Purpose) {
+  require market.is_right(known, purpose)
+  claim known.searches() <= market.yields.size
+
+  pigeonhole(known.reached.keys(), grade => grade, market.yields.keys())
+}
