@@ -516,6 +516,53 @@ test "a forgotten purchase goes before the sale that it names, even a corrected 
   })
 }
 
+// Entry 3 was misdated by a year. Entry 4 corrects its date, and 5 its amount.
+fn with_corrected_year(scene: fn()) {
+  scenarios.run(main, autostart: false, () => {
+    for command in [
+      "buy brass 100 100 --date 2020-01-02",
+      "sell brass 100 150 --date 2020-06-01",
+      "buy brass 100 200 --date 2020-01-05",
+      "buy brass 100 200 --replace 3 --date 2021-01-05",
+      "buy brass 100 220 --replace 4",
+      "sell brass 100 400 --date 2021-01-05",
+    ] {
+      _ = scrap(command)
+    }
+
+    scene()
+  })
+}
+
+test "--before doesn't use a date that has been corrected" with scenarios {
+  with_corrected_year(() => {
+    expect scrap("buy brass 100 300 --before {each(3, 4, 5)}") == """
+      #7 2021-01-05 bought 100 brass for 300.00
+        brass: weight 0 -> 100, cost 0.00 -> 260.00
+        sale #6: cost 260.00, profit 140.00 (was 180.00)
+      """
+  })
+}
+
+test "--before an earlier version of the entry that's replaced keeps the corrected date"
+    with scenarios {
+  with_corrected_year(() => {
+    expect scrap("buy brass 100 230 --replace 5 --before {each(3, 4, 5)}") == """
+      #5 2021-01-05 (void) bought 100 brass for 220.00
+      #7 2021-01-05 bought 100 brass for 230.00
+        sale #6: cost 230.00, profit 170.00 (was 180.00)
+      """
+  })
+}
+
+test "--before an entry whose corrections are all void goes just before that entry" with scenarios {
+  with_corrected_year(() => {
+    for command in ["void 6", "void 5"] { _ = scrap(command) }
+    expect scrap("margin 20 --before 3") == "#7 2020-01-05 set the margin to 20%"
+    expect scrap("margin 20 --before 4") == "#8 2021-01-05 set the margin to 20%"
+  })
+}
+
 const saved_correction: [u8] = embed "fixtures/correction_at_end_of_day.json"
 
 test "a correction that was saved at the end of its day stays there" with scenarios {
