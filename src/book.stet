@@ -59,20 +59,18 @@ pub fn Book.next_that_day(self, entry: Entry) -> Int? {
   if next.date == entry.date { next.number } else { none }
 }
 
-// An entry for a date goes after the others of that date. One that goes before an entry also goes
-// before its correction.
+// An entry for a date goes after the others of that date. One that goes before an entry goes just
+// before the version of it that stands, if there is one.
 pub type Placement = on(Date) | before(Int) | in_place_of(Int)
 
-spec fn place_for(entries: [Entry], placement: Placement) -> Int? {
+pub spec fn place_for(entries: [Entry], placement: Placement) -> Int? {
   match placement {
     :on(date) => entries.find_where(entry => entry.date > date) else entries.size
     :before(number) => {
-      named = entries[try entries.find_where(entry => entry.number == number)]
-      first = named.corrects else number
-      entries.find_where(entry => {
-        entry.number == number
-          or (not entry.is_void and (entry.corrects else entry.number) == first)
-      })
+      named = try entries.find_where(entry => entry.number == number)
+      first = entries[named].corrects else number
+      entries.find_where(entry => not entry.is_void and (entry.corrects else entry.number) == first)
+        else named
     }
     :in_place_of(number) => entries.find_where(entry => entry.number == number)
   }

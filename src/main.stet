@@ -4,7 +4,9 @@ import system
 import time { Date }
 import zone
 import ./amounts { TooLarge }
-import ./book { BadNumber, Book, Entry, Impossible, Placement, history, history_of_replacement }
+import ./book {
+  BadNumber, Book, Entry, Impossible, Placement, history, history_of_replacement, place_for,
+}
 import ./book_file { Damaged, Unsaved }
 import ./commands { Options, Report }
 import ./grade { Grade }
@@ -104,6 +106,13 @@ fn correct(edit book: Book, number: Int, event: Event, options: Options) -> List
         history(book.entries)
           == history(was[..at]) + [(was[at].date, event)] + history(was[at + 1..])
       }
+  }
+
+  // `--before` goes by the book as the owner saw it, while the replaced entry still stood.
+  claim if succeeds and options.before is some(other) {
+    place_for(was, :before(other)) is some(at)
+      and (book.entries[at].event, book.entries[at].date) == (event, was[at].date)
+      and book.entries[at].number == was.size + 1
   }
 
   // Repeating the entry's own date doesn't move it.

@@ -1127,53 +1127,52 @@ test "a correction is as if its entry had been right, with its own date or with 
   })
 }
 
-type Revision = correct | redate(Day) | move_before(u8) | slip_in
+// A revision may correct an entry, and may go before an entry, by any number that that has had.
+type Revision = correct(u8) | redate(u8, Day) | move_before(u8, u8) | slip_in(u8)
 
-// One of the owner's entries, with each number that it has had, and its latest contents.
-data Tracked { numbers: List<Int>, percent: Int, has_moved: Bool = false }
-
-fn standing_percents() -> List<Int> {
+// The number and the date of each entry that stands, in order.
+fn standing_entries() -> List<(Int, Text)> {
   log = scrap("log")
-  log.lines()
-    .filter(line => not line.contains("(void)"))
-    .filter_map(line => line.words().last()?.trim_suffix("%").to_int())
+  log.lines().filter(line => not line.contains("(void)")).map(line => {
+    words = line.words().list()
+    (words[0].trim_prefix("#").to_int() else panic("a line has no number"), Text(words[1]))
+  })
 }
 
-// Margins are never refused, and each entry's is the number that it was given.
-test "--before gets ahead of an entry, by any number that the entry has had" (
-  revisions: [(Revision, u8, u8); 8],
+// Margins are never refused.
+test "--before goes just before an entry as it stands, by any number that the entry has had" (
+  revisions: [Revision; 8],
 ) with scenarios {
   scenarios.run(main, autostart: false, () => {
     expect start_book([
       Typed { command: "margin 1", day: 2 },
       Typed { command: "margin 2", day: 3 },
     ])
-    var tracked = [1, 2].map(number => Tracked { numbers: [number], percent: number })
-    for step, (revision, which, alias) in revisions {
-      (number, at) = (step + 3, Int(which) % tracked.size)
-      target = tracked[at]
-      if revision is :slip_in {
-        _ = scrap("margin {number} --before {target.numbers[Int(alias) % target.numbers.size]}")
-        order = standing_percents()
-        expect order.find(number) is some(slipped)
-          and order.find(target.percent) is some(named)
-          and if target.has_moved { slipped < named } else { slipped + 1 == named }
-        tracked.push(Tracked { numbers: [number], percent: number })
-        continue
+
+    // For each number that has been given out, the one that its entry has now.
+    var current: List<Int> = [1, 2]
+    for revision in revisions {
+      count = current.size
+      (replaced, named): (Int?, Int?) = match revision {
+        :correct(which) | :redate(which, _) => (current[Int(which) % count], none)
+        :move_before(which, other) => (current[Int(which) % count], 1 + Int(other) % count)
+        :slip_in(other) => (none, 1 + Int(other) % count)
       }
 
-      option: Text = match revision {
-        :redate(day) => "--date 2020-03-0{day}"
-        :move_before(other) => "--before {1 + Int(other) % (number - 1)}"
-        else => ""
+      var command: Text = "margin 5", expected = standing_entries()
+      if replaced is some(number) { command += " --replace {number}" }
+      if named is some(number) { command += " --before {number}" }
+      if revision is :redate(_, day) { command += " --date 2020-03-0{day}" }
+      _ = scrap(command)
+
+      if named is some(number) {
+        at = expected.find_where(entry => entry.0 == current[number - 1]) else panic("it's lost")
+        expected.insert(at, (count + 1, expected[at].1))
+        expect standing_entries() == expected.filter(entry => entry.0 != replaced)
       }
 
-      _ = scrap("margin {number} --replace {target.percent} {option}")
-      tracked[at] = Tracked {
-        numbers: target.numbers + [number],
-        percent: number,
-        has_moved: target.has_moved or revision is not :correct,
-      }
+      current = current.map(number => if number == replaced { count + 1 } else { number })
+      current.push(count + 1)
     }
   })
 }
