@@ -22,8 +22,8 @@ None.
 - Money and margins have two decimal places, weights three and prices four. An `@` price's total is rounded to the nearest cent, with a half going up, so a load at the offered price can miss the margin by half a cent.
 - A purchase's expense goes on its grade's pile with its amount, and counts as money spent, even for a free load. It's a total, never an `@` price. The entry's line gives it before any supplier, unless it's 0. It's left out of Last paid.
 - Entries take effect by date, and within a day in the order they were entered. A date after today, in local time, is refused, unless a correction only repeats its entry's date.
-- `--before N` goes just before line N, or before N's correction if that comes earlier. A correction that was saved with no `corrects` field is only known by its own number.
-- `--replace N --before M` moves the correction to just before M, on M's day. `--before` never goes with `--date`, even N's own.
+- `--before N` goes just before N's correction that stands, on its day, whether that's earlier or later. If there's none, it goes just before line N. A correction that was saved with no `corrects` field is only known by its own number.
+- `--replace N --before M` moves the correction to where `--before M` would have gone while N still stood. So if M is an earlier version of N, it stays in N's place. `--before` never goes with `--date`, even N's own.
 - Taking more than a pile has is refused, and so is a job whose products outweigh its input. If the pile really has more, weigh it first.
 - A short weighing moves the missing weight's cost to a loss, and doesn't lower the yard's offer. A heavy one adds weight at no cost, and undoes no loss. A grade that has never been in the yard can't be weighed.
 - Waste and worthless products take no cost. If a job yields nothing of value, its whole cost is a loss.

@@ -54,7 +54,7 @@ Use one unit for all weights. An AMOUNT is a total, as in `450`, or a price per 
 
 Enter a free sample or a throwaway as a weighing. A sale for nothing, or a job of only waste, counts however small it is. It can make its grade worthless, and the next job that yields only that grade is then all a loss. If that was job 5, a `price` entry with `--before 5` puts the wrong loss right. After a job of only waste a price isn't enough, since the grade counts at what it yields, so `--replace` that job with a weighing.
 
-An entry is for today, unless you give `--date 2027-01-04`. To correct entry 4, enter it again with `--replace 4`. With no date, or with entry 4's own, the new entry takes its place. With a different date, it goes after the others of that day. `--before 4` slips in one that you forgot, even if entry 4 has since been corrected, and `void 4` cancels entry 4. Later costs and profits are worked out again, and a change that would make a later entry impossible is refused.
+An entry is for today, unless you give `--date 2027-01-04`. To correct entry 4, enter it again with `--replace 4`. With no date, or with entry 4's own, the new entry takes its place. With a different date, it goes after the others of that day. `--before 4` slips in one that you forgot, just before entry 4 and on its day. If entry 4 has since been corrected, it goes just before the correction that stands, on that one's day. `void 4` cancels entry 4. Later costs and profits are worked out again, and a change that would make a later entry impossible is refused.
 
 The entries are kept in scrap.json in the current folder, or in `--book FILE`. The exit code is 1 for a refusal, 2 for a wrong command line or a book that can't be read or saved, and 3 if the command was carried out but its output was lost.
 
@@ -159,7 +159,7 @@ The proofs begin with the book's entries and end with the figures. Reading the c
 - Last paid, and that each report's row takes the right supplier's totals and offer, are only tested.
 
 **Entries**
-- An entry goes after the others of its date, or just before the one that you name, or before that one's correction if it comes earlier. That a correction is saved with the right entry's number is only tested. Voiding an entry changes no other entry.
+- An entry goes after the others of its date, or just before the one that you name, on its day. If that one has a correction that stands, it goes just before the correction instead, on the correction's day. So does a correction with `--before`. That a correction is saved with the right entry's number is only tested. Voiding an entry changes no other entry.
 - When a correction is accepted with no new date and no `--before`, the entries that stand have the dates, contents and order that they'd have if it had been entered right the first time. That the reports then agree is only tested.
 - Every entry that stands is booked. That they're booked in the book's order is only tested, as is that an older book keeps the figures that it had.
 - Moving scrap is refused if it isn't there or a job's products outweigh its input. An entry can also be refused for its date, its number, a missing price, a supplier whose purchases don't cover it, a name that looks like another or a figure that's too large. That those are the only refusals, and that a refusal changes nothing, are only tested.

@@ -20,11 +20,6 @@ pub data Entry {
 
 pub fn Entry.first_number(self) -> Int { @corrects else @number }
 
-// This is the entry that was named, or the version of it that stands now.
-fn Entry.answers_to(self, named: Entry) -> Bool {
-  @number == named.number or (not @is_void and @first_number() == named.first_number())
-}
-
 // Entries are numbered as they're made, and listed in the order that they took effect.
 pub type Book { pub readonly entries: List<Entry> }
   where is_in_order(entries), "its entries aren't in order of date",
@@ -47,6 +42,16 @@ pub type BadNumber = missing(Int) | already_void(Int)
 
 fn Book.position(self, number: Int) -> Size {
   @entries.find_where(entry => entry.number == number) else fail BadNumber.missing(number)
+}
+
+// The number of the version of this entry that stands now, or else this same number.
+pub fn Book.current_number(self, number: Int) -> Int {
+  claim place_for(@entries, :in_place_of(result)) == place_for(@entries, :before(number))
+
+  named = @entries.first_where(entry => entry.number == number) else return number
+  @entries.first_where(entry => {
+    not entry.is_void and entry.first_number() == named.first_number()
+  })?.number else number
 }
 
 pub fn Book.date_of(self, number: Int) -> Date? {
@@ -84,15 +89,13 @@ pub fn Book.add(edit self, event: Event, placement: Placement, corrects: Int? = 
   claim if succeeds and place_for(was, placement) is some(at) {
     @entries == was[..at] + [result] + was[at..]
       and (result.event, result.is_void, result.corrects) == (event, false, corrects)
+      and result.number == was.size + 1
       and result.date == if placement is :on(date) { date } else { was[at].date }
   }
 
   at = match placement {
     :on(date) => @entries.partition_point(entry => entry.date <= date)
-    :before(number) => {
-      named = @entries[@position(number)]
-      @entries.find_where(entry => entry.answers_to(named)) else never
-    }
+    :before(number) => @position(@current_number(number))
     :in_place_of(number) => @position(number)
   }
 

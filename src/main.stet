@@ -118,13 +118,19 @@ fn correct(edit book: Book, number: Int, event: Event, options: Options) -> List
   // Repeating the entry's own date doesn't move it.
   new_date = if options.date == book.date_of(number) { none } else { options.date }
   stays = new_date is none and options.before is none
-  placement: Placement = if stays {
+  placement: Placement = if options.before is some(other) {
+    :in_place_of(book.current_number(other))
+  } else if stays {
     :in_place_of(number)
   } else {
-    choose_placement(new_date, options.before)
+    :on(entry_date(new_date))
   }
 
   voided = book.void(number)
+  prove if placement is :in_place_of(_) {
+    place_for(book.entries, placement) == place_for(was, placement)
+  }
+
   added = book.add(event, placement, corrects: voided.first_number())
   proof if stays and was.find_where(entry => entry.number == number) is some(at) {
     history_of_replacement(was, at, added, book.entries)

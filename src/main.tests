@@ -1451,7 +1451,7 @@ test "doing what a refusal for a missing price says is enough, wherever the job 
   with_cable(() => {
     _ = enter("sort cable 100 copper=30")
     _ = enter("sell cable 100 80")
-    _ = scrap("sell cable 100 90 --replace 5")
+    _ = scrap("sell cable 100 90 --replace 5 {each("", "--date 2020-03-03", "--before 4")}")
     job = "sort cable 100 tin=5"
     expect_advice_to_work(
       each(
