@@ -836,6 +836,24 @@ test "a correction can add, change or drop a supplier's name" with scenarios {
   })
 }
 
+test "a correction that drops the supplier says so" with scenarios {
+  with_entries([], () => {
+    for _ in 0..2 { _ = enter("buy cable 1000 500 --from ridge") }
+    _ = enter("weigh cable 1900 --from ridge")
+    expect scrap("buy cable 1000 500 --expense 60 --replace 2") == """
+      #2 2020-03-02 (void) bought 1,000 cable for 500.00, from ridge
+      #5 2020-03-02 bought 1,000 cable for 500.00, with 60.00 of expense
+        cable: weight 1,900 -> 1,900, cost 950.00 -> 1,007.00
+        loss #4: 53.00 (was 50.00)
+        no longer from ridge
+      """
+    expect scrap("buy cable 1000 500 --expense 60 --replace 5 --from ridge") == """
+      #5 2020-03-02 (void) bought 1,000 cable for 500.00, with 60.00 of expense
+      #6 2020-03-02 bought 1,000 cable for 500.00, with 60.00 of expense, from ridge
+      """
+  })
+}
+
 fn with_collected_loads(scene: fn()) {
   scenarios.run(main, autostart: false, () => {
     expect scrap("buy cable 1000 500 --expense 60 --date 2020-03-03") == """
