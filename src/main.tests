@@ -854,6 +854,41 @@ test "a correction that drops the supplier says so" with scenarios {
   })
 }
 
+// These are each kind of entry, with each name that it can have.
+fn entries_with_names() -> List<(Text, Text?)> {
+  var entries: List<(Text, Text?)> = []
+  for command in ["buy cable 10 5", "sort cable 10 copper=3", "weigh cable 1190"] {
+    entries.push((command, none))
+    for name in ["ridge", "acme"] { entries.push(("{command} --from {name}", Text(name))) }
+  }
+
+  for command in ["mix bales cable=10", "sell cable 10 9", "price tin 1", "margin 5"] {
+    entries.push((command, none))
+  }
+
+  entries
+}
+
+test "whatever replaces whatever, the receipt warns just when a name gives way to none"
+    with scenarios {
+  entries = entries_with_names()
+  ((first, was), (second, now)) = (each(entries), each(entries))
+  with_cable(() => {
+    for name in ["ridge", "acme"] { _ = enter("buy cable 100 50 --from {name}") }
+    expect not enter(first).contains("no longer")
+
+    receipt_text = scrap("{second} --replace 6")
+    warnings = receipt_text.lines().filter(line => line.contains("no longer"))
+    if was is some(name) and now is none {
+      expect warnings == ["  no longer from {name}"] and receipt_text.ends_with(warnings[0])
+    } else {
+      expect warnings.is_empty()
+    }
+
+    expect not scrap("void 7").contains("no longer")
+  })
+}
+
 fn with_collected_loads(scene: fn()) {
   scenarios.run(main, autostart: false, () => {
     expect scrap("buy cable 1000 500 --expense 60 --date 2020-03-03") == """
