@@ -66,7 +66,7 @@ Enter what the supplier gets as the AMOUNT, and the truck, or any other cost of 
     #1 2027-01-08 bought 1,000 cable for 500.00, with 60.00 of expense, from ridge
       cable: weight 0 -> 1,000, cost 0.00 -> 560.00
 
-Both go on the pile, but Paid and Last paid in `suppliers` leave the expense out. If the truck's bill comes later, enter the purchase again with `--replace`. A correction has only the expense and the name that you give it, so repeat the `--from` too.
+Both go on the pile, but Paid and Last paid in `suppliers` leave the expense out. If the truck's bill comes later, enter the purchase again with `--replace`. A correction has only the expense and the name that you give it, so repeat the `--from` too. If you leave it out, the receipt ends with a line such as `no longer from ridge`.
 
 Offers allow for your usual freight, so Pay up to is what the supplier can get. A grade's freight is its purchases' expenses divided by all the weight bought, delivered loads included. It comes off the price last, and Basis shows it, as in `sorted, 0.0600 freight`. It isn't charged where the grade comes out of a job.
 

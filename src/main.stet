@@ -80,7 +80,9 @@ fn change_book<E>(path: Path, change: readonly fn(edit Book) -> List<Entry> fail
     check_new_names("grade", before.grades(), after.grades(), Grade.appearance)
     check_new_names("supplier", before.suppliers(), after.suppliers(), Supplier.appearance)
 
-    receipt.entry_lines(touched) + receipt.changes(before.ledger, after.ledger)
+    receipt.entry_lines(touched)
+      + receipt.changes(before.ledger, after.ledger)
+      + receipt.dropped_supplier(touched)
   })
 }
 

@@ -39,6 +39,13 @@ pub fn entry_lines(entries: [Entry]) -> Text {
   entries.map(entry => "{entry_text(entry)}\n").join("")
 }
 
+// A correction touches two entries. It doesn't take over the supplier, which is easy to forget.
+pub fn dropped_supplier(touched: [Entry]) -> Text {
+  [replaced, correction] = touched else return ""
+  supplier = replaced.event.supplier() else return ""
+  if correction.event.supplier() is none { "  no longer from {supplier}\n" } else { "" }
+}
+
 // Lists each pile, sale and loss that differs. A correction may change those of later entries.
 pub fn changes(before: Ledger, after: Ledger) -> Text {
   pile_changes(before, after) + sale_changes(before, after) + loss_changes(before, after)
