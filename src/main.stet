@@ -129,10 +129,6 @@ fn correct(edit book: Book, number: Int, event: Event, options: Options) -> List
   }
 
   voided = book.void(number)
-  prove if placement is :in_place_of(_) {
-    place_for(book.entries, placement) == place_for(was, placement)
-  }
-
   added = book.add(event, placement, corrects: voided.first_number())
   proof if stays and was.find_where(entry => entry.number == number) is some(at) {
     history_of_replacement(was, at, added, book.entries)

@@ -152,6 +152,7 @@ pub fn offers(yard: Yard, margin: Margin, supplier: Supplier? = none) -> Text {
   var known = Known()
   var rows: List<List<Text>> = [["Grade", "Pay up to", "Brings", "Expense", "Basis"]]
   for grade in yard.grades().keys().sorted() {
+    // What was worked out for one row is right for the next.
     invariant yard.market.is_right(known, :offer(margin))
     invariant graph.reachable.calls.size == known.searches()
 
@@ -199,6 +200,7 @@ pub fn suppliers(yard: Yard) -> Text {
     ["Supplier", "Grade", "Bought", "Sorted", "Short", "Paid", "Last paid", "Pay up to"],
   ]
   for (supplier, grade) in yard.accounts.all.keys().sorted() {
+    // What was worked out for one row is right for the next.
     invariant yard.market.is_right(known, :offer(yard.margin else 0))
     invariant graph.reachable.calls.size == known.searches()
 
