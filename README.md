@@ -148,7 +148,7 @@ The proofs begin with the book's entries and end with the figures. Reading the c
 - In an offer, a worth also allows for each grade's mixing expense per unit, and uses that selling expense. A product that leads back, has never been sold and isn't the source itself counts at the lower of its own price and one stage of its own jobs, at your margin.
 - A suggested price leaves the margin at that yield and those worths. Unless the grade is usually sorted, it also leaves the margin if it's sold as it is. That's per unit of weight, before a load's total is rounded to the cent. It counts the grade's freight and the expenses of sorting, mixing and selling, but a real load can still miss the margin in the cases under "What an offer counts".
 - It's the highest price that leaves the margin, for the figures under Brings and Expense and the freight, and "don't buy" means that even a free load wouldn't. That a grade gets an offer at all, and not a `?`, is only tested, as is which missing price a `?` names.
-- However many rows `offers` or `suppliers` has, it only searches the yields once from each grade, and what one row keeps for the next changes no figure. How long that takes is only tested.
+- However many rows `offers` or `suppliers` has, it only searches the yields once from each grade, and each worth that one row keeps for the next is the right one. How long a report takes is only tested.
 
 **Suppliers**
 - A supplier's weight bought, money paid, freight, yield and sorting expense for a grade are the totals of the entries that stand and name them. The money paid leaves out the purchases' expenses. A named weighing adds just what's missing from the pile to their weight short, and no other entry adds any.
@@ -156,10 +156,10 @@ The proofs begin with the book's entries and end with the figures. Reading the c
 - Paying their offer for all the weight bought, and paying its freight, leaves the margin on what isn't short, at their own yield, or at the yard's if they have no jobs. Unless the yard usually sorts the grade, it also leaves the margin if the grade is sold as it is. The worths, expenses and limits are those of the yard's offers.
 - Their offer is the highest price for the figures under Brings and Expense, times (bought - short) / bought, rounded down, less their freight. That those figures are no worse than they should be is only tested.
 - An entry that's accepted with a name does just the same to the piles, sales, losses, prices and the yard's yields and expenses as it does without one.
-- Last paid, and that each report's row takes the right supplier's totals and offer, are only tested.
+- Last paid, and that each report's row takes the right supplier's totals and offer, are only tested. That includes the yard's offer that `suppliers` keeps for those who have no jobs.
 
 **Entries**
-- An entry goes after the others of its date, or just before the one that you name, on its day. If that one has a correction that stands, it goes just before the correction instead, on the correction's day. So does a correction with `--before`. That a correction is saved with the right entry's number is only tested. Voiding an entry changes no other entry.
+- An entry goes after the others of its date, or just before the one that you name, on its day. If that one has a correction that stands, it goes just before the correction instead, on the correction's day. So does a correction with `--before`. That a correction is saved with the right entry's number is only tested, as is its warning about a dropped supplier. Voiding an entry changes no other entry.
 - When a correction is accepted with no new date and no `--before`, the entries that stand have the dates, contents and order that they'd have if it had been entered right the first time. That the reports then agree is only tested.
 - Every entry that stands is booked. That they're booked in the book's order is only tested, as is that an older book keeps the figures that it had.
 - Moving scrap is refused if it isn't there or a job's products outweigh its input. An entry can also be refused for its date, its number, a missing price, a supplier whose purchases don't cover it, a name that looks like another or a figure that's too large. That those are the only refusals, and that a refusal changes nothing, are only tested.
