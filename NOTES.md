@@ -46,7 +46,7 @@ None.
 - A named job or weighing is refused unless I've bought that grade from them by then, even a weighing that isn't short. Unnamed entries don't count toward a supplier's weights. If the pile is also too small, or a price is missing, the refusal is the one that names the supplier.
 - A named weighing blames all the weight that's missing from the pile at that point, so a change to an earlier entry can change it. A heavy weighing takes back no blame, and doesn't add to the weight bought.
 - A correction has only the name and the expense that I give it, so one without `--from` drops the name, and one without `--expense` drops the expense. If the replaced entry named a supplier and the correction names none, whatever their kinds, the receipt ends with `no longer from NAME`.
-- Where a supplier has jobs for a grade, its yield and sorting expense on their price list come from those jobs alone. All else is the whole yard's: what each product counts at, mixing, selling, and whether the lower offer as is can win. Where they have none, it starts from the yard's offer.
+- Where a supplier has jobs for a grade, its yield and sorting expense on their price list come from those jobs alone. All else is the whole yard's: what each product counts at, mixing, selling, and whether the lower offer as is can win. Where they have none, it starts from the yard's offer before its freight.
 - If any of their grade was short, that price is multiplied by (bought - short) / bought, and rounded down. Brings and Expense stay, and Basis adds the short share, rounded as a yield is. A `?` or "don't buy" row skips this.
 - A grade's freight is its purchases' expenses divided by all the weight bought, delivered loads included, rounded up to four places. For a supplier only their purchases count, unless I've never bought that grade from them. It isn't charged where the grade counts as a product.
 - Freight comes off Pay up to last, and below 0 is "don't buy". Brings and Expense stay, and Basis ends with the freight, unless it's 0. A row that freight turns into "don't buy" still shows its short share. One that's already `?` or "don't buy" skips this, and a freight that's too large to be a price gives a `?`.

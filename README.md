@@ -118,7 +118,7 @@ You can give each batch a name of its own. If thousands of them lead into each o
     acme      cable   1,000   1,000      0  740.00     0.7400     0.9800
     ridge     cable   1,000     900    100  740.00     0.7400     0.4500
 
-`offers --from NAME` is their price list, and `yields --from NAME` shows only their jobs. Where they have jobs for a grade, its yield and sorting expense come from those alone, and all else is the whole yard's. Where they have none, they get the yard's offer. Either way, the price is then cut by the share of their weight that was short, and then by their own freight. For a grade that you've never bought from them, the freight is the grade's.
+`offers --from NAME` is their price list, and `yields --from NAME` shows only their jobs. Where they have jobs for a grade, its yield and sorting expense come from those alone, and all else is the whole yard's. Where they have none, they start from the yard's offer before its freight. Either way, the price is then cut by the share of their weight that was short, and then by their own freight. For a grade that you've never bought from them, the freight is the grade's.
 
 A named job or weighing is refused unless you've bought that grade from them by then, and enough of it to cover their weight sorted plus their weight short. A weighing that isn't short blames nothing. A correction has only the name that you give it, so `--replace` can add, change or drop one. A grade still has one pile at one average cost, and a named job still counts in the whole yard's yield.
 
