@@ -555,6 +555,27 @@ test "--before an earlier version of the entry that's replaced keeps the correct
   })
 }
 
+test "--before the misdated entry keeps its first correction's date, when that's replaced"
+    with scenarios {
+  scenarios.run(main, autostart: false, () => {
+    for command in [
+      "buy brass 100 100 --date 2020-01-02",
+      "sell brass 100 150 --date 2020-06-01",
+      "buy brass 100 200 --date 2020-01-05",
+      "buy brass 100 200 --replace 3 --date 2021-01-05",
+      "sell brass 100 400 --date 2021-01-05",
+    ] {
+      _ = scrap(command)
+    }
+
+    expect scrap("buy brass 100 230 --replace 4 --before 3") == """
+      #4 2021-01-05 (void) bought 100 brass for 200.00
+      #6 2021-01-05 bought 100 brass for 230.00
+        sale #5: cost 230.00, profit 170.00 (was 200.00)
+      """
+  })
+}
+
 test "--before an entry whose corrections are all void goes just before that entry" with scenarios {
   with_corrected_year(() => {
     for command in ["void 6", "void 5"] { _ = scrap(command) }
@@ -790,6 +811,90 @@ test "each supplier's totals are shown beside what to pay them" with scenarios {
       Supplier   Grade  Bought  Sorted  Short    Paid  Last paid  Pay up to
       acme wire  cable   1,500       0      0  900.00     0.6000     0.7499
       ridge      cable   1,000     900    100  750.00     0.7500     0.4050
+      """
+  })
+}
+
+// Ridge's cable has been sorted. Vale's and Acme's was collected and came up short, and they have
+// no jobs. Entries 7 and 9 are the weighings.
+fn with_three_suppliers(scene: fn()) {
+  commands = [
+    "price copper 3",
+    "buy cable 1000 600 --from ridge",
+    "sort cable 1000 copper=300 --expense 100 --from ridge",
+    "sell copper 100 300",
+  ]
+  with_entries(commands, () => {
+    for command in [
+      "buy cable 400 200 --expense 20 --from vale",
+      "weigh cable 300 --from vale",
+      "buy cable 200 100 --expense 140 --from acme",
+      "weigh cable 480 --from acme",
+      "sell copper 150 450 --expense 10",
+      "sort cable 10 --expense 2",
+    ] {
+      _ = scrap("{command} --date 2020-03-03")
+    }
+
+    scene()
+  })
+}
+
+test "suppliers with no jobs start from the same offer, and each has their own cuts"
+    with scenarios {
+  with_three_suppliers(() => {
+    expect scrap("suppliers") == """
+      Supplier  Grade  Bought  Sorted  Short    Paid  Last paid  Pay up to
+      acme      cable     200       0     20  100.00     0.5000  don't buy
+      ridge     cable   1,000   1,000      0  600.00     0.6000     0.6080
+      vale      cable     400       0    100  200.00     0.5000     0.3999
+      """
+    expect scrap("offers --from acme") == """
+      Per unit of weight from acme, leaving a margin of 20%:
+      Grade   Pay up to  Brings  Expense  Basis
+      cable   don't buy  0.8910   0.1129  sorted, 10.00% short, 0.7000 freight
+      copper     2.3600  3.0000   0.0400  sold as is
+      """
+  })
+}
+
+test "the sales, losses and yields are the whole yard's, whoever is named" with scenarios {
+  with_three_suppliers(() => {
+    expect scrap("sales --since 2020-03-03") == """
+      Sale   Date        Grade   Weight  Received    Cost  Profit
+      #10    2020-03-03  copper     150    450.00  360.00   90.00
+      Total                                450.00  360.00   90.00
+      """
+    expect scrap("losses") == """
+      Loss   Date        Grade  Weight   Cost  Cause
+      #7     2020-03-03  cable     100  55.00  weighed short
+      #9     2020-03-03  cable      20  16.20  weighed short
+      #11    2020-03-03  cable      10  10.10  yielded no value
+      Total                             81.30
+      """
+    expect scrap("yields") == """
+      Grade  Jobs  Sorted  Product   Yield
+      cable     2   1,010  copper   29.70%
+                           (waste)  70.30%
+      """
+  })
+}
+
+test "voiding a supplier's short weighing reaches the later losses and mixes" with scenarios {
+  with_three_suppliers(() => {
+    expect scrap("mix shred cable=70 copper=20 --expense 5 --date 2020-03-03") == """
+      #12 2020-03-03 mixed 70 cable + 20 copper into shred, with 5.00 of expense
+        cable: weight 470 -> 400, cost 380.70 -> 324.00
+        copper: weight 50 -> 30, cost 116.67 -> 70.00
+        shred: weight 0 -> 90, cost 0.00 -> 108.37
+      """
+    expect scrap("void 7") == """
+      #7 2020-03-03 (void) weighed cable at 300, from vale
+        cable: weight 400 -> 400, cost 324.00 -> 306.66
+        shred: weight 90 -> 90, cost 108.37 -> 105.34
+        loss #7: 0.00 (was 55.00)
+        loss #9: 92.00 (was 16.20)
+        loss #11: 9.67 (was 10.10)
       """
   })
 }
