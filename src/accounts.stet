@@ -5,9 +5,10 @@ import graph
 import ./amounts { Amount, LoadWeight, Margin, Weight, WeightChange, checked_total }
 import ./grade { Grade }
 import ./ledger { Load, weight_of }
-import ./market { Known, Market, Yield, pays_off_by_weight }
+import ./market { Known, Market, pays_off_by_weight }
 import ./offer { Offer, exact_offer, unit_freight }
 import ./supplier { Supplier }
+import ./yields { Yield }
 
 pub data Delivery { weight: LoadWeight, paid: Amount }
 

@@ -9,6 +9,7 @@ import ./amounts {
   Amount, LoadWeight, Margin, Price, TooLarge, Units, Weight, WeightChange, checked_total,
   expense_per_unit, fits, grow, per_unit, spread_value, value_units_per_cent,
 }
+import ./circles { leads_to, product_reaches_fewer, reach, reached_from }
 import ./grade { Grade }
 import ./ledger { Load, Product, weight_of }
 import ./mixing { Blends, Mixes, blended, shares_of }
@@ -16,35 +17,7 @@ import ./offer {
   Offer, Outcome, Part, Worth, exact_expense, exact_offer, exact_revenue, is_highest, leaves_margin,
   makes_no_weight, unit_freight,
 }
-
-// The totals of a grade's sorting jobs, for the whole yard or for one supplier.
-pub type Yield {
-  pub readonly jobs: Int,
-  pub readonly input: LoadWeight,
-  pub readonly expense: Amount,
-  pub readonly products: Map<Grade, LoadWeight>,
-}
-  // Sorting never seems to make weight.
-  claim @products.values().sum(weight => weight) <= @input
-
-pub fn Yield.new(input: LoadWeight, products: [Load], expense: Amount) -> Yield {
-  proved require products.sum(product => product.weight) <= input
-
-  var weights = Map<Grade, LoadWeight>()
-  add_weights(edit weights, products)
-  Yield { jobs: 1, input, expense, products: weights }
-}
-
-pub fn Yield.add_job(edit self, input: LoadWeight, products: [Load], expense: Amount) {
-  proved require products.sum(product => product.weight) <= input
-
-  @jobs += 1
-  @input = checked_total(@input, input)
-  @expense = checked_total(@expense, expense)
-  add_weights(edit @products, products)
-}
-
-pub fn Yield.waste(self) -> Weight { @input - @products.values().sum(weight => weight) }
+import ./yields { Yield }
 
 // The weight of all of a grade's purchases, and their expenses in cents.
 data Bought { weight: Units = 0, freight: Units = 0 }
@@ -199,20 +172,6 @@ pub fn Market.learn_sale(edit self, load: Load, received: Amount, expense: Amoun
   }
 }
 
-fn add_weights(edit totals: Map<Grade, LoadWeight>, loads: [Load]) {
-  spec added = loads.sum(load => load.weight)
-  proved require fits(totals.values().sum(weight => weight).units + added.units)
-  claim totals.values().sum(weight => weight) == (old totals).values().sum(weight => weight) + added
-  claim every grade: Grade {
-    (totals.get(grade) else WeightChange(0))
-      == ((old totals).get(grade) else WeightChange(0)) + weight_of(loads, grade)
-  }
-
-  for load in loads {
-    totals[load.grade] = load.weight + (totals.get(load.grade) else WeightChange(0))
-  }
-}
-
 pub fn Market.learn_job(edit self, input: Load, products: [Load], expense: Amount) {
   proved require products.sum(product => product.weight) <= input.weight
   claim identical(@prices, old @prices)
@@ -244,62 +203,26 @@ pub fn Market.learn_mix(edit self, inputs: [Load], into: Grade, expense: Amount)
 }
 
 // It has been sorted, and at least as much as it has been sold as it is.
-spec fn Market.is_usually_sorted(self, grade: Grade) -> Bool {
+pub spec fn Market.is_usually_sorted(self, grade: Grade) -> Bool {
   @total(grade, :sorted) >= max(@total(grade, :sold), 1)
 }
 
 // Returns the grade's yield, unless more of it has been sold as it is than sorted.
-fn Market.usual_yield(self, grade: Grade) -> read Yield? {
+pub fn Market.usual_yield(self, grade: Grade) -> read Yield? {
   learned = try @yields.get(grade)
   if @sold.get(grade) is some(sold) and sold.weight > learned.input { none } else { learned }
-}
-
-spec fn Market.sorts_into(self, grade: Grade, product: Grade) -> Bool {
-  @is_usually_sorted(grade) and @total(grade, :yielded(product)) > 0
-}
-
-spec data Route { stops: List<Grade> }
-
-spec fn Market.is_route(self, route: Route, start: Grade, goal: Grade) -> Bool {
-  route.stops.first() == start
-    and route.stops.last() == goal
-    and every at in 1..route.stops.size { @sorts_into(route.stops[at - 1], route.stops[at]) }
-}
-
-// Some number of the usual sorting jobs, which may be none, turn the one grade into the other.
-spec fn Market.leads_to(self, start: Grade, goal: Grade) -> Bool {
-  opaque
-  any route: Route { @is_route(route, start, goal) }
-}
-
-fn Market.usual_products(self, grade: Grade) -> List<Grade> {
-  claim every product: Grade { result.has(product) == @sorts_into(grade, product) }
-
-  @usual_yield(grade)?.products.keys() else []
-}
-
-fn Market.reached_from(self, start: Grade) -> Set<Grade> {
-  claim every goal: Grade { result.has(goal) == @leads_to(start, goal) }
-
-  reached = graph.reachable([start], grade => @usual_products(grade))
-  prove every grade: Grade { reached.has(grade) == reached.keys().has(grade) }
-  prove every goal: Grade { reached.keys().has(goal) == @leads_to(start, goal) } by {
-    search_finds_routes(self, reached.keys(), start, goal)
-  }
-
-  reached
 }
 
 // A product that's usually sorted again is worth what it yields in turn. But if that leads back to
 // its source, following it would never end.
 spec fn Market.is_followed(self, source: Grade, product: Grade) -> Bool {
-  @is_usually_sorted(product) and not @leads_to(product, source)
+  @is_usually_sorted(product) and not leads_to(self, product, source)
 }
 
 // No sale has tested this product's price, and it's only not followed because it leads back.
 spec fn Market.is_guess_in_circle(self, source: Grade, product: Grade) -> Bool {
   @is_usually_sorted(product)
-    and @leads_to(product, source)
+    and leads_to(self, product, source)
     and product != source
     and @total(product, :sold) == 0
 }
@@ -504,7 +427,7 @@ pub spec fn Market.is_right(self, known: Known, purpose: Purpose) -> Bool {
   (every grade, worth in known.as_is { @is_worth_as_is(grade, purpose, worth) })
     and (every key, worth in known.sorted { @is_worth_sorted(key.0, purpose, key.1, worth) })
     and every start, reached in known.reached {
-      @yields.has(start) and every goal: Grade { reached.has(goal) == @leads_to(start, goal) }
+      @yields.has(start) and every goal: Grade { reached.has(goal) == leads_to(self, start, goal) }
     }
 }
 
@@ -579,7 +502,7 @@ fn Market.product_worth(
   }
 
   learned = @usual_yield(product) else return @worth_as_is(product, purpose, edit known)
-  if not known.reached.has(product) { known.reached[product] = @reached_from(product) }
+  if not known.reached.has(product) { known.reached[product] = reached_from(self, product) }
   if known.reached[product].has(source) {
     own = @worth_as_is(product, purpose, edit known)
     :offer(margin) = purpose else return own

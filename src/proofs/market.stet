@@ -1,139 +1,12 @@
 part of market
 
-proof fn route_leads(market: Market, route: Route, start: Grade, goal: Grade) {
-  require market.is_route(route, start, goal)
-  claim market.leads_to(start, goal)
-}
-
-proof fn leads_to_itself(market: Market, grade: Grade) {
-  claim market.leads_to(grade, grade)
-
-  route_leads(market, Route { stops: [grade] }, grade, grade)
-}
-
-proof fn leads_on(market: Market, start: Grade, middle: Grade, goal: Grade) {
-  require market.leads_to(start, middle), market.sorts_into(middle, goal)
-  claim market.leads_to(start, goal)
-
-  prove every route: Route {
-    if market.is_route(route, start, middle) { market.leads_to(start, goal) }
-  } by {
-    route_leads(market, Route { stops: route.stops + [goal] }, start, goal)
-  }
-}
-
-// Each grade that the search found is the start, or a product of one that it found earlier.
-spec fn is_search(market: Market, found: [Grade], start: Grade) -> Bool {
-  every at, grade in found {
-    grade == start or any earlier in 0..at { market.sorts_into(found[earlier], grade) }
-  }
-}
-
-// The search found every product of each grade that it found.
-spec fn is_complete(market: Market, found: [Grade]) -> Bool {
-  every grade in found {
-    every product: Grade {
-      if market.sorts_into(grade, product) { found.has(product) }
-    }
-  }
-}
-
-proof fn found_has_route(market: Market, found: [Grade], start: Grade, at: Int) {
-  require is_search(market, found, start), 0 <= at < found.size
-  decreases at
-  claim market.leads_to(start, found[at])
-
-  leads_to_itself(market, start)
-  prove every earlier in 0..at {
-    if market.sorts_into(found[earlier], found[at]) { market.leads_to(start, found[at]) }
-  } by {
-    found_has_route(market, found, start, earlier)
-    leads_on(market, start, found[earlier], found[at])
-  }
-}
-
-proof fn route_is_found(
-  market: Market,
-  found: [Grade],
-  route: Route,
-  start: Grade,
-  goal: Grade,
-  at: Int,
-) {
-  require is_complete(market, found), found.has(start), market.is_route(route, start, goal)
-  require 0 <= at < route.stops.size
-  decreases at
-  claim found.has(route.stops[at])
-
-  if at > 0 { route_is_found(market, found, route, start, goal, at - 1) }
-}
-
-proof fn search_finds_routes(market: Market, found: [Grade], start: Grade, goal: Grade) {
-  require found.has(start), is_search(market, found, start), is_complete(market, found)
-  claim found.has(goal) == market.leads_to(start, goal)
-
-  if found.find(goal) is some(at) { found_has_route(market, found, start, at) }
-  prove every route: Route {
-    if market.is_route(route, start, goal) { found.has(goal) }
-  } by {
-    route_is_found(market, found, route, start, goal, route.stops.size - 1)
-  }
-}
-
-proof fn leads_from(market: Market, start: Grade, middle: Grade, goal: Grade) {
-  require market.sorts_into(start, middle), market.leads_to(middle, goal)
-  claim market.leads_to(start, goal)
-
-  prove every route: Route {
-    if market.is_route(route, middle, goal) { market.leads_to(start, goal) }
-  } by {
-    route_leads(market, Route { stops: [start] + route.stops }, start, goal)
-  }
-}
-
-// How many grades that have a yield can be reached from this one.
-spec fn Market.reach(self, grade: Grade) -> Int {
-  opaque
-
-  claim 0 <= result <= @yields.size
-
-  @yields.entry_list().count(entry => @leads_to(grade, entry.key))
-}
-
-proof fn fewer_are_reached(
-  market: Market,
-  entries: [MapEntry<Grade, Yield>],
-  source: Grade,
-  product: Grade,
-) {
-  require market.sorts_into(source, product)
-  decreases entries.size
-  claim entries.count(entry => market.leads_to(product, entry.key))
-      + entries.count(entry => entry.key == source and not market.leads_to(product, source))
-    <= entries.count(entry => market.leads_to(source, entry.key))
-
-  if entries.last() is some(last) {
-    fewer_are_reached(market, entries[..entries.size - 1], source, product)
-    leads_to_itself(market, source)
-    if market.leads_to(product, last.key) { leads_from(market, source, product, last.key) }
-  }
-}
-
-proof fn product_reaches_fewer(market: Market, source: Grade, product: Grade) {
-  require market.sorts_into(source, product)
-  claim market.reach(product) <= market.reach(source)
-  claim if not market.leads_to(product, source) { market.reach(product) < market.reach(source) }
-
-  fewer_are_reached(market, market.yields.entry_list(), source, product)
-}
-
 // A grade goes through no more stages of sorting than this.
 spec fn Market.stages(self, grade: Grade) -> Int {
   opaque
 
   claim result > 0
 
-  if @is_usually_sorted(grade) { @reach(grade) + 1 } else { @yields.size + 2 }
+  if @is_usually_sorted(grade) { reach(self, grade) + 1 } else { @yields.size + 2 }
 }
 
 // Going into a circle leaves as many stages, but can't be done twice running.
