@@ -5,9 +5,10 @@ import graph
 import ./amounts { Amount, LoadWeight, Margin, Weight, WeightChange, checked_total }
 import ./grade { Grade }
 import ./ledger { Load, weight_of }
-import ./market { Known, Market, pays_off_by_weight }
+import ./market { Known, Market }
 import ./offer { Offer, exact_offer, unit_freight }
 import ./supplier { Supplier }
+import ./worth_spec { pays_off, pays_off_by_weight }
 import ./yields { Yield }
 
 pub data Delivery { weight: LoadWeight, paid: Amount }
@@ -59,7 +60,7 @@ pub fn Account.offer(
   // Paying this for all that was bought, and paying for its trucks, leaves the margin, though only
   // what's kept brings anything.
   claim if succeeds and result.price is some(price) {
-    market.pays_off(grade, learned, margin, price.units * @bought.units + trucks, kept)
+    pays_off(market, grade, learned, margin, price.units * @bought.units + trucks, kept)
   }
 
   // It's the highest price for the figures beside it, less just the short share and the freight.

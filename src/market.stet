@@ -6,16 +6,21 @@ part proofs/market
 
 import graph
 import ./amounts {
-  Amount, LoadWeight, Margin, Price, TooLarge, Units, Weight, WeightChange, checked_total,
-  expense_per_unit, fits, grow, per_unit, spread_value, value_units_per_cent,
+  Amount, LoadWeight, Margin, Price, TooLarge, Units, checked_total, expense_per_unit, grow,
+  per_unit, spread_value, value_units_per_cent,
 }
-import ./circles { leads_to, product_reaches_fewer, reach, reached_from }
+import ./circles { leads_to, reached_from }
 import ./grade { Grade }
 import ./ledger { Load, Product, weight_of }
 import ./mixing { Blends, Mixes, blended, shares_of }
 import ./offer {
-  Offer, Outcome, Part, Worth, exact_expense, exact_offer, exact_revenue, is_highest, leaves_margin,
+  Offer, Outcome, Part, Worth, exact_expense, exact_revenue, is_highest, leaves_margin,
   makes_no_weight, unit_freight,
+}
+import ./worth_spec {
+  Purpose, all_jobs_are_all_sorted, all_of, all_sorted, are_valued, blends_expense, blends_of,
+  blends_weight, is_worth_as_is, is_worth_sorted, of_products, pays_off, pays_off_by_weight, spread,
+  unit_as_is, unit_mixing, unit_of_product, unit_selling,
 }
 import ./yields { Yield }
 
@@ -33,7 +38,7 @@ pub type Market {
   bought: Map<Grade, Bought> = Map(),
   sold: Map<Grade, Sold> = Map(),
   mixes: Mixes = Mixes(),
-  blends: Blends = Blends(),
+  pub readonly blends: Blends = Blends(),
 }
 
 // These are the totals that a market keeps for a grade, which are 0 until it has some.
@@ -213,204 +218,6 @@ pub fn Market.usual_yield(self, grade: Grade) -> read Yield? {
   if @sold.get(grade) is some(sold) and sold.weight > learned.input { none } else { learned }
 }
 
-// A product that's usually sorted again is worth what it yields in turn. But if that leads back to
-// its source, following it would never end.
-spec fn Market.is_followed(self, source: Grade, product: Grade) -> Bool {
-  @is_usually_sorted(product) and not leads_to(self, product, source)
-}
-
-// No sale has tested this product's price, and it's only not followed because it leads back.
-spec fn Market.is_guess_in_circle(self, source: Grade, product: Grade) -> Bool {
-  @is_usually_sorted(product)
-    and leads_to(self, product, source)
-    and product != source
-    and @total(product, :sold) == 0
-}
-
-// What a worth is wanted for. Saved books' profits depend on the rules for dividing a job's cost.
-pub type Purpose = dividing_cost | offer(Margin)
-
-// A worth has these two sides. The spec functions below give either one, in a rate's units.
-type Side = revenue | expense
-
-spec fn side_of(worth: Worth, side: Side) -> Int {
-  if side is :revenue { worth.revenue.units } else { worth.expense.units }
-}
-
-// Spreads a total over a weight, and rounds it in the owner's favor.
-spec fn spread(total: Int, weight: Int, side: Side) -> Int {
-  if weight <= 0 { return 0 }
-  if side is :revenue { total / weight } else { (total + weight - 1) / weight }
-}
-
-// A grade's shares are spread over all of it that's mixed, or all that's sorted and sold.
-spec fn Market.unit_mixing(self, grade: Grade, purpose: Purpose) -> Int {
-  if purpose is :dividing_cost { return 0 }
-  weight = max(@total(grade, :mixed), @total(grade, :sorted) + @total(grade, :sold))
-  spread(@total(grade, :mixing_expense) * 100_000, weight, :expense)
-}
-
-spec fn Market.unit_own_selling(self, grade: Grade) -> Int {
-  spread(@total(grade, :selling_expense) * 100_000, @total(grade, :sold), :expense)
-}
-
-spec fn Market.blends_of(self, grade: Grade) -> [MapEntry<Grade, Units>] {
-  blends = @blends.by_grade.get(grade) else return []
-  blends.entry_list()
-}
-
-// The weight that's in a blend counts at the expense of the blend's own sales, if it has any.
-spec fn Market.blends_expense(self, blends: [MapEntry<Grade, Units>]) -> Int {
-  blends.sum(blend => blend.value * @unit_own_selling(blend.key))
-}
-
-spec fn Market.blends_weight(self, blends: [MapEntry<Grade, Units>]) -> Int {
-  blends.sum(blend => if @total(blend.key, :sold) > 0 { blend.value } else { 0 })
-}
-
-spec fn Market.unit_selling(self, grade: Grade, purpose: Purpose) -> Int {
-  if purpose is :dividing_cost { return @unit_own_selling(grade) }
-  expense = @total(grade, :selling_expense) * 100_000 + @blends_expense(@blends_of(grade))
-  spread(expense, @total(grade, :sold) + @blends_weight(@blends_of(grade)), :expense)
-}
-
-// One unit that's sold as it is brings the latest price, and takes the average expenses of mixing
-// and selling.
-spec fn Market.unit_as_is(self, grade: Grade, purpose: Purpose, side: Side) -> Int {
-  if side is :revenue { return @prices.get(grade)?.units else 0 }
-  @unit_mixing(grade, purpose) + @unit_selling(grade, purpose)
-}
-
-spec fn Market.labor(self, grade: Grade, purpose: Purpose, side: Side) -> Int {
-  if side is :revenue { return 0 }
-  @total(grade, :sorting_expense) * 100_000 + @unit_mixing(grade, purpose) * @total(grade, :sorted)
-}
-
-spec fn Market.products_of(self, grade: Grade) -> [MapEntry<Grade, LoadWeight>] {
-  learned = @yields.get(grade) else return []
-  learned.products.entry_list()
-}
-
-// All that has been sorted of a grade, in the units of a rate times a weight. `in_circle` says that
-// the grade is itself a product that leads back to its source.
-spec fn Market.all_sorted(
-  self,
-  grade: Grade,
-  purpose: Purpose,
-  in_circle: Bool,
-  side: Side,
-) -> Int {
-  decreases (@depth(grade, in_circle), @products_of(grade).size + 1)
-
-  @labor(grade, purpose, side)
-    + @first_products(grade, @products_of(grade).size, purpose, in_circle, side)
-}
-
-spec fn Market.unit_sorted(
-  self,
-  grade: Grade,
-  purpose: Purpose,
-  in_circle: Bool,
-  side: Side,
-) -> Int {
-  decreases (@depth(grade, in_circle), @products_of(grade).size + 2)
-
-  spread(@all_sorted(grade, purpose, in_circle, side), @total(grade, :sorted), side)
-}
-
-spec fn Market.first_products(
-  self,
-  grade: Grade,
-  count: Int,
-  purpose: Purpose,
-  in_circle: Bool,
-  side: Side,
-) -> Int {
-  decreases (@depth(grade, in_circle), max(count, 0))
-
-  if not 0 < count <= @products_of(grade).size { return 0 }
-  last = @products_of(grade)[count - 1]
-  stages_shrink(self, grade, count - 1)
-  @first_products(grade, count - 1, purpose, in_circle, side)
-    + last.value.units * @unit_of_product(grade, last.key, purpose, in_circle, side)
-}
-
-// One unit of a product, through all the stages that it usually goes on to. An offer also goes one
-// stage into a circle, and takes what it finds there if that's worth less than a guess.
-spec fn Market.unit_of_product(
-  self,
-  source: Grade,
-  product: Grade,
-  purpose: Purpose,
-  in_circle: Bool,
-  side: Side,
-) -> Int {
-  decreases (@depth_after(source, product, in_circle), @products_of(product).size + 3)
-
-  if @is_followed(source, product) { return @unit_sorted(product, purpose, false, side) }
-  if purpose is :offer(margin) and not in_circle and @is_guess_in_circle(source, product) {
-    by_jobs = exact_offer(
-      @unit_sorted(product, purpose, true, :revenue),
-      @unit_sorted(product, purpose, true, :expense),
-      margin,
-    )
-
-    by_price = exact_offer(
-      @unit_as_is(product, purpose, :revenue),
-      @unit_as_is(product, purpose, :expense),
-      margin,
-    )
-
-    if by_jobs < by_price { return @unit_sorted(product, purpose, true, side) }
-  }
-
-  @unit_as_is(product, purpose, side)
-}
-
-spec fn Market.of_products(
-  self,
-  source: Grade,
-  products: [MapEntry<Grade, LoadWeight>],
-  purpose: Purpose,
-  in_circle: Bool,
-  side: Side,
-) -> Int {
-  products.sum(product => {
-    product.value.units * @unit_of_product(source, product.key, purpose, in_circle, side)
-  })
-}
-
-// As `all_sorted`, but for just these jobs of the grade. Mixing and the products are the yard's.
-spec fn Market.all_of(
-  self,
-  grade: Grade,
-  jobs: Yield,
-  purpose: Purpose,
-  in_circle: Bool,
-  side: Side,
-) -> Int {
-  labor = jobs.expense.units * 100_000 + @unit_mixing(grade, purpose) * jobs.input.units
-  @of_products(grade, jobs.products.entry_list(), purpose, in_circle, side)
-    + if side is :expense { labor } else { 0 }
-}
-
-spec fn Market.is_worth_as_is(self, grade: Grade, purpose: Purpose, worth: Worth) -> Bool {
-  @prices.has(grade)
-    and every side: Side { side_of(worth, side) == @unit_as_is(grade, purpose, side) }
-}
-
-spec fn Market.is_worth_sorted(
-  self,
-  grade: Grade,
-  purpose: Purpose,
-  in_circle: Bool,
-  worth: Worth,
-) -> Bool {
-  @yields.has(grade)
-    and worth.revenue.units == @unit_sorted(grade, purpose, in_circle, :revenue)
-    and worth.expense.units == @unit_sorted(grade, purpose, in_circle, :expense)
-}
-
 // What has been worked out so far, which saves searching from a grade or valuing it twice. It holds
 // for one market and one purpose, so all of a report's offers share one.
 pub type Known {
@@ -424,15 +231,15 @@ pub fn Known.new() -> Known { Known {} }
 pub spec fn Known.searches(self) -> Int { @reached.size }
 
 pub spec fn Market.is_right(self, known: Known, purpose: Purpose) -> Bool {
-  (every grade, worth in known.as_is { @is_worth_as_is(grade, purpose, worth) })
-    and (every key, worth in known.sorted { @is_worth_sorted(key.0, purpose, key.1, worth) })
+  (every grade, worth in known.as_is { is_worth_as_is(self, grade, purpose, worth) })
+    and (every key, worth in known.sorted { is_worth_sorted(self, key.0, purpose, key.1, worth) })
     and every start, reached in known.reached {
       @yields.has(start) and every goal: Grade { reached.has(goal) == leads_to(self, start, goal) }
     }
 }
 
 fn Market.mixing_expense(self, grade: Grade, purpose: Purpose) -> Price {
-  claim if succeeds { result.units == @unit_mixing(grade, purpose) }
+  claim if succeeds { result.units == unit_mixing(self, grade, purpose) }
   claim if purpose is :dividing_cost { succeeds }
 
   if purpose is :dividing_cost { return 0 }
@@ -443,7 +250,7 @@ fn Market.mixing_expense(self, grade: Grade, purpose: Purpose) -> Price {
 }
 
 fn Market.selling_expense(self, grade: Grade, purpose: Purpose) -> Price {
-  claim if succeeds { result.units == @unit_selling(grade, purpose) }
+  claim if succeeds { result.units == unit_selling(self, grade, purpose) }
 
   own = @sold.get(grade)
   var weight: Units = own?.weight.units else 0
@@ -453,9 +260,9 @@ fn Market.selling_expense(self, grade: Grade, purpose: Purpose) -> Price {
     for blend, mixed in blends {
       invariant value
         == @total(grade, :selling_expense) * 100_000
-          + @blends_expense(entries[..entries.size - _rest.size()])
+          + blends_expense(self, entries[..entries.size - _rest.size()])
       invariant weight
-        == @total(grade, :sold) + @blends_weight(entries[..entries.size - _rest.size()])
+        == @total(grade, :sold) + blends_weight(self, entries[..entries.size - _rest.size()])
 
       sold = @sold.get(blend) else continue
       rate = per_unit(sold.expense, sold.weight, :ceiling)
@@ -463,18 +270,19 @@ fn Market.selling_expense(self, grade: Grade, purpose: Purpose) -> Price {
       value = mixed.checked_mul(rate.units)?.checked_add(value) else fail TooLarge {}
     }
 
-    prove value == @total(grade, :selling_expense) * 100_000 + @blends_expense(@blends_of(grade))
-    prove weight == @total(grade, :sold) + @blends_weight(@blends_of(grade))
+    prove value
+      == @total(grade, :selling_expense) * 100_000 + blends_expense(self, blends_of(self, grade))
+    prove weight == @total(grade, :sold) + blends_weight(self, blends_of(self, grade))
   }
 
-  prove @unit_selling(grade, purpose) == spread(value, weight, :expense)
+  prove unit_selling(self, grade, purpose) == spread(value, weight, :expense)
   if weight == 0 { 0 } else { spread_value(value, weight, :ceiling) }
 }
 
 fn Market.worth_as_is(self, grade: Grade, purpose: Purpose, edit known: Known) -> Worth {
   proved require @is_right(known, purpose)
   claim @is_right(known, purpose) and known.searches() == (old known).searches()
-  claim if succeeds { @is_worth_as_is(grade, purpose, result) }
+  claim if succeeds { is_worth_as_is(self, grade, purpose, result) }
 
   if known.as_is.get(grade) is some(worth) { return worth }
 
@@ -497,8 +305,9 @@ fn Market.product_worth(
   claim @is_right(known, purpose)
   claim graph.reachable.calls.size == known.searches() - (old known).searches()
   claim if succeeds {
-    result.revenue.units == @unit_of_product(source, product, purpose, in_circle, :revenue)
-      and result.expense.units == @unit_of_product(source, product, purpose, in_circle, :expense)
+    result.revenue.units == unit_of_product(self, source, product, purpose, in_circle, :revenue)
+      and result.expense.units
+        == unit_of_product(self, source, product, purpose, in_circle, :expense)
   }
 
   learned = @usual_yield(product) else return @worth_as_is(product, purpose, edit known)
@@ -525,13 +334,13 @@ fn Market.worth_sorted(
   proved require @is_right(known, purpose), identical(@yields.get(grade), learned)
   claim @is_right(known, purpose)
   claim graph.reachable.calls.size == known.searches() - (old known).searches()
-  claim if succeeds { @is_worth_sorted(grade, purpose, in_circle, result) }
+  claim if succeeds { is_worth_sorted(self, grade, purpose, in_circle, result) }
 
   if known.sorted.get((grade, in_circle)) is some(worth) { return worth }
 
   proof all_jobs_are_all_sorted(self, grade, learned, purpose, in_circle)
   worth = @outcome(grade, learned, purpose, in_circle, edit known).worth()
-  prove @is_worth_sorted(grade, purpose, in_circle, worth)
+  prove is_worth_sorted(self, grade, purpose, in_circle, worth)
   known.sorted[(grade, in_circle)] = worth
   worth
 }
@@ -550,8 +359,8 @@ fn Market.outcome(
   claim if succeeds {
     result.input == learned.input
       and makes_no_weight(result)
-      and exact_revenue(result) == @all_of(grade, learned, purpose, in_circle, :revenue)
-      and exact_expense(result) == @all_of(grade, learned, purpose, in_circle, :expense)
+      and exact_revenue(result) == all_of(self, grade, learned, purpose, in_circle, :revenue)
+      and exact_expense(result) == all_of(self, grade, learned, purpose, in_circle, :expense)
   }
 
   var parts = List<Part>()
@@ -564,9 +373,9 @@ fn Market.outcome(
     invariant parts.sum(part => part.weight) == entries[..parts.size].sum(entry => entry.value)
     invariant parts.size + _rest.size() == entries.size
     invariant parts.sum(part => part.weight.units * part.worth.revenue.units)
-      == @of_products(grade, entries[..parts.size], purpose, in_circle, :revenue)
+      == of_products(self, grade, entries[..parts.size], purpose, in_circle, :revenue)
     invariant parts.sum(part => part.weight.units * part.worth.expense.units)
-      == @of_products(grade, entries[..parts.size], purpose, in_circle, :expense)
+      == of_products(self, grade, entries[..parts.size], purpose, in_circle, :expense)
 
     parts.push(Part {
       weight,
@@ -578,18 +387,8 @@ fn Market.outcome(
   Outcome { input: learned.input, expense: learned.expense, mixing, parts }
 }
 
-// A product's value is what it will bring, less what's still to be spent on it. One that costs more
-// than it brings has no value, and not a negative one, which would give its pile a negative cost.
-pub spec fn Market.are_valued(self, source: Grade, loads: [Load], products: [Product]) -> Bool {
-  products.map(product => product.load) == loads and every product in products {
-    revenue = @unit_of_product(source, product.load.grade, :dividing_cost, false, :revenue)
-    expense = @unit_of_product(source, product.load.grade, :dividing_cost, false, :expense)
-    product.price.units == max(revenue - expense, 0)
-  }
-}
-
 pub fn Market.value_products(self, source: Grade, loads: [Load]) -> List<Product> {
-  claim if succeeds { @are_valued(source, loads, result) }
+  claim if succeeds { are_valued(self, source, loads, result) }
 
   // Every command values every job in the book, so a job may only search once from each grade.
   claim if succeeds { graph.reachable.calls.size <= @yields.size }
@@ -608,36 +407,6 @@ pub fn Market.value_products(self, source: Grade, loads: [Load]) -> List<Product
   products
 }
 
-// Paying `cost` for `weight` units that are really there leaves the margin if they're sorted as in
-// `jobs`. Unless the grade is usually sorted, it also does if they're sold as they are.
-pub spec fn Market.pays_off(
-  self,
-  grade: Grade,
-  jobs: Yield?,
-  margin: Margin,
-  cost: Int,
-  weight: Int,
-) -> Bool {
-  purpose = Purpose.offer(margin)
-  when_sorted = if jobs is some(learned) {
-    leaves_margin(
-      weight * @all_of(grade, learned, purpose, false, :revenue),
-      cost * learned.input.units + weight * @all_of(grade, learned, purpose, false, :expense),
-      margin,
-    )
-  } else {
-    true
-  }
-
-  as_is = leaves_margin(
-    weight * @unit_as_is(grade, purpose, :revenue),
-    cost + weight * @unit_as_is(grade, purpose, :expense),
-    margin,
-  )
-
-  when_sorted and (@is_usually_sorted(grade) or as_is)
-}
-
 pub fn Market.offer(self, grade: Grade, margin: Margin, edit known: Known) -> Offer {
   proved require @is_right(known, :offer(margin))
   claim @is_right(known, :offer(margin))
@@ -649,11 +418,11 @@ pub fn Market.offer(self, grade: Grade, margin: Margin, edit known: Known) -> Of
   // Paying this for all that has been bought, and paying for its trucks, would leave the margin.
   claim if succeeds and result.price is some(price) and bought > 0 {
     cost = price.units * bought + @total(grade, :freight) * 100_000
-    @pays_off(grade, @yields.get(grade), margin, cost, bought)
+    pays_off(self, grade, @yields.get(grade), margin, cost, bought)
   }
 
   claim if succeeds and result.price is some(price) {
-    @pays_off(grade, @yields.get(grade), margin, price.units + freight, 1)
+    pays_off(self, grade, @yields.get(grade), margin, price.units + freight, 1)
   }
 
   // It's the highest price for the figures beside it.
@@ -674,8 +443,9 @@ pub fn Market.offer(self, grade: Grade, margin: Margin, edit known: Known) -> Of
 
 spec fn Market.has_worth_of_basis(self, grade: Grade, margin: Margin, offer: Offer) -> Bool {
   match offer.basis {
-    :sorted => @is_worth_sorted(grade, :offer(margin), false, offer.worth)
-    :as_is => @is_worth_as_is(grade, :offer(margin), offer.worth) and not @is_usually_sorted(grade)
+    :sorted => is_worth_sorted(self, grade, :offer(margin), false, offer.worth)
+    :as_is =>
+      is_worth_as_is(self, grade, :offer(margin), offer.worth) and not @is_usually_sorted(grade)
   }
 }
 
@@ -687,19 +457,19 @@ pub fn Market.delivered_offer(self, grade: Grade, margin: Margin, edit known: Kn
 
   // Buying all that has been sorted of the grade at this price would leave the margin.
   claim if succeeds and result.price is some(price) {
-    cost =
-      price.units * @total(grade, :sorted) + @all_sorted(grade, :offer(margin), false, :expense)
-    leaves_margin(@all_sorted(grade, :offer(margin), false, :revenue), cost, margin)
+    cost = price.units * @total(grade, :sorted)
+      + all_sorted(self, grade, :offer(margin), false, :expense)
+    leaves_margin(all_sorted(self, grade, :offer(margin), false, :revenue), cost, margin)
   }
 
   // So would selling it as it is, unless it's usually sorted.
   claim if succeeds and result.price is some(price) and not @is_usually_sorted(grade) {
-    cost = price.units + @unit_as_is(grade, :offer(margin), :expense)
-    leaves_margin(@unit_as_is(grade, :offer(margin), :revenue), cost, margin)
+    cost = price.units + unit_as_is(self, grade, :offer(margin), :expense)
+    leaves_margin(unit_as_is(self, grade, :offer(margin), :revenue), cost, margin)
   }
 
   claim if succeeds and result.price is some(price) {
-    @pays_off(grade, @yields.get(grade), margin, price.units, 1)
+    pays_off(self, grade, @yields.get(grade), margin, price.units, 1)
   }
 
   // It's no lower than it has to be, and the figures beside it are those of its basis.
@@ -725,10 +495,10 @@ pub fn Market.offer_at(
   claim @is_right(known, :offer(margin))
   claim graph.reachable.calls.size == known.searches() - (old known).searches()
 
-  spec revenue = @all_of(grade, learned, :offer(margin), false, :revenue)
-  spec expense = @all_of(grade, learned, :offer(margin), false, :expense)
+  spec revenue = all_of(self, grade, learned, :offer(margin), false, :revenue)
+  spec expense = all_of(self, grade, learned, :offer(margin), false, :expense)
   claim if succeeds and result.price is some(price) {
-    @pays_off(grade, learned, margin, price.units, 1)
+    pays_off(self, grade, learned, margin, price.units, 1)
   }
 
   claim if succeeds { is_highest(result.price, result.worth, margin, 0) }
@@ -737,7 +507,7 @@ pub fn Market.offer_at(
       :sorted => result.worth.revenue.units == spread(revenue, learned.input.units, :revenue)
         and result.worth.expense.units == spread(expense, learned.input.units, :expense)
       :as_is =>
-        @is_worth_as_is(grade, :offer(margin), result.worth) and not @is_usually_sorted(grade)
+        is_worth_as_is(self, grade, :offer(margin), result.worth) and not @is_usually_sorted(grade)
     }
   }
 

@@ -3,15 +3,16 @@ import time { Date }
 import unicode { format_table }
 import ./accounts { Account }
 import ./amounts {
-  Margin, TooLarge, Weight, LoadWeight, Percent, money_text, per_unit, percent_text, weight_text,
+  LoadWeight, Margin, Percent, TooLarge, Weight, money_text, per_unit, percent_text, weight_text,
 }
 import ./book { Book, Entry }
 import ./grade { Grade }
 import ./ledger { Ledger, Load }
-import ./market { Known, Market, NeedsPrice, Purpose, searches_are_few }
+import ./market { Known, Market, NeedsPrice, searches_are_few }
 import ./offer { Offer }
 import ./receipt
 import ./supplier { Supplier }
+import ./worth_spec { Purpose }
 import ./yard { Yard }
 
 pub fn piles(ledger: Ledger) -> Text {

@@ -13,6 +13,7 @@ import ./market {
   Market, Total, added_by_job, added_by_mix, added_by_purchase, added_by_sale, price_of_sale,
 }
 import ./supplier { Supplier }
+import ./worth_spec { are_valued }
 
 pub type Event =
   | buy(Purchase)
@@ -124,7 +125,7 @@ spec fn is_booked(before: Yard, after: Ledger, entry: Int, event: Event) -> Bool
     :buy(purchase) =>
       is_purchase(before.ledger, after, purchase.load, purchase.paid + purchase.expense)
     :sort(job) => any products: List<Product> {
-      before.market.are_valued(job.input.grade, job.products, products)
+      are_valued(before.market, job.input.grade, job.products, products)
         and is_sorting(before.ledger, after, entry, job.input, products, job.expense)
     }
     :mix(job) => is_mix(before.ledger, after, job.inputs, job.into, job.expense)

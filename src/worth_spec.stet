@@ -1,0 +1,261 @@
+// The rules for what a grade is worth, as the claims state them. None of this is built, and it
+// shares no arithmetic with the code that it checks.
+part proofs/worth_spec
+
+import ./amounts { LoadWeight, Margin, Units }
+import ./circles { leads_to, product_reaches_fewer, reach }
+import ./grade { Grade }
+import ./ledger { Load, Product }
+import ./market { Market }
+import ./offer { Worth, exact_offer, leaves_margin }
+import ./yields { Yield }
+
+// What a worth is wanted for. Saved books' profits depend on the rules for dividing a job's cost.
+pub type Purpose = dividing_cost | offer(Margin)
+
+// A worth has these two sides. The spec functions below give either one, in a rate's units.
+pub type Side = revenue | expense
+
+spec fn side_of(worth: Worth, side: Side) -> Int {
+  if side is :revenue { worth.revenue.units } else { worth.expense.units }
+}
+
+// Spreads a total over a weight, and rounds it in the owner's favor.
+pub spec fn spread(total: Int, weight: Int, side: Side) -> Int {
+  if weight <= 0 { return 0 }
+  if side is :revenue { total / weight } else { (total + weight - 1) / weight }
+}
+
+// A product that's usually sorted again is worth what it yields in turn. But if that leads back to
+// its source, following it would never end.
+spec fn is_followed(market: Market, source: Grade, product: Grade) -> Bool {
+  market.is_usually_sorted(product) and not leads_to(market, product, source)
+}
+
+// No sale has tested this product's price, and it's only not followed because it leads back.
+spec fn is_guess_in_circle(market: Market, source: Grade, product: Grade) -> Bool {
+  market.is_usually_sorted(product)
+    and leads_to(market, product, source)
+    and product != source
+    and market.total(product, :sold) == 0
+}
+
+// A grade's shares are spread over all of it that's mixed, or all that's sorted and sold.
+pub spec fn unit_mixing(market: Market, grade: Grade, purpose: Purpose) -> Int {
+  if purpose is :dividing_cost { return 0 }
+  weight =
+    max(market.total(grade, :mixed), market.total(grade, :sorted) + market.total(grade, :sold))
+  spread(market.total(grade, :mixing_expense) * 100_000, weight, :expense)
+}
+
+spec fn unit_own_selling(market: Market, grade: Grade) -> Int {
+  spread(market.total(grade, :selling_expense) * 100_000, market.total(grade, :sold), :expense)
+}
+
+pub spec fn blends_of(market: Market, grade: Grade) -> [MapEntry<Grade, Units>] {
+  blends = market.blends.by_grade.get(grade) else return []
+  blends.entry_list()
+}
+
+// The weight that's in a blend counts at the expense of the blend's own sales, if it has any.
+pub spec fn blends_expense(market: Market, blends: [MapEntry<Grade, Units>]) -> Int {
+  blends.sum(blend => blend.value * unit_own_selling(market, blend.key))
+}
+
+pub spec fn blends_weight(market: Market, blends: [MapEntry<Grade, Units>]) -> Int {
+  blends.sum(blend => if market.total(blend.key, :sold) > 0 { blend.value } else { 0 })
+}
+
+pub spec fn unit_selling(market: Market, grade: Grade, purpose: Purpose) -> Int {
+  if purpose is :dividing_cost { return unit_own_selling(market, grade) }
+  expense = market.total(grade, :selling_expense) * 100_000
+    + blends_expense(market, blends_of(market, grade))
+  spread(
+    expense,
+    market.total(grade, :sold) + blends_weight(market, blends_of(market, grade)),
+    :expense,
+  )
+}
+
+// One unit that's sold as it is brings the latest price, and takes the average expenses of mixing
+// and selling.
+pub spec fn unit_as_is(market: Market, grade: Grade, purpose: Purpose, side: Side) -> Int {
+  if side is :revenue { return market.prices.get(grade)?.units else 0 }
+  unit_mixing(market, grade, purpose) + unit_selling(market, grade, purpose)
+}
+
+spec fn labor(market: Market, grade: Grade, purpose: Purpose, side: Side) -> Int {
+  if side is :revenue { return 0 }
+  market.total(grade, :sorting_expense) * 100_000
+    + unit_mixing(market, grade, purpose) * market.total(grade, :sorted)
+}
+
+spec fn products_of(market: Market, grade: Grade) -> [MapEntry<Grade, LoadWeight>] {
+  learned = market.yields.get(grade) else return []
+  learned.products.entry_list()
+}
+
+// All that has been sorted of a grade, in the units of a rate times a weight. `in_circle` says that
+// the grade is itself a product that leads back to its source.
+pub spec fn all_sorted(
+  market: Market,
+  grade: Grade,
+  purpose: Purpose,
+  in_circle: Bool,
+  side: Side,
+) -> Int {
+  decreases (depth(market, grade, in_circle), products_of(market, grade).size + 1)
+
+  labor(market, grade, purpose, side)
+    + first_products(market, grade, products_of(market, grade).size, purpose, in_circle, side)
+}
+
+spec fn unit_sorted(
+  market: Market,
+  grade: Grade,
+  purpose: Purpose,
+  in_circle: Bool,
+  side: Side,
+) -> Int {
+  decreases (depth(market, grade, in_circle), products_of(market, grade).size + 2)
+
+  spread(all_sorted(market, grade, purpose, in_circle, side), market.total(grade, :sorted), side)
+}
+
+spec fn first_products(
+  market: Market,
+  grade: Grade,
+  count: Int,
+  purpose: Purpose,
+  in_circle: Bool,
+  side: Side,
+) -> Int {
+  decreases (depth(market, grade, in_circle), max(count, 0))
+
+  if not 0 < count <= products_of(market, grade).size { return 0 }
+  last = products_of(market, grade)[count - 1]
+  stages_shrink(market, grade, count - 1)
+  first_products(market, grade, count - 1, purpose, in_circle, side)
+    + last.value.units * unit_of_product(market, grade, last.key, purpose, in_circle, side)
+}
+
+// One unit of a product, through all the stages that it usually goes on to. An offer also goes one
+// stage into a circle, and takes what it finds there if that's worth less than a guess.
+pub spec fn unit_of_product(
+  market: Market,
+  source: Grade,
+  product: Grade,
+  purpose: Purpose,
+  in_circle: Bool,
+  side: Side,
+) -> Int {
+  decreases (depth_after(market, source, product, in_circle), products_of(market, product).size + 3)
+
+  if is_followed(market, source, product) {
+    return unit_sorted(market, product, purpose, false, side)
+  }
+
+  if purpose is :offer(margin) and not in_circle and is_guess_in_circle(market, source, product) {
+    by_jobs = exact_offer(
+      unit_sorted(market, product, purpose, true, :revenue),
+      unit_sorted(market, product, purpose, true, :expense),
+      margin,
+    )
+
+    by_price = exact_offer(
+      unit_as_is(market, product, purpose, :revenue),
+      unit_as_is(market, product, purpose, :expense),
+      margin,
+    )
+
+    if by_jobs < by_price { return unit_sorted(market, product, purpose, true, side) }
+  }
+
+  unit_as_is(market, product, purpose, side)
+}
+
+pub spec fn of_products(
+  market: Market,
+  source: Grade,
+  products: [MapEntry<Grade, LoadWeight>],
+  purpose: Purpose,
+  in_circle: Bool,
+  side: Side,
+) -> Int {
+  products.sum(product => {
+    product.value.units * unit_of_product(market, source, product.key, purpose, in_circle, side)
+  })
+}
+
+// As `all_sorted`, but for just these jobs of the grade. Mixing and the products are the yard's.
+pub spec fn all_of(
+  market: Market,
+  grade: Grade,
+  jobs: Yield,
+  purpose: Purpose,
+  in_circle: Bool,
+  side: Side,
+) -> Int {
+  labor = jobs.expense.units * 100_000 + unit_mixing(market, grade, purpose) * jobs.input.units
+  of_products(market, grade, jobs.products.entry_list(), purpose, in_circle, side)
+    + if side is :expense { labor } else { 0 }
+}
+
+pub spec fn is_worth_as_is(market: Market, grade: Grade, purpose: Purpose, worth: Worth) -> Bool {
+  market.prices.has(grade) and every side: Side {
+    side_of(worth, side) == unit_as_is(market, grade, purpose, side)
+  }
+}
+
+pub spec fn is_worth_sorted(
+  market: Market,
+  grade: Grade,
+  purpose: Purpose,
+  in_circle: Bool,
+  worth: Worth,
+) -> Bool {
+  market.yields.has(grade)
+    and worth.revenue.units == unit_sorted(market, grade, purpose, in_circle, :revenue)
+    and worth.expense.units == unit_sorted(market, grade, purpose, in_circle, :expense)
+}
+
+// A product's value is what it will bring, less what's still to be spent on it. One that costs more
+// than it brings has no value, and not a negative one, which would give its pile a negative cost.
+pub spec fn are_valued(market: Market, source: Grade, loads: [Load], products: [Product]) -> Bool {
+  products.map(product => product.load) == loads and every product in products {
+    revenue = unit_of_product(market, source, product.load.grade, :dividing_cost, false, :revenue)
+    expense = unit_of_product(market, source, product.load.grade, :dividing_cost, false, :expense)
+    product.price.units == max(revenue - expense, 0)
+  }
+}
+
+// Paying `cost` for `weight` units that are really there leaves the margin if they're sorted as in
+// `jobs`. Unless the grade is usually sorted, it also does if they're sold as they are.
+pub spec fn pays_off(
+  market: Market,
+  grade: Grade,
+  jobs: Yield?,
+  margin: Margin,
+  cost: Int,
+  weight: Int,
+) -> Bool {
+  purpose = Purpose.offer(margin)
+  when_sorted = if jobs is some(learned) {
+    leaves_margin(
+      weight * all_of(market, grade, learned, purpose, false, :revenue),
+      cost * learned.input.units
+        + weight * all_of(market, grade, learned, purpose, false, :expense),
+      margin,
+    )
+  } else {
+    true
+  }
+
+  as_is = leaves_margin(
+    weight * unit_as_is(market, grade, purpose, :revenue),
+    cost + weight * unit_as_is(market, grade, purpose, :expense),
+    margin,
+  )
+
+  when_sorted and (market.is_usually_sorted(grade) or as_is)
+}
