@@ -5,10 +5,11 @@ import graph
 import ./amounts { Amount, LoadWeight, Margin, Weight, WeightChange, checked_total }
 import ./grade { Grade }
 import ./ledger { Load, weight_of }
-import ./market { Known, Market }
+import ./market { Market }
 import ./offer { Offer, exact_offer, unit_freight }
 import ./supplier { Supplier }
 import ./worth_spec { pays_off, pays_off_by_weight }
+import ./worths { Known }
 import ./yields { Yield }
 
 pub data Delivery { weight: LoadWeight, paid: Amount }
@@ -49,8 +50,8 @@ pub fn Account.offer(
   margin: Margin,
   edit known: Known,
 ) -> Offer {
-  proved require market.is_right(known, :offer(margin))
-  claim market.is_right(known, :offer(margin))
+  proved require known.is_right_for(market, :offer(margin))
+  claim known.is_right_for(market, :offer(margin))
   claim graph.reachable.calls.size == known.searches() - (old known).searches()
 
   spec learned = @jobs else market.yields.get(grade)

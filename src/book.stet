@@ -6,8 +6,9 @@ import ./accounts { MoreThanBought, NeverBought, Tally }
 import ./amounts { Margin, Money, TooLarge, weight_text }
 import ./grade { Grade }
 import ./ledger { NoSuchPile, NotEnough, ProductsTooHeavy }
-import ./market { NeedsPrice, Total }
+import ./market { Total }
 import ./supplier { Supplier }
+import ./worths { NeedsPrice }
 import ./yard { Event, Yard, added_by, outlay, price_set_by, tallied_by }
 
 pub data Entry {

@@ -2,42 +2,31 @@
 // is spent on it.
 must only panic explicitly
 
-part proofs/market
-
 import graph
-import ./amounts {
-  Amount, LoadWeight, Margin, Price, TooLarge, Units, checked_total, expense_per_unit, grow,
-  per_unit, spread_value, value_units_per_cent,
-}
-import ./circles { leads_to, reached_from }
+import ./amounts { Amount, LoadWeight, Margin, Price, Units, checked_total, grow, per_unit }
 import ./grade { Grade }
-import ./ledger { Load, Product, weight_of }
+import ./ledger { Load, weight_of }
 import ./mixing { Blends, Mixes, blended, shares_of }
-import ./offer {
-  Offer, Outcome, Part, Worth, exact_expense, exact_revenue, is_highest, leaves_margin,
-  makes_no_weight, unit_freight,
-}
+import ./offer { Offer, Worth, is_highest, leaves_margin, unit_freight }
 import ./worth_spec {
-  Purpose, all_jobs_are_all_sorted, all_of, all_sorted, are_valued, blends_expense, blends_of,
-  blends_weight, is_worth_as_is, is_worth_sorted, of_products, pays_off, pays_off_by_weight, spread,
-  unit_as_is, unit_mixing, unit_of_product, unit_selling,
+  all_jobs_are_all_sorted, all_of, all_sorted, is_worth_as_is, is_worth_sorted, pays_off,
+  pays_off_by_weight, spread, unit_as_is,
 }
+import ./worths { Known, outcome, worth_as_is }
 import ./yields { Yield }
 
 // The weight of all of a grade's purchases, and their expenses in cents.
 data Bought { weight: Units = 0, freight: Units = 0 }
 
 // The totals of all of a grade's sales.
-data Sold { weight: LoadWeight, expense: Amount }
-
-pub data NeedsPrice { grade: Grade }
+pub data Sold { weight: LoadWeight, expense: Amount }
 
 pub type Market {
   pub readonly prices: Map<Grade, Price> = Map(),
   pub readonly yields: Map<Grade, Yield> = Map(),
   bought: Map<Grade, Bought> = Map(),
-  sold: Map<Grade, Sold> = Map(),
-  mixes: Mixes = Mixes(),
+  pub readonly sold: Map<Grade, Sold> = Map(),
+  pub readonly mixes: Mixes = Mixes(),
   pub readonly blends: Blends = Blends(),
 }
 
@@ -218,198 +207,9 @@ pub fn Market.usual_yield(self, grade: Grade) -> read Yield? {
   if @sold.get(grade) is some(sold) and sold.weight > learned.input { none } else { learned }
 }
 
-// What has been worked out so far, which saves searching from a grade or valuing it twice. It holds
-// for one market and one purpose, so all of a report's offers share one.
-pub type Known {
-  reached: Map<Grade, Set<Grade>> = Map(),
-  as_is: Map<Grade, Worth> = Map(),
-  sorted: Map<(Grade, Bool), Worth> = Map(),  // By the grade, and whether it's in a circle.
-}
-
-pub fn Known.new() -> Known { Known {} }
-
-pub spec fn Known.searches(self) -> Int { @reached.size }
-
-pub spec fn Market.is_right(self, known: Known, purpose: Purpose) -> Bool {
-  (every grade, worth in known.as_is { is_worth_as_is(self, grade, purpose, worth) })
-    and (every key, worth in known.sorted { is_worth_sorted(self, key.0, purpose, key.1, worth) })
-    and every start, reached in known.reached {
-      @yields.has(start) and every goal: Grade { reached.has(goal) == leads_to(self, start, goal) }
-    }
-}
-
-fn Market.mixing_expense(self, grade: Grade, purpose: Purpose) -> Price {
-  claim if succeeds { result.units == unit_mixing(self, grade, purpose) }
-  claim if purpose is :dividing_cost { succeeds }
-
-  if purpose is :dividing_cost { return 0 }
-  sorted = @yields.get(grade)?.input.units else 0
-  sold = @sold.get(grade)?.weight.units else 0
-  mixed = @mixes.of(grade)
-  expense_per_unit(mixed.shares, max(mixed.weight, i128(sorted) + sold))
-}
-
-fn Market.selling_expense(self, grade: Grade, purpose: Purpose) -> Price {
-  claim if succeeds { result.units == unit_selling(self, grade, purpose) }
-
-  own = @sold.get(grade)
-  var weight: Units = own?.weight.units else 0
-  var value: Units = i128(own?.expense.units else 0) * value_units_per_cent
-  if purpose is :offer(_) and @blends.by_grade.get(grade) is some(blends) {
-    spec entries = blends.entry_list()
-    for blend, mixed in blends {
-      invariant value
-        == @total(grade, :selling_expense) * 100_000
-          + blends_expense(self, entries[..entries.size - _rest.size()])
-      invariant weight
-        == @total(grade, :sold) + blends_weight(self, entries[..entries.size - _rest.size()])
-
-      sold = @sold.get(blend) else continue
-      rate = per_unit(sold.expense, sold.weight, :ceiling)
-      weight = grow(weight, mixed)
-      value = mixed.checked_mul(rate.units)?.checked_add(value) else fail TooLarge {}
-    }
-
-    prove value
-      == @total(grade, :selling_expense) * 100_000 + blends_expense(self, blends_of(self, grade))
-    prove weight == @total(grade, :sold) + blends_weight(self, blends_of(self, grade))
-  }
-
-  prove unit_selling(self, grade, purpose) == spread(value, weight, :expense)
-  if weight == 0 { 0 } else { spread_value(value, weight, :ceiling) }
-}
-
-fn Market.worth_as_is(self, grade: Grade, purpose: Purpose, edit known: Known) -> Worth {
-  proved require @is_right(known, purpose)
-  claim @is_right(known, purpose) and known.searches() == (old known).searches()
-  claim if succeeds { is_worth_as_is(self, grade, purpose, result) }
-
-  if known.as_is.get(grade) is some(worth) { return worth }
-
-  revenue = @prices.get(grade) else fail NeedsPrice { grade }
-  expense = checked_total(@mixing_expense(grade, purpose), @selling_expense(grade, purpose))
-  worth = Worth { revenue, expense }
-  known.as_is[grade] = worth
-  worth
-}
-
-fn Market.product_worth(
-  self,
-  source: Grade,
-  product: Grade,
-  purpose: Purpose,
-  in_circle: Bool,
-  edit known: Known,
-) -> Worth {
-  proved require @is_right(known, purpose)
-  claim @is_right(known, purpose)
-  claim graph.reachable.calls.size == known.searches() - (old known).searches()
-  claim if succeeds {
-    result.revenue.units == unit_of_product(self, source, product, purpose, in_circle, :revenue)
-      and result.expense.units
-        == unit_of_product(self, source, product, purpose, in_circle, :expense)
-  }
-
-  learned = @usual_yield(product) else return @worth_as_is(product, purpose, edit known)
-  if not known.reached.has(product) { known.reached[product] = reached_from(self, product) }
-  if known.reached[product].has(source) {
-    own = @worth_as_is(product, purpose, edit known)
-    :offer(margin) = purpose else return own
-    if in_circle or product == source or @sold.has(product) { return own }
-    by_jobs = @worth_sorted(product, learned, purpose, in_circle: true, edit known)
-    return if by_jobs.affords_less(own, margin) { by_jobs } else { own }
-  }
-
-  @worth_sorted(product, learned, purpose, in_circle: false, edit known)
-}
-
-fn Market.worth_sorted(
-  self,
-  grade: Grade,
-  learned: Yield,
-  purpose: Purpose,
-  in_circle: Bool,
-  edit known: Known,
-) -> Worth {
-  proved require @is_right(known, purpose), identical(@yields.get(grade), learned)
-  claim @is_right(known, purpose)
-  claim graph.reachable.calls.size == known.searches() - (old known).searches()
-  claim if succeeds { is_worth_sorted(self, grade, purpose, in_circle, result) }
-
-  if known.sorted.get((grade, in_circle)) is some(worth) { return worth }
-
-  proof all_jobs_are_all_sorted(self, grade, learned, purpose, in_circle)
-  worth = @outcome(grade, learned, purpose, in_circle, edit known).worth()
-  prove is_worth_sorted(self, grade, purpose, in_circle, worth)
-  known.sorted[(grade, in_circle)] = worth
-  worth
-}
-
-fn Market.outcome(
-  self,
-  grade: Grade,
-  learned: Yield,
-  purpose: Purpose,
-  in_circle: Bool,
-  edit known: Known,
-) -> Outcome {
-  proved require @is_right(known, purpose)
-  claim @is_right(known, purpose)
-  claim graph.reachable.calls.size == known.searches() - (old known).searches()
-  claim if succeeds {
-    result.input == learned.input
-      and makes_no_weight(result)
-      and exact_revenue(result) == all_of(self, grade, learned, purpose, in_circle, :revenue)
-      and exact_expense(result) == all_of(self, grade, learned, purpose, in_circle, :expense)
-  }
-
-  var parts = List<Part>()
-  spec entries = learned.products.entry_list()
-  for product, weight in learned.products {
-    // The parts so far are the first products, at the yard's worths. The proof is slow without
-    // this.
-    invariant @is_right(known, purpose)
-    invariant graph.reachable.calls.size == known.searches() - (old known).searches()
-    invariant parts.sum(part => part.weight) == entries[..parts.size].sum(entry => entry.value)
-    invariant parts.size + _rest.size() == entries.size
-    invariant parts.sum(part => part.weight.units * part.worth.revenue.units)
-      == of_products(self, grade, entries[..parts.size], purpose, in_circle, :revenue)
-    invariant parts.sum(part => part.weight.units * part.worth.expense.units)
-      == of_products(self, grade, entries[..parts.size], purpose, in_circle, :expense)
-
-    parts.push(Part {
-      weight,
-      worth: @product_worth(grade, product, purpose, in_circle, edit known),
-    })
-  }
-
-  mixing = @mixing_expense(grade, purpose)
-  Outcome { input: learned.input, expense: learned.expense, mixing, parts }
-}
-
-pub fn Market.value_products(self, source: Grade, loads: [Load]) -> List<Product> {
-  claim if succeeds { are_valued(self, source, loads, result) }
-
-  // Every command values every job in the book, so a job may only search once from each grade.
-  claim if succeeds { graph.reachable.calls.size <= @yields.size }
-
-  var known = Known(), products = List<Product>()
-  for load in loads {
-    // What was worked out for one product is right for the next.
-    invariant @is_right(known, :dividing_cost)
-    invariant graph.reachable.calls.size == known.searches()
-
-    worth = @product_worth(source, load.grade, :dividing_cost, in_circle: false, edit known)
-    products.push(Product { load, price: max(worth.revenue - worth.expense, 0) })
-  }
-
-  proof searches_are_few(self, known, :dividing_cost)
-  products
-}
-
 pub fn Market.offer(self, grade: Grade, margin: Margin, edit known: Known) -> Offer {
-  proved require @is_right(known, :offer(margin))
-  claim @is_right(known, :offer(margin))
+  proved require known.is_right_for(self, :offer(margin))
+  claim known.is_right_for(self, :offer(margin))
   claim graph.reachable.calls.size == known.searches() - (old known).searches()
 
   spec bought = @total(grade, :bought)
@@ -451,8 +251,8 @@ spec fn Market.has_worth_of_basis(self, grade: Grade, margin: Margin, offer: Off
 
 // The most that a load may cost once it's in the yard.
 pub fn Market.delivered_offer(self, grade: Grade, margin: Margin, edit known: Known) -> Offer {
-  proved require @is_right(known, :offer(margin))
-  claim @is_right(known, :offer(margin))
+  proved require known.is_right_for(self, :offer(margin))
+  claim known.is_right_for(self, :offer(margin))
   claim graph.reachable.calls.size == known.searches() - (old known).searches()
 
   // Buying all that has been sorted of the grade at this price would leave the margin.
@@ -476,8 +276,8 @@ pub fn Market.delivered_offer(self, grade: Grade, margin: Margin, edit known: Kn
   claim if succeeds { is_highest(result.price, result.worth, margin, 0) }
   claim if succeeds { @has_worth_of_basis(grade, margin, result) }
 
-  learned =
-    @yields.get(grade) else return @worth_as_is(grade, :offer(margin), edit known).offer(margin)
+  learned = @yields.get(grade)
+    else return worth_as_is(self, grade, :offer(margin), edit known).offer(margin)
   proof all_jobs_are_all_sorted(self, grade, learned, :offer(margin), false)
   @offer_at(grade, learned, margin, edit known)
 }
@@ -491,8 +291,8 @@ pub fn Market.offer_at(
   margin: Margin,
   edit known: Known,
 ) -> Offer {
-  proved require @is_right(known, :offer(margin))
-  claim @is_right(known, :offer(margin))
+  proved require known.is_right_for(self, :offer(margin))
+  claim known.is_right_for(self, :offer(margin))
   claim graph.reachable.calls.size == known.searches() - (old known).searches()
 
   spec revenue = all_of(self, grade, learned, :offer(margin), false, :revenue)
@@ -512,10 +312,10 @@ pub fn Market.offer_at(
   }
 
   as_is: Worth? = if @usual_yield(grade) is none {
-    @worth_as_is(grade, :offer(margin), edit known)
+    worth_as_is(self, grade, :offer(margin), edit known)
   } else {
     none
   }
 
-  @outcome(grade, learned, :offer(margin), in_circle: false, edit known).offer(margin, as_is)
+  outcome(self, grade, learned, :offer(margin), in_circle: false, edit known).offer(margin, as_is)
 }

@@ -1,7 +1,9 @@
+import ./worths { NeedsPrice, value_products }
+
 fn load(grade: Grade, weight: LoadWeight) -> Load { Load { grade, weight } }
 
 fn Market.value(self, source: Grade, product: Grade) -> Price {
-  @value_products(source, [load(product, 1)])[0].price
+  value_products(self, source, [load(product, 1)])[0].price
 }
 
 fn Market.lone_offer(self, grade: Grade, margin: Margin) -> Offer {

@@ -8,11 +8,12 @@ import ./amounts {
 import ./book { Book, Entry }
 import ./grade { Grade }
 import ./ledger { Ledger, Load }
-import ./market { Known, Market, NeedsPrice, searches_are_few }
+import ./market { Market }
 import ./offer { Offer }
 import ./receipt
 import ./supplier { Supplier }
 import ./worth_spec { Purpose }
+import ./worths { Known, NeedsPrice, searches_are_few }
 import ./yard { Yard }
 
 pub fn piles(ledger: Ledger) -> Text {
@@ -120,8 +121,8 @@ fn offer_row(
   margin: Margin,
   edit known: Known,
 ) -> List<Text> {
-  proved require market.is_right(known, :offer(margin))
-  claim market.is_right(known, :offer(margin))
+  proved require known.is_right_for(market, :offer(margin))
+  claim known.is_right_for(market, :offer(margin))
   claim graph.reachable.calls.size == known.searches() - (old known).searches()
 
   offer = {
@@ -154,7 +155,7 @@ pub fn offers(yard: Yard, margin: Margin, supplier: Supplier? = none) -> Text {
   var rows: List<List<Text>> = [["Grade", "Pay up to", "Brings", "Expense", "Basis"]]
   for grade in yard.grades().keys().sorted() {
     // What was worked out for one row is right for the next.
-    invariant yard.market.is_right(known, :offer(margin))
+    invariant known.is_right_for(yard.market, :offer(margin))
     invariant graph.reachable.calls.size == known.searches()
 
     account = if supplier is some(name) { yard.accounts.all.get((name, grade)) } else { none }
@@ -176,8 +177,8 @@ fn pay_up_to(
   edit known: Known,
 ) -> Text {
   spec purpose = Purpose.offer(yard.margin else 0)
-  proved require yard.market.is_right(known, purpose)
-  claim yard.market.is_right(known, purpose)
+  proved require known.is_right_for(yard.market, purpose)
+  claim known.is_right_for(yard.market, purpose)
   claim graph.reachable.calls.size == known.searches() - (old known).searches()
 
   margin = yard.margin else return "?"
@@ -202,7 +203,7 @@ pub fn suppliers(yard: Yard) -> Text {
   ]
   for (supplier, grade) in yard.accounts.all.keys().sorted() {
     // What was worked out for one row is right for the next.
-    invariant yard.market.is_right(known, :offer(yard.margin else 0))
+    invariant known.is_right_for(yard.market, :offer(yard.margin else 0))
     invariant graph.reachable.calls.size == known.searches()
 
     account = yard.accounts.all[(supplier, grade)]

@@ -14,6 +14,7 @@ import ./market {
 }
 import ./supplier { Supplier }
 import ./worth_spec { are_valued }
+import ./worths { value_products }
 
 pub type Event =
   | buy(Purchase)
@@ -186,7 +187,7 @@ pub fn Yard.apply(edit self, entry: Int, event: Event) {
       }
 
       check_holds(@ledger.piles, job.input)
-      products = @market.value_products(job.input.grade, job.products)
+      products = value_products(@market, job.input.grade, job.products)
       @ledger.sort(entry, job.input, products, job.expense)
       @market.learn_job(job.input, job.products, job.expense)
       if job.supplier is some(supplier) {

@@ -1,8 +1,8 @@
 import ./amounts { Rate, WeightChange }
-import ./market { Known, NeedsPrice }
 import ./model {
   Bid, Heap, Kind, Model, NamedStep, Outgoing, Seller, Step, named_opening, opening, unnamed,
 }
+import ./worths { Known, NeedsPrice }
 
 fn Yard.bid(self, grade: Grade, account: accounts.Account?, edit known: Known) -> Bid? {
   margin = @margin else 0

@@ -1,0 +1,223 @@
+// Works out what a grade is worth, through all the stages of sorting that it usually goes on to.
+// The claims here hold it to the rules in worth_spec.stet.
+must only panic explicitly
+
+import graph
+import ./amounts {
+  Price, TooLarge, Units, checked_total, expense_per_unit, grow, per_unit, spread_value,
+  value_units_per_cent,
+}
+import ./circles { leads_to, reached_from }
+import ./grade { Grade }
+import ./ledger { Load, Product }
+import ./market { Market }
+import ./offer { Outcome, Part, Worth, exact_expense, exact_revenue, makes_no_weight }
+import ./worth_spec {
+  Purpose, all_jobs_are_all_sorted, all_of, are_valued, blends_expense, blends_of, blends_weight,
+  is_worth_as_is, is_worth_sorted, of_products, spread, unit_mixing, unit_of_product, unit_selling,
+}
+import ./yields { Yield }
+
+pub data NeedsPrice { grade: Grade }
+
+// What has been worked out so far, which saves searching from a grade or valuing it twice. It holds
+// for one market and one purpose, so all of a report's offers share one.
+pub type Known {
+  reached: Map<Grade, Set<Grade>> = Map(),
+  as_is: Map<Grade, Worth> = Map(),
+  sorted: Map<(Grade, Bool), Worth> = Map(),  // By the grade, and whether it's in a circle.
+}
+
+pub fn Known.new() -> Known { Known {} }
+
+pub spec fn Known.searches(self) -> Int { @reached.size }
+
+pub spec fn Known.is_right_for(self, market: Market, purpose: Purpose) -> Bool {
+  (every grade, worth in @as_is { is_worth_as_is(market, grade, purpose, worth) })
+    and (every key, worth in @sorted { is_worth_sorted(market, key.0, purpose, key.1, worth) })
+    and every start, reached in @reached {
+      market.yields.has(start)
+        and every goal: Grade { reached.has(goal) == leads_to(market, start, goal) }
+    }
+}
+
+// Only a grade that has a yield is ever searched from.
+pub proof fn searches_are_few(market: Market, known: Known, purpose: Purpose) {
+  require known.is_right_for(market, purpose)
+  claim known.searches() <= market.yields.size
+
+  pigeonhole(known.reached.keys(), grade => grade, market.yields.keys())
+}
+
+fn mixing_expense(market: Market, grade: Grade, purpose: Purpose) -> Price {
+  claim if succeeds { result.units == unit_mixing(market, grade, purpose) }
+  claim if purpose is :dividing_cost { succeeds }
+
+  if purpose is :dividing_cost { return 0 }
+  sorted = market.yields.get(grade)?.input.units else 0
+  sold = market.sold.get(grade)?.weight.units else 0
+  mixed = market.mixes.of(grade)
+  expense_per_unit(mixed.shares, max(mixed.weight, i128(sorted) + sold))
+}
+
+fn selling_expense(market: Market, grade: Grade, purpose: Purpose) -> Price {
+  claim if succeeds { result.units == unit_selling(market, grade, purpose) }
+
+  own = market.sold.get(grade)
+  var weight: Units = own?.weight.units else 0
+  var value: Units = i128(own?.expense.units else 0) * value_units_per_cent
+  if purpose is :offer(_) and market.blends.by_grade.get(grade) is some(blends) {
+    spec entries = blends.entry_list()
+    for blend, mixed in blends {
+      invariant value
+        == market.total(grade, :selling_expense) * 100_000
+          + blends_expense(market, entries[..entries.size - _rest.size()])
+      invariant weight
+        == market.total(grade, :sold)
+          + blends_weight(market, entries[..entries.size - _rest.size()])
+
+      sold = market.sold.get(blend) else continue
+      rate = per_unit(sold.expense, sold.weight, :ceiling)
+      weight = grow(weight, mixed)
+      value = mixed.checked_mul(rate.units)?.checked_add(value) else fail TooLarge {}
+    }
+
+    prove value
+      == market.total(grade, :selling_expense) * 100_000
+        + blends_expense(market, blends_of(market, grade))
+    prove weight == market.total(grade, :sold) + blends_weight(market, blends_of(market, grade))
+  }
+
+  prove unit_selling(market, grade, purpose) == spread(value, weight, :expense)
+  if weight == 0 { 0 } else { spread_value(value, weight, :ceiling) }
+}
+
+pub fn worth_as_is(market: Market, grade: Grade, purpose: Purpose, edit known: Known) -> Worth {
+  proved require known.is_right_for(market, purpose)
+  claim known.is_right_for(market, purpose) and known.searches() == (old known).searches()
+  claim if succeeds { is_worth_as_is(market, grade, purpose, result) }
+
+  if known.as_is.get(grade) is some(worth) { return worth }
+
+  revenue = market.prices.get(grade) else fail NeedsPrice { grade }
+  expense =
+    checked_total(mixing_expense(market, grade, purpose), selling_expense(market, grade, purpose))
+  worth = Worth { revenue, expense }
+  known.as_is[grade] = worth
+  worth
+}
+
+fn product_worth(
+  market: Market,
+  source: Grade,
+  product: Grade,
+  purpose: Purpose,
+  in_circle: Bool,
+  edit known: Known,
+) -> Worth {
+  proved require known.is_right_for(market, purpose)
+  claim known.is_right_for(market, purpose)
+  claim graph.reachable.calls.size == known.searches() - (old known).searches()
+  claim if succeeds {
+    result.revenue.units == unit_of_product(market, source, product, purpose, in_circle, :revenue)
+      and result.expense.units
+        == unit_of_product(market, source, product, purpose, in_circle, :expense)
+  }
+
+  learned =
+    market.usual_yield(product) else return worth_as_is(market, product, purpose, edit known)
+  if not known.reached.has(product) { known.reached[product] = reached_from(market, product) }
+  if known.reached[product].has(source) {
+    own = worth_as_is(market, product, purpose, edit known)
+    :offer(margin) = purpose else return own
+    if in_circle or product == source or market.sold.has(product) { return own }
+    by_jobs = worth_sorted(market, product, learned, purpose, in_circle: true, edit known)
+    return if by_jobs.affords_less(own, margin) { by_jobs } else { own }
+  }
+
+  worth_sorted(market, product, learned, purpose, in_circle: false, edit known)
+}
+
+fn worth_sorted(
+  market: Market,
+  grade: Grade,
+  learned: Yield,
+  purpose: Purpose,
+  in_circle: Bool,
+  edit known: Known,
+) -> Worth {
+  proved require known.is_right_for(market, purpose), identical(market.yields.get(grade), learned)
+  claim known.is_right_for(market, purpose)
+  claim graph.reachable.calls.size == known.searches() - (old known).searches()
+  claim if succeeds { is_worth_sorted(market, grade, purpose, in_circle, result) }
+
+  if known.sorted.get((grade, in_circle)) is some(worth) { return worth }
+
+  proof all_jobs_are_all_sorted(market, grade, learned, purpose, in_circle)
+  worth = outcome(market, grade, learned, purpose, in_circle, edit known).worth()
+  prove is_worth_sorted(market, grade, purpose, in_circle, worth)
+  known.sorted[(grade, in_circle)] = worth
+  worth
+}
+
+pub fn outcome(
+  market: Market,
+  grade: Grade,
+  learned: Yield,
+  purpose: Purpose,
+  in_circle: Bool,
+  edit known: Known,
+) -> Outcome {
+  proved require known.is_right_for(market, purpose)
+  claim known.is_right_for(market, purpose)
+  claim graph.reachable.calls.size == known.searches() - (old known).searches()
+  claim if succeeds {
+    result.input == learned.input
+      and makes_no_weight(result)
+      and exact_revenue(result) == all_of(market, grade, learned, purpose, in_circle, :revenue)
+      and exact_expense(result) == all_of(market, grade, learned, purpose, in_circle, :expense)
+  }
+
+  var parts = List<Part>()
+  spec entries = learned.products.entry_list()
+  for product, weight in learned.products {
+    // The parts so far are the first products, at the yard's worths. The proof is slow without
+    // this.
+    invariant known.is_right_for(market, purpose)
+    invariant graph.reachable.calls.size == known.searches() - (old known).searches()
+    invariant parts.sum(part => part.weight) == entries[..parts.size].sum(entry => entry.value)
+    invariant parts.size + _rest.size() == entries.size
+    invariant parts.sum(part => part.weight.units * part.worth.revenue.units)
+      == of_products(market, grade, entries[..parts.size], purpose, in_circle, :revenue)
+    invariant parts.sum(part => part.weight.units * part.worth.expense.units)
+      == of_products(market, grade, entries[..parts.size], purpose, in_circle, :expense)
+
+    parts.push(Part {
+      weight,
+      worth: product_worth(market, grade, product, purpose, in_circle, edit known),
+    })
+  }
+
+  mixing = mixing_expense(market, grade, purpose)
+  Outcome { input: learned.input, expense: learned.expense, mixing, parts }
+}
+
+pub fn value_products(market: Market, source: Grade, loads: [Load]) -> List<Product> {
+  claim if succeeds { are_valued(market, source, loads, result) }
+
+  // Every command values every job in the book, so a job may only search once from each grade.
+  claim if succeeds { graph.reachable.calls.size <= market.yields.size }
+
+  var known = Known(), products = List<Product>()
+  for load in loads {
+    // What was worked out for one product is right for the next.
+    invariant known.is_right_for(market, :dividing_cost)
+    invariant graph.reachable.calls.size == known.searches()
+
+    worth = product_worth(market, source, load.grade, :dividing_cost, in_circle: false, edit known)
+    products.push(Product { load, price: max(worth.revenue - worth.expense, 0) })
+  }
+
+  proof searches_are_few(market, known, :dividing_cost)
+  products
+}
