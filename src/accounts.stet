@@ -1,15 +1,11 @@
 // What the yard has learned about each supplier's scrap. No pile's cost depends on it.
 must only panic explicitly
 
-import graph
-import ./amounts { Amount, LoadWeight, Margin, Weight, WeightChange, checked_total }
+import ./amounts { Amount, LoadWeight, Weight, WeightChange, checked_total }
 import ./grade { Grade }
 import ./ledger { Load, weight_of }
-import ./market { Market }
-import ./offer { Offer, exact_offer, unit_freight }
+import ./offer { Offer }
 import ./supplier { Supplier }
-import ./worth_spec { pays_off, pays_off_by_weight }
-import ./worths { Known }
 import ./yields { Yield }
 
 pub data Delivery { weight: LoadWeight, paid: Amount }
@@ -41,52 +37,6 @@ fn Account.less_short(self, offer: Offer) -> Offer {
 // Turns the most that a whole, delivered load may cost into the most that they can be paid.
 pub fn Account.net_of(self, delivered: Offer) -> Offer {
   @less_short(delivered).less_freight(@freight.units, @bought.units)
-}
-
-pub fn Account.offer(
-  self,
-  market: Market,
-  grade: Grade,
-  margin: Margin,
-  edit known: Known,
-) -> Offer {
-  proved require known.is_right_for(market, :offer(margin))
-  claim known.is_right_for(market, :offer(margin))
-  claim graph.reachable.calls.size == known.searches() - (old known).searches()
-
-  spec learned = @jobs else market.yields.get(grade)
-  spec kept = @bought.units - @short.units
-  spec trucks = @freight.units * 100_000
-
-  // Paying this for all that was bought, and paying for its trucks, leaves the margin, though only
-  // what's kept brings anything.
-  claim if succeeds and result.price is some(price) {
-    pays_off(market, grade, learned, margin, price.units * @bought.units + trucks, kept)
-  }
-
-  // It's the highest price for the figures beside it, less just the short share and the freight.
-  claim if succeeds {
-    most = exact_offer(result.worth.revenue.units, result.worth.expense.units, margin)
-    net = most / 10_000 * kept / @bought.units - unit_freight(@freight.units, @bought.units)
-    match result.price {
-      some(price) => most >= 0 and price.units == net
-      none => most < 0 or net < 0
-    }
-  }
-
-  in_full = if @jobs is some(jobs) {
-    market.offer_at(grade, jobs, margin, edit known)
-  } else {
-    market.delivered_offer(grade, margin, edit known)
-  }
-
-  offer = @net_of(in_full)
-  proof if in_full.price is some(high) and offer.price is some(low) {
-    cost = low.units * @bought.units + trucks
-    pays_off_by_weight(market, grade, learned, margin, high.units, cost, kept)
-  }
-
-  offer
 }
 
 pub data NeverBought { supplier: Supplier, grade: Grade }

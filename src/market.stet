@@ -1,22 +1,15 @@
 // What the yard has learned about each grade: what it sells for, what sorting it yields, and what
-// is spent on it.
+// is spent on it. worths.stet values grades from these totals, and pricing.stet makes the offers.
 must only panic explicitly
 
-import graph
-import ./amounts { Amount, LoadWeight, Margin, Price, Units, checked_total, grow, per_unit }
+import ./amounts { Amount, LoadWeight, Price, Units, checked_total, grow, per_unit }
 import ./grade { Grade }
 import ./ledger { Load, weight_of }
 import ./mixing { Blends, Mixes, blended, shares_of }
-import ./offer { Offer, Worth, is_highest, leaves_margin, unit_freight }
-import ./worth_spec {
-  all_jobs_are_all_sorted, all_of, all_sorted, is_worth_as_is, is_worth_sorted, pays_off,
-  pays_off_by_weight, spread, unit_as_is,
-}
-import ./worths { Known, outcome, worth_as_is }
 import ./yields { Yield }
 
 // The weight of all of a grade's purchases, and their expenses in cents.
-data Bought { weight: Units = 0, freight: Units = 0 }
+pub data Bought { weight: Units = 0, freight: Units = 0 }
 
 // The totals of all of a grade's sales.
 pub data Sold { weight: LoadWeight, expense: Amount }
@@ -24,7 +17,7 @@ pub data Sold { weight: LoadWeight, expense: Amount }
 pub type Market {
   pub readonly prices: Map<Grade, Price> = Map(),
   pub readonly yields: Map<Grade, Yield> = Map(),
-  bought: Map<Grade, Bought> = Map(),
+  pub readonly bought: Map<Grade, Bought> = Map(),
   pub readonly sold: Map<Grade, Sold> = Map(),
   pub readonly mixes: Mixes = Mixes(),
   pub readonly blends: Blends = Blends(),
@@ -205,117 +198,4 @@ pub spec fn Market.is_usually_sorted(self, grade: Grade) -> Bool {
 pub fn Market.usual_yield(self, grade: Grade) -> read Yield? {
   learned = try @yields.get(grade)
   if @sold.get(grade) is some(sold) and sold.weight > learned.input { none } else { learned }
-}
-
-pub fn Market.offer(self, grade: Grade, margin: Margin, edit known: Known) -> Offer {
-  proved require known.is_right_for(self, :offer(margin))
-  claim known.is_right_for(self, :offer(margin))
-  claim graph.reachable.calls.size == known.searches() - (old known).searches()
-
-  spec bought = @total(grade, :bought)
-  spec freight = unit_freight(@total(grade, :freight), bought)
-
-  // Paying this for all that has been bought, and paying for its trucks, would leave the margin.
-  claim if succeeds and result.price is some(price) and bought > 0 {
-    cost = price.units * bought + @total(grade, :freight) * 100_000
-    pays_off(self, grade, @yields.get(grade), margin, cost, bought)
-  }
-
-  claim if succeeds and result.price is some(price) {
-    pays_off(self, grade, @yields.get(grade), margin, price.units + freight, 1)
-  }
-
-  // It's the highest price for the figures beside it.
-  claim if succeeds { is_highest(result.price, result.worth, margin, freight) }
-  claim if succeeds { @has_worth_of_basis(grade, margin, result) }
-  claim if succeeds and result.price is not none { result.freight.units == freight }
-
-  delivered = @delivered_offer(grade, margin, edit known)
-  purchases = @bought.get(grade) else Bought {}
-  offer = delivered.less_freight(purchases.freight, purchases.weight)
-  proof if delivered.price is some(high) and offer.price is some(low) and bought > 0 {
-    cost = low.units * bought + @total(grade, :freight) * 100_000
-    pays_off_by_weight(self, grade, @yields.get(grade), margin, high.units, cost, bought)
-  }
-
-  offer
-}
-
-spec fn Market.has_worth_of_basis(self, grade: Grade, margin: Margin, offer: Offer) -> Bool {
-  match offer.basis {
-    :sorted => is_worth_sorted(self, grade, :offer(margin), false, offer.worth)
-    :as_is =>
-      is_worth_as_is(self, grade, :offer(margin), offer.worth) and not @is_usually_sorted(grade)
-  }
-}
-
-// The most that a load may cost once it's in the yard.
-pub fn Market.delivered_offer(self, grade: Grade, margin: Margin, edit known: Known) -> Offer {
-  proved require known.is_right_for(self, :offer(margin))
-  claim known.is_right_for(self, :offer(margin))
-  claim graph.reachable.calls.size == known.searches() - (old known).searches()
-
-  // Buying all that has been sorted of the grade at this price would leave the margin.
-  claim if succeeds and result.price is some(price) {
-    cost = price.units * @total(grade, :sorted)
-      + all_sorted(self, grade, :offer(margin), false, :expense)
-    leaves_margin(all_sorted(self, grade, :offer(margin), false, :revenue), cost, margin)
-  }
-
-  // So would selling it as it is, unless it's usually sorted.
-  claim if succeeds and result.price is some(price) and not @is_usually_sorted(grade) {
-    cost = price.units + unit_as_is(self, grade, :offer(margin), :expense)
-    leaves_margin(unit_as_is(self, grade, :offer(margin), :revenue), cost, margin)
-  }
-
-  claim if succeeds and result.price is some(price) {
-    pays_off(self, grade, @yields.get(grade), margin, price.units, 1)
-  }
-
-  // It's no lower than it has to be, and the figures beside it are those of its basis.
-  claim if succeeds { is_highest(result.price, result.worth, margin, 0) }
-  claim if succeeds { @has_worth_of_basis(grade, margin, result) }
-
-  learned = @yields.get(grade)
-    else return worth_as_is(self, grade, :offer(margin), edit known).offer(margin)
-  proof all_jobs_are_all_sorted(self, grade, learned, :offer(margin), false)
-  @offer_at(grade, learned, margin, edit known)
-}
-
-// A delivered offer whose yield and sorting expense come from `learned`, which may be just some of
-// the grade's jobs. All else is the whole yard's.
-pub fn Market.offer_at(
-  self,
-  grade: Grade,
-  learned: Yield,
-  margin: Margin,
-  edit known: Known,
-) -> Offer {
-  proved require known.is_right_for(self, :offer(margin))
-  claim known.is_right_for(self, :offer(margin))
-  claim graph.reachable.calls.size == known.searches() - (old known).searches()
-
-  spec revenue = all_of(self, grade, learned, :offer(margin), false, :revenue)
-  spec expense = all_of(self, grade, learned, :offer(margin), false, :expense)
-  claim if succeeds and result.price is some(price) {
-    pays_off(self, grade, learned, margin, price.units, 1)
-  }
-
-  claim if succeeds { is_highest(result.price, result.worth, margin, 0) }
-  claim if succeeds {
-    match result.basis {
-      :sorted => result.worth.revenue.units == spread(revenue, learned.input.units, :revenue)
-        and result.worth.expense.units == spread(expense, learned.input.units, :expense)
-      :as_is =>
-        is_worth_as_is(self, grade, :offer(margin), result.worth) and not @is_usually_sorted(grade)
-    }
-  }
-
-  as_is: Worth? = if @usual_yield(grade) is none {
-    worth_as_is(self, grade, :offer(margin), edit known)
-  } else {
-    none
-  }
-
-  outcome(self, grade, learned, :offer(margin), in_circle: false, edit known).offer(margin, as_is)
 }

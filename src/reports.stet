@@ -10,6 +10,7 @@ import ./grade { Grade }
 import ./ledger { Ledger, Load }
 import ./market { Market }
 import ./offer { Offer }
+import ./pricing { delivered_offer, supplier_offer, yard_offer }
 import ./receipt
 import ./supplier { Supplier }
 import ./worth_spec { Purpose }
@@ -127,9 +128,9 @@ fn offer_row(
 
   offer = {
     if account is some(theirs) {
-      theirs.offer(market, grade, margin, edit known)
+      supplier_offer(market, grade, theirs, margin, edit known)
     } else {
-      market.offer(grade, margin, edit known)
+      yard_offer(market, grade, margin, edit known)
     }
   } catch e {
     return match e {
@@ -183,11 +184,11 @@ fn pay_up_to(
 
   margin = yard.margin else return "?"
   if account.jobs is not none {
-    return price_text(account.offer(yard.market, grade, margin, edit known))
+    return price_text(supplier_offer(yard.market, grade, account, margin, edit known))
   }
 
   if not usual.has(grade) {
-    usual[grade] = yard.market.delivered_offer(grade, margin, edit known)
+    usual[grade] = delivered_offer(yard.market, grade, margin, edit known)
   }
 
   price_text(account.net_of(usual[grade]))

@@ -2,15 +2,16 @@ import ./amounts { Rate, WeightChange }
 import ./model {
   Bid, Heap, Kind, Model, NamedStep, Outgoing, Seller, Step, named_opening, opening, unnamed,
 }
+import ./pricing { supplier_offer, yard_offer }
 import ./worths { Known, NeedsPrice }
 
 fn Yard.bid(self, grade: Grade, account: accounts.Account?, edit known: Known) -> Bid? {
   margin = @margin else 0
   offer = {
     if account is some(theirs) {
-      theirs.offer(@market, grade, margin, edit known)
+      supplier_offer(@market, grade, theirs, margin, edit known)
     } else {
-      @market.offer(grade, margin, edit known)
+      yard_offer(@market, grade, margin, edit known)
     }
   } catch NeedsPrice(_) {
     return none
@@ -125,7 +126,7 @@ fn expect_offer_to_leave_margin(
   before = yard.ledger
 
   var known = Known()
-  offered = yard.market.offer(bought.grade, margin, edit known).price else return
+  offered = yard_offer(yard.market, bought.grade, margin, edit known).price else return
   yard.collect(bought, offered, trucks)
   for event in work { yard.apply(0, event) }
   received = yard.ledger.received - before.received
@@ -296,7 +297,7 @@ test "a supplier's load, bought at their offer, leaves the margin whatever other
 
   account = yard.accounts.all[("ridge", "cable")]
   var known = Known()
-  offered = account.offer(yard.market, "cable", margin, edit known).price else return
+  offered = supplier_offer(yard.market, "cable", account, margin, edit known).price else return
   yard.work_through(:ridge, theirs, offered, rates)
   received = yard.ledger.received - before.received
   profit = received - (yard.ledger.spent - before.spent)

@@ -1,3 +1,6 @@
+import ./amounts { Amount, LoadWeight, Price }
+import ./ledger { Load }
+import ./offer { Worth }
 import ./worths { NeedsPrice, value_products }
 
 fn load(grade: Grade, weight: LoadWeight) -> Load { Load { grade, weight } }
@@ -8,7 +11,7 @@ fn Market.value(self, source: Grade, product: Grade) -> Price {
 
 fn Market.lone_offer(self, grade: Grade, margin: Margin) -> Offer {
   var known = Known()
-  @offer(grade, margin, edit known)
+  yard_offer(self, grade, margin, edit known)
 }
 
 // Cable is half wire, and wire is 60% copper.

@@ -1,0 +1,175 @@
+// Makes the offers: the most that's worth paying for a grade, in general or to one supplier.
+must only panic explicitly
+
+import graph
+import ./accounts { Account }
+import ./amounts { Margin }
+import ./grade { Grade }
+import ./market { Bought, Market }
+import ./offer { Offer, Worth, exact_offer, is_highest, leaves_margin, unit_freight }
+import ./worth_spec {
+  all_jobs_are_all_sorted, all_of, all_sorted, is_worth_as_is, is_worth_sorted, pays_off,
+  pays_off_by_weight, spread, unit_as_is,
+}
+import ./worths { Known, outcome, worth_as_is }
+import ./yields { Yield }
+
+pub fn yard_offer(market: Market, grade: Grade, margin: Margin, edit known: Known) -> Offer {
+  proved require known.is_right_for(market, :offer(margin))
+  claim known.is_right_for(market, :offer(margin))
+  claim graph.reachable.calls.size == known.searches() - (old known).searches()
+
+  spec bought = market.total(grade, :bought)
+  spec freight = unit_freight(market.total(grade, :freight), bought)
+
+  // Paying this for all that has been bought, and paying for its trucks, would leave the margin.
+  claim if succeeds and result.price is some(price) and bought > 0 {
+    cost = price.units * bought + market.total(grade, :freight) * 100_000
+    pays_off(market, grade, market.yields.get(grade), margin, cost, bought)
+  }
+
+  claim if succeeds and result.price is some(price) {
+    pays_off(market, grade, market.yields.get(grade), margin, price.units + freight, 1)
+  }
+
+  // It's the highest price for the figures beside it.
+  claim if succeeds { is_highest(result.price, result.worth, margin, freight) }
+  claim if succeeds { has_worth_of_basis(market, grade, margin, result) }
+  claim if succeeds and result.price is not none { result.freight.units == freight }
+
+  delivered = delivered_offer(market, grade, margin, edit known)
+  purchases = market.bought.get(grade) else Bought {}
+  offer = delivered.less_freight(purchases.freight, purchases.weight)
+  proof if delivered.price is some(high) and offer.price is some(low) and bought > 0 {
+    cost = low.units * bought + market.total(grade, :freight) * 100_000
+    pays_off_by_weight(market, grade, market.yields.get(grade), margin, high.units, cost, bought)
+  }
+
+  offer
+}
+
+spec fn has_worth_of_basis(market: Market, grade: Grade, margin: Margin, offer: Offer) -> Bool {
+  match offer.basis {
+    :sorted => is_worth_sorted(market, grade, :offer(margin), false, offer.worth)
+    :as_is => is_worth_as_is(market, grade, :offer(margin), offer.worth)
+      and not market.is_usually_sorted(grade)
+  }
+}
+
+// The most that a load may cost once it's in the yard.
+pub fn delivered_offer(market: Market, grade: Grade, margin: Margin, edit known: Known) -> Offer {
+  proved require known.is_right_for(market, :offer(margin))
+  claim known.is_right_for(market, :offer(margin))
+  claim graph.reachable.calls.size == known.searches() - (old known).searches()
+
+  // Buying all that has been sorted of the grade at this price would leave the margin.
+  claim if succeeds and result.price is some(price) {
+    cost = price.units * market.total(grade, :sorted)
+      + all_sorted(market, grade, :offer(margin), false, :expense)
+    leaves_margin(all_sorted(market, grade, :offer(margin), false, :revenue), cost, margin)
+  }
+
+  // So would selling it as it is, unless it's usually sorted.
+  claim if succeeds and result.price is some(price) and not market.is_usually_sorted(grade) {
+    cost = price.units + unit_as_is(market, grade, :offer(margin), :expense)
+    leaves_margin(unit_as_is(market, grade, :offer(margin), :revenue), cost, margin)
+  }
+
+  claim if succeeds and result.price is some(price) {
+    pays_off(market, grade, market.yields.get(grade), margin, price.units, 1)
+  }
+
+  // It's no lower than it has to be, and the figures beside it are those of its basis.
+  claim if succeeds { is_highest(result.price, result.worth, margin, 0) }
+  claim if succeeds { has_worth_of_basis(market, grade, margin, result) }
+
+  learned = market.yields.get(grade)
+    else return worth_as_is(market, grade, :offer(margin), edit known).offer(margin)
+  proof all_jobs_are_all_sorted(market, grade, learned, :offer(margin), false)
+  offer_at(market, grade, learned, margin, edit known)
+}
+
+// A delivered offer whose yield and sorting expense come from `learned`, which may be just some of
+// the grade's jobs. All else is the whole yard's.
+pub fn offer_at(
+  market: Market,
+  grade: Grade,
+  learned: Yield,
+  margin: Margin,
+  edit known: Known,
+) -> Offer {
+  proved require known.is_right_for(market, :offer(margin))
+  claim known.is_right_for(market, :offer(margin))
+  claim graph.reachable.calls.size == known.searches() - (old known).searches()
+
+  spec revenue = all_of(market, grade, learned, :offer(margin), false, :revenue)
+  spec expense = all_of(market, grade, learned, :offer(margin), false, :expense)
+  claim if succeeds and result.price is some(price) {
+    pays_off(market, grade, learned, margin, price.units, 1)
+  }
+
+  claim if succeeds { is_highest(result.price, result.worth, margin, 0) }
+  claim if succeeds {
+    match result.basis {
+      :sorted => result.worth.revenue.units == spread(revenue, learned.input.units, :revenue)
+        and result.worth.expense.units == spread(expense, learned.input.units, :expense)
+      :as_is => is_worth_as_is(market, grade, :offer(margin), result.worth)
+        and not market.is_usually_sorted(grade)
+    }
+  }
+
+  as_is: Worth? = if market.usual_yield(grade) is none {
+    worth_as_is(market, grade, :offer(margin), edit known)
+  } else {
+    none
+  }
+
+  outcome(market, grade, learned, :offer(margin), in_circle: false, edit known).offer(margin, as_is)
+}
+
+pub fn supplier_offer(
+  market: Market,
+  grade: Grade,
+  account: Account,
+  margin: Margin,
+  edit known: Known,
+) -> Offer {
+  proved require known.is_right_for(market, :offer(margin))
+  claim known.is_right_for(market, :offer(margin))
+  claim graph.reachable.calls.size == known.searches() - (old known).searches()
+
+  spec learned = account.jobs else market.yields.get(grade)
+  spec kept = account.bought.units - account.short.units
+  spec trucks = account.freight.units * 100_000
+
+  // Paying this for all that was bought, and paying for its trucks, leaves the margin, though only
+  // what's kept brings anything.
+  claim if succeeds and result.price is some(price) {
+    pays_off(market, grade, learned, margin, price.units * account.bought.units + trucks, kept)
+  }
+
+  // It's the highest price for the figures beside it, less just the short share and the freight.
+  claim if succeeds {
+    most = exact_offer(result.worth.revenue.units, result.worth.expense.units, margin)
+    net = most / 10_000 * kept / account.bought.units
+      - unit_freight(account.freight.units, account.bought.units)
+    match result.price {
+      some(price) => most >= 0 and price.units == net
+      none => most < 0 or net < 0
+    }
+  }
+
+  in_full = if account.jobs is some(jobs) {
+    offer_at(market, grade, jobs, margin, edit known)
+  } else {
+    delivered_offer(market, grade, margin, edit known)
+  }
+
+  offer = account.net_of(in_full)
+  proof if in_full.price is some(high) and offer.price is some(low) {
+    cost = low.units * account.bought.units + trucks
+    pays_off_by_weight(market, grade, learned, margin, high.units, cost, kept)
+  }
+
+  offer
+}
