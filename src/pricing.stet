@@ -50,7 +50,7 @@ pub fn yard_offer(market: Market, grade: Grade, margin: Margin, edit known: Know
 
 spec fn has_worth_of_basis(market: Market, grade: Grade, margin: Margin, offer: Offer) -> Bool {
   match offer.basis {
-    :sorted => is_worth_sorted(market, grade, :offer(margin), false, offer.worth)
+    :sorted => is_worth_sorted(market, grade, :offer(margin), :outside_circle, offer.worth)
     :as_is => is_worth_as_is(market, grade, :offer(margin), offer.worth)
       and not market.is_usually_sorted(grade)
   }
@@ -65,8 +65,12 @@ pub fn delivered_offer(market: Market, grade: Grade, margin: Margin, edit known:
   // Buying all that has been sorted of the grade at this price would leave the margin.
   claim if succeeds and result.price is some(price) {
     cost = price.units * market.total(grade, :sorted)
-      + all_sorted(market, grade, :offer(margin), false, :expense)
-    leaves_margin(all_sorted(market, grade, :offer(margin), false, :revenue), cost, margin)
+      + all_sorted(market, grade, :offer(margin), :outside_circle, :expense)
+    leaves_margin(
+      all_sorted(market, grade, :offer(margin), :outside_circle, :revenue),
+      cost,
+      margin,
+    )
   }
 
   // So would selling it as it is, unless it's usually sorted.
@@ -85,7 +89,7 @@ pub fn delivered_offer(market: Market, grade: Grade, margin: Margin, edit known:
 
   learned = market.yields.get(grade)
     else return worth_as_is(market, grade, :offer(margin), edit known).offer(margin)
-  proof all_jobs_are_all_sorted(market, grade, learned, :offer(margin), false)
+  proof all_jobs_are_all_sorted(market, grade, learned, :offer(margin), :outside_circle)
   offer_at(market, grade, learned, margin, edit known)
 }
 
@@ -102,8 +106,8 @@ pub fn offer_at(
   claim known.is_right_for(market, :offer(margin))
   claim graph.reachable.calls.size == known.searches() - (old known).searches()
 
-  spec revenue = all_of(market, grade, learned, :offer(margin), false, :revenue)
-  spec expense = all_of(market, grade, learned, :offer(margin), false, :expense)
+  spec revenue = all_of(market, grade, learned, :offer(margin), :outside_circle, :revenue)
+  spec expense = all_of(market, grade, learned, :offer(margin), :outside_circle, :expense)
   claim if succeeds and result.price is some(price) {
     pays_off(market, grade, learned, margin, price.units, 1)
   }
@@ -124,7 +128,7 @@ pub fn offer_at(
     none
   }
 
-  outcome(market, grade, learned, :offer(margin), in_circle: false, edit known).offer(margin, as_is)
+  outcome(market, grade, learned, :offer(margin), :outside_circle, edit known).offer(margin, as_is)
 }
 
 pub fn supplier_offer(

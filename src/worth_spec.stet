@@ -13,6 +13,10 @@ import ./yields { Yield }
 // What a worth is wanted for. Saved books' profits depend on the rules for dividing a job's cost.
 pub type Purpose = dividing_cost | offer(Margin)
 
+// An offer goes one stage into a circle and no further, so a grade's worth depends on whether it's
+// reached as a product that leads back to its source.
+pub type Position = outside_circle | inside_circle
+
 // A worth has these two sides. The spec functions below give either one, in a rate's units.
 pub type Side = revenue | expense
 
@@ -95,31 +99,30 @@ spec fn products_of(market: Market, grade: Grade) -> [MapEntry<Grade, LoadWeight
   learned.products.entry_list()
 }
 
-// All that has been sorted of a grade, in the units of a rate times a weight. `in_circle` says that
-// the grade is itself a product that leads back to its source.
+// All that has been sorted of a grade, in the units of a rate times a weight.
 pub spec fn all_sorted(
   market: Market,
   grade: Grade,
   purpose: Purpose,
-  in_circle: Bool,
+  position: Position,
   side: Side,
 ) -> Int {
-  decreases (depth(market, grade, in_circle), products_of(market, grade).size + 1)
+  decreases (depth(market, grade, position), products_of(market, grade).size + 1)
 
   labor(market, grade, purpose, side)
-    + first_products(market, grade, products_of(market, grade).size, purpose, in_circle, side)
+    + first_products(market, grade, products_of(market, grade).size, purpose, position, side)
 }
 
 spec fn unit_sorted(
   market: Market,
   grade: Grade,
   purpose: Purpose,
-  in_circle: Bool,
+  position: Position,
   side: Side,
 ) -> Int {
-  decreases (depth(market, grade, in_circle), products_of(market, grade).size + 2)
+  decreases (depth(market, grade, position), products_of(market, grade).size + 2)
 
-  spread(all_sorted(market, grade, purpose, in_circle, side), market.total(grade, :sorted), side)
+  spread(all_sorted(market, grade, purpose, position, side), market.total(grade, :sorted), side)
 }
 
 spec fn first_products(
@@ -127,16 +130,16 @@ spec fn first_products(
   grade: Grade,
   count: Int,
   purpose: Purpose,
-  in_circle: Bool,
+  position: Position,
   side: Side,
 ) -> Int {
-  decreases (depth(market, grade, in_circle), max(count, 0))
+  decreases (depth(market, grade, position), max(count, 0))
 
   if not 0 < count <= products_of(market, grade).size { return 0 }
   last = products_of(market, grade)[count - 1]
   stages_shrink(market, grade, count - 1)
-  first_products(market, grade, count - 1, purpose, in_circle, side)
-    + last.value.units * unit_of_product(market, grade, last.key, purpose, in_circle, side)
+  first_products(market, grade, count - 1, purpose, position, side)
+    + last.value.units * unit_of_product(market, grade, last.key, purpose, position, side)
 }
 
 // One unit of a product, through all the stages that it usually goes on to. An offer also goes one
@@ -146,19 +149,21 @@ pub spec fn unit_of_product(
   source: Grade,
   product: Grade,
   purpose: Purpose,
-  in_circle: Bool,
+  position: Position,
   side: Side,
 ) -> Int {
-  decreases (depth_after(market, source, product, in_circle), products_of(market, product).size + 3)
+  decreases (depth_after(market, source, product, position), products_of(market, product).size + 3)
 
   if is_followed(market, source, product) {
-    return unit_sorted(market, product, purpose, false, side)
+    return unit_sorted(market, product, purpose, :outside_circle, side)
   }
 
-  if purpose is :offer(margin) and not in_circle and is_guess_in_circle(market, source, product) {
+  if purpose is :offer(margin)
+      and position is :outside_circle
+      and is_guess_in_circle(market, source, product) {
     by_jobs = exact_offer(
-      unit_sorted(market, product, purpose, true, :revenue),
-      unit_sorted(market, product, purpose, true, :expense),
+      unit_sorted(market, product, purpose, :inside_circle, :revenue),
+      unit_sorted(market, product, purpose, :inside_circle, :expense),
       margin,
     )
 
@@ -168,7 +173,9 @@ pub spec fn unit_of_product(
       margin,
     )
 
-    if by_jobs < by_price { return unit_sorted(market, product, purpose, true, side) }
+    if by_jobs < by_price {
+      return unit_sorted(market, product, purpose, :inside_circle, side)
+    }
   }
 
   unit_as_is(market, product, purpose, side)
@@ -179,11 +186,11 @@ pub spec fn of_products(
   source: Grade,
   products: [MapEntry<Grade, LoadWeight>],
   purpose: Purpose,
-  in_circle: Bool,
+  position: Position,
   side: Side,
 ) -> Int {
   products.sum(product => {
-    product.value.units * unit_of_product(market, source, product.key, purpose, in_circle, side)
+    product.value.units * unit_of_product(market, source, product.key, purpose, position, side)
   })
 }
 
@@ -193,11 +200,11 @@ pub spec fn all_of(
   grade: Grade,
   jobs: Yield,
   purpose: Purpose,
-  in_circle: Bool,
+  position: Position,
   side: Side,
 ) -> Int {
   labor = jobs.expense.units * 100_000 + unit_mixing(market, grade, purpose) * jobs.input.units
-  of_products(market, grade, jobs.products.entry_list(), purpose, in_circle, side)
+  of_products(market, grade, jobs.products.entry_list(), purpose, position, side)
     + if side is :expense { labor } else { 0 }
 }
 
@@ -211,20 +218,22 @@ pub spec fn is_worth_sorted(
   market: Market,
   grade: Grade,
   purpose: Purpose,
-  in_circle: Bool,
+  position: Position,
   worth: Worth,
 ) -> Bool {
   market.yields.has(grade)
-    and worth.revenue.units == unit_sorted(market, grade, purpose, in_circle, :revenue)
-    and worth.expense.units == unit_sorted(market, grade, purpose, in_circle, :expense)
+    and worth.revenue.units == unit_sorted(market, grade, purpose, position, :revenue)
+    and worth.expense.units == unit_sorted(market, grade, purpose, position, :expense)
 }
 
 // A product's value is what it will bring, less what's still to be spent on it. One that costs more
 // than it brings has no value, and not a negative one, which would give its pile a negative cost.
 pub spec fn are_valued(market: Market, source: Grade, loads: [Load], products: [Product]) -> Bool {
   products.map(product => product.load) == loads and every product in products {
-    revenue = unit_of_product(market, source, product.load.grade, :dividing_cost, false, :revenue)
-    expense = unit_of_product(market, source, product.load.grade, :dividing_cost, false, :expense)
+    revenue =
+      unit_of_product(market, source, product.load.grade, :dividing_cost, :outside_circle, :revenue)
+    expense =
+      unit_of_product(market, source, product.load.grade, :dividing_cost, :outside_circle, :expense)
     product.price.units == max(revenue - expense, 0)
   }
 }
@@ -242,9 +251,9 @@ pub spec fn pays_off(
   purpose = Purpose.offer(margin)
   when_sorted = if jobs is some(learned) {
     leaves_margin(
-      weight * all_of(market, grade, learned, purpose, false, :revenue),
+      weight * all_of(market, grade, learned, purpose, :outside_circle, :revenue),
       cost * learned.input.units
-        + weight * all_of(market, grade, learned, purpose, false, :expense),
+        + weight * all_of(market, grade, learned, purpose, :outside_circle, :expense),
       margin,
     )
   } else {

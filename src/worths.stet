@@ -13,8 +13,9 @@ import ./ledger { Load, Product }
 import ./market { Market }
 import ./offer { Outcome, Part, Worth, exact_expense, exact_revenue, makes_no_weight }
 import ./worth_spec {
-  Purpose, all_jobs_are_all_sorted, all_of, are_valued, blends_expense, blends_of, blends_weight,
-  is_worth_as_is, is_worth_sorted, of_products, spread, unit_mixing, unit_of_product, unit_selling,
+  Position, Purpose, all_jobs_are_all_sorted, all_of, are_valued, blends_expense, blends_of,
+  blends_weight, is_worth_as_is, is_worth_sorted, of_products, spread, unit_mixing, unit_of_product,
+  unit_selling,
 }
 import ./yields { Yield }
 
@@ -25,7 +26,7 @@ pub data NeedsPrice { grade: Grade }
 pub type Known {
   reached: Map<Grade, Set<Grade>> = Map(),
   as_is: Map<Grade, Worth> = Map(),
-  sorted: Map<(Grade, Bool), Worth> = Map(),  // By the grade, and whether it's in a circle.
+  sorted: Map<(Grade, Position), Worth> = Map(),
 }
 
 pub fn Known.new() -> Known { Known {} }
@@ -112,16 +113,16 @@ fn product_worth(
   source: Grade,
   product: Grade,
   purpose: Purpose,
-  in_circle: Bool,
+  position: Position,
   edit known: Known,
 ) -> Worth {
   proved require known.is_right_for(market, purpose)
   claim known.is_right_for(market, purpose)
   claim graph.reachable.calls.size == known.searches() - (old known).searches()
   claim if succeeds {
-    result.revenue.units == unit_of_product(market, source, product, purpose, in_circle, :revenue)
+    result.revenue.units == unit_of_product(market, source, product, purpose, position, :revenue)
       and result.expense.units
-        == unit_of_product(market, source, product, purpose, in_circle, :expense)
+        == unit_of_product(market, source, product, purpose, position, :expense)
   }
 
   learned =
@@ -130,12 +131,12 @@ fn product_worth(
   if known.reached[product].has(source) {
     own = worth_as_is(market, product, purpose, edit known)
     :offer(margin) = purpose else return own
-    if in_circle or product == source or market.sold.has(product) { return own }
-    by_jobs = worth_sorted(market, product, learned, purpose, in_circle: true, edit known)
+    if position is :inside_circle or product == source or market.sold.has(product) { return own }
+    by_jobs = worth_sorted(market, product, learned, purpose, :inside_circle, edit known)
     return if by_jobs.affords_less(own, margin) { by_jobs } else { own }
   }
 
-  worth_sorted(market, product, learned, purpose, in_circle: false, edit known)
+  worth_sorted(market, product, learned, purpose, :outside_circle, edit known)
 }
 
 fn worth_sorted(
@@ -143,20 +144,20 @@ fn worth_sorted(
   grade: Grade,
   learned: Yield,
   purpose: Purpose,
-  in_circle: Bool,
+  position: Position,
   edit known: Known,
 ) -> Worth {
   proved require known.is_right_for(market, purpose), identical(market.yields.get(grade), learned)
   claim known.is_right_for(market, purpose)
   claim graph.reachable.calls.size == known.searches() - (old known).searches()
-  claim if succeeds { is_worth_sorted(market, grade, purpose, in_circle, result) }
+  claim if succeeds { is_worth_sorted(market, grade, purpose, position, result) }
 
-  if known.sorted.get((grade, in_circle)) is some(worth) { return worth }
+  if known.sorted.get((grade, position)) is some(worth) { return worth }
 
-  proof all_jobs_are_all_sorted(market, grade, learned, purpose, in_circle)
-  worth = outcome(market, grade, learned, purpose, in_circle, edit known).worth()
-  prove is_worth_sorted(market, grade, purpose, in_circle, worth)
-  known.sorted[(grade, in_circle)] = worth
+  proof all_jobs_are_all_sorted(market, grade, learned, purpose, position)
+  worth = outcome(market, grade, learned, purpose, position, edit known).worth()
+  prove is_worth_sorted(market, grade, purpose, position, worth)
+  known.sorted[(grade, position)] = worth
   worth
 }
 
@@ -165,7 +166,7 @@ pub fn outcome(
   grade: Grade,
   learned: Yield,
   purpose: Purpose,
-  in_circle: Bool,
+  position: Position,
   edit known: Known,
 ) -> Outcome {
   proved require known.is_right_for(market, purpose)
@@ -174,8 +175,8 @@ pub fn outcome(
   claim if succeeds {
     result.input == learned.input
       and makes_no_weight(result)
-      and exact_revenue(result) == all_of(market, grade, learned, purpose, in_circle, :revenue)
-      and exact_expense(result) == all_of(market, grade, learned, purpose, in_circle, :expense)
+      and exact_revenue(result) == all_of(market, grade, learned, purpose, position, :revenue)
+      and exact_expense(result) == all_of(market, grade, learned, purpose, position, :expense)
   }
 
   var parts = List<Part>()
@@ -188,13 +189,13 @@ pub fn outcome(
     invariant parts.sum(part => part.weight) == entries[..parts.size].sum(entry => entry.value)
     invariant parts.size + _rest.size() == entries.size
     invariant parts.sum(part => part.weight.units * part.worth.revenue.units)
-      == of_products(market, grade, entries[..parts.size], purpose, in_circle, :revenue)
+      == of_products(market, grade, entries[..parts.size], purpose, position, :revenue)
     invariant parts.sum(part => part.weight.units * part.worth.expense.units)
-      == of_products(market, grade, entries[..parts.size], purpose, in_circle, :expense)
+      == of_products(market, grade, entries[..parts.size], purpose, position, :expense)
 
     parts.push(Part {
       weight,
-      worth: product_worth(market, grade, product, purpose, in_circle, edit known),
+      worth: product_worth(market, grade, product, purpose, position, edit known),
     })
   }
 
@@ -214,7 +215,7 @@ pub fn value_products(market: Market, source: Grade, loads: [Load]) -> List<Prod
     invariant known.is_right_for(market, :dividing_cost)
     invariant graph.reachable.calls.size == known.searches()
 
-    worth = product_worth(market, source, load.grade, :dividing_cost, in_circle: false, edit known)
+    worth = product_worth(market, source, load.grade, :dividing_cost, :outside_circle, edit known)
     products.push(Product { load, price: max(worth.revenue - worth.expense, 0) })
   }
 

@@ -10,13 +10,17 @@ spec fn stages(market: Market, grade: Grade) -> Int {
 }
 
 // Going into a circle leaves as many stages, but can't be done twice running.
-spec fn depth(market: Market, grade: Grade, in_circle: Bool) -> Int {
-  2 * stages(market, grade) + if in_circle { 0 } else { 1 }
+spec fn depth(market: Market, grade: Grade, position: Position) -> Int {
+  2 * stages(market, grade) + if position is :inside_circle { 0 } else { 1 }
 }
 
-spec fn depth_after(market: Market, source: Grade, product: Grade, in_circle: Bool) -> Int {
-  if is_followed(market, source, product) { return depth(market, product, false) }
-  if market.is_usually_sorted(product) and not in_circle { depth(market, product, true) } else { 0 }
+spec fn depth_after(market: Market, source: Grade, product: Grade, position: Position) -> Int {
+  if is_followed(market, source, product) { return depth(market, product, :outside_circle) }
+  if market.is_usually_sorted(product) and position is :outside_circle {
+    depth(market, product, :inside_circle)
+  } else {
+    0
+  }
 }
 
 // This is why following the products always comes to an end.
@@ -38,16 +42,16 @@ proof fn first_products_add_up(
   grade: Grade,
   count: Int,
   purpose: Purpose,
-  in_circle: Bool,
+  position: Position,
   side: Side,
 ) {
   require 0 <= count <= products_of(market, grade).size
   decreases count
-  claim first_products(market, grade, count, purpose, in_circle, side)
-    == of_products(market, grade, products_of(market, grade)[..count], purpose, in_circle, side)
+  claim first_products(market, grade, count, purpose, position, side)
+    == of_products(market, grade, products_of(market, grade)[..count], purpose, position, side)
 
   if count > 0 {
-    first_products_add_up(market, grade, count - 1, purpose, in_circle, side)
+    first_products_add_up(market, grade, count - 1, purpose, position, side)
   }
 }
 
@@ -57,16 +61,16 @@ pub proof fn all_jobs_are_all_sorted(
   grade: Grade,
   jobs: Yield,
   purpose: Purpose,
-  in_circle: Bool,
+  position: Position,
 ) {
   require identical(market.yields.get(grade), jobs)
-  claim all_of(market, grade, jobs, purpose, in_circle, :revenue)
-    == all_sorted(market, grade, purpose, in_circle, :revenue)
-  claim all_of(market, grade, jobs, purpose, in_circle, :expense)
-    == all_sorted(market, grade, purpose, in_circle, :expense)
+  claim all_of(market, grade, jobs, purpose, position, :revenue)
+    == all_sorted(market, grade, purpose, position, :revenue)
+  claim all_of(market, grade, jobs, purpose, position, :expense)
+    == all_sorted(market, grade, purpose, position, :expense)
 
-  first_products_add_up(market, grade, jobs.products.size, purpose, in_circle, :revenue)
-  first_products_add_up(market, grade, jobs.products.size, purpose, in_circle, :expense)
+  first_products_add_up(market, grade, jobs.products.size, purpose, position, :revenue)
+  first_products_add_up(market, grade, jobs.products.size, purpose, position, :expense)
 }
 
 // What pays off for one unit does for any weight, at no more than that price for each.
