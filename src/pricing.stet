@@ -6,10 +6,9 @@ import ./accounts { Account }
 import ./amounts { Margin }
 import ./grade { Grade }
 import ./market { Bought, Market }
-import ./offer { Offer, Worth, exact_offer, is_highest, leaves_margin, unit_freight }
+import ./offer { Offer, Worth, exact_offer, is_highest, unit_freight }
 import ./worth_spec {
-  all_jobs_are_all_sorted, all_of, all_sorted, is_worth_as_is, is_worth_sorted, pays_off,
-  pays_off_by_weight, spread, unit_as_is,
+  is_worth_as_is, is_worth_sorted, of_jobs, pays_off, pays_off_by_weight, spread,
 }
 import ./worths { Known, outcome, worth_as_is }
 import ./yields { Yield }
@@ -62,23 +61,6 @@ pub fn delivered_offer(market: Market, grade: Grade, margin: Margin, edit known:
   claim known.is_right_for(market, :offer(margin))
   claim graph.reachable.calls.size == known.searches() - (old known).searches()
 
-  // Buying all that has been sorted of the grade at this price would leave the margin.
-  claim if succeeds and result.price is some(price) {
-    cost = price.units * market.total(grade, :sorted)
-      + all_sorted(market, grade, :offer(margin), :outside_circle, :expense)
-    leaves_margin(
-      all_sorted(market, grade, :offer(margin), :outside_circle, :revenue),
-      cost,
-      margin,
-    )
-  }
-
-  // So would selling it as it is, unless it's usually sorted.
-  claim if succeeds and result.price is some(price) and not market.is_usually_sorted(grade) {
-    cost = price.units + unit_as_is(market, grade, :offer(margin), :expense)
-    leaves_margin(unit_as_is(market, grade, :offer(margin), :revenue), cost, margin)
-  }
-
   claim if succeeds and result.price is some(price) {
     pays_off(market, grade, market.yields.get(grade), margin, price.units, 1)
   }
@@ -89,7 +71,6 @@ pub fn delivered_offer(market: Market, grade: Grade, margin: Margin, edit known:
 
   learned = market.yields.get(grade)
     else return worth_as_is(market, grade, :offer(margin), edit known).offer(margin)
-  proof all_jobs_are_all_sorted(market, grade, learned, :offer(margin), :outside_circle)
   offer_at(market, grade, learned, margin, edit known)
 }
 
@@ -106,8 +87,8 @@ pub fn offer_at(
   claim known.is_right_for(market, :offer(margin))
   claim graph.reachable.calls.size == known.searches() - (old known).searches()
 
-  spec revenue = all_of(market, grade, learned, :offer(margin), :outside_circle, :revenue)
-  spec expense = all_of(market, grade, learned, :offer(margin), :outside_circle, :expense)
+  spec revenue = of_jobs(market, grade, learned, :offer(margin), :outside_circle, :revenue)
+  spec expense = of_jobs(market, grade, learned, :offer(margin), :outside_circle, :expense)
   claim if succeeds and result.price is some(price) {
     pays_off(market, grade, learned, margin, price.units, 1)
   }

@@ -3,7 +3,7 @@
 part proofs/worth_spec
 
 import ./amounts { LoadWeight, Margin, Units }
-import ./circles { leads_to, product_reaches_fewer, reach }
+import ./circles { leads_to, product_reaches_fewer, reach, sorts_into }
 import ./grade { Grade }
 import ./ledger { Load, Product }
 import ./market { Market }
@@ -88,31 +88,7 @@ pub spec fn unit_as_is(market: Market, grade: Grade, purpose: Purpose, side: Sid
   unit_mixing(market, grade, purpose) + unit_selling(market, grade, purpose)
 }
 
-spec fn labor(market: Market, grade: Grade, purpose: Purpose, side: Side) -> Int {
-  if side is :revenue { return 0 }
-  market.total(grade, :sorting_expense) * 100_000
-    + unit_mixing(market, grade, purpose) * market.total(grade, :sorted)
-}
-
-spec fn products_of(market: Market, grade: Grade) -> [MapEntry<Grade, LoadWeight>] {
-  learned = market.yields.get(grade) else return []
-  learned.products.entry_list()
-}
-
-// All that has been sorted of a grade, in the units of a rate times a weight.
-pub spec fn all_sorted(
-  market: Market,
-  grade: Grade,
-  purpose: Purpose,
-  position: Position,
-  side: Side,
-) -> Int {
-  decreases (depth(market, grade, position), products_of(market, grade).size + 1)
-
-  labor(market, grade, purpose, side)
-    + first_products(market, grade, products_of(market, grade).size, purpose, position, side)
-}
-
+// One unit of a grade that's sorted as the whole yard has sorted it.
 spec fn unit_sorted(
   market: Market,
   grade: Grade,
@@ -120,26 +96,47 @@ spec fn unit_sorted(
   position: Position,
   side: Side,
 ) -> Int {
-  decreases (depth(market, grade, position), products_of(market, grade).size + 2)
+  decreases (depth(market, grade, position), product_count(market, grade) + 2)
 
-  spread(all_sorted(market, grade, purpose, position, side), market.total(grade, :sorted), side)
+  jobs = market.yields.get(grade) else return 0
+  spread(of_jobs(market, grade, jobs, purpose, position, side), jobs.input.units, side)
 }
 
-spec fn first_products(
+// All that went into these jobs, in the units of a rate times a weight. They may be the yard's or
+// one supplier's, but the mixing and the products' worths are always the yard's.
+pub spec fn of_jobs(
   market: Market,
   grade: Grade,
-  count: Int,
+  jobs: Yield,
   purpose: Purpose,
   position: Position,
   side: Side,
 ) -> Int {
-  decreases (depth(market, grade, position), max(count, 0))
+  decreases (
+    depth_of_products(market, grade, jobs.products.entry_list(), position),
+    jobs.products.size + 1,
+  )
 
-  if not 0 < count <= products_of(market, grade).size { return 0 }
-  last = products_of(market, grade)[count - 1]
-  stages_shrink(market, grade, count - 1)
-  first_products(market, grade, count - 1, purpose, position, side)
-    + last.value.units * unit_of_product(market, grade, last.key, purpose, position, side)
+  labor = jobs.expense.units * 100_000 + unit_mixing(market, grade, purpose) * jobs.input.units
+  of_products(market, grade, jobs.products.entry_list(), purpose, position, side)
+    + if side is :expense { labor } else { 0 }
+}
+
+// This is a sum, but the prover can't follow a recursion that goes through `sum`.
+pub spec fn of_products(
+  market: Market,
+  source: Grade,
+  products: [MapEntry<Grade, LoadWeight>],
+  purpose: Purpose,
+  position: Position,
+  side: Side,
+) -> Int {
+  decreases (depth_of_products(market, source, products, position), products.size)
+
+  last = products.last() else return 0
+  depth_shrinks(market, source, products, position)
+  of_products(market, source, products[..products.size - 1], purpose, position, side)
+    + last.value.units * unit_of_product(market, source, last.key, purpose, position, side)
 }
 
 // One unit of a product, through all the stages that it usually goes on to. An offer also goes one
@@ -152,7 +149,7 @@ pub spec fn unit_of_product(
   position: Position,
   side: Side,
 ) -> Int {
-  decreases (depth_after(market, source, product, position), products_of(market, product).size + 3)
+  decreases (depth_after(market, source, product, position), product_count(market, product) + 3)
 
   if is_followed(market, source, product) {
     return unit_sorted(market, product, purpose, :outside_circle, side)
@@ -179,33 +176,6 @@ pub spec fn unit_of_product(
   }
 
   unit_as_is(market, product, purpose, side)
-}
-
-pub spec fn of_products(
-  market: Market,
-  source: Grade,
-  products: [MapEntry<Grade, LoadWeight>],
-  purpose: Purpose,
-  position: Position,
-  side: Side,
-) -> Int {
-  products.sum(product => {
-    product.value.units * unit_of_product(market, source, product.key, purpose, position, side)
-  })
-}
-
-// As `all_sorted`, but for just these jobs of the grade. Mixing and the products are the yard's.
-pub spec fn all_of(
-  market: Market,
-  grade: Grade,
-  jobs: Yield,
-  purpose: Purpose,
-  position: Position,
-  side: Side,
-) -> Int {
-  labor = jobs.expense.units * 100_000 + unit_mixing(market, grade, purpose) * jobs.input.units
-  of_products(market, grade, jobs.products.entry_list(), purpose, position, side)
-    + if side is :expense { labor } else { 0 }
 }
 
 pub spec fn is_worth_as_is(market: Market, grade: Grade, purpose: Purpose, worth: Worth) -> Bool {
@@ -251,9 +221,9 @@ pub spec fn pays_off(
   purpose = Purpose.offer(margin)
   when_sorted = if jobs is some(learned) {
     leaves_margin(
-      weight * all_of(market, grade, learned, purpose, :outside_circle, :revenue),
+      weight * of_jobs(market, grade, learned, purpose, :outside_circle, :revenue),
       cost * learned.input.units
-        + weight * all_of(market, grade, learned, purpose, :outside_circle, :expense),
+        + weight * of_jobs(market, grade, learned, purpose, :outside_circle, :expense),
       margin,
     )
   } else {

@@ -13,9 +13,8 @@ import ./ledger { Load, Product }
 import ./market { Market }
 import ./offer { Outcome, Part, Worth, exact_expense, exact_revenue, makes_no_weight }
 import ./worth_spec {
-  Position, Purpose, all_jobs_are_all_sorted, all_of, are_valued, blends_expense, blends_of,
-  blends_weight, is_worth_as_is, is_worth_sorted, of_products, spread, unit_mixing, unit_of_product,
-  unit_selling,
+  Position, Purpose, are_valued, blends_expense, blends_of, blends_weight, is_worth_as_is,
+  is_worth_sorted, of_jobs, of_products, spread, unit_mixing, unit_of_product, unit_selling,
 }
 import ./yields { Yield }
 
@@ -154,7 +153,6 @@ fn worth_sorted(
 
   if known.sorted.get((grade, position)) is some(worth) { return worth }
 
-  proof all_jobs_are_all_sorted(market, grade, learned, purpose, position)
   worth = outcome(market, grade, learned, purpose, position, edit known).worth()
   prove is_worth_sorted(market, grade, purpose, position, worth)
   known.sorted[(grade, position)] = worth
@@ -175,8 +173,8 @@ pub fn outcome(
   claim if succeeds {
     result.input == learned.input
       and makes_no_weight(result)
-      and exact_revenue(result) == all_of(market, grade, learned, purpose, position, :revenue)
-      and exact_expense(result) == all_of(market, grade, learned, purpose, position, :expense)
+      and exact_revenue(result) == of_jobs(market, grade, learned, purpose, position, :revenue)
+      and exact_expense(result) == of_jobs(market, grade, learned, purpose, position, :expense)
   }
 
   var parts = List<Part>()

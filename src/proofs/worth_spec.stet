@@ -4,7 +4,7 @@ part of worth_spec
 spec fn stages(market: Market, grade: Grade) -> Int {
   opaque
 
-  claim result > 0
+  claim 0 < result <= market.yields.size + 2
 
   if market.is_usually_sorted(grade) { reach(market, grade) + 1 } else { market.yields.size + 2 }
 }
@@ -23,54 +23,39 @@ spec fn depth_after(market: Market, source: Grade, product: Grade, position: Pos
   }
 }
 
+// A supplier's jobs could list any product, so they start deeper than any grade.
+spec fn depth_of_products(
+  market: Market,
+  source: Grade,
+  products: [MapEntry<Grade, LoadWeight>],
+  position: Position,
+) -> Int {
+  if every product in products { market.total(source, :yielded(product.key)) > 0 } {
+    depth(market, source, position)
+  } else {
+    2 * (market.yields.size + 3)
+  }
+}
+
+spec fn product_count(market: Market, grade: Grade) -> Int {
+  market.yields.get(grade)?.products.size else 0
+}
+
 // This is why following the products always comes to an end.
-proof fn stages_shrink(market: Market, source: Grade, at: Int) {
-  require 0 <= at < products_of(market, source).size
-
-  spec next = products_of(market, source)[at]
-  claim if is_followed(market, source, next.key) {
-    stages(market, next.key) < stages(market, source)
-  }
-
-  claim if market.is_usually_sorted(next.key) { stages(market, next.key) <= stages(market, source) }
-
-  if market.is_usually_sorted(source) { product_reaches_fewer(market, source, next.key) }
-}
-
-proof fn first_products_add_up(
+proof fn depth_shrinks(
   market: Market,
-  grade: Grade,
-  count: Int,
-  purpose: Purpose,
-  position: Position,
-  side: Side,
-) {
-  require 0 <= count <= products_of(market, grade).size
-  decreases count
-  claim first_products(market, grade, count, purpose, position, side)
-    == of_products(market, grade, products_of(market, grade)[..count], purpose, position, side)
-
-  if count > 0 {
-    first_products_add_up(market, grade, count - 1, purpose, position, side)
-  }
-}
-
-// The yard's own yield is the case where the jobs are all of the grade's.
-pub proof fn all_jobs_are_all_sorted(
-  market: Market,
-  grade: Grade,
-  jobs: Yield,
-  purpose: Purpose,
+  source: Grade,
+  products: [MapEntry<Grade, LoadWeight>],
   position: Position,
 ) {
-  require identical(market.yields.get(grade), jobs)
-  claim all_of(market, grade, jobs, purpose, position, :revenue)
-    == all_sorted(market, grade, purpose, position, :revenue)
-  claim all_of(market, grade, jobs, purpose, position, :expense)
-    == all_sorted(market, grade, purpose, position, :expense)
+  require not products.is_empty()
 
-  first_products_add_up(market, grade, jobs.products.size, purpose, position, :revenue)
-  first_products_add_up(market, grade, jobs.products.size, purpose, position, :expense)
+  spec now = depth_of_products(market, source, products, position)
+  spec last = products[products.size - 1].key
+  claim depth_after(market, source, last, position) < now
+  claim depth_of_products(market, source, products[..products.size - 1], position) <= now
+
+  if sorts_into(market, source, last) { product_reaches_fewer(market, source, last) }
 }
 
 // What pays off for one unit does for any weight, at no more than that price for each.
