@@ -4,7 +4,7 @@ must only panic explicitly
 import ./amounts { Amount, LoadWeight, Weight, WeightChange, checked_total }
 import ./grade { Grade }
 import ./ledger { Load, weight_of }
-import ./offer { Offer }
+import ./offer { Shortage }
 import ./supplier { Supplier }
 import ./yields { Yield }
 
@@ -24,20 +24,7 @@ pub type Account {
 
 pub fn Account.sorted(self) -> Weight { @jobs?.input else WeightChange(0) }
 
-// The weight that's paid for and missing brings nothing, so the rest has to make up for it.
-fn Account.less_short(self, offer: Offer) -> Offer {
-  claim (result.basis, result.worth) == (offer.basis, offer.worth)
-  claim result.price?.units
-    == offer.price.map(price => price.units * (@bought - @short).units / @bought.units)
-
-  in_full = offer.price else return offer
-  Offer { ..offer, price: in_full.mul_div_decimal(@bought - @short, @bought, :floor) else never }
-}
-
-// Turns the most that a whole, delivered load may cost into the most that they can be paid.
-pub fn Account.net_of(self, delivered: Offer) -> Offer {
-  @less_short(delivered).less_freight(@freight.units, @bought.units)
-}
+pub fn Account.shortage(self) -> Shortage { Shortage { missing: @short, bought: @bought } }
 
 pub data NeverBought { supplier: Supplier, grade: Grade }
 pub data MoreThanBought { supplier: Supplier, wanted: Load, left: Weight }

@@ -18,9 +18,16 @@ pub table Basis | label: Str {
   as_is         | "sold as is"
 }
 
-// There's no price if even a free load wouldn't leave the margin. `freight` is what has been taken
-// off each unit for getting it to the yard.
-pub data Offer { basis: Basis, worth: Worth, price: Price?, freight: Price = 0 }
+// The most that a unit may cost once it's in the yard, before any cuts. There's no price if even a
+// free load wouldn't leave the margin.
+pub data Ceiling { basis: Basis, worth: Worth, price: Price? }
+
+// How much of the weight bought from a supplier turned out to be missing.
+pub data Shortage { missing: Weight, bought: LoadWeight } where missing <= bought
+
+// The most that a supplier can be paid for a unit, and the cuts that were made from the ceiling to
+// reach it. There's no price if those leave less than nothing.
+pub data Offer { ceiling: Ceiling, shortage: Shortage? = none, freight: Price = 0, price: Price? }
 
 pub spec fn leaves_margin(revenue: Int, cost: Int, margin: Margin) -> Bool {
   (revenue - cost) * 10_000 >= revenue * margin.units
@@ -100,14 +107,14 @@ fn Worth.highest_price(self, margin: Margin) -> Price? {
   Price.of(affordable - @expense)
 }
 
-pub fn Worth.offer(self, margin: Margin) -> Offer {
+pub fn Worth.ceiling(self, margin: Margin) -> Ceiling {
   claim result.worth == self and is_highest(result.price, self, margin, 0)
 
-  Offer { basis: :as_is, worth: self, price: @highest_price(margin) }
+  Ceiling { basis: :as_is, worth: self, price: @highest_price(margin) }
 }
 
-// If the grade is usually sold unsorted, pass what it's worth that way, and the lower offer wins.
-pub fn Outcome.offer(self, margin: Margin, as_is: Worth? = none) -> Offer {
+// If the grade is usually sold unsorted, pass what it's worth that way, and the lower price wins.
+pub fn Outcome.ceiling(self, margin: Margin, as_is: Worth? = none) -> Ceiling {
   proved require makes_no_weight(self)
 
   // Buying the input at this price, sorting it and selling the parts leaves the margin.
@@ -122,8 +129,8 @@ pub fn Outcome.offer(self, margin: Margin, as_is: Worth? = none) -> Offer {
   }
 
   worth = @worth()
-  sorted = Offer { basis: :sorted, worth, price: worth.highest_price(margin) }
-  unsorted = (as_is else return sorted).offer(margin)
+  sorted = Ceiling { basis: :sorted, worth, price: worth.highest_price(margin) }
+  unsorted = (as_is else return sorted).ceiling(margin)
   sorted_price = sorted.price else return sorted
   if unsorted.price is some(other) and other >= sorted_price { sorted } else { unsorted }
 }
@@ -133,19 +140,35 @@ pub spec fn unit_freight(cents: Int, weight: Int) -> Int {
   if weight <= 0 { 0 } else { (cents * 100_000 + weight - 1) / weight }
 }
 
-// `net` is what's left of `gross` once the freight is paid. An offer with no price skips this.
-pub spec fn is_less_freight(net: Offer, gross: Offer, freight: Int) -> Bool {
-  most = gross.price else return net == gross
-  (net.basis, net.worth) == (gross.basis, gross.worth)
-    and net.freight.units == freight
-    and net.price?.units == if most.units >= freight { most.units - freight } else { none }
+// The short share comes off first, and the freight last. A ceiling with no price isn't cut.
+spec fn is_cut_from(offer: Offer, ceiling: Ceiling, shortage: Shortage?, freight: Int) -> Bool {
+  in_full = ceiling.price else return offer == Offer { ceiling, price: none }
+  delivered = if shortage is some(Shortage { missing, bought }) {
+    in_full.units * (bought.units - missing.units) / bought.units
+  } else {
+    in_full.units
+  }
+
+  (offer.ceiling, offer.shortage) == (ceiling, shortage)
+    and offer.freight.units == freight
+    and offer.price?.units == if delivered >= freight { delivered - freight } else { none }
+}
+
+// The weight that's paid for and missing brings nothing, so the rest has to make up for it.
+fn Shortage.taken_from(self, price: Price) -> Price {
+  claim result.units == price.units * (@bought.units - @missing.units) / @bought.units
+
+  price.mul_div_decimal(@bought - @missing, @bought, :floor) else never
 }
 
 // Getting `weight` to the yard has cost `cents`.
-pub fn Offer.less_freight(self, cents: Units, weight: Units) -> Offer {
-  claim if succeeds { is_less_freight(result, self, unit_freight(cents, weight)) }
+pub fn Ceiling.cut(self, shortage: Shortage?, cents: Units, weight: Units) -> Offer {
+  claim if succeeds {
+    is_cut_from(result, self, shortage, unit_freight(cents, weight))
+  }
 
-  delivered = @price else return self
+  in_full = @price else return Offer { ceiling: self, price: none }
+  delivered = shortage?.taken_from(in_full) else in_full
   freight = expense_per_unit(cents, weight)
-  Offer { ..self, price: Price.of(delivered - freight), freight }
+  Offer { ceiling: self, shortage, freight, price: Price.of(delivered - freight) }
 }

@@ -7,24 +7,24 @@ fn cable() -> Outcome {
 
 test "the margin is a share of the revenue, and expenses come out of the rest" {
   expect cable().worth() == Worth { revenue: 1, expense: 0.115 }
-  expect cable().offer(0).price == 0.885
-  expect cable().offer(20).price == 0.685
+  expect cable().ceiling(0).price == 0.885
+  expect cable().ceiling(20).price == 0.685
 }
 
 test "there's no price when a free load would miss the margin" {
-  expect cable().offer(88.5).price == 0
-  expect cable().offer(each(88.51, 100)).price is none
+  expect cable().ceiling(88.5).price == 0
+  expect cable().ceiling(each(88.51, 100)).price is none
 }
 
 test "rounding never eats the margin" {
   part = Part { weight: 2, worth: Worth { revenue: 1, expense: 0 } }
   outcome = Outcome { input: 3, expense: 1, parts: [part] }
   expect outcome.worth() == Worth { revenue: 0.6666, expense: 0.3334 }
-  expect outcome.offer(10).price == 0.2665
+  expect outcome.ceiling(10).price == 0.2665
 }
 
-test "a grade that's usually sold as it is gets the lower of its two offers" {
-  expect cable().offer(20, Worth { revenue: 0.5, expense: 0 }).price == 0.4
-  expect cable().offer(20, Worth { revenue: 2, expense: 0 }).price == 0.685
-  expect cable().offer(20, Worth { revenue: 0, expense: 1 }).price is none
+test "a grade that's usually sold as it is gets the lower of its two prices" {
+  expect cable().ceiling(20, Worth { revenue: 0.5, expense: 0 }).price == 0.4
+  expect cable().ceiling(20, Worth { revenue: 2, expense: 0 }).price == 0.685
+  expect cable().ceiling(20, Worth { revenue: 0, expense: 1 }).price is none
 }

@@ -6,7 +6,7 @@ import ./accounts { Account }
 import ./amounts { Margin }
 import ./grade { Grade }
 import ./market { Bought, Market }
-import ./offer { Offer, Worth, exact_offer, is_highest, unit_freight }
+import ./offer { Ceiling, Offer, Worth, exact_offer, is_highest, unit_freight }
 import ./worth_spec {
   is_worth_as_is, is_worth_sorted, of_jobs, pays_off, pays_off_by_weight, spread,
 }
@@ -32,13 +32,16 @@ pub fn yard_offer(market: Market, grade: Grade, margin: Margin, edit known: Know
   }
 
   // It's the highest price for the figures beside it.
-  claim if succeeds { is_highest(result.price, result.worth, margin, freight) }
-  claim if succeeds { has_worth_of_basis(market, grade, margin, result) }
+  claim if succeeds {
+    is_highest(result.price, result.ceiling.worth, margin, freight)
+  }
+
+  claim if succeeds { has_worth_of_basis(market, grade, margin, result.ceiling) }
   claim if succeeds and result.price is not none { result.freight.units == freight }
 
   delivered = delivered_offer(market, grade, margin, edit known)
   purchases = market.bought.get(grade) else Bought {}
-  offer = delivered.less_freight(purchases.freight, purchases.weight)
+  offer = delivered.cut(none, purchases.freight, purchases.weight)
   proof if delivered.price is some(high) and offer.price is some(low) and bought > 0 {
     cost = low.units * bought + market.total(grade, :freight) * 100_000
     pays_off_by_weight(market, grade, market.yields.get(grade), margin, high.units, cost, bought)
@@ -47,16 +50,16 @@ pub fn yard_offer(market: Market, grade: Grade, margin: Margin, edit known: Know
   offer
 }
 
-spec fn has_worth_of_basis(market: Market, grade: Grade, margin: Margin, offer: Offer) -> Bool {
-  match offer.basis {
-    :sorted => is_worth_sorted(market, grade, :offer(margin), :outside_circle, offer.worth)
-    :as_is => is_worth_as_is(market, grade, :offer(margin), offer.worth)
+spec fn has_worth_of_basis(market: Market, grade: Grade, margin: Margin, ceiling: Ceiling) -> Bool {
+  match ceiling.basis {
+    :sorted => is_worth_sorted(market, grade, :offer(margin), :outside_circle, ceiling.worth)
+    :as_is => is_worth_as_is(market, grade, :offer(margin), ceiling.worth)
       and not market.is_usually_sorted(grade)
   }
 }
 
 // The most that a load may cost once it's in the yard.
-pub fn delivered_offer(market: Market, grade: Grade, margin: Margin, edit known: Known) -> Offer {
+pub fn delivered_offer(market: Market, grade: Grade, margin: Margin, edit known: Known) -> Ceiling {
   proved require known.is_right_for(market, :offer(margin))
   claim known.is_right_for(market, :offer(margin))
   claim graph.reachable.calls.size == known.searches() - (old known).searches()
@@ -70,7 +73,7 @@ pub fn delivered_offer(market: Market, grade: Grade, margin: Margin, edit known:
   claim if succeeds { has_worth_of_basis(market, grade, margin, result) }
 
   learned = market.yields.get(grade)
-    else return worth_as_is(market, grade, :offer(margin), edit known).offer(margin)
+    else return worth_as_is(market, grade, :offer(margin), edit known).ceiling(margin)
   offer_at(market, grade, learned, margin, edit known)
 }
 
@@ -82,7 +85,7 @@ pub fn offer_at(
   learned: Yield,
   margin: Margin,
   edit known: Known,
-) -> Offer {
+) -> Ceiling {
   proved require known.is_right_for(market, :offer(margin))
   claim known.is_right_for(market, :offer(margin))
   claim graph.reachable.calls.size == known.searches() - (old known).searches()
@@ -109,7 +112,8 @@ pub fn offer_at(
     none
   }
 
-  outcome(market, grade, learned, :offer(margin), :outside_circle, edit known).offer(margin, as_is)
+  outcome(market, grade, learned, :offer(margin), :outside_circle, edit known)
+    .ceiling(margin, as_is)
 }
 
 pub fn supplier_offer(
@@ -135,7 +139,8 @@ pub fn supplier_offer(
 
   // It's the highest price for the figures beside it, less just the short share and the freight.
   claim if succeeds {
-    most = exact_offer(result.worth.revenue.units, result.worth.expense.units, margin)
+    worth = result.ceiling.worth
+    most = exact_offer(worth.revenue.units, worth.expense.units, margin)
     net = most / 10_000 * kept / account.bought.units
       - unit_freight(account.freight.units, account.bought.units)
     match result.price {
@@ -150,7 +155,7 @@ pub fn supplier_offer(
     delivered_offer(market, grade, margin, edit known)
   }
 
-  offer = account.net_of(in_full)
+  offer = in_full.cut(account.shortage(), account.freight.units, account.bought.units)
   proof if in_full.price is some(high) and offer.price is some(low) {
     cost = low.units * account.bought.units + trucks
     pays_off_by_weight(market, grade, learned, margin, high.units, cost, kept)

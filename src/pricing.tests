@@ -95,12 +95,13 @@ fn with_circle(wire_price: Price, wire_expense: Amount) -> Market {
 
 test "a guess is compared with its jobs at the margin, and wins a tie" {
   market = with_circle(1.5, 40)
-  expect market.lone_offer("cable", each(0, 20)).worth == Worth { revenue: 1.5, expense: 0 }
-  expect market.lone_offer("cable", 20.01).worth == Worth { revenue: 2, expense: 0.4 }
+  expect market.lone_offer("cable", each(0, 20)).ceiling.worth == Worth { revenue: 1.5, expense: 0 }
+  expect market.lone_offer("cable", 20.01).ceiling.worth == Worth { revenue: 2, expense: 0.4 }
 }
 
 test "a guess loses to jobs that cost more than they bring, even a guess of 0" {
-  expect with_circle(0, 300).lone_offer("cable", 0).worth == Worth { revenue: 2, expense: 3 }
+  expect with_circle(0, 300).lone_offer("cable", 0).ceiling.worth
+    == Worth { revenue: 2, expense: 3 }
 }
 
 test "an offer goes one stage into a circle, and no further" {
@@ -142,19 +143,19 @@ test "each listed input's share of a mix is rounded up to the cent" {
   var market = Market()
   for grade in [Grade("tin"), Grade("lead")] { market.set_price(grade, 1) }
   market.learn_mix([load("tin", 1), load("lead", 1), load("tin", 1)], "solder", 0.01)
-  expect market.lone_offer(each("tin", "lead"), 0).worth.expense == 0.01
+  expect market.lone_offer(each("tin", "lead"), 0).ceiling.worth.expense == 0.01
 }
 
 test "a grade's shares are spread over what's mixed, or what's sorted and sold if that's more" {
   var market = with_two_stages()
   market.learn_mix([load("wire", 100)], "wire", 30)
   market.learn_mix([load("wire", 50)], "wire", 0)
-  expect market.lone_offer("wire", 0).worth.expense == 0.4
-  expect market.lone_offer("cable", 0).worth.expense == 0.2
+  expect market.lone_offer("wire", 0).ceiling.worth.expense == 0.4
+  expect market.lone_offer("cable", 0).ceiling.worth.expense == 0.2
   expect market.value("cable", "wire") == 2.2
 
   market.learn_sale(load("wire", 200), 200, 0)
-  expect market.lone_offer("wire", 0).worth == Worth { revenue: 1, expense: 0.1 }
+  expect market.lone_offer("wire", 0).ceiling.worth == Worth { revenue: 1, expense: 0.1 }
 }
 
 test "an offer follows a grade through one mix, and never to the blend's price" {
@@ -163,9 +164,9 @@ test "an offer follows a grade through one mix, and never to the blend's price" 
   market.learn_mix([load("copper", 100)], "bales", 0)
   market.learn_mix([load("bales", 90)], "export", 0)
   market.learn_sale(load("export", 90), 900, 45)
-  expect market.lone_offer("copper", 0).worth == Worth { revenue: 3, expense: 0 }
+  expect market.lone_offer("copper", 0).ceiling.worth == Worth { revenue: 3, expense: 0 }
 
   market.learn_sale(load("bales", 10), 10, 1)
-  expect market.lone_offer("bales", 0).worth == Worth { revenue: 1, expense: 0.46 }
-  expect market.lone_offer("copper", 0).worth == Worth { revenue: 3, expense: 0.1 }
+  expect market.lone_offer("bales", 0).ceiling.worth == Worth { revenue: 1, expense: 0.46 }
+  expect market.lone_offer("copper", 0).ceiling.worth == Worth { revenue: 3, expense: 0.1 }
 }

@@ -9,7 +9,7 @@ import ./book { Book, Entry }
 import ./grade { Grade }
 import ./ledger { Ledger, Load }
 import ./market { Market }
-import ./offer { Offer }
+import ./offer { Ceiling, Offer }
 import ./pricing { delivered_offer, supplier_offer, yard_offer }
 import ./receipt
 import ./supplier { Supplier }
@@ -102,13 +102,15 @@ pub fn yields(yard: Yard, supplier: Supplier? = none) -> Text {
 fn price_text(offer: Offer) -> Text { offer.price?.text() else "don't buy" }
 
 fn basis_text(offer: Offer, account: Account?) -> Text {
-  is_theirs = offer.basis is :sorted and account?.jobs is not none
-  var text: Text = if is_theirs { "their jobs" } else { offer.basis.label }
+  basis = offer.ceiling.basis
+  var text: Text = if basis is :sorted and account?.jobs is not none {
+    "their jobs"
+  } else {
+    basis.label
+  }
 
-  // Nothing was taken off an offer that had no price to begin with.
-  if offer.price is none and offer.freight == 0 { return text }
-  if account is some(theirs) and theirs.short > 0 {
-    text += ", {share_text(theirs.short, theirs.bought)} short"
+  if offer.shortage is some(shortage) and shortage.missing > 0 {
+    text += ", {share_text(shortage.missing, shortage.bought)} short"
   }
 
   if offer.freight > 0 { text += ", {offer.freight} freight" }
@@ -142,8 +144,8 @@ fn offer_row(
   [
     "{grade}",
     price_text(offer),
-    "{offer.worth.revenue}",
-    "{offer.worth.expense}",
+    "{offer.ceiling.worth.revenue}",
+    "{offer.ceiling.worth.expense}",
     basis_text(offer, account),
   ]
 }
@@ -174,7 +176,7 @@ fn pay_up_to(
   yard: Yard,
   grade: Grade,
   account: Account,
-  edit usual: Map<Grade, Offer>,
+  edit usual: Map<Grade, Ceiling>,
   edit known: Known,
 ) -> Text {
   spec purpose = Purpose.offer(yard.margin else 0)
@@ -191,14 +193,14 @@ fn pay_up_to(
     usual[grade] = delivered_offer(yard.market, grade, margin, edit known)
   }
 
-  price_text(account.net_of(usual[grade]))
+  price_text(usual[grade].cut(account.shortage(), account.freight.units, account.bought.units))
 }
 
 pub fn suppliers(yard: Yard) -> Text {
   // However many rows there are, it only searches once from each grade.
   claim if succeeds { graph.reachable.calls.size <= yard.market.yields.size }
 
-  var usual = Map<Grade, Offer>(), known = Known()
+  var usual = Map<Grade, Ceiling>(), known = Known()
   var rows: List<List<Text>> = [
     ["Supplier", "Grade", "Bought", "Sorted", "Short", "Paid", "Last paid", "Pay up to"],
   ]

@@ -18,9 +18,9 @@ fn Yard.bid(self, grade: Grade, account: accounts.Account?, edit known: Known) -
   }
 
   Bid {
-    is_sorted: offer.basis is :sorted,
-    revenue: offer.worth.revenue.units,
-    expense: offer.worth.expense.units,
+    is_sorted: offer.ceiling.basis is :sorted,
+    revenue: offer.ceiling.worth.revenue.units,
+    expense: offer.ceiling.worth.expense.units,
     price: offer.price?.units,
     freight: offer.freight.units,
   }
