@@ -107,32 +107,17 @@ fn Worth.highest_price(self, margin: Margin) -> Price? {
   Price.of(affordable - @expense)
 }
 
-pub fn Worth.ceiling(self, margin: Margin) -> Ceiling {
-  claim result.worth == self and is_highest(result.price, self, margin, 0)
+pub fn Worth.ceiling(self, basis: Basis, margin: Margin) -> Ceiling {
+  claim (result.basis, result.worth) == (basis, self) and is_highest(result.price, self, margin, 0)
 
-  Ceiling { basis: :as_is, worth: self, price: @highest_price(margin) }
+  Ceiling { basis, worth: self, price: @highest_price(margin) }
 }
 
-// If the grade is usually sold unsorted, pass what it's worth that way, and the lower price wins.
-pub fn Outcome.ceiling(self, margin: Margin, as_is: Worth? = none) -> Ceiling {
-  proved require makes_no_weight(self)
-
-  // Buying the input at this price, sorting it and selling the parts leaves the margin.
-  claim if succeeds and result.price is some(price) {
-    leaves_margin(exact_revenue(self), price.units * @input.units + exact_expense(self), margin)
-  }
-
-  claim if succeeds { is_highest(result.price, result.worth, margin, 0) }
-  claim if succeeds and result.basis is :sorted {
-    result.worth.revenue.units == exact_revenue(self) / @input.units
-      and result.worth.expense.units == (exact_expense(self) + @input.units - 1) / @input.units
-  }
-
-  worth = @worth()
-  sorted = Ceiling { basis: :sorted, worth, price: worth.highest_price(margin) }
-  unsorted = (as_is else return sorted).ceiling(margin)
-  sorted_price = sorted.price else return sorted
-  if unsorted.price is some(other) and other >= sorted_price { sorted } else { unsorted }
+// Having no price is lower than any, and this ceiling wins a tie.
+pub fn Ceiling.or_lower(self, other: Ceiling?) -> Ceiling {
+  rival = other else return self
+  price = @price else return self
+  if rival.price is some(rival_price) and rival_price >= price { self } else { rival }
 }
 
 // What it cost to collect some purchases, for each unit of their weight, in a rate's units.

@@ -5,6 +5,10 @@ fn cable() -> Outcome {
   Outcome { input: 1000, expense: 100, parts: [copper, aluminum] }
 }
 
+fn Outcome.ceiling(self, margin: Margin, as_is: Worth? = none) -> Ceiling {
+  @worth().ceiling(:sorted, margin).or_lower(as_is?.ceiling(:as_is, margin))
+}
+
 test "the margin is a share of the revenue, and expenses come out of the rest" {
   expect cable().worth() == Worth { revenue: 1, expense: 0.115 }
   expect cable().ceiling(0).price == 0.885

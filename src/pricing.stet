@@ -6,12 +6,58 @@ import ./accounts { Account }
 import ./amounts { Margin }
 import ./grade { Grade }
 import ./market { Bought, Market }
-import ./offer { Ceiling, Offer, Worth, exact_offer, is_highest, unit_freight }
+import ./offer { Ceiling, Offer, exact_offer, is_highest, unit_freight }
 import ./worth_spec {
-  is_worth_as_is, is_worth_sorted, of_jobs, pays_off, pays_off_by_weight, spread,
+  Purpose, has_worth_of_basis, of_jobs, pays_off, pays_off_by_weight, rounded_worth_leaves_margin,
 }
-import ./worths { Known, outcome, worth_as_is }
+import ./worths { Known, worth_as_is, worth_if_sorted }
 import ./yields { Yield }
+
+// Every offer starts here. If a supplier has jobs of their own, the yield and the sorting expense
+// come from those. All else is the whole yard's.
+fn ceiling_for(
+  market: Market,
+  grade: Grade,
+  own_jobs: Yield?,
+  margin: Margin,
+  edit known: Known,
+) -> Ceiling {
+  proved require known.is_right_for(market, :offer(margin))
+  claim known.is_right_for(market, :offer(margin))
+  claim graph.reachable.calls.size == known.searches() - (old known).searches()
+
+  spec jobs = own_jobs else market.yields.get(grade)
+  claim if succeeds and result.price is some(price) {
+    pays_off(market, grade, jobs, margin, price.units, 1)
+  }
+
+  // It's no lower than it has to be, and the figures beside it are those of its basis.
+  claim if succeeds { is_highest(result.price, result.worth, margin, 0) }
+  claim if succeeds { has_worth_of_basis(market, grade, jobs, margin, result) }
+
+  purpose = Purpose.offer(margin)
+  as_is: Ceiling? = if market.usual_yield(grade) is none {
+    worth_as_is(market, grade, purpose, edit known).ceiling(:as_is, margin)
+  } else {
+    none
+  }
+
+  // A grade that nobody has sorted isn't usually sorted, so it has a ceiling as it is.
+  sorted =
+    worth_if_sorted(market, grade, own_jobs, purpose, edit known) else return as_is else never
+  ceiling = sorted.ceiling(:sorted, margin).or_lower(as_is)
+  proof if jobs is some(learned) and ceiling.price is some(price) {
+    rounded_worth_leaves_margin(
+      of_jobs(market, grade, learned, purpose, :outside_circle, :revenue),
+      of_jobs(market, grade, learned, purpose, :outside_circle, :expense),
+      learned.input.units,
+      price.units,
+      margin,
+    )
+  }
+
+  ceiling
+}
 
 pub fn yard_offer(market: Market, grade: Grade, margin: Margin, edit known: Known) -> Offer {
   proved require known.is_right_for(market, :offer(margin))
@@ -36,84 +82,21 @@ pub fn yard_offer(market: Market, grade: Grade, margin: Margin, edit known: Know
     is_highest(result.price, result.ceiling.worth, margin, freight)
   }
 
-  claim if succeeds { has_worth_of_basis(market, grade, margin, result.ceiling) }
+  claim if succeeds {
+    has_worth_of_basis(market, grade, market.yields.get(grade), margin, result.ceiling)
+  }
+
   claim if succeeds and result.price is not none { result.freight.units == freight }
 
-  delivered = delivered_offer(market, grade, margin, edit known)
+  ceiling = ceiling_for(market, grade, none, margin, edit known)
   purchases = market.bought.get(grade) else Bought {}
-  offer = delivered.cut(none, purchases.freight, purchases.weight)
-  proof if delivered.price is some(high) and offer.price is some(low) and bought > 0 {
+  offer = ceiling.cut(none, purchases.freight, purchases.weight)
+  proof if ceiling.price is some(high) and offer.price is some(low) and bought > 0 {
     cost = low.units * bought + market.total(grade, :freight) * 100_000
     pays_off_by_weight(market, grade, market.yields.get(grade), margin, high.units, cost, bought)
   }
 
   offer
-}
-
-spec fn has_worth_of_basis(market: Market, grade: Grade, margin: Margin, ceiling: Ceiling) -> Bool {
-  match ceiling.basis {
-    :sorted => is_worth_sorted(market, grade, :offer(margin), :outside_circle, ceiling.worth)
-    :as_is => is_worth_as_is(market, grade, :offer(margin), ceiling.worth)
-      and not market.is_usually_sorted(grade)
-  }
-}
-
-// The most that a load may cost once it's in the yard.
-pub fn delivered_offer(market: Market, grade: Grade, margin: Margin, edit known: Known) -> Ceiling {
-  proved require known.is_right_for(market, :offer(margin))
-  claim known.is_right_for(market, :offer(margin))
-  claim graph.reachable.calls.size == known.searches() - (old known).searches()
-
-  claim if succeeds and result.price is some(price) {
-    pays_off(market, grade, market.yields.get(grade), margin, price.units, 1)
-  }
-
-  // It's no lower than it has to be, and the figures beside it are those of its basis.
-  claim if succeeds { is_highest(result.price, result.worth, margin, 0) }
-  claim if succeeds { has_worth_of_basis(market, grade, margin, result) }
-
-  learned = market.yields.get(grade)
-    else return worth_as_is(market, grade, :offer(margin), edit known).ceiling(margin)
-  offer_at(market, grade, learned, margin, edit known)
-}
-
-// A delivered offer whose yield and sorting expense come from `learned`, which may be just some of
-// the grade's jobs. All else is the whole yard's.
-pub fn offer_at(
-  market: Market,
-  grade: Grade,
-  learned: Yield,
-  margin: Margin,
-  edit known: Known,
-) -> Ceiling {
-  proved require known.is_right_for(market, :offer(margin))
-  claim known.is_right_for(market, :offer(margin))
-  claim graph.reachable.calls.size == known.searches() - (old known).searches()
-
-  spec revenue = of_jobs(market, grade, learned, :offer(margin), :outside_circle, :revenue)
-  spec expense = of_jobs(market, grade, learned, :offer(margin), :outside_circle, :expense)
-  claim if succeeds and result.price is some(price) {
-    pays_off(market, grade, learned, margin, price.units, 1)
-  }
-
-  claim if succeeds { is_highest(result.price, result.worth, margin, 0) }
-  claim if succeeds {
-    match result.basis {
-      :sorted => result.worth.revenue.units == spread(revenue, learned.input.units, :revenue)
-        and result.worth.expense.units == spread(expense, learned.input.units, :expense)
-      :as_is => is_worth_as_is(market, grade, :offer(margin), result.worth)
-        and not market.is_usually_sorted(grade)
-    }
-  }
-
-  as_is: Worth? = if market.usual_yield(grade) is none {
-    worth_as_is(market, grade, :offer(margin), edit known)
-  } else {
-    none
-  }
-
-  outcome(market, grade, learned, :offer(margin), :outside_circle, edit known)
-    .ceiling(margin, as_is)
 }
 
 pub fn supplier_offer(
@@ -149,14 +132,13 @@ pub fn supplier_offer(
     }
   }
 
-  in_full = if account.jobs is some(jobs) {
-    offer_at(market, grade, jobs, margin, edit known)
-  } else {
-    delivered_offer(market, grade, margin, edit known)
+  claim if succeeds {
+    has_worth_of_basis(market, grade, learned, margin, result.ceiling)
   }
 
-  offer = in_full.cut(account.shortage(), account.freight.units, account.bought.units)
-  proof if in_full.price is some(high) and offer.price is some(low) {
+  ceiling = ceiling_for(market, grade, account.jobs, margin, edit known)
+  offer = ceiling.cut(account.shortage(), account.freight.units, account.bought.units)
+  proof if ceiling.price is some(high) and offer.price is some(low) {
     cost = low.units * account.bought.units + trucks
     pays_off_by_weight(market, grade, learned, margin, high.units, cost, kept)
   }

@@ -9,11 +9,10 @@ import ./book { Book, Entry }
 import ./grade { Grade }
 import ./ledger { Ledger, Load }
 import ./market { Market }
-import ./offer { Ceiling, Offer }
-import ./pricing { delivered_offer, supplier_offer, yard_offer }
+import ./offer { Offer }
+import ./pricing { supplier_offer, yard_offer }
 import ./receipt
 import ./supplier { Supplier }
-import ./worth_spec { Purpose }
 import ./worths { Known, NeedsPrice, searches_are_few }
 import ./yard { Yard }
 
@@ -171,42 +170,22 @@ pub fn offers(yard: Yard, margin: Margin, supplier: Supplier? = none) -> Text {
     + format_table(rows, [:left, :right, :right, :right])
 }
 
-// Thousands of suppliers may start from the yard's offer for a grade, so `usual` keeps each one.
-fn pay_up_to(
-  yard: Yard,
-  grade: Grade,
-  account: Account,
-  edit usual: Map<Grade, Ceiling>,
-  edit known: Known,
-) -> Text {
-  spec purpose = Purpose.offer(yard.margin else 0)
-  proved require known.is_right_for(yard.market, purpose)
-  claim known.is_right_for(yard.market, purpose)
-  claim graph.reachable.calls.size == known.searches() - (old known).searches()
-
-  margin = yard.margin else return "?"
-  if account.jobs is not none {
-    return price_text(supplier_offer(yard.market, grade, account, margin, edit known))
-  }
-
-  if not usual.has(grade) {
-    usual[grade] = delivered_offer(yard.market, grade, margin, edit known)
-  }
-
-  price_text(usual[grade].cut(account.shortage(), account.freight.units, account.bought.units))
-}
-
 pub fn suppliers(yard: Yard) -> Text {
   // However many rows there are, it only searches once from each grade.
   claim if succeeds { graph.reachable.calls.size <= yard.market.yields.size }
 
-  var usual = Map<Grade, Ceiling>(), known = Known()
+  var known = Known()
   var rows: List<List<Text>> = [
     ["Supplier", "Grade", "Bought", "Sorted", "Short", "Paid", "Last paid", "Pay up to"],
   ]
   for (supplier, grade) in yard.accounts.all.keys().sorted() {
     // What was worked out for one row is right for the next.
-    invariant known.is_right_for(yard.market, :offer(yard.margin else 0))
+    invariant if yard.margin is some(margin) {
+      known.is_right_for(yard.market, :offer(margin))
+    } else {
+      known.searches() == 0
+    }
+
     invariant graph.reachable.calls.size == known.searches()
 
     account = yard.accounts.all[(supplier, grade)]
@@ -216,10 +195,15 @@ pub fn suppliers(yard: Yard) -> Text {
       "?"
     }
 
-    offered = pay_up_to(yard, grade, account, edit usual, edit known) catch _ { "?" }
+    offered: Text = if yard.margin is some(margin) {
+      price_text(supplier_offer(yard.market, grade, account, margin, edit known)) catch _ { "?" }
+    } else {
+      "?"
+    }
+
     rows.push(["{supplier}", "{grade}"] + weights + [money_text(account.paid), last_paid, offered])
   }
 
-  proof searches_are_few(yard.market, known, :offer(yard.margin else 0))
+  proof if yard.margin is some(margin) { searches_are_few(yard.market, known, :offer(margin)) }
   format_table(rows, [:left, :left, :right, :right, :right, :right, :right, :right])
 }

@@ -7,7 +7,7 @@ import ./circles { leads_to, product_reaches_fewer, reach, sorts_into }
 import ./grade { Grade }
 import ./ledger { Load, Product }
 import ./market { Market }
-import ./offer { Worth, exact_offer, leaves_margin }
+import ./offer { Ceiling, Worth, exact_offer, leaves_margin }
 import ./yields { Yield }
 
 // What a worth is wanted for. Saved books' profits depend on the rules for dividing a job's cost.
@@ -27,7 +27,7 @@ spec fn side_of(worth: Worth, side: Side) -> Int {
 // Spreads a total over a weight, and rounds it in the owner's favor.
 pub spec fn spread(total: Int, weight: Int, side: Side) -> Int {
   if weight <= 0 { return 0 }
-  if side is :revenue { total / weight } else { (total + weight - 1) / weight }
+  if side is :revenue { total.floor_div(weight) } else { (total + weight - 1) / weight }
 }
 
 // A product that's usually sorted again is worth what it yields in turn. But if that leads back to
@@ -196,6 +196,19 @@ pub spec fn is_worth_sorted(
     and worth.expense.units == unit_sorted(market, grade, purpose, position, :expense)
 }
 
+pub spec fn is_worth_of_jobs(
+  market: Market,
+  grade: Grade,
+  jobs: Yield,
+  purpose: Purpose,
+  worth: Worth,
+) -> Bool {
+  revenue = of_jobs(market, grade, jobs, purpose, :outside_circle, :revenue)
+  expense = of_jobs(market, grade, jobs, purpose, :outside_circle, :expense)
+  worth.revenue.units == spread(revenue, jobs.input.units, :revenue)
+    and worth.expense.units == spread(expense, jobs.input.units, :expense)
+}
+
 // A product's value is what it will bring, less what's still to be spent on it. One that costs more
 // than it brings has no value, and not a negative one, which would give its pile a negative cost.
 pub spec fn are_valued(market: Market, source: Grade, loads: [Load], products: [Product]) -> Bool {
@@ -237,4 +250,21 @@ pub spec fn pays_off(
   )
 
   when_sorted and (market.is_usually_sorted(grade) or as_is)
+}
+
+// The figures beside a price are those of its basis, where the grade is sorted as in `jobs`.
+pub spec fn has_worth_of_basis(
+  market: Market,
+  grade: Grade,
+  jobs: Yield?,
+  margin: Margin,
+  ceiling: Ceiling,
+) -> Bool {
+  purpose = Purpose.offer(margin)
+  match ceiling.basis {
+    :sorted =>
+      jobs is some(learned) and is_worth_of_jobs(market, grade, learned, purpose, ceiling.worth)
+    :as_is =>
+      is_worth_as_is(market, grade, purpose, ceiling.worth) and not market.is_usually_sorted(grade)
+  }
 }

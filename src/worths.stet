@@ -14,7 +14,8 @@ import ./market { Market }
 import ./offer { Outcome, Part, Worth, exact_expense, exact_revenue, makes_no_weight }
 import ./worth_spec {
   Position, Purpose, are_valued, blends_expense, blends_of, blends_weight, is_worth_as_is,
-  is_worth_sorted, of_jobs, of_products, spread, unit_mixing, unit_of_product, unit_selling,
+  is_worth_of_jobs, is_worth_sorted, of_jobs, of_products, spread, unit_mixing, unit_of_product,
+  unit_selling,
 }
 import ./yields { Yield }
 
@@ -159,7 +160,7 @@ fn worth_sorted(
   worth
 }
 
-pub fn outcome(
+fn outcome(
   market: Market,
   grade: Grade,
   learned: Yield,
@@ -199,6 +200,32 @@ pub fn outcome(
 
   mixing = mixing_expense(market, grade, purpose)
   Outcome { input: learned.input, expense: learned.expense, mixing, parts }
+}
+
+// What a unit is worth if it's sorted as in a supplier's own jobs, or else as in the yard's.
+pub fn worth_if_sorted(
+  market: Market,
+  grade: Grade,
+  own_jobs: Yield?,
+  purpose: Purpose,
+  edit known: Known,
+) -> Worth? {
+  proved require known.is_right_for(market, purpose)
+  claim known.is_right_for(market, purpose)
+  claim graph.reachable.calls.size == known.searches() - (old known).searches()
+
+  spec jobs = own_jobs else market.yields.get(grade)
+  claim if succeeds { (result is none) == (jobs is none) }
+  claim if succeeds and result is some(worth) and jobs is some(learned) {
+    is_worth_of_jobs(market, grade, learned, purpose, worth)
+  }
+
+  if own_jobs is some(theirs) {
+    return outcome(market, grade, theirs, purpose, :outside_circle, edit known).worth()
+  }
+
+  // Thousands of suppliers may have no jobs, but `known` keeps this worth for them all.
+  worth_sorted(market, grade, try market.yields.get(grade), purpose, :outside_circle, edit known)
 }
 
 pub fn value_products(market: Market, source: Grade, loads: [Load]) -> List<Product> {

@@ -58,6 +58,28 @@ proof fn depth_shrinks(
   if sorts_into(market, source, last) { product_reaches_fewer(market, source, last) }
 }
 
+// A price that leaves the margin on one unit's rounded worth also does on the exact totals.
+pub proof fn rounded_worth_leaves_margin(
+  revenue: Int,
+  expense: Int,
+  weight: Int,
+  price: Int,
+  margin: Margin,
+) {
+  require weight > 0
+  require leaves_margin(
+    spread(revenue, weight, :revenue),
+    price + spread(expense, weight, :expense),
+    margin,
+  )
+  claim leaves_margin(revenue, price * weight + expense, margin)
+
+  (unit_revenue, unit_expense) =
+    (spread(revenue, weight, :revenue), spread(expense, weight, :expense))
+  prove unit_revenue * weight <= revenue, unit_expense * weight >= expense
+  prove leaves_margin(unit_revenue * weight, (price + unit_expense) * weight, margin)
+}
+
 // What pays off for one unit does for any weight, at no more than that price for each.
 pub proof fn pays_off_by_weight(
   market: Market,
