@@ -16,18 +16,31 @@ fn scrap(command: Str) -> Text {
   outcome.stdout.trim_suffix("\n")
 }
 
-fn enter(command: Str) -> Text { scrap("{command} --date 2020-03-02") }
+// Enters a command on 2020-03-02, unless it says where it goes.
+fn enter(command: Str) -> Text {
+  is_placed = ["--date", "--before", "--replace"].any(option => command.contains(option))
+  if is_placed { scrap(command) } else { scrap("{command} --date 2020-03-02") }
+}
 
-// Starts with entries 1 to 3, on the day before the one that `enter` uses.
-fn with_cable(scene: fn()) {
-  scenarios.run(main, autostart: false, () => {
-    for command in ["price copper 3", "price aluminum 0.5", "buy cable 1000 @0.50"] {
-      _ = scrap("{command} --date 2020-03-01")
-    }
+fn enter_all(commands: [Str]) {
+  for command in commands { _ = enter(command) }
+}
 
+// Enters the commands in a new book, or in the one that's `saved`, and then plays the scene.
+fn with_book(commands: [Str], saved: [u8]? = none, scene: fn()) {
+  files: List<(Str, [u8])> = if saved is some(contents) { [("scrap.json", contents)] } else { [] }
+  scenarios.run(main, autostart: false, files: files, () => {
+    enter_all(commands)
     scene()
   })
 }
+
+// Entries 1 to 3, on the day before the one that `enter` uses.
+const some_cable: [Str] = [
+  "price copper 3 --date 2020-03-01",
+  "price aluminum 0.5 --date 2020-03-01",
+  "buy cable 1000 @0.50 --date 2020-03-01",
+]
 
 fn saved_book() -> Text { read_file("scrap.json") else panic("there's no book yet") }
 
@@ -39,7 +52,7 @@ fn expect_refused(command: Str, reason: Str) {
 }
 
 test "cost follows a load from its purchase to its sale" with scenarios {
-  with_cable(() => {
+  with_book(some_cable, () => {
     expect enter("sort Cable 1000 copper=300 aluminum=200 --expense 100") == """
       #4 2020-03-02 sorted 1,000 cable into 300 copper + 200 aluminum, with 100.00 of expense
         aluminum: weight 0 -> 200, cost 0.00 -> 60.00
@@ -76,7 +89,7 @@ test "cost follows a load from its purchase to its sale" with scenarios {
 }
 
 test "the reports show each profit and loss, from a date if one is given" with scenarios {
-  with_cable(() => {
+  with_book(some_cable, () => {
     _ = enter("sell cable 100 80")
     _ = enter("sort cable 10 --expense 2")
     _ = scrap("sell cable 200 @0.45 --date 2020-03-03")
@@ -103,9 +116,9 @@ test "the reports show each profit and loss, from a date if one is given" with s
 }
 
 test "offers come from the learned yields and the latest prices" with scenarios {
-  with_cable(() => {
+  with_book(some_cable, () => {
     expect_refused("offers", "set a margin first, as in: scrap margin 20")
-    for command in [
+    enter_all([
       "margin 20",
       "price trash 0",
       "buy motors 50 10",
@@ -113,9 +126,7 @@ test "offers come from the learned yields and the latest prices" with scenarios 
       "sort cable 400 copper=100 aluminum=100 --expense 40",
       "sell copper 100 @4",
       "sell trash 300 0 --expense 15",
-    ] {
-      _ = enter(command)
-    }
+    ])
 
     expect scrap("yields") == """
       Grade  Jobs  Sorted  Product    Yield
@@ -136,32 +147,21 @@ test "offers come from the learned yields and the latest prices" with scenarios 
   })
 }
 
-// Starts a new book with a margin of 20%, as entry 1, and then these.
-fn with_entries(commands: [Str], scene: fn()) {
-  scenarios.run(main, autostart: false, () => {
-    _ = enter("margin 20")
-    for command in commands { _ = enter(command) }
-    scene()
-  })
-}
-
 fn offer_table() -> Text {
   scrap("offers").trim_prefix("Per unit of weight, leaving a margin of 20%:\n")
 }
 
-fn with_baled_copper(scene: fn()) {
-  commands = [
-    "price copper 3",
-    "buy cable 1000 720",
-    "sort cable 1000 copper=300",
-    "mix copper copper=300 --expense 150",
-    "sell copper 300 900",
-  ]
-  with_entries(commands, scene)
-}
+const baled_copper: [Str] = [
+  "margin 20",
+  "price copper 3",
+  "buy cable 1000 720",
+  "sort cable 1000 copper=300",
+  "mix copper copper=300 --expense 150",
+  "sell copper 300 900",
+]
 
 test "baling lowers the offers for a grade and for what yields it, until it's void" with scenarios {
-  with_baled_copper(() => {
+  with_book(baled_copper, () => {
     expect offer_table() == """
       Grade   Pay up to  Brings  Expense  Basis
       cable      0.5700  0.9000   0.1500  sorted
@@ -177,7 +177,7 @@ test "baling lowers the offers for a grade and for what yields it, until it's vo
 }
 
 test "baling doesn't change how a job's cost is divided" with scenarios {
-  with_baled_copper(() => {
+  with_book(baled_copper, () => {
     _ = enter("price aluminum 0.5")
     _ = enter("buy cable 1000 500")
     expect enter("sort cable 1000 copper=300 aluminum=200 --expense 100") == """
@@ -191,6 +191,7 @@ test "baling doesn't change how a job's cost is divided" with scenarios {
 
 test "a mix's inputs share its expense by weight, and the blend has no share" with scenarios {
   commands = [
+    "margin 20",
     "price brass 2",
     "price turnings 1",
     "price mixed 1.5",
@@ -199,7 +200,7 @@ test "a mix's inputs share its expense by weight, and the blend has no share" wi
     "mix mixed brass=300 turnings=400 --expense 100",
     "sell brass 1000 2000 --expense 20",
   ]
-  with_entries(commands, () => {
+  with_book(commands, () => {
     expect offer_table() == """
       Grade     Pay up to  Brings  Expense  Basis
       brass        1.5371  2.0000   0.0629  sold as is
@@ -211,6 +212,7 @@ test "a mix's inputs share its expense by weight, and the blend has no share" wi
 
 test "a grade that's mixed and then sorted has both expenses" with scenarios {
   commands = [
+    "margin 20",
     "price copper 3",
     "price cords 0.1",
     "buy cable 1000 500",
@@ -218,7 +220,7 @@ test "a grade that's mixed and then sorted has both expenses" with scenarios {
     "mix cable cable=400 cords=100 --expense 50",
     "sort cable 1000 copper=300 --expense 100",
   ]
-  with_entries(commands, () => {
+  with_book(commands, () => {
     expect offer_table() == """
       Grade   Pay up to  Brings  Expense  Basis
       cable      0.5800  0.9000   0.1400  sorted
@@ -229,8 +231,8 @@ test "a grade that's mixed and then sorted has both expenses" with scenarios {
 }
 
 test "an offer leaves the margin after shipping under another name" with scenarios {
-  commands = ["price copper 3", "buy copper 1000 @2.4", "mix bales copper=1000"]
-  with_entries(commands, () => {
+  commands = ["margin 20", "price copper 3", "buy copper 1000 @2.4", "mix bales copper=1000"]
+  with_book(commands, () => {
     _ = enter("sell bales 1000 @3 --expense 300")
     expect rows_of("offers").last() == "copper 2.1000 3.0000 0.3000 sold as is"
     _ = scrap("void 5")
@@ -241,6 +243,7 @@ test "an offer leaves the margin after shipping under another name" with scenari
 test "a grade's selling expense averages its own sales and its sold blends', in offers alone"
     with scenarios {
   commands = [
+    "margin 20",
     "price copper 3",
     "price brass 2",
     "buy cable 1000 500",
@@ -253,7 +256,7 @@ test "a grade's selling expense averages its own sales and its sold blends', in 
     "mix blend copper=200 brass=300",
     "buy cable 1000 500",
   ]
-  with_entries(commands, () => {
+  with_book(commands, () => {
     expect offer_table() == """
       Grade   Pay up to  Brings  Expense  Basis
       bales      1.9866  2.9000   0.3334  sold as is
@@ -273,6 +276,7 @@ test "a grade's selling expense averages its own sales and its sold blends', in 
 
 test "a book opens however much it has mixed, and whatever that cost" with scenarios {
   commands = [
+    "margin 20",
     "price tin 1",
     "price lead 1",
     "buy tin 9e15 0",
@@ -282,7 +286,7 @@ test "a book opens however much it has mixed, and whatever that cost" with scena
     "mix lead lead=0.001 --expense 9e15",
     "sort tin 1 lead=1",
   ]
-  with_entries(commands, () => {
+  with_book(commands, () => {
     expect rows_of("offers")[1..]
       == ["lead", "tin"].map(grade => "{grade} ? its expense per unit is too large to work out")
     _ = scrap("void 9")
@@ -293,13 +297,14 @@ test "a book opens however much it has mixed, and whatever that cost" with scena
 // Cable yields wire, which has been guessed at this price. The scene sorts the wire.
 fn with_guessed_wire(guess: Str, scene: fn()) {
   commands = [
+    "margin 20",
     "price wire {guess}",
     "price copper 3",
     "price cable 0.75",
     "buy cable 1000 600",
     "sort cable 1000 wire=500",
   ]
-  with_entries(commands, scene)
+  with_book(commands, scene)
 }
 
 test "one stray piece doesn't bring back a guess that's too high" with scenarios {
@@ -340,8 +345,13 @@ test "a product that leads back keeps its own price once it has been sold" with 
 }
 
 test "a product that's the source itself keeps its own price" with scenarios {
-  commands = ["price steel 0.1", "buy steel 1000 50", "sort steel 1000 steel=990 --expense 10"]
-  with_entries(commands, () => {
+  commands = [
+    "margin 20",
+    "price steel 0.1",
+    "buy steel 1000 50",
+    "sort steel 1000 steel=990 --expense 10",
+  ]
+  with_book(commands, () => {
     expect offer_table() == """
       Grade  Pay up to  Brings  Expense  Basis
       steel     0.0692  0.0990   0.0100  sorted
@@ -358,8 +368,8 @@ test "a job's cost is divided by the own price of a product that leads back" wit
 }
 
 test "a price with --before puts right the loss that a free sample caused" with scenarios {
-  with_cable(() => {
-    for command in ["buy copper 10 20", "sell copper 1 0"] { _ = enter(command) }
+  with_book(some_cable, () => {
+    enter_all(["buy copper 10 20", "sell copper 1 0"])
     expect enter("sort cable 1000 copper=300").ends_with("loss #6: 500.00")
     expect scrap("price copper 3 --before 6").ends_with("loss #6: 0.00 (was 500.00)")
   })
@@ -367,8 +377,8 @@ test "a price with --before puts right the loss that a free sample caused" with 
 
 test "a weighing in place of a job of only waste puts right the loss that it caused"
     with scenarios {
-  with_cable(() => {
-    for command in ["buy copper 10 20", "sort copper 2"] { _ = enter(command) }
+  with_book(some_cable, () => {
+    enter_all(["buy copper 10 20", "sort copper 2"])
     expect enter("sort cable 1000 copper=300").ends_with("loss #6: 500.00")
     expect scrap("price copper 3 --before 6") == "#7 2020-03-02 priced copper at 3.0000"
     expect scrap("weigh copper 8 --replace 5").contains("loss #6: 0.00 (was 500.00)")
@@ -376,7 +386,7 @@ test "a weighing in place of a job of only waste puts right the loss that it cau
 }
 
 test "a correction reaches the sales and losses that came after it" with scenarios {
-  with_cable(() => {
+  with_book(some_cable, () => {
     _ = enter("sort cable 1000 copper=300")
     _ = enter("sell copper 270 900")
     _ = enter("weigh copper 0")
@@ -399,7 +409,7 @@ test "a correction reaches the sales and losses that came after it" with scenari
 }
 
 test "a correction can't leave a later entry impossible" with scenarios {
-  with_cable(() => {
+  with_book(some_cable, () => {
     _ = enter("sell cable 900 700")
     broken = "that would break #4 2020-03-02 sold 900 cable for 700.00"
     expect_refused("void 3", "{broken}: there's no pile of cable")
@@ -417,17 +427,14 @@ test "a correction can't leave a later entry impossible" with scenarios {
   })
 }
 
-fn with_brass(scene: fn()) {
-  scenarios.run(main, autostart: false, () => {
-    _ = scrap("buy brass 100 100 --date 2020-03-02")
-    _ = scrap("buy brass 100 300 --date 2020-03-03")
-    _ = scrap("sell brass 100 400 --date 2020-03-03")
-    scene()
-  })
-}
+const sold_brass: [Str] = [
+  "buy brass 100 100 --date 2020-03-02",
+  "buy brass 100 300 --date 2020-03-03",
+  "sell brass 100 400 --date 2020-03-03",
+]
 
 test "a correction that repeats its date stays ahead of that day's sale" with scenarios {
-  with_brass(() => {
+  with_book(sold_brass, () => {
     expect scrap("buy brass 100 310 --date 2020-03-03 --replace 2") == """
       #2 2020-03-03 (void) bought 100 brass for 300.00
       #4 2020-03-03 bought 100 brass for 310.00
@@ -444,7 +451,7 @@ test "a correction that repeats its date stays ahead of that day's sale" with sc
 }
 
 test "a correction that repeats its date reaches all of that day's later work" with scenarios {
-  scenarios.run(main, autostart: false, () => {
+  with_book([], () => {
     for command in [
       "price copper 3",
       "buy cable 1000 500",
@@ -477,7 +484,7 @@ test "a correction that repeats its date reaches all of that day's later work" w
 }
 
 test "a correction that repeats its date doesn't depend on today's" with scenarios {
-  with_brass(() => {
+  with_book(sold_brass, () => {
     // An entry is in the future once the clock or the time zone has been put back.
     write_file("scrap.json", saved_book().replace("2020-03-03", "2999-01-01"))
     correction = "TZ={each("UTC", "No/Where")} buy brass 100 310 --date 2999-01-01 --replace 2"
@@ -487,7 +494,7 @@ test "a correction that repeats its date doesn't depend on today's" with scenari
 }
 
 test "a correction with another date goes after the others of that day" with scenarios {
-  with_brass(() => {
+  with_book(sold_brass, () => {
     expect scrap("buy brass 100 100 --date 2020-03-03 --replace 1") == """
       #1 2020-03-02 (void) bought 100 brass for 100.00
       #4 2020-03-03 bought 100 brass for 100.00
@@ -498,17 +505,15 @@ test "a correction with another date goes after the others of that day" with sce
 }
 
 test "a correction can't move an entry into the future" with scenarios {
-  with_brass(
-    () => expect_refused(
-      "sell brass 100 400 --date 2999-01-01 --replace {each(3, 4)}",
-      "2999-01-01 is in the future",
-    )
-  )
+  with_book(sold_brass, () => {
+    correction = "sell brass 100 400 --date 2999-01-01 --replace {each(3, 4)}"
+    expect_refused(correction, "2999-01-01 is in the future")
+  })
 }
 
 test "a forgotten purchase goes before the sale that it names, even a corrected one"
     with scenarios {
-  with_brass(() => {
+  with_book(sold_brass, () => {
     _ = scrap("sell brass 100 410 --replace 3 --date {each("2020-03-03", "2020-03-02")}")
     _ = scrap("void 2")
     _ = scrap("buy brass 100 300 --before 3")
@@ -516,26 +521,20 @@ test "a forgotten purchase goes before the sale that it names, even a corrected 
   })
 }
 
-// Entry 3 was misdated by a year. Entry 4 corrects its date, and 5 its amount.
-fn with_corrected_year(scene: fn()) {
-  scenarios.run(main, autostart: false, () => {
-    for command in [
-      "buy brass 100 100 --date 2020-01-02",
-      "sell brass 100 150 --date 2020-06-01",
-      "buy brass 100 200 --date 2020-01-05",
-      "buy brass 100 200 --replace 3 --date 2021-01-05",
-      "buy brass 100 220 --replace 4",
-      "sell brass 100 400 --date 2021-01-05",
-    ] {
-      _ = scrap(command)
-    }
+// Entry 3 was misdated by a year, and entry 4 corrects that.
+const corrected_year: [Str] = [
+  "buy brass 100 100 --date 2020-01-02",
+  "sell brass 100 150 --date 2020-06-01",
+  "buy brass 100 200 --date 2020-01-05",
+  "buy brass 100 200 --replace 3 --date 2021-01-05",
+]
 
-    scene()
-  })
-}
+// Entry 5 then corrects its amount.
+const corrected_twice: List<Str> =
+  corrected_year + ["buy brass 100 220 --replace 4", "sell brass 100 400 --date 2021-01-05"]
 
 test "--before doesn't use a date that has been corrected" with scenarios {
-  with_corrected_year(() => {
+  with_book(corrected_twice, () => {
     expect scrap("buy brass 100 300 --before {each(3, 4, 5)}") == """
       #7 2021-01-05 bought 100 brass for 300.00
         brass: weight 0 -> 100, cost 0.00 -> 260.00
@@ -546,7 +545,7 @@ test "--before doesn't use a date that has been corrected" with scenarios {
 
 test "--before an earlier version of the entry that's replaced keeps the corrected date"
     with scenarios {
-  with_corrected_year(() => {
+  with_book(corrected_twice, () => {
     expect scrap("buy brass 100 230 --replace 5 --before {each(3, 4, 5)}") == """
       #5 2021-01-05 (void) bought 100 brass for 220.00
       #7 2021-01-05 bought 100 brass for 230.00
@@ -557,17 +556,8 @@ test "--before an earlier version of the entry that's replaced keeps the correct
 
 test "--before the misdated entry keeps its first correction's date, when that's replaced"
     with scenarios {
-  scenarios.run(main, autostart: false, () => {
-    for command in [
-      "buy brass 100 100 --date 2020-01-02",
-      "sell brass 100 150 --date 2020-06-01",
-      "buy brass 100 200 --date 2020-01-05",
-      "buy brass 100 200 --replace 3 --date 2021-01-05",
-      "sell brass 100 400 --date 2021-01-05",
-    ] {
-      _ = scrap(command)
-    }
-
+  with_book(corrected_year, () => {
+    _ = enter("sell brass 100 400 --date 2021-01-05")
     expect scrap("buy brass 100 230 --replace 4 --before 3") == """
       #4 2021-01-05 (void) bought 100 brass for 200.00
       #6 2021-01-05 bought 100 brass for 230.00
@@ -577,7 +567,7 @@ test "--before the misdated entry keeps its first correction's date, when that's
 }
 
 test "--before an entry whose corrections are all void goes just before that entry" with scenarios {
-  with_corrected_year(() => {
+  with_book(corrected_twice, () => {
     for command in ["void 6", "void 5"] { _ = scrap(command) }
     expect scrap("margin 20 --before 3") == "#7 2020-01-05 set the margin to 20%"
     expect scrap("margin 20 --before 4") == "#8 2021-01-05 set the margin to 20%"
@@ -587,7 +577,7 @@ test "--before an entry whose corrections are all void goes just before that ent
 const saved_correction: [u8] = embed "fixtures/correction_at_end_of_day.json"
 
 test "a correction that was saved at the end of its day stays there" with scenarios {
-  scenarios.run(main, autostart: false, files: [("scrap.json", saved_correction)], () => {
+  with_book([], saved: saved_correction, () => {
     _ = scrap("margin 20 --date 2020-03-03")
     expect scrap("log") == """
       #1 2020-03-02 bought 100 brass for 100.00
@@ -605,24 +595,31 @@ test "a correction that was saved at the end of its day stays there" with scenar
 
 const saved_without_suppliers: [u8] = embed "fixtures/before_suppliers.json"
 
+const ridge_load: [Str] = [
+  "buy cable 1000 @0.75 --date 2020-03-04 --from Ridge",
+  "weigh cable 1400 --date 2020-03-04 --from ridge",
+  "sort cable 900 copper=225 --expense 135 --date 2020-03-04 --from ridge",
+]
+
 // Adds Ridge's load, as entries 8 to 10, to a book that was saved before there were suppliers.
-fn with_ridge(scene: fn()) {
-  scenarios.run(main, autostart: false, files: [("scrap.json", saved_without_suppliers)], () => {
-    expect scrap("buy cable 1000 @0.75 --date 2020-03-04 --from Ridge") == """
+fn with_ridge(scene: fn()) { with_book(ridge_load, saved: saved_without_suppliers, scene) }
+
+test "a receipt names the supplier, in a book from before there were any" with scenarios {
+  with_book([], saved: saved_without_suppliers, () => {
+    expect enter(ridge_load[0]) == """
       #8 2020-03-04 bought 1,000 cable for 750.00, from ridge
         cable: weight 500 -> 1,500, cost 300.00 -> 1,050.00
       """
-    expect scrap("weigh cable 1400 --date 2020-03-04 --from ridge") == """
+    expect enter(ridge_load[1]) == """
       #9 2020-03-04 weighed cable at 1,400, from ridge
         cable: weight 1,500 -> 1,400, cost 1,050.00 -> 980.00
         loss #9: 70.00
       """
-    expect scrap("sort cable 900 copper=225 --expense 135 --date 2020-03-04 --from ridge") == """
+    expect enter(ridge_load[2]) == """
       #10 2020-03-04 sorted 900 cable into 225 copper, with 135.00 of expense, from ridge
         cable: weight 1,400 -> 500, cost 980.00 -> 350.00
         copper: weight 450 -> 675, cost 675.00 -> 1,440.00
       """
-    scene()
   })
 }
 
@@ -719,16 +716,14 @@ test "a supplier's price list counts their own jobs and their short weight" with
 }
 
 // Acme's cable yields 45% copper, and Ridge's 25%.
-fn with_two_suppliers(scene: fn()) {
-  commands = [
-    "price copper 3",
-    "buy cable 1000 700 --from acme",
-    "buy cable 1000 700 --from ridge",
-    "sort cable 1000 copper=450 --expense 100 --from acme",
-    "sort cable 1000 copper=250 --expense 100 --from ridge",
-  ]
-  with_entries(commands, scene)
-}
+const two_suppliers: [Str] = [
+  "margin 20",
+  "price copper 3",
+  "buy cable 1000 700 --from acme",
+  "buy cable 1000 700 --from ridge",
+  "sort cable 1000 copper=450 --expense 100 --from acme",
+  "sort cable 1000 copper=250 --expense 100 --from ridge",
+]
 
 // The supplier's row for a grade, after the grade's name.
 fn offer_from(supplier: Str, grade: Str) -> Text {
@@ -737,7 +732,7 @@ fn offer_from(supplier: Str, grade: Str) -> Text {
 }
 
 test "each supplier is offered what their own loads are worth" with scenarios {
-  with_two_suppliers(() => {
+  with_book(two_suppliers, () => {
     expect rows_of("offers")[1] == "cable 0.7400 1.0500 0.1000 sorted"
     expect offer_from("acme", "cable") == "0.9800 1.3500 0.1000 their jobs"
     expect offer_from("ridge", "cable") == "0.5000 0.7500 0.1000 their jobs"
@@ -745,7 +740,7 @@ test "each supplier is offered what their own loads are worth" with scenarios {
 }
 
 test "a supplier with no jobs gets the yard's offer, less their short weight" with scenarios {
-  with_two_suppliers(() => {
+  with_book(two_suppliers, () => {
     _ = enter("buy cable 300 100 --from vale")
     expect offer_from("vale", "cable") == "0.7400 1.0500 0.1000 sorted"
     _ = enter("weigh cable 100 --from vale")
@@ -757,8 +752,8 @@ test "a supplier with no jobs gets the yard's offer, less their short weight" wi
 }
 
 test "a supplier's jobs count at the yard's products, mixing and selling" with scenarios {
-  with_two_suppliers(() => {
-    for command in [
+  with_book(two_suppliers, () => {
+    enter_all([
       "buy cable 1000 700",
       "mix cable cable=1000 --expense 40",
       "buy copper 100 100 --from ridge",
@@ -766,9 +761,7 @@ test "a supplier's jobs count at the yard's products, mixing and selling" with s
       "sort copper 100 tin=10 --from ridge",
       "sort copper 100 tin=90",
       "sell tin 100 400 --expense 20",
-    ] {
-      _ = enter(command)
-    }
+    ])
 
     // The yard's copper yields half its weight in tin, though the copper that Ridge sells doesn't.
     expect offer_from("ridge", "cable") == "0.2550 0.5000 0.1450 their jobs"
@@ -777,7 +770,7 @@ test "a supplier's jobs count at the yard's products, mixing and selling" with s
 }
 
 test "the offer as is can win on a price list if the yard mostly sells the grade" with scenarios {
-  with_two_suppliers(() => {
+  with_book(two_suppliers, () => {
     _ = enter("buy cable 3000 2000")
     _ = enter("sell cable 2000 @1")
     expect offer_from("acme", "cable") == "0.9800 1.3500 0.1000 their jobs"
@@ -789,6 +782,7 @@ test "the offer as is can win on a price list if the yard mostly sells the grade
 
 test "a row that has no price leaves out the short weight" with scenarios {
   commands = [
+    "margin 20",
     "price copper 3",
     "buy motors 10 1 --from ridge",
     "weigh motors 9 --from ridge",
@@ -796,7 +790,7 @@ test "a row that has no price leaves out the short weight" with scenarios {
     "weigh cable 9 --from ridge",
     "sort cable 9 copper=1 --expense 9 --from ridge",
   ]
-  with_entries(commands, () => {
+  with_book(commands, () => {
     expect offer_from("ridge", "motors") == "? needs a price for motors"
     expect offer_from("ridge", "cable") == "don't buy 0.3333 1.0000 their jobs"
     expect rows_of("suppliers")
@@ -817,32 +811,23 @@ test "each supplier's totals are shown beside what to pay them" with scenarios {
 
 // Ridge's cable has been sorted. Vale's and Acme's was collected and came up short, and they have
 // no jobs. Entries 7 and 9 are the weighings.
-fn with_three_suppliers(scene: fn()) {
-  commands = [
-    "price copper 3",
-    "buy cable 1000 600 --from ridge",
-    "sort cable 1000 copper=300 --expense 100 --from ridge",
-    "sell copper 100 300",
-  ]
-  with_entries(commands, () => {
-    for command in [
-      "buy cable 400 200 --expense 20 --from vale",
-      "weigh cable 300 --from vale",
-      "buy cable 200 100 --expense 140 --from acme",
-      "weigh cable 480 --from acme",
-      "sell copper 150 450 --expense 10",
-      "sort cable 10 --expense 2",
-    ] {
-      _ = scrap("{command} --date 2020-03-03")
-    }
-
-    scene()
-  })
-}
+const three_suppliers: [Str] = [
+  "margin 20",
+  "price copper 3",
+  "buy cable 1000 600 --from ridge",
+  "sort cable 1000 copper=300 --expense 100 --from ridge",
+  "sell copper 100 300",
+  "buy cable 400 200 --expense 20 --from vale --date 2020-03-03",
+  "weigh cable 300 --from vale --date 2020-03-03",
+  "buy cable 200 100 --expense 140 --from acme --date 2020-03-03",
+  "weigh cable 480 --from acme --date 2020-03-03",
+  "sell copper 150 450 --expense 10 --date 2020-03-03",
+  "sort cable 10 --expense 2 --date 2020-03-03",
+]
 
 test "suppliers with no jobs start from the same offer, and each has their own cuts"
     with scenarios {
-  with_three_suppliers(() => {
+  with_book(three_suppliers, () => {
     expect scrap("suppliers") == """
       Supplier  Grade  Bought  Sorted  Short    Paid  Last paid  Pay up to
       acme      cable     200       0     20  100.00     0.5000  don't buy
@@ -859,7 +844,7 @@ test "suppliers with no jobs start from the same offer, and each has their own c
 }
 
 test "the sales, losses and yields are the whole yard's, whoever is named" with scenarios {
-  with_three_suppliers(() => {
+  with_book(three_suppliers, () => {
     expect scrap("sales --since 2020-03-03") == """
       Sale   Date        Grade   Weight  Received    Cost  Profit
       #10    2020-03-03  copper     150    450.00  360.00   90.00
@@ -881,7 +866,7 @@ test "the sales, losses and yields are the whole yard's, whoever is named" with 
 }
 
 test "voiding a supplier's short weighing reaches the later losses and mixes" with scenarios {
-  with_three_suppliers(() => {
+  with_book(three_suppliers, () => {
     expect scrap("mix shred cable=70 copper=20 --expense 5 --date 2020-03-03") == """
       #12 2020-03-03 mixed 70 cable + 20 copper into shred, with 5.00 of expense
         cable: weight 470 -> 400, cost 380.70 -> 324.00
@@ -900,7 +885,7 @@ test "voiding a supplier's short weighing reaches the later losses and mixes" wi
 }
 
 test "the last price paid is that of the purchase that takes effect last" with scenarios {
-  with_cable(() => {
+  with_book(some_cable, () => {
     expect rows_of("suppliers").is_empty()
     _ = enter("buy tin 200 0.05 --from vale")
     _ = scrap("buy tin 100 300 --from vale {each("--before 4", "--date 2020-03-01")}")
@@ -942,7 +927,7 @@ test "a correction can add, change or drop a supplier's name" with scenarios {
 }
 
 test "a correction that drops the supplier says so" with scenarios {
-  with_entries([], () => {
+  with_book(["margin 20"], () => {
     for _ in 0..2 { _ = enter("buy cable 1000 500 --from ridge") }
     _ = enter("weigh cable 1900 --from ridge")
     expect scrap("buy cable 1000 500 --expense 60 --replace 2") == """
@@ -978,7 +963,7 @@ test "whatever replaces whatever, the receipt warns just when a name gives way t
     with scenarios {
   entries = entries_with_names()
   ((first, was), (second, now)) = (each(entries), each(entries))
-  with_cable(() => {
+  with_book(some_cable, () => {
     for name in ["ridge", "acme"] { _ = enter("buy cable 100 50 --from {name}") }
     expect not enter(first).contains("no longer")
 
@@ -994,31 +979,37 @@ test "whatever replaces whatever, the receipt warns just when a name gives way t
   })
 }
 
-fn with_collected_loads(scene: fn()) {
-  scenarios.run(main, autostart: false, () => {
-    expect scrap("buy cable 1000 500 --expense 60 --date 2020-03-03") == """
+const collected_loads: [Str] = [
+  "buy cable 1000 500 --expense 60 --date 2020-03-03",
+  "buy cable 500 @0.75 --expense 40.50 --from ridge --date 2020-03-03",
+  "buy steel 2000 0 --expense 80 --from ridge --date 2020-03-03",
+  "sell cable 600 540 --expense 10 --date 2020-03-03",
+]
+
+test "a purchase's expense is on its receipt, and goes on its pile" with scenarios {
+  with_book([], () => {
+    expect enter(collected_loads[0]) == """
       #1 2020-03-03 bought 1,000 cable for 500.00, with 60.00 of expense
         cable: weight 0 -> 1,000, cost 0.00 -> 560.00
       """
-    expect scrap("buy cable 500 @0.75 --expense 40.50 --from ridge --date 2020-03-03") == """
+    expect enter(collected_loads[1]) == """
       #2 2020-03-03 bought 500 cable for 375.00, with 40.50 of expense, from ridge
         cable: weight 1,000 -> 1,500, cost 560.00 -> 975.50
       """
-    expect scrap("buy steel 2000 0 --expense 80 --from ridge --date 2020-03-03") == """
+    expect enter(collected_loads[2]) == """
       #3 2020-03-03 bought 2,000 steel for 0.00, with 80.00 of expense, from ridge
         steel: weight 0 -> 2,000, cost 0.00 -> 80.00
       """
-    expect scrap("sell cable 600 540 --expense 10 --date 2020-03-03") == """
+    expect enter(collected_loads[3]) == """
       #4 2020-03-03 sold 600 cable for 540.00, with 10.00 of expense
         cable: weight 1,500 -> 900, cost 975.50 -> 585.30
         sale #4: cost 400.20, profit 139.80
       """
-    scene()
   })
 }
 
 test "a truck's late bill reaches the piles and profits, but isn't the supplier's" with scenarios {
-  with_collected_loads(() => {
+  with_book(collected_loads, () => {
     expect scrap("buy cable 1000 500 --expense 90 --replace 1") == """
       #1 2020-03-03 (void) bought 1,000 cable for 500.00, with 60.00 of expense
       #5 2020-03-03 bought 1,000 cable for 500.00, with 90.00 of expense
@@ -1044,7 +1035,7 @@ test "a truck's late bill reaches the piles and profits, but isn't the supplier'
 }
 
 test "a correction can drop a purchase's expense, or add one" with scenarios {
-  with_collected_loads(() => {
+  with_book(collected_loads, () => {
     expect scrap("buy cable 1000 500 --replace 1{each("", " --expense 0")}") == """
       #1 2020-03-03 (void) bought 1,000 cable for 500.00, with 60.00 of expense
       #5 2020-03-03 bought 1,000 cable for 500.00
@@ -1064,7 +1055,7 @@ test "a correction can drop a purchase's expense, or add one" with scenarios {
 }
 
 test "a purchase's expense is a total in cents, and is in the help" with scenarios {
-  with_cable(() => {
+  with_book(some_cable, () => {
     expect scrap("buy --help").contains("--expense TOTAL")
     before = saved_book()
     outcome = run_command("buy cable 100 50 --expense {each("@0.05", "0.005")} --date 2020-03-03")
@@ -1075,6 +1066,7 @@ test "a purchase's expense is a total in cents, and is in the help" with scenari
 
 test "an offer leaves the margin after the truck" with scenarios {
   commands = [
+    "margin 20",
     "price copper 3",
     "price steel 0.1",
     "buy cable 1000 @0.74 --expense 60",
@@ -1085,7 +1077,7 @@ test "an offer leaves the margin after the truck" with scenarios {
     "buy steel 2000 0 --expense 200",
     "buy motors 100 20 --expense 10",
   ]
-  with_entries(commands, () => {
+  with_book(commands, () => {
     _ = scrap("void 8")
     expect offer_table() == """
       Grade   Pay up to  Brings  Expense  Basis
@@ -1099,6 +1091,7 @@ test "an offer leaves the margin after the truck" with scenarios {
 
 test "a supplier's offer leaves the margin after their own truck, or the grade's" with scenarios {
   commands = [
+    "margin 20",
     "price copper 3",
     "buy cable 1000 740 --from near",
     "sort cable 1000 copper=350 --expense 100 --from near",
@@ -1108,7 +1101,7 @@ test "a supplier's offer leaves the margin after their own truck, or the grade's
     "buy copper 100 200 --expense 30 --from near",
     "buy copper 200 400",
   ]
-  with_entries(commands, () => {
+  with_book(commands, () => {
     expect scrap("suppliers") == """
       Supplier  Grade   Bought  Sorted  Short    Paid  Last paid  Pay up to
       far       cable    1,000     900    100  700.00     0.7000     0.4660
@@ -1126,11 +1119,12 @@ test "a supplier's offer leaves the margin after their own truck, or the grade's
 
 test "a row shows what was taken off it, unless it was already don't buy" with scenarios {
   commands = [
+    "margin 20",
     "price cable 1",
     "buy cable 10 1 --expense 7.21 --from ridge",
     "weigh cable 9 --from ridge",
   ]
-  with_entries(commands, () => {
+  with_book(commands, () => {
     expect offer_from("ridge", "cable")
       == "don't buy 1.0000 0.0000 sold as is 10.00% short 0.7210 freight"
     _ = scrap("buy cable 10 1 --expense 7.20 --from ridge --replace 3")
@@ -1143,6 +1137,7 @@ test "a row shows what was taken off it, unless it was already don't buy" with s
 
 test "a book opens however much it has bought, and whatever that cost to collect" with scenarios {
   commands = [
+    "margin 20",
     "price tin 1",
     "price lead 1",
     "buy tin 9e15 0 --expense 9e15",
@@ -1150,7 +1145,7 @@ test "a book opens however much it has bought, and whatever that cost to collect
     "buy tin 9e15 0",
     "buy lead 0.001 0 --expense 9e15",
   ]
-  with_entries(commands, () => {
+  with_book(commands, () => {
     expect rows_of("offers")[1..] == [
       "lead ? its expense per unit is too large to work out",
       "tin 0.3000 1.0000 0.0000 sold as is 0.5000 freight",
@@ -1162,7 +1157,7 @@ const saved_without_freight: [u8] = embed "fixtures/before_freight.json"
 
 // These are the figures that were printed by the build that saved the book.
 test "a book that was saved before purchases had expenses keeps its figures" with scenarios {
-  scenarios.run(main, autostart: false, files: [("scrap.json", saved_without_freight)], () => {
+  with_book([], saved: saved_without_freight, () => {
     if each(false, true) { _ = scrap("margin 20") }  // This saves the book again.
     expect rows_of("piles") == [
       "cable 400 224.00",
@@ -1242,7 +1237,7 @@ test "a correction is as if its entry had been right, with its own date or with 
   work: [(Slip, Day); 5],
   corrections: [(u8, Slip); 3],
 ) with scenarios {
-  scenarios.run(main, autostart: false, () => {
+  with_book([], () => {
     var entries = [
       "margin 20",
       "price brass 2",
@@ -1301,7 +1296,7 @@ fn standing_entries() -> List<(Int, Text)> {
 test "--before goes just before an entry as it stands, by any number that the entry has had" (
   revisions: [Revision; 8],
 ) with scenarios {
-  scenarios.run(main, autostart: false, () => {
+  with_book([], () => {
     expect start_book([
       Typed { command: "margin 1", day: 2 },
       Typed { command: "margin 2", day: 3 },
@@ -1478,7 +1473,7 @@ test "what's typed in is refused or reported just as the model says" (
   unknown: Kind?,
   steps: [Step; 12],
 ) with scenarios {
-  scenarios.run(main, autostart: false, () => {
+  with_book([], () => {
     _ = expect_commands_to_match_model(unknown, unnamed(opening(unknown) + steps))
   })
 }
@@ -1487,7 +1482,7 @@ test "what's typed in with suppliers is refused or reported just as the model sa
   unknown: Kind?,
   steps: [NamedStep; 12],
 ) with scenarios {
-  scenarios.run(main, autostart: false, () => {
+  with_book([], () => {
     expected = expect_commands_to_match_model(unknown, named_opening(unknown) + steps)
     grades = expected.grades()
     var all_rows = List<Text>()
@@ -1512,7 +1507,7 @@ test "what's typed in with suppliers is refused or reported just as the model sa
 test "naming a supplier changes no pile, profit or loss, and nothing in plain offers or yields" (
   steps: [NamedStep; 12],
 ) with scenarios {
-  scenarios.run(main, autostart: false, () => {
+  with_book([], () => {
     var model = Model {}
     for (step, seller) in named_opening(none) + steps {
       event = model.event(step, seller)
@@ -1538,7 +1533,7 @@ fn worths_in(report: Str) -> List<Text> {
 test "a purchase with an expense leaves the same figures as one for both amounts together" (
   steps: [NamedStep; 12],
 ) with scenarios {
-  scenarios.run(main, autostart: false, () => {
+  with_book([], () => {
     var model = Model {}
     for (step, seller) in named_opening(none) + steps {
       event = model.event(step, seller)
@@ -1564,7 +1559,7 @@ test "a purchase with an expense leaves the same figures as one for both amounts
 }
 
 test "a refused entry changes nothing" with scenarios {
-  with_cable(() => {
+  with_book(some_cable, () => {
     expect_refused("sell cable 1001 5", "it takes 1,001 of cable, and the pile has only 1,000")
     expect_refused("sort cabel 5 tin=1", "there's no pile of cabel")
     expect_refused("sort cable 5 copper=6", "the products weigh 6, and only 5 went in")
@@ -1581,7 +1576,7 @@ test "a refused entry changes nothing" with scenarios {
 }
 
 test "a correction that lacks a price says how to get one ahead of it" with scenarios {
-  with_cable(() => {
+  with_book(some_cable, () => {
     _ = enter("sort cable 1000 copper=300")
     correction = "sort cable 1000 copper=300 tin=5 --replace 4"
     expect_refused(correction, "dividing its cost needs a price for tin, entered with --before 4")
@@ -1606,7 +1601,7 @@ fn expect_advice_to_work(command: Str) {
 }
 
 test "doing what a refusal for a missing price says is enough, wherever the job is" with scenarios {
-  with_cable(() => {
+  with_book(some_cable, () => {
     _ = enter("sort cable 100 copper=30")
     _ = enter("sell cable 100 80")
     _ = scrap("sell cable 100 90 --replace 5 {each("", "--date 2020-03-03", "--before 4")}")
@@ -1632,7 +1627,7 @@ test "doing what a refusal for a missing price says is enough, wherever the job 
 }
 
 test "a pasted no-break space doesn't start a second pile of a grade" with scenarios {
-  with_cable(() => {
+  with_book(some_cable, () => {
     _ = enter("buy 'mixed cable' 100 100")
     expect_refused(
       "buy 'mixed\u{a0}cable' 100 300",
@@ -1643,7 +1638,7 @@ test "a pasted no-break space doesn't start a second pile of a grade" with scena
 }
 
 test "a saved book that has both spellings keeps both piles" with scenarios {
-  with_cable(() => {
+  with_book(some_cable, () => {
     _ = enter("buy 'mixed cable' 100 100")
     _ = enter("buy other 100 300")
     write_file("scrap.json", saved_book().replace("other", "mixed\u{a0}cable"))
@@ -1664,7 +1659,7 @@ table Spelling | typed: Str {
 test "however a grade comes into the book, no second one can look just like it" (
   spellings: [(Spelling, u8); 2],
 ) with scenarios {
-  with_cable(() => {
+  with_book(some_cable, () => {
     _ = enter("margin 20")
     commands = ["buy 'G' 1 1", "price 'G' 1", "mix 'G' cable=1", "price 'G' 1 --before 1"]
     for (spelling, way) in spellings {
@@ -1680,7 +1675,7 @@ test "no supplier can look just like another, though one can look like a grade" 
   first: Spelling,
   second: Spelling,
 ) with scenarios {
-  with_cable(() => {
+  with_book(some_cable, () => {
     _ = enter("buy 'bare wire' 1 1 --from '{first.typed}'")
     command = "buy tin 1 1 --from '{second.typed}' {each("", "--before 1")}"
     outcome = run_command(command)
@@ -1691,7 +1686,7 @@ test "no supplier can look just like another, though one can look like a grade" 
 
 // The simulated clock starts just after 09:00 UTC on 2027-03-01.
 test "today is the local day, and tomorrow is refused" with scenarios {
-  with_cable(() => {
+  with_book(some_cable, () => {
     expect scrap("TZ=HST10 margin 5") == "#4 2027-02-28 set the margin to 5%"
     expect_refused("TZ=HST10 margin 5 --date 2027-03-01", "2027-03-01 is in the future")
     expect scrap("TZ=UTC margin 5 --date 2027-03-01") == "#5 2027-03-01 set the margin to 5%"
@@ -1700,7 +1695,7 @@ test "today is the local day, and tomorrow is refused" with scenarios {
 }
 
 test "a wrong command line exits with 2" with scenarios {
-  with_cable(() => {
+  with_book(some_cable, () => {
     for command in [
       "",
       "buy tin 0 5",
@@ -1737,7 +1732,7 @@ test "a wrong command line exits with 2" with scenarios {
 }
 
 test "a damaged book is reported, and left as it is" with scenarios {
-  with_cable(() => {
+  with_book(some_cable, () => {
     write_file("scrap.json", `{"entries":[`)
     outcome = run_command(each("piles", "buy tin 1 1"))
     expect outcome.exit_code == 2 and outcome.stderr.starts_with("scrap: the book is damaged: ")
@@ -1746,7 +1741,7 @@ test "a damaged book is reported, and left as it is" with scenarios {
 }
 
 test "a book whose entries are impossible is reported, and left as it is" with scenarios {
-  with_cable(() => {
+  with_book(some_cable, () => {
     _ = enter("sell cable 900 700")
     edited = saved_book().replace(`"weight":1000`, `"weight":100`)
     write_file("scrap.json", edited)
@@ -1761,7 +1756,7 @@ test "a book whose entries are impossible is reported, and left as it is" with s
 }
 
 test "--book chooses another book, which a report doesn't create" with scenarios {
-  with_cable(() => {
+  with_book(some_cable, () => {
     expect run_command("piles --book other")
       == CommandResult { exit_code: 2, stderr: "scrap: other: no such file or folder\n" }
     expect enter("margin 12.5 --book other") == "#1 2020-03-02 set the margin to 12.5%"
@@ -1769,11 +1764,11 @@ test "--book chooses another book, which a report doesn't create" with scenarios
 }
 
 test "whatever fails, an entry is saved whole or not at all" with scenarios {
-  with_cable(() => check_all_or_nothing("sort cable 100 copper=30", reads: ["piles"]))
+  with_book(some_cable, () => check_all_or_nothing("sort cable 100 copper=30", reads: ["piles"]))
 }
 
 test "whatever fails, an entry isn't voided without its replacement" with scenarios {
-  with_cable(() => check_all_or_nothing("buy cable 900 400 --replace 3", reads: ["log"]))
+  with_book(some_cable, () => check_all_or_nothing("buy cable 900 400 --replace 3", reads: ["log"]))
 }
 
 table Concurrent | arguments: Str {
@@ -1788,11 +1783,11 @@ test "two commands at once act as if one ran after the other" (
   first: Concurrent,
   second: Concurrent,
 ) with scenarios {
-  with_cable(() => check_concurrent(first.arguments, second.arguments, reads: ["piles"]))
+  with_book(some_cable, () => check_concurrent(first.arguments, second.arguments, reads: ["piles"]))
 }
 
 test "two commands at once can't both use the last of a supplier's weight" with scenarios {
-  with_cable(() => {
+  with_book(some_cable, () => {
     _ = enter("buy cable 100 50 --from ridge")
     second = each("sort cable 70 --from ridge", "weigh cable 1030 --from ridge", "void 4")
     check_concurrent("sort cable 60 copper=20 --from ridge", second, reads: ["log"])
