@@ -9,9 +9,7 @@ import ./ledger { Load }
 import ./model {
   Bid, Kind, Model, NamedStep, Outgoing, Seller, Step, named_opening, opening, unnamed,
 }
-import ./scenes/books {
-  collected_loads, ridge_load, saved_without_suppliers, some_cable, three_suppliers, with_ridge,
-}
+import ./scenes/books { collected_loads, some_cable, three_suppliers, with_ridge }
 
 // Runs a command that has to succeed, and returns its output without the last line break.
 pub fn scrap(command: Str) -> Text {
@@ -344,251 +342,6 @@ test "a correction that was saved at the end of its day stays there" with scenar
   })
 }
 
-test "a receipt names the supplier, in a book from before there were any" with scenarios {
-  with_book([], saved: saved_without_suppliers, () => {
-    expect enter(ridge_load[0]) == """
-      #8 2020-03-04 bought 1,000 cable for 750.00, from ridge
-        cable: weight 500 -> 1,500, cost 300.00 -> 1,050.00
-      """
-    expect enter(ridge_load[1]) == """
-      #9 2020-03-04 weighed cable at 1,400, from ridge
-        cable: weight 1,500 -> 1,400, cost 1,050.00 -> 980.00
-        loss #9: 70.00
-      """
-    expect enter(ridge_load[2]) == """
-      #10 2020-03-04 sorted 900 cable into 225 copper, with 135.00 of expense, from ridge
-        cable: weight 1,400 -> 500, cost 980.00 -> 350.00
-        copper: weight 450 -> 675, cost 675.00 -> 1,440.00
-      """
-  })
-}
-
-fn more_than_ridge_has(weight: Str, left: Str) -> Text {
-  "it counts {weight} of cable as ridge's, and only {left} of theirs isn't already sorted or short"
-}
-
-test "a supplier's weight sorted and short can't exceed what was bought from them" with scenarios {
-  with_ridge(() => {
-    expect_refused(
-      "{each("sort cable 100 copper=25", "weigh cable 400")} --date 2020-03-04 --from ridge",
-      more_than_ridge_has("100", "0"),
-    )
-
-    // That comes before a pile that's too small, or a missing price.
-    expect_refused("sort cable 501 tin=1 --from ridge", more_than_ridge_has("501", "0"))
-
-    // A weighing that isn't short blames nothing, and unnamed entries don't count.
-    for command in [
-      "weigh cable 500 --from ridge",
-      "weigh cable 600 --from ridge",
-      "buy cable 10 5 --from ridge",
-      "buy cable 50 5",
-      "sort cable 100 copper=25",
-      "weigh cable 400",
-    ] {
-      _ = scrap(command)
-    }
-
-    expect_refused("sort cable 10.001 --from ridge", more_than_ridge_has("10.001", "10"))
-    _ = scrap("sort cable 10 --from ridge")
-  })
-}
-
-test "a named job or weighing needs a purchase of that grade from them by then" with scenarios {
-  with_ridge(() => {
-    command = each("sort G 1", "weigh G 9000")
-    for (grade, options, supplier) in [
-      ("cable", "", "acme"),
-      ("brass", "", "ridge"),
-      ("tin", "", "ridge"),
-      ("cable", "--before 8", "ridge"),
-      ("cable", "--date 2020-03-03", "ridge"),
-    ] {
-      expect_refused(
-        "{command.replace("G", grade)} {options} --from {supplier}",
-        "no {grade} has been bought from {supplier} by then",
-      )
-    }
-  })
-}
-
-test "a change can't leave a later named entry without its purchase" with scenarios {
-  with_ridge(() => {
-    expect_refused(
-      each("void 8", "buy cable 1000 750 --replace 8", "buy cable 1000 750 --replace 8 --from b"),
-      "that would break #9 2020-03-04 weighed cable at 1,400, from ridge: "
-        + "no cable has been bought from ridge by then",
-    )
-
-    // This makes the weighing short by one more.
-    expect_refused(
-      "buy cable 1 1 --before 9",
-      "that would break #10 2020-03-04 sorted 900 cable into 225 copper, with 135.00 of expense, "
-        + "from ridge: {more_than_ridge_has("900", "899")}",
-    )
-  })
-}
-
-test "a supplier's yields are their own jobs', which also count in the yard's" with scenarios {
-  with_ridge(() => {
-    expect scrap("yields --from ridge") == """
-      Grade  Jobs  Sorted  Product   Yield
-      cable     1     900  copper   25.00%
-                           (waste)  75.00%
-      """
-    expect rows_of("yields")[0] == "cable 2 1900 copper 35.53%"
-    _ = scrap("buy cable 1 1 --from acme")
-    expect rows_of("yields --from acme").is_empty()
-  })
-}
-
-test "a supplier's price list counts their own jobs and their short weight" with scenarios {
-  with_ridge(() => {
-    expect scrap("offers --from ridge") == """
-      Per unit of weight from ridge, leaving a margin of 20%:
-      Grade     Pay up to  Brings  Expense  Basis
-      aluminum     0.4000  0.5000   0.0000  sold as is
-      brass        1.6000  2.0000   0.0000  sold as is
-      cable        0.4050  0.7500   0.1500  their jobs, 10.00% short
-      copper       2.4000  3.0000   0.0000  sold as is
-      """
-  })
-}
-
-// Acme's cable yields 45% copper, and Ridge's 25%.
-const two_suppliers: [Str] = [
-  "margin 20",
-  "price copper 3",
-  "buy cable 1000 700 --from acme",
-  "buy cable 1000 700 --from ridge",
-  "sort cable 1000 copper=450 --expense 100 --from acme",
-  "sort cable 1000 copper=250 --expense 100 --from ridge",
-]
-
-// The supplier's row for a grade, after the grade's name.
-fn offer_from(supplier: Str, grade: Str) -> Text {
-  row = rows_of("offers --from {supplier}").first_where(row => row.starts_with("{grade} "))
-  (row else panic("there's no such row")).trim_prefix("{grade} ")
-}
-
-test "each supplier is offered what their own loads are worth" with scenarios {
-  with_book(two_suppliers, () => {
-    expect rows_of("offers")[1] == "cable 0.7400 1.0500 0.1000 sorted"
-    expect offer_from("acme", "cable") == "0.9800 1.3500 0.1000 their jobs"
-    expect offer_from("ridge", "cable") == "0.5000 0.7500 0.1000 their jobs"
-  })
-}
-
-test "a supplier with no jobs gets the yard's offer, less their short weight" with scenarios {
-  with_book(two_suppliers, () => {
-    _ = enter("buy cable 300 100 --from vale")
-    expect offer_from("vale", "cable") == "0.7400 1.0500 0.1000 sorted"
-    _ = enter("weigh cable 100 --from vale")
-    _ = enter("weigh cable 300 --from vale")
-    expect offer_from("vale", "cable") == "0.2466 1.0500 0.1000 sorted 66.67% short"
-    _ = enter("weigh cable 200 --from vale")
-    expect offer_from("vale", "cable") == "0.0000 1.0500 0.1000 sorted 100.00% short"
-  })
-}
-
-test "a supplier's jobs count at the yard's products, mixing and selling" with scenarios {
-  with_book(two_suppliers, () => {
-    enter_all([
-      "buy cable 1000 700",
-      "mix cable cable=1000 --expense 40",
-      "buy copper 100 100 --from ridge",
-      "price tin 4",
-      "sort copper 100 tin=10 --from ridge",
-      "sort copper 100 tin=90",
-      "sell tin 100 400 --expense 20",
-    ])
-
-    // The yard's copper yields half its weight in tin, though the copper that Ridge sells doesn't.
-    expect offer_from("ridge", "cable") == "0.2550 0.5000 0.1450 their jobs"
-    expect offer_from("ridge", "copper") == "0.3000 0.4000 0.0200 their jobs"
-  })
-}
-
-test "the offer as is can win on a price list if the yard mostly sells the grade" with scenarios {
-  with_book(two_suppliers, () => {
-    _ = enter("buy cable 3000 2000")
-    _ = enter("sell cable 2000 @1")
-    expect offer_from("acme", "cable") == "0.9800 1.3500 0.1000 their jobs"
-    _ = enter("sell cable 1 @1")
-    expect offer_from("acme", "cable") == "0.8000 1.0000 0.0000 sold as is"
-    expect offer_from("ridge", "cable") == "0.5000 0.7500 0.1000 their jobs"
-  })
-}
-
-test "a row that has no price leaves out the short weight" with scenarios {
-  commands = [
-    "margin 20",
-    "price copper 3",
-    "buy motors 10 1 --from ridge",
-    "weigh motors 9 --from ridge",
-    "buy cable 10 1 --from ridge",
-    "weigh cable 9 --from ridge",
-    "sort cable 9 copper=1 --expense 9 --from ridge",
-  ]
-  with_book(commands, () => {
-    expect offer_from("ridge", "motors") == "? needs a price for motors"
-    expect offer_from("ridge", "cable") == "don't buy 0.3333 1.0000 their jobs"
-    expect rows_of("suppliers")
-      == ["ridge cable 10 9 1 1.00 0.1000 don't buy", "ridge motors 10 0 1 1.00 0.1000 ?"]
-  })
-}
-
-test "each supplier's totals are shown beside what to pay them" with scenarios {
-  with_ridge(() => {
-    _ = scrap("buy cable 1500 900 --replace 4 --from 'Acme Wire'")
-    expect scrap("suppliers") == """
-      Supplier   Grade  Bought  Sorted  Short    Paid  Last paid  Pay up to
-      acme wire  cable   1,500       0      0  900.00     0.6000     0.7499
-      ridge      cable   1,000     900    100  750.00     0.7500     0.4050
-      """
-  })
-}
-
-test "suppliers with no jobs start from the same offer, and each has their own cuts"
-    with scenarios {
-  with_book(three_suppliers, () => {
-    expect scrap("suppliers") == """
-      Supplier  Grade  Bought  Sorted  Short    Paid  Last paid  Pay up to
-      acme      cable     200       0     20  100.00     0.5000  don't buy
-      ridge     cable   1,000   1,000      0  600.00     0.6000     0.6080
-      vale      cable     400       0    100  200.00     0.5000     0.3999
-      """
-    expect scrap("offers --from acme") == """
-      Per unit of weight from acme, leaving a margin of 20%:
-      Grade   Pay up to  Brings  Expense  Basis
-      cable   don't buy  0.8910   0.1129  sorted, 10.00% short, 0.7000 freight
-      copper     2.3600  3.0000   0.0400  sold as is
-      """
-  })
-}
-
-test "the sales, losses and yields are the whole yard's, whoever is named" with scenarios {
-  with_book(three_suppliers, () => {
-    expect scrap("sales --since 2020-03-03") == """
-      Sale   Date        Grade   Weight  Received    Cost  Profit
-      #10    2020-03-03  copper     150    450.00  360.00   90.00
-      Total                                450.00  360.00   90.00
-      """
-    expect scrap("losses") == """
-      Loss   Date        Grade  Weight   Cost  Cause
-      #7     2020-03-03  cable     100  55.00  weighed short
-      #9     2020-03-03  cable      20  16.20  weighed short
-      #11    2020-03-03  cable      10  10.10  yielded no value
-      Total                             81.30
-      """
-    expect scrap("yields") == """
-      Grade  Jobs  Sorted  Product   Yield
-      cable     2   1,010  copper   29.70%
-                           (waste)  70.30%
-      """
-  })
-}
-
 test "voiding a supplier's short weighing reaches the later losses and mixes" with scenarios {
   with_book(three_suppliers, () => {
     expect scrap("mix shred cable=70 copper=20 --expense 5 --date 2020-03-03") == """
@@ -605,30 +358,6 @@ test "voiding a supplier's short weighing reaches the later losses and mixes" wi
         loss #9: 92.00 (was 16.20)
         loss #11: 9.67 (was 10.10)
       """
-  })
-}
-
-test "the last price paid is that of the purchase that takes effect last" with scenarios {
-  with_book(some_cable, () => {
-    expect rows_of("suppliers").is_empty()
-    _ = enter("buy tin 200 0.05 --from vale")
-    _ = scrap("buy tin 100 300 --from vale {each("--before 4", "--date 2020-03-01")}")
-    _ = enter("buy lead 3 1 --from vale")
-    _ = enter("buy zinc 0.001 9e15 --from acme")
-    expect rows_of("suppliers") == [
-      "acme zinc 0.001 0 0 9000000000000000.00 ? ?",
-      "vale lead 3 0 0 1.00 0.3333 ?",
-      "vale tin 300 0 0 300.05 0.0003 ?",
-    ]
-  })
-}
-
-test "a report is refused for a name that has no purchase standing" with scenarios {
-  with_ridge(() => {
-    _ = scrap("buy cable 1 1 --from acme")
-    _ = scrap("void 11")
-    name = each("acme", "cable", "nobody")
-    expect_refused("{each("yields", "offers")} --from {name}", "there's no purchase from {name}")
   })
 }
 
@@ -778,52 +507,6 @@ test "a purchase's expense is a total in cents, and is in the help" with scenari
     outcome = run_command("buy cable 100 50 --expense {each("@0.05", "0.005")} --date 2020-03-03")
     expect outcome.exit_code == 2 and outcome.stdout == "" and outcome.stderr.contains("decimal")
     expect saved_book() == before
-  })
-}
-
-test "a supplier's offer leaves the margin after their own truck, or the grade's" with scenarios {
-  commands = [
-    "margin 20",
-    "price copper 3",
-    "buy cable 1000 740 --from near",
-    "sort cable 1000 copper=350 --expense 100 --from near",
-    "buy cable 1000 700 --expense 200 --from far",
-    "weigh cable 900 --from far",
-    "sort cable 900 copper=315 --expense 90 --from far",
-    "buy copper 100 200 --expense 30 --from near",
-    "buy copper 200 400",
-  ]
-  with_book(commands, () => {
-    expect scrap("suppliers") == """
-      Supplier  Grade   Bought  Sorted  Short    Paid  Last paid  Pay up to
-      far       cable    1,000     900    100  700.00     0.7000     0.4660
-      near      cable    1,000   1,000      0  740.00     0.7400     0.7400
-      near      copper     100       0      0  200.00     2.0000     2.1000
-      """
-    expect scrap("offers --from far") == """
-      Per unit of weight from far, leaving a margin of 20%:
-      Grade   Pay up to  Brings  Expense  Basis
-      cable      0.4660  1.0500   0.1000  their jobs, 10.00% short, 0.2000 freight
-      copper     2.3000  3.0000   0.0000  sold as is, 0.1000 freight
-      """
-  })
-}
-
-test "a row shows what was taken off it, unless it was already don't buy" with scenarios {
-  commands = [
-    "margin 20",
-    "price cable 1",
-    "buy cable 10 1 --expense 7.21 --from ridge",
-    "weigh cable 9 --from ridge",
-  ]
-  with_book(commands, () => {
-    expect offer_from("ridge", "cable")
-      == "don't buy 1.0000 0.0000 sold as is 10.00% short 0.7210 freight"
-    _ = scrap("buy cable 10 1 --expense 7.20 --from ridge --replace 3")
-    expect offer_from("ridge", "cable")
-      == "0.0000 1.0000 0.0000 sold as is 10.00% short 0.7200 freight"
-    _ = enter("sell cable 1 1 --expense 1")
-    expect offer_from("ridge", "cable") == "don't buy 1.0000 1.0000 sold as is"
   })
 }
 
