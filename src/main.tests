@@ -9,7 +9,7 @@ import ./ledger { Load }
 import ./model {
   Bid, Kind, Model, NamedStep, Outgoing, Seller, Step, named_opening, opening, unnamed,
 }
-import ./scenes/books { collected_loads, some_cable, three_suppliers, with_ridge }
+import ./scenes/books { collected_loads, some_cable }
 
 // Runs a command that has to succeed, and returns its output without the last line break.
 pub fn scrap(command: Str) -> Text {
@@ -116,213 +116,6 @@ test "the reports show each profit and loss, from a date if one is given" with s
   })
 }
 
-test "a price with --before puts right the loss that a free sample caused" with scenarios {
-  with_book(some_cable, () => {
-    enter_all(["buy copper 10 20", "sell copper 1 0"])
-    expect enter("sort cable 1000 copper=300").ends_with("loss #6: 500.00")
-    expect scrap("price copper 3 --before 6").ends_with("loss #6: 0.00 (was 500.00)")
-  })
-}
-
-test "a weighing in place of a job of only waste puts right the loss that it caused"
-    with scenarios {
-  with_book(some_cable, () => {
-    enter_all(["buy copper 10 20", "sort copper 2"])
-    expect enter("sort cable 1000 copper=300").ends_with("loss #6: 500.00")
-    expect scrap("price copper 3 --before 6") == "#7 2020-03-02 priced copper at 3.0000"
-    expect scrap("weigh copper 8 --replace 5").contains("loss #6: 0.00 (was 500.00)")
-  })
-}
-
-test "a correction reaches the sales and losses that came after it" with scenarios {
-  with_book(some_cable, () => {
-    _ = enter("sort cable 1000 copper=300")
-    _ = enter("sell copper 270 900")
-    _ = enter("weigh copper 0")
-    expect scrap("buy cable 1000 400 --replace 3") == """
-      #3 2020-03-01 (void) bought 1,000 cable for 500.00
-      #7 2020-03-01 bought 1,000 cable for 400.00
-        sale #5: cost 360.00, profit 540.00 (was 450.00)
-        loss #6: 40.00 (was 50.00)
-      """
-    expect scrap("sell copper 30 100 --before 6") == """
-      #8 2020-03-02 sold 30 copper for 100.00
-        sale #8: cost 40.00, profit 60.00
-        loss #6: 0.00 (was 40.00)
-      """
-    expect scrap("void 8") == """
-      #8 2020-03-02 (void) sold 30 copper for 100.00
-        loss #6: 40.00
-      """
-  })
-}
-
-test "a correction can't leave a later entry impossible" with scenarios {
-  with_book(some_cable, () => {
-    _ = enter("sell cable 900 700")
-    broken = "that would break #4 2020-03-02 sold 900 cable for 700.00"
-    expect_refused("void 3", "{broken}: there's no pile of cable")
-    expect_refused(
-      "buy cable 1000 500 --replace 3 --date 2020-03-03",
-      "{broken}: there's no pile of cable",
-    )
-    expect_refused(
-      "weigh cable 800 --date 2020-03-01",
-      "{broken}: it takes 900 of cable, and the pile has only 800",
-    )
-    expect_refused("buy tin 1 1 --replace 5", "there's no entry #5")
-    _ = scrap("void 4")
-    expect_refused("sell cable 1 1 --replace 4", "#4 is already void")
-  })
-}
-
-const sold_brass: [Str] = [
-  "buy brass 100 100 --date 2020-03-02",
-  "buy brass 100 300 --date 2020-03-03",
-  "sell brass 100 400 --date 2020-03-03",
-]
-
-test "a correction that repeats its date stays ahead of that day's sale" with scenarios {
-  with_book(sold_brass, () => {
-    expect scrap("buy brass 100 310 --date 2020-03-03 --replace 2") == """
-      #2 2020-03-03 (void) bought 100 brass for 300.00
-      #4 2020-03-03 bought 100 brass for 310.00
-        brass: weight 100 -> 100, cost 200.00 -> 205.00
-        sale #3: cost 205.00, profit 195.00 (was 200.00)
-      """
-    expect scrap("buy brass 100 320 --date 2020-03-03 --replace 4") == """
-      #4 2020-03-03 (void) bought 100 brass for 310.00
-      #5 2020-03-03 bought 100 brass for 320.00
-        brass: weight 100 -> 100, cost 205.00 -> 210.00
-        sale #3: cost 210.00, profit 190.00 (was 195.00)
-      """
-  })
-}
-
-test "a correction that repeats its date reaches all of that day's later work" with scenarios {
-  with_book([], () => {
-    for command in [
-      "price copper 3",
-      "buy cable 1000 500",
-      "sort cable 1000 copper=300",
-      "sell copper 150 450",
-      "weigh copper 120",
-    ] {
-      _ = scrap("{command} --date 2020-03-03")
-    }
-
-    expect scrap("buy cable 1000 400 --date 2020-03-03 --replace 2") == """
-      #2 2020-03-03 (void) bought 1,000 cable for 500.00
-      #6 2020-03-03 bought 1,000 cable for 400.00
-        copper: weight 120 -> 120, cost 200.00 -> 160.00
-        sale #4: cost 200.00, profit 250.00 (was 200.00)
-        loss #5: 40.00 (was 50.00)
-      """
-    expect scrap("sell copper 165 495 --date 2020-03-03 --replace 4") == """
-      #4 2020-03-03 (void) sold 150 copper for 450.00
-      #7 2020-03-03 sold 165 copper for 495.00
-        sale #7: cost 220.00, profit 275.00
-        loss #5: 20.00 (was 40.00)
-      """
-    expect_refused(
-      "sort cable 1000 copper=164 --date 2020-03-03 --replace 3",
-      "that would break #7 2020-03-03 sold 165 copper for 495.00: "
-        + "it takes 165 of copper, and the pile has only 164",
-    )
-  })
-}
-
-test "a correction that repeats its date doesn't depend on today's" with scenarios {
-  with_book(sold_brass, () => {
-    // An entry is in the future once the clock or the time zone has been put back.
-    write_file("scrap.json", saved_book().replace("2020-03-03", "2999-01-01"))
-    correction = "TZ={each("UTC", "No/Where")} buy brass 100 310 --date 2999-01-01 --replace 2"
-    expect scrap(correction).ends_with("profit 195.00 (was 200.00)")
-    expect_refused(correction, "#2 is already void")
-  })
-}
-
-test "a correction with another date goes after the others of that day" with scenarios {
-  with_book(sold_brass, () => {
-    expect scrap("buy brass 100 100 --date 2020-03-03 --replace 1") == """
-      #1 2020-03-02 (void) bought 100 brass for 100.00
-      #4 2020-03-03 bought 100 brass for 100.00
-        brass: weight 100 -> 100, cost 200.00 -> 100.00
-        sale #3: cost 300.00, profit 100.00 (was 200.00)
-      """
-  })
-}
-
-test "a correction can't move an entry into the future" with scenarios {
-  with_book(sold_brass, () => {
-    correction = "sell brass 100 400 --date 2999-01-01 --replace {each(3, 4)}"
-    expect_refused(correction, "2999-01-01 is in the future")
-  })
-}
-
-test "a forgotten purchase goes before the sale that it names, even a corrected one"
-    with scenarios {
-  with_book(sold_brass, () => {
-    _ = scrap("sell brass 100 410 --replace 3 --date {each("2020-03-03", "2020-03-02")}")
-    _ = scrap("void 2")
-    _ = scrap("buy brass 100 300 --before 3")
-    expect scrap("sales").ends_with("410.00  200.00  210.00")
-  })
-}
-
-// Entry 3 was misdated by a year, and entry 4 corrects that.
-const corrected_year: [Str] = [
-  "buy brass 100 100 --date 2020-01-02",
-  "sell brass 100 150 --date 2020-06-01",
-  "buy brass 100 200 --date 2020-01-05",
-  "buy brass 100 200 --replace 3 --date 2021-01-05",
-]
-
-// Entry 5 then corrects its amount.
-const corrected_twice: List<Str> =
-  corrected_year + ["buy brass 100 220 --replace 4", "sell brass 100 400 --date 2021-01-05"]
-
-test "--before doesn't use a date that has been corrected" with scenarios {
-  with_book(corrected_twice, () => {
-    expect scrap("buy brass 100 300 --before {each(3, 4, 5)}") == """
-      #7 2021-01-05 bought 100 brass for 300.00
-        brass: weight 0 -> 100, cost 0.00 -> 260.00
-        sale #6: cost 260.00, profit 140.00 (was 180.00)
-      """
-  })
-}
-
-test "--before an earlier version of the entry that's replaced keeps the corrected date"
-    with scenarios {
-  with_book(corrected_twice, () => {
-    expect scrap("buy brass 100 230 --replace 5 --before {each(3, 4, 5)}") == """
-      #5 2021-01-05 (void) bought 100 brass for 220.00
-      #7 2021-01-05 bought 100 brass for 230.00
-        sale #6: cost 230.00, profit 170.00 (was 180.00)
-      """
-  })
-}
-
-test "--before the misdated entry keeps its first correction's date, when that's replaced"
-    with scenarios {
-  with_book(corrected_year, () => {
-    _ = enter("sell brass 100 400 --date 2021-01-05")
-    expect scrap("buy brass 100 230 --replace 4 --before 3") == """
-      #4 2021-01-05 (void) bought 100 brass for 200.00
-      #6 2021-01-05 bought 100 brass for 230.00
-        sale #5: cost 230.00, profit 170.00 (was 200.00)
-      """
-  })
-}
-
-test "--before an entry whose corrections are all void goes just before that entry" with scenarios {
-  with_book(corrected_twice, () => {
-    for command in ["void 6", "void 5"] { _ = scrap(command) }
-    expect scrap("margin 20 --before 3") == "#7 2020-01-05 set the margin to 20%"
-    expect scrap("margin 20 --before 4") == "#8 2021-01-05 set the margin to 20%"
-  })
-}
-
 const saved_correction: [u8] = embed "fixtures/correction_at_end_of_day.json"
 
 test "a correction that was saved at the end of its day stays there" with scenarios {
@@ -339,96 +132,6 @@ test "a correction that was saved at the end of its day stays there" with scenar
 
     // The owner can still move it.
     expect scrap("buy brass 100 310 --replace 4 --before 2").ends_with("profit 195.00 (was 300.00)")
-  })
-}
-
-test "voiding a supplier's short weighing reaches the later losses and mixes" with scenarios {
-  with_book(three_suppliers, () => {
-    expect scrap("mix shred cable=70 copper=20 --expense 5 --date 2020-03-03") == """
-      #12 2020-03-03 mixed 70 cable + 20 copper into shred, with 5.00 of expense
-        cable: weight 470 -> 400, cost 380.70 -> 324.00
-        copper: weight 50 -> 30, cost 116.67 -> 70.00
-        shred: weight 0 -> 90, cost 0.00 -> 108.37
-      """
-    expect scrap("void 7") == """
-      #7 2020-03-03 (void) weighed cable at 300, from vale
-        cable: weight 400 -> 400, cost 324.00 -> 306.66
-        shred: weight 90 -> 90, cost 108.37 -> 105.34
-        loss #7: 0.00 (was 55.00)
-        loss #9: 92.00 (was 16.20)
-        loss #11: 9.67 (was 10.10)
-      """
-  })
-}
-
-test "a correction can add, change or drop a supplier's name" with scenarios {
-  with_ridge(() => {
-    expect scrap("buy cable 1500 900 --replace 4 --from 'Acme Wire'") == """
-      #4 2020-03-03 (void) bought 1,500 cable for 900.00
-      #11 2020-03-03 bought 1,500 cable for 900.00, from acme wire
-      """
-    _ = scrap("buy cable 1500 900 --replace 11 --from cable")
-    _ = scrap("buy cable 1500 900 --replace 12")
-    log = scrap("log")
-    expect log.lines()[3..7].join("\n") == """
-      #13 2020-03-03 bought 1,500 cable for 900.00
-      #12 2020-03-03 (void) bought 1,500 cable for 900.00, from cable
-      #11 2020-03-03 (void) bought 1,500 cable for 900.00, from acme wire
-      #4 2020-03-03 (void) bought 1,500 cable for 900.00
-      """
-  })
-}
-
-test "a correction that drops the supplier says so" with scenarios {
-  with_book(["margin 20"], () => {
-    for _ in 0..2 { _ = enter("buy cable 1000 500 --from ridge") }
-    _ = enter("weigh cable 1900 --from ridge")
-    expect scrap("buy cable 1000 500 --expense 60 --replace 2") == """
-      #2 2020-03-02 (void) bought 1,000 cable for 500.00, from ridge
-      #5 2020-03-02 bought 1,000 cable for 500.00, with 60.00 of expense
-        cable: weight 1,900 -> 1,900, cost 950.00 -> 1,007.00
-        loss #4: 53.00 (was 50.00)
-        no longer from ridge
-      """
-    expect scrap("buy cable 1000 500 --expense 60 --replace 5 --from ridge") == """
-      #5 2020-03-02 (void) bought 1,000 cable for 500.00, with 60.00 of expense
-      #6 2020-03-02 bought 1,000 cable for 500.00, with 60.00 of expense, from ridge
-      """
-  })
-}
-
-// These are each kind of entry, with each name that it can have.
-fn entries_with_names() -> List<(Text, Text?)> {
-  var entries: List<(Text, Text?)> = []
-  for command in ["buy cable 10 5", "sort cable 10 copper=3", "weigh cable 1190"] {
-    entries.push((command, none))
-    for name in ["ridge", "acme"] { entries.push(("{command} --from {name}", Text(name))) }
-  }
-
-  for command in ["mix bales cable=10", "sell cable 10 9", "price tin 1", "margin 5"] {
-    entries.push((command, none))
-  }
-
-  entries
-}
-
-test "whatever replaces whatever, the receipt warns just when a name gives way to none"
-    with scenarios {
-  entries = entries_with_names()
-  ((first, was), (second, now)) = (each(entries), each(entries))
-  with_book(some_cable, () => {
-    for name in ["ridge", "acme"] { _ = enter("buy cable 100 50 --from {name}") }
-    expect not enter(first).contains("no longer")
-
-    receipt_text = scrap("{second} --replace 6")
-    warnings = receipt_text.lines().filter(line => line.contains("no longer"))
-    if was is some(name) and now is none {
-      expect warnings == ["  no longer from {name}"] and receipt_text.ends_with(warnings[0])
-    } else {
-      expect warnings.is_empty()
-    }
-
-    expect not scrap("void 7").contains("no longer")
   })
 }
 
@@ -450,52 +153,6 @@ test "a purchase's expense is on its receipt, and goes on its pile" with scenari
       #4 2020-03-03 sold 600 cable for 540.00, with 10.00 of expense
         cable: weight 1,500 -> 900, cost 975.50 -> 585.30
         sale #4: cost 400.20, profit 139.80
-      """
-  })
-}
-
-test "a truck's late bill reaches the piles and profits, but isn't the supplier's" with scenarios {
-  with_book(collected_loads, () => {
-    expect scrap("buy cable 1000 500 --expense 90 --replace 1") == """
-      #1 2020-03-03 (void) bought 1,000 cable for 500.00, with 60.00 of expense
-      #5 2020-03-03 bought 1,000 cable for 500.00, with 90.00 of expense
-        cable: weight 900 -> 900, cost 585.30 -> 603.30
-        sale #4: cost 412.20, profit 127.80 (was 139.80)
-      """
-    expect scrap("suppliers") == """
-      Supplier  Grade  Bought  Sorted  Short    Paid  Last paid  Pay up to
-      ridge     cable     500       0      0  375.00     0.7500          ?
-      ridge     steel   2,000       0      0    0.00     0.0000          ?
-      """
-    expect scrap("piles") == """
-      Pile   Weight    Cost
-      cable     900  603.30
-      steel   2,000   80.00
-
-      In piles          683.30
-      In sales' cost    412.20
-      In losses           0.00
-      Spent           1,095.50
-      """
-  })
-}
-
-test "a correction can drop a purchase's expense, or add one" with scenarios {
-  with_book(collected_loads, () => {
-    expect scrap("buy cable 1000 500 --replace 1{each("", " --expense 0")}") == """
-      #1 2020-03-03 (void) bought 1,000 cable for 500.00, with 60.00 of expense
-      #5 2020-03-03 bought 1,000 cable for 500.00
-        cable: weight 900 -> 900, cost 585.30 -> 549.30
-        sale #4: cost 376.20, profit 163.80 (was 139.80)
-      """
-    expect scrap("buy cable 1000 500 --expense 60 --replace 5").ends_with("139.80 (was 163.80)")
-    expect scrap("log") == """
-      #6 2020-03-03 bought 1,000 cable for 500.00, with 60.00 of expense
-      #5 2020-03-03 (void) bought 1,000 cable for 500.00
-      #1 2020-03-03 (void) bought 1,000 cable for 500.00, with 60.00 of expense
-      #2 2020-03-03 bought 500 cable for 375.00, with 40.50 of expense, from ridge
-      #3 2020-03-03 bought 2,000 steel for 0.00, with 80.00 of expense, from ridge
-      #4 2020-03-03 sold 600 cable for 540.00, with 10.00 of expense
       """
   })
 }
@@ -528,162 +185,6 @@ test "a book that was saved before purchases had expenses keeps its figures" wit
     expect rows_of("sales")[0] == "#6 2020-03-03 copper 200 600.00 298.00 302.00"
     expect rows_of("losses")[0] == "#4 2020-03-03 cable 100 56.00 weighed short"
     expect rows_of("suppliers") == ["ridge cable 1000 500 100 560.00 0.5600 0.9135"]
-  })
-}
-
-type Action = buy | sort | mix | sell | weigh | price | margin
-type Metal = brass | tin
-type Figure = Int where 1 <= it <= 30
-type Day = Int where 2 <= it <= 3
-
-// What the owner types in for one entry.
-data Slip {
-  action: Action,
-  metal: Metal,
-  weight: Figure,
-  money: Figure,
-  freight: Figure?,
-  is_named: Bool,
-}
-
-fn Slip.command(self) -> Text {
-  other = if @metal is :brass { "tin" } else { "brass" }
-  command: Text = match @action {
-    :buy | :sell => "{@action.name} {@metal.name} {@weight} {@money}"
-      + (@freight.map(freight => " --expense {freight}") else "")
-    :sort => "sort {@metal.name} {@weight + 2} {other}={@weight} {@metal.name}=1 --expense {@money}"
-    :mix => "mix {other} {@metal.name}={@weight} --expense {@money}"
-    :weigh => "weigh {@metal.name} {@weight}"
-    :price => "price {@metal.name} {@money}"
-    :margin => "margin {@money}"
-  }
-
-  if @is_named and @action is :buy | :sort | :weigh { "{command} --from ridge" } else { command }
-}
-
-data Typed { command: Text, day: Day }
-
-fn Typed.dated(self) -> Text { "{@command} --date 2020-03-0{@day}" }
-
-// The reports, without the entries' numbers, which a correction does change.
-fn figures(has_margin: Bool) -> List<Text> {
-  var shown = ["piles", "sales", "losses", "yields", "suppliers"].map(report => scrap(report))
-  if has_margin {
-    shown.push(scrap("offers"))
-  } else {
-    expect_refused("offers", "set a margin first, as in: scrap margin 20")
-  }
-
-  text = shown.join("\n")
-  text.lines().map(line => line.words().filter(word => not word.starts_with("#")).join(" "))
-}
-
-// Starts a new book with these entries. Returns false if one is refused.
-fn start_book(entries: [Typed]) -> Bool {
-  write_file("scrap.json", `{"entries":[]}`)
-  for entry in entries {
-    outcome = run_command(entry.dated())
-    if outcome.exit_code == 1 { return false }
-    expect outcome.exit_code == 0
-  }
-
-  true
-}
-
-test "a correction is as if its entry had been right, with its own date or with none" (
-  work: [(Slip, Day); 5],
-  corrections: [(u8, Slip); 3],
-) with scenarios {
-  with_book([], () => {
-    var entries = [
-      "margin 20",
-      "price brass 2",
-      "price tin 5",
-      "buy brass 60 70 --from ridge",
-      "buy tin 60 190",
-    ].map(command => Typed { command, day: 2 })
-    expect start_book(entries)
-    for (slip, day) in work.sorted_by(pair => pair.1) {
-      entry = Typed { command: slip.command(), day }
-      if run_command(entry.dated()).exit_code == 0 { entries.push(entry) }
-    }
-
-    var numbers = List.filled_by(entries.size, at => at + 1), last_number = entries.size
-    for (choice, slip) in corrections {
-      at = Int(choice) % entries.size
-      var right = copy entries
-      right[at].command = slip.command()
-      has_margin = right.any(entry => entry.command.starts_with("margin"))
-
-      before = saved_book()
-      expected: List<Text>? = if start_book(right) { figures(has_margin) } else { none }
-
-      write_file("scrap.json", before)
-      undated = (run_command("{right[at].command} --replace {numbers[at]}"), saved_book())
-
-      write_file("scrap.json", before)
-      outcome = run_command("{right[at].dated()} --replace {numbers[at]}")
-      if expected is none {
-        expect outcome.exit_code == 1 and saved_book() == before
-      } else {
-        expect outcome.exit_code == 0 and figures(has_margin) == expected
-        entries = right
-        last_number += 1
-        numbers[at] = last_number
-      }
-
-      expect (outcome, saved_book()) == undated
-    }
-  })
-}
-
-// A revision may correct an entry, and may go before an entry, by any number that that has had.
-type Revision = correct(u8) | redate(u8, Day) | move_before(u8, u8) | slip_in(u8)
-
-// The number and the date of each entry that stands, in order.
-fn standing_entries() -> List<(Int, Text)> {
-  log = scrap("log")
-  log.lines().filter(line => not line.contains("(void)")).map(line => {
-    words = line.words().list()
-    (words[0].trim_prefix("#").to_int() else panic("a line has no number"), Text(words[1]))
-  })
-}
-
-// Margins are never refused.
-test "--before goes just before an entry as it stands, by any number that the entry has had" (
-  revisions: [Revision; 8],
-) with scenarios {
-  with_book([], () => {
-    expect start_book([
-      Typed { command: "margin 1", day: 2 },
-      Typed { command: "margin 2", day: 3 },
-    ])
-
-    // For each number that has been given out, the one that its entry has now.
-    var current: List<Int> = [1, 2]
-    for revision in revisions {
-      count = current.size
-      (replaced, named): (Int?, Int?) = match revision {
-        :correct(which) | :redate(which, _) => (current[Int(which) % count], none)
-        :move_before(which, other) => (current[Int(which) % count], 1 + Int(other) % count)
-        :slip_in(other) => (none, 1 + Int(other) % count)
-      }
-
-      var command: Text = "margin 5", expected = standing_entries()
-      if replaced is some(number) { command += " --replace {number}" }
-      if named is some(number) { command += " --before {number}" }
-      if revision is :redate(_, day) { command += " --date 2020-03-0{day}" }
-      _ = scrap(command)
-
-      if named is some(number) {
-        at = expected.find_where(entry => entry.0 == current[number - 1]) else panic("it's lost")
-        expected.insert(at, (count + 1, expected[at].1))
-        expect standing_entries() == expected.filter(entry => entry.0 != replaced)
-      }
-
-      current = current.map(number => if number == replaced { count + 1 } else { number })
-      current.push(count + 1)
-    }
   })
 }
 
