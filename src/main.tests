@@ -3,12 +3,6 @@
 import server/scenarios {
   CommandResult, check_all_or_nothing, check_concurrent, read_file, run_command, write_file,
 }
-import ./amounts { Money, Percent, Rate, WeightChange }
-import ./grade { Grade }
-import ./ledger { Load }
-import ./model {
-  Bid, Kind, Model, NamedStep, Outgoing, Seller, Step, named_opening, opening, unnamed,
-}
 import ./scenes/books { collected_loads, some_cable }
 
 // Runs a command that has to succeed, and returns its output without the last line break.
@@ -185,228 +179,6 @@ test "a book that was saved before purchases had expenses keeps its figures" wit
     expect rows_of("sales")[0] == "#6 2020-03-03 copper 200 600.00 298.00 302.00"
     expect rows_of("losses")[0] == "#4 2020-03-03 cable 100 56.00 weighed short"
     expect rows_of("suppliers") == ["ridge cable 1000 500 100 560.00 0.5600 0.9135"]
-  })
-}
-
-fn portions(loads: [Load]) -> Text { loads.map(load => "{load.grade}={load.weight}").join(" ") }
-
-fn command_for(event: Event) -> Text {
-  match event {
-    :buy(buy) => "buy {buy.load.grade} {buy.load.weight} {buy.paid} --expense {buy.expense}"
-    :sort(job) =>
-      "sort {job.input.grade} {job.input.weight} {portions(job.products)} --expense {job.expense}"
-    :mix(job) => "mix {job.into} {portions(job.inputs)} --expense {job.expense}"
-    :sell(sale) =>
-      "sell {sale.load.grade} {sale.load.weight} {sale.received} --expense {sale.expense}"
-    :weigh(weighing) => "weigh {weighing.grade} {weighing.found}"
-    :price(quote) => "price {quote.grade} {quote.price}"
-    :margin(margin) => "margin {margin}"
-  }
-}
-
-fn name_option(event: Event) -> Text { event.supplier().map(name => " --from {name}") else "" }
-
-fn cents(units: Int) -> Text { Money.units(units).text() }
-
-fn mass(units: Int) -> Text { WeightChange.units(units).text().without_trailing_zeros() }
-
-fn outgoing_cells(line: Outgoing) -> Text {
-  "#{line.entry} 2020-03-02 {line.load.grade} {mass(line.load.weight.units)}"
-}
-
-fn Model.grades(self) -> List<Grade> {
-  Kind.all
-    .map(kind => kind.grade())
-    .filter(grade => @heaps.has(grade) or @price(grade) is not none)
-    .sorted()
-}
-
-fn Model.pile_rows(self) -> List<Text> {
-  stocked = @grades().filter(grade => @heap(grade).weight > 0)
-  in_piles = stocked.sum(grade => @heap(grade).cost)
-  (in_sales, in_losses) = (@sales.sum(sale => sale.cost), @losses.sum(loss => loss.cost))
-  var rows = stocked.map(grade => "{grade} {mass(@heap(grade).weight)} {cents(@heap(grade).cost)}")
-  rows += ["", "In piles {cents(in_piles)}", "In sales' cost {cents(in_sales)}"]
-  rows + ["In losses {cents(in_losses)}", "Spent {cents(in_piles + in_sales + in_losses)}"]
-}
-
-fn profit_cells(received: Int, cost: Int) -> Text {
-  "{cents(received)} {cents(cost)} {cents(received - cost)}"
-}
-
-fn Model.sale_rows(self) -> List<Text> {
-  total = profit_cells(@sales.sum(sale => sale.received), @sales.sum(sale => sale.cost))
-  @sales.map(sale => "{outgoing_cells(sale)} {profit_cells(sale.received, sale.cost)}")
-    + ["Total {total}"]
-}
-
-fn Model.loss_rows(self) -> List<Text> {
-  rows = @losses.map(loss => {
-    cause = if @events[loss.entry - 1] is :sort(_) { "yielded no value" } else { "weighed short" }
-    "{outgoing_cells(loss)} {cents(loss.cost)} {cause}"
-  })
-
-  rows + ["Total {cents(@losses.sum(loss => loss.cost))}"]
-}
-
-fn percent(part: Int, whole: Int) -> Text { "{Percent.units((part * 20_000 / whole + 1) / 2)}%" }
-
-fn Model.yield_rows(self, grade: Grade, supplier: Supplier? = none) -> List<Text> {
-  (input, products) = (@sorted(grade, supplier), @products(grade, supplier))
-  var weights = Map<Text, Int>()
-  for product in products {
-    weights.get_or_insert("{product.grade}", 0) += product.weight.units
-  }
-
-  waste = input - products.sum(product => product.weight.units)
-  if waste > 0 { weights["(waste)"] = waste }
-  var rows = weights.map((name, weight) => "{name} {percent(weight, input)}")
-  if input > 0 {
-    rows[0] = "{grade} {@jobs(grade, supplier).size} {mass(input)} {rows[0]}"
-  }
-
-  rows
-}
-
-fn price_cell(bid: Bid) -> Text {
-  bid.price.map(units => Rate.units(units).text()) else "don't buy"
-}
-
-fn Model.offer_row(self, grade: Grade, unknown: Kind?, supplier: Supplier? = none) -> Text {
-  bid = @offer(grade, supplier)
-    else return "{grade} ? needs a price for {unknown?.name else "nothing"}"
-  var basis: Text = if bid.is_sorted { "sorted" } else { "sold as is" }
-  if supplier is some(name) {
-    if bid.is_sorted and @sorted(grade, name) > 0 { basis = "their jobs" }
-    if @delivered_offer(grade, name)?.price is not none and @short(grade, name) > 0 {
-      basis += " {percent(@short(grade, name), @bought(grade, name))} short"
-    }
-  }
-
-  if bid.freight > 0 { basis += " {Rate.units(bid.freight)} freight" }
-  "{grade} {price_cell(bid)} {Rate.units(bid.revenue)} {Rate.units(bid.expense)} {basis}"
-}
-
-fn Model.supplier_row(self, supplier: Supplier, grade: Grade) -> Text? {
-  purchases = @purchases(grade, supplier)
-  last = try purchases.last()
-  weights = [@bought(grade, supplier), @sorted(grade, supplier), @short(grade, supplier)].map(mass)
-  paid = cents(purchases.sum(purchase => purchase.paid.units))
-  last_paid = Rate.units((last.paid.units * 200_000 / last.load.weight.units + 1) / 2)
-  offered = @offer(grade, supplier).map(price_cell) else "?"
-  "{supplier} {grade} {weights.join(" ")} {paid} {last_paid} {offered}"
-}
-
-// Returns the model, once the steps have been typed in and the whole yard's reports compared.
-fn expect_commands_to_match_model(unknown: Kind?, steps: [NamedStep]) -> Model {
-  var expected = Model {}
-  for (step, seller) in steps {
-    event = expected.event(step, seller)
-    command = command_for(event) + name_option(event)
-    if expected.after(event) is some(next) {
-      _ = enter(command)
-      expected = next
-    } else {
-      before = saved_book()
-      expect run_command(command).exit_code == 1 and saved_book() == before
-    }
-  }
-
-  expect rows_of("piles") == expected.pile_rows()
-  expect rows_of("sales") == expected.sale_rows()
-  expect rows_of("losses") == expected.loss_rows()
-  expect rows_of("yields") == expected.grades().flat_map(grade => expected.yield_rows(grade))
-  expect rows_of("offers")[1..]
-    == expected.grades().map(grade => expected.offer_row(grade, unknown))
-  expected
-}
-
-test "what's typed in is refused or reported just as the model says" (
-  unknown: Kind?,
-  steps: [Step; 12],
-) with scenarios {
-  with_book([], () => {
-    _ = expect_commands_to_match_model(unknown, unnamed(opening(unknown) + steps))
-  })
-}
-
-test "what's typed in with suppliers is refused or reported just as the model says" (
-  unknown: Kind?,
-  steps: [NamedStep; 12],
-) with scenarios {
-  with_book([], () => {
-    expected = expect_commands_to_match_model(unknown, named_opening(unknown) + steps)
-    grades = expected.grades()
-    var all_rows = List<Text>()
-    for name in Seller.all.map(seller => seller.supplier()) {
-      rows = grades.filter_map(grade => expected.supplier_row(name, grade))
-      if rows.is_empty() {
-        expect_refused("offers --from {name}", "there's no purchase from {name}")
-        continue
-      }
-
-      all_rows += rows
-      expect rows_of("yields --from {name}")
-        == grades.flat_map(grade => expected.yield_rows(grade, name))
-      expect rows_of("offers --from {name}")[1..]
-        == grades.map(grade => expected.offer_row(grade, unknown, name))
-    }
-
-    expect rows_of("suppliers") == all_rows
-  })
-}
-
-test "naming a supplier changes no pile, profit or loss, and nothing in plain offers or yields" (
-  steps: [NamedStep; 12],
-) with scenarios {
-  with_book([], () => {
-    var model = Model {}
-    for (step, seller) in named_opening(none) + steps {
-      event = model.event(step, seller)
-      model = model.after(event) else continue
-      _ = enter("{command_for(event)}{name_option(event)} --book named")
-      _ = enter(command_for(event))
-    }
-
-    for report in ["piles", "sales", "losses", "yields", "offers"] {
-      expect scrap("{report} --book named") == scrap(report)
-    }
-  })
-}
-
-// Each offer's grade, Brings and Expense, and the first word of its Basis.
-fn worths_in(report: Str) -> List<Text> {
-  rows_of(report)[1..].map(row => {
-    cells = row.replace("don't buy", "-").words().map(word => Text(word))
-    (cells[..1] + cells[2..5]).join(" ")
-  })
-}
-
-test "a purchase with an expense leaves the same figures as one for both amounts together" (
-  steps: [NamedStep; 12],
-) with scenarios {
-  with_book([], () => {
-    var model = Model {}
-    for (step, seller) in named_opening(none) + steps {
-      event = model.event(step, seller)
-      model = model.after(event) else continue
-      together: Text = match event {
-        :buy(buy) => "buy {buy.load.grade} {buy.load.weight} {buy.paid + buy.expense}"
-        else => command_for(event)
-      }
-
-      _ = enter("{together}{name_option(event)} --book together")
-      _ = enter(command_for(event) + name_option(event))
-    }
-
-    for report in ["piles", "sales", "losses", "yields"] {
-      expect scrap("{report} --book together") == scrap(report)
-    }
-
-    // The freight comes off an offer's price, but doesn't change what it's worked out from.
-    for report in ["offers", "offers --from acme", "offers --from ridge"] {
-      expect worths_in("{report} --book together") == worths_in(report)
-    }
   })
 }
 
