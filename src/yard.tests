@@ -95,6 +95,23 @@ fn load(kind: Kind, weight: Int) -> Load {
   Load { grade: kind.grade(), weight: WeightChange(weight) }
 }
 
+// These build events, with their money in cents.
+fn job(input: Load, products: List<Load>, expense: Int, supplier: Supplier? = none) -> Event {
+  :sort(SortingJob { input, products, expense: Money.units(expense), supplier })
+}
+
+fn mix(input: Load, into: Grade, expense: Int) -> Event {
+  :mix(MixingJob { inputs: [input], into, expense: Money.units(expense) })
+}
+
+fn sale(sold: Load, received: Int, expense: Int) -> Event {
+  :sell(Shipment { load: sold, received: Money.units(received), expense: Money.units(expense) })
+}
+
+fn sale_at(sold: Load, price: Int, expense: Int = 0) -> Event {
+  sale(sold, price * sold.weight.units / 1000, expense)
+}
+
 // A load comes in two halves. Each is delivered, or costs this much to collect.
 type Trucks = [Cents?; 2]
 
@@ -145,35 +162,14 @@ test "a load bought at the offer, sorted twice and sold, leaves the margin" (
 ) {
   wire = copper + insulation
   cable = load(:cable, wire + trash)
-  freight = Money.units(expenses[2])
-  work: List<Event> = [
-    :sort(SortingJob {
-      input: cable,
-      products: [load(:wire, wire), load(:trash, trash)],
-      expense: Money(expenses[0]),
-    }),
-    :sort(SortingJob {
-      input: load(:wire, wire),
-      products: [load(:copper, copper)],
-      expense: Money.units(expenses[1]),
-    }),
-    :sell(Shipment { load: load(:copper, copper), received: Money.units(price), expense: freight }),
-    :sell(Shipment { load: load(:trash, trash), received: 0, expense: freight }),
+  work = [
+    job(cable, [load(:wire, wire), load(:trash, trash)], 100 * expenses[0]),
+    job(load(:wire, wire), [load(:copper, copper)], expenses[1]),
+    sale(load(:copper, copper), price, expenses[2]),
+    sale(load(:trash, trash), 0, expenses[2]),
   ]
 
   expect_offer_to_leave_margin(cable, trucks, 50, work, margin)
-}
-
-fn job(input: Load, products: List<Load>, expense: Int) -> Event {
-  :sort(SortingJob { input, products, expense: Money.units(expense) })
-}
-
-fn sale(sold: Load, price: Int, expense: Int = 0) -> Event {
-  :sell(Shipment {
-    load: sold,
-    received: Money.units(price * sold.weight.units / 1000),
-    expense: Money.units(expense),
-  })
 }
 
 // How much of a load is baled, if any, and for what.
@@ -182,7 +178,7 @@ type Baling = (Units, Cents)?
 fn bale(whole: Load, baling: Baling) -> List<Event> {
   (units, expense) = baling else return []
   part = Load { ..whole, weight: min(whole.weight, WeightChange(units)) }
-  [:mix(MixingJob { inputs: [part], into: whole.grade, expense: Money.units(expense) })]
+  [mix(part, whole.grade, expense)]
 }
 
 // Some of the cable comes out of its own job, so cable may be baled going in, coming out or both.
@@ -202,7 +198,7 @@ test "a load bought at the offer leaves the margin, at whichever stages it's bal
     + [job(wire, [copper], labor)]
     + bale(copper, balings[2])
     + bale(rest, balings[3])
-    + [sale(copper, prices[0]), sale(rest, prices[1])]
+    + [sale_at(copper, prices[0]), sale_at(rest, prices[1])]
   expect_offer_to_leave_margin(cable, trucks, 50, work, margin)
 }
 
@@ -224,8 +220,8 @@ test "a load bought at the offer leaves the margin, whatever names it's shipped 
   for lot in lots {
     part = load(:copper, lot.weight)
     shipped = Load { ..part, grade: Grade(lot.label.name) }
-    work.push(:mix(MixingJob { inputs: [part], into: shipped.grade, expense: 0 }))
-    work.push(sale(shipped, price, lot.shipping))
+    work.push(mix(part, shipped.grade, 0))
+    work.push(sale_at(shipped, price, lot.shipping))
   }
 
   expect_offer_to_leave_margin(bought, trucks, Rate.units(100 * price), work, margin)
@@ -245,7 +241,7 @@ test "a load bought at the offer leaves the margin, whatever was guessed for a g
   (wire, cable) = (load(:wire, weights.sum()), load(:cable, 2 * weights.sum()))
   work = [job(cable, [wire], labor[0])]
     + bale(wire, baling)
-    + [job(wire, [copper, stray], labor[1]), sale(copper, prices[0]), sale(stray, prices[1])]
+    + [job(wire, [copper, stray], labor[1]), sale_at(copper, prices[0]), sale_at(stray, prices[1])]
   guess = Rate.units(100 * prices[2])
   if starts_earlier {
     motors = Load { ..cable, grade: "motors" }
@@ -261,22 +257,17 @@ data Quality { copper: Units, waste: Units, short: Units?, labor: Cents, trucks:
 fn Quality.paid_for(self) -> Load { load(:cable, @copper + @waste + (@short else 0)) }
 
 // Buys the load, weighs it, sorts it, and bales and sells its copper. `rates` are the price, the
-// baling and the freight for each unit.
+// baling and the selling expense for each unit.
 fn Yard.work_through(edit self, seller: Seller, quality: Quality, price: Price, rates: [Cents; 3]) {
   supplier = seller.supplier()
   @collect(quality.paid_for(), price, quality.trucks, supplier)
   (cable, copper) = (load(:cable, quality.copper + quality.waste), load(:copper, quality.copper))
-  totals = rates.map(rate => Money.units(rate * quality.copper))
+  totals = rates.map(rate => rate * quality.copper)
   events: List<Event> = [
     :weigh(Weighing { grade: cable.grade, found: cable.weight, supplier }),
-    :sort(SortingJob {
-      input: cable,
-      products: [copper],
-      expense: Money.units(quality.labor),
-      supplier,
-    }),
-    :mix(MixingJob { inputs: [copper], into: copper.grade, expense: totals[1] }),
-    :sell(Shipment { load: copper, received: totals[0], expense: totals[2] }),
+    job(cable, [copper], quality.labor, supplier),
+    mix(copper, copper.grade, totals[1]),
+    sale(copper, totals[0], totals[2]),
   ]
   for event in events { @apply(0, event) }
 }
