@@ -1,45 +1,35 @@
 #!/bin/sh
 # Runs the offers on books whose batches have their own names, and so have thousands of grades.
 set -eu
+. "$(dirname "$0")/writer.sh"
 
 # Writes $2 batches in the shape $1. If $3 is given, they come from that many suppliers.
 write_book() {
   echo "$*"
-  awk -v shape="$1" -v batches="$2" -v suppliers="${3:-0}" '
-  function load(grade, weight) { return sprintf("{\"grade\":\"%s\",\"weight\":%d}", grade, weight) }
-  function from() { return suppliers ? ",\"supplier\":\"seller" n % suppliers "\"" : "" }
-  function entry(kind, value) {
-    printf "%s{\"number\":%d,\"date\":\"2010-01-01\",\"event\":{\"%s\":%s}}", comma, ++count, kind, value
-    comma = ","
-  }
-  function price(grade, rate) { entry("price", "{\"grade\":\"" grade "\",\"price\":" rate "}") }
-  function buy(input) { entry("buy", "{\"load\":" input ",\"paid\":500" from() "}") }
-  function job(input, products, name) {
-    entry("sort", "{\"input\":" input ",\"products\":[" products "],\"expense\":0" name "}")
-  }
+  write_entries '
+  function seller() { return suppliers ? "seller" n % suppliers : "" }
   # Some cable turns up in each wire.
   function circle() {
-    buy(load("cable", 1000))
+    buy(load("cable", 1000), 500, seller())
     price("wire" n, 1.5)
-    job(load("cable", 1000), load("wire" n, 500), from())
-    job(load("wire" n, 500), load("copper", 250) "," load("cable", 1))
+    job(load("cable", 1000), load("wire" n, 500), 0, seller())
+    job(load("wire" n, 500), load("copper", 250) "," load("cable", 1), 0)
   }
   # Each lot leaves a remainder to the next.
   function chain() {
-    buy(load("lot" n, 1050))
+    buy(load("lot" n, 1050), 500, seller())
     price("lot" (n + 1), 0.5)
-    job(load("lot" n, 1050), load("copper", 300) "," load("lot" (n + 1), 50), from())
+    job(load("lot" n, 1050), load("copper", 300) "," load("lot" (n + 1), 50), 0, seller())
   }
   # The copper of each lot is shipped under a name of its own.
   function bales() {
-    buy(load("lot" n, 1000))
-    job(load("lot" n, 1000), load("copper", 300), from())
-    entry("mix", "{\"inputs\":[" load("copper", 300) "],\"into\":\"bales" n "\",\"expense\":0}")
-    entry("sell", "{\"load\":" load("bales" n, 300) ",\"received\":900,\"expense\":30}")
+    buy(load("lot" n, 1000), 500, seller())
+    job(load("lot" n, 1000), load("copper", 300), 0, seller())
+    mix("bales" n, load("copper", 300), 0)
+    sell(load("bales" n, 300), 900, 30)
   }
-  BEGIN {
-    printf "{\"entries\":["
-    entry("margin", 20)
+  function entries() {
+    margin(20)
     price("copper", 3)
     price("cable", 0.75)
     for (n = 1; n <= batches; n++) {
@@ -47,8 +37,7 @@ write_book() {
       if (shape == "chain") chain()
       if (shape == "bales") bales()
     }
-    print "]}"
-  }' > scrap.json
+  }' -v shape="$1" -v batches="$2" -v suppliers="${3:-0}"
 }
 
 # Runs the report in the other arguments, which has to have $1 rows that match $2. It gets five

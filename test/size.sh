@@ -1,33 +1,23 @@
 #!/bin/sh
 # Runs each command on ten years of a busy yard: 168,000 entries, in 80 grades.
 set -eu
+. "$(dirname "$0")/writer.sh"
 
-awk '
-function load(grade, weight) { return sprintf("{\"grade\":\"%s\",\"weight\":%d}", grade, weight) }
-function entry(kind, body) {
-  printf "%s{\"number\":%d,\"date\":\"%s\",\"event\":{\"%s\":{%s}}}", comma, ++count, date, kind, body
-  comma = ","
-}
-function job(input, products) {
-  entry("sort", "\"input\":" input ",\"products\":[" products "],\"expense\":1")
-}
-BEGIN {
-  printf "{\"entries\":["
-  date = "2010-01-01"
+write_entries '
+function entries() {
   for (n = 0; n < 20; n++) {
-    entry("price", "\"grade\":\"wire" n "\",\"price\":1")
-    entry("price", "\"grade\":\"metal" n "\",\"price\":3")
+    price("wire" n, 1)
+    price("metal" n, 3)
   }
   for (day = 0; day < 3360; day++) {
     date = sprintf("%d-%02d-%02d", 2010 + int(day / 336), 1 + int(day / 28) % 12, 1 + day % 28)
     n = day % 20
-    for (k = 0; k < 44; k++) entry("buy", "\"load\":" load("cable" k % 40, 10) ",\"paid\":4.5")
-    for (k = 0; k < 4; k++) job(load("cable" (n + k), 10), load("wire" n, 5) "," load("metal" k, 2))
-    job(load("wire" n, 20), load("metal" n, 13))
-    entry("sell", "\"load\":" load("metal" n, 13) ",\"received\":40,\"expense\":2")
+    for (k = 0; k < 44; k++) buy(load("cable" k % 40, 10), 4.5)
+    for (k = 0; k < 4; k++) job(load("cable" (n + k), 10), load("wire" n, 5) "," load("metal" k, 2), 1)
+    job(load("wire" n, 20), load("metal" n, 13), 1)
+    sell(load("metal" n, 13), 40, 2)
   }
-  print "]}"
-}' > scrap.json
+}'
 
 start=$(date +%s)
 for command in "margin 20" "buy tin 10 5" "sort tin 4 wire1=2" "mix shred tin=4" "weigh tin 1" \

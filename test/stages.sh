@@ -2,36 +2,28 @@
 # Times ten years of a yard whose 40 mixed grades are sorted into each other, against one with as
 # many entries and grades whose jobs yield only metal.
 set -eu
+. "$(dirname "$0")/writer.sh"
 
 # Each job yields three metals, and two grades that are cleaner than its own, named $1 and a number.
 # If $2 is given, the loads come from that many suppliers, and every other job is all one's.
 write_book() {
-  awk -v cleaner="$1" -v suppliers="${2:-0}" '
+  write_entries '
   function draw(n) { seed = seed * 16807 % 2147483647; return seed % n }
-  function load(grade, weight) { return sprintf("{\"grade\":\"%s\",\"weight\":%d}", grade, weight) }
-  function from(n) { return suppliers ? ",\"supplier\":\"seller" n % suppliers "\"" : "" }
-  function entry(kind, body) {
-    printf "%s{\"number\":%d,\"date\":\"2010-01-01\",\"event\":{\"%s\":{%s}}}", comma, ++count, kind, body
-    comma = ","
-  }
-  BEGIN {
+  function seller(n) { return suppliers ? "seller" n % suppliers : "" }
+  function entries() {
     seed = 1
-    printf "{\"entries\":["
     for (n = 0; n < 40; n++) {
-      entry("price", "\"grade\":\"mixed" n "\",\"price\":1")
-      entry("price", "\"grade\":\"metal" n "\",\"price\":3")
+      price("mixed" n, 1)
+      price("metal" n, 3)
     }
-    for (job = 0; job < 16800; job++) {
+    for (lot = 0; lot < 16800; lot++) {
       n = draw(40)
-      for (k = 0; k < 9; k++) {
-        entry("buy", "\"load\":" load("mixed" n, 20) ",\"paid\":9" from(job % 2 ? job : count))
-      }
+      for (k = 0; k < 9; k++) buy(load("mixed" n, 20), 9, seller(lot % 2 ? lot : count))
       products = load("metal" draw(40), 20) "," load("metal" draw(40), 20) "," load("metal" draw(40), 20)
       for (k = 0; k < 2 && n > 0; k++) products = products "," load(cleaner draw(n), 20)
-      entry("sort", "\"input\":" load("mixed" n, 180) ",\"products\":[" products "],\"expense\":5" (job % 2 ? from(job) : ""))
+      job(load("mixed" n, 180), products, 5, lot % 2 ? seller(lot) : "")
     }
-    print "]}"
-  }' > scrap.json
+  }' -v cleaner="$1" -v suppliers="${2:-0}"
 }
 
 # Prints the processor time that a report takes, in hundredths of a second.
