@@ -19,9 +19,11 @@ pub data Entry {
   corrects: Int? = none,  // The entry's first number, however often it has been corrected.
 }
 
-pub fn Entry.first_number(self) -> Int { @corrects else @number }
+fn Entry.first_number(self) -> Int { @corrects else @number }
 
-// Entries are numbered as they're made, and listed in the order that they took effect.
+// Entries are numbered as they're made, and listed in the order that they took effect. Each edit
+// checks that again, so a book that wouldn't open is never saved. The check goes through all the
+// entries, but so does every command, as it reads and replays them.
 pub type Book { pub readonly entries: List<Entry> }
   where is_in_order(entries), "its entries aren't in order of date",
     is_numbered(entries), "an entry's number is missing or repeated"
@@ -45,14 +47,17 @@ fn Book.position(self, number: Int) -> Size {
   @entries.find_where(entry => entry.number == number) else fail BadNumber.missing(number)
 }
 
-// The number of the version of this entry that stands now, or else this same number.
-pub fn Book.current_number(self, number: Int) -> Int {
-  claim place_for(@entries, :in_place_of(result)) == place_for(@entries, :before(number))
+fn Book.standing_position(self, number: Int) -> Size {
+  at = @position(number)
+  if @entries[at].is_void { fail BadNumber.already_void(number) }
+  at
+}
 
-  named = @entries.first_where(entry => entry.number == number) else return number
-  @entries.first_where(entry => {
-    not entry.is_void and entry.first_number() == named.first_number()
-  })?.number else number
+// The position of the version of this entry that stands now, or else its own.
+fn Book.current_position(self, number: Int) -> Size {
+  named = @position(number)
+  first = @entries[named].first_number()
+  @entries.find_where(entry => not entry.is_void and entry.first_number() == first) else named
 }
 
 pub fn Book.date_of(self, number: Int) -> Date? {
@@ -65,9 +70,11 @@ pub fn Book.next_that_day(self, entry: Entry) -> Int? {
   if next.date == entry.date { next.number } else { none }
 }
 
-// An entry for a date goes after the others of that date. One that goes before an entry goes just
-// before the version of it that stands, if there is one.
-pub type Placement = on(Date) | before(Int) | in_place_of(Int)
+// Where a new entry goes. Unless it's given a date, it takes that of the entry after it.
+pub type Placement =
+  | on(Date)  // After the others of that date.
+  | before(Int)  // Just before the version of that entry that stands, or else before that entry.
+  | in_place_of(Int)  // Just before that very entry, which it replaces.
 
 pub spec fn place_for(entries: [Entry], placement: Placement) -> Int? {
   match placement {
@@ -82,21 +89,22 @@ pub spec fn place_for(entries: [Entry], placement: Placement) -> Int? {
   }
 }
 
-pub fn Book.add(edit self, event: Event, placement: Placement, corrects: Int? = none) -> Entry {
-  spec was = old @entries
-  claim succeeds == (place_for(was, placement) is not none)
+// `now` is `was` with this new entry at `at`. The others keep their order.
+spec fn is_added(was: [Entry], now: [Entry], at: Int, added: Entry, placement: Placement) -> Bool {
+  now == was[..at] + [added] + was[at..]
+    and not added.is_void
+    and added.number == was.size + 1
+    and added.date == if placement is :on(date) { date } else { was[at].date }
+}
 
-  // The entry goes where it belongs, and the others keep their order.
-  claim if succeeds and place_for(was, placement) is some(at) {
-    @entries == was[..at] + [result] + was[at..]
-      and (result.event, result.is_void, result.corrects) == (event, false, corrects)
-      and result.number == was.size + 1
-      and result.date == if placement is :on(date) { date } else { was[at].date }
-  }
+// Makes the next entry, and returns it with the position where it belongs.
+fn Book.place(self, event: Event, placement: Placement, corrects: Int?) -> (Size, Entry) {
+  claim succeeds == (place_for(@entries, placement) is not none)
+  claim if succeeds { place_for(@entries, placement) == result.0 }
 
   at = match placement {
     :on(date) => @entries.partition_point(entry => entry.date <= date)
-    :before(number) => @position(@current_number(number))
+    :before(number) => @current_position(number)
     :in_place_of(number) => @position(number)
   }
 
@@ -104,24 +112,64 @@ pub fn Book.add(edit self, event: Event, placement: Placement, corrects: Int? = 
     every other_at, other in @entries { (other_at < at) == (other.date <= day) }
   }
 
-  prove place_for(@entries, placement) == at
   date = if placement is :on(chosen) { chosen } else { @entries[at].date }
-  entry = Entry { number: @entries.size + 1, date, event, corrects }
+  (at, Entry { number: @entries.size + 1, date, event, corrects })
+}
+
+// allow(slow-guard): a command adds one entry at most, and replays them all anyway.
+pub fn Book.add(edit self, event: Event, placement: Placement) -> Entry {
+  spec was = old @entries
+  claim succeeds == (place_for(was, placement) is not none)
+  claim if succeeds and place_for(was, placement) is some(at) {
+    is_added(was, @entries, at, result, placement)
+      and result.event == event
+      and result.corrects is none
+  }
+
+  (at, entry) = @place(event, placement, corrects: none)
+
   @entries.insert(at, entry)
   entry
 }
 
 // A void entry stays in the book, but has no effect.
+// allow(slow-guard): a command voids one entry at most, and replays them all anyway.
 pub fn Book.void(edit self, number: Int) -> Entry {
   claim if succeeds {
     (old @entries).find_where(entry => entry.number == number) is some(at)
       and @entries == (old @entries).with_item_at(at, Entry { ..(old @entries)[at], is_void: true })
   }
 
-  at = @position(number)
-  if @entries[at].is_void { fail BadNumber.already_void(number) }
+  at = @standing_position(number)
+
   @entries[at].is_void = true
   @entries[at]
+}
+
+pub data Correction { voided: Entry, added: Entry }
+
+// The placement goes by the book as the owner saw it, while the replaced entry still stood.
+// allow(slow-guard): a command replaces one entry at most, and replays them all anyway.
+pub fn Book.replace(edit self, number: Int, event: Event, placement: Placement) -> Correction {
+  spec was = old @entries
+  spec found = was.find_where(entry => entry.number == number)
+  claim succeeds
+    == (found is some(replaced)
+      and not was[replaced].is_void
+      and place_for(was, placement) is not none)
+  claim if succeeds and found is some(replaced) and place_for(was, placement) is some(at) {
+    marked = was.with_item_at(replaced, Entry { ..was[replaced], is_void: true })
+    is_added(marked, @entries, at, result.added, placement)
+      and result.added.event == event
+      and result.added.corrects == (was[replaced].corrects else number)
+  }
+
+  first_number = @entries[@standing_position(number)].first_number()
+  (at, added) = @place(event, placement, corrects: first_number)
+  voided = @void(number)
+
+  @entries.insert(at, added)
+  Correction { voided, added }
 }
 
 // What the entries say happened, in order. The yard's figures depend on nothing else.

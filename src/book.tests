@@ -31,9 +31,10 @@ test "a late entry changes the sales after it, and no others" {
 
 test "a purchase can be corrected after its scrap was sold" {
   var book = with_a_sale()
-  _ = book.void(1)
-  expect book.replay() fails Impossible { entry: Entry { number: 2, .. }, .. }
-  expect book.add(buy(100, 10), :in_place_of(1)).date.day == 4
+  var without = copy book
+  _ = without.void(1)
+  expect without.replay() fails Impossible { entry: Entry { number: 2, .. }, .. }
+  expect book.replace(1, buy(100, 10), :in_place_of(1)).added.date.day == 4
   expect book.profit() == 290
 }
 

@@ -5,7 +5,8 @@ import time { Date }
 import zone
 import ./amounts { TooLarge }
 import ./book {
-  BadNumber, Book, Entry, Impossible, Placement, history, history_of_replacement, place_for,
+  BadNumber, Book, Correction, Entry, Impossible, Placement, history, history_of_replacement,
+  place_for,
 }
 import ./book_file { Damaged, Unsaved }
 import ./commands { Options, Report }
@@ -94,12 +95,20 @@ fn entry_date(chosen: Date?) -> Date {
   date
 }
 
-fn choose_placement(date: Date?, before: Int?) -> Placement {
-  if date is none and before is some(number) { :before(number) } else { :on(entry_date(date)) }
+// For a correction, `own_date` is that of the entry that it replaces. Repeating it doesn't move it.
+fn choose_placement(options: Options, own_date: Date? = none) -> Placement {
+  if options.before is some(number) { return :before(number) }
+  if options.replace is some(number) and (options.date is none or options.date == own_date) {
+    return :in_place_of(number)
+  }
+
+  :on(entry_date(options.date))
 }
 
 // Returns the entry that it voided, and the new one.
 fn correct(edit book: Book, number: Int, event: Event, options: Options) -> List<Entry> {
+  proved require options.replace == number
+
   // Unless the owner moves it, a correction is as if the entry had been right the first time.
   spec was = (old book).entries
   claim if succeeds {
@@ -117,20 +126,10 @@ fn correct(edit book: Book, number: Int, event: Event, options: Options) -> List
       and book.entries[at].number == was.size + 1
   }
 
-  // Repeating the entry's own date doesn't move it.
-  new_date = if options.date == book.date_of(number) { none } else { options.date }
-  stays = new_date is none and options.before is none
-  placement: Placement = if options.before is some(other) {
-    :in_place_of(book.current_number(other))
-  } else if stays {
-    :in_place_of(number)
-  } else {
-    :on(entry_date(new_date))
-  }
-
-  voided = book.void(number)
-  added = book.add(event, placement, corrects: voided.first_number())
-  proof if stays and was.find_where(entry => entry.number == number) is some(at) {
+  placement = choose_placement(options, own_date: book.date_of(number))
+  Correction { voided, added } = book.replace(number, event, placement)
+  proof if placement is :in_place_of(_)
+      and was.find_where(entry => entry.number == number) is some(at) {
     history_of_replacement(was, at, added, book.entries)
   }
 
@@ -142,7 +141,7 @@ fn record(path: Path, event: Event, options: Options) -> Text {
     return change_book(path, (edit book) => correct(edit book, number, event, options))
   }
 
-  placement = choose_placement(options.date, options.before)
+  placement = choose_placement(options)
   change_book(path, (edit book) => [book.add(event, placement)])
 }
 
