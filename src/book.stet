@@ -172,6 +172,16 @@ pub fn Book.replace(edit self, number: Int, event: Event, placement: Placement) 
   Correction { voided, added }
 }
 
+// What one command did to the book.
+pub type Change = added(Entry) | voided(Entry) | corrected(Correction)
+
+pub fn Change.entries(self) -> List<Entry> {
+  match self {
+    :added(entry) | :voided(entry) => [entry]
+    :corrected(correction) => [correction.voided, correction.added]
+  }
+}
+
 // What the entries say happened, in order. The yard's figures depend on nothing else.
 pub spec fn history(entries: [Entry]) -> [(Date, Event)] {
   entries.filter(entry => not entry.is_void).map(entry => (entry.date, entry.event))

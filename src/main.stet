@@ -5,7 +5,7 @@ import time { Date }
 import zone
 import ./amounts { TooLarge }
 import ./book {
-  BadNumber, Book, Correction, Entry, Impossible, Placement, history, history_of_replacement,
+  BadNumber, Book, Change, Correction, Impossible, Placement, history, history_of_replacement,
   place_for,
 }
 import ./book_file { Damaged, Unsaved }
@@ -30,9 +30,9 @@ fn replay_saved(book: Book) -> Yard {
   book.replay() catch e { fail Damaged { reason: impossible_text(e) } }
 }
 
-fn refusal(changed: Book, touched: [Entry], impossible: Impossible) -> Refused {
+fn refusal(changed: Book, change: Change, impossible: Impossible) -> Refused {
   entry = impossible.entry
-  is_new = touched.has(entry)
+  is_new = change.entries().has(entry)
   var reason = if is_new {
     impossible.reason
   } else {
@@ -69,21 +69,19 @@ fn check_new_names<T: Key + Shown + Copy>(
   }
 }
 
-// Every command that saves goes through here. `change` returns the entries that it touched.
-fn change_book<E>(path: Path, change: readonly fn(edit Book) -> List<Entry> fails E) -> Text {
+// Every command that saves goes through here.
+fn change_book<E>(path: Path, make_change: readonly fn(edit Book) -> Change fails E) -> Text {
   book_file.update(path, (edit book) => {
     // A change is only accepted if every entry is still possible.
     claim if succeeds { book.replay() succeeds }
 
     before = replay_saved(book)
-    touched = change(edit book)
-    after = book.replay() catch e { fail refusal(book, touched, e) }
+    change = make_change(edit book)
+    after = book.replay() catch e { fail refusal(book, change, e) }
     check_new_names("grade", before.grades(), after.grades(), Grade.appearance)
     check_new_names("supplier", before.suppliers(), after.suppliers(), Supplier.appearance)
 
-    receipt.entry_lines(touched)
-      + receipt.changes(before.ledger, after.ledger)
-      + receipt.dropped_supplier(touched)
+    receipt.for_change(change, before.ledger, after.ledger)
   })
 }
 
@@ -105,8 +103,7 @@ fn choose_placement(options: Options, own_date: Date? = none) -> Placement {
   :on(entry_date(options.date))
 }
 
-// Returns the entry that it voided, and the new one.
-fn correct(edit book: Book, number: Int, event: Event, options: Options) -> List<Entry> {
+fn correct(edit book: Book, number: Int, event: Event, options: Options) -> Correction {
   proved require options.replace == number
 
   // Unless the owner moves it, a correction is as if the entry had been right the first time.
@@ -127,22 +124,23 @@ fn correct(edit book: Book, number: Int, event: Event, options: Options) -> List
   }
 
   placement = choose_placement(options, own_date: book.date_of(number))
-  Correction { voided, added } = book.replace(number, event, placement)
+  correction = book.replace(number, event, placement)
   proof if placement is :in_place_of(_)
       and was.find_where(entry => entry.number == number) is some(at) {
-    history_of_replacement(was, at, added, book.entries)
+    history_of_replacement(was, at, correction.added, book.entries)
   }
 
-  [voided, added]
+  correction
 }
 
 fn record(path: Path, event: Event, options: Options) -> Text {
   if options.replace is some(number) {
-    return change_book(path, (edit book) => correct(edit book, number, event, options))
+    return change_book(path, (edit book) => :corrected(correct(edit book, number, event, options)))
   }
 
+  // A new entry's date is checked before the book is opened.
   placement = choose_placement(options)
-  change_book(path, (edit book) => [book.add(event, placement)])
+  change_book(path, (edit book) => :added(book.add(event, placement)))
 }
 
 fn check_supplier(yard: Yard, supplier: Supplier?) {
@@ -181,7 +179,7 @@ fn run(options: Options) -> Text {
 
   match request {
     :record(event) => record(path, event, options)
-    :void(number) => change_book(path, (edit book) => [book.void(number)])
+    :void(number) => change_book(path, (edit book) => :voided(book.void(number)))
     :show(report) => show(book_file.load(path), report)
   }
 }

@@ -1,6 +1,6 @@
 // Puts an entry into words, and says what changing the book did to the yard.
 import ./amounts { Amount, Money, money_text, percent_text, weight_text }
-import ./book { Entry }
+import ./book { Change, Correction, Entry }
 import ./ledger { Ledger, Load }
 import ./yard { Event }
 
@@ -39,16 +39,20 @@ pub fn entry_lines(entries: [Entry]) -> Text {
   entries.map(entry => "{entry_text(entry)}\n").join("")
 }
 
-// A correction touches two entries. It doesn't take over the supplier, which is easy to forget.
-pub fn dropped_supplier(touched: [Entry]) -> Text {
-  [replaced, correction] = touched else return ""
-  supplier = replaced.event.supplier() else return ""
-  if correction.event.supplier() is none { "  no longer from {supplier}\n" } else { "" }
+// A correction doesn't take over the supplier, which is easy to forget.
+fn dropped_supplier(correction: Correction) -> Text {
+  supplier = correction.voided.event.supplier() else return ""
+  if correction.added.event.supplier() is none { "  no longer from {supplier}\n" } else { "" }
 }
 
 // Lists each pile, sale and loss that differs. A correction may change those of later entries.
-pub fn changes(before: Ledger, after: Ledger) -> Text {
-  pile_changes(before, after) + sale_changes(before, after) + loss_changes(before, after)
+pub fn for_change(change: Change, before: Ledger, after: Ledger) -> Text {
+  warning: Text = if change is :corrected(correction) { dropped_supplier(correction) } else { "" }
+  entry_lines(change.entries())
+    + pile_changes(before, after)
+    + sale_changes(before, after)
+    + loss_changes(before, after)
+    + warning
 }
 
 fn pile_changes(before: Ledger, after: Ledger) -> Text {
