@@ -3,9 +3,10 @@ must only panic explicitly
 
 import ./amounts { Amount, LoadWeight, Weight, WeightChange, checked_total }
 import ./grade { Grade }
-import ./ledger { Load, weight_of }
+import ./ledger { Load }
 import ./offer { Shortage }
 import ./supplier { Supplier }
+import ./totals { Total, added_by_job, added_by_payment, added_by_purchase, total_of_jobs }
 import ./yields { Yield }
 
 pub data Delivery { weight: LoadWeight, paid: Amount }
@@ -31,39 +32,15 @@ pub data MoreThanBought { supplier: Supplier, wanted: Load, left: Weight }
 
 pub type Accounts { pub readonly all: Map<(Supplier, Grade), Account> = Map() }
 
-// These are the totals that are kept for a supplier and a grade, which are 0 until they have some.
-pub type Tally = bought | paid | freight | short | jobs | sorted | sorting_expense | yielded(Grade)
-
-pub spec fn Accounts.tally(self, supplier: Supplier, grade: Grade, tally: Tally) -> Int {
+pub spec fn Accounts.total(self, supplier: Supplier, grade: Grade, total: Total) -> Int {
   account = @all.get((supplier, grade)) else return 0
-  match tally {
+  match total {
     :bought => account.bought.units
     :paid => account.paid.units
     :freight => account.freight.units
     :short => account.short.units
-    :jobs => account.jobs?.jobs else 0
-    :sorted => account.jobs?.input.units else 0
-    :sorting_expense => account.jobs?.expense.units else 0
-    :yielded(product) => account.jobs?.products.get(product)?.units else 0
-  }
-}
-
-pub spec fn tallied_by_purchase(load: Load, paid: Amount, expense: Amount, tally: Tally) -> Int {
-  match tally {
-    :bought => load.weight.units
-    :paid => paid.units
-    :freight => expense.units
-    :short | :jobs | :sorted | :sorting_expense | :yielded(_) => 0
-  }
-}
-
-pub spec fn tallied_by_job(input: Load, products: [Load], expense: Amount, tally: Tally) -> Int {
-  match tally {
-    :jobs => 1
-    :sorted => input.weight.units
-    :sorting_expense => expense.units
-    :yielded(product) => weight_of(products, product).units
-    :bought | :paid | :freight | :short => 0
+    :jobs | :sorted | :sorting_expense | :yielded(_) => total_of_jobs(account.jobs, total)
+    :sold | :selling_expense | :mixed | :mixing_expense | :blended_into(_) => 0
   }
 }
 
@@ -86,11 +63,12 @@ pub fn Accounts.learn_purchase(
   expense: Amount,
 ) {
   claim if succeeds {
-    every name: Supplier, grade: Grade, tally: Tally {
-      @tally(name, grade, tally)
-        == (old self).tally(name, grade, tally)
-          + if name == supplier and grade == load.grade {
-            tallied_by_purchase(load, paid, expense, tally)
+    every name: Supplier, grade: Grade, total: Total {
+      @total(name, grade, total)
+        == (old self).total(name, grade, total)
+          + if name == supplier {
+            added_by_purchase(load, expense, grade, total)
+              + added_by_payment(load, paid, grade, total)
           } else {
             0
           }
@@ -110,8 +88,8 @@ pub fn Accounts.learn_purchase(
 
 // Fails unless this much of what was bought from them is neither sorted nor short yet.
 pub fn Accounts.check_covers(self, supplier: Supplier, grade: Grade, weight: Weight) {
-  spec bought = @tally(supplier, grade, :bought)
-  spec used = @tally(supplier, grade, :sorted) + @tally(supplier, grade, :short)
+  spec bought = @total(supplier, grade, :bought)
+  spec used = @total(supplier, grade, :sorted) + @total(supplier, grade, :short)
   claim succeeds == (bought > 0 and used + weight.units <= bought)
 
   account = @all.get((supplier, grade)) else fail NeverBought { supplier, grade }
@@ -130,14 +108,10 @@ pub fn Accounts.learn_job(
 ) {
   proved require products.sum(product => product.weight) <= input.weight
   claim if succeeds {
-    every name: Supplier, grade: Grade, tally: Tally {
-      @tally(name, grade, tally)
-        == (old self).tally(name, grade, tally)
-          + if name == supplier and grade == input.grade {
-            tallied_by_job(input, products, expense, tally)
-          } else {
-            0
-          }
+    every name: Supplier, grade: Grade, total: Total {
+      @total(name, grade, total)
+        == (old self).total(name, grade, total)
+          + if name == supplier { added_by_job(input, products, expense, grade, total) } else { 0 }
     }
   }
 
@@ -152,10 +126,10 @@ pub fn Accounts.learn_job(
 
 pub fn Accounts.blame(edit self, supplier: Supplier, grade: Grade, missing: Weight) {
   claim if succeeds {
-    every name: Supplier, other: Grade, tally: Tally {
-      @tally(name, other, tally)
-        == (old self).tally(name, other, tally)
-          + if name == supplier and other == grade and tally is :short { missing.units } else { 0 }
+    every name: Supplier, other: Grade, total: Total {
+      @total(name, other, total)
+        == (old self).total(name, other, total)
+          + if name == supplier and other == grade and total is :short { missing.units } else { 0 }
     }
   }
 

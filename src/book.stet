@@ -2,14 +2,14 @@
 // a late entry or a correction reaches every sale that came after it.
 import json { Json }
 import time { Date }
-import ./accounts { MoreThanBought, NeverBought, Tally }
+import ./accounts { MoreThanBought, NeverBought }
 import ./amounts { Margin, Money, TooLarge, weight_text }
 import ./grade { Grade }
 import ./ledger { NoSuchPile, NotEnough, ProductsTooHeavy }
-import ./market { Total }
 import ./supplier { Supplier }
+import ./totals { Total }
 import ./worths { NeedsPrice }
-import ./yard { Event, Yard, added_by, outlay, price_set_by, tallied_by }
+import ./yard { Event, Yard, added_by, added_to_account, outlay, price_set_by }
 
 pub data Entry {
   number: Int,
@@ -234,11 +234,11 @@ spec fn has_learned(yard: Yard, entries: [Entry]) -> Bool {
 }
 
 // A supplier's purchases and jobs are the totals of the entries that name them.
-spec fn has_tallied(yard: Yard, entries: [Entry]) -> Bool {
-  every supplier: Supplier, grade: Grade, tally: Tally {
-    tally is :short
-      or yard.accounts.tally(supplier, grade, tally) == entries.sum(entry => {
-        if entry.is_void { 0 } else { tallied_by(entry.event, supplier, grade, tally) }
+spec fn has_accounts_of(yard: Yard, entries: [Entry]) -> Bool {
+  every supplier: Supplier, grade: Grade, total: Total {
+    total is :short
+      or yard.accounts.total(supplier, grade, total) == entries.sum(entry => {
+        if entry.is_void { 0 } else { added_to_account(entry.event, supplier, grade, total) }
       })
   }
 }
@@ -247,7 +247,7 @@ pub fn Book.replay(self) -> Yard {
   // The money that the ledger accounts for is what the entries say was paid.
   claim if succeeds { result.ledger.spent == paid_out(@entries) }
   claim if succeeds { has_learned(result, @entries) }
-  claim if succeeds { has_tallied(result, @entries) }
+  claim if succeeds { has_accounts_of(result, @entries) }
 
   // Each entry that stands is booked, and no more than those.
   claim if succeeds {

@@ -4,8 +4,11 @@ must only panic explicitly
 
 import ./amounts { Amount, LoadWeight, Price, Units, checked_total, grow, per_unit }
 import ./grade { Grade }
-import ./ledger { Load, weight_of }
-import ./mixing { Blends, Mixes, blended, shares_of }
+import ./ledger { Load }
+import ./mixing { Blends, Mixes }
+import ./totals {
+  Total, added_by_job, added_by_mix, added_by_purchase, added_by_sale, total_of_jobs,
+}
 import ./yields { Yield }
 
 // The weight of all of a grade's purchases, and their expenses in cents.
@@ -23,83 +26,17 @@ pub type Market {
   pub readonly blends: Blends = Blends(),
 }
 
-// These are the totals that a market keeps for a grade, which are 0 until it has some.
-pub type Total =
-  | bought
-  | freight
-  | jobs
-  | sorted
-  | sorting_expense
-  | yielded(Grade)
-  | sold
-  | selling_expense
-  | mixed
-  | mixing_expense
-  | blended_into(Grade)
-
 pub spec fn Market.total(self, grade: Grade, total: Total) -> Int {
   match total {
     :bought => @bought.get(grade)?.weight else 0
     :freight => @bought.get(grade)?.freight else 0
-    :jobs => @yields.get(grade)?.jobs else 0
-    :sorted => @yields.get(grade)?.input.units else 0
-    :sorting_expense => @yields.get(grade)?.expense.units else 0
-    :yielded(product) => @yields.get(grade)?.products.get(product)?.units else 0
+    :paid | :short => 0
+    :jobs | :sorted | :sorting_expense | :yielded(_) => total_of_jobs(@yields.get(grade), total)
     :sold => @sold.get(grade)?.weight.units else 0
     :selling_expense => @sold.get(grade)?.expense.units else 0
     :mixed => @mixes.of(grade).weight
     :mixing_expense => @mixes.of(grade).shares
     :blended_into(blend) => @blends.weight(grade, blend)
-  }
-}
-
-pub spec fn added_by_purchase(load: Load, expense: Amount, grade: Grade, total: Total) -> Int {
-  if grade != load.grade { return 0 }
-  match total {
-    :bought => load.weight.units
-    :freight => expense.units
-    else => 0
-  }
-}
-
-pub spec fn added_by_job(
-  input: Load,
-  products: [Load],
-  expense: Amount,
-  grade: Grade,
-  total: Total,
-) -> Int {
-  if grade != input.grade { return 0 }
-  match total {
-    :jobs => 1
-    :sorted => input.weight.units
-    :sorting_expense => expense.units
-    :yielded(product) => weight_of(products, product).units
-    else => 0
-  }
-}
-
-pub spec fn added_by_sale(load: Load, expense: Amount, grade: Grade, total: Total) -> Int {
-  if grade != load.grade { return 0 }
-  match total {
-    :sold => load.weight.units
-    :selling_expense => expense.units
-    else => 0
-  }
-}
-
-pub spec fn added_by_mix(
-  inputs: [Load],
-  into: Grade,
-  expense: Amount,
-  grade: Grade,
-  total: Total,
-) -> Int {
-  match total {
-    :mixed => weight_of(inputs, grade).units
-    :mixing_expense => shares_of(inputs, grade, expense, inputs.sum(input => input.weight.units))
-    :blended_into(blend) => blended(inputs, into, grade, blend)
-    else => 0
   }
 }
 

@@ -3,16 +3,17 @@ must only panic explicitly
 
 part proofs/yard
 
-import ./accounts { Accounts, Tally, tallied_by_job, tallied_by_purchase }
+import ./accounts { Accounts }
 import ./amounts { Amount, Margin, Money, Price, Weight, checked_total }
 import ./grade { Grade }
 import ./ledger {
   Ledger, Load, Product, check_holds, is_mix, is_purchase, is_sale, is_sorting, is_weighing,
 }
-import ./market {
-  Market, Total, added_by_job, added_by_mix, added_by_purchase, added_by_sale, price_of_sale,
-}
+import ./market { Market, price_of_sale }
 import ./supplier { Supplier }
+import ./totals {
+  Total, added_by_job, added_by_mix, added_by_payment, added_by_purchase, added_by_sale,
+}
 import ./worth_spec { are_valued }
 import ./worths { value_products }
 
@@ -66,6 +67,7 @@ pub spec fn outlay(event: Event) -> Money {
   }
 }
 
+// What the event adds to the whole yard's totals.
 pub spec fn added_by(event: Event, grade: Grade, total: Total) -> Int {
   match event {
     :buy(purchase) => added_by_purchase(purchase.load, purchase.expense, grade, total)
@@ -76,13 +78,13 @@ pub spec fn added_by(event: Event, grade: Grade, total: Total) -> Int {
   }
 }
 
-// This leaves out the weight short, which depends on the pile too.
-pub spec fn tallied_by(event: Event, supplier: Supplier, grade: Grade, tally: Tally) -> Int {
+// What the event adds to a supplier's totals. This leaves out the weight short, which depends on
+// the pile too.
+pub spec fn added_to_account(event: Event, supplier: Supplier, grade: Grade, total: Total) -> Int {
   match event {
-    :buy(purchase) if purchase.supplier == supplier and purchase.load.grade == grade =>
-      tallied_by_purchase(purchase.load, purchase.paid, purchase.expense, tally)
-    :sort(job) if job.supplier == supplier and job.input.grade == grade =>
-      tallied_by_job(job.input, job.products, job.expense, tally)
+    :buy(purchase) if purchase.supplier == supplier =>
+      added_by(event, grade, total) + added_by_payment(purchase.load, purchase.paid, grade, total)
+    :sort(job) if job.supplier == supplier => added_by(event, grade, total)
     else => 0
   }
 }
@@ -155,17 +157,17 @@ pub fn Yard.apply(edit self, entry: Int, event: Event) {
   }
 
   claim if succeeds {
-    every supplier: Supplier, grade: Grade, tally: Tally {
-      @accounts.tally(supplier, grade, tally)
-        == (old @accounts).tally(supplier, grade, tally)
-          + tallied_by(event, supplier, grade, tally)
-          + if tally is :short { blamed_by(event, supplier, grade, old @ledger) } else { 0 }
+    every supplier: Supplier, grade: Grade, total: Total {
+      @accounts.total(supplier, grade, total)
+        == (old @accounts).total(supplier, grade, total)
+          + added_to_account(event, supplier, grade, total)
+          + if total is :short { blamed_by(event, supplier, grade, old @ledger) } else { 0 }
     }
   }
 
   // Even a weighing that blames nothing needs a purchase.
   claim if succeeds and event is :weigh(weighing) and weighing.supplier is some(supplier) {
-    @accounts.tally(supplier, weighing.grade, :bought) > 0
+    @accounts.total(supplier, weighing.grade, :bought) > 0
   }
 
   claim if succeeds {
