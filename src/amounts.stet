@@ -1,6 +1,8 @@
 // The yard's numbers. All are exact, and weights are in whichever one unit the owner uses.
 must only panic explicitly
 
+import ./amounts_spec { unit_expense }
+
 pub type Money = Decimal(2)
 pub type Amount = Money where it >= 0, "can't be negative"
 
@@ -46,11 +48,8 @@ pub fn per_unit(amount: Amount, weight: LoadWeight, rounding: Round) -> Price {
   spread_value(i128(amount.units) * value_units_per_cent, weight.units, rounding)
 }
 
-// This is rounded up, and is 0 if there's no weight.
 pub fn expense_per_unit(cents: Units, weight: Units) -> Price {
-  claim if succeeds {
-    result.units == if weight == 0 { 0 } else { (cents * 100_000 + weight - 1) / weight }
-  }
+  claim if succeeds { result.units == unit_expense(cents, weight) }
 
   if weight == 0 { return 0 }
   spread_value(cents.checked_mul(value_units_per_cent) else fail TooLarge {}, weight, :ceiling)

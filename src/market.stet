@@ -3,6 +3,7 @@
 must only panic explicitly
 
 import ./amounts { Amount, LoadWeight, Price, Units, checked_total, grow, per_unit }
+import ./amounts_spec { in_value_units }
 import ./grade { Grade }
 import ./ledger { Load }
 import ./mixing { Blends, Mixes }
@@ -42,7 +43,7 @@ pub spec fn Market.total(self, grade: Grade, total: Total) -> Int {
 
 // A sale's price, in a rate's units, rounded down.
 pub spec fn price_of_sale(load: Load, received: Amount) -> Int {
-  received.units * 100_000 / load.weight.units
+  in_value_units(received.units) / load.weight.units
 }
 
 pub fn Market.new() -> Market { Market {} }

@@ -1,6 +1,7 @@
 // A slow, plain yard that follows NOTES.md, and shares no arithmetic with the real one. It counts
 // money in cents, weights in thousandths and prices in ten-thousandths, and it learns nothing as it
-// goes: each price and yield is worked out from all the events so far.
+// goes: each price and yield is worked out from all the events so far. It writes out 100_000, a
+// cent in the units of a price times a weight, so that a slip in the code's constant would show.
 import ./amounts { Money, Percent, Rate, WeightChange }
 import ./grade { Grade }
 import ./ledger { Load }

@@ -5,6 +5,7 @@ import ./amounts {
   Amount, LoadWeight, Margin, Price, Units, Weight, checked_total, expense_per_unit, spread_value,
   value_units_per_cent,
 }
+import ./amounts_spec { in_value_units, unit_expense }
 
 // What one unit of weight brings in the end, and what has to be spent on it first.
 pub data Worth { revenue: Price, expense: Price }
@@ -39,7 +40,7 @@ pub spec fn exact_revenue(outcome: Outcome) -> Int {
 }
 
 pub spec fn exact_expense(outcome: Outcome) -> Int {
-  outcome.expense.units * 100_000
+  in_value_units(outcome.expense.units)
     + outcome.mixing.units * outcome.input.units
     + outcome.parts.sum(part => part.weight.units * part.worth.expense.units)
 }
@@ -120,11 +121,6 @@ pub fn Ceiling.or_lower(self, other: Ceiling?) -> Ceiling {
   if rival.price is some(rival_price) and rival_price >= price { self } else { rival }
 }
 
-// What it cost to collect some purchases, for each unit of their weight, in a rate's units.
-pub spec fn unit_freight(cents: Int, weight: Int) -> Int {
-  if weight <= 0 { 0 } else { (cents * 100_000 + weight - 1) / weight }
-}
-
 // The short share comes off first, and the freight last. A ceiling with no price isn't cut.
 spec fn is_cut_from(offer: Offer, ceiling: Ceiling, shortage: Shortage?, freight: Int) -> Bool {
   in_full = ceiling.price else return offer == Offer { ceiling, price: none }
@@ -149,7 +145,7 @@ fn Shortage.taken_from(self, price: Price) -> Price {
 // Getting `weight` to the yard has cost `cents`.
 pub fn Ceiling.cut(self, shortage: Shortage?, cents: Units, weight: Units) -> Offer {
   claim if succeeds {
-    is_cut_from(result, self, shortage, unit_freight(cents, weight))
+    is_cut_from(result, self, shortage, unit_expense(cents, weight))
   }
 
   in_full = @price else return Offer { ceiling: self, price: none }

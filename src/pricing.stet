@@ -4,9 +4,10 @@ must only panic explicitly
 import graph
 import ./accounts { Account }
 import ./amounts { Margin }
+import ./amounts_spec { in_value_units, unit_expense }
 import ./grade { Grade }
 import ./market { Bought, Market }
-import ./offer { Ceiling, Offer, exact_offer, is_highest, unit_freight }
+import ./offer { Ceiling, Offer, exact_offer, is_highest }
 import ./worth_spec {
   Purpose, has_worth_of_basis, of_jobs, pays_off, pays_off_by_weight, rounded_worth_leaves_margin,
 }
@@ -65,11 +66,11 @@ pub fn yard_offer(market: Market, grade: Grade, margin: Margin, edit known: Know
   claim graph.reachable.calls.size == known.searches() - (old known).searches()
 
   spec bought = market.total(grade, :bought)
-  spec freight = unit_freight(market.total(grade, :freight), bought)
+  spec freight = unit_expense(market.total(grade, :freight), bought)
 
   // Paying this for all that has been bought, and paying for its trucks, would leave the margin.
   claim if succeeds and result.price is some(price) and bought > 0 {
-    cost = price.units * bought + market.total(grade, :freight) * 100_000
+    cost = price.units * bought + in_value_units(market.total(grade, :freight))
     pays_off(market, grade, market.yields.get(grade), margin, cost, bought)
   }
 
@@ -92,7 +93,7 @@ pub fn yard_offer(market: Market, grade: Grade, margin: Margin, edit known: Know
   purchases = market.bought.get(grade) else Bought {}
   offer = ceiling.cut(none, purchases.freight, purchases.weight)
   proof if ceiling.price is some(high) and offer.price is some(low) and bought > 0 {
-    cost = low.units * bought + market.total(grade, :freight) * 100_000
+    cost = low.units * bought + in_value_units(market.total(grade, :freight))
     pays_off_by_weight(market, grade, market.yields.get(grade), margin, high.units, cost, bought)
   }
 
@@ -112,7 +113,7 @@ pub fn supplier_offer(
 
   spec learned = account.jobs else market.yields.get(grade)
   spec kept = account.bought.units - account.short.units
-  spec trucks = account.freight.units * 100_000
+  spec trucks = in_value_units(account.freight.units)
 
   // Paying this for all that was bought, and paying for its trucks, leaves the margin, though only
   // what's kept brings anything.
@@ -125,7 +126,7 @@ pub fn supplier_offer(
     worth = result.ceiling.worth
     most = exact_offer(worth.revenue.units, worth.expense.units, margin)
     net = most / 10_000 * kept / account.bought.units
-      - unit_freight(account.freight.units, account.bought.units)
+      - unit_expense(account.freight.units, account.bought.units)
     match result.price {
       some(price) => most >= 0 and price.units == net
       none => most < 0 or net < 0

@@ -3,6 +3,7 @@
 part proofs/worth_spec
 
 import ./amounts { LoadWeight, Margin, Units }
+import ./amounts_spec { in_value_units, spread_expense, unit_expense }
 import ./circles { leads_to, product_reaches_fewer, reach, sorts_into }
 import ./grade { Grade }
 import ./ledger { Load, Product }
@@ -26,8 +27,8 @@ spec fn side_of(worth: Worth, side: Side) -> Int {
 
 // Spreads a total over a weight, and rounds it in the owner's favor.
 pub spec fn spread(total: Int, weight: Int, side: Side) -> Int {
-  if weight <= 0 { return 0 }
-  if side is :revenue { total.floor_div(weight) } else { (total + weight - 1) / weight }
+  if side is :expense { return spread_expense(total, weight) }
+  if weight <= 0 { 0 } else { total.floor_div(weight) }
 }
 
 // A product that's usually sorted again is worth what it yields in turn. But if that leads back to
@@ -49,11 +50,11 @@ pub spec fn unit_mixing(market: Market, grade: Grade, purpose: Purpose) -> Int {
   if purpose is :dividing_cost { return 0 }
   weight =
     max(market.total(grade, :mixed), market.total(grade, :sorted) + market.total(grade, :sold))
-  spread(market.total(grade, :mixing_expense) * 100_000, weight, :expense)
+  unit_expense(market.total(grade, :mixing_expense), weight)
 }
 
 spec fn unit_own_selling(market: Market, grade: Grade) -> Int {
-  spread(market.total(grade, :selling_expense) * 100_000, market.total(grade, :sold), :expense)
+  unit_expense(market.total(grade, :selling_expense), market.total(grade, :sold))
 }
 
 pub spec fn blends_of(market: Market, grade: Grade) -> [MapEntry<Grade, Units>] {
@@ -72,12 +73,11 @@ pub spec fn blends_weight(market: Market, blends: [MapEntry<Grade, Units>]) -> I
 
 pub spec fn unit_selling(market: Market, grade: Grade, purpose: Purpose) -> Int {
   if purpose is :dividing_cost { return unit_own_selling(market, grade) }
-  expense = market.total(grade, :selling_expense) * 100_000
+  expense = in_value_units(market.total(grade, :selling_expense))
     + blends_expense(market, blends_of(market, grade))
-  spread(
+  spread_expense(
     expense,
     market.total(grade, :sold) + blends_weight(market, blends_of(market, grade)),
-    :expense,
   )
 }
 
@@ -117,7 +117,8 @@ pub spec fn of_jobs(
     jobs.products.size + 1,
   )
 
-  labor = jobs.expense.units * 100_000 + unit_mixing(market, grade, purpose) * jobs.input.units
+  labor =
+    in_value_units(jobs.expense.units) + unit_mixing(market, grade, purpose) * jobs.input.units
   of_products(market, grade, jobs.products.entry_list(), purpose, position, side)
     + if side is :expense { labor } else { 0 }
 }

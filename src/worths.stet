@@ -7,6 +7,7 @@ import ./amounts {
   Price, TooLarge, Units, checked_total, expense_per_unit, grow, per_unit, spread_value,
   value_units_per_cent,
 }
+import ./amounts_spec { in_value_units, spread_expense }
 import ./circles { leads_to, reached_from }
 import ./grade { Grade }
 import ./ledger { Load, Product }
@@ -14,7 +15,7 @@ import ./market { Market }
 import ./offer { Outcome, Part, Worth, exact_expense, exact_revenue, makes_no_weight }
 import ./worth_spec {
   Position, Purpose, are_valued, blends_expense, blends_of, blends_weight, is_worth_as_is,
-  is_worth_of_jobs, is_worth_sorted, of_jobs, of_products, spread, unit_mixing, unit_of_product,
+  is_worth_of_jobs, is_worth_sorted, of_jobs, of_products, unit_mixing, unit_of_product,
   unit_selling,
 }
 import ./yields { Yield }
@@ -71,7 +72,7 @@ fn selling_expense(market: Market, grade: Grade, purpose: Purpose) -> Price {
     spec entries = blends.entry_list()
     for blend, mixed in blends {
       invariant value
-        == market.total(grade, :selling_expense) * 100_000
+        == in_value_units(market.total(grade, :selling_expense))
           + blends_expense(market, entries[..entries.size - _rest.size()])
       invariant weight
         == market.total(grade, :sold)
@@ -84,12 +85,12 @@ fn selling_expense(market: Market, grade: Grade, purpose: Purpose) -> Price {
     }
 
     prove value
-      == market.total(grade, :selling_expense) * 100_000
+      == in_value_units(market.total(grade, :selling_expense))
         + blends_expense(market, blends_of(market, grade))
     prove weight == market.total(grade, :sold) + blends_weight(market, blends_of(market, grade))
   }
 
-  prove unit_selling(market, grade, purpose) == spread(value, weight, :expense)
+  prove unit_selling(market, grade, purpose) == spread_expense(value, weight)
   if weight == 0 { 0 } else { spread_value(value, weight, :ceiling) }
 }
 
