@@ -15,7 +15,7 @@ pub data Delivery { weight: LoadWeight, paid: Amount }
 pub type Account {
   pub readonly bought: LoadWeight,
   pub readonly paid: Amount,
-  pub readonly freight: Amount,
+  pub readonly buying_expense: Amount,  // What it cost to get their loads to the yard.
   pub readonly latest: Delivery,
   pub readonly short: Weight = 0,
   pub readonly jobs: Yield? = none,
@@ -37,7 +37,7 @@ pub spec fn Accounts.total(self, supplier: Supplier, grade: Grade, total: Total)
   match total {
     :bought => account.bought.units
     :paid => account.paid.units
-    :freight => account.freight.units
+    :buying_expense => account.buying_expense.units
     :short => account.short.units
     :jobs | :sorted | :sorting_expense | :yielded(_) => total_of_jobs(account.jobs, total)
     :sold | :selling_expense | :mixed | :mixing_expense | :blended_into(_) => 0
@@ -79,10 +79,15 @@ pub fn Accounts.learn_purchase(
   if edit @all.get((supplier, load.grade)) is some(account) {
     account.bought = checked_total(account.bought, load.weight)
     account.paid = checked_total(account.paid, paid)
-    account.freight = checked_total(account.freight, expense)
+    account.buying_expense = checked_total(account.buying_expense, expense)
     account.latest = latest
   } else {
-    @all[(supplier, load.grade)] = Account { bought: load.weight, paid, freight: expense, latest }
+    @all[(supplier, load.grade)] = Account {
+      bought: load.weight,
+      paid,
+      buying_expense: expense,
+      latest,
+    }
   }
 }
 

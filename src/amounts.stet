@@ -28,11 +28,13 @@ pub spec fn fits(units: Int) -> Bool { units <= Int.max_value() }
 
 pub fn checked_total<D: Decimal>(a: D, b: D) -> D { a.checked_add(b) else fail TooLarge {} }
 
-// A total of cents or of a weight's units. Scrap can be bought and lost, or mixed, again and again,
-// so some of a valid book's totals may not fit in an Int.
-pub type Units = i128 where it >= 0
+// Scrap can be bought and lost, or mixed, again and again, so some of a valid book's totals may not
+// fit in an Int.
+pub type BigTotal = i128 where it >= 0
+pub type TotalCents = BigTotal
+pub type TotalWeight = BigTotal  // In a weight's units.
 
-pub fn grow(total: Units, added: Units) -> Units {
+pub fn grow(total: BigTotal, added: BigTotal) -> BigTotal {
   total.checked_add(added) else panic("no book has room for that many entries")
 }
 
@@ -48,7 +50,7 @@ pub fn per_unit(amount: Amount, weight: LoadWeight, rounding: Round) -> Price {
   spread_value(i128(amount.units) * value_units_per_cent, weight.units, rounding)
 }
 
-pub fn expense_per_unit(cents: Units, weight: Units) -> Price {
+pub fn expense_per_unit(cents: TotalCents, weight: TotalWeight) -> Price {
   claim if succeeds { result.units == unit_expense(cents, weight) }
 
   if weight == 0 { return 0 }

@@ -2,7 +2,9 @@
 // is spent on it. worths.stet values grades from these totals, and pricing.stet makes the offers.
 must only panic explicitly
 
-import ./amounts { Amount, LoadWeight, Price, Units, checked_total, grow, per_unit }
+import ./amounts {
+  Amount, LoadWeight, Price, TotalCents, TotalWeight, checked_total, grow, per_unit,
+}
 import ./amounts_spec { in_value_units }
 import ./grade { Grade }
 import ./ledger { Load }
@@ -12,8 +14,8 @@ import ./totals {
 }
 import ./yields { Yield }
 
-// The weight of all of a grade's purchases, and their expenses in cents.
-pub data Bought { weight: Units = 0, freight: Units = 0 }
+// The totals of all of a grade's purchases.
+pub data Bought { weight: TotalWeight = 0, expense: TotalCents = 0 }
 
 // The totals of all of a grade's sales.
 pub data Sold { weight: LoadWeight, expense: Amount }
@@ -30,7 +32,7 @@ pub type Market {
 pub spec fn Market.total(self, grade: Grade, total: Total) -> Int {
   match total {
     :bought => @bought.get(grade)?.weight else 0
-    :freight => @bought.get(grade)?.freight else 0
+    :buying_expense => @bought.get(grade)?.expense else 0
     :paid | :short => 0
     :jobs | :sorted | :sorting_expense | :yielded(_) => total_of_jobs(@yields.get(grade), total)
     :sold => @sold.get(grade)?.weight.units else 0
@@ -66,7 +68,7 @@ pub fn Market.learn_purchase(edit self, load: Load, expense: Amount) {
 
   edit bought = @bought.get_or_insert(load.grade, Bought {})
   bought.weight = grow(bought.weight, load.weight.units)
-  bought.freight = grow(bought.freight, expense.units)
+  bought.expense = grow(bought.expense, expense.units)
 }
 
 pub fn Market.learn_sale(edit self, load: Load, received: Amount, expense: Amount) {

@@ -2,12 +2,12 @@
 // counts these.
 must only panic explicitly
 
-import ./amounts { Amount, Units, grow }
+import ./amounts { Amount, TotalCents, TotalWeight, grow }
 import ./grade { Grade }
 import ./ledger { Load, weight_of }
 
-// The weight of a grade that has gone into any mix, and its shares of their expenses in cents.
-pub data Mixed { weight: Units = 0, shares: Units = 0 }
+// The weight of a grade that has gone into any mix, and its shares of their expenses.
+pub data Mixed { weight: TotalWeight = 0, shares: TotalCents = 0 }
 
 pub type Mixes { by_grade: Map<Grade, Mixed> = Map() }
 
@@ -61,7 +61,7 @@ pub fn Mixes.add(edit self, inputs: [Load], expense: Amount) {
 }
 
 // The weight that each grade has put into mixes under each other name.
-pub type Blends { pub readonly by_grade: Map<Grade, Map<Grade, Units>> = Map() }
+pub type Blends { pub readonly by_grade: Map<Grade, Map<Grade, TotalWeight>> = Map() }
 
 pub fn Blends.new() -> Blends { Blends {} }
 

@@ -278,9 +278,9 @@ pub type Kind = cable | wire | copper | trash
 pub type Seller = acme | ridge
 type Cents = Int where 0 <= it <= 5000
 type Hundredths = Int where 0 <= it <= 10_000
-type Units = Int where 0 <= it <= 12
+type WholeWeight = Int where 0 <= it <= 12
 type Thousandths = Int where 1 <= it <= 1000
-type Mass = (Units, Thousandths)
+type Mass = (WholeWeight, Thousandths)
 
 // How much of a pile to take, or to find on the scale.
 pub type Helping = some_of(Mass) | half | all | too_much

@@ -2,8 +2,8 @@
 must only panic explicitly
 
 import ./amounts {
-  Amount, LoadWeight, Margin, Price, Units, Weight, checked_total, expense_per_unit, spread_value,
-  value_units_per_cent,
+  Amount, LoadWeight, Margin, Price, TotalCents, TotalWeight, Weight, checked_total,
+  expense_per_unit, spread_value, value_units_per_cent,
 }
 import ./amounts_spec { in_value_units, unit_expense }
 
@@ -142,14 +142,14 @@ fn Shortage.taken_from(self, price: Price) -> Price {
   price.mul_div_decimal(@bought - @missing, @bought, :floor) else never
 }
 
-// Getting `weight` to the yard has cost `cents`.
-pub fn Ceiling.cut(self, shortage: Shortage?, cents: Units, weight: Units) -> Offer {
+// Getting `weight` to the yard has cost `expense`, and the freight is that for each unit.
+pub fn Ceiling.cut(self, shortage: Shortage?, expense: TotalCents, weight: TotalWeight) -> Offer {
   claim if succeeds {
-    is_cut_from(result, self, shortage, unit_expense(cents, weight))
+    is_cut_from(result, self, shortage, unit_expense(expense, weight))
   }
 
   in_full = @price else return Offer { ceiling: self, price: none }
   delivered = shortage?.taken_from(in_full) else in_full
-  freight = expense_per_unit(cents, weight)
+  freight = expense_per_unit(expense, weight)
   Offer { ceiling: self, shortage, freight, price: Price.of(delivered - freight) }
 }

@@ -66,11 +66,11 @@ pub fn yard_offer(market: Market, grade: Grade, margin: Margin, edit known: Know
   claim graph.reachable.calls.size == known.searches() - (old known).searches()
 
   spec bought = market.total(grade, :bought)
-  spec freight = unit_expense(market.total(grade, :freight), bought)
+  spec freight = unit_expense(market.total(grade, :buying_expense), bought)
 
   // Paying this for all that has been bought, and paying for its trucks, would leave the margin.
   claim if succeeds and result.price is some(price) and bought > 0 {
-    cost = price.units * bought + in_value_units(market.total(grade, :freight))
+    cost = price.units * bought + in_value_units(market.total(grade, :buying_expense))
     pays_off(market, grade, market.yields.get(grade), margin, cost, bought)
   }
 
@@ -91,9 +91,9 @@ pub fn yard_offer(market: Market, grade: Grade, margin: Margin, edit known: Know
 
   ceiling = ceiling_for(market, grade, none, margin, edit known)
   purchases = market.bought.get(grade) else Bought {}
-  offer = ceiling.cut(none, purchases.freight, purchases.weight)
+  offer = ceiling.cut(none, purchases.expense, purchases.weight)
   proof if ceiling.price is some(high) and offer.price is some(low) and bought > 0 {
-    cost = low.units * bought + in_value_units(market.total(grade, :freight))
+    cost = low.units * bought + in_value_units(market.total(grade, :buying_expense))
     pays_off_by_weight(market, grade, market.yields.get(grade), margin, high.units, cost, bought)
   }
 
@@ -113,7 +113,7 @@ pub fn supplier_offer(
 
   spec learned = account.jobs else market.yields.get(grade)
   spec kept = account.bought.units - account.short.units
-  spec trucks = in_value_units(account.freight.units)
+  spec trucks = in_value_units(account.buying_expense.units)
 
   // Paying this for all that was bought, and paying for its trucks, leaves the margin, though only
   // what's kept brings anything.
@@ -126,7 +126,7 @@ pub fn supplier_offer(
     worth = result.ceiling.worth
     most = exact_offer(worth.revenue.units, worth.expense.units, margin)
     net = most / 10_000 * kept / account.bought.units
-      - unit_expense(account.freight.units, account.bought.units)
+      - unit_expense(account.buying_expense.units, account.bought.units)
     match result.price {
       some(price) => most >= 0 and price.units == net
       none => most < 0 or net < 0
@@ -138,7 +138,7 @@ pub fn supplier_offer(
   }
 
   ceiling = ceiling_for(market, grade, account.jobs, margin, edit known)
-  offer = ceiling.cut(account.shortage(), account.freight.units, account.bought.units)
+  offer = ceiling.cut(account.shortage(), account.buying_expense.units, account.bought.units)
   proof if ceiling.price is some(high) and offer.price is some(low) {
     cost = low.units * account.bought.units + trucks
     pays_off_by_weight(market, grade, learned, margin, high.units, cost, kept)

@@ -18,7 +18,7 @@ data Step {
   weight: Extreme,
   part: Extreme,
   money: Extreme?,
-  freight: Extreme? = none,
+  buying_expense: Extreme? = none,
   is_named: Bool = false,
 }
 
@@ -31,8 +31,12 @@ fn Step.event(self) -> Event {
   money: Amount = Money.units(@money?.units else 0)
   supplier: Supplier? = if @is_named { Supplier("ridge") } else { none }
   match @action {
-    :buy =>
-      :buy(Purchase { load, paid: money, expense: Money.units(@freight?.units else 0), supplier })
+    :buy => :buy(Purchase {
+      load,
+      paid: money,
+      expense: Money.units(@buying_expense?.units else 0),
+      supplier,
+    })
     :sort => :sort(SortingJob { input: load, products: [part, part], expense: money, supplier })
     :mix => :mix(MixingJob { inputs: [load, part], into: part.grade, expense: money })
     :sell => :sell(Shipment { load, received: Money.units(@part.units), expense: money })

@@ -9,7 +9,7 @@ import ./yields { Yield }
 // that name its supplier. Each is 0 until something adds to it.
 pub type Total =
   | bought
-  | freight
+  | buying_expense
   | paid   // Only an account has this.
   | short  // Only an account has this.
   | jobs
@@ -38,7 +38,7 @@ pub spec fn added_by_purchase(load: Load, expense: Amount, grade: Grade, total: 
   if grade != load.grade { return 0 }
   match total {
     :bought => load.weight.units
-    :freight => expense.units
+    :buying_expense => expense.units
     else => 0
   }
 }

@@ -2,7 +2,7 @@
 // shares no arithmetic with the code that it checks.
 part proofs/worth_spec
 
-import ./amounts { LoadWeight, Margin, Units }
+import ./amounts { LoadWeight, Margin, TotalWeight }
 import ./amounts_spec { in_value_units, spread_expense, unit_expense }
 import ./circles { leads_to, product_reaches_fewer, reach, sorts_into }
 import ./grade { Grade }
@@ -57,17 +57,17 @@ spec fn unit_own_selling(market: Market, grade: Grade) -> Int {
   unit_expense(market.total(grade, :selling_expense), market.total(grade, :sold))
 }
 
-pub spec fn blends_of(market: Market, grade: Grade) -> [MapEntry<Grade, Units>] {
+pub spec fn blends_of(market: Market, grade: Grade) -> [MapEntry<Grade, TotalWeight>] {
   blends = market.blends.by_grade.get(grade) else return []
   blends.entry_list()
 }
 
 // The weight that's in a blend counts at the expense of the blend's own sales, if it has any.
-pub spec fn blends_expense(market: Market, blends: [MapEntry<Grade, Units>]) -> Int {
+pub spec fn blends_expense(market: Market, blends: [MapEntry<Grade, TotalWeight>]) -> Int {
   blends.sum(blend => blend.value * unit_own_selling(market, blend.key))
 }
 
-pub spec fn blends_weight(market: Market, blends: [MapEntry<Grade, Units>]) -> Int {
+pub spec fn blends_weight(market: Market, blends: [MapEntry<Grade, TotalWeight>]) -> Int {
   blends.sum(blend => if market.total(blend.key, :sold) > 0 { blend.value } else { 0 })
 }
 

@@ -4,8 +4,8 @@ must only panic explicitly
 
 import graph
 import ./amounts {
-  Price, TooLarge, Units, checked_total, expense_per_unit, grow, per_unit, spread_value,
-  value_units_per_cent,
+  BigTotal, Price, TooLarge, TotalWeight, checked_total, expense_per_unit, grow, per_unit,
+  spread_value, value_units_per_cent,
 }
 import ./amounts_spec { in_value_units, spread_expense }
 import ./circles { leads_to, reached_from }
@@ -66,8 +66,8 @@ fn selling_expense(market: Market, grade: Grade, purpose: Purpose) -> Price {
   claim if succeeds { result.units == unit_selling(market, grade, purpose) }
 
   own = market.sold.get(grade)
-  var weight: Units = own?.weight.units else 0
-  var value: Units = i128(own?.expense.units else 0) * value_units_per_cent
+  var weight: TotalWeight = own?.weight.units else 0
+  var value: BigTotal = i128(own?.expense.units else 0) * value_units_per_cent
   if purpose is :offer(_) and market.blends.by_grade.get(grade) is some(blends) {
     spec entries = blends.entry_list()
     for blend, mixed in blends {

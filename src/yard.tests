@@ -88,7 +88,7 @@ test "grades that lead back to each other match the model's" {
   }
 }
 
-type Units = Int where 1 <= it <= 12
+type UpToTwelve = Int where 1 <= it <= 12
 type Cents = Int where 0 <= it <= 5000
 
 fn load(kind: Kind, weight: Int) -> Load {
@@ -152,11 +152,11 @@ fn expect_offer_to_leave_margin(
 }
 
 test "a load bought at the offer, sorted twice and sold, leaves the margin" (
-  copper: Units,
-  insulation: Units,
-  trash: Units,
+  copper: UpToTwelve,
+  insulation: UpToTwelve,
+  trash: UpToTwelve,
   price: Cents,
-  expenses: [Units; 3],
+  expenses: [UpToTwelve; 3],
   trucks: Trucks,
   margin: Margin,
 ) {
@@ -173,19 +173,19 @@ test "a load bought at the offer, sorted twice and sold, leaves the margin" (
 }
 
 // How much of a load is baled, if any, and for what.
-type Baling = (Units, Cents)?
+type Baling = (UpToTwelve, Cents)?
 
 fn bale(whole: Load, baling: Baling) -> List<Event> {
-  (units, expense) = baling else return []
-  part = Load { ..whole, weight: min(whole.weight, WeightChange(units)) }
+  (weight, expense) = baling else return []
+  part = Load { ..whole, weight: min(whole.weight, WeightChange(weight)) }
   [mix(part, whole.grade, expense)]
 }
 
 // Some of the cable comes out of its own job, so cable may be baled going in, coming out or both.
 test "a load bought at the offer leaves the margin, at whichever stages it's baled" (
-  weights: [Units; 3],
+  weights: [UpToTwelve; 3],
   prices: [Cents; 2],
-  labor: Units,
+  labor: UpToTwelve,
   balings: [Baling; 4],
   trucks: Trucks,
   margin: Margin,
@@ -204,7 +204,7 @@ test "a load bought at the offer leaves the margin, at whichever stages it's bal
 
 // One lot of copper, the name that it's shipped under and what shipping it costs.
 type Label = copper | bales | blend
-data Lot { weight: Units, label: Label, shipping: Cents }
+data Lot { weight: UpToTwelve, label: Label, shipping: Cents }
 
 // The load is copper, or cable that yields it. Each name sells at copper's price.
 test "a load bought at the offer leaves the margin, whatever names it's shipped under" (
@@ -229,7 +229,7 @@ test "a load bought at the offer leaves the margin, whatever names it's shipped 
 
 // The wire is never sold, and gives back some cable. The load is cable, or motors that yield it.
 test "a load bought at the offer leaves the margin, whatever was guessed for a grade in a circle" (
-  weights: [Units; 3],
+  weights: [UpToTwelve; 3],
   prices: [Cents; 3],
   labor: [Cents; 2],
   baling: Baling,
@@ -252,7 +252,13 @@ test "a load bought at the offer leaves the margin, whatever was guessed for a g
 }
 
 // What one load of cable turns out to be, and what collecting and stripping it cost.
-data Quality { copper: Units, waste: Units, short: Units?, labor: Cents, trucks: Trucks }
+data Quality {
+  copper: UpToTwelve,
+  waste: UpToTwelve,
+  short: UpToTwelve?,
+  labor: Cents,
+  trucks: Trucks,
+}
 
 fn Quality.paid_for(self) -> Load { load(:cable, @copper + @waste + (@short else 0)) }
 
@@ -276,7 +282,7 @@ test "a supplier's load, bought at their offer, leaves the margin whatever other
   theirs: Quality,
   others: List<Quality>,
   copper_price: Cents,
-  expenses: [Units; 2],
+  expenses: [UpToTwelve; 2],
   margin: Margin,
 ) {
   rates: [Cents; 3] = [copper_price, expenses[0], expenses[1]]

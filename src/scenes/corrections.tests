@@ -210,7 +210,7 @@ data Slip {
   metal: Metal,
   weight: Figure,
   money: Figure,
-  freight: Figure?,
+  expense: Figure?,
   is_named: Bool,
 }
 
@@ -218,7 +218,7 @@ fn Slip.command(self) -> Text {
   other = if @metal is :brass { "tin" } else { "brass" }
   command: Text = match @action {
     :buy | :sell => "{@action.name} {@metal.name} {@weight} {@money}"
-      + (@freight.map(freight => " --expense {freight}") else "")
+      + (@expense.map(expense => " --expense {expense}") else "")
     :sort => "sort {@metal.name} {@weight + 2} {other}={@weight} {@metal.name}=1 --expense {@money}"
     :mix => "mix {other} {@metal.name}={@weight} --expense {@money}"
     :weigh => "weigh {@metal.name} {@weight}"
