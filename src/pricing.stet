@@ -60,6 +60,7 @@ fn ceiling_for(
   ceiling
 }
 
+// The yard's ceiling, less the grade's freight.
 pub fn yard_offer(market: Market, grade: Grade, margin: Margin, edit known: Known) -> Offer {
   proved require known.is_right_for(market, :offer(margin))
   claim known.is_right_for(market, :offer(margin))
@@ -100,6 +101,7 @@ pub fn yard_offer(market: Market, grade: Grade, margin: Margin, edit known: Know
   offer
 }
 
+// The ceiling at the supplier's own yield, if they have one, less their short share and freight.
 pub fn supplier_offer(
   market: Market,
   grade: Grade,

@@ -190,10 +190,8 @@ pub fn suppliers(yard: Yard) -> Text {
 
     account = yard.accounts.all[(supplier, grade)]
     weights = [account.bought, account.sorted(), account.short].map(weight_text)
-    last_paid = per_unit(account.latest.paid, account.latest.weight, :half_up)
-        .text() catch TooLarge(_) {
-      "?"
-    }
+    latest = account.latest
+    last_paid = per_unit(latest.paid, latest.weight, :half_up).text() catch TooLarge(_) { "?" }
 
     offered: Text = if yard.margin is some(margin) {
       price_text(supplier_offer(yard.market, grade, account, margin, edit known)) catch _ { "?" }

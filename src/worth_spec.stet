@@ -1,5 +1,5 @@
-// The rules for what a grade is worth, as the claims state them. None of this is built, and it
-// shares no arithmetic with the code that it checks.
+// The rules for what a grade is worth, as the claims state them. The code that they check, in
+// worths.stet and pricing.stet, shares Purpose and Position with them, but no arithmetic.
 part proofs/worth_spec
 
 import ./amounts { LoadWeight, Margin, TotalWeight }
