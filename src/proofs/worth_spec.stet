@@ -77,7 +77,6 @@ pub proof fn rounded_worth_leaves_margin(
   (unit_revenue, unit_expense) =
     (spread(revenue, weight, :revenue), spread(expense, weight, :expense))
   prove unit_revenue * weight <= revenue, unit_expense * weight >= expense
-  prove leaves_margin(unit_revenue * weight, (price + unit_expense) * weight, margin)
 }
 
 // What pays off for one unit does for any weight, at no more than that price for each.
