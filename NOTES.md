@@ -18,37 +18,27 @@ None.
 12. Paid, in `suppliers`, is only the money that went to the supplier.
 
 ## Other rules
-- A grade has one pile, at one average cost. Its name ignores case and extra spaces, starts with a letter or a digit, and has no `=`. A new name is refused if it only differs from another by an unusual space or an invisible character.
-- Money and margins have two decimal places, weights three and prices four. An `@` price's total is rounded to the nearest cent, with a half going up, so a load at the offered price can miss the margin by half a cent.
-- A purchase's expense goes on its grade's pile with its amount, and counts as money spent, even for a free load. It's a total, never an `@` price. The entry's line gives it before any supplier, unless it's 0. It's left out of Last paid.
-- Entries take effect by date, and within a day in the order they were entered. A date after today, in local time, is refused, unless a correction only repeats its entry's date.
-- `--before N` goes just before N's correction that stands, on its day, whether that's earlier or later. If there's none, it goes just before line N. A correction that was saved with no `corrects` field is only known by its own number.
-- `--replace N --before M` moves the correction to where `--before M` would have gone while N still stood. So if M is an earlier version of N, it stays in N's place. `--before` never goes with `--date`, even N's own.
-- Taking more than a pile has is refused, and so is a job whose products outweigh its input. If the pile really has more, weigh it first.
-- A short weighing moves the missing weight's cost to a loss, and doesn't lower the yard's offer. A heavy one adds weight at no cost, and undoes no loss. A grade that has never been in the yard can't be weighed.
-- Waste and worthless products take no cost. If a job yields nothing of value, its whole cost is a loss.
-- A grade's price comes from its latest sale or `price` entry, even a sale for nothing. A new price doesn't divide earlier jobs again, even if it comes from a first sale.
-- A small sale for nothing, or a small job of only waste, counts like any other.
-- When a job's cost is divided, a product's value is what it will bring, less the average expense of sorting and selling it, and never below 0. Mixing isn't counted, nor is the selling of a blend that it goes into.
-- A product that has been sorted at least as much as sold, by weight, counts at what it yields in turn. Any other counts at its own price, as does one that leads back to the grade that it came from.
-- In an offer, a product that's usually sorted and leads back, has never been sold and isn't the source itself counts at its own price or at what its own jobs yield, whichever I could pay less for at my margin, after expenses. The two prices aren't rounded first, and may be below 0. A tie goes to its own price.
-- In working out what those jobs yield, a product that leads back to it counts at its own price. Any other counts as usual, so a separate circle further on gets its own stage. If either figure lacks a price, the offer is `?` and names the grade.
-- A yield averages all of a grade's sorting jobs by weight.
-- A grade that has been sorted is offered at its yield, after average expenses. If more of it is sold than sorted, it gets the lower of that and the offer at its own price.
-- Mixing teaches no yield, since a blend's price would flatter its cheapest input. A grade that's only mixed needs its own price to get an offer.
-- For offers, a mix's expense is shared among its inputs by weight, and each listed input's share is rounded up to the cent. The grade that they go into has no share, unless it's an input too.
-- A grade's mixing expense per unit is the total of its shares, divided by its weight that has gone into any mix, or by its weight sorted plus its weight sold if that's more. It's rounded up to four places.
-- That's added to the grade's Expense, on either basis, and wherever it counts as a product in an offer. A grade that yields itself has it going in and coming out, since one charge could miss the margin.
-- In offers, a grade's selling expense per unit averages, by weight, its own sales and what it has put into mixes under other names, rounded up to four places. That's used wherever it counts at its own price, as a product too.
-- The mixed weight counts at the expense per unit of all the blend's own sales, itself rounded up to four places. It's left out if the blend has never been sold. For every other rule, the grade hasn't been sold just because its blend has.
-- An offer's figures are rounded in the owner's favor. It says "don't buy" if even a free load would miss the margin. The margin is a share of the selling price, and has no default.
-- A supplier's name follows the rules for a grade's. It's only compared with other suppliers' names, so it may be a grade's too.
-- A named job or weighing is refused unless I've bought that grade from them by then, even a weighing that isn't short. Unnamed entries don't count toward a supplier's weights. If the pile is also too small, or a price is missing, the refusal is the one that names the supplier.
-- A named weighing blames all the weight that's missing from the pile at that point, so a change to an earlier entry can change it. A heavy weighing takes back no blame, and doesn't add to the weight bought.
-- A correction has only the name and the expense that I give it, so one without `--from` drops the name, and one without `--expense` drops the expense. If the replaced entry named a supplier and the correction names none, whatever their kinds, the receipt ends with `no longer from NAME`.
-- Where a supplier has jobs for a grade, its yield and sorting expense on their price list come from those jobs alone. All else is the whole yard's: what each product counts at, mixing, selling, and whether the lower offer as is can win. Where they have none, it starts from the yard's offer before its freight.
-- If any of their grade was short, that price is multiplied by (bought - short) / bought, and rounded down. Brings and Expense stay, and Basis adds the short share, rounded as a yield is. A `?` or "don't buy" row skips this.
-- A grade's freight is its purchases' expenses divided by all the weight bought, delivered loads included, rounded up to four places. For a supplier only their purchases count, unless I've never bought that grade from them. It isn't charged where the grade counts as a product.
-- Freight comes off Pay up to last, and below 0 is "don't buy". Brings and Expense stay, and Basis ends with the freight, unless it's 0. A row that freight turns into "don't buy" still shows its short share. One that's already `?` or "don't buy" skips this, and a freight that's too large to be a price gives a `?`.
-- In `suppliers`, Last paid is the price per unit of the purchase that takes effect last, to four places, with a half going up. It's `?` if it's too large to be a price. Pay up to is `?` until I set a margin.
-- A report is refused for a name that has no purchase standing.
+
+### Entries
+- **Names.** A grade's or a supplier's name ignores case and extra spaces, starts with a letter or a digit, and has no `=`. A new one is refused if it only differs from another of its kind by an unusual space or an invisible character.
+- **Numbers.** Money and margins have two decimal places, weights three and prices four. An `@` price's total is rounded to the nearest cent, with a half going up, so a load at the offered price can miss the margin by half a cent. An expense is never an `@` price.
+- **Dates.** Entries take effect by date, and within a day in the order they were entered, so a correction with a new date goes last on that day. A date after today, in local time, is refused, unless a correction only repeats its entry's date.
+- **`--before N`** goes just before the version of N that stands, on that one's day, or just before N if none does. With `--replace`, it goes by the book while the replaced entry still stood, so naming an earlier version of that entry keeps its place. It never goes with `--date`. A correction that was saved with no `corrects` field is only known by its own number.
+- **Weights.** Taking more than a pile has is refused, as is a job whose products outweigh its input, or weighing a grade that has never been in the yard. A heavy weighing adds weight at no cost, and undoes no loss.
+- **Receipts.** An entry's line gives its expense, unless that's 0, and then its supplier. If a correction names no supplier and the entry that it replaces did, whatever their kinds, the receipt ends with `no longer from NAME`.
+
+### Values and offers
+- **Dividing a job's cost.** A product's value is what it will bring, less the average expense of sorting and selling it, and never below 0. Mixing, blends and freight aren't counted. Waste and worthless products take no cost, and if nothing has value, the whole cost is a loss. A new price, even a first sale's, doesn't divide earlier jobs again.
+- **Later stages.** A yield averages all of a grade's sorting jobs by weight. A product that has been sorted at least as much as sold, by weight, counts at what it yields in turn. Any other counts at its own price, as does one that leads back to the grade that it came from.
+- **Circles, in offers.** A product that's usually sorted and leads back, has never been sold and isn't the source itself counts at its own price or at what its own jobs yield, whichever I could pay less for at my margin. The two aren't rounded first and may be below 0, and a tie goes to its own price. In those jobs, a product that leads back counts at its own price and any other as usual, so a separate circle further on gets its own stage.
+- **An offer's basis.** A grade that has been sorted, but sold more, gets the lower of the offers at its yield and at its own price. An offer's figures are rounded in my favor. If it lacks a price, even for just one of two figures that it compares, it's `?` and names the grade.
+- **Mixing, in offers.** Mixing teaches no yield, so a grade that's only mixed needs its own price. A mix's listed inputs share its expense by weight, each rounded up to the cent. A grade's shares are divided by its weight mixed, or by its weight sorted plus its weight sold if that's more, and rounded up to four places. That's added to its Expense on either basis, and wherever it counts as a product, so a grade that yields itself has it going in and coming out.
+- **Blends, in offers.** Wherever a grade counts at its own price, its selling expense averages, by weight, its own sales and what it has put into blends under other names that have been sold. That weight counts at the expense per unit of the blend's own sales. Both rates are rounded up to four places. For every other rule, a blend's sale isn't the grade's.
+- **Freight** is a grade's purchases' expenses divided by all the weight bought, rounded up to four places. For a supplier only their purchases count, unless I've never bought that grade from them. It isn't charged where the grade counts as a product, and one that's too large to be a price gives a `?`.
+- **Cuts.** A supplier's price is multiplied by (bought - short) / bought, and rounded down. Freight then comes off any offer, and below 0 is "don't buy". Brings and Expense stay, and Basis adds each cut that isn't 0, with the short share rounded as a yield is. A row that's already `?` or "don't buy" has no cuts.
+
+### Suppliers
+- **Naming one.** A named job or weighing is refused unless I've bought that grade from them by then, even a weighing that isn't short. Unnamed entries don't count toward their weights. If the pile is also too small, or a price is missing, the refusal is the one that names the supplier. A report is refused for a name that has no purchase standing.
+- **Blame.** A named weighing blames all the weight that's missing from the pile at that point, so a change to an earlier entry can change it. A heavy weighing takes back no blame, and doesn't add to the weight bought.
+- **Their price list.** Where they have jobs for a grade, its yield and sorting expense come from those alone. All else is the whole yard's: what each product counts at, mixing, selling, and whether the lower offer as is can win. Where they have none, it starts from the yard's offer before its freight.
+- **In `suppliers`,** Last paid is the price per unit, without its expense, of the purchase that takes effect last, to four places, with a half going up. It's `?` if it's too large to be a price. Pay up to is `?` until I set a margin.
