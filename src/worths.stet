@@ -4,8 +4,8 @@ must only panic explicitly
 
 import graph
 import ./amounts {
-  BigTotal, Price, TooLarge, TotalWeight, checked_total, expense_per_unit, grow, per_unit,
-  spread_value, value_units_per_cent,
+  BigTotal, Price, TooLarge, TotalWeight, checked_total, expense_per_unit, grow, spread_value,
+  value_units_per_cent,
 }
 import ./amounts_spec { in_value_units, spread_expense }
 import ./circles { leads_to, reached_from }
@@ -79,7 +79,7 @@ fn selling_expense(market: Market, grade: Grade, purpose: Purpose) -> Price {
           + blends_weight(market, entries[..entries.size - _rest.size()])
 
       sold = market.sold.get(blend) else continue
-      rate = per_unit(sold.expense, sold.weight, :ceiling)
+      rate = expense_per_unit(sold.expense.units, sold.weight.units)
       weight = grow(weight, mixed)
       value = mixed.checked_mul(rate.units)?.checked_add(value) else fail TooLarge {}
     }
